@@ -1,0 +1,145 @@
+// Divides charges between grants and cash. Actual and projected charges are both paid here, each
+// in a ledger of their own, so the rules below hold for both.
+import time
+
+pub type Cents = Int where it >= 0
+pub type Day = time.DayNumber
+
+// Projects, services and grants are known by their positions in the bill's lists of them.
+pub data Grant { name: Text, amount: Cents, starts: Day, expires: Day, services: List<Size> }
+
+// One project's use of one service.
+pub data Item { project: Size, service: Size }
+
+// An actual charge is for one day. A projected one may be for several in a row.
+pub data Charge { item: Item, first_day: Day, last_day: Day, amount: Cents }
+  where first_day <= last_day
+
+pub data Credit { grant: Size, amount: Cents }
+
+// A charge, and how it was paid.
+pub data Split { charge: Charge, credits: List<Credit>, cash: Cents }
+
+pub type Basis = actual | projected
+
+pub fn Grant.may_pay(self, service: Size, first_day: Day, last_day: Day) -> Bool {
+  @starts <= first_day and last_day <= @expires and @services.has(service)
+}
+
+// The claims use this in place of `may_pay`, so that a slip there can't pass unnoticed.
+pub spec fn is_allowed(grant: Grant, charge: Charge) -> Bool {
+  grant.services.has(charge.item.service)
+    and grant.starts <= charge.first_day <= grant.expires
+    and grant.starts <= charge.last_day <= grant.expires
+}
+
+pub spec fn paid_by(grant: Size, credits: [Credit]) -> Int {
+  credits.sum(credit => if credit.grant == grant { credit.amount } else { 0 })
+}
+
+pub type Ledger {
+  pub readonly basis: Basis,
+  // These are in the donor's order, and `opening` and `left` have a balance for each.
+  pub readonly grants: List<Grant>,
+  pub readonly opening: List<Cents>,
+  pub readonly left: List<Cents>,
+  pub readonly splits: List<Split>,
+}
+  claim @opening.size == @grants.size and @left.size == @grants.size
+
+  // Every charge divides exactly between credits and cash.
+  claim every split in @splits {
+    split.credits.sum(credit => credit.amount) + split.cash == split.charge.amount
+  }
+
+  // No credit pays for a service that isn't on its list, or for a day outside its dates.
+  claim every split in @splits {
+    every credit in split.credits {
+      credit.grant < @grants.size and is_allowed(@grants[credit.grant], split.charge)
+    }
+  }
+
+  // What a grant has paid and what it has left add up to what it began with. No balance is
+  // negative, so none is overdrawn.
+  claim every grant in 0..@grants.size {
+    @splits.sum(split => paid_by(grant, split.credits)) + @left[grant] == @opening[grant]
+  }
+
+// Starts a ledger for actual charges, in which each grant has all that was donated.
+pub fn Ledger.new(take grants: List<Grant>) -> Ledger {
+  claim result.basis == :actual and result.grants == old grants and result.splits.is_empty()
+  claim every at, grant in result.grants { result.opening[at] == grant.amount }
+
+  opening: List<Cents> = grants.map(grant => grant.amount)
+  Ledger { basis: :actual, grants, opening, left: opening, splits: [] }
+}
+
+// Starts a ledger for projected charges, with the credit that this one has left.
+pub fn Ledger.carry_forward(self) -> Ledger {
+  claim result.basis == :projected and result.grants == @grants and result.splits.is_empty()
+  claim result.opening == @left
+
+  Ledger { basis: :projected, grants: @grants, opening: @left, left: @left, splits: [] }
+}
+
+pub fn Ledger.pay(edit self, charge: Charge) {
+  // The charge is recorded once, and no earlier one changes.
+  claim @splits.size == (old @splits).size + 1 and @splits[..@splits.size - 1] == old @splits
+  claim @splits[@splits.size - 1].charge == charge
+  claim @basis == old @basis and @grants == old @grants and @opening == old @opening
+
+  // A grant pays only once every earlier one that could pay is empty.
+  claim every credit in @splits[@splits.size - 1].credits {
+    every earlier in 0..credit.grant {
+      if is_allowed(@grants[earlier], charge) { @left[earlier] == 0 }
+    }
+  }
+
+  // No cash is paid while a credit could pay.
+  claim if @splits[@splits.size - 1].cash > 0 {
+    every at, grant in @grants {
+      if is_allowed(grant, charge) { @left[at] == 0 }
+    }
+  }
+
+  @splits.push(draw(@grants, edit @left, charge))
+}
+
+// Takes as much of the charge as it can from each grant in turn.
+fn draw(grants: [Grant], edit left: List<Cents>, charge: Charge) -> Split {
+  require left.size == grants.size
+
+  var credits = List<Credit>(), unpaid = charge.amount
+  for at, grant in grants {
+    invariant left.size == grants.size
+    invariant credits.sum(credit => credit.amount) + unpaid == charge.amount
+    invariant every each in 0..grants.size {
+      left[each] + paid_by(each, credits) == (old left)[each]
+    }
+
+    invariant every credit in credits {
+      credit.grant < at and is_allowed(grants[credit.grant], charge)
+    }
+
+    invariant every credit in credits {
+      every earlier in 0..credit.grant {
+        if is_allowed(grants[earlier], charge) { left[earlier] == 0 }
+      }
+    }
+
+    invariant if unpaid > 0 {
+      every earlier in 0..at {
+        if is_allowed(grants[earlier], charge) { left[earlier] == 0 }
+      }
+    }
+
+    amount = min(unpaid, left[at])
+    if amount > 0 and grant.may_pay(charge.item.service, charge.first_day, charge.last_day) {
+      credits.push(Credit { grant: at, amount })
+      left[at] -= amount
+      unpaid -= amount
+    }
+  }
+
+  Split { charge, credits, cash: unpaid }
+}
