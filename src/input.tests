@@ -1,0 +1,80 @@
+const grants_header = "grant,order,amount,starts,expires,services\n"
+const charges_header = "date,project,service,amount\n"
+
+fn describe(mistake: Mistake) -> Text { "{mistake.line}: {mistake.problem.message()}" }
+
+fn grants_mistake(rows: Str) -> Text {
+  _ = read_grants(grants_header + rows) catch mistake { return describe(mistake) }
+  "none"
+}
+
+fn charges_mistake(rows: Str) -> Text {
+  _ = read_charges(charges_header + rows) catch mistake { return describe(mistake) }
+  "none"
+}
+
+test "a grant is read with its list of services" {
+  expect read_grants(grants_header + "Seed,2,1500.5,1970-01-02,1970-02-01, compute ;DNS;\n") == [
+    GrantRow {
+      name: "Seed",
+      order: 2,
+      amount: 150_050,
+      starts: 1,
+      expires: 31,
+      services: ["compute", "DNS"],
+    },
+  ]
+}
+
+test "a spreadsheet's export is read, whatever its columns' order and case" {
+  text = "\u{feff}Amount, Date ,Note,SERVICE,Project\r\n0.07,1970-01-03,,dns,\"A, B\"\r\n,,,,\r\n"
+  expect read_charges(text) == [ChargeRow { day: 2, project: "A, B", service: "dns", amount: 7 }]
+}
+
+test "an amount is never rounded or guessed at" {
+  amount = each("0.001", "\"1,200.00\"", "$5", "five", "99999999999999999999")
+  expect charges_mistake("2027-01-01,a,b,{amount}")
+    == "2: the amount isn't a whole number of cents, written like 1234.50"
+}
+
+test "a charge that's wrong is refused, with its line" {
+  expect charges_mistake("2027-01-01,a,b,1\n\n2027-01-01,a,b,-1") == "4: the amount is negative"
+  expect charges_mistake("2027-02-29,a,b,1") == "2: the date cell isn't a date such as 2027-01-31"
+  expect charges_mistake("2027-01-01, ,b,1") == "2: the project cell is blank"
+  expect read_charges(charges_header + "2027-01-01,a,b,1,200.00") fails Mistake {
+    line: 2,
+    problem: :not_csv(:wrong_cell_count),
+  }
+}
+
+test "a grant that's wrong is refused, with its line" {
+  expect grants_mistake("A,first,1,2027-01-01,2027-01-01,b") == "2: the order isn't a whole number"
+  expect grants_mistake("A,1,1,2027-01-02,2027-01-01,b") == "2: the grant expires before it starts"
+  expect grants_mistake("A,1,1,2027-01-01,2027-01-01,;") == "2: the services cell is blank"
+  expect grants_mistake("A,1,1,2027-01-01,2027-01-01,b\na,2,1,2027-01-01,2027-01-01,b")
+    == "3: an earlier grant has the same name"
+}
+
+test "a file's total has a limit" {
+  largest = "2027-01-01,a,b,10000000000.00\n"
+  expect charges_mistake(largest) == "none"
+  expect charges_mistake(largest + "2027-01-01,a,b,0.01")
+    == "3: the amounts add up to more than 10,000,000,000.00"
+}
+
+test "there may be no grants, but there has to be a charge" {
+  expect grants_mistake("") == "none"
+  expect charges_mistake("") == "1: there are no charges"
+}
+
+test "a file that's empty or of the wrong kind lacks a column" {
+  expect read_grants(each("", charges_header)) fails Mistake {
+    line: 1,
+    problem: :no_column("grant"),
+  }
+}
+
+test "no text makes a reader panic" (rows: Text) {
+  _ = grants_mistake(rows)
+  _ = charges_mistake(rows)
+}
