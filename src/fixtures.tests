@@ -19,3 +19,35 @@ pub fn bill_of(grants: [Str], charges: [Str]) -> Bill {
     panic("line {mistake.line}: {mistake.problem.message()}")
   }
 }
+
+// Two projects use 3.00 of hosting a day between them, and Shop has a domain that no grant lists.
+// Seed runs out on the second day, Main has 29.00 left after the third, and nothing uses Spare.
+pub fn small_bill() -> Bill {
+  bill_of(
+    [
+      "Main,2,34.00,2027-01-01,2027-01-31,hosting",
+      "Seed,1,4.00,2027-01-01,2027-12-31,hosting",
+      "Spare,3,50.00,2027-01-01,2027-01-20,video",
+    ],
+    [
+      "2027-01-01,Blog,hosting,2.00",
+      "2027-01-01,Shop,hosting,1.00",
+      "2027-01-01,Shop,domain,0.10",
+      "2027-01-02,Blog,hosting,2.00",
+      "2027-01-02,Shop,hosting,1.00",
+      "2027-01-02,Shop,domain,0.10",
+      "2027-01-03,Blog,hosting,2.00",
+      "2027-01-03,Shop,hosting,1.00",
+      "2027-01-03,Shop,domain,0.10",
+    ],
+  )
+}
+
+// The positions of the names in `small_bill`.
+pub const blog = 0
+pub const shop = 1
+pub const domain = 0
+pub const hosting = 1
+pub const seed = 0
+pub const main_grant = 1
+pub const spare = 2

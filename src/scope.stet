@@ -1,0 +1,44 @@
+// A part of the bill, and the ways to break one down. Each row on the screen stands for a scope.
+import ./bill { Bill }
+import ./ledger { Grant, Item }
+
+pub type Payer = grant(Size) | cash
+
+// A field that's none leaves nothing out, so `Scope {}` is the whole bill.
+pub data Scope { project: Size? = none, service: Size? = none, payer: Payer? = none }
+
+pub type Grouping = project | service | grant
+
+// A grant's scope has the items that it could pay for, whether or not it gets to.
+pub fn Scope.has_item(self, item: Item, grants: [Grant]) -> Bool {
+  if @project is some(project) and project != item.project { return false }
+  if @service is some(service) and service != item.service { return false }
+  if @payer is some(:grant(grant)) { grants[grant].services.has(item.service) } else { true }
+}
+
+pub fn Scope.has_payer(self, payer: Payer) -> Bool { @payer is none or @payer == payer }
+
+// Returns the scopes that this one divides into. They don't depend on who paid what, so a preview
+// has the same rows.
+pub fn Scope.parts(self, grouping: Grouping, bill: Bill) -> List<Scope> {
+  grants = bill.actual.grants
+  items = bill.items.filter(item => @has_item(item, grants))
+  match grouping {
+    :project => each_once(items.map(item => item.project)).map(project => Scope { ..self, project })
+    :service => each_once(items.map(item => item.service)).map(service => Scope { ..self, service })
+    :grant => {
+      var parts = List<Scope>()
+      for at in 0..grants.size {
+        part = Scope { ..self, payer: :grant(at) }
+
+        // The whole bill also lists a grant that nothing uses, since that one is about to be lost.
+        if self == Scope {} or items.any(item => part.has_item(item, grants)) { parts.push(part) }
+      }
+
+      parts.push(Scope { ..self, payer: :cash })
+      parts
+    }
+  }
+}
+
+fn each_once(positions: [Size]) -> List<Size> { Set.of(positions).keys().sorted() }
