@@ -1,24 +1,47 @@
 // The state of the interface, and what the treasurer can do to it. It knows nothing of the screen.
 import ./bill { Bill }
-import ./scope { Scope }
-import ./summary { Summary, Totals }
+import ./report { Page, Report, Row }
+import ./scope { Grouping, Scope }
 
-pub data Row { scope: Scope, actual: Totals }
-
-pub data Page { rows: List<Row>, total: Row }
+pub data Place { scope: Scope, grouping: Grouping, selected: Size = 0 }
 
 // The state is copied at each key, so whatever is large is Frozen.
 pub type App {
-  pub readonly bill: Frozen<Bill>,
+  pub readonly report: Frozen<Report>,
+  pub readonly place: Place,
+  // The places that led here, from the top down.
+  pub readonly trail: List<Place> = [],
   pub readonly page: Frozen<Page>,
-  pub readonly selected: Size = 0,
 }
 
 pub fn App.new(take bill: Bill) -> App {
-  actual = Summary.new(bill.actual)
-  rows = Scope {}.parts(:project, bill).map(scope => Row { scope, actual: actual.totals(scope) })
-  total = Row { scope: Scope {}, actual: actual.totals(Scope {}) }
-  App { bill: Frozen.of(bill), page: Frozen.of(Page { rows, total }) }
+  whole = Frozen.of(Report.new(bill))
+  place = Place { scope: Scope {}, grouping: :project }
+  App { report: whole, place, page: Frozen.of(whole.page(place.scope, place.grouping)) }
 }
 
-pub fn App.select(edit self, row: Size) { @selected = row }
+fn App.go_to(edit self, place: Place) {
+  @place = place
+  @page = Frozen.of(@report.page(place.scope, place.grouping))
+}
+
+pub fn App.select(edit self, row: Size) { @place.selected = row }
+
+pub fn App.selected_row(self) -> read Row? { @page.rows.get(@place.selected) }
+
+pub fn App.group_by(edit self, grouping: Grouping) {
+  if grouping != @place.grouping and not @place.scope.is_within_one(grouping) {
+    @go_to(Place { scope: @place.scope, grouping })
+  }
+}
+
+pub fn App.descend(edit self) {
+  scope = @selected_row()?.scope else return
+  grouping = Grouping.all.first_where(next => not scope.is_within_one(next)) else return
+  @trail.push(@place)
+  @go_to(Place { scope, grouping })
+}
+
+pub fn App.go_back(edit self) {
+  if @trail.pop() is some(place) { @go_to(place) }
+}

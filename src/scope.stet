@@ -18,6 +18,31 @@ pub fn Scope.has_item(self, item: Item, grants: [Grant]) -> Bool {
 
 pub fn Scope.has_payer(self, payer: Payer) -> Bool { @payer is none or @payer == payer }
 
+pub fn Scope.is_within_one(self, grouping: Grouping) -> Bool {
+  match grouping {
+    :project => @project is not none
+    :service => @service is not none
+    :grant => @payer is not none
+  }
+}
+
+// Returns the name of the scope's project, service or payer, if it has just one.
+pub fn Scope.name(self, grouping: Grouping, bill: Bill) -> Text? {
+  match grouping {
+    :project => bill.projects[try @project]
+    :service => bill.services[try @service]
+    :grant => (try @payer).name(bill)
+  }
+}
+
+// A grant is numbered by its place in the order, which also tells one called Cash from cash.
+pub fn Payer.name(self, bill: Bill) -> Text {
+  match self {
+    :grant(at) => "{at + 1}. {bill.actual.grants[at].name}"
+    :cash => "Cash"
+  }
+}
+
 // Returns the scopes that this one divides into. They don't depend on who paid what, so a preview
 // has the same rows.
 pub fn Scope.parts(self, grouping: Grouping, bill: Bill) -> List<Scope> {

@@ -2,38 +2,66 @@
 import extra/term_ui as ui
 import extra/tui { Run, Style }
 import ./app { App }
-import ./columns { Field }
+import ./columns
 import ./figures { date }
-import ./grid { Column }
+import ./grid
 
 const bold = Style { bold: true }
+const dim = Style { dim: true }
 
 // This runs again after every key, so change the state only inside a handler.
 pub fn show(edit app: App) {
-  bill = app.bill
+  heading(app)
+  ui.separator()
+  ui.label(location(app), style: bold)
+  ui.with_size((width, _) => breakdown(edit app, width))
+  ui.separator()
+  ui.label("Enter open  Esc back  p s g group  q quit", style: dim)
+  handle_keys(edit app)
+}
+
+fn handle_keys(edit app: App) {
+  if ui.is_pressed(:enter) or ui.is_pressed(:right) { app.descend() }
+  if ui.is_pressed(:escape) or ui.is_pressed(:left) or ui.is_pressed(:backspace) { app.go_back() }
+  if ui.is_pressed(:char('p')) { app.group_by(:project) }
+  if ui.is_pressed(:char('s')) { app.group_by(:service) }
+  if ui.is_pressed(:char('g')) { app.group_by(:grant) }
+  if ui.is_pressed(:char('q')) { ui.quit() }
+}
+
+fn heading(app: App) {
   ui.row(gap: 2, () => {
     ui.label("When the Credits Run Out", style: bold)
     ui.spacer()
-    ui.label("Actual to {date(:actual, bill.last_day).text}")
+    ui.label("Actual to {date(:actual, app.report.bill.last_day).text}")
   })
+}
 
-  ui.separator()
-  ui.with_size((width, _) => breakdown(edit app, width))
-  if ui.is_pressed(:char('q'), help: "quit") { ui.quit() }
-  ui.key_help()
+// Says where the treasurer is, as in "All › Blog, by service".
+fn location(app: App) -> Text {
+  var text = "All"
+  for above in app.trail {
+    name = app.place.scope.name(above.grouping, app.report.bill) else panic("one was opened")
+    text.add(" › {name}")
+  }
+
+  "{text}, by {app.place.grouping.name}"
 }
 
 fn breakdown(edit app: App, width: Size) {
-  cells = app.page.rows.map(row => Field.all.map(field => columns.cell(field, row, app.bill)))
-  total = Field.all.map(field => columns.cell(field, app.page.total, app.bill))
-  shown = Field.all.map(field => columns.column(field))
+  fields = columns.fields(app.place.scope, app.place.grouping)
+  cells = app.page.rows.map(row => fields.map(field => columns.cell(field, row, app.report.bill)))
+  total = fields.map(field => columns.cell(field, app.page.total, app.report.bill))
+  shown = fields.map(field => columns.column(field))
   slots = grid.fit(shown, cells + [total], room_beside_scrollbar(width))
   ui.column(style: bold, () => {
     for runs in grid.heading(shown, slots) { line(runs) }
   })
 
-  selected =
-    ui.list("rows", cells.size, app.selected, at => line(grid.line(shown, slots, cells[at])))
+  selected = ui.list("rows", cells.size, app.place.selected, at => {
+    line(grid.line(shown, slots, cells[at]))
+  })
+
   app.select(selected)
   ui.column(style: bold, () => line(grid.line(shown, slots, total)))
 }

@@ -1,11 +1,15 @@
 // A Session runs the view with no terminal.
 import ./fixtures { small_bill }
 
-fn screen_after(keys: Str) -> Text {
+const down = "\x1b[B"
+const back = "\x1b[D"
+
+fn screen_after(keys: Str) -> Text { frame_after(keys).text() }
+
+fn frame_after(keys: Str) -> tui.Frame {
   var app = App.new(small_bill()), session = ui.Session.new((80, 24))
   session.send_keys(keys)
-  frame = session.render((edit provider) => with ui.View = edit provider { show(edit app) })
-  frame.text()
+  session.render((edit provider) => with ui.View = edit provider { show(edit app) })
 }
 
 // Returns the first line that starts with these words, with one space between its cells.
@@ -20,4 +24,36 @@ test "the first screen has each project's credit and cash" {
   expect row(screen, "Blog") == "Blog 6.00 0.00"
   expect row(screen, "Shop") == "Shop 3.00 0.30"
   expect row(screen, "Total") == "Total 9.00 0.30"
+}
+
+test "the bill can be grouped by service or by grant" {
+  expect row(screen_after("s"), "hosting") == "hosting 9.00 0.00"
+  screen = screen_after("g")
+  expect row(screen, "1. Seed") == "1. Seed 4.00"
+  expect row(screen, "2. Main") == "2. Main 5.00"
+  expect row(screen, "Cash") == "Cash 0.30"
+  expect row(screen, "Total") == "Total 9.30"
+}
+
+test "Enter descends from a project to a service to its grants" {
+  screen = screen_after("{down}\r{down}\r")
+  expect screen.contains("All › Shop › hosting, by grant")
+  expect row(screen, "1. Seed") == "1. Seed 1.00"
+}
+
+test "a grant opens to show what it paid for each project" {
+  screen = screen_after("g\r")
+  expect screen.contains("All › 1. Seed, by project")
+  expect row(screen, "Blog") == "Blog 3.00"
+}
+
+test "going back returns to the row that was opened, and stops at the top" {
+  key = each(back, "\x7f", "\x1b", "{back}{back}")
+  expect ui.highlighted_text(frame_after("{down}\r{key}")).starts_with("Shop")
+}
+
+test "one project can't be grouped by project" { expect screen_after("\rp") == screen_after("\r") }
+
+test "a page with no rows has nothing to open" {
+  expect screen_after("g{down}{down}\r\r").contains("All › 3. Spare, by project")
 }
