@@ -1,5 +1,6 @@
 // The state of the interface, and what the treasurer can do to it. It knows nothing of the screen.
 import ./bill { Bill }
+import ./forecast { DayCount }
 import ./report { Page, Report, Row }
 import ./scope { Grouping, Scope }
 
@@ -14,8 +15,8 @@ pub type App {
   pub readonly page: Frozen<Page>,
 }
 
-pub fn App.new(take bill: Bill) -> App {
-  whole = Frozen.of(Report.new(bill))
+pub fn App.new(take bill: Bill, recent_days: DayCount) -> App {
+  whole = Frozen.of(Report.new(bill, recent_days))
   place = Place { scope: Scope {}, grouping: :project }
   App { report: whole, place, page: Frozen.of(whole.page(place.scope, place.grouping)) }
 }

@@ -1,20 +1,28 @@
 // The columns of a page, and what each says about a row.
 import extra/tui { Run }
 import ./bill { Bill }
-import ./figures { money }
+import ./cash_dates { CashDate }
+import ./figures { date, money }
 import ./grid { Column }
+import ./ledger { Basis }
 import ./report { Row }
 import ./scope { Grouping, Scope }
 
-pub type Field = name(Grouping) | credit | cash | paid
+pub type Field = name(Grouping) | credit(Basis) | cash(Basis) | paid(Basis) | cash_from
 
-// A row that has one payer needs only one amount.
+// A row that has one payer needs only one amount for each basis.
 pub fn fields(scope: Scope, grouping: Grouping) -> List<Field> {
-  if grouping is :grant or scope.payer is not none {
-    [:name(grouping), :paid]
-  } else {
-    [:name(grouping), :credit, :cash]
+  var shown: List<Field> = [:name(grouping)]
+  for basis in Basis.all {
+    if grouping is :grant or scope.payer is not none {
+      shown.push(:paid(basis))
+    } else {
+      shown.extend([:credit(basis), :cash(basis)])
+    }
   }
+
+  shown.push(:cash_from)
+  shown
 }
 
 table title_of(grouping: Grouping) -> Str {
@@ -26,17 +34,38 @@ table title_of(grouping: Grouping) -> Str {
 pub fn column(field: Field) -> Column {
   match field {
     :name(grouping) => Column { title: ("", title_of(grouping)), content: :name, priority: 9 }
-    :credit => Column { title: ("Actual", "credit"), content: :number, priority: 4 }
-    :cash => Column { title: ("Actual", "cash"), content: :number, priority: 5 }
-    :paid => Column { title: ("Actual", "paid"), content: :number, priority: 5 }
+    :credit(basis) => amount_column(basis, "credit", if basis is :actual { 4 } else { 1 })
+    :cash(basis) => amount_column(basis, "cash", if basis is :actual { 5 } else { 2 })
+    :paid(basis) => amount_column(basis, "paid", if basis is :actual { 5 } else { 2 })
+    :cash_from => Column { title: ("Costs cash", "from"), content: :words, priority: 8 }
+  }
+}
+
+fn amount_column(basis: Basis, title: Str, priority: Int) -> Column {
+  Column {
+    title: (if basis is :actual { "Actual" } else { "Projected" }, title),
+    content: :number,
+    priority,
+    style: figures.style_of(basis),
   }
 }
 
 pub fn cell(field: Field, row: Row, bill: Bill) -> Run {
   match field {
     :name(grouping) => Run { text: row.scope.name(grouping, bill) else "Total" }
-    :credit => money(row.actual.basis, row.actual.credit())
-    :cash => money(row.actual.basis, row.actual.cash)
-    :paid => money(row.actual.basis, row.actual.credit() + row.actual.cash)
+    :credit(basis) => money(basis, row.totals(basis).credit())
+    :cash(basis) => money(basis, row.totals(basis).cash)
+    :paid(basis) => money(basis, row.totals(basis).credit() + row.totals(basis).cash)
+    :cash_from => cash_from(row.cash_date)
+  }
+}
+
+fn cash_from(cash_date: CashDate) -> Run {
+  match (cash_date.since, cash_date.begins) {
+    (none, some(day)) => date(:projected, day)
+    (some(_), some(day)) => figures.warning("{date(:projected, day).text}, some now")
+    (some(day), none) => figures.warning("since {date(:actual, day).text}")
+    _ if cash_date.is_in_use => figures.marked(:projected, "never")
+    else => figures.aside("no recent use")
   }
 }

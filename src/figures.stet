@@ -23,6 +23,10 @@ pub table style_of(basis: Basis) -> Style {
   :projected => Style { color: :cyan }
 }
 
+pub fn warning(text: Str) -> Run { Run { text, style: Style { color: :yellow } } }
+
+pub fn aside(text: Str) -> Run { Run { text, style: Style { dim: true } } }
+
 expect money(:actual, 123_456_705).text == "1,234,567.05"
 expect money(:projected, 0).text == "~0.00"
 expect date(:projected, 31).text == "~1970-02-01"

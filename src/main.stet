@@ -1,4 +1,4 @@
-// credits GRANTS CHARGES
+// credits GRANTS CHARGES [--recent DAYS]
 //
 // Loads a charity's grants and charges, and shows them until the user quits. It saves nothing.
 import cli
@@ -8,16 +8,20 @@ import terminal
 import extra/term_ui as ui
 import ./app { App }
 import ./bill { Bill }
+import ./forecast { DayCount }
 import ./input { Mistake }
 import ./view
 
 // Shows which donated credit covers each charge, and when the credits run out.
 data Options {
-  grants: cli.File,   // a CSV file with the columns grant, order, amount, starts, expires, services
+  grants: cli.File,  // a CSV file with the columns grant, order, amount, starts, expires, services
   charges: cli.File,  // a CSV file with the columns date, project, service, amount
+  recent: DayCount = 30,  // project the average use of the bill's last DAYS days
 }
 
-Options is cli.Cli { grants as "GRANTS", charges as "CHARGES" }
+Options is cli.Cli {
+  grants as "GRANTS", charges as "CHARGES", recent as "--recent DAYS"
+}
 
 // How long the program has to finish after a signal such as SIGTERM.
 const time_to_stop = 5s
@@ -53,7 +57,7 @@ fn run_on_screen(edit app: App) -> ui.Ending {
 fn main() -> u8 {
   options = cli.read<Options>("credits") catch e { return cli.report(e) }
   bill = load_bill(options) catch e { return io.report(1, "credits: {e.message}") }
-  var app = App.new(bill)
+  var app = App.new(bill, options.recent)
   ending = run_on_screen(edit app) catch e {
     return io.report(1, "credits: can't use the terminal: {e}")
   }

@@ -63,3 +63,16 @@ test "a file that's missing is named" {
   _ = Fs.files.swap_remove("grants.csv")
   expect main() == 1 and Log.lines == [`credits: "grants.csv": no such file or folder`]
 }
+
+test "--recent chooses the days whose use is carried forward" {
+  run_as_written()
+  (days, cash_from) = each(("2", "~2027-01-06"), ("1", "~2027-01-09"))
+  Env.arguments.extend(["--recent", days])
+  Stdin.after(1s, "q")
+  expect main() == 0 and Stdout.out.contains(cash_from)
+}
+
+test "--recent needs at least a day" {
+  Env.arguments.extend(["--recent", "0"])
+  expect main() == 2
+}

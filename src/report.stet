@@ -1,21 +1,50 @@
 // Works out the figures for a page.
 import ./bill { Bill }
+import ./cash_dates { CashDate, CashDates }
+import ./forecast { DayCount, Usage }
+import ./ledger { Basis }
 import ./scope { Grouping, Scope }
 import ./summary { Summary, Totals }
 
-pub data Row { scope: Scope, actual: Totals }
+pub data Row { scope: Scope, actual: Totals, projected: Totals, cash_date: CashDate }
+
+pub fn Row.totals(self, basis: Basis) -> read Totals {
+  if basis is :actual { @actual } else { @projected }
+}
 
 pub data Page { rows: List<Row>, total: Row }
 
-pub type Report { pub readonly bill: Bill, actual: Summary }
+// What follows from carrying the usage forward.
+type Outlook { summary: Summary, cash_dates: CashDates }
 
-pub fn Report.new(take bill: Bill) -> Report {
+fn Outlook.new(bill: Bill, usage: Usage) -> Outlook {
+  projected = forecast.project(bill, usage, Set())
+  Outlook { summary: Summary.new(projected), cash_dates: CashDates.new(bill.actual, projected) }
+}
+
+pub type Report {
+  pub readonly bill: Bill,
+  pub readonly usage: Usage,
+  actual: Summary,
+  outlook: Outlook,
+}
+
+pub fn Report.new(take bill: Bill, recent_days: DayCount) -> Report {
+  usage = forecast.recent_usage(bill, recent_days)
   actual = Summary.new(bill.actual)
-  Report { bill, actual }
+  outlook = Outlook.new(bill, usage)
+  Report { bill, usage, actual, outlook }
 }
 
 pub fn Report.page(self, scope: Scope, grouping: Grouping) -> Page {
   Page { rows: scope.parts(grouping, @bill).map(part => @row(part)), total: @row(scope) }
 }
 
-fn Report.row(self, scope: Scope) -> Row { Row { scope, actual: @actual.totals(scope) } }
+fn Report.row(self, scope: Scope) -> Row {
+  Row {
+    scope,
+    actual: @actual.totals(scope),
+    projected: @outlook.summary.totals(scope),
+    cash_date: @outlook.cash_dates.of(scope),
+  }
+}

@@ -35,6 +35,13 @@ fn heading(app: App) {
     ui.spacer()
     ui.label("Actual to {date(:actual, app.report.bill.last_day).text}")
   })
+
+  usage = app.report.usage
+  ui.label(
+    "~ marks what's projected to {date(:actual, usage.horizon).text}, "
+      + "from the last {usage.days.with_noun("day", "days")} of use",
+    style: figures.style_of(:projected),
+  )
 }
 
 // Says where the treasurer is, as in "All › Blog, by service".

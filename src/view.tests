@@ -7,7 +7,7 @@ const back = "\x1b[D"
 fn screen_after(keys: Str) -> Text { frame_after(keys).text() }
 
 fn frame_after(keys: Str) -> tui.Frame {
-  var app = App.new(small_bill()), session = ui.Session.new((80, 24))
+  var app = App.new(small_bill(), 30), session = ui.Session.new((80, 24))
   session.send_keys(keys)
   session.render((edit provider) => with ui.View = edit provider { show(edit app) })
 }
@@ -18,33 +18,36 @@ fn row(screen: Str, start: Str) -> Text {
   lines.first_where(text => text.starts_with(start)) else panic("no {start} in\n{screen}")
 }
 
-test "the first screen has each project's credit and cash" {
+test "the first screen has each project's credit and cash, and when it will cost cash" {
   screen = screen_after("")
   expect screen.contains("Actual to 2027-01-03")
-  expect row(screen, "Blog") == "Blog 6.00 0.00"
-  expect row(screen, "Shop") == "Shop 3.00 0.30"
-  expect row(screen, "Total") == "Total 9.00 0.30"
+  expect screen.contains("~ marks what's projected to 2027-02-03, from the last 3 days of use")
+  expect row(screen, "Blog") == "Blog 6.00 0.00 ~20.00 ~42.00 ~2027-01-14"
+  expect row(screen, "Shop") == "Shop 3.00 0.30 ~9.00 ~25.10 ~2027-01-13, some now"
+  expect row(screen, "Total") == "Total 9.00 0.30 ~29.00 ~67.10 ~2027-01-13, some now"
 }
 
 test "the bill can be grouped by service or by grant" {
-  expect row(screen_after("s"), "hosting") == "hosting 9.00 0.00"
+  expect row(screen_after("s"), "hosting") == "hosting 9.00 0.00 ~29.00 ~64.00 ~2027-01-13"
+  expect row(screen_after("s"), "domain") == "domain 0.00 0.30 ~0.00 ~3.10 since 2027-01-01"
   screen = screen_after("g")
-  expect row(screen, "1. Seed") == "1. Seed 4.00"
-  expect row(screen, "2. Main") == "2. Main 5.00"
-  expect row(screen, "Cash") == "Cash 0.30"
-  expect row(screen, "Total") == "Total 9.30"
+  expect row(screen, "1. Seed") == "1. Seed 4.00 ~0.00 ~2027-01-13"
+  expect row(screen, "2. Main") == "2. Main 5.00 ~29.00 ~2027-01-13"
+  expect row(screen, "3. Spare") == "3. Spare 0.00 ~0.00 no recent use"
+  expect row(screen, "Cash") == "Cash 0.30 ~67.10 ~2027-01-13, some now"
+  expect row(screen, "Total") == "Total 9.30 ~96.10 ~2027-01-13, some now"
 }
 
 test "Enter descends from a project to a service to its grants" {
   screen = screen_after("{down}\r{down}\r")
   expect screen.contains("All › Shop › hosting, by grant")
-  expect row(screen, "1. Seed") == "1. Seed 1.00"
+  expect row(screen, "1. Seed") == "1. Seed 1.00 ~0.00 ~2027-01-13"
 }
 
 test "a grant opens to show what it paid for each project" {
   screen = screen_after("g\r")
   expect screen.contains("All › 1. Seed, by project")
-  expect row(screen, "Blog") == "Blog 3.00"
+  expect row(screen, "Blog") == "Blog 3.00 ~0.00 ~2027-01-14"
 }
 
 test "going back returns to the row that was opened, and stops at the top" {
