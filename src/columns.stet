@@ -8,7 +8,14 @@ import ./ledger { Basis }
 import ./report { Row }
 import ./scope { Grouping, Scope }
 
-pub type Field = name(Grouping) | credit(Basis) | cash(Basis) | paid(Basis) | cash_from
+pub type Field =
+  | name(Grouping)
+  | credit(Basis)
+  | cash(Basis)
+  | paid(Basis)
+  | expires
+  | unused
+  | cash_from
 
 // A row that has one payer needs only one amount for each basis.
 pub fn fields(scope: Scope, grouping: Grouping) -> List<Field> {
@@ -21,6 +28,7 @@ pub fn fields(scope: Scope, grouping: Grouping) -> List<Field> {
     }
   }
 
+  if grouping is :grant { shown.extend([:unused, :expires]) }
   shown.push(:cash_from)
   shown
 }
@@ -37,6 +45,8 @@ pub fn column(field: Field) -> Column {
     :credit(basis) => amount_column(basis, "credit", if basis is :actual { 4 } else { 1 })
     :cash(basis) => amount_column(basis, "cash", if basis is :actual { 5 } else { 2 })
     :paid(basis) => amount_column(basis, "paid", if basis is :actual { 5 } else { 2 })
+    :expires => Column { title: ("", "Expires"), content: :words, priority: 3 }
+    :unused => Column { title: ("Unused", "at expiry"), content: :number, priority: 6 }
     :cash_from => Column { title: ("Costs cash", "from"), content: :words, priority: 8 }
   }
 }
@@ -56,6 +66,15 @@ pub fn cell(field: Field, row: Row, bill: Bill) -> Run {
     :credit(basis) => money(basis, row.totals(basis).credit())
     :cash(basis) => money(basis, row.totals(basis).cash)
     :paid(basis) => money(basis, row.totals(basis).credit() + row.totals(basis).cash)
+    :expires => match row.scope.grant() {
+      some(at) => date(:actual, bill.actual.grants[at].expires)
+      none => Run { text: "" }
+    }
+    :unused => match row.fate {
+      some(:unused(basis, amount)) => figures.warning(money(basis, amount).text)
+      some(:used_up(basis, _)) => money(basis, 0)
+      none => Run { text: "" }
+    }
     :cash_from => cash_from(row.cash_date)
   }
 }

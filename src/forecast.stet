@@ -55,13 +55,20 @@ fn Rate.cost(self, first_day: Day, last_day: Day) -> Cents {
   @cost_through(last_day) - @cost_through(first_day - 1)
 }
 
-// A rate of under a cent a day has days that cost nothing. A charge begins after any of those, so
-// that its first day is one on which something is really paid.
+// The first day through which the cost comes to `total`.
+fn Rate.day_reaching(self, total: Int) -> Day { @after + (total * @days).ceil_div(@amount) }
+
+// A rate of under a cent a day has days that cost nothing. A charge leaves those off its ends, so
+// that something is really paid on its first day and on its last.
 fn Rate.charge(self, first_day: Day, last_day: Day) -> Charge? {
   amount = @cost(first_day, last_day)
   if amount == 0 { return none }
-  next_cent = @after + ((@cost_through(first_day - 1) + 1) * @days).ceil_div(@amount)
-  Charge { item: @item, first_day: max(first_day, next_cent), last_day, amount }
+  Charge {
+    item: @item,
+    first_day: @day_reaching(@cost_through(first_day - 1) + 1),
+    last_day: @day_reaching(@cost_through(last_day)),
+    amount,
+  }
 }
 
 // Returns the projected charges of all but the excluded projects.

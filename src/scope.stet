@@ -9,11 +9,15 @@ pub data Scope { project: Size? = none, service: Size? = none, payer: Payer? = n
 
 pub type Grouping = project | service | grant
 
+pub fn Scope.grant(self) -> Size? {
+  if @payer is some(:grant(at)) { at } else { none }
+}
+
 // A grant's scope has the items that it could pay for, whether or not it gets to.
 pub fn Scope.has_item(self, item: Item, grants: [Grant]) -> Bool {
   if @project is some(project) and project != item.project { return false }
   if @service is some(service) and service != item.service { return false }
-  if @payer is some(:grant(grant)) { grants[grant].services.has(item.service) } else { true }
+  if @grant() is some(at) { grants[at].services.has(item.service) } else { true }
 }
 
 pub fn Scope.has_payer(self, payer: Payer) -> Bool { @payer is none or @payer == payer }

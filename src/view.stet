@@ -3,7 +3,7 @@ import extra/term_ui as ui
 import extra/tui { Run, Style }
 import ./app { App }
 import ./columns
-import ./figures { date }
+import ./figures { date, money }
 import ./grid
 
 const bold = Style { bold: true }
@@ -42,6 +42,12 @@ fn heading(app: App) {
       + "from the last {usage.days.with_noun("day", "days")} of use",
     style: figures.style_of(:projected),
   )
+  line([
+    Run { text: "Credit expired unused: " },
+    money(:actual, app.report.total_unused(:actual)),
+    Run { text: "    Still to expire unused: " },
+    money(:projected, app.report.total_unused(:projected)),
+  ])
 }
 
 // Says where the treasurer is, as in "All › Blog, by service".

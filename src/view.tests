@@ -31,9 +31,9 @@ test "the bill can be grouped by service or by grant" {
   expect row(screen_after("s"), "hosting") == "hosting 9.00 0.00 ~29.00 ~64.00 ~2027-01-13"
   expect row(screen_after("s"), "domain") == "domain 0.00 0.30 ~0.00 ~3.10 since 2027-01-01"
   screen = screen_after("g")
-  expect row(screen, "1. Seed") == "1. Seed 4.00 ~0.00 ~2027-01-13"
-  expect row(screen, "2. Main") == "2. Main 5.00 ~29.00 ~2027-01-13"
-  expect row(screen, "3. Spare") == "3. Spare 0.00 ~0.00 no recent use"
+  expect row(screen, "1. Seed") == "1. Seed 4.00 ~0.00 0.00 2027-12-31 ~2027-01-13"
+  expect row(screen, "2. Main") == "2. Main 5.00 ~29.00 ~0.00 2027-01-31 ~2027-01-13"
+  expect row(screen, "3. Spare") == "3. Spare 0.00 ~0.00 ~50.00 2027-01-20 no recent use"
   expect row(screen, "Cash") == "Cash 0.30 ~67.10 ~2027-01-13, some now"
   expect row(screen, "Total") == "Total 9.30 ~96.10 ~2027-01-13, some now"
 }
@@ -41,7 +41,7 @@ test "the bill can be grouped by service or by grant" {
 test "Enter descends from a project to a service to its grants" {
   screen = screen_after("{down}\r{down}\r")
   expect screen.contains("All › Shop › hosting, by grant")
-  expect row(screen, "1. Seed") == "1. Seed 1.00 ~0.00 ~2027-01-13"
+  expect row(screen, "1. Seed") == "1. Seed 1.00 ~0.00 0.00 2027-12-31 ~2027-01-13"
 }
 
 test "a grant opens to show what it paid for each project" {
@@ -59,4 +59,9 @@ test "one project can't be grouped by project" { expect screen_after("\rp") == s
 
 test "a page with no rows has nothing to open" {
   expect screen_after("g{down}{down}\r\r").contains("All › 3. Spare, by project")
+}
+
+test "every page says how much credit goes unused" {
+  expect row(screen_after(each("", "\r")), "Credit expired")
+    == "Credit expired unused: 0.00 Still to expire unused: ~50.00"
 }

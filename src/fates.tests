@@ -1,0 +1,37 @@
+import ./fixtures { bill_of, day, small_bill }
+import ./forecast
+
+fn fates_in(bill: Bill) -> List<Fate> {
+  of_grants(bill, forecast.project(bill, forecast.recent_usage(bill, 30), Set()))
+}
+
+test "a grant is used up, or will be, or will expire unused" {
+  expect fates_in(small_bill()) == [
+    :used_up(:actual, day("2027-01-02")),
+    :used_up(:projected, day("2027-01-13")),
+    :unused(:projected, 5000),
+  ]
+}
+
+test "credit that has expired is kept apart from credit that will" {
+  fates = fates_in(
+    bill_of(
+      [
+        "Today,1,5,2027-01-01,2027-01-01,web",
+        "Tomorrow,2,3,2027-01-01,2027-01-02,web",
+        "Empty,3,0,2027-01-01,2027-01-09,web",
+      ],
+      ["2027-01-01,Blog,web,1"],
+    )
+  )
+  expect fates == [:unused(:actual, 400), :unused(:projected, 200), :unused(:actual, 0)]
+  expect total_unused(fates, :actual) == 400 and total_unused(fates, :projected) == 200
+}
+
+test "a grant is used up on the day of its last cent, however slowly it's spent" {
+  bill = bill_of(
+    ["Gift,1,0.02,2027-01-01,2027-12-31,web"],
+    ["2027-01-01,Blog,web,0.01", "2027-01-10,Blog,web,0"],
+  )
+  expect fates_in(bill) == [:used_up(:projected, day("2027-01-20"))]
+}
