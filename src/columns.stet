@@ -2,7 +2,7 @@
 import extra/tui { Run }
 import ./bill { Bill }
 import ./cash_dates { CashDate }
-import ./figures { date, money }
+import ./figures { date, money, plain }
 import ./grid { Column }
 import ./ledger { Basis }
 import ./report { Row }
@@ -62,18 +62,18 @@ fn amount_column(basis: Basis, title: Str, priority: Int) -> Column {
 
 pub fn cell(field: Field, row: Row, bill: Bill) -> Run {
   match field {
-    :name(grouping) => Run { text: row.scope.name(grouping, bill) else "Total" }
+    :name(grouping) => plain(row.scope.name(grouping, bill) else "Total")
     :credit(basis) => money(basis, row.totals(basis).credit())
     :cash(basis) => money(basis, row.totals(basis).cash)
     :paid(basis) => money(basis, row.totals(basis).credit() + row.totals(basis).cash)
     :expires => match row.scope.grant() {
       some(at) => date(:actual, bill.actual.grants[at].expires)
-      none => Run { text: "" }
+      none => plain("")
     }
     :unused => match row.fate {
       some(:unused(basis, amount)) => figures.warning(money(basis, amount).text)
       some(:used_up(basis, _)) => money(basis, 0)
-      none => Run { text: "" }
+      none => plain("")
     }
     :cash_from => cash_from(row.cash_date)
   }

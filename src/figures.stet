@@ -23,6 +23,8 @@ pub table style_of(basis: Basis) -> Style {
   :projected => Style { color: :cyan }
 }
 
+pub fn plain(text: Str) -> Run { Run { text } }
+
 pub fn warning(text: Str) -> Run { Run { text, style: Style { color: :yellow } } }
 
 pub fn aside(text: Str) -> Run { Run { text, style: Style { dim: true } } }

@@ -3,19 +3,26 @@ import extra/term_ui as ui
 import extra/tui { Run, Style }
 import ./app { App }
 import ./columns
-import ./figures { date, money }
+import ./detail
+import ./figures { date, money, plain }
 import ./grid
+
+const least_height_for_detail = 20
 
 const bold = Style { bold: true }
 const dim = Style { dim: true }
 
 // This runs again after every key, so change the state only inside a handler.
 pub fn show(edit app: App) {
-  heading(app)
-  ui.separator()
-  ui.label(location(app), style: bold)
-  ui.with_size((width, _) => breakdown(edit app, width))
-  ui.separator()
+  ui.with_size((width, height) => {
+    heading(app)
+    ui.separator()
+    ui.label(location(app), style: bold)
+    breakdown(edit app, width)
+    ui.separator()
+    if height >= least_height_for_detail { detail_panel(app, height / 5) }
+  })
+
   ui.label("Enter open  Esc back  p s g group  q quit", style: dim)
   handle_keys(edit app)
 }
@@ -43,9 +50,9 @@ fn heading(app: App) {
     style: figures.style_of(:projected),
   )
   line([
-    Run { text: "Credit expired unused: " },
+    plain("Credit expired unused: "),
     money(:actual, app.report.total_unused(:actual)),
-    Run { text: "    Still to expire unused: " },
+    plain("    Still to expire unused: "),
     money(:projected, app.report.total_unused(:projected)),
   ])
 }
@@ -77,6 +84,14 @@ fn breakdown(edit app: App, width: Size) {
 
   app.select(selected)
   ui.column(style: bold, () => line(grid.line(shown, slots, total)))
+}
+
+// Its height doesn't depend on the row, so that the list stays still as the selection moves.
+fn detail_panel(app: App, height: Size) {
+  ui.column(height: :fixed(height), () => {
+    row = app.selected_row() else app.page.total
+    for sentence in detail.of_row(row, app.report.bill) { ui.styled_text(sentence) }
+  })
 }
 
 fn room_beside_scrollbar(width: Size) -> Size { max(width - 1, 0) }

@@ -1,13 +1,14 @@
 // A Session runs the view with no terminal.
-import ./fixtures { small_bill }
+import ./bill { Bill }
+import ./fixtures { bill_of, small_bill }
 
 const down = "\x1b[B"
 const back = "\x1b[D"
 
-fn screen_after(keys: Str) -> Text { frame_after(keys).text() }
+fn screen_after(keys: Str) -> Text { frame_after(keys, small_bill()).text() }
 
-fn frame_after(keys: Str) -> tui.Frame {
-  var app = App.new(small_bill(), 30), session = ui.Session.new((80, 24))
+fn frame_after(keys: Str, bill: Bill) -> tui.Frame {
+  var app = App.new(bill, 30), session = ui.Session.new((80, 24))
   session.send_keys(keys)
   session.render((edit provider) => with ui.View = edit provider { show(edit app) })
 }
@@ -52,7 +53,7 @@ test "a grant opens to show what it paid for each project" {
 
 test "going back returns to the row that was opened, and stops at the top" {
   key = each(back, "\x7f", "\x1b", "{back}{back}")
-  expect ui.highlighted_text(frame_after("{down}\r{key}")).starts_with("Shop")
+  expect ui.highlighted_text(frame_after("{down}\r{key}", small_bill())).starts_with("Shop")
 }
 
 test "one project can't be grouped by project" { expect screen_after("\rp") == screen_after("\r") }
@@ -64,4 +65,28 @@ test "a page with no rows has nothing to open" {
 test "every page says how much credit goes unused" {
   expect row(screen_after(each("", "\r")), "Credit expired")
     == "Credit expired unused: 0.00 Still to expire unused: ~50.00"
+}
+
+test "the selected row says which grants cover it" {
+  screen = screen_after(down)
+  expect row(screen, "Actual:") == "Actual: 1. Seed 1.00 · 2. Main 2.00 · Cash 0.30"
+  expect row(screen, "Projected:") == "Projected: 2. Main ~9.00 · Cash ~25.10"
+  expect screen.contains("Part has cost cash since 2027-01-01. More of it will from ~2027-01-13.")
+}
+
+test "the selected grant says what its terms are, and what becomes of it" {
+  expect screen_after("g").contains("Seed gave 4.00 for 2027-01-01 to 2027-12-31.")
+  expect screen_after("g").contains("It was used up on 2027-01-02.")
+  expect screen_after("g{down}").contains("29.00 is left, and will be used up on ~2027-01-13.")
+  spare = screen_after("g{down}{down}")
+  expect spare.contains("50.00 is left, of which ~50.00 will expire unused.")
+  expect spare.contains("It may pay for video (no charges).")
+}
+
+test "a grant that began before the bill comes with a warning" {
+  bill = bill_of(["Old,1,5,2026-12-01,2027-01-01,web"], ["2027-01-01,Blog,web,1"])
+  screen = frame_after("g", bill).text()
+  expect screen.contains("4.00 of it went unused.")
+  expect screen.contains("It began before the bill, so any earlier use isn't counted.")
+  expect not screen_after("g").contains("It began before")
 }

@@ -1,0 +1,89 @@
+// Describes the selected row in sentences, with what its columns have no room for.
+import extra/tui { Run }
+import ./bill { Bill }
+import ./cash_dates { CashDate }
+import ./fates { Fate }
+import ./figures { date, money, plain }
+import ./ledger { Cents, Grant }
+import ./report { Row }
+import ./scope { Payer }
+import ./summary { Totals }
+
+pub type Sentence = List<Run>
+
+pub fn of_row(row: Row, bill: Bill) -> List<Sentence> {
+  if row.scope.grant() is some(at) and row.fate is some(fate) {
+    return of_grant(bill.actual.grants[at], bill.actual.left[at], fate, bill)
+  }
+
+  [
+    [plain("Actual:    ")] + payers(row.actual, bill),
+    [plain("Projected: ")] + payers(row.projected, bill),
+  ] + cash_so_far(row.cash_date)
+}
+
+fn payers(totals: Totals, bill: Bill) -> Sentence {
+  var runs = List<Run>()
+  for at, amount in totals.by_grant + [totals.cash] {
+    if amount == 0 { continue }
+    payer: Payer = if at < totals.by_grant.size { :grant(at) } else { :cash }
+    if not runs.is_empty() { runs.push(plain(" · ")) }
+    runs.extend([plain("{payer.name(bill)} "), money(totals.basis, amount)])
+  }
+
+  if runs.is_empty() { [plain("nothing")] } else { runs }
+}
+
+fn cash_so_far(cash_date: CashDate) -> List<Sentence> {
+  since = cash_date.since else return []
+  begins = cash_date.begins else return []
+  [
+    [
+      plain("Part has cost cash since "),
+      date(:actual, since),
+      plain(". More of it will from "),
+      date(:projected, begins),
+      plain("."),
+    ],
+  ]
+}
+
+fn of_grant(grant: Grant, left: Cents, fate: Fate, bill: Bill) -> List<Sentence> {
+  terms = "{grant.name} gave {money(:actual, grant.amount).text} "
+    + "for {date(:actual, grant.starts).text} to {date(:actual, grant.expires).text}."
+  var sentences: List<Sentence> = [[plain(terms)], balance(left, fate), services(grant, bill)]
+  if grant.starts < bill.first_day {
+    sentences.push([figures.warning("It began before the bill, so any earlier use isn't counted.")])
+  }
+
+  sentences
+}
+
+fn balance(left: Cents, fate: Fate) -> Sentence {
+  match fate {
+    :used_up(:actual, day) => [plain("It was used up on "), date(:actual, day), plain(".")]
+    :unused(:actual, amount) => [money(:actual, amount), plain(" of it went unused.")]
+    :used_up(:projected, day) => [
+      money(:actual, left),
+      plain(" is left, and will be used up on "),
+      date(:projected, day),
+      plain("."),
+    ]
+    :unused(:projected, amount) => [
+      money(:actual, left),
+      plain(" is left, of which "),
+      money(:projected, amount),
+      plain(" will expire unused."),
+    ]
+  }
+}
+
+// A service with no charges may be spelled differently in the two files, so point it out.
+fn services(grant: Grant, bill: Bill) -> Sentence {
+  names = grant.services.map(service => {
+    is_charged = bill.items.any(item => item.service == service)
+    "{bill.services[service]}{if is_charged { "" } else { " (no charges)" }}"
+  })
+
+  [plain("It may pay for {names.join(", ")}.")]
+}
