@@ -1,10 +1,10 @@
 // The state of the interface, and what the treasurer can do to it. It knows nothing of the screen.
 import ./bill { Bill }
 import ./forecast { DayCount }
-import ./report { Page, Report, Row }
+import ./report { Entry, Listing, Page, Report, Row }
 import ./scope { Grouping, Scope }
 
-pub data Place { scope: Scope, grouping: Grouping, selected: Size = 0 }
+pub data Place { scope: Scope, listing: Listing, selected: Size = 0 }
 
 // The state is copied at each key, so whatever is large is Frozen.
 pub type App {
@@ -17,30 +17,49 @@ pub type App {
 
 pub fn App.new(take bill: Bill, recent_days: DayCount) -> App {
   whole = Frozen.of(Report.new(bill, recent_days))
-  place = Place { scope: Scope {}, grouping: :project }
-  App { report: whole, place, page: Frozen.of(whole.page(place.scope, place.grouping)) }
+  place = Place { scope: Scope {}, listing: :by(:project) }
+  App { report: whole, place, page: Frozen.of(whole.page(place.scope, place.listing)) }
 }
 
 fn App.go_to(edit self, place: Place) {
   @place = place
-  @page = Frozen.of(@report.page(place.scope, place.grouping))
+  @page = Frozen.of(@report.page(place.scope, place.listing))
 }
 
 pub fn App.select(edit self, row: Size) { @place.selected = row }
 
 pub fn App.selected_row(self) -> read Row? { @page.rows.get(@place.selected) }
 
-pub fn App.group_by(edit self, grouping: Grouping) {
-  if grouping != @place.grouping and not @place.scope.is_within_one(grouping) {
-    @go_to(Place { scope: @place.scope, grouping })
+pub fn App.selected_entry(self) -> Entry? { @page.entries.get(@place.selected) }
+
+// Lists the same scope in another way.
+pub fn App.list(edit self, listing: Listing) {
+  if listing == @place.listing { return }
+  if listing is :by(grouping) and @place.scope.is_within_one(grouping) { return }
+
+  // Charges are a step down, from which going back returns to the rows. Regrouping undoes it too.
+  if listing is :charges {
+    @trail.push(@place)
+  } else if @trail.last()?.scope == @place.scope {
+    _ = @trail.pop()
   }
+
+  @open(@place.scope, listing)
 }
 
 pub fn App.descend(edit self) {
   scope = @selected_row()?.scope else return
-  grouping = Grouping.all.first_where(next => not scope.is_within_one(next)) else return
   @trail.push(@place)
-  @go_to(Place { scope, grouping })
+  @open(scope, match Grouping.all.first_where(grouping => not scope.is_within_one(grouping)) {
+    some(grouping) => :by(grouping)
+    none => :charges
+  })
+}
+
+// A list of charges opens at its latest actual one, where the projected ones take over.
+fn App.open(edit self, scope: Scope, listing: Listing) {
+  @go_to(Place { scope, listing })
+  if @page.entries.find_last_where(entry => entry.basis is :actual) is some(at) { @select(at) }
 }
 
 pub fn App.go_back(edit self) {

@@ -48,6 +48,8 @@ fn paying_since(actual: Ledger) -> Map<Item, Day> {
   since
 }
 
+pub fn CashDates.of_item(self, item: Item) -> CashDate { @by_item.get(item) else CashDate {} }
+
 pub fn CashDates.of(self, scope: Scope) -> CashDate {
   var all = CashDate {}
   for item, date in @by_item {

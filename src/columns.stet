@@ -79,7 +79,7 @@ pub fn cell(field: Field, row: Row, bill: Bill) -> Run {
   }
 }
 
-fn cash_from(cash_date: CashDate) -> Run {
+pub fn cash_from(cash_date: CashDate) -> Run {
   match (cash_date.since, cash_date.begins) {
     (none, some(day)) => date(:projected, day)
     (some(_), some(day)) => figures.warning("{date(:projected, day).text}, some now")

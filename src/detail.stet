@@ -2,10 +2,11 @@
 import extra/tui { Run }
 import ./bill { Bill }
 import ./cash_dates { CashDate }
+import ./columns
 import ./fates { Fate }
 import ./figures { date, money, plain }
-import ./ledger { Cents, Grant }
-import ./report { Row }
+import ./ledger { Basis, Cents, Grant }
+import ./report { Entry, Report, Row }
 import ./scope { Payer }
 import ./summary { Totals }
 
@@ -22,16 +23,40 @@ pub fn of_row(row: Row, bill: Bill) -> List<Sentence> {
   ] + cash_so_far(row.cash_date)
 }
 
-fn payers(totals: Totals, bill: Bill) -> Sentence {
-  var runs = List<Run>()
-  for at, amount in totals.by_grant + [totals.cash] {
-    if amount == 0 { continue }
-    payer: Payer = if at < totals.by_grant.size { :grant(at) } else { :cash }
-    if not runs.is_empty() { runs.push(plain(" · ")) }
-    runs.extend([plain("{payer.name(bill)} "), money(totals.basis, amount)])
+pub fn of_charge(entry: Entry, report: Report) -> List<Sentence> {
+  split = report.split(entry)
+  charge = split.charge
+  var days: Sentence = [date(entry.basis, charge.first_day)]
+  if charge.last_day > charge.first_day {
+    days.extend([plain(" to "), date(entry.basis, charge.last_day)])
   }
 
-  if runs.is_empty() { [plain("nothing")] } else { runs }
+  project = report.bill.projects[charge.item.project]
+  service = report.bill.services[charge.item.service]
+  [
+    [plain("{project} › {service}: {entry.basis.name} charge for ")] + days,
+    [money(entry.basis, charge.amount), plain(" = ")]
+      + payments(entry.basis, Payer.of_split(split), " + ", report.bill),
+    [plain("Costs cash: "), columns.cash_from(report.cash_date_of(charge.item))],
+  ]
+}
+
+fn payers(totals: Totals, bill: Bill) -> Sentence {
+  var paid = List<(Payer, Cents)>()
+  for at, amount in totals.by_grant { paid.push((:grant(at), amount)) }
+  paid.push((:cash, totals.cash))
+  payments(totals.basis, paid.filter(((_, amount)) => amount > 0), " · ", bill)
+}
+
+fn payments(basis: Basis, paid: [(Payer, Cents)], separator: Str, bill: Bill) -> Sentence {
+  if paid.is_empty() { return [plain("nothing")] }
+  var runs = List<Run>()
+  for at, (payer, amount) in paid {
+    if at > 0 { runs.push(plain(separator)) }
+    runs.extend([plain("{payer.name(bill)} "), money(basis, amount)])
+  }
+
+  runs
 }
 
 fn cash_so_far(cash_date: CashDate) -> List<Sentence> {

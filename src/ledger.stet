@@ -20,6 +20,8 @@ pub data Credit { grant: Size, amount: Cents }
 // A charge, and how it was paid.
 pub data Split { charge: Charge, credits: List<Credit>, cash: Cents }
 
+pub fn Split.is_divided(self) -> Bool { @credits.size + min(@cash, 1) > 1 }
+
 pub type Basis = actual | projected
 
 pub fn Grant.may_pay(self, service: Size, first_day: Day, last_day: Day) -> Bool {

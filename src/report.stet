@@ -3,7 +3,7 @@ import ./bill { Bill }
 import ./cash_dates { CashDate, CashDates }
 import ./fates { Fate }
 import ./forecast { DayCount, Usage }
-import ./ledger { Basis, Cents }
+import ./ledger { Basis, Cents, Item, Ledger, Split }
 import ./scope { Grouping, Scope }
 import ./summary { Summary, Totals }
 
@@ -20,14 +20,29 @@ pub fn Row.totals(self, basis: Basis) -> read Totals {
   if basis is :actual { @actual } else { @projected }
 }
 
-pub data Page { rows: List<Row>, total: Row }
+// A charge, by its position in the actual or the projected ledger.
+pub data Entry { basis: Basis, at: Size }
+
+pub type Listing = by(Grouping) | charges
+
+// A page has rows or entries, as its listing says.
+pub data Page {
+  rows: List<Row> = [],
+  entries: List<Entry> = [],
+  // These two help to size the columns. A charge with several payers empties a grant, so they're
+  // few.
+  largest_charge: Cents = 0,
+  divided: List<Entry> = [],
+  total: Row,
+}
 
 // What follows from carrying the usage forward.
-type Outlook { summary: Summary, cash_dates: CashDates, fates: List<Fate> }
+type Outlook { ledger: Ledger, summary: Summary, cash_dates: CashDates, fates: List<Fate> }
 
 fn Outlook.new(bill: Bill, usage: Usage) -> Outlook {
   projected = forecast.project(bill, usage, Set())
   Outlook {
+    ledger: projected,
     summary: Summary.new(projected),
     cash_dates: CashDates.new(bill.actual, projected),
     fates: fates.of_grants(bill, projected),
@@ -52,9 +67,30 @@ pub fn Report.total_unused(self, basis: Basis) -> Cents {
   fates.total_unused(@outlook.fates, basis)
 }
 
-pub fn Report.page(self, scope: Scope, grouping: Grouping) -> Page {
-  Page { rows: scope.parts(grouping, @bill).map(part => @row(part)), total: @row(scope) }
+pub fn Report.page(self, scope: Scope, listing: Listing) -> Page {
+  var page = Page { total: @row(scope) }
+  match listing {
+    :by(grouping) => page.rows = scope.parts(grouping, @bill).map(part => @row(part))
+    :charges => for basis in Basis.all {
+      for at, split in @ledger(basis).splits {
+        if not scope.has_split(split, @bill.actual.grants) { continue }
+        page.entries.push(Entry { basis, at })
+        page.largest_charge = max(page.largest_charge, split.charge.amount)
+        if split.is_divided() { page.divided.push(Entry { basis, at }) }
+      }
+    }
+  }
+
+  page
 }
+
+fn Report.ledger(self, basis: Basis) -> read Ledger {
+  if basis is :actual { @bill.actual } else { @outlook.ledger }
+}
+
+pub fn Report.split(self, entry: Entry) -> read Split { @ledger(entry.basis).splits[entry.at] }
+
+pub fn Report.cash_date_of(self, item: Item) -> CashDate { @outlook.cash_dates.of_item(item) }
 
 fn Report.row(self, scope: Scope) -> Row {
   Row {

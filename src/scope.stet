@@ -1,8 +1,15 @@
 // A part of the bill, and the ways to break one down. Each row on the screen stands for a scope.
 import ./bill { Bill }
-import ./ledger { Grant, Item }
+import ./ledger { Cents, Grant, Item, Split }
 
 pub type Payer = grant(Size) | cash
+
+// Returns who paid part of a charge, and how much.
+pub fn Payer.of_split(split: Split) -> List<(Payer, Cents)> {
+  var payments = split.credits.map(credit => (Payer.grant(credit.grant), credit.amount))
+  if split.cash > 0 { payments.push((:cash, split.cash)) }
+  payments
+}
 
 // A field that's none leaves nothing out, so `Scope {}` is the whole bill.
 pub data Scope { project: Size? = none, service: Size? = none, payer: Payer? = none }
@@ -21,6 +28,11 @@ pub fn Scope.has_item(self, item: Item, grants: [Grant]) -> Bool {
 }
 
 pub fn Scope.has_payer(self, payer: Payer) -> Bool { @payer is none or @payer == payer }
+
+pub fn Scope.has_split(self, split: Split, grants: [Grant]) -> Bool {
+  @has_item(split.charge.item, grants)
+    and (@payer is none or Payer.of_split(split).any(((payer, _)) => @payer == payer))
+}
 
 pub fn Scope.is_within_one(self, grouping: Grouping) -> Bool {
   match grouping {

@@ -2,10 +2,14 @@
 import extra/term_ui as ui
 import extra/tui { Run, Style }
 import ./app { App }
+import ./charge_columns
 import ./columns
 import ./detail
 import ./figures { date, money, plain }
 import ./grid
+import ./ledger { Basis }
+import ./report { Entry }
+import ./scope { Grouping }
 
 const least_height_for_detail = 20
 
@@ -18,21 +22,26 @@ pub fn show(edit app: App) {
     heading(app)
     ui.separator()
     ui.label(location(app), style: bold)
-    breakdown(edit app, width)
+    match app.place.listing {
+      :by(grouping) => breakdown(edit app, grouping, width)
+      :charges => charge_list(edit app, width)
+    }
+
     ui.separator()
     if height >= least_height_for_detail { detail_panel(app, height / 5) }
   })
 
-  ui.label("Enter open  Esc back  p s g group  q quit", style: dim)
+  ui.label("Enter open  Esc back  p s g group  c charges  q quit", style: dim)
   handle_keys(edit app)
 }
 
 fn handle_keys(edit app: App) {
   if ui.is_pressed(:enter) or ui.is_pressed(:right) { app.descend() }
   if ui.is_pressed(:escape) or ui.is_pressed(:left) or ui.is_pressed(:backspace) { app.go_back() }
-  if ui.is_pressed(:char('p')) { app.group_by(:project) }
-  if ui.is_pressed(:char('s')) { app.group_by(:service) }
-  if ui.is_pressed(:char('g')) { app.group_by(:grant) }
+  if ui.is_pressed(:char('p')) { app.list(:by(:project)) }
+  if ui.is_pressed(:char('s')) { app.list(:by(:service)) }
+  if ui.is_pressed(:char('g')) { app.list(:by(:grant)) }
+  if ui.is_pressed(:char('c')) { app.list(:charges) }
   if ui.is_pressed(:char('q')) { ui.quit() }
 }
 
@@ -61,36 +70,79 @@ fn heading(app: App) {
 fn location(app: App) -> Text {
   var text = "All"
   for above in app.trail {
-    name = app.place.scope.name(above.grouping, app.report.bill) else panic("one was opened")
+    if above.scope == app.place.scope { continue }
+    :by(grouping) = above.listing else panic("a charge can't be opened")
+    name = app.place.scope.name(grouping, app.report.bill) else panic("one was opened")
     text.add(" › {name}")
   }
 
-  "{text}, by {app.place.grouping.name}"
+  match app.place.listing {
+    :by(grouping) => "{text}, by {grouping.name}"
+    :charges => "{text}, each charge"
+  }
 }
 
-fn breakdown(edit app: App, width: Size) {
-  fields = columns.fields(app.place.scope, app.place.grouping)
-  cells = app.page.rows.map(row => fields.map(field => columns.cell(field, row, app.report.bill)))
+fn breakdown(edit app: App, grouping: Grouping, width: Size) {
+  fields = columns.fields(app.place.scope, grouping)
+  rows = app.page.rows.map(row => fields.map(field => columns.cell(field, row, app.report.bill)))
   total = fields.map(field => columns.cell(field, app.page.total, app.report.bill))
   shown = fields.map(field => columns.column(field))
-  slots = grid.fit(shown, cells + [total], room_beside_scrollbar(width))
+  slots = grid.fit(shown, rows + [total], room_beside_scrollbar(width))
+  app.select(scrolling_table(shown, slots, rows.size, app.place.selected, [total], at => rows[at]))
+}
+
+fn charge_list(edit app: App, width: Size) {
+  page = app.page
+  fields = charge_columns.fields(app.place.scope)
+  totals = Basis.all.map(basis => {
+    fields.map(field => charge_columns.total_cell(field, basis, page.total))
+  })
+
+  widest = fields.map(field => charge_columns.widest_cell(field, page.largest_charge, app.report))
+  shown = fields.map(field => charge_columns.column(field))
+  divided = page.divided.map(entry => charge_cells(fields, entry, app))
+  slots = grid.fit(shown, totals + [widest] + divided, room_beside_scrollbar(width))
+  selected = scrolling_table(shown, slots, page.entries.size, app.place.selected, totals, at => {
+    charge_cells(fields, page.entries[at], app)
+  })
+
+  app.select(selected)
+}
+
+fn charge_cells(fields: [charge_columns.Field], entry: Entry, app: App) -> List<Run> {
+  fields.map(field => charge_columns.cell(field, entry, app.place.scope, app.report))
+}
+
+// Draws rows that scroll between a heading and totals, and returns the one that's selected.
+fn scrolling_table(
+  shown: [grid.Column],
+  slots: [grid.Slot],
+  count: Size,
+  selected: Size,
+  totals: [List<Run>],
+  cells_at: fn(Size) -> List<Run>,
+) -> Size {
   ui.column(style: bold, () => {
     for runs in grid.heading(shown, slots) { line(runs) }
   })
 
-  selected = ui.list("rows", cells.size, app.place.selected, at => {
-    line(grid.line(shown, slots, cells[at]))
+  chosen = ui.list("rows", count, selected, at => line(grid.line(shown, slots, cells_at(at))))
+  ui.column(style: bold, () => {
+    for cells in totals { line(grid.line(shown, slots, cells)) }
   })
 
-  app.select(selected)
-  ui.column(style: bold, () => line(grid.line(shown, slots, total)))
+  chosen
 }
 
 // Its height doesn't depend on the row, so that the list stays still as the selection moves.
 fn detail_panel(app: App, height: Size) {
+  sentences = match app.selected_entry() {
+    some(entry) => detail.of_charge(entry, app.report)
+    none => detail.of_row(app.selected_row() else app.page.total, app.report.bill)
+  }
+
   ui.column(height: :fixed(height), () => {
-    row = app.selected_row() else app.page.total
-    for sentence in detail.of_row(row, app.report.bill) { ui.styled_text(sentence) }
+    for sentence in sentences { ui.styled_text(sentence) }
   })
 }
 

@@ -90,3 +90,34 @@ test "a grant that began before the bill comes with a warning" {
   expect screen.contains("It began before the bill, so any earlier use isn't counted.")
   expect not screen_after("g").contains("It began before")
 }
+
+test "a project's charges are listed with their payers, and have two totals" {
+  screen = screen_after("\rc")
+  expect screen.contains("All › Blog, each charge")
+  expect row(screen, "2027-01-02") == "2027-01-02 1 hosting 2.00 2.00 0.00 1. Seed + 2. Main"
+  expect row(screen, "~2027-01-04") == "~2027-01-04 9 hosting ~18.00 ~18.00 ~0.00 2. Main"
+  expect row(screen, "Actual 6") == "Actual 6.00 6.00 0.00"
+  expect row(screen, "~Projected") == "~Projected ~62.00 ~20.00 ~42.00"
+}
+
+test "the list opens at the latest actual charge, and says how the selected one divides" {
+  expect screen_after("\rc").contains("Blog › hosting: actual charge for 2027-01-03")
+  expect screen_after("\rc\x1b[A").contains("2.00 = 1. Seed 1.00 + 2. Main 1.00")
+  screen = screen_after("\rc{down}")
+  expect screen.contains("Blog › hosting: projected charge for ~2027-01-04 to ~2027-01-12")
+  expect screen.contains("~18.00 = 2. Main ~18.00")
+  expect screen.contains("Costs cash: ~2027-01-14")
+}
+
+test "descending ends at the charges that one grant paid, with its share of each" {
+  screen = screen_after("\r\r\r\r")
+  expect screen.contains("All › Blog › hosting › 1. Seed, each charge")
+  expect row(screen, "2027-01-02") == "2027-01-02 1 2.00 1.00 1. Seed + 2. Main ~2027-01-14"
+  expect row(screen, "Actual 3") == "Actual 3.00"
+  expect not screen.lines().any(text => text.starts_with("2027-01-03"))
+}
+
+test "going back from the charges returns to the rows" {
+  expect screen_after("{down}c{back}") == screen_after(down)
+  expect screen_after("\rcg{back}") == screen_after("")
+}
