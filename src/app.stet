@@ -8,7 +8,7 @@ pub data Place { scope: Scope, listing: Listing, selected: Size = 0 }
 
 // The state is copied at each key, so whatever is large is Frozen.
 pub type App {
-  pub readonly report: Frozen<Report>,
+  pub readonly report: Report,
   pub readonly place: Place,
   // The places that led here, from the top down.
   pub readonly trail: List<Place> = [],
@@ -16,7 +16,7 @@ pub type App {
 }
 
 pub fn App.new(take bill: Bill, recent_days: DayCount) -> App {
-  whole = Frozen.of(Report.new(bill, recent_days))
+  whole = Report.new(bill, recent_days)
   place = Place { scope: Scope {}, listing: :by(:project) }
   App { report: whole, place, page: Frozen.of(whole.page(place.scope, place.listing)) }
 }
@@ -64,4 +64,20 @@ fn App.open(edit self, scope: Scope, listing: Listing) {
 
 pub fn App.go_back(edit self) {
   if @trail.pop() is some(place) { @go_to(place) }
+}
+
+// The project of the selected row, or else the one that the page is within.
+pub fn App.selected_project(self) -> Size? { (@selected_row()?.scope else @place.scope).project }
+
+// Excludes the selected project, or puts it back.
+pub fn App.toggle_project(edit self) {
+  project = @selected_project() else return
+  var projects = @report.excluded
+  if not projects.add(project) { _ = projects.swap_remove(project) }
+  @preview_without(projects)
+}
+
+pub fn App.preview_without(edit self, take projects: Set<Size>) {
+  @report.preview_without(projects)
+  @go_to(@place)
 }

@@ -16,9 +16,10 @@ pub type Field =
   | expires
   | unused
   | cash_from
+  | moves
 
 // A row that has one payer needs only one amount for each basis.
-pub fn fields(scope: Scope, grouping: Grouping) -> List<Field> {
+pub fn fields(scope: Scope, grouping: Grouping, is_preview: Bool) -> List<Field> {
   var shown: List<Field> = [:name(grouping)]
   for basis in Basis.all {
     if grouping is :grant or scope.payer is not none {
@@ -30,6 +31,7 @@ pub fn fields(scope: Scope, grouping: Grouping) -> List<Field> {
 
   if grouping is :grant { shown.extend([:unused, :expires]) }
   shown.push(:cash_from)
+  if is_preview { shown.push(:moves) }
   shown
 }
 
@@ -48,6 +50,7 @@ pub fn column(field: Field) -> Column {
     :expires => Column { title: ("", "Expires"), content: :words, priority: 3 }
     :unused => Column { title: ("Unused", "at expiry"), content: :number, priority: 6 }
     :cash_from => Column { title: ("Costs cash", "from"), content: :words, priority: 8 }
+    :moves => Column { title: ("Date", "moves"), content: :number, priority: 7 }
   }
 }
 
@@ -76,10 +79,16 @@ pub fn cell(field: Field, row: Row, bill: Bill) -> Run {
       none => plain("")
     }
     :cash_from => cash_from(row.cash_date)
+    :moves => if row.cash_date is some(previewed) {
+      movement(row.baseline, previewed)
+    } else {
+      plain("")
+    }
   }
 }
 
-pub fn cash_from(cash_date: CashDate) -> Run {
+pub fn cash_from(unless_excluded: CashDate?) -> Run {
+  cash_date = unless_excluded else return figures.preview("excluded")
   match (cash_date.since, cash_date.begins) {
     (none, some(day)) => date(:projected, day)
     (some(_), some(day)) => figures.warning("{date(:projected, day).text}, some now")
@@ -87,4 +96,17 @@ pub fn cash_from(cash_date: CashDate) -> Run {
     _ if cash_date.is_in_use => figures.marked(:projected, "never")
     else => figures.aside("no recent use")
   }
+}
+
+fn movement(baseline: CashDate, previewed: CashDate) -> Run {
+  if baseline.begins == previewed.begins { return figures.aside("same") }
+  text = match (baseline.begins, previewed.begins) {
+    (some(before), some(after)) => {
+      "{if after > before { "+" } else { "-" }}{(after - before).abs().with_noun("day", "days")}"
+    }
+    (none, _) => "later"  // It was costing cash already.
+    (_, none) => "gone"
+  }
+
+  figures.preview(figures.marked(:projected, text).text)
 }

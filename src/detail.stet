@@ -1,7 +1,6 @@
 // Describes the selected row in sentences, with what its columns have no room for.
 import extra/tui { Run }
 import ./bill { Bill }
-import ./cash_dates { CashDate }
 import ./columns
 import ./fates { Fate }
 import ./figures { date, money, plain }
@@ -20,7 +19,7 @@ pub fn of_row(row: Row, bill: Bill) -> List<Sentence> {
   [
     [plain("Actual:    ")] + payers(row.actual, bill),
     [plain("Projected: ")] + payers(row.projected, bill),
-  ] + cash_so_far(row.cash_date)
+  ] + about_cash_date(row)
 }
 
 pub fn of_charge(entry: Entry, report: Report) -> List<Sentence> {
@@ -59,9 +58,13 @@ fn payments(basis: Basis, paid: [(Payer, Cents)], separator: Str, bill: Bill) ->
   runs
 }
 
-fn cash_so_far(cash_date: CashDate) -> List<Sentence> {
-  since = cash_date.since else return []
-  begins = cash_date.begins else return []
+fn about_cash_date(row: Row) -> List<Sentence> {
+  if row.cash_date != row.baseline {
+    return [[plain("Costs cash, without the preview: "), columns.cash_from(row.baseline)]]
+  }
+
+  since = row.baseline.since else return []
+  begins = row.baseline.begins else return []
   [
     [
       plain("Part has cost cash since "),

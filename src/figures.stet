@@ -27,6 +27,8 @@ pub fn plain(text: Str) -> Run { Run { text } }
 
 pub fn warning(text: Str) -> Run { Run { text, style: Style { color: :yellow } } }
 
+pub fn preview(text: Str) -> Run { Run { text, style: Style { color: :magenta, bold: true } } }
+
 pub fn aside(text: Str) -> Run { Run { text, style: Style { dim: true } } }
 
 expect money(:actual, 123_456_705).text == "1,234,567.05"

@@ -8,7 +8,7 @@ import ./detail
 import ./figures { date, money, plain }
 import ./grid
 import ./ledger { Basis }
-import ./report { Entry }
+import ./report { Entry, Report }
 import ./scope { Grouping }
 
 const least_height_for_detail = 20
@@ -20,7 +20,7 @@ const dim = Style { dim: true }
 pub fn show(edit app: App) {
   ui.with_size((width, height) => {
     heading(app)
-    ui.separator()
+    if app.report.is_preview() { preview_banner(app.report) } else { ui.separator() }
     ui.label(location(app), style: bold)
     match app.place.listing {
       :by(grouping) => breakdown(edit app, grouping, width)
@@ -31,7 +31,7 @@ pub fn show(edit app: App) {
     if height >= least_height_for_detail { detail_panel(app, height / 5) }
   })
 
-  ui.label("Enter open  Esc back  p s g group  c charges  q quit", style: dim)
+  ui.label(key_hints(app), style: dim)
   handle_keys(edit app)
 }
 
@@ -42,7 +42,19 @@ fn handle_keys(edit app: App) {
   if ui.is_pressed(:char('s')) { app.list(:by(:service)) }
   if ui.is_pressed(:char('g')) { app.list(:by(:grant)) }
   if ui.is_pressed(:char('c')) { app.list(:charges) }
+  if ui.is_pressed(:char('x')) { app.toggle_project() }
+  if ui.is_pressed(:char('u')) { app.preview_without(Set()) }
   if ui.is_pressed(:char('q')) { ui.quit() }
+}
+
+fn key_hints(app: App) -> Text {
+  toggle = match app.selected_project() {
+    some(project) if app.report.excludes(project) => "x put back  "
+    some(_) => "x exclude  "
+    none => ""
+  }
+
+  "Enter open  Esc back  p s g group  c charges  {toggle}q quit"
 }
 
 fn heading(app: App) {
@@ -58,12 +70,22 @@ fn heading(app: App) {
       + "from the last {usage.days.with_noun("day", "days")} of use",
     style: figures.style_of(:projected),
   )
-  line([
+  var unused: List<Run> = [
     plain("Credit expired unused: "),
     money(:actual, app.report.total_unused(:actual)),
-    plain("    Still to expire unused: "),
+    plain("  Still to expire unused: "),
     money(:projected, app.report.total_unused(:projected)),
-  ])
+  ]
+  if app.report.is_preview() {
+    unused.extend([plain(", was "), money(:projected, app.report.unused_without_preview())])
+  }
+
+  line(unused)
+}
+
+fn preview_banner(shown: Report) {
+  names = shown.excluded.map(project => shown.bill.projects[project])
+  line([figures.preview("Preview (u ends it) without {names.join(", ")}")])
 }
 
 // Says where the treasurer is, as in "All › Blog, by service".
@@ -83,7 +105,7 @@ fn location(app: App) -> Text {
 }
 
 fn breakdown(edit app: App, grouping: Grouping, width: Size) {
-  fields = columns.fields(app.place.scope, grouping)
+  fields = columns.fields(app.place.scope, grouping, app.report.is_preview())
   rows = app.page.rows.map(row => fields.map(field => columns.cell(field, row, app.report.bill)))
   total = fields.map(field => columns.cell(field, app.page.total, app.report.bill))
   shown = fields.map(field => columns.column(field))

@@ -121,3 +121,44 @@ test "going back from the charges returns to the rows" {
   expect screen_after("{down}c{back}") == screen_after(down)
   expect screen_after("\rcg{back}") == screen_after("")
 }
+
+test "excluding a project shows how the date moves for the others" {
+  screen = screen_after("{down}x")
+  expect screen.contains("Preview (u ends it) without Shop")
+  expect row(screen, "Blog") == "Blog 6.00 0.00 ~29.00 ~33.00 ~2027-01-18 ~+4 days"
+  expect row(screen, "Shop") == "Shop 3.00 0.30 ~0.00 ~0.00 excluded"
+  expect row(screen, "Total") == "Total 9.00 0.30 ~29.00 ~33.00 ~2027-01-18 ~+5 days"
+  expect screen.contains("Costs cash, without the preview: ~2027-01-13, some now")
+}
+
+test "the date can't move past the grant's expiry, and the rest of the credit goes unused" {
+  screen = screen_after("x")
+  expect row(screen, "Shop").ends_with("~2027-02-01, some now ~+19 days")
+  expect screen.contains("Still to expire unused: ~51.00, was ~50.00")
+}
+
+test "the preview holds on every page" {
+  expect row(screen_after("{down}xs"), "domain") == "domain 0.00 0.30 ~0.00 ~0.00 excluded"
+  expect row(screen_after("xs"), "domain").ends_with("since 2027-01-01 same")
+  charges = screen_after("\rcx")
+  expect row(charges, "~Projected") == "~Projected ~0.00 ~0.00 ~0.00"
+  expect charges.contains("Costs cash: excluded")
+}
+
+test "a project is put back by x, and all of them by u" {
+  expect screen_after("x{down}x").contains("without Blog, Shop")
+  expect screen_after("xx") == screen_after("")
+  expect screen_after("x{down}xu") == screen_after(down)
+}
+
+test "x does nothing where no project is selected" {
+  expect screen_after("sx") == screen_after("s")
+}
+
+test "a preview can give credit to a project that's costing cash, or end its cash for good" {
+  charges = ["2027-01-01,Blog,web,1", "2027-01-01,Shop,web,1"]
+  brief = bill_of(["Gift,1,1,2027-01-02,2027-01-31,web"], charges)
+  expect row(frame_after("x", brief).text(), "Shop").ends_with("~2027-01-03 ~later")
+  lasting = bill_of(["Gift,1,3000000,2027-01-01,9999-12-31,web"], charges)
+  expect row(frame_after("x", lasting).text(), "Shop").ends_with("~never ~gone")
+}
