@@ -1,0 +1,213 @@
+// Compares reports on small, generated bills with a model that pays one cent at a time, and
+// projects one day at a time. The model calls none of the program's code.
+import time
+import ./fixtures { bill_of }
+import ./scope { Payer }
+
+type Name = a | b | c  // With only three, projects often compete for a grant.
+type Small = Int where 0 <= it <= 12
+
+data Gift { order: Name, cents: u8, starts: Small, length: Small, services: [Name; 2] }
+data Use { day: Small, project: Name, service: Name, cents: Small }
+data World { gifts: [Gift; 3], first: Use, rest: [Use?; 10], recent: Small, excluded: [Name?; 2] }
+
+fn Gift.expires(self) -> Int { @starts + 2 * @length }
+
+fn World.uses(self) -> List<Use> { @rest.filter_map(use => use) + [@first] }
+
+fn date_text(day: Int) -> Text { "{time.Date.from_day_number(day)}" }
+
+fn money_text(cents: Int) -> Text { "{cents / 100}.{(cents % 100).zero_pad(2)}" }
+
+// A gift is named for its position in the file.
+fn World.report(self) -> Report {
+  grants = List.filled_by(@gifts.size, at => {
+    gift = @gifts[at]
+    dates = "{date_text(gift.starts)},{date_text(gift.expires())}"
+    services = "{gift.services[0].name};{gift.services[1].name}"
+    "{at},{Int(gift.order)},{money_text(gift.cents)},{dates},{services}"
+  })
+
+  charges = @uses().map(use => {
+    "{date_text(use.day)},{use.project.name},{use.service.name},{money_text(use.cents)}"
+  })
+
+  Report.new(bill_of([grants.join("\n")], [charges.join("\n")]), @recent + 1)
+}
+
+fn World.preview(self) -> Report {
+  var shown = @report()
+  names = @excluded.filter_map(name => name)
+  shown.preview_without(Set.of(names.filter_map(name => shown.bill.projects.find(name.name))))
+  shown
+}
+
+// `gift` is none for cash. `charge` numbers the charges in the order that they're paid.
+data Cent { basis: Basis, charge: Int, day: Int, project: Name, service: Name, gift: Size? }
+
+type Model { gifts: [Gift; 3], left: List<Int>, cents: List<Cent> = [], last_day: Int }
+
+fn Model.pay(edit self, basis: Basis, day: Int, project: Name, service: Name, cents: Int) {
+  charge = @cents.size
+  for _ in 0..cents {
+    able = [0, 1, 2].filter(at => {
+      gift = @gifts[at]
+      @left[at] > 0 and gift.services.has(service) and gift.starts <= day <= gift.expires()
+    })
+
+    gift = able.min_by(at => (Int(@gifts[at].order), at))
+    if gift is some(at) { @left[at] -= 1 }
+    @cents.push(Cent { basis, charge, day, project, service, gift })
+  }
+}
+
+fn Model.new(world: World) -> Model {
+  uses = world.uses().sorted_by(use => (use.day, Int(use.project), Int(use.service), use.cents))
+  last_day = uses[uses.size - 1].day
+  var model = Model { gifts: world.gifts, left: world.gifts.map(gift => Int(gift.cents)), last_day }
+  for use in uses {
+    model.pay(:actual, use.day, use.project, use.service, use.cents)
+  }
+
+  days = min(world.recent + 1, last_day - uses[0].day + 1)
+  expiries = [0, 1, 2].filter(at => model.left[at] > 0).map(at => world.gifts[at].expires())
+  end = max(expiries.max() else last_day, last_day) + days
+  var owed = Map<(Name, Name), Int>()  // This is in cents times `days`.
+  for day in last_day + 1..=end {
+    for project in Name.all.filter(name => not world.excluded.has(name)) {
+      for service in Name.all {
+        edit due = owed.get_or_insert((project, service), 0)
+        due += uses
+          .filter(
+            use => use.day > last_day - days and (use.project, use.service) == (project, service)
+          )
+          .sum(use => use.cents)
+        model.pay(:projected, day, project, service, due / days)
+        due %= days
+      }
+    }
+  }
+
+  model
+}
+
+fn gift_of(grant: Size, bill: Bill) -> Size {
+  bill.actual.grants[grant].name.to_int() else panic("it's named for its position")
+}
+
+// The cents of the items in a scope, whoever paid them.
+fn Model.cents_in(self, scope: Scope, bill: Bill) -> List<Cent> {
+  @cents.filter(cent => {
+    (scope.project is not some(project) or bill.projects[project] == cent.project.name)
+      and (scope.service is not some(service) or bill.services[service] == cent.service.name)
+      and (scope.payer is not some(:grant(grant))
+        or @gifts[gift_of(grant, bill)].services.has(cent.service))
+  })
+}
+
+fn Model.paid(self, basis: Basis, scope: Scope, payer: Payer, bill: Bill) -> Int {
+  if scope.payer is some(only) and only != payer { return 0 }
+  gift: Size? = if payer is :grant(grant) { gift_of(grant, bill) } else { none }
+  @cents_in(scope, bill).count(cent => cent.basis == basis and cent.gift == gift)
+}
+
+fn cash_date_of(cents: [Cent]) -> CashDate {
+  var since = List<Int>(), begins = List<Int>()
+  for _, item in cents.group_by(cent => (cent.project, cent.service)) {
+    in_cash = item.filter(cent => cent.gift is none)
+    charges_in_cash = Set.of(in_cash.map(cent => cent.charge))
+    next = item.find_where(cent => cent.basis is :projected) else continue
+    var start = next
+    while start > 0 and charges_in_cash.has(item[start - 1].charge) { start -= 1 }
+    if start < next and charges_in_cash.has(item[next].charge) {
+      since.push(item[start].day)
+    } else if in_cash.first_where(cent => cent.basis is :projected) is some(cent) {
+      begins.push(cent.day)
+    }
+  }
+
+  CashDate {
+    is_in_use: cents.any(cent => cent.basis is :projected),
+    since: since.min(),
+    begins: begins.min(),
+  }
+}
+
+fn Model.fate(self, gift: Size) -> Fate {
+  if @left[gift] == 0 and @cents.last_where(cent => cent.gift == gift) is some(last) {
+    return :used_up(last.basis, last.day)
+  }
+
+  is_over = @gifts[gift].expires() <= @last_day or @gifts[gift].cents == 0
+  :unused(if is_over { :actual } else { :projected }, @left[gift])
+}
+
+// The rows of the top pages, and of the pages one step below them.
+fn Report.rows(self) -> List<Row> {
+  top = Grouping.all.flat_map(grouping => @page(Scope {}, :by(grouping)).rows)
+  top + top.flat_map(row => {
+    Grouping.all
+      .filter(grouping => not row.scope.is_within_one(grouping))
+      .flat_map(grouping => @page(row.scope, :by(grouping)).rows)
+  })
+}
+
+test "every row agrees with the model" (world: World) {
+  shown = world.preview()
+  model = Model.new(world)
+  for row in shown.rows() {
+    for basis in Basis.all {
+      totals = row.totals(basis)
+      expect totals.basis == basis
+      expect totals.cash == model.paid(basis, row.scope, :cash, shown.bill)
+      for at, paid in totals.by_grant {
+        expect paid == model.paid(basis, row.scope, :grant(at), shown.bill)
+      }
+    }
+
+    expect (row.cash_date else CashDate {}) == cash_date_of(model.cents_in(row.scope, shown.bill))
+    expect row.fate == row.scope.grant().map(grant => model.fate(gift_of(grant, shown.bill)))
+  }
+}
+
+fn Totals.all(self) -> Int { @credit() + @cash }
+
+test "a page's rows add up to its total, and so do its charges" (world: World) {
+  shown = world.preview()
+  for above in shown.page(Scope {}, :by(each(Grouping.all))).rows + [shown.row(Scope {})] {
+    for basis in Basis.all {
+      for grouping in Grouping.all.filter(next => not above.scope.is_within_one(next)) {
+        rows = shown.page(above.scope, :by(grouping)).rows
+        expect rows.sum(row => row.totals(basis).all()) == above.totals(basis).all()
+      }
+
+      entries = shown.page(above.scope, :charges).entries.filter(entry => entry.basis == basis)
+      payments = entries.flat_map(entry => Payer.of_split(shown.split(entry)))
+      expect payments.sum(((payer, cents)) => if above.scope.has_payer(payer) { cents } else { 0 })
+        == above.totals(basis).all()
+    }
+  }
+}
+
+test "a preview changes no actual figure, and costs the others no more, and no sooner" (
+  world: World,
+) {
+  before = world.report()
+  after = world.preview()
+  previewed = after.rows()
+  for at, row in before.rows() {
+    expect previewed[at].scope == row.scope and previewed[at].actual == row.actual
+    expect previewed[at].projected.cash <= row.projected.cash
+    if previewed[at].cash_date is some(date) and (date.since else date.begins) is some(first) {
+      expect (row.baseline.since else row.baseline.begins) is some(was) and was <= first
+    }
+  }
+}
+
+test "whatever is in use is given a date" (world: World) {
+  for row in world.preview().rows() {
+    if row.cash_date is some(date) {
+      expect date.is_in_use == ((date.since else date.begins) is not none)
+    }
+  }
+}
