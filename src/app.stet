@@ -13,6 +13,7 @@ pub type App {
   // The places that led here, from the top down.
   pub readonly trail: List<Place> = [],
   pub readonly page: Frozen<Page>,
+  pub is_showing_help: Bool = false,
 }
 
 pub fn App.new(take bill: Bill, recent_days: DayCount) -> App {

@@ -13,6 +13,25 @@ import ./scope { Grouping }
 
 const least_height_for_detail = 20
 
+const help = """
+  Up, Down, Page Up, Page Down, Home, End   choose a row
+  Enter or Right           open the row
+  Esc, Left or Backspace   go back
+  p, s, g                  group by project, service or grant
+  c                        list each charge, and what paid it
+  x                        preview without this project, or put it back
+  u                        put every project back
+  q                        quit
+
+  ~ marks what's projected. It's never part of an actual total.
+
+  Under "Costs cash from":
+  ~DATE            credit covers the row until the day before
+  ~DATE, some now  part of it costs cash already, and more will then
+  since DATE       it costs cash already
+  no recent use    there's nothing to project
+  """
+
 const bold = Style { bold: true }
 const dim = Style { dim: true }
 
@@ -33,6 +52,7 @@ pub fn show(edit app: App) {
 
   ui.label(key_hints(app), style: dim)
   handle_keys(edit app)
+  if app.is_showing_help { help_dialog(edit app) }
 }
 
 fn handle_keys(edit app: App) {
@@ -44,7 +64,16 @@ fn handle_keys(edit app: App) {
   if ui.is_pressed(:char('c')) { app.list(:charges) }
   if ui.is_pressed(:char('x')) { app.toggle_project() }
   if ui.is_pressed(:char('u')) { app.preview_without(Set()) }
+  if ui.is_pressed(:char('?')) { app.is_showing_help = true }
   if ui.is_pressed(:char('q')) { ui.quit() }
+}
+
+fn help_dialog(edit app: App) {
+  ui.dialog("help", "Help (Esc closes it)", width: :fixed(76), () => {
+    ui.text(help)
+    if ui.is_pressed(:escape) or ui.is_pressed(:char('?')) { app.is_showing_help = false }
+    if ui.is_pressed(:char('q')) { ui.quit() }
+  })
 }
 
 fn key_hints(app: App) -> Text {
@@ -54,7 +83,7 @@ fn key_hints(app: App) -> Text {
     none => ""
   }
 
-  "Enter open  Esc back  p s g group  c charges  {toggle}q quit"
+  "Enter open  Esc back  p s g group  c charges  {toggle}? help  q quit"
 }
 
 fn heading(app: App) {

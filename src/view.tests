@@ -1,4 +1,5 @@
 // A Session runs the view with no terminal.
+import time
 import ./bill { Bill }
 import ./fixtures { bill_of, small_bill }
 
@@ -161,4 +162,48 @@ test "a preview can give credit to a project that's costing cash, or end its cas
   expect row(frame_after("x", brief).text(), "Shop").ends_with("~2027-01-03 ~later")
   lasting = bill_of(["Gift,1,3000000,2027-01-01,9999-12-31,web"], charges)
   expect row(frame_after("x", lasting).text(), "Shop").ends_with("~never ~gone")
+}
+
+test "? shows the help, which takes the keys until it's closed" {
+  expect screen_after("?").contains("put every project back")
+  expect screen_after(each("?x?", "?g\x1b")) == screen_after("")
+}
+
+const steps = [down, "\x1b[A", "\x1b[F", "\x1b[H", "\r", back, "p", "s", "g", "c", "x", "u"]
+
+// Its actual amounts are all whole, and the dates in its files all end in 1 or 7. So a figure that
+// isn't like that can only be projected.
+fn round_bill() -> Bill {
+  bill_of(
+    [
+      "Short,1,90,2027-01-01,2027-03-01,web",
+      "Long,2,900,2027-01-01,2027-05-01,web;mail",
+      "Later,3,20,2027-06-01,2027-07-17,mail",
+    ],
+    [
+      "2027-01-01,Blog,web,10",
+      "2027-01-01,Shop,web,3",
+      "2027-01-07,Shop,mail,2",
+      "2027-01-07,Shop,dns,1",
+    ],
+  )
+}
+
+test "whatever is pressed, on a screen of any size, a projected figure is marked" (
+  choices: [u8; 12],
+  width: u8,
+  height: u8,
+) {
+  var app = App.new(round_bill(), 30), session = ui.Session.new((width, height % 40))
+  for choice in choices {
+    session.send_keys(steps[choice % steps.size])
+    frame = session.render((edit provider) => with ui.View = edit provider { show(edit app) })
+    for word in frame.text().words() {
+      figure = word.trim_chars(ascii_set(".,"))
+      if figure.to_float() is not none and figure.contains(".") { expect figure.ends_with(".00") }
+      if time.Date.parse(figure) is some(shown) and figure != "2027-07-24" {  // the horizon
+        expect shown.day % 10 is 1 | 7
+      }
+    }
+  }
 }
