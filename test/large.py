@@ -1,0 +1,88 @@
+#!/usr/bin/env python3
+"""Types into the built program, PROGRAM, with a bill far larger than a charity's.
+
+It has a million charges, 2,000 items and 40 grants, the last of which never expires.
+"""
+import datetime
+import fcntl
+import os
+import pty
+import select
+import struct
+import termios
+import time
+
+PROJECTS, SERVICES, DAYS, GRANTS = 100, 20, 500, 40
+FIRST_DAY = datetime.date(2026, 1, 1)
+
+
+def day(number):
+    return FIRST_DAY + datetime.timedelta(number)
+
+
+def money(cents):
+    return f"{cents // 100:,}.{cents % 100:02}"
+
+
+def write_grants():
+    with open("grants.csv", "w") as file:
+        file.write("grant,order,amount,starts,expires,services\n")
+        for n in range(GRANTS):
+            services = ";".join(f"s{s}" for s in range(SERVICES) if (s + n) % 3)
+            expires = "9999-12-31" if n == GRANTS - 1 else day(n * 30 + 365)
+            file.write(f"Gift {n},{n},300000.00,{day(n * 30)},{expires},{services}\n")
+
+
+def write_charges():
+    """Returns their total in cents."""
+    total = 0
+    with open("charges.csv", "w") as file:
+        file.write("date,project,service,amount\n")
+        for d in reversed(range(DAYS)):
+            date = day(d)
+            for p in range(PROJECTS):
+                for s in range(SERVICES):
+                    cents = (d * 31 + p * 17 + s * 101) % 900
+                    total += cents
+                    file.write(f"{date},Site {p:03},s{s},{money(cents)}\n")
+    return total
+
+
+def press(terminal, keys, expected):
+    """Ctrl-L follows the keys, so that the whole screen is sent and not just what changed."""
+    started, output = time.monotonic(), b""
+    if keys:
+        os.write(terminal, keys.encode() + b"\x0c")
+    while expected.encode() not in output:
+        ready, _, _ = select.select([terminal], [], [], 60)
+        assert ready, f"after {keys!r} it didn't show {expected!r}, but {output!r}"
+        output += os.read(terminal, 1 << 16)
+    print(f"{keys!r}: {time.monotonic() - started:.2f} s")
+
+
+def main():
+    write_grants()
+    total = write_charges()
+    child, terminal = pty.fork()
+    if child == 0:
+        fcntl.ioctl(0, termios.TIOCSWINSZ, struct.pack("HHHH", 40, 160, 0, 0))
+        os.execv(os.environ["PROGRAM"], ["credits", "grants.csv", "charges.csv"])
+
+    press(terminal, "", "Site 000")
+    press(terminal, "x", "excluded")
+    press(terminal, "g", money(total))
+    press(terminal, "c", "each charge")
+    press(terminal, "\x1b[F", "~9999-12-31")
+    os.write(terminal, b"q")
+
+    # Read to the end, since it can't end while the terminal's buffer is full.
+    try:
+        while os.read(terminal, 1 << 16):
+            pass
+    except OSError:
+        pass
+    _, status = os.waitpid(child, 0)
+    assert status == 0, f"it ended with {status}"
+
+
+main()
