@@ -13,3 +13,18 @@
 4. Credits are used in the donor's order, and we never pay cash while a credit could pay.
 5. Projected charges are always marked, and never mixed into actual totals.
 6. Excluding a project is only a preview: it changes no actual figure, and never makes another project pay cash sooner.
+
+## Other rules
+- "Actual" ends on the date of the latest charge. Today's date plays no part.
+- Grants with the same `order` are used in the order of their rows.
+- Names that differ only in case, or in spaces around them, are the same. Two grants can't share a name.
+- Two rows for the same day, project and service are two charges.
+- Amounts are in one currency, with no symbol or commas, and a fraction of a cent is refused. A file's amounts may add up to 10,000,000,000.00, so that no projection can overflow.
+- A row that's wrong stops the load, with its file and line, and exit code 1. So does a file with no charges. There may be no grants.
+- A day with no charge counts as no use. If the bill is shorter than the recent days, all of it is used.
+- The projection runs past the last expiry of a grant with credit left, by as many days as were averaged, so that each row in use gets a date. It stops at 9999-12-31, and a row that's still covered then says "never".
+- Projected charges are listed by stretches of days, each with one payer. A day that's divided between payers is listed alone.
+- A project's use of a service "costs cash already" if both its latest charge and its next projected one do. A row's projected date is the first on which anything else in it does.
+- A grant's row has the date for all the use that it lists, whoever pays for that. Its "unused" amount is for the whole grant, even within one project.
+- In a preview, "later" means that a row which cost cash already no longer does, and "gone" that nothing more in it will begin to.
+- A narrow screen shortens names and then drops whole columns, and never cuts a number in a table. A screen of under 21 rows has no description below the table.
