@@ -114,7 +114,11 @@ fn draw(grants: [Grant], edit left: List<Cents>, charge: Charge) -> Split {
   var credits = List<Credit>(), unpaid = charge.amount
   for at, grant in grants {
     invariant left.size == grants.size
+
+    // Each cent of the charge is either paid or still unpaid.
     invariant credits.sum(credit => credit.amount) + unpaid == charge.amount
+
+    // Each cent of a grant is either paid out or still there.
     invariant every each in 0..grants.size {
       left[each] + paid_by(each, credits) == (old left)[each]
     }
