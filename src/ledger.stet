@@ -39,6 +39,22 @@ pub spec fn paid_by(grant: Size, credits: [Credit]) -> Int {
   credits.sum(credit => if credit.grant == grant { credit.amount } else { 0 })
 }
 
+// Whether every grant before `payer` that may pay the last of these charges had paid out all that
+// it began with by then. Cash comes after the last grant.
+pub spec fn are_spent_before(
+  payer: Int,
+  grants: [Grant],
+  opening: [Cents],
+  splits: [Split],
+) -> Bool {
+  latest = splits.last() else return true
+  every at, grant in grants {
+    if at < payer and is_allowed(grant, latest.charge) {
+      opening.get(at) == splits.sum(split => paid_by(at, split.credits))
+    }
+  }
+}
+
 pub type Ledger {
   pub readonly basis: Basis,
   // These are in the donor's order, and `opening` and `left` have a balance for each.
@@ -65,6 +81,19 @@ pub type Ledger {
   // negative, so none is overdrawn.
   claim every grant in 0..@grants.size {
     @splits.sum(split => paid_by(grant, split.credits)) + @left[grant] == @opening[grant]
+  }
+
+  // No grant or cash has ever paid while an earlier grant could have.
+  claim every at, split in @splits {
+    every credit in split.credits {
+      are_spent_before(credit.grant, @grants, @opening, @splits[..at + 1])
+    }
+  }
+
+  claim every at, split in @splits {
+    if split.cash > 0 {
+      are_spent_before(@grants.size, @grants, @opening, @splits[..at + 1])
+    }
   }
 
 // Starts a ledger for actual charges, in which each grant has all that was donated.
