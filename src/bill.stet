@@ -15,7 +15,39 @@ pub type Bill {
   pub readonly actual: Ledger,
 }
   claim @actual.basis == :actual
-  claim every split in @actual.splits { split.charge.last_day <= @last_day }
+  claim every at, grant in @actual.grants { @actual.opening[at] == grant.amount }
+
+  // Each charge is for one day, and the bill runs from the first of those to the last.
+  claim every split in @actual.splits {
+    split.charge.first_day == split.charge.last_day
+      and @first_day <= split.charge.first_day <= @last_day
+  }
+
+  claim any split in @actual.splits { split.charge.first_day == @first_day }
+  claim any split in @actual.splits { split.charge.first_day == @last_day }
+  claim is_oldest_first(@actual.splits.map(split => split.charge))
+
+  // The items are those that have a charge, once each.
+  claim every split in @actual.splits { @items.has(split.charge.item) }
+  claim every item in @items {
+    any split in @actual.splits { split.charge.item == item }
+  }
+
+  claim @items.strictly_sorted((a, b) => comes_before(a, b))
+
+pub spec fn comes_before(a: Item, b: Item) -> Bool {
+  a.project < b.project or (a.project == b.project and a.service < b.service)
+}
+
+// Those of one day go by project and then by service.
+pub spec fn is_oldest_first(charges: [Charge]) -> Bool {
+  every at, later in charges {
+    every earlier in charges[..at] {
+      earlier.first_day < later.first_day
+        or (earlier.first_day == later.first_day and not comes_before(later.item, earlier.item))
+    }
+  }
+}
 
 pub fn Bill.new(grant_rows: [GrantRow], charge_rows: [ChargeRow]) -> Bill {
   require not charge_rows.is_empty()
@@ -53,6 +85,10 @@ pub fn Bill.new(grant_rows: [GrantRow], charge_rows: [ChargeRow]) -> Bill {
 // The key covers all of a charge, so the order of the file's rows makes no difference.
 fn pay_in_order(take grants: List<Grant>, charges: [Charge]) -> Ledger {
   claim result.splits.sum(split => split.charge.amount) == charges.sum(charge => charge.amount)
+  claim is_permutation(result.splits.map(split => split.charge), charges)
+  claim is_oldest_first(result.splits.map(split => split.charge))
+  claim result.basis == :actual and result.grants == old grants
+  claim every at, grant in result.grants { result.opening[at] == grant.amount }
 
   in_order = charges.sorted_by(charge => {
     (charge.first_day, charge.item.project, charge.item.service, charge.amount)
@@ -62,6 +98,7 @@ fn pay_in_order(take grants: List<Grant>, charges: [Charge]) -> Ledger {
   for at, charge in in_order {
     invariant actual.splits.sum(split => split.charge.amount)
       == in_order[..at].sum(paid => paid.amount)
+    invariant actual.splits.map(split => split.charge) == in_order[..at]
 
     actual.pay(charge)
   }
@@ -87,6 +124,13 @@ fn charge_from(row: ChargeRow, projects: Names, services: Names) -> Charge {
 }
 
 fn items_of(charges: [Charge]) -> List<Item> {
+  claim every charge in charges { result.has(charge.item) }
+  claim every item in result {
+    any charge in charges { charge.item == item }
+  }
+
+  claim result.strictly_sorted((a, b) => comes_before(a, b))
+
   var items = Set<Item>()
   for charge in charges { items.add(charge.item) }
   items.keys().sorted_by(item => (item.project, item.service))
