@@ -1,7 +1,7 @@
 // What has actually happened: the loaded charges, each divided between the grants and cash.
-import unicode
+import unicode { name_key }
 import ./input { ChargeRow, GrantRow }
-import ./ledger { Charge, Day, Grant, Item, Ledger }
+import ./ledger { Cents, Charge, Day, Grant, Item, Ledger }
 
 // Other modules can only read a bill, so nothing is added to its ledger once it's made.
 pub type Bill {
@@ -35,6 +35,9 @@ pub type Bill {
 
   claim @items.strictly_sorted((a, b) => comes_before(a, b))
 
+  // No name is there twice, and the order of positions is the order of names.
+  claim is_by_name(@projects) and is_by_name(@services)
+
 pub spec fn comes_before(a: Item, b: Item) -> Bool {
   a.project < b.project or (a.project == b.project and a.service < b.service)
 }
@@ -49,12 +52,64 @@ pub spec fn is_oldest_first(charges: [Charge]) -> Bool {
   }
 }
 
+spec fn is_by_name(names: [Text]) -> Bool {
+  every at, later in names {
+    every earlier in names[..at] { name_key(earlier) < name_key(later) }
+  }
+}
+
+spec fn key_at(names: [Text], at: Size) -> Text? { name_key(try names.get(at)) }
+
+spec fn is_grant_of(grant: Grant, row: GrantRow, services: [Text]) -> Bool {
+  grant.name == row.name
+    and grant.amount == row.amount
+    and grant.starts == row.starts
+    and grant.expires == row.expires
+    and every at in 0..services.size {
+      grant.services.has(at)
+        == any listed in row.services { key_at(services, at) == name_key(listed) }
+    }
+}
+
+// What a row or a charge says, however its names are spelled.
+spec data Facts { day: Day, project: Text?, service: Text?, amount: Cents }
+
+spec fn row_facts(row: ChargeRow) -> Facts {
+  Facts {
+    day: row.day,
+    project: name_key(row.project),
+    service: name_key(row.service),
+    amount: row.amount,
+  }
+}
+
+spec fn charge_facts(charge: Charge, projects: [Text], services: [Text]) -> Facts {
+  Facts {
+    day: charge.first_day,
+    project: key_at(projects, charge.item.project),
+    service: key_at(services, charge.item.service),
+    amount: charge.amount,
+  }
+}
+
 pub fn Bill.new(grant_rows: [GrantRow], charge_rows: [ChargeRow]) -> Bill {
   require not charge_rows.is_empty()
 
   // The actual ledger has as many charges as were loaded, and they come to the same total.
   claim result.actual.splits.size == charge_rows.size
   claim result.actual.splits.sum(split => split.charge.amount) == charge_rows.sum(row => row.amount)
+
+  // It has each row once, with that row's day, project, service and amount.
+  claim is_permutation(
+    result.actual.splits.map(split => charge_facts(split.charge, result.projects, result.services)),
+    charge_rows.map(row => row_facts(row)),
+  )
+
+  // Its grants are the file's, with the same terms, and in the donor's order.
+  claim result.actual.grants.size == grant_rows.size
+  claim every at, row in in_donors_order(grant_rows) {
+    is_grant_of(result.actual.grants[at], row, result.services)
+  }
 
   var project_spellings = Set<Text>(), service_spellings = Set<Text>()
   for row in charge_rows {
@@ -66,20 +121,47 @@ pub fn Bill.new(grant_rows: [GrantRow], charge_rows: [ChargeRow]) -> Bill {
   projects = Names.new(project_spellings)
   services = Names.new(service_spellings)
 
-  // The sort is stable, so grants with the same order stay as the file has them.
-  grants = grant_rows.sorted_by(row => row.order).map(row => grant_from(row, services))
+  grants = in_donors_order(grant_rows).map(row => grant_from(row, services))
+  prove every at, row in in_donors_order(grant_rows) {
+    is_grant_of(grants[at], row, services.shown)
+  }
+
   charges = charge_rows.map(row => charge_from(row, projects, services))
   prove every at, row in charge_rows { charges[at].amount == row.amount }
   prove charges.map(charge => charge.amount) == charge_rows.map(row => row.amount)
   prove charges.sum(charge => charge.amount) == charge_rows.sum(row => row.amount)
+  actual = pay_in_order(grants, charges)
+  spec paid = actual.splits.map(split => split.charge)
+  prove every at, split in actual.splits { charges.has(split.charge) } by {
+    permutation_has_same_items(paid, charges)
+    prove paid[at] == split.charge
+  }
+
+  spec facts = charges.map(charge => charge_facts(charge, projects.shown, services.shown))
+  spec paid_facts = paid.map(charge => charge_facts(charge, projects.shown, services.shown))
+  prove facts == charge_rows.map(row => row_facts(row))
+  prove paid_facts
+    == actual.splits.map(split => charge_facts(split.charge, projects.shown, services.shown))
+  prove is_permutation(paid_facts, facts) by {
+    permutation_map(paid, charges, charge => charge_facts(charge, projects.shown, services.shown))
+  }
+
   Bill {
     projects: projects.shown,
     services: services.shown,
     items: items_of(charges),
     first_day: charges.map(charge => charge.first_day).min() else panic("there's a charge"),
     last_day: charges.map(charge => charge.last_day).max() else panic("there's a charge"),
-    actual: pay_in_order(grants, charges),
+    actual,
   }
+}
+
+fn in_donors_order(rows: [GrantRow]) -> List<GrantRow> {
+  // It has each row once, from the lowest order up, and those that tie stay as the file has them.
+  claim result.sorted((a, b) => a.order < b.order)
+  claim keeps_ties(result, rows, (a, b) => a.order < b.order)
+
+  rows.sorted_by(row => row.order)
 }
 
 // The key covers all of a charge, so the order of the file's rows makes no difference.
@@ -107,6 +189,8 @@ fn pay_in_order(take grants: List<Grant>, charges: [Charge]) -> Ledger {
 }
 
 fn grant_from(row: GrantRow, services: Names) -> Grant {
+  claim is_grant_of(result, row, services.shown)
+
   var listed = List<Size>()
   for service in row.services { listed.push_unique(services.position(service)) }
   Grant {
@@ -119,6 +203,9 @@ fn grant_from(row: GrantRow, services: Names) -> Grant {
 }
 
 fn charge_from(row: ChargeRow, projects: Names, services: Names) -> Charge {
+  claim charge_facts(result, projects.shown, services.shown) == row_facts(row)
+  claim result.last_day == result.first_day
+
   item = Item { project: projects.position(row.project), service: services.position(row.service) }
   Charge { item, first_day: row.day, last_day: row.day, amount: row.amount }
 }
@@ -138,17 +225,30 @@ fn items_of(charges: [Charge]) -> List<Item> {
 
 // Spellings that differ only in case are one name, which is shown as it was first spelled.
 type Names { shown: List<Text>, positions: Map<Text, Size> }
+  claim is_by_name(@shown)
+  claim every spelling, at in @positions { key_at(@shown, at) == name_key(spelling) }
 
 fn Names.new(spellings: Set<Text>) -> Names {
-  groups = spellings.keys().group_by(spelling => unicode.name_key(spelling))
-  var names = Names { shown: [], positions: Map() }
-  for key in groups.keys().sorted() {
+  groups = spellings.keys().group_by(spelling => name_key(spelling))
+  keys = groups.keys().sorted()
+  var shown = List<Text>(), positions = Map<Text, Size>()
+  for at, key in keys {
+    invariant shown.size == at
+    invariant every done, name in shown { name_key(name) == keys[done] }
+    invariant every spelling, done in positions { done < at and name_key(spelling) == keys[done] }
+
     alike = groups.get(key) else panic("that's one of its keys")
-    for spelling in alike { names.positions[spelling] = names.shown.size }
-    names.shown.push(alike[0])
+    prove every spelling in alike { name_key(spelling) == key }
+    for spelling in alike {
+      invariant every each, done in positions { done <= at and name_key(each) == keys[done] }
+
+      positions[spelling] = at
+    }
+
+    shown.push(alike[0])
   }
 
-  names
+  Names { shown, positions }
 }
 
 fn Names.position(self, spelling: Str) -> Size {
