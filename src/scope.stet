@@ -1,11 +1,22 @@
 // A part of the bill, and the ways to break one down. Each row on the screen stands for a scope.
 import ./bill { Bill }
-import ./ledger { Cents, Grant, Item, Split }
+import ./ledger { Cents, Grant, Item, Split, paid_by }
 
 pub type Payer = grant(Size) | cash
 
+pub spec fn share_of(payer: Payer, split: Split) -> Int {
+  match payer {
+    :grant(at) => paid_by(at, split.credits)
+    :cash => split.cash
+  }
+}
+
 // Returns who paid part of a charge, and how much.
 pub fn Payer.of_split(split: Split) -> List<(Payer, Cents)> {
+  claim every payer: Payer {
+    result.sum(payment => if payment.0 == payer { payment.1 } else { 0 }) == share_of(payer, split)
+  }
+
   var payments = split.credits.map(credit => (Payer.grant(credit.grant), credit.amount))
   if split.cash > 0 { payments.push((:cash, split.cash)) }
   payments
@@ -13,6 +24,13 @@ pub fn Payer.of_split(split: Split) -> List<(Payer, Cents)> {
 
 // A field that's none leaves nothing out, so `Scope {}` is the whole bill.
 pub data Scope { project: Size? = none, service: Size? = none, payer: Payer? = none }
+
+// The claims use this in place of `has_item` and `has_payer`, so that a slip there is noticed.
+pub spec fn is_in(scope: Scope, item: Item, payer: Payer) -> Bool {
+  (scope.project is none or scope.project == item.project)
+    and (scope.service is none or scope.service == item.service)
+    and (scope.payer is none or scope.payer == payer)
+}
 
 pub type Grouping = project | service | grant
 
