@@ -2,8 +2,8 @@
 //
 // A grant that never expires may be dated 9999, so this doesn't go a day at a time. It goes by
 // stretches of days in which no item changes its payer, and there are only a few for each grant.
-import ./bill { Bill }
-import ./ledger { Cents, Charge, Day, Item, Ledger }
+import ./bill { Bill, comes_before }
+import ./ledger { Cents, Charge, Day, Item, Ledger, Split }
 
 pub type DayCount = Int where it >= 1
 
@@ -21,10 +21,48 @@ pub data Usage {
   horizon: Day,
 }
 
+spec fn used_after(day: Int, item: Item, splits: [Split]) -> Int {
+  splits.sum(split => {
+    if split.charge.item == item and split.charge.first_day > day { split.charge.amount } else { 0 }
+  })
+}
+
+// Each item that cost anything in the bill's last days has one rate, which is what it cost then.
+pub spec fn is_usage_of(usage: Usage, bill: Bill) -> Bool {
+  start = bill.last_day - usage.days
+  usage.rates.strictly_sorted((a, b) => comes_before(a.item, b.item))
+    and every rate in usage.rates {
+      rate.days == usage.days
+        and rate.after == bill.last_day
+        and rate.amount == used_after(start, rate.item, bill.actual.splits)
+    }
+    and every item in bill.items {
+      if used_after(start, item, bill.actual.splits) > 0 {
+        any rate in usage.rates { rate.item == item }
+      }
+    }
+    and usage.horizon >= bill.last_day
+}
+
 pub fn recent_usage(bill: Bill, recent_days: DayCount) -> Usage {
+  claim result.days == min(recent_days, bill.last_day - bill.first_day + 1)
+  claim is_usage_of(result, bill)
+
+  // The projection outlasts each grant that has credit left, unless the calendar ends first.
+  claim result.horizon >= min(bill.last_day + result.days, last_calendar_day)
+  claim every at, grant in bill.actual.grants {
+    if bill.actual.left[at] > 0 {
+      result.horizon >= min(grant.expires + result.days, last_calendar_day)
+    }
+  }
+
   days: DayCount = min(recent_days, bill.last_day - bill.first_day + 1)
   var amounts = Map<Item, Cents>()
-  for split in bill.actual.splits {
+  for at, split in bill.actual.splits {
+    invariant every item: Item {
+      (amounts.get(item) else 0) == used_after(bill.last_day - days, item, bill.actual.splits[..at])
+    }
+
     charge = split.charge
     if charge.first_day > bill.last_day - days and charge.amount > 0 {
       amounts.get_or_insert(charge.item, 0) += charge.amount
