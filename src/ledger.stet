@@ -35,7 +35,7 @@ pub spec fn is_allowed(grant: Grant, charge: Charge) -> Bool {
     and grant.starts <= charge.last_day <= grant.expires
 }
 
-pub spec fn paid_by(grant: Size, credits: [Credit]) -> Int {
+pub spec fn paid_by(grant: Int, credits: [Credit]) -> Int {
   credits.sum(credit => if credit.grant == grant { credit.amount } else { 0 })
 }
 
@@ -53,6 +53,33 @@ pub spec fn are_spent_before(
       opening.get(at) == splits.sum(split => paid_by(at, split.credits))
     }
   }
+}
+
+// The donor's rule, as arithmetic: each grant that's `able` takes what it can of the amount, in
+// turn. This is what's still unpaid when it comes to `payer`.
+pub spec fn unpaid_at(payer: Int, amount: Int, able: [Bool], left: [Int]) -> Int {
+  opaque
+  if payer <= 0 { return amount }
+  unpaid = unpaid_at(payer - 1, amount, able, left)
+  if able.get(payer - 1) == true and left.get(payer - 1) is some(balance) {
+    max(unpaid - balance, 0)
+  } else {
+    unpaid
+  }
+}
+
+// What `payer` pays by that rule. Cash comes after the last grant, and pays the rest.
+pub spec fn due_from(payer: Int, amount: Int, able: [Bool], left: [Int]) -> Int {
+  unpaid_at(payer, amount, able, left)
+    - if payer < able.size { unpaid_at(payer + 1, amount, able, left) } else { 0 }
+}
+
+pub spec fn part_paid(payer: Int, split: Split, grant_count: Int) -> Int {
+  if payer < grant_count { paid_by(payer, split.credits) } else { split.cash }
+}
+
+pub spec fn able_to_pay(grants: [Grant], charge: Charge) -> [Bool] {
+  grants.map(grant => is_allowed(grant, charge))
 }
 
 pub type Ledger {
@@ -119,6 +146,17 @@ pub fn Ledger.pay(edit self, charge: Charge) {
   claim @splits[@splits.size - 1].charge == charge
   claim @basis == old @basis and @grants == old @grants and @opening == old @opening
 
+  // Each grant, and cash, pays exactly what the donor's rule gives it.
+  claim every payer in 0..@grants.size + 1 {
+    part_paid(payer, @splits[@splits.size - 1], @grants.size)
+      == due_from(payer, charge.amount, able_to_pay(@grants, charge), old @left)
+  }
+
+  claim every at, balance in @left {
+    balance
+      == (old @left)[at] - due_from(at, charge.amount, able_to_pay(@grants, charge), old @left)
+  }
+
   // A grant pays only once every earlier one that could pay is empty.
   claim every credit in @splits[@splits.size - 1].credits {
     every earlier in 0..credit.grant {
@@ -139,10 +177,18 @@ pub fn Ledger.pay(edit self, charge: Charge) {
 // Takes as much of the charge as it can from each grant in turn.
 fn draw(grants: [Grant], edit left: List<Cents>, charge: Charge) -> Split {
   require left.size == grants.size
+  spec able = able_to_pay(grants, charge)
+  claim result.charge == charge
+    and result.cash == unpaid_at(grants.size, charge.amount, able, old left)
 
   var credits = List<Credit>(), unpaid = charge.amount
   for at, grant in grants {
     invariant left.size == grants.size
+    invariant unpaid == unpaid_at(at, charge.amount, able, old left)
+    invariant every each in 0..grants.size {
+      paid_by(each, credits)
+        == if each < at { due_from(each, charge.amount, able, old left) } else { 0 }
+    }
 
     // Each cent of the charge is either paid or still unpaid.
     invariant credits.sum(credit => credit.amount) + unpaid == charge.amount
@@ -168,12 +214,21 @@ fn draw(grants: [Grant], edit left: List<Cents>, charge: Charge) -> Split {
       }
     }
 
+    prove paid_by(at, credits) == 0 and left[at] == (old left)[at]
+    prove able[at] == is_allowed(grant, charge)
+    prove unpaid_at(at + 1, charge.amount, able, old left)
+      == if able[at] { max(unpaid - left[at], 0) } else { unpaid }
+    prove grant.may_pay(charge.item.service, charge.first_day, charge.last_day) == able[at]
+    prove unpaid >= 0
     amount = min(unpaid, left[at])
     if amount > 0 and grant.may_pay(charge.item.service, charge.first_day, charge.last_day) {
       credits.push(Credit { grant: at, amount })
       left[at] -= amount
       unpaid -= amount
     }
+
+    prove unpaid == unpaid_at(at + 1, charge.amount, able, old left)
+    prove paid_by(at, credits) == due_from(at, charge.amount, able, old left)
   }
 
   Split { charge, credits, cash: unpaid }
