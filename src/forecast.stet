@@ -3,7 +3,9 @@
 // A grant that never expires may be dated 9999, so this doesn't go a day at a time. It goes by
 // stretches of days in which no item changes its payer, and there are only a few for each grant.
 import ./bill { Bill, comes_before }
+import ./daily { Plan, able_on, accrued, after_paying, balances, is_projection }
 import ./ledger { Cents, Charge, Day, Item, Ledger, Split }
+import ./proofs/stretch
 
 pub type DayCount = Int where it >= 1
 
@@ -87,30 +89,68 @@ fn horizon(bill: Bill, days: DayCount) -> Day {
 }
 
 // Rounding the running total, and not each day, loses no cents as the days add up.
-fn Rate.cost_through(self, day: Int) -> Int { @amount * (day - @after) / @days }
+fn Rate.cost_through(self, day: Int) -> Int {
+  claim if day >= @after { result == accrued(self, day) }
+
+  @amount * (day - @after) / @days
+}
 
 fn Rate.cost(self, first_day: Day, last_day: Day) -> Cents {
   @cost_through(last_day) - @cost_through(first_day - 1)
 }
 
 // The first day through which the cost comes to `total`.
-fn Rate.day_reaching(self, total: Int) -> Day { @after + (total * @days).ceil_div(@amount) }
+fn Rate.day_reaching(self, total: Int) -> Day {
+  claim if total > 0 { accrued(self, result - 1) < total <= accrued(self, result) }
+
+  @after + (total * @days).ceil_div(@amount)
+}
 
 // A rate of under a cent a day has days that cost nothing. A charge leaves those off its ends, so
 // that something is really paid on its first day and on its last.
 fn Rate.charge(self, first_day: Day, last_day: Day) -> Charge? {
+  proved require @after < first_day <= last_day
+  claim match result {
+    some(charge) => stretch.is_charge_for(charge, self, first_day, last_day)
+    none => accrued(self, last_day) == accrued(self, first_day - 1)
+  }
+
   amount = @cost(first_day, last_day)
   if amount == 0 { return none }
-  Charge {
-    item: @item,
-    first_day: @day_reaching(@cost_through(first_day - 1) + 1),
-    last_day: @day_reaching(@cost_through(last_day)),
-    amount,
+  first_paid = @day_reaching(@cost_through(first_day - 1) + 1)
+  last_paid = @day_reaching(@cost_through(last_day))
+  prove accrued(self, first_day - 1) >= 0
+  prove first_day <= first_paid by {
+    if first_paid < first_day { stretch.accrues(self, first_paid, first_day - 1) }
+  }
+
+  prove last_paid <= last_day by {
+    if last_day < last_paid { stretch.accrues(self, last_day, last_paid - 1) }
+  }
+
+  proof stretch.accrues(self, first_day - 1, first_paid - 1)
+  proof stretch.accrues(self, last_paid, last_day)
+  Charge { item: @item, first_day: first_paid, last_day: last_paid, amount }
+}
+
+pub spec fn plan_of(bill: Bill, usage: Usage, excluded: Set<Size>) -> Plan {
+  Plan {
+    grants: bill.actual.grants,
+    opening: bill.actual.left,
+    rates: usage.rates.filter(rate => not excluded.has(rate.item.project)),
+    after: bill.last_day,
   }
 }
 
 // Returns the projected charges of all but the excluded projects.
 pub fn project(bill: Bill, usage: Usage, excluded: Set<Size>) -> Ledger {
+  proved require is_usage_of(usage, bill)
+  spec plan = plan_of(bill, usage, excluded)
+
+  // It has each day's use once, up to the horizon, and pays it as if it went a day at a time.
+  claim is_projection(result.splits, plan, usage.horizon)
+  claim result.left == balances(plan, usage.horizon + 1, 0)
+
   // It spends only the credit that the actual charges left.
   claim result.basis == :projected
   claim result.grants == bill.actual.grants and result.opening == bill.actual.left
@@ -121,45 +161,142 @@ pub fn project(bill: Bill, usage: Usage, excluded: Set<Size>) -> Ledger {
   }
 
   rates = usage.rates.filter(rate => not excluded.has(rate.item.project))
+  prove plan.rates == rates
+  prove stretch.is_sound(plan)
+  prove every rate in rates { rate.after == plan.after }
   var projected = bill.actual.carry_forward(), done = bill.last_day
   while done < usage.horizon {
+    invariant bill.last_day <= done <= usage.horizon
+    invariant projected.basis == :projected
+      and projected.grants == bill.actual.grants
+      and projected.opening == bill.actual.left
+    invariant is_projection(projected.splits, plan, done)
+    invariant projected.left == balances(plan, done + 1, 0)
+
     first_day = done + 1
     last_day = stretch_end(projected, rates, first_day, usage.horizon)
-    for rate in rates {
-      if rate.charge(first_day, last_day) is some(charge) { projected.pay(charge) }
-    }
-
+    pay_stretch(edit projected, rates, first_day, last_day, proof_only(plan))
     done = last_day
   }
 
   projected
 }
 
+fn pay_stretch(
+  edit ledger: Ledger,
+  rates: [Rate],
+  first_day: Day,
+  last_day: Day,
+  plan: ProofOnly<Plan>,
+) {
+  proved require plan.rates == rates and plan.grants == ledger.grants
+  proved require every rate in rates { rate.after == plan.after }
+  proved require stretch.is_stretch(plan, first_day, last_day)
+  proved require is_projection(ledger.splits, plan, first_day - 1)
+    and ledger.left == balances(plan, first_day, 0)
+  claim is_projection(ledger.splits, plan, last_day)
+    and ledger.left == balances(plan, last_day + 1, 0)
+  claim ledger.basis == old ledger.basis
+    and ledger.grants == old ledger.grants
+    and ledger.opening == old ledger.opening
+
+  proof stretch.stretch_begins(plan, first_day, last_day)
+  for turn, rate in rates {
+    invariant ledger.basis == old ledger.basis
+      and ledger.grants == old ledger.grants
+      and ledger.opening == old ledger.opening
+    invariant stretch.is_midway(ledger.left, plan, first_day, last_day, turn)
+    invariant stretch.are_carried(ledger.splits, plan, first_day, last_day, turn)
+
+    spec before = ledger
+    spec able = able_on(plan.grants, rate, first_day)
+    proof stretch.stretch_goes_on(ledger.left, plan, first_day, last_day, turn)
+    if rate.charge(first_day, last_day) is some(charge) {
+      proof stretch.able_throughout(plan, first_day, last_day, rate, charge)
+      ledger.pay(charge)
+      spec split = ledger.splits[ledger.splits.size - 1]
+      prove ledger.splits == before.splits + [split]
+      prove ledger.left == after_paying(charge.amount, able, before.left)
+      proof stretch.split_is_paid_daily(split, before.left, plan, first_day, last_day, turn)
+      proof stretch.split_is_carried(before.splits, split, plan, first_day, last_day, turn)
+    } else {
+      proof stretch.nothing_is_paid(able, ledger.left)
+      proof stretch.free_days_are_carried(ledger.splits, plan, first_day, last_day, turn)
+    }
+  }
+
+  proof stretch.stretch_ends(ledger.left, plan, first_day, last_day)
+}
+
 // Returns the last day of the stretch that begins on `first_day`. The day on which a grant falls
 // short is a stretch by itself, since that day's charges are divided.
 fn stretch_end(ledger: Ledger, rates: [Rate], first_day: Day, horizon: Day) -> Day {
   require first_day <= horizon
+  proved require every rate in rates { rate.after < first_day }
   claim first_day <= result <= horizon
+  claim result == first_day
+    or stretch.is_steady(rates, ledger.grants, ledger.left, first_day, result)
 
   var last_day = horizon
-  for grant in ledger.grants {
+  for at, grant in ledger.grants {
+    invariant first_day <= last_day <= horizon
+    invariant every seen in ledger.grants[..at] {
+      not first_day < seen.starts <= last_day and not first_day <= seen.expires < last_day
+    }
+
     if grant.starts > first_day { last_day = min(last_day, grant.starts - 1) }
     if grant.expires >= first_day { last_day = min(last_day, grant.expires) }
   }
 
   var drawing_on = List.filled(ledger.grants.size, List<Rate>())
-  for rate in rates {
+  for turn, rate in rates {
+    invariant drawing_on.size == ledger.grants.size
+    invariant every at, its_rates in drawing_on {
+      its_rates == rates[..turn].filter(
+        each => stretch.payer_of(each, ledger.grants, ledger.left, first_day) == at
+      )
+    }
+
+    prove (next_grant(ledger, rate.item.service, first_day) else ledger.grants.size)
+      == stretch.payer_of(rate, ledger.grants, ledger.left, first_day)
     if next_grant(ledger, rate.item.service, first_day) is some(at) { drawing_on[at].push(rate) }
   }
 
+  spec unchanged_until = last_day
   for at, its_rates in drawing_on {
+    invariant first_day <= last_day <= unchanged_until
+    invariant every seen in 0..at {
+      stretch.is_covered(drawing_on[seen], ledger.left[seen], first_day, last_day)
+    }
+
+    spec longer = last_day
     last_day = last_day_covered(its_rates, ledger.left[at], first_day, last_day)
+    prove every seen in 0..at {
+      stretch.is_covered(drawing_on[seen], ledger.left[seen], first_day, last_day)
+    } by {
+      stretch.fewer_days_are_covered(
+        drawing_on[seen],
+        ledger.left[seen],
+        first_day,
+        last_day,
+        longer,
+      )
+    }
+  }
+
+  prove every at in 0..drawing_on.size {
+    last_day == first_day
+      or stretch.load(at, rates, ledger.grants, ledger.left, first_day, last_day) <= ledger.left[at]
+  } by {
+    stretch.load_of_own_rates(at, rates, ledger.grants, ledger.left, first_day, last_day)
   }
 
   last_day
 }
 
 fn next_grant(ledger: Ledger, service: Size, day: Day) -> Size? {
+  claim if result is some(at) { at < ledger.grants.size }
+
   for at, grant in ledger.grants {
     if ledger.left[at] > 0 and grant.may_pay(service, day, day) { return at }
   }
@@ -170,10 +307,15 @@ fn next_grant(ledger: Ledger, service: Size, day: Day) -> Size? {
 // Searches for the last day that `balance` pays in full. Returns `first_day` if there's none.
 fn last_day_covered(rates: [Rate], balance: Cents, first_day: Day, last_day: Day) -> Day {
   require first_day <= last_day
+  proved require every rate in rates { rate.after < first_day }
   claim first_day <= result <= last_day
+  claim stretch.is_covered(rates, balance, first_day, result)
 
   var low = first_day, high = last_day
   while low < high {
+    invariant first_day <= low <= high <= last_day
+      and stretch.is_covered(rates, balance, first_day, low)
+
     middle = high - (high - low) / 2
     if rates.sum(rate => rate.cost(first_day, middle)) <= balance {
       low = middle

@@ -2,7 +2,7 @@
 import ./bill { Bill }
 import ./cash_dates { CashDate, CashDates }
 import ./fates { Fate }
-import ./forecast { DayCount, Usage }
+import ./forecast { DayCount, Usage, is_usage_of }
 import ./ledger { Basis, Cents, Item, Ledger, Split }
 import ./scope { Grouping, Scope }
 import ./summary { Summary, Totals }
@@ -43,6 +43,8 @@ pub data Page {
 type Outlook { ledger: Ledger, summary: Summary, cash_dates: CashDates, fates: List<Fate> }
 
 fn Outlook.new(bill: Bill, usage: Usage, excluded: Set<Size>) -> Outlook {
+  proved require is_usage_of(usage, bill)
+
   projected = forecast.project(bill, usage, excluded)
   Outlook {
     ledger: projected,
@@ -63,6 +65,7 @@ pub type Report {
   baseline: Frozen<Outlook>,
   outlook: Frozen<Outlook>,
 }
+  claim is_usage_of(@usage, @bill)
 
 pub fn Report.new(take bill: Bill, recent_days: DayCount) -> Report {
   usage = Frozen.of(forecast.recent_usage(bill, recent_days))

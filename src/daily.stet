@@ -1,0 +1,121 @@
+// What a projection means: each day's charges are paid in turn, one day after another. It's all for
+// claims, and none of it runs. Keep it independent of forecast's code, which is proved against it.
+import ./forecast { Rate }
+import ./ledger { Grant, Split, due_from, part_paid }
+
+// The rates begin on the day after `after`, when the grants have their `opening` balances. A rate's
+// position is its turn in each day.
+pub spec data Plan { grants: [Grant], opening: [Int], rates: [Rate], after: Int }
+
+// The whole cents that a rate has come to by the end of a day.
+pub spec fn accrued(rate: Rate, day: Int) -> Int {
+  opaque
+  rate.amount * max(day - rate.after, 0) / rate.days
+}
+
+pub spec fn cost_on(rate: Rate, day: Int) -> Int { accrued(rate, day) - accrued(rate, day - 1) }
+
+pub spec fn able_on(grants: [Grant], rate: Rate, day: Int) -> [Bool] {
+  grants.map(
+    grant => grant.services.has(rate.item.service) and grant.starts <= day <= grant.expires
+  )
+}
+
+// The balances once `turn` of that day's charges have been paid.
+pub spec fn balances(plan: Plan, day: Int, turn: Int) -> [Int] {
+  opaque
+
+  require 0 <= turn <= plan.rates.size
+  decreases (max(day - plan.after, 0), turn)
+  claim result.size == plan.opening.size
+
+  if turn == 0 {
+    return if day <= plan.after + 1 {
+      plan.opening
+    } else {
+      balances(plan, day - 1, plan.rates.size)
+    }
+  }
+
+  rate = plan.rates[turn - 1]
+  after_paying(cost_on(rate, day), able_on(plan.grants, rate, day), balances(plan, day, turn - 1))
+}
+
+pub spec fn after_paying(amount: Int, able: [Bool], left: [Int]) -> [Int] {
+  range_list(0, left.size).map(at => left[at] - due_from(at, amount, able, left))
+}
+
+// What a grant, or cash after the last grant, pays of one day's charge.
+pub spec fn paid_on(plan: Plan, day: Int, turn: Int, payer: Int) -> Int {
+  require 0 <= turn < plan.rates.size
+
+  rate = plan.rates[turn]
+  due_from(payer, cost_on(rate, day), able_on(plan.grants, rate, day), balances(plan, day, turn))
+}
+
+// The charge is what its days cost, and it's paid as they would be. If there are several, one payer
+// pays for them all.
+pub spec fn is_paid_daily(split: Split, plan: Plan, turn: Int) -> Bool {
+  opaque
+
+  require 0 <= turn < plan.rates.size
+
+  rate = plan.rates[turn]
+  charge = split.charge
+  charge.amount == accrued(rate, charge.last_day) - accrued(rate, charge.first_day - 1)
+    and cost_on(rate, charge.first_day) > 0
+    and cost_on(rate, charge.last_day) > 0
+    and every payer in 0..plan.grants.size + 1 {
+      part = part_paid(payer, split, plan.grants.size)
+      if charge.first_day == charge.last_day {
+        part == paid_on(plan, charge.first_day, turn, payer)
+      } else {
+        (part == 0 or part == charge.amount)
+          and every day in charge.first_day..charge.last_day + 1 {
+            paid_on(plan, day, turn, payer) == if part == 0 { 0 } else { cost_on(rate, day) }
+          }
+      }
+    }
+}
+
+// The rate's charges are paid daily, and leave out no day up to `through` that costs anything.
+pub spec fn is_carried(splits: [Split], plan: Plan, turn: Int, through: Int) -> Bool {
+  opaque
+
+  require 0 <= turn < plan.rates.size
+
+  rate = plan.rates[turn]
+  every split in splits {
+    if split.charge.item == rate.item {
+      plan.after < split.charge.first_day
+        and split.charge.last_day <= through
+        and is_paid_daily(split, plan, turn)
+    }
+  }
+    and every day in plan.after + 1..through + 1 {
+      if cost_on(rate, day) > 0 {
+        any split in splits {
+          split.charge.item == rate.item and split.charge.first_day <= day <= split.charge.last_day
+        }
+      }
+    }
+}
+
+// Each of an item's charges begins after the one before it ends.
+pub spec fn repeats_no_day(splits: [Split]) -> Bool {
+  every at, later in splits {
+    every earlier in splits[..at] {
+      if earlier.charge.item == later.charge.item {
+        earlier.charge.last_day < later.charge.first_day
+      }
+    }
+  }
+}
+
+pub spec fn is_projection(splits: [Split], plan: Plan, horizon: Int) -> Bool {
+  repeats_no_day(splits)
+    and every split in splits {
+      any rate in plan.rates { rate.item == split.charge.item }
+    }
+    and every turn in 0..plan.rates.size { is_carried(splits, plan, turn, horizon) }
+}

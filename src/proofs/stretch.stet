@@ -1,0 +1,591 @@
+// Why a stretch of days can be paid all at once. No rate changes its payer within one, so each
+// grant's balance just falls by what its own rates have cost.
+import /src/bill { comes_before }
+import /src/daily {
+  Plan, able_on, accrued, after_paying, balances, cost_on, is_paid_daily, is_carried, paid_on,
+  repeats_no_day,
+}
+import /src/forecast { Rate }
+import /src/ledger { Charge, Grant, Split, able_to_pay, due_from, part_paid, unpaid_at }
+
+pub spec fn is_sound(plan: Plan) -> Bool {
+  plan.opening.size == plan.grants.size
+    and every balance in plan.opening { balance >= 0 }
+    and plan.rates.strictly_sorted((a, b) => comes_before(a.item, b.item))
+}
+
+pub proof fn accrues(rate: Rate, earlier: Int, later: Int) {
+  require earlier <= later
+  claim accrued(rate, earlier) <= accrued(rate, later)
+}
+
+pub proof fn unpaid_falls(payer: Int, amount: Int, able: [Bool], left: [Int]) {
+  require amount >= 0, every balance in left { balance >= 0 }
+  decreases max(payer, 0)
+  claim 0 <= unpaid_at(payer, amount, able, left) <= amount
+
+  if payer > 0 { unpaid_falls(payer - 1, amount, able, left) }
+}
+
+pub proof fn never_overdrawn(plan: Plan, day: Int, turn: Int) {
+  require is_sound(plan), 0 <= turn <= plan.rates.size
+  decreases (max(day - plan.after, 0), turn)
+  claim every balance in balances(plan, day, turn) { balance >= 0 }
+
+  if turn > 0 {
+    never_overdrawn(plan, day, turn - 1)
+    rate = plan.rates[turn - 1]
+    accrues(rate, day - 1, day)
+    left = balances(plan, day, turn - 1)
+    able = able_on(plan.grants, rate, day)
+    prove every at in 0..left.size { due_from(at, cost_on(rate, day), able, left) <= left[at] } by {
+      unpaid_falls(at, cost_on(rate, day), able, left)
+    }
+  } else if day > plan.after + 1 {
+    never_overdrawn(plan, day - 1, plan.rates.size)
+  }
+}
+
+// The first grant that can pay anything, or else cash.
+pub spec fn first_payer(able: [Bool], left: [Int]) -> Int {
+  opaque
+
+  require able.size == left.size
+  claim 0 <= result <= able.size
+  claim result == able.size or (able[result] and left[result] > 0)
+  claim every at in 0..result { not able[at] or left[at] <= 0 }
+
+  range_list(0, able.size).find_where(at => able[at] and left[at] > 0) else able.size
+}
+
+proof fn unpaid_until(payer: Int, only: Int, amount: Int, able: [Bool], left: [Int]) {
+  require able.size == left.size, amount >= 0, 0 <= only <= able.size, 0 <= payer <= able.size
+  require every balance in left { balance >= 0 }
+  require every at in 0..only { not able[at] or left[at] == 0 }
+  require only == able.size or (able[only] and amount <= left[only])
+  decreases payer
+  claim unpaid_at(payer, amount, able, left) == if payer <= only { amount } else { 0 }
+
+  if payer > 0 { unpaid_until(payer - 1, only, amount, able, left) }
+}
+
+proof fn one_pays_all(only: Int, amount: Int, able: [Bool], left: [Int]) {
+  require able.size == left.size, amount >= 0, 0 <= only <= able.size
+  require every balance in left { balance >= 0 }
+  require every at in 0..only { not able[at] or left[at] == 0 }
+  require only == able.size or (able[only] and amount <= left[only])
+  claim every payer in 0..able.size + 1 {
+    due_from(payer, amount, able, left) == if payer == only { amount } else { 0 }
+  } by {
+    unpaid_until(payer, only, amount, able, left)
+    if payer < able.size { unpaid_until(payer + 1, only, amount, able, left) }
+  }
+}
+
+pub spec fn payer_of(rate: Rate, grants: [Grant], left: [Int], first_day: Int) -> Int {
+  require grants.size == left.size
+
+  first_payer(able_on(grants, rate, first_day), left)
+}
+
+// What some rates cost a payer from `first_day` through `day`, if each keeps the payer that it has
+// at first.
+pub spec fn load(
+  payer: Int,
+  rates: [Rate],
+  grants: [Grant],
+  left: [Int],
+  first_day: Int,
+  day: Int,
+) -> Int {
+  require grants.size == left.size
+
+  rates.sum(rate => if payer_of(rate, grants, left, first_day) == payer {
+    accrued(rate, day) - accrued(rate, first_day - 1)
+  } else {
+    0
+  })
+}
+
+// No grant starts, expires or falls short within these days.
+pub spec fn is_steady(
+  rates: [Rate],
+  grants: [Grant],
+  left: [Int],
+  first_day: Int,
+  last_day: Int,
+) -> Bool {
+  grants.size == left.size and every at, grant in grants {
+    not first_day < grant.starts <= last_day
+      and not first_day <= grant.expires < last_day
+      and load(at, rates, grants, left, first_day, last_day) <= left[at]
+  }
+}
+
+// The same, for a plan's first rates.
+spec fn drawn(plan: Plan, payer: Int, first_day: Int, day: Int, turn: Int) -> Int {
+  opaque
+
+  require plan.opening.size == plan.grants.size, 0 <= turn <= plan.rates.size
+  decreases turn
+
+  if turn == 0 { return 0 }
+  rate = plan.rates[turn - 1]
+  drawn(plan, payer, first_day, day, turn - 1)
+    + if payer_in(plan, first_day, turn - 1) == payer {
+      accrued(rate, day) - accrued(rate, first_day - 1)
+    } else {
+      0
+    }
+}
+
+spec fn payer_in(plan: Plan, first_day: Int, turn: Int) -> Int {
+  require plan.opening.size == plan.grants.size, 0 <= turn < plan.rates.size
+
+  payer_of(plan.rates[turn], plan.grants, balances(plan, first_day, 0), first_day)
+}
+
+proof fn drawn_is_load(plan: Plan, payer: Int, first_day: Int, day: Int, turn: Int) {
+  require plan.opening.size == plan.grants.size, 0 <= turn <= plan.rates.size
+  decreases turn
+  claim drawn(plan, payer, first_day, day, turn)
+    == load(payer, plan.rates[..turn], plan.grants, balances(plan, first_day, 0), first_day, day)
+
+  if turn > 0 { drawn_is_load(plan, payer, first_day, day, turn - 1) }
+}
+
+// More rates, or more days, draw more.
+proof fn drawn_grows(
+  plan: Plan,
+  payer: Int,
+  first_day: Int,
+  day: Int,
+  later: Int,
+  from: Int,
+  to: Int,
+) {
+  require plan.opening.size == plan.grants.size, 0 <= from <= to <= plan.rates.size
+  require first_day - 1 <= day <= later
+  decreases to
+  claim 0
+    <= drawn(plan, payer, first_day, day, to) - drawn(plan, payer, first_day, day, from)
+    <= drawn(plan, payer, first_day, later, to) - drawn(plan, payer, first_day, later, from)
+  claim if day == first_day - 1 {
+    drawn(plan, payer, first_day, day, to) == drawn(plan, payer, first_day, day, from)
+  }
+
+  if to > from {
+    drawn_grows(plan, payer, first_day, day, later, from, to - 1)
+    accrues(plan.rates[to - 1], first_day - 1, day)
+    accrues(plan.rates[to - 1], day, later)
+  }
+}
+
+spec fn is_steady_in(plan: Plan, first_day: Int, last_day: Int) -> Bool {
+  is_sound(plan)
+    and plan.after < first_day <= last_day
+    and is_steady(plan.rates, plan.grants, balances(plan, first_day, 0), first_day, last_day)
+}
+
+// What the stretch has drawn, once `turn` of the rates have been paid through `day`, and the rest
+// through `earlier`.
+spec fn is_drawn_down(
+  left: [Int],
+  plan: Plan,
+  first_day: Int,
+  earlier: Int,
+  day: Int,
+  turn: Int,
+) -> Bool {
+  require plan.opening.size == plan.grants.size, 0 <= turn <= plan.rates.size
+
+  left.size == plan.grants.size and every at, balance in left {
+    balance
+      == balances(plan, first_day, 0)[at] - drawn(plan, at, first_day, day, turn) - (
+        drawn(plan, at, first_day, earlier, plan.rates.size)
+          - drawn(plan, at, first_day, earlier, turn)
+      )
+  }
+}
+
+// Paying one more rate, for one day of the stretch or for all of it, takes it all from its first
+// payer.
+proof fn next_is_covered(
+  left: [Int],
+  plan: Plan,
+  first_day: Int,
+  last_day: Int,
+  earlier: Int,
+  day: Int,
+  turn: Int,
+) {
+  require is_steady_in(plan, first_day, last_day), 0 <= turn < plan.rates.size
+  require first_day - 1 <= earlier < day <= last_day
+  require is_drawn_down(left, plan, first_day, earlier, day, turn)
+
+  spec rate = plan.rates[turn]
+  spec amount = accrued(rate, day) - accrued(rate, earlier)
+  spec able = able_on(plan.grants, rate, first_day)
+  spec only = payer_in(plan, first_day, turn)
+  claim every payer in 0..plan.grants.size + 1 {
+    due_from(payer, amount, able, left) == if payer == only { amount } else { 0 }
+  }
+
+  claim is_drawn_down(after_paying(amount, able, left), plan, first_day, earlier, day, turn + 1)
+
+  count = plan.rates.size
+  start = balances(plan, first_day, 0)
+  accrues(rate, earlier, day)
+  prove every at in 0..left.size {
+    (if at == only { amount } else { 0 }) <= left[at] <= start[at]
+  } by {
+    drawn_is_load(plan, at, first_day, last_day, count)
+    prove plan.rates[..count] == plan.rates
+    prove drawn(plan, at, first_day, last_day, count) <= start[at]
+    drawn_grows(plan, at, first_day, day, last_day, 0, turn + 1)
+    drawn_grows(plan, at, first_day, earlier, last_day, turn + 1, count)
+    drawn_grows(plan, at, first_day, day, day, 0, turn)
+    drawn_grows(plan, at, first_day, earlier, earlier, turn, count)
+    prove drawn(plan, at, first_day, day, 0) == 0 and drawn(plan, at, first_day, last_day, 0) == 0
+    prove drawn(plan, at, first_day, day, turn + 1) - drawn(plan, at, first_day, day, turn) - (
+      drawn(plan, at, first_day, earlier, turn + 1) - drawn(plan, at, first_day, earlier, turn)
+    ) == if at == only { amount } else { 0 }
+  }
+
+  one_pays_all(only, amount, able, left)
+  prove every at in 0..left.size {
+    after_paying(amount, able, left)[at] == left[at] - if at == only { amount } else { 0 }
+  }
+}
+
+proof fn same_grants_able(plan: Plan, first_day: Int, last_day: Int, rate: Rate, day: Int) {
+  require is_steady_in(plan, first_day, last_day), first_day <= day <= last_day
+  claim able_on(plan.grants, rate, day) == able_on(plan.grants, rate, first_day)
+}
+
+proof fn nothing_drawn_yet(plan: Plan, first_day: Int, day: Int) {
+  require plan.opening.size == plan.grants.size
+  claim is_drawn_down(balances(plan, first_day, 0), plan, first_day, first_day - 1, day, 0)
+
+  prove every at in 0..plan.grants.size {
+    drawn(plan, at, first_day, first_day - 1, plan.rates.size) == 0
+  } by {
+    drawn_grows(plan, at, first_day, first_day - 1, first_day - 1, 0, plan.rates.size)
+  }
+}
+
+proof fn days_draw_down(plan: Plan, first_day: Int, last_day: Int, day: Int, turn: Int) {
+  require is_steady_in(plan, first_day, last_day),
+    0 <= turn <= plan.rates.size,
+    first_day <= day <= last_day
+  decreases (day - first_day, turn)
+  claim is_drawn_down(balances(plan, day, turn), plan, first_day, day - 1, day, turn)
+
+  if turn > 0 {
+    days_draw_down(plan, first_day, last_day, day, turn - 1)
+    next_is_covered(
+      balances(plan, day, turn - 1),
+      plan,
+      first_day,
+      last_day,
+      day - 1,
+      day,
+      turn - 1,
+    )
+    same_grants_able(plan, first_day, last_day, plan.rates[turn - 1], day)
+  } else if day > first_day {
+    days_draw_down(plan, first_day, last_day, day - 1, plan.rates.size)
+    prove balances(plan, day, 0) == balances(plan, day - 1, plan.rates.size)
+  } else {
+    nothing_drawn_yet(plan, first_day, day)
+  }
+}
+
+proof fn days_have_one_payer(plan: Plan, first_day: Int, last_day: Int, day: Int, turn: Int) {
+  require is_steady_in(plan, first_day, last_day),
+    0 <= turn < plan.rates.size,
+    first_day <= day <= last_day
+  claim every payer in 0..plan.grants.size + 1 {
+    paid_on(plan, day, turn, payer)
+      == if payer == payer_in(plan, first_day, turn) { cost_on(plan.rates[turn], day) } else { 0 }
+  }
+
+  days_draw_down(plan, first_day, last_day, day, turn)
+  next_is_covered(balances(plan, day, turn), plan, first_day, last_day, day - 1, day, turn)
+  same_grants_able(plan, first_day, last_day, plan.rates[turn], day)
+}
+
+pub spec fn is_stretch(plan: Plan, first_day: Int, last_day: Int) -> Bool {
+  is_sound(plan)
+    and plan.after < first_day <= last_day
+    and (first_day == last_day or is_steady_in(plan, first_day, last_day))
+}
+
+// The balances once `turn` of the rates have been paid for the whole stretch.
+pub spec fn is_midway(left: [Int], plan: Plan, first_day: Int, last_day: Int, turn: Int) -> Bool {
+  opaque
+  is_stretch(plan, first_day, last_day)
+    and 0 <= turn <= plan.rates.size
+    and if first_day == last_day {
+      left == balances(plan, first_day, turn)
+    } else {
+      is_drawn_down(left, plan, first_day, first_day - 1, last_day, turn)
+    }
+}
+
+pub proof fn stretch_begins(plan: Plan, first_day: Int, last_day: Int) {
+  require is_stretch(plan, first_day, last_day)
+  claim is_midway(balances(plan, first_day, 0), plan, first_day, last_day, 0)
+
+  nothing_drawn_yet(plan, first_day, last_day)
+}
+
+pub proof fn stretch_ends(left: [Int], plan: Plan, first_day: Int, last_day: Int) {
+  require is_midway(left, plan, first_day, last_day, plan.rates.size)
+  claim left == balances(plan, last_day + 1, 0)
+
+  prove balances(plan, last_day + 1, 0) == balances(plan, last_day, plan.rates.size)
+
+  if first_day < last_day {
+    days_draw_down(plan, first_day, last_day, last_day, plan.rates.size)
+  }
+}
+
+pub proof fn stretch_goes_on(left: [Int], plan: Plan, first_day: Int, last_day: Int, turn: Int) {
+  require is_midway(left, plan, first_day, last_day, turn), 0 <= turn < plan.rates.size
+
+  spec rate = plan.rates[turn]
+  spec amount = accrued(rate, last_day) - accrued(rate, first_day - 1)
+  claim is_midway(
+    after_paying(amount, able_on(plan.grants, rate, first_day), left),
+    plan,
+    first_day,
+    last_day,
+    turn + 1,
+  )
+
+  if first_day < last_day {
+    next_is_covered(left, plan, first_day, last_day, first_day - 1, last_day, turn)
+  }
+}
+
+pub proof fn nothing_is_paid(able: [Bool], left: [Int]) {
+  require every balance in left { balance >= 0 }
+  claim after_paying(0, able, left) == left
+
+  prove every at in 0..left.size { due_from(at, 0, able, left) == 0 } by {
+    unpaid_falls(at, 0, able, left)
+    unpaid_falls(at + 1, 0, able, left)
+  }
+}
+
+// It's the rate's charge for these days, without those at its ends that cost nothing.
+pub spec fn is_charge_for(charge: Charge, rate: Rate, first_day: Int, last_day: Int) -> Bool {
+  charge.item == rate.item
+    and first_day <= charge.first_day
+    and charge.last_day <= last_day
+    and charge.amount == accrued(rate, last_day) - accrued(rate, first_day - 1)
+    and accrued(rate, charge.first_day - 1) == accrued(rate, first_day - 1)
+    and accrued(rate, charge.last_day) == accrued(rate, last_day)
+    and cost_on(rate, charge.first_day) > 0
+    and cost_on(rate, charge.last_day) > 0
+}
+
+pub proof fn able_throughout(
+  plan: Plan,
+  first_day: Int,
+  last_day: Int,
+  rate: Rate,
+  charge: Charge,
+) {
+  require is_stretch(plan, first_day, last_day), is_charge_for(charge, rate, first_day, last_day)
+  claim able_to_pay(plan.grants, charge) == able_on(plan.grants, rate, first_day)
+}
+
+pub proof fn split_is_paid_daily(
+  split: Split,
+  left: [Int],
+  plan: Plan,
+  first_day: Int,
+  last_day: Int,
+  turn: Int,
+) {
+  require is_midway(left, plan, first_day, last_day, turn), 0 <= turn < plan.rates.size
+  require is_charge_for(split.charge, plan.rates[turn], first_day, last_day)
+  require every payer in 0..plan.grants.size + 1 {
+    part_paid(payer, split, plan.grants.size) == due_from(
+      payer,
+      split.charge.amount,
+      able_on(plan.grants, plan.rates[turn], first_day),
+      left,
+    )
+  }
+
+  claim is_paid_daily(split, plan, turn)
+
+  if first_day < last_day {
+    next_is_covered(left, plan, first_day, last_day, first_day - 1, last_day, turn)
+    only = payer_in(plan, first_day, turn)
+    accrues(plan.rates[turn], split.charge.first_day, split.charge.last_day)
+    prove split.charge.amount > 0
+    prove every payer in 0..plan.grants.size + 1 {
+      part_paid(payer, split, plan.grants.size)
+        == if payer == only { split.charge.amount } else { 0 }
+    }
+
+    prove every day in first_day..last_day + 1 {
+      every payer in 0..plan.grants.size + 1 {
+        paid_on(plan, day, turn, payer)
+          == if payer == only { cost_on(plan.rates[turn], day) } else { 0 }
+      }
+    } by {
+      days_have_one_payer(plan, first_day, last_day, day, turn)
+    }
+  }
+}
+
+// `turn` of the rates have been carried to the stretch's end, and the rest to its start.
+pub spec fn are_carried(
+  splits: [Split],
+  plan: Plan,
+  first_day: Int,
+  last_day: Int,
+  turn: Int,
+) -> Bool {
+  repeats_no_day(splits)
+    and every split in splits {
+      any rate in plan.rates { rate.item == split.charge.item }
+    }
+    and every each in 0..plan.rates.size {
+      is_carried(splits, plan, each, if each < turn { last_day } else { first_day - 1 })
+    }
+}
+
+proof fn costs_nothing(rate: Rate, first_day: Int, last_day: Int) {
+  require accrued(rate, last_day) == accrued(rate, first_day - 1)
+  claim every day in first_day..last_day + 1 { cost_on(rate, day) == 0 } by {
+    accrues(rate, first_day - 1, day - 1)
+    accrues(rate, day - 1, day)
+    accrues(rate, day, last_day)
+  }
+}
+
+pub proof fn free_days_are_carried(
+  splits: [Split],
+  plan: Plan,
+  first_day: Int,
+  last_day: Int,
+  turn: Int,
+) {
+  require 0 <= turn < plan.rates.size,
+    first_day <= last_day,
+    are_carried(splits, plan, first_day, last_day, turn)
+  require accrued(plan.rates[turn], last_day) == accrued(plan.rates[turn], first_day - 1)
+  claim are_carried(splits, plan, first_day, last_day, turn + 1)
+
+  costs_nothing(plan.rates[turn], first_day, last_day)
+  prove is_carried(splits, plan, turn, first_day - 1)
+  prove is_carried(splits, plan, turn, last_day)
+}
+
+proof fn other_is_unmoved(splits: [Split], split: Split, plan: Plan, turn: Int, through: Int) {
+  require 0 <= turn < plan.rates.size,
+    is_carried(splits, plan, turn, through),
+    split.charge.item != plan.rates[turn].item
+  claim is_carried(splits + [split], plan, turn, through)
+}
+
+proof fn own_is_carried(
+  splits: [Split],
+  split: Split,
+  plan: Plan,
+  first_day: Int,
+  last_day: Int,
+  turn: Int,
+) {
+  require 0 <= turn < plan.rates.size,
+    plan.after < first_day,
+    is_carried(splits, plan, turn, first_day - 1)
+  require is_charge_for(split.charge, plan.rates[turn], first_day, last_day),
+    is_paid_daily(split, plan, turn)
+  claim is_carried(splits + [split], plan, turn, last_day)
+
+  costs_nothing(plan.rates[turn], first_day, split.charge.first_day - 1)
+  costs_nothing(plan.rates[turn], split.charge.last_day + 1, last_day)
+  prove (splits + [split])[splits.size] == split
+}
+
+pub proof fn split_is_carried(
+  splits: [Split],
+  split: Split,
+  plan: Plan,
+  first_day: Int,
+  last_day: Int,
+  turn: Int,
+) {
+  require is_sound(plan),
+    0 <= turn < plan.rates.size,
+    plan.after < first_day,
+    are_carried(splits, plan, first_day, last_day, turn)
+  require is_charge_for(split.charge, plan.rates[turn], first_day, last_day),
+    is_paid_daily(split, plan, turn)
+  claim are_carried(splits + [split], plan, first_day, last_day, turn + 1)
+
+  prove is_carried(splits, plan, turn, first_day - 1)
+  prove repeats_no_day(splits + [split])
+  prove every each in 0..plan.rates.size {
+    is_carried(splits + [split], plan, each, if each < turn + 1 { last_day } else { first_day - 1 })
+  } by {
+    if each == turn {
+      own_is_carried(splits, split, plan, first_day, last_day, turn)
+    } else {
+      other_is_unmoved(
+        splits,
+        split,
+        plan,
+        each,
+        if each < turn { last_day } else { first_day - 1 },
+      )
+    }
+  }
+}
+
+pub spec fn cost_of(rates: [Rate], first_day: Int, last_day: Int) -> Int {
+  rates.sum(rate => accrued(rate, last_day) - accrued(rate, first_day - 1))
+}
+
+// A single day needn't be paid in full, since it's paid as a day.
+pub spec fn is_covered(rates: [Rate], balance: Int, first_day: Int, last_day: Int) -> Bool {
+  last_day == first_day or cost_of(rates, first_day, last_day) <= balance
+}
+
+pub proof fn fewer_days_are_covered(
+  rates: [Rate],
+  balance: Int,
+  first_day: Int,
+  last_day: Int,
+  later: Int,
+) {
+  require first_day <= last_day <= later, is_covered(rates, balance, first_day, later)
+  claim is_covered(rates, balance, first_day, last_day)
+
+  prove every rate in rates { accrued(rate, last_day) <= accrued(rate, later) } by {
+    accrues(rate, last_day, later)
+  }
+}
+
+pub proof fn load_of_own_rates(
+  payer: Int,
+  rates: [Rate],
+  grants: [Grant],
+  left: [Int],
+  first_day: Int,
+  day: Int,
+) {
+  require grants.size == left.size
+  claim load(payer, rates, grants, left, first_day, day) == cost_of(
+    rates.filter(rate => payer_of(rate, grants, left, first_day) == payer),
+    first_day,
+    day,
+  )
+}
