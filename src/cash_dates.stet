@@ -1,6 +1,6 @@
 // Finds when each part of the bill begins costing cash.
-import ./ledger { Day, Grant, Item, Ledger }
-import ./scope { Scope }
+import ./ledger { Day, Grant, Item, Ledger, Split }
+import ./scope { Scope, is_use_in }
 
 // A scope's items that already cost cash are kept apart from those that will. Otherwise one small
 // service that no grant lists would hide the day when the rest of its project runs out of credit.
@@ -13,13 +13,83 @@ pub data CashDate {
   begins: Day? = none,
 }
 
+pub spec fn first_cash(item: Item, splits: [Split]) -> Day? {
+  splits[
+    try splits.find_where(split => split.charge.item == item and split.cash > 0)
+  ].charge.first_day
+}
+
+// The first cash after the last charge that credit paid in full.
+spec fn cash_since(item: Item, splits: [Split]) -> Day? {
+  covered = splits.find_last_where(
+    split => split.charge.item == item and split.cash == 0 and split.charge.amount > 0
+  )
+  first_cash(item, if covered is some(at) { splits[at + 1..] } else { splits })
+}
+
+// An item costs cash already if both its latest charge and its next projected one do.
+pub spec fn date_of(item: Item, actual: [Split], projected: [Split]) -> CashDate {
+  opaque
+  next = projected.find_where(split => split.charge.item == item) else return CashDate {}
+  if projected[next].cash > 0 and cash_since(item, actual) is some(day) {
+    CashDate { is_in_use: true, since: day }
+  } else {
+    CashDate { is_in_use: true, begins: first_cash(item, projected) }
+  }
+}
+
+// Whether `a` has come by the time that `b` has. None is never.
+pub spec fn is_no_later(a: Day?, b: Day?) -> Bool {
+  b is not some(second) or (a is some(first) and first <= second)
+}
+
+// Each of a scope's two dates is the earliest among its items.
+pub spec fn is_date_of(date: CashDate, scope: Scope, actual: Ledger, projected: Ledger) -> Bool {
+  every item: Item {
+    own = date_of(item, actual.splits, projected.splits)
+    if is_use_in(scope, item, actual.grants) and own.is_in_use {
+      date.is_in_use and is_no_later(date.since, own.since) and is_no_later(date.begins, own.begins)
+    }
+  }
+    and (not date.is_in_use or any item: Item {
+      is_use_in(scope, item, actual.grants)
+        and date_of(item, actual.splits, projected.splits).is_in_use
+    })
+    and (date.since is none or any item: Item {
+      is_use_in(scope, item, actual.grants)
+        and date_of(item, actual.splits, projected.splits).since == date.since
+    })
+    and (date.begins is none or any item: Item {
+      is_use_in(scope, item, actual.grants)
+        and date_of(item, actual.splits, projected.splits).begins == date.begins
+    })
+}
+
 // Has a date for each item with a projected charge.
-pub type CashDates { grants: List<Grant>, by_item: Map<Item, CashDate> }
+pub type CashDates {
+  grants: List<Grant>,
+  by_item: Map<Item, CashDate>,
+  pub readonly actual: ProofOnly<Ledger>,
+  pub readonly projected: ProofOnly<Ledger>,
+}
+  claim @grants == @actual.grants
+  claim has_dates_of(@by_item, @actual.splits, @projected.splits)
+
+spec fn has_dates_of(by_item: Map<Item, CashDate>, actual: [Split], projected: [Split]) -> Bool {
+  every item: Item {
+    date = date_of(item, actual, projected)
+    by_item.get(item) == if date.is_in_use { date } else { none }
+  }
+}
 
 pub fn CashDates.new(actual: Ledger, projected: Ledger) -> CashDates {
+  claim identical(result.actual, actual) and identical(result.projected, projected)
+
   paying = paying_since(actual)
   var by_item = Map<Item, CashDate>()
-  for split in projected.splits {
+  for at, split in projected.splits {
+    invariant has_dates_of(by_item, actual.splits, projected.splits[..at])
+
     item = split.charge.item
     is_first = not by_item.has(item)
     edit date = by_item.get_or_insert(item, CashDate { is_in_use: true })
@@ -31,13 +101,22 @@ pub fn CashDates.new(actual: Ledger, projected: Ledger) -> CashDates {
     }
   }
 
-  CashDates { grants: actual.grants, by_item }
+  CashDates {
+    grants: actual.grants,
+    by_item,
+    actual: proof_only(actual),
+    projected: proof_only(projected),
+  }
 }
 
 // For each item whose latest charge cost cash, returns the day when that run of charges began.
 fn paying_since(actual: Ledger) -> Map<Item, Day> {
+  claim every item: Item { result.get(item) == cash_since(item, actual.splits) }
+
   var since = Map<Item, Day>()
-  for split in actual.splits {
+  for at, split in actual.splits {
+    invariant every item: Item { since.get(item) == cash_since(item, actual.splits[..at]) }
+
     if split.cash > 0 {
       _ = since.get_or_insert(split.charge.item, split.charge.first_day)
     } else if split.charge.amount > 0 {
@@ -48,11 +127,29 @@ fn paying_since(actual: Ledger) -> Map<Item, Day> {
   since
 }
 
-pub fn CashDates.of_item(self, item: Item) -> CashDate { @by_item.get(item) else CashDate {} }
+pub fn CashDates.of_item(self, item: Item) -> CashDate {
+  claim result == date_of(item, @actual.splits, @projected.splits)
+
+  @by_item.get(item) else CashDate {}
+}
 
 pub fn CashDates.of(self, scope: Scope) -> CashDate {
+  claim is_date_of(result, scope, @actual, @projected)
+
   var all = CashDate {}
   for item, date in @by_item {
+    invariant every seen, own in @by_item {
+      if not _rest.has(seen) and is_use_in(scope, seen, @grants) {
+        all.is_in_use and is_no_later(all.since, own.since) and is_no_later(all.begins, own.begins)
+      }
+    }
+
+    invariant not all.is_in_use or any seen, _ in @by_item { is_use_in(scope, seen, @grants) }
+    invariant all.since is none
+      or any seen, own in @by_item { is_use_in(scope, seen, @grants) and own.since == all.since }
+    invariant all.begins is none
+      or any seen, own in @by_item { is_use_in(scope, seen, @grants) and own.begins == all.begins }
+
     if scope.has_item(item, @grants) {
       all = CashDate {
         is_in_use: true,
@@ -60,6 +157,10 @@ pub fn CashDates.of(self, scope: Scope) -> CashDate {
         begins: earlier(all.begins, date.begins),
       }
     }
+  }
+
+  prove every seen, own in @by_item {
+    own == date_of(seen, @actual.splits, @projected.splits) and own.is_in_use
   }
 
   all

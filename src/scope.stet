@@ -32,6 +32,14 @@ pub spec fn is_in(scope: Scope, item: Item, payer: Payer) -> Bool {
     and (scope.payer is none or scope.payer == payer)
 }
 
+// A grant's row has the date of all the use that it lists.
+pub spec fn is_use_in(scope: Scope, item: Item, grants: [Grant]) -> Bool {
+  (scope.project is none or scope.project == item.project)
+    and (scope.service is none or scope.service == item.service)
+    and (scope.payer is not some(:grant(at))
+      or (grants.get(at) is some(grant) and grant.services.has(item.service)))
+}
+
 pub type Grouping = project | service | grant
 
 pub fn Scope.grant(self) -> Size? {
