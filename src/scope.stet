@@ -1,6 +1,6 @@
 // A part of the bill, and the ways to break one down. Each row on the screen stands for a scope.
 import ./bill { Bill }
-import ./ledger { Cents, Grant, Item, Split, paid_by }
+import ./ledger { Cents, Grant, Item, Split, is_allowed, paid_by }
 
 pub type Payer = grant(Size) | cash
 
@@ -55,7 +55,23 @@ pub fn Scope.has_item(self, item: Item, grants: [Grant]) -> Bool {
 
 pub fn Scope.has_payer(self, payer: Payer) -> Bool { @payer is none or @payer == payer }
 
+// Without a payer, a scope also has the charges of nothing, which nobody pays.
+pub spec fn is_listed_in(scope: Scope, split: Split) -> Bool {
+  match scope.payer {
+    some(:grant(at)) => is_in(scope, split.charge.item, :grant(at))
+      and split.credits.any(credit => credit.grant == at)
+    some(:cash) => is_in(scope, split.charge.item, :cash) and split.cash > 0
+    none => is_in(scope, split.charge.item, :cash)
+  }
+}
+
 pub fn Scope.has_split(self, split: Split, grants: [Grant]) -> Bool {
+  claim if every credit in split.credits {
+    grants.get(credit.grant) is some(grant) and is_allowed(grant, split.charge)
+  } {
+    result == is_listed_in(self, split)
+  }
+
   @has_item(split.charge.item, grants)
     and (@payer is none or Payer.of_split(split).any(((payer, _)) => @payer == payer))
 }
@@ -85,27 +101,97 @@ pub fn Payer.name(self, bill: Bill) -> Text {
   }
 }
 
+// Whatever could be paid in the scope is in one of the parts, and nothing is in two.
+pub spec fn is_divided_into(scope: Scope, parts: [Scope], bill: Bill) -> Bool {
+  every item in bill.items {
+    every payer: Payer {
+      if is_in(scope, item, payer) and is_use_in(Scope { payer }, item, bill.actual.grants) {
+        any part in parts { is_in(part, item, payer) }
+      }
+    }
+  }
+    and every item: Item {
+      every payer: Payer {
+        every at, part in parts {
+          if is_in(part, item, payer) {
+            is_in(scope, item, payer)
+              and every other in parts[..at] { not is_in(other, item, payer) }
+          }
+        }
+      }
+    }
+}
+
 // Returns the scopes that this one divides into. They don't depend on who paid what, so a preview
 // has the same rows.
 pub fn Scope.parts(self, grouping: Grouping, bill: Bill) -> List<Scope> {
+  claim if not @is_within_one(grouping) { is_divided_into(self, result, bill) }
+
   grants = bill.actual.grants
   items = bill.items.filter(item => @has_item(item, grants))
-  match grouping {
-    :project => each_once(items.map(item => item.project)).map(project => Scope { ..self, project })
-    :service => each_once(items.map(item => item.service)).map(service => Scope { ..self, service })
-    :grant => {
-      var parts = List<Scope>()
-      for at in 0..grants.size {
-        part = Scope { ..self, payer: :grant(at) }
-
-        // The whole bill also lists a grant that nothing uses, since that one is about to be lost.
-        if self == Scope {} or items.any(item => part.has_item(item, grants)) { parts.push(part) }
-      }
-
-      parts.push(Scope { ..self, payer: :cash })
-      parts
+  prove every item in bill.items {
+    every payer: Payer {
+      if is_in(self, item, payer) and is_use_in(Scope { payer }, item, grants) { items.has(item) }
     }
+  }
+
+  match grouping {
+    :project => @by_project(items)
+    :service => @by_service(items)
+    :grant => @by_payer(items, grants)
   }
 }
 
-fn each_once(positions: [Size]) -> List<Size> { Set.of(positions).keys().sorted() }
+fn Scope.by_project(self, items: [Item]) -> List<Scope> {
+  claim every item in items { result.has(Scope { ..self, project: item.project }) }
+
+  each_once(items.map(item => item.project)).map(project => Scope { ..self, project })
+}
+
+fn Scope.by_service(self, items: [Item]) -> List<Scope> {
+  claim every item in items { result.has(Scope { ..self, service: item.service }) }
+
+  each_once(items.map(item => item.service)).map(service => Scope { ..self, service })
+}
+
+fn Scope.by_payer(self, items: [Item], grants: [Grant]) -> List<Scope> {
+  claim every item in items {
+    every payer: Payer {
+      if is_use_in(Scope { ..self, payer }, item, grants) { result.has(Scope { ..self, payer }) }
+    }
+  }
+
+  var parts = List<Scope>()
+  for at in 0..grants.size {
+    invariant every listed, part in parts {
+      part.project == @project
+        and part.service == @service
+        and part.grant() is some(grant)
+        and grant < at
+        and every other in parts[..listed] { other.payer != part.payer }
+    }
+
+    invariant every grant in 0..at {
+      every item in items {
+        if is_use_in(Scope { ..self, payer: :grant(grant) }, item, grants) {
+          parts.has(Scope { ..self, payer: :grant(grant) })
+        }
+      }
+    }
+
+    part = Scope { ..self, payer: :grant(at) }
+
+    // The whole bill also lists a grant that nothing uses, since that one is about to be lost.
+    if self == Scope {} or items.any(item => part.has_item(item, grants)) { parts.push(part) }
+  }
+
+  parts.push(Scope { ..self, payer: :cash })
+  parts
+}
+
+fn each_once(positions: [Size]) -> List<Size> {
+  claim every position: Size { result.has(position) == positions.has(position) }
+  claim result.strictly_sorted((a, b) => a < b)
+
+  Set.of(positions).keys().sorted()
+}
