@@ -15,6 +15,13 @@ pub type App {
   pub readonly page: Frozen<Page>,
   pub is_showing_help: Bool = false,
 }
+  // The page is never left over from another place, or another preview.
+  claim @report.is_page(@page, @place.scope, @place.listing)
+
+  // No key changes the bill, or the usage that's carried forward.
+  claim every method {
+    identical(@report.bill, old @report.bill) and identical(@report.usage, old @report.usage)
+  }
 
 pub fn App.new(take bill: Bill, recent_days: DayCount) -> App {
   whole = Report.new(bill, recent_days)
@@ -80,5 +87,5 @@ pub fn App.toggle_project(edit self) {
 
 pub fn App.preview_without(edit self, take projects: Set<Size>) {
   @report.preview_without(projects)
-  @go_to(@place)
+  @page = Frozen.of(@report.page(@place.scope, @place.listing))
 }

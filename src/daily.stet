@@ -7,6 +7,10 @@ import ./ledger { Grant, Split, due_from, part_paid }
 // position is its turn in each day.
 pub spec data Plan { grants: [Grant], opening: [Int], rates: [Rate], after: Int }
 
+pub spec fn Plan.without(self, projects: Set<Size>) -> Plan {
+  Plan { ..self, rates: @rates.filter(rate => not projects.has(rate.item.project)) }
+}
+
 // The whole cents that a rate has come to by the end of a day.
 pub spec fn accrued(rate: Rate, day: Int) -> Int {
   opaque

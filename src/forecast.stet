@@ -133,11 +133,11 @@ fn Rate.charge(self, first_day: Day, last_day: Day) -> Charge? {
   Charge { item: @item, first_day: first_paid, last_day: last_paid, amount }
 }
 
-pub spec fn plan_of(bill: Bill, usage: Usage, excluded: Set<Size>) -> Plan {
+pub spec fn plan_of(bill: Bill, usage: Usage) -> Plan {
   Plan {
     grants: bill.actual.grants,
     opening: bill.actual.left,
-    rates: usage.rates.filter(rate => not excluded.has(rate.item.project)),
+    rates: usage.rates,
     after: bill.last_day,
   }
 }
@@ -145,7 +145,7 @@ pub spec fn plan_of(bill: Bill, usage: Usage, excluded: Set<Size>) -> Plan {
 // Returns the projected charges of all but the excluded projects.
 pub fn project(bill: Bill, usage: Usage, excluded: Set<Size>) -> Ledger {
   proved require is_usage_of(usage, bill)
-  spec plan = plan_of(bill, usage, excluded)
+  spec plan = plan_of(bill, usage).without(excluded)
 
   // It has each day's use once, up to the horizon, and pays it as if it went a day at a time.
   claim is_projection(result.splits, plan, usage.horizon)

@@ -1,11 +1,12 @@
 // Works out the figures for a page.
 import ./bill { Bill }
-import ./cash_dates { CashDate, CashDates }
-import ./fates { Fate }
-import ./forecast { DayCount, Usage, is_usage_of }
+import ./cash_dates { CashDate, CashDates, date_of, is_date_of }
+import ./daily { Plan, balances, is_projection }
+import ./fates { Fate, is_fate_of }
+import ./forecast { DayCount, Usage, is_usage_of, plan_of }
 import ./ledger { Basis, Cents, Item, Ledger, Split }
-import ./scope { Grouping, Scope }
-import ./summary { Summary, Totals }
+import ./scope { Grouping, Scope, is_divided_into, is_listed_in }
+import ./summary { Summary, Totals, are_totals_of }
 
 pub data Row {
   scope: Scope,
@@ -20,6 +21,11 @@ pub data Row {
 }
 
 pub fn Row.totals(self, basis: Basis) -> read Totals {
+  claim result == match basis {
+    :actual => @actual
+    :projected => @projected
+  }
+
   if basis is :actual { @actual } else { @projected }
 }
 
@@ -42,8 +48,24 @@ pub data Page {
 // What follows from carrying the usage forward.
 type Outlook { ledger: Ledger, summary: Summary, cash_dates: CashDates, fates: List<Fate> }
 
+// Its ledger is the plan's projection, and all its figures are that ledger's.
+spec fn is_outlook_of(outlook: Outlook, plan: Plan, bill: Bill, horizon: Int) -> Bool {
+  ledger = outlook.ledger
+  ledger.basis == :projected
+    and ledger.grants == bill.actual.grants
+    and ledger.opening == bill.actual.left
+    and is_projection(ledger.splits, plan, horizon)
+    and ledger.left == balances(plan, horizon + 1, 0)
+    and identical(outlook.summary.source, ledger)
+    and identical(outlook.cash_dates.actual, bill.actual)
+    and identical(outlook.cash_dates.projected, ledger)
+    and outlook.fates.size == bill.actual.grants.size
+    and every at, fate in outlook.fates { is_fate_of(fate, at, bill, ledger) }
+}
+
 fn Outlook.new(bill: Bill, usage: Usage, excluded: Set<Size>) -> Outlook {
   proved require is_usage_of(usage, bill)
+  claim is_outlook_of(result, plan_of(bill, usage).without(excluded), bill, usage.horizon)
 
   projected = forecast.project(bill, usage, excluded)
   Outlook {
@@ -66,8 +88,73 @@ pub type Report {
   outlook: Frozen<Outlook>,
 }
   claim is_usage_of(@usage, @bill)
+  claim identical(@actual.source, @bill.actual)
+  claim is_outlook_of(@baseline, plan_of(@bill, @usage), @bill, @usage.horizon)
+  claim is_outlook_of(@outlook, plan_of(@bill, @usage).without(@excluded), @bill, @usage.horizon)
+
+// The row's actual figures are the bill's, and its projected ones are the shown projection's.
+spec fn Report.is_row(self, row: Row) -> Bool {
+  actual = @bill.actual
+  are_totals_of(row.actual, row.scope, actual)
+    and are_totals_of(row.projected, row.scope, @outlook.ledger)
+    and is_date_of(row.baseline, row.scope, actual, @baseline.ledger)
+    and match row.cash_date {
+      some(date) => is_date_of(date, row.scope, actual, @outlook.ledger)
+      none => (row.scope.project is some(project) and @excluded.has(project))
+        or (row.baseline.is_in_use and is_date_of(CashDate {}, row.scope, actual, @outlook.ledger))
+    }
+    and match row.scope.payer {
+      some(:grant(at)) => at < actual.grants.size
+        and row.fate is some(fate)
+        and is_fate_of(fate, at, @bill, @outlook.ledger)
+      else => row.fate is none
+    }
+}
+
+spec fn Report.splits(self, basis: Basis) -> [Split] {
+  match basis {
+    :actual => @bill.actual.splits
+    :projected => @outlook.ledger.splits
+  }
+}
+
+// The entries are the scope's charges up to a place in one ledger, once each, with the actual ones
+// first.
+spec fn Report.are_charges_before(
+  self,
+  entries: [Entry],
+  scope: Scope,
+  basis: Basis,
+  end: Int,
+) -> Bool {
+  entries.strictly_sorted((a, b) => is_before(a, b.basis, b.at)) and every entry: Entry {
+    entries.has(entry)
+      == (is_before(entry, basis, end)
+        and @splits(entry.basis).get(entry.at) is some(split)
+        and is_listed_in(scope, split))
+  }
+}
+
+spec fn is_before(entry: Entry, basis: Basis, at: Int) -> Bool {
+  if entry.basis == basis { entry.at < at } else { entry.basis == :actual }
+}
+
+// Its rows divide the scope between them, or else it lists each of the scope's charges once.
+pub spec fn Report.is_page(self, page: Page, scope: Scope, listing: Listing) -> Bool {
+  page.total.scope == scope
+    and @is_row(page.total)
+    and every row in page.rows { @is_row(row) }
+    and match listing {
+      :by(grouping) => scope.is_within_one(grouping)
+        or is_divided_into(scope, page.rows.map(row => row.scope), @bill)
+      :charges => @are_charges_before(page.entries, scope, :projected, @splits(:projected).size)
+    }
+}
 
 pub fn Report.new(take bill: Bill, recent_days: DayCount) -> Report {
+  claim identical(result.bill, old bill) and result.excluded.is_empty()
+  claim result.usage.days == min(recent_days, result.bill.last_day - result.bill.first_day + 1)
+
   usage = Frozen.of(forecast.recent_usage(bill, recent_days))
   actual = Frozen.of(Summary.new(bill.actual))
   baseline = Frozen.of(Outlook.new(bill, usage, Set()))
@@ -77,6 +164,7 @@ pub fn Report.new(take bill: Bill, recent_days: DayCount) -> Report {
 pub fn Report.preview_without(edit self, take projects: Set<Size>) {
   // A preview changes nothing but the projection that's shown.
   claim identical(self, Report { ..old self, excluded: @excluded, outlook: @outlook })
+  claim identical(@excluded, old projects)
 
   @outlook = if projects.is_empty() {
     @baseline
@@ -91,43 +179,81 @@ pub fn Report.is_preview(self) -> Bool { not @excluded.is_empty() }
 
 pub fn Report.excludes(self, project: Size?) -> Bool { project is some(at) and @excluded.has(at) }
 
+// What a ledger has left of the grants that have expired by the bill's last day, or of the rest.
+spec fn unused_in(ledger: Ledger, last_day: Int) -> Int {
+  range_list(0, ledger.grants.size).sum(at => {
+    has_expired = ledger.grants[at].expires <= last_day
+    if has_expired == (ledger.basis == :actual) { ledger.left[at] } else { 0 }
+  })
+}
+
 pub fn Report.total_unused(self, basis: Basis) -> Cents {
+  claim result
+    == unused_in(if basis == :actual { @bill.actual } else { @outlook.ledger }, @bill.last_day)
+
   fates.total_unused(@outlook.fates, basis)
 }
 
 pub fn Report.unused_without_preview(self) -> Cents {
+  claim result == unused_in(@baseline.ledger, @bill.last_day)
+
   fates.total_unused(@baseline.fates, :projected)
 }
 
 pub fn Report.page(self, scope: Scope, listing: Listing) -> Page {
+  claim @is_page(result, scope, listing)
+
   var page = Page { total: @row(scope) }
   match listing {
     :by(grouping) => page.rows = scope.parts(grouping, @bill).map(part => @row(part))
-    :charges => for basis in Basis.all {
-      for at, split in @ledger(basis).splits {
-        if not scope.has_split(split, @bill.actual.grants) { continue }
-        page.entries.push(Entry { basis, at })
-        page.largest_charge = max(page.largest_charge, split.charge.amount)
-        if split.is_divided() { page.divided.push(Entry { basis, at }) }
-      }
+    :charges => {
+      @list_charges(edit page, scope, :actual)
+      @list_charges(edit page, scope, :projected)
     }
   }
 
   page
 }
 
+fn Report.list_charges(self, edit page: Page, scope: Scope, basis: Basis) {
+  proved require @are_charges_before(page.entries, scope, basis, 0)
+  claim @are_charges_before(page.entries, scope, basis, @splits(basis).size)
+
+  for at, split in @ledger(basis).splits {
+    invariant @are_charges_before(page.entries, scope, basis, at)
+
+    if not scope.has_split(split, @bill.actual.grants) { continue }
+    page.entries.push(Entry { basis, at })
+    page.largest_charge = max(page.largest_charge, split.charge.amount)
+    if split.is_divided() { page.divided.push(Entry { basis, at }) }
+  }
+}
+
 fn Report.ledger(self, basis: Basis) -> read Ledger {
   if basis is :actual { @bill.actual } else { @outlook.ledger }
 }
 
-pub fn Report.split(self, entry: Entry) -> read Split { @ledger(entry.basis).splits[entry.at] }
+pub fn Report.split(self, entry: Entry) -> read Split {
+  claim result == @splits(entry.basis)[entry.at]
+
+  @ledger(entry.basis).splits[entry.at]
+}
 
 // Returns none if the item's project is excluded.
 pub fn Report.cash_date_of(self, item: Item) -> CashDate? {
+  claim result
+    == if @excluded.has(item.project) {
+      none
+    } else {
+      date_of(item, @splits(:actual), @splits(:projected))
+    }
+
   if @excludes(item.project) { none } else { @outlook.cash_dates.of_item(item) }
 }
 
 fn Report.row(self, scope: Scope) -> Row {
+  claim result.scope == scope and @is_row(result)
+
   cash_date = @outlook.cash_dates.of(scope)
   baseline = @baseline.cash_dates.of(scope)
   is_excluded = @excludes(scope.project) or (baseline.is_in_use and not cash_date.is_in_use)
