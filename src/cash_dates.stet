@@ -30,6 +30,9 @@ spec fn cash_since(item: Item, splits: [Split]) -> Day? {
 // An item costs cash already if both its latest charge and its next projected one do.
 pub spec fn date_of(item: Item, actual: [Split], projected: [Split]) -> CashDate {
   opaque
+
+  claim result.is_in_use or result == CashDate {}
+
   next = projected.find_where(split => split.charge.item == item) else return CashDate {}
   if projected[next].cash > 0 and cash_since(item, actual) is some(day) {
     CashDate { is_in_use: true, since: day }
@@ -41,6 +44,13 @@ pub spec fn date_of(item: Item, actual: [Split], projected: [Split]) -> CashDate
 // Whether `a` has come by the time that `b` has. None is never.
 pub spec fn is_no_later(a: Day?, b: Day?) -> Bool {
   b is not some(second) or (a is some(first) and first <= second)
+}
+
+// Whatever costs cash in a preview would have done so by then without it, or does already.
+pub spec fn is_no_sooner(previewed: CashDate, baseline: CashDate) -> Bool {
+  (baseline.is_in_use or not previewed.is_in_use)
+    and is_no_later(baseline.since, previewed.since)
+    and (baseline.since is not none or is_no_later(baseline.begins, previewed.begins))
 }
 
 // Each of a scope's two dates is the earliest among its items.

@@ -1,10 +1,11 @@
 // Works out the figures for a page.
 import ./bill { Bill }
-import ./cash_dates { CashDate, CashDates, date_of, is_date_of }
+import ./cash_dates { CashDate, CashDates, date_of, is_date_of, is_no_sooner }
 import ./daily { Plan, balances, is_projection }
 import ./fates { Fate, is_fate_of }
 import ./forecast { DayCount, Usage, is_usage_of, plan_of }
 import ./ledger { Basis, Cents, Item, Ledger, Split }
+import ./proofs/preview
 import ./scope { Grouping, Scope, is_divided_into, is_listed_in }
 import ./summary { Summary, Totals, are_totals_of }
 
@@ -99,7 +100,8 @@ spec fn Report.is_row(self, row: Row) -> Bool {
     and are_totals_of(row.projected, row.scope, @outlook.ledger)
     and is_date_of(row.baseline, row.scope, actual, @baseline.ledger)
     and match row.cash_date {
-      some(date) => is_date_of(date, row.scope, actual, @outlook.ledger)
+      some(date) =>
+        is_date_of(date, row.scope, actual, @outlook.ledger) and is_no_sooner(date, row.baseline)
       none => (row.scope.project is some(project) and @excluded.has(project))
         or (row.baseline.is_in_use and is_date_of(CashDate {}, row.scope, actual, @outlook.ledger))
     }
@@ -173,6 +175,25 @@ pub fn Report.preview_without(edit self, take projects: Set<Size>) {
   }
 
   @excluded = projects
+}
+
+// It holds of each item too, so one that costs cash already can't hide another that's made to
+// sooner.
+pub proof fn preview_is_never_sooner(report: Report, item: Item) {
+  claim is_no_sooner(
+    date_of(item, report.bill.actual.splits, report.outlook.ledger.splits),
+    date_of(item, report.bill.actual.splits, report.baseline.ledger.splits),
+  )
+
+  preview.item_is_no_sooner(
+    item,
+    report.bill.actual.splits,
+    report.baseline.ledger.splits,
+    report.outlook.ledger.splits,
+    plan_of(report.bill, report.usage),
+    report.excluded,
+    report.usage.horizon,
+  )
 }
 
 pub fn Report.is_preview(self) -> Bool { not @excluded.is_empty() }
@@ -256,6 +277,17 @@ fn Report.row(self, scope: Scope) -> Row {
 
   cash_date = @outlook.cash_dates.of(scope)
   baseline = @baseline.cash_dates.of(scope)
+  proof preview.scope_is_no_sooner(
+    cash_date,
+    baseline,
+    scope,
+    @bill.actual,
+    @baseline.ledger,
+    @outlook.ledger,
+    plan_of(@bill, @usage),
+    @excluded,
+    @usage.horizon,
+  )
   is_excluded = @excludes(scope.project) or (baseline.is_in_use and not cash_date.is_in_use)
   Row {
     scope,

@@ -1,0 +1,242 @@
+// Why leaving projects out never costs the others cash sooner. After each charge, every grant has
+// at least as much left as it would have had, so no more of the next charge falls through to cash.
+import /src/cash_dates { CashDate, date_of, first_cash, is_date_of, is_no_later, is_no_sooner }
+import /src/daily {
+  Plan, able_on, after_paying, balances, cost_on, is_carried, is_paid_daily, is_projection, paid_on,
+}
+import /src/ledger { Item, Ledger, Split, due_from, part_paid, unpaid_at }
+import /src/scope { Scope }
+import ./stretch { accrues, is_sound, never_overdrawn, unpaid_falls }
+
+spec fn is_at_most(poorer: [Int], richer: [Int]) -> Bool {
+  poorer.size == richer.size and every at, balance in poorer { 0 <= balance <= richer[at] }
+}
+
+proof fn less_is_unpaid(payer: Int, amount: Int, able: [Bool], poorer: [Int], richer: [Int]) {
+  require is_at_most(poorer, richer)
+  decreases max(payer, 0)
+  claim unpaid_at(payer, amount, able, richer) <= unpaid_at(payer, amount, able, poorer)
+
+  if payer > 0 { less_is_unpaid(payer - 1, amount, able, poorer, richer) }
+}
+
+proof fn balance_after(at: Int, amount: Int, able: [Bool], left: [Int]) {
+  require able.size == left.size,
+    0 <= at < left.size,
+    amount >= 0,
+    every balance in left { balance >= 0 }
+  claim after_paying(amount, able, left)[at]
+    == if able[at] { max(left[at] - unpaid_at(at, amount, able, left), 0) } else { left[at] }
+  claim unpaid_at(at, amount, able, left) >= 0
+
+  unpaid_falls(at, amount, able, left)
+}
+
+// The richer stays so, whether or not it pays the charge too.
+proof fn stays_richer(amount: Int, able: [Bool], poorer: [Int], richer: [Int]) {
+  require is_at_most(poorer, richer), able.size == poorer.size, amount >= 0
+  claim is_at_most(after_paying(amount, able, poorer), after_paying(amount, able, richer))
+  claim is_at_most(after_paying(amount, able, poorer), richer)
+
+  prove every at in 0..poorer.size {
+    0
+      <= after_paying(amount, able, poorer)[at]
+      <= after_paying(amount, able, richer)[at]
+      <= richer[at]
+  } by {
+    balance_after(at, amount, able, poorer)
+    balance_after(at, amount, able, richer)
+    less_is_unpaid(at, amount, able, poorer, richer)
+  }
+}
+
+// How many turns the preview has had, when the whole plan has had `turn`.
+spec fn turn_in_preview(plan: Plan, excluded: Set<Size>, turn: Int) -> Int {
+  require 0 <= turn <= plan.rates.size
+  claim 0 <= result <= plan.without(excluded).rates.size
+
+  plan.rates[..turn].filter(rate => not excluded.has(rate.item.project)).size
+}
+
+proof fn turns_line_up(plan: Plan, excluded: Set<Size>, turn: Int) {
+  require 0 <= turn < plan.rates.size
+
+  spec own = turn_in_preview(plan, excluded, turn)
+  spec next = turn_in_preview(plan, excluded, turn + 1)
+  claim if excluded.has(plan.rates[turn].item.project) {
+    next == own
+  } else {
+    next == own + 1 and plan.without(excluded).rates[own] == plan.rates[turn]
+  }
+
+  prove plan.rates == plan.rates[..turn] + [plan.rates[turn]] + plan.rates[turn + 1..]
+}
+
+proof fn preview_is_richer(plan: Plan, excluded: Set<Size>, day: Int, turn: Int) {
+  require is_sound(plan), 0 <= turn <= plan.rates.size
+  decreases (max(day - plan.after, 0), turn)
+  claim is_at_most(
+    balances(plan, day, turn),
+    balances(plan.without(excluded), day, turn_in_preview(plan, excluded, turn)),
+  )
+
+  preview = plan.without(excluded)
+  if turn > 0 {
+    preview_is_richer(plan, excluded, day, turn - 1)
+    turns_line_up(plan, excluded, turn - 1)
+    rate = plan.rates[turn - 1]
+    accrues(rate, day - 1, day)
+    stays_richer(
+      cost_on(rate, day),
+      able_on(plan.grants, rate, day),
+      balances(plan, day, turn - 1),
+      balances(preview, day, turn_in_preview(plan, excluded, turn - 1)),
+    )
+  } else if day > plan.after + 1 {
+    preview_is_richer(plan, excluded, day - 1, plan.rates.size)
+    prove turn_in_preview(plan, excluded, plan.rates.size) == preview.rates.size
+  }
+}
+
+// On no day does a rate that's kept cost more cash than it would have.
+proof fn no_more_cash(plan: Plan, excluded: Set<Size>, day: Int, turn: Int) {
+  require is_sound(plan),
+    0 <= turn < plan.rates.size,
+    not excluded.has(plan.rates[turn].item.project)
+
+  spec own = turn_in_preview(plan, excluded, turn)
+  claim own < plan.without(excluded).rates.size
+  claim paid_on(plan.without(excluded), day, own, plan.grants.size)
+    <= paid_on(plan, day, turn, plan.grants.size)
+
+  turns_line_up(plan, excluded, turn)
+  preview_is_richer(plan, excluded, day, turn)
+  rate = plan.rates[turn]
+  less_is_unpaid(
+    plan.grants.size,
+    cost_on(rate, day),
+    able_on(plan.grants, rate, day),
+    balances(plan, day, turn),
+    balances(plan.without(excluded), day, own),
+  )
+}
+
+// A charge costs cash if its first day does, and if any of its days does.
+proof fn cash_of_days(split: Split, plan: Plan, turn: Int, day: Int) {
+  require 0 <= turn < plan.rates.size, is_paid_daily(split, plan, turn)
+  require split.charge.first_day <= day <= split.charge.last_day
+  claim cost_on(plan.rates[turn], split.charge.first_day) > 0
+  claim if cost_on(plan.rates[turn], day) > 0 {
+    (split.cash > 0) == (paid_on(plan, day, turn, plan.grants.size) > 0)
+  }
+
+  prove part_paid(plan.grants.size, split, plan.grants.size) == split.cash
+}
+
+// Where a charge of one projection begins, another projection of that rate has a charge too.
+proof fn is_matched(
+  split: Split,
+  own_splits: [Split],
+  own_plan: Plan,
+  own: Int,
+  splits: [Split],
+  plan: Plan,
+  turn: Int,
+  horizon: Int,
+) {
+  require 0 <= own < own_plan.rates.size, 0 <= turn < plan.rates.size
+  require own_plan.rates[own] == plan.rates[turn], own_plan.after == plan.after
+  require is_carried(own_splits, own_plan, own, horizon), is_carried(splits, plan, turn, horizon)
+  require own_splits.has(split), split.charge.item == plan.rates[turn].item
+  claim is_paid_daily(split, own_plan, own)
+  claim any other in splits {
+    other.charge.item == split.charge.item
+      and other.charge.first_day <= split.charge.first_day <= other.charge.last_day
+      and is_paid_daily(other, plan, turn)
+  }
+
+  cash_of_days(split, own_plan, own, split.charge.first_day)
+}
+
+pub proof fn item_is_no_sooner(
+  item: Item,
+  actual: [Split],
+  whole: [Split],
+  previewed: [Split],
+  plan: Plan,
+  excluded: Set<Size>,
+  horizon: Int,
+) {
+  require is_sound(plan),
+    is_projection(whole, plan, horizon),
+    is_projection(previewed, plan.without(excluded), horizon)
+  claim is_no_sooner(date_of(item, actual, previewed), date_of(item, actual, whole))
+
+  preview = plan.without(excluded)
+  next = previewed.find_where(split => split.charge.item == item) else return
+  prove any rate in preview.rates { rate.item == item }
+  prove not excluded.has(item.project) and any rate in plan.rates { rate.item == item }
+  turn = plan.rates.find_where(rate => rate.item == item) else return
+  own = turn_in_preview(plan, excluded, turn)
+  turns_line_up(plan, excluded, turn)
+  prove is_carried(whole, plan, turn, horizon) and is_carried(previewed, preview, own, horizon)
+
+  // Each charge of the preview that costs cash begins within one of the whole plan that does.
+  prove every split in previewed {
+    if split.charge.item == item {
+      any other in whole {
+        other.charge.item == item
+          and other.charge.first_day <= split.charge.first_day <= other.charge.last_day
+          and (split.cash == 0 or other.cash > 0)
+      }
+    }
+  } by {
+    day = split.charge.first_day
+    is_matched(split, previewed, preview, own, whole, plan, turn, horizon)
+    cash_of_days(split, preview, own, day)
+    no_more_cash(plan, excluded, day, turn)
+    prove every other in whole {
+      if other.charge.first_day <= day <= other.charge.last_day
+          and is_paid_daily(other, plan, turn) {
+        split.cash == 0 or other.cash > 0
+      }
+    } by {
+      cash_of_days(other, plan, turn, day)
+    }
+  }
+
+  // Both have their first charge on the same day.
+  first = whole.find_where(split => split.charge.item == item) else return
+  is_matched(whole[first], whole, plan, turn, previewed, preview, own, horizon)
+  prove previewed[next].charge.first_day <= whole[first].charge.first_day
+  prove if previewed[next].cash > 0 { whole[first].cash > 0 }
+  prove is_no_later(first_cash(item, whole), first_cash(item, previewed))
+}
+
+pub proof fn scope_is_no_sooner(
+  previewed_date: CashDate,
+  whole_date: CashDate,
+  scope: Scope,
+  actual: Ledger,
+  whole: Ledger,
+  previewed: Ledger,
+  plan: Plan,
+  excluded: Set<Size>,
+  horizon: Int,
+) {
+  require is_sound(plan),
+    is_projection(whole.splits, plan, horizon),
+    is_projection(previewed.splits, plan.without(excluded), horizon)
+  require is_date_of(previewed_date, scope, actual, previewed),
+    is_date_of(whole_date, scope, actual, whole)
+  claim is_no_sooner(previewed_date, whole_date)
+
+  prove every item: Item {
+    is_no_sooner(
+      date_of(item, actual.splits, previewed.splits),
+      date_of(item, actual.splits, whole.splits),
+    )
+  } by {
+    item_is_no_sooner(item, actual.splits, whole.splits, previewed.splits, plan, excluded, horizon)
+  }
+}
