@@ -101,11 +101,11 @@ pub fn cash_from(unless_excluded: CashDate?) -> Run {
 fn movement(baseline: CashDate, previewed: CashDate) -> Run {
   if baseline.begins == previewed.begins { return figures.aside("same") }
   text = match (baseline.begins, previewed.begins) {
-    (some(before), some(after)) => {
-      "{if after > before { "+" } else { "-" }}{(after - before).abs().with_noun("day", "days")}"
-    }
-    (none, _) => "later"  // It was costing cash already.
+    (some(before), some(after)) if after > before => "+{(after - before).with_noun("day", "days")}"
     (_, none) => "gone"
+    // Nothing costs cash sooner in a preview, so a new or an earlier date is that of something
+    // which was costing cash already.
+    else => "later"
   }
 
   figures.preview(figures.marked(:projected, text).text)

@@ -164,6 +164,15 @@ test "a preview can give credit to a project that's costing cash, or end its cas
   expect row(frame_after("x", lasting).text(), "Shop").ends_with("~never ~gone")
 }
 
+test "a preview that puts off a row's cash doesn't say that its date has come closer" {
+  bill = bill_of(
+    ["Gift,1,1,2027-01-02,2027-01-31,web", "Post,2,99,2027-01-01,2027-01-31,mail"],
+    ["2027-01-01,Blog,web,1", "2027-01-01,Shop,web,1", "2027-01-01,Shop,mail,1"],
+  )
+  expect row(frame_after("", bill).text(), "Shop").ends_with("~2027-02-01, some now")
+  expect row(frame_after("x", bill).text(), "Shop").ends_with("~2027-01-03 ~later")
+}
+
 test "? shows the help, which takes the keys until it's closed" {
   expect screen_after("?").contains("put every project back")
   expect screen_after(each("?x?", "?g\x1b")) == screen_after("")
