@@ -3,7 +3,7 @@ import extra/tui { Run }
 import ./bill { Bill }
 import ./cash_dates { CashDate }
 import ./columns { cash_from }
-import ./figures { date, marked, money, plain }
+import ./figures { date, is_marked, marked, money, plain }
 import ./grid { Column }
 import ./ledger { Basis, Cents, Split }
 import ./report { Entry, Report, Row }
@@ -38,6 +38,10 @@ pub fn column(field: Field) -> Column {
 }
 
 pub fn cell(field: Field, entry: Entry, scope: Scope, report: Report) -> Run {
+  claim if entry.basis == :projected and field is :date | :charge | :credit | :cash | :share {
+    is_marked(result)
+  }
+
   split = report.split(entry)
   charge = split.charge
   style = figures.style_of(entry.basis)
@@ -65,6 +69,8 @@ fn payer_names(split: Split, bill: Bill) -> Text {
 
 // The list has two totals, one for each basis.
 pub fn total_cell(field: Field, basis: Basis, total: Row) -> Run {
+  claim if basis == :projected { result.text.is_empty() or is_marked(result) }
+
   totals = total.totals(basis)
   match field {
     :date => marked(basis, if basis is :actual { "Actual" } else { "Projected" })
@@ -74,6 +80,12 @@ pub fn total_cell(field: Field, basis: Basis, total: Row) -> Run {
     :cash => money(basis, totals.cash)
     else => plain("")
   }
+}
+
+// No projection can change the actual total.
+pub proof fn actual_total_ignores_the_projection(field: Field, a: Row, b: Row) {
+  require a.scope == b.scope, a.actual == b.actual
+  claim total_cell(field, :actual, a) == total_cell(field, :actual, b)
 }
 
 // A list may be too long to measure, so this stands in for the widest cell of each column,

@@ -2,7 +2,7 @@
 import extra/tui { Run }
 import ./bill { Bill }
 import ./cash_dates { CashDate }
-import ./figures { date, money, plain }
+import ./figures { date, is_marked, money, plain }
 import ./grid { Column }
 import ./ledger { Basis }
 import ./report { Row }
@@ -64,6 +64,26 @@ fn amount_column(basis: Basis, title: Str, priority: Int) -> Column {
 }
 
 pub fn cell(field: Field, row: Row, bill: Bill) -> Run {
+  // An actual column has the row's actual totals, and nothing else.
+  claim if field is :credit(:actual) { result == money(:actual, row.actual.by_grant.sum()) }
+  claim if field is :cash(:actual) { result == money(:actual, row.actual.cash) }
+  claim if field is :paid(:actual) {
+    result == money(:actual, row.actual.by_grant.sum() + row.actual.cash)
+  }
+
+  // Whatever is projected is marked.
+  claim if field is :credit(:projected) | :cash(:projected) | :paid(:projected) {
+    is_marked(result)
+  }
+
+  claim if field is :unused and row.fate is some(:unused(:projected, _) | :used_up(:projected, _)) {
+    is_marked(result)
+  }
+
+  claim if field is :cash_from and row.cash_date is some(shown) and shown.begins is not none {
+    is_marked(result)
+  }
+
   match field {
     :name(grouping) => plain(row.scope.name(grouping, bill) else "Total")
     :credit(basis) => money(basis, row.totals(basis).credit())

@@ -5,6 +5,8 @@ import ./ledger { Basis, Cents, Day }
 
 type Money = Decimal(2)
 
+pub spec fn is_marked(run: Run) -> Bool { run.text.starts_with("~") }
+
 pub fn money(basis: Basis, amount: Cents) -> Run {
   marked(basis, Money.units(amount).text().with_commas())
 }
