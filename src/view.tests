@@ -2,6 +2,8 @@
 import time
 import ./bill { Bill }
 import ./fixtures { bill_of, small_bill }
+import ./forecast
+import ./report { Row }
 
 const down = "\x1b[B"
 const back = "\x1b[D"
@@ -215,4 +217,122 @@ test "whatever is pressed, on a screen of any size, a projected figure is marked
       }
     }
   }
+}
+
+// Every item has a charge on the last day, and few of its totals are alike.
+fn uneven_bill() -> Bill {
+  bill_of(
+    [
+      "Short,1,11.13,2027-01-01,2027-03-01,web",
+      "Long,2,907.51,2027-01-02,2027-05-01,web;mail",
+      "Past,0,5.55,2027-01-01,2027-01-01,mail",
+    ],
+    [
+      "2027-01-01,Blog,web,10.07",
+      "2027-01-01,Shop,web,3.19",
+      "2027-01-01,Shop,mail,0.83",
+      "2027-01-07,Blog,web,4.01",
+      "2027-01-07,Shop,web,6.47",
+      "2027-01-07,Shop,mail,2.29",
+      "2027-01-07,Shop,dns,1.61",
+    ],
+  )
+}
+
+// The screen is tall enough that no list scrolls.
+fn lines_after(edit app: App, choices: [u8], keys: [Str], width: Size) -> List<Text> {
+  var session = ui.Session.new((width, 80))
+  for choice in choices { session.send_keys(keys[choice % keys.size]) }
+  frame = session.render((edit provider) => with ui.View = edit provider { show(edit app) })
+  frame.text().lines().map(text => "{text}")
+}
+
+fn written(basis: Basis, cents: Int) -> Text {
+  mark = if basis is :projected { "~" } else { "" }
+  "{mark}{(cents / 100).with_commas()}.{(cents % 100).zero_pad(2)}"
+}
+
+// An amount that belongs under a heading of two lines.
+data Figure { heading: (Text, Text), text: Text }
+
+fn row_figures(shown: Row) -> List<Figure> {
+  [
+    ("Actual", Basis.actual, shown.actual),
+    ("Projected", Basis.projected, shown.projected),
+  ].flat_map(((title, basis, totals)) => {
+    credit = totals.by_grant.sum()
+    [("credit", credit), ("cash", totals.cash), ("paid", credit + totals.cash)].map(
+      ((word, cents)) => Figure { heading: (title, word), text: written(basis, cents) }
+    )
+  })
+}
+
+fn charge_figures(entry: Entry, app: App) -> List<Figure> {
+  split = app.report.split(entry)
+  share = match app.place.scope.payer {
+    some(:grant(at)) => split.credits.filter(each => each.grant == at).sum(each => each.amount)
+    else => split.cash
+  }
+
+  [
+    ("Whole", "charge", split.charge.amount),
+    ("", "Credit", split.credits.sum(each => each.amount)),
+    ("", "Cash", split.cash),
+    ("Its", "share", share),
+  ].map(((top, word, cents)) => Figure { heading: (top, word), text: written(entry.basis, cents) })
+}
+
+const heading_line = 5
+
+// Amounts end where their headings do. Returns how many of them have a column on this screen.
+fn expect_under_headings(amounts: [Figure], text: Str, lines: [Text]) -> Size {
+  amounts.count(figure => {
+    for end in 1..=text.size {
+      top = lines[heading_line].pad_end(end).first_bytes(end)
+      bottom = lines[heading_line + 1].pad_end(end).first_bytes(end)
+      if top.ends_with(" {figure.heading.0}") and bottom.ends_with(" {figure.heading.1}") {
+        expect text.first_bytes(end).ends_with(" {figure.text}")
+        return true
+      }
+    }
+
+    false
+  })
+}
+
+type Width = Int where 40 <= it <= 160
+
+test "whatever is pressed, each amount is in its own row and under its own heading" (
+  choices: [u8; 8],
+  width: Width,
+) {
+  var app = App.new(uneven_bill(), 30)
+  lines = lines_after(edit app, choices, steps, width)
+  table = lines[heading_line + 2..]
+  rows = app.page.rows.map(shown => row_figures(shown))
+    + app.page.entries.map(entry => charge_figures(entry, app))
+  for at, amounts in rows {
+    found = expect_under_headings(amounts, table[at], lines)
+    if width >= 120 { expect found >= 2 }
+  }
+
+  if app.place.listing is :by(_) {
+    total = table.first_where(text => text.starts_with("Total")) else panic("it has no total")
+    _ = expect_under_headings(row_figures(app.page.total), total, lines)
+  }
+}
+
+fn unmarked_amounts(choices: [u8], recent_days: forecast.DayCount) -> List<Text> {
+  var app = App.new(uneven_bill(), recent_days)
+  lines_after(edit app, choices, steps.filter(key => key != "\x1b[F"), 160)
+    .flat_map(text => text.words().map(word => word.trim_chars(ascii_set(".,")).replace(",", "")))
+    .filter(word => word.contains(".") and word.to_float() is not none)
+}
+
+// End is left out, since it would choose a different charge in lists of different lengths.
+test "whatever is pressed, another projection changes no amount that's unmarked" (
+  choices: [u8; 8],
+) {
+  amounts = unmarked_amounts(choices, 30)
+  expect not amounts.is_empty() and amounts == unmarked_amounts(choices, 1)
 }
