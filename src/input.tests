@@ -78,3 +78,61 @@ test "no text makes a reader panic" (rows: Text) {
   _ = grants_mistake(rows)
   _ = charges_mistake(rows)
 }
+
+type Amount = Int where 0 <= it <= 100_000_000_000
+
+// Each has a character that CSV quotes, or that isn't ASCII.
+const names: List<Text> = ["Web", "A, B", "The \"Map\"", "Café", "two\nlines"]
+
+fn quoted(text: Str) -> Text { "\" {text.replace("\"", "\"\"")} \"" }
+
+fn written(cents: Amount) -> Text { "{cents / 100}.{(cents % 100).zero_pad(2)}" }
+
+fn dated(day: Day) -> Text { "{time.Date.from_day_number(day)}" }
+
+// Writes a file whose columns have been rotated by `turn` places.
+fn file_of(rows: [List<Text>], turn: u8) -> Text {
+  rows.map(row => (row[turn % row.size..] + row[..turn % row.size]).join(",")).join("\r\n")
+}
+
+test "charges are read back as they were written, in order" (
+  drawn: [(Day, u8, u8, Amount); 6],
+  turn: u8,
+) {
+  charges = drawn[..].map(((day, project, service, amount)) => ChargeRow {
+    day,
+    project: names[project % names.size],
+    service: names[service % names.size],
+    amount,
+  })
+
+  var rows: List<List<Text>> = [["date", "project", "service", "amount"]]
+  for row in charges {
+    rows.push([dated(row.day), quoted(row.project), quoted(row.service), written(row.amount)])
+  }
+
+  expect read_charges(file_of(rows, turn)) == charges
+}
+
+test "grants are read back as they were written, in order" (
+  drawn: [(Int, Amount, Day, Day, [u8; 3]); 5],
+  turn: u8,
+) {
+  var grants = List<GrantRow>()
+  var rows: List<List<Text>> = [["grant", "order", "amount", "starts", "expires", "services"]]
+  for at, (order, amount, one_day, other_day, listed) in drawn {
+    (starts, expires) = (min(one_day, other_day), max(one_day, other_day))
+    services = listed[..1 + listed[0] % 3].map(service => names[service % names.size])
+    grants.push(GrantRow { name: names[at], order, amount, starts, expires, services })
+    rows.push([
+      quoted(names[at]),
+      "{order}",
+      written(amount),
+      dated(starts),
+      dated(expires),
+      quoted(services.join(" ; ")),
+    ])
+  }
+
+  expect read_grants(file_of(rows, turn)) == grants
+}
