@@ -311,9 +311,11 @@ test "whatever is pressed, each amount is in its own row and under its own headi
   table = lines[heading_line + 2..]
   rows = app.page.rows.map(shown => row_figures(shown))
     + app.page.entries.map(entry => charge_figures(entry, app))
+  has_one_payer = app.place.scope.payer is not none or app.place.listing is :by(:grant)
+  amount_columns = if has_one_payer { 2 } else if app.place.listing is :charges { 3 } else { 4 }
   for at, amounts in rows {
     found = expect_under_headings(amounts, table[at], lines)
-    if width >= 120 { expect found >= 2 }
+    if width >= 120 { expect found == amount_columns }
   }
 
   if app.place.listing is :by(_) {
