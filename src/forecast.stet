@@ -150,6 +150,7 @@ pub fn project(bill: Bill, usage: Usage, excluded: Set<Size>) -> Ledger {
   // It has each day's use once, up to the horizon, and pays it as if it went a day at a time.
   claim is_projection(result.splits, plan, usage.horizon)
   claim result.left == balances(plan, usage.horizon + 1, 0)
+  claim terminates
 
   // It spends only the credit that the actual charges left.
   claim result.basis == :projected
