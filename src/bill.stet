@@ -131,6 +131,8 @@ pub fn Bill.new(grant_rows: [GrantRow], charge_rows: [ChargeRow]) -> Bill {
   prove charges.map(charge => charge.amount) == charge_rows.map(row => row.amount)
   prove charges.sum(charge => charge.amount) == charge_rows.sum(row => row.amount)
   actual = pay_in_order(grants, charges)
+
+  // Paying only reorders the charges, so what they say is only reordered too.
   spec paid = actual.splits.map(split => split.charge)
   prove every at, split in actual.splits { charges.has(split.charge) } by {
     permutation_has_same_items(paid, charges)

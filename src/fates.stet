@@ -60,13 +60,11 @@ fn last_payments(ledger: Ledger) -> List<Day?> {
 
   var days = List<Day?>.filled(ledger.grants.size, none)
   for at, split in ledger.splits {
-    invariant days.size == ledger.grants.size
     invariant every grant, last in days { is_last_payment(last, grant, ledger.splits[..at]) }
 
     day = split.charge.last_day
     spec before = days
     for taken, credit in split.credits {
-      invariant days.size == before.size
       invariant every grant, last in days {
         last
           == if split.credits[..taken].any(done => done.grant == grant) {

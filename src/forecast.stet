@@ -120,16 +120,7 @@ fn Rate.charge(self, first_day: Day, last_day: Day) -> Charge? {
   first_paid = @day_reaching(@cost_through(first_day - 1) + 1)
   last_paid = @day_reaching(@cost_through(last_day))
   prove accrued(self, first_day - 1) >= 0
-  prove first_day <= first_paid by {
-    if first_paid < first_day { stretch.accrues(self, first_paid, first_day - 1) }
-  }
-
-  prove last_paid <= last_day by {
-    if last_day < last_paid { stretch.accrues(self, last_day, last_paid - 1) }
-  }
-
-  proof stretch.accrues(self, first_day - 1, first_paid - 1)
-  proof stretch.accrues(self, last_paid, last_day)
+  prove last_paid <= last_day
   Charge { item: @item, first_day: first_paid, last_day: last_paid, amount }
 }
 
@@ -183,6 +174,7 @@ pub fn project(bill: Bill, usage: Usage, excluded: Set<Size>) -> Ledger {
   projected
 }
 
+// Pays each rate's charge for the whole stretch at once.
 fn pay_stretch(
   edit ledger: Ledger,
   rates: [Rate],
@@ -201,11 +193,10 @@ fn pay_stretch(
     and ledger.grants == old ledger.grants
     and ledger.opening == old ledger.opening
 
+  // The stretch starts from the balances that going a day at a time gives.
   proof stretch.stretch_begins(plan, first_day, last_day)
   for turn, rate in rates {
-    invariant ledger.basis == old ledger.basis
-      and ledger.grants == old ledger.grants
-      and ledger.opening == old ledger.opening
+    // Each grant has paid for just its own rates, among those that have had their turn.
     invariant stretch.is_midway(ledger.left, plan, first_day, last_day, turn)
     invariant stretch.are_carried(ledger.splits, plan, first_day, last_day, turn)
 
@@ -216,7 +207,6 @@ fn pay_stretch(
       proof stretch.able_throughout(plan, first_day, last_day, rate, charge)
       ledger.pay(charge)
       spec split = ledger.splits[ledger.splits.size - 1]
-      prove ledger.splits == before.splits + [split]
       prove ledger.left == after_paying(charge.amount, able, before.left)
       proof stretch.split_is_paid_daily(split, before.left, plan, first_day, last_day, turn)
       proof stretch.split_is_carried(before.splits, split, plan, first_day, last_day, turn)
@@ -240,7 +230,6 @@ fn stretch_end(ledger: Ledger, rates: [Rate], first_day: Day, horizon: Day) -> D
 
   var last_day = horizon
   for at, grant in ledger.grants {
-    invariant first_day <= last_day <= horizon
     invariant every seen in ledger.grants[..at] {
       not first_day < seen.starts <= last_day and not first_day <= seen.expires < last_day
     }
@@ -251,7 +240,6 @@ fn stretch_end(ledger: Ledger, rates: [Rate], first_day: Day, horizon: Day) -> D
 
   var drawing_on = List.filled(ledger.grants.size, List<Rate>())
   for turn, rate in rates {
-    invariant drawing_on.size == ledger.grants.size
     invariant every at, its_rates in drawing_on {
       its_rates == rates[..turn].filter(
         each => stretch.payer_of(each, ledger.grants, ledger.left, first_day) == at

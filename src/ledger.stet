@@ -183,7 +183,6 @@ fn draw(grants: [Grant], edit left: List<Cents>, charge: Charge) -> Split {
 
   var credits = List<Credit>(), unpaid = charge.amount
   for at, grant in grants {
-    invariant left.size == grants.size
     invariant unpaid == unpaid_at(at, charge.amount, able, old left)
     invariant every each in 0..grants.size {
       paid_by(each, credits)
@@ -202,6 +201,7 @@ fn draw(grants: [Grant], edit left: List<Cents>, charge: Charge) -> Split {
       credit.grant < at and is_allowed(grants[credit.grant], charge)
     }
 
+    // A grant has paid only if those before it couldn't.
     invariant every credit in credits {
       every earlier in 0..credit.grant {
         if is_allowed(grants[earlier], charge) { left[earlier] == 0 }
@@ -214,11 +214,6 @@ fn draw(grants: [Grant], edit left: List<Cents>, charge: Charge) -> Split {
       }
     }
 
-    prove paid_by(at, credits) == 0 and left[at] == (old left)[at]
-    prove able[at] == is_allowed(grant, charge)
-    prove unpaid_at(at + 1, charge.amount, able, old left)
-      == if able[at] { max(unpaid - left[at], 0) } else { unpaid }
-    prove grant.may_pay(charge.item.service, charge.first_day, charge.last_day) == able[at]
     prove unpaid >= 0
     amount = min(unpaid, left[at])
     if amount > 0 and grant.may_pay(charge.item.service, charge.first_day, charge.last_day) {
@@ -226,9 +221,6 @@ fn draw(grants: [Grant], edit left: List<Cents>, charge: Charge) -> Split {
       left[at] -= amount
       unpaid -= amount
     }
-
-    prove unpaid == unpaid_at(at + 1, charge.amount, able, old left)
-    prove paid_by(at, credits) == due_from(at, charge.amount, able, old left)
   }
 
   Split { charge, credits, cash: unpaid }

@@ -6,7 +6,7 @@ import /src/daily {
 }
 import /src/ledger { Item, Ledger, Split, due_from, part_paid, unpaid_at }
 import /src/scope { Scope }
-import ./stretch { accrues, is_sound, never_overdrawn, unpaid_falls }
+import ./stretch { accrues, is_sound }
 
 spec fn is_at_most(poorer: [Int], richer: [Int]) -> Bool {
   poorer.size == richer.size and every at, balance in poorer { 0 <= balance <= richer[at] }
@@ -28,8 +28,6 @@ proof fn balance_after(at: Int, amount: Int, able: [Bool], left: [Int]) {
   claim after_paying(amount, able, left)[at]
     == if able[at] { max(left[at] - unpaid_at(at, amount, able, left), 0) } else { left[at] }
   claim unpaid_at(at, amount, able, left) >= 0
-
-  unpaid_falls(at, amount, able, left)
 }
 
 // The richer stays so, whether or not it pays the charge too.
@@ -68,8 +66,6 @@ proof fn turns_line_up(plan: Plan, excluded: Set<Size>, turn: Int) {
   } else {
     next == own + 1 and plan.without(excluded).rates[own] == plan.rates[turn]
   }
-
-  prove plan.rates == plan.rates[..turn] + [plan.rates[turn]] + plan.rates[turn + 1..]
 }
 
 proof fn preview_is_richer(plan: Plan, excluded: Set<Size>, day: Int, turn: Int) {
@@ -83,9 +79,7 @@ proof fn preview_is_richer(plan: Plan, excluded: Set<Size>, day: Int, turn: Int)
   preview = plan.without(excluded)
   if turn > 0 {
     preview_is_richer(plan, excluded, day, turn - 1)
-    turns_line_up(plan, excluded, turn - 1)
     rate = plan.rates[turn - 1]
-    accrues(rate, day - 1, day)
     stays_richer(
       cost_on(rate, day),
       able_on(plan.grants, rate, day),
@@ -94,7 +88,6 @@ proof fn preview_is_richer(plan: Plan, excluded: Set<Size>, day: Int, turn: Int)
     )
   } else if day > plan.after + 1 {
     preview_is_richer(plan, excluded, day - 1, plan.rates.size)
-    prove turn_in_preview(plan, excluded, plan.rates.size) == preview.rates.size
   }
 }
 
@@ -111,11 +104,12 @@ proof fn no_more_cash(plan: Plan, excluded: Set<Size>, day: Int, turn: Int) {
 
   turns_line_up(plan, excluded, turn)
   preview_is_richer(plan, excluded, day, turn)
-  rate = plan.rates[turn]
+
+  // With no less in each grant, no more of the day's charge is left for cash.
   less_is_unpaid(
     plan.grants.size,
-    cost_on(rate, day),
-    able_on(plan.grants, rate, day),
+    cost_on(plan.rates[turn], day),
+    able_on(plan.grants, plan.rates[turn], day),
     balances(plan, day, turn),
     balances(plan.without(excluded), day, own),
   )
@@ -129,8 +123,6 @@ proof fn cash_of_days(split: Split, plan: Plan, turn: Int, day: Int) {
   claim if cost_on(plan.rates[turn], day) > 0 {
     (split.cash > 0) == (paid_on(plan, day, turn, plan.grants.size) > 0)
   }
-
-  prove part_paid(plan.grants.size, split, plan.grants.size) == split.cash
 }
 
 // Where a charge of one projection begins, another projection of that rate has a charge too.
@@ -154,8 +146,6 @@ proof fn is_matched(
       and other.charge.first_day <= split.charge.first_day <= other.charge.last_day
       and is_paid_daily(other, plan, turn)
   }
-
-  cash_of_days(split, own_plan, own, split.charge.first_day)
 }
 
 pub proof fn item_is_no_sooner(
@@ -174,7 +164,6 @@ pub proof fn item_is_no_sooner(
 
   preview = plan.without(excluded)
   next = previewed.find_where(split => split.charge.item == item) else return
-  prove any rate in preview.rates { rate.item == item }
   prove not excluded.has(item.project) and any rate in plan.rates { rate.item == item }
   turn = plan.rates.find_where(rate => rate.item == item) else return
   own = turn_in_preview(plan, excluded, turn)
@@ -209,7 +198,6 @@ pub proof fn item_is_no_sooner(
   first = whole.find_where(split => split.charge.item == item) else return
   is_matched(whole[first], whole, plan, turn, previewed, preview, own, horizon)
   prove previewed[next].charge.first_day <= whole[first].charge.first_day
-  prove if previewed[next].cash > 0 { whole[first].cash > 0 }
   prove is_no_later(first_cash(item, whole), first_cash(item, previewed))
 }
 

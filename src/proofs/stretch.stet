@@ -6,7 +6,7 @@ import /src/daily {
   repeats_no_day,
 }
 import /src/forecast { Rate }
-import /src/ledger { Charge, Grant, Split, able_to_pay, due_from, part_paid, unpaid_at }
+import /src/ledger { Charge, Grant, Split, able_to_pay, due_from, part_paid }
 
 pub spec fn is_sound(plan: Plan) -> Bool {
   plan.opening.size == plan.grants.size
@@ -17,33 +17,6 @@ pub spec fn is_sound(plan: Plan) -> Bool {
 pub proof fn accrues(rate: Rate, earlier: Int, later: Int) {
   require earlier <= later
   claim accrued(rate, earlier) <= accrued(rate, later)
-}
-
-pub proof fn unpaid_falls(payer: Int, amount: Int, able: [Bool], left: [Int]) {
-  require amount >= 0, every balance in left { balance >= 0 }
-  decreases max(payer, 0)
-  claim 0 <= unpaid_at(payer, amount, able, left) <= amount
-
-  if payer > 0 { unpaid_falls(payer - 1, amount, able, left) }
-}
-
-pub proof fn never_overdrawn(plan: Plan, day: Int, turn: Int) {
-  require is_sound(plan), 0 <= turn <= plan.rates.size
-  decreases (max(day - plan.after, 0), turn)
-  claim every balance in balances(plan, day, turn) { balance >= 0 }
-
-  if turn > 0 {
-    never_overdrawn(plan, day, turn - 1)
-    rate = plan.rates[turn - 1]
-    accrues(rate, day - 1, day)
-    left = balances(plan, day, turn - 1)
-    able = able_on(plan.grants, rate, day)
-    prove every at in 0..left.size { due_from(at, cost_on(rate, day), able, left) <= left[at] } by {
-      unpaid_falls(at, cost_on(rate, day), able, left)
-    }
-  } else if day > plan.after + 1 {
-    never_overdrawn(plan, day - 1, plan.rates.size)
-  }
 }
 
 // The first grant that can pay anything, or else cash.
@@ -58,17 +31,6 @@ pub spec fn first_payer(able: [Bool], left: [Int]) -> Int {
   range_list(0, able.size).find_where(at => able[at] and left[at] > 0) else able.size
 }
 
-proof fn unpaid_until(payer: Int, only: Int, amount: Int, able: [Bool], left: [Int]) {
-  require able.size == left.size, amount >= 0, 0 <= only <= able.size, 0 <= payer <= able.size
-  require every balance in left { balance >= 0 }
-  require every at in 0..only { not able[at] or left[at] == 0 }
-  require only == able.size or (able[only] and amount <= left[only])
-  decreases payer
-  claim unpaid_at(payer, amount, able, left) == if payer <= only { amount } else { 0 }
-
-  if payer > 0 { unpaid_until(payer - 1, only, amount, able, left) }
-}
-
 proof fn one_pays_all(only: Int, amount: Int, able: [Bool], left: [Int]) {
   require able.size == left.size, amount >= 0, 0 <= only <= able.size
   require every balance in left { balance >= 0 }
@@ -76,9 +38,6 @@ proof fn one_pays_all(only: Int, amount: Int, able: [Bool], left: [Int]) {
   require only == able.size or (able[only] and amount <= left[only])
   claim every payer in 0..able.size + 1 {
     due_from(payer, amount, able, left) == if payer == only { amount } else { 0 }
-  } by {
-    unpaid_until(payer, only, amount, able, left)
-    if payer < able.size { unpaid_until(payer + 1, only, amount, able, left) }
   }
 }
 
@@ -176,7 +135,6 @@ proof fn drawn_grows(
 
   if to > from {
     drawn_grows(plan, payer, first_day, day, later, from, to - 1)
-    accrues(plan.rates[to - 1], first_day - 1, day)
     accrues(plan.rates[to - 1], day, later)
   }
 }
@@ -240,38 +198,18 @@ proof fn next_is_covered(
     (if at == only { amount } else { 0 }) <= left[at] <= start[at]
   } by {
     drawn_is_load(plan, at, first_day, last_day, count)
-    prove plan.rates[..count] == plan.rates
-    prove drawn(plan, at, first_day, last_day, count) <= start[at]
     drawn_grows(plan, at, first_day, day, last_day, 0, turn + 1)
     drawn_grows(plan, at, first_day, earlier, last_day, turn + 1, count)
     drawn_grows(plan, at, first_day, day, day, 0, turn)
     drawn_grows(plan, at, first_day, earlier, earlier, turn, count)
-    prove drawn(plan, at, first_day, day, 0) == 0 and drawn(plan, at, first_day, last_day, 0) == 0
-    prove drawn(plan, at, first_day, day, turn + 1) - drawn(plan, at, first_day, day, turn) - (
-      drawn(plan, at, first_day, earlier, turn + 1) - drawn(plan, at, first_day, earlier, turn)
-    ) == if at == only { amount } else { 0 }
   }
 
   one_pays_all(only, amount, able, left)
-  prove every at in 0..left.size {
-    after_paying(amount, able, left)[at] == left[at] - if at == only { amount } else { 0 }
-  }
 }
 
 proof fn same_grants_able(plan: Plan, first_day: Int, last_day: Int, rate: Rate, day: Int) {
   require is_steady_in(plan, first_day, last_day), first_day <= day <= last_day
   claim able_on(plan.grants, rate, day) == able_on(plan.grants, rate, first_day)
-}
-
-proof fn nothing_drawn_yet(plan: Plan, first_day: Int, day: Int) {
-  require plan.opening.size == plan.grants.size
-  claim is_drawn_down(balances(plan, first_day, 0), plan, first_day, first_day - 1, day, 0)
-
-  prove every at in 0..plan.grants.size {
-    drawn(plan, at, first_day, first_day - 1, plan.rates.size) == 0
-  } by {
-    drawn_grows(plan, at, first_day, first_day - 1, first_day - 1, 0, plan.rates.size)
-  }
 }
 
 proof fn days_draw_down(plan: Plan, first_day: Int, last_day: Int, day: Int, turn: Int) {
@@ -295,9 +233,6 @@ proof fn days_draw_down(plan: Plan, first_day: Int, last_day: Int, day: Int, tur
     same_grants_able(plan, first_day, last_day, plan.rates[turn - 1], day)
   } else if day > first_day {
     days_draw_down(plan, first_day, last_day, day - 1, plan.rates.size)
-    prove balances(plan, day, 0) == balances(plan, day - 1, plan.rates.size)
-  } else {
-    nothing_drawn_yet(plan, first_day, day)
   }
 }
 
@@ -312,7 +247,6 @@ proof fn days_have_one_payer(plan: Plan, first_day: Int, last_day: Int, day: Int
 
   days_draw_down(plan, first_day, last_day, day, turn)
   next_is_covered(balances(plan, day, turn), plan, first_day, last_day, day - 1, day, turn)
-  same_grants_able(plan, first_day, last_day, plan.rates[turn], day)
 }
 
 pub spec fn is_stretch(plan: Plan, first_day: Int, last_day: Int) -> Bool {
@@ -336,15 +270,11 @@ pub spec fn is_midway(left: [Int], plan: Plan, first_day: Int, last_day: Int, tu
 pub proof fn stretch_begins(plan: Plan, first_day: Int, last_day: Int) {
   require is_stretch(plan, first_day, last_day)
   claim is_midway(balances(plan, first_day, 0), plan, first_day, last_day, 0)
-
-  nothing_drawn_yet(plan, first_day, last_day)
 }
 
 pub proof fn stretch_ends(left: [Int], plan: Plan, first_day: Int, last_day: Int) {
   require is_midway(left, plan, first_day, last_day, plan.rates.size)
   claim left == balances(plan, last_day + 1, 0)
-
-  prove balances(plan, last_day + 1, 0) == balances(plan, last_day, plan.rates.size)
 
   if first_day < last_day {
     days_draw_down(plan, first_day, last_day, last_day, plan.rates.size)
@@ -372,11 +302,6 @@ pub proof fn stretch_goes_on(left: [Int], plan: Plan, first_day: Int, last_day: 
 pub proof fn nothing_is_paid(able: [Bool], left: [Int]) {
   require every balance in left { balance >= 0 }
   claim after_paying(0, able, left) == left
-
-  prove every at in 0..left.size { due_from(at, 0, able, left) == 0 } by {
-    unpaid_falls(at, 0, able, left)
-    unpaid_falls(at + 1, 0, able, left)
-  }
 }
 
 // It's the rate's charge for these days, without those at its ends that cost nothing.
@@ -427,11 +352,6 @@ pub proof fn split_is_paid_daily(
     next_is_covered(left, plan, first_day, last_day, first_day - 1, last_day, turn)
     only = payer_in(plan, first_day, turn)
     accrues(plan.rates[turn], split.charge.first_day, split.charge.last_day)
-    prove split.charge.amount > 0
-    prove every payer in 0..plan.grants.size + 1 {
-      part_paid(payer, split, plan.grants.size)
-        == if payer == only { split.charge.amount } else { 0 }
-    }
 
     prove every day in first_day..last_day + 1 {
       every payer in 0..plan.grants.size + 1 {
@@ -465,8 +385,6 @@ proof fn costs_nothing(rate: Rate, first_day: Int, last_day: Int) {
   require accrued(rate, last_day) == accrued(rate, first_day - 1)
   claim every day in first_day..last_day + 1 { cost_on(rate, day) == 0 } by {
     accrues(rate, first_day - 1, day - 1)
-    accrues(rate, day - 1, day)
-    accrues(rate, day, last_day)
   }
 }
 
@@ -484,15 +402,6 @@ pub proof fn free_days_are_carried(
   claim are_carried(splits, plan, first_day, last_day, turn + 1)
 
   costs_nothing(plan.rates[turn], first_day, last_day)
-  prove is_carried(splits, plan, turn, first_day - 1)
-  prove is_carried(splits, plan, turn, last_day)
-}
-
-proof fn other_is_unmoved(splits: [Split], split: Split, plan: Plan, turn: Int, through: Int) {
-  require 0 <= turn < plan.rates.size,
-    is_carried(splits, plan, turn, through),
-    split.charge.item != plan.rates[turn].item
-  claim is_carried(splits + [split], plan, turn, through)
 }
 
 proof fn own_is_carried(
@@ -512,7 +421,6 @@ proof fn own_is_carried(
 
   costs_nothing(plan.rates[turn], first_day, split.charge.first_day - 1)
   costs_nothing(plan.rates[turn], split.charge.last_day + 1, last_day)
-  prove (splits + [split])[splits.size] == split
 }
 
 pub proof fn split_is_carried(
@@ -531,21 +439,11 @@ pub proof fn split_is_carried(
     is_paid_daily(split, plan, turn)
   claim are_carried(splits + [split], plan, first_day, last_day, turn + 1)
 
-  prove is_carried(splits, plan, turn, first_day - 1)
-  prove repeats_no_day(splits + [split])
   prove every each in 0..plan.rates.size {
     is_carried(splits + [split], plan, each, if each < turn + 1 { last_day } else { first_day - 1 })
   } by {
     if each == turn {
       own_is_carried(splits, split, plan, first_day, last_day, turn)
-    } else {
-      other_is_unmoved(
-        splits,
-        split,
-        plan,
-        each,
-        if each < turn { last_day } else { first_day - 1 },
-      )
     }
   }
 }
@@ -569,9 +467,7 @@ pub proof fn fewer_days_are_covered(
   require first_day <= last_day <= later, is_covered(rates, balance, first_day, later)
   claim is_covered(rates, balance, first_day, last_day)
 
-  prove every rate in rates { accrued(rate, last_day) <= accrued(rate, later) } by {
-    accrues(rate, last_day, later)
-  }
+  prove every rate in rates { accrued(rate, last_day) <= accrued(rate, later) }
 }
 
 pub proof fn load_of_own_rates(
