@@ -6,6 +6,10 @@ import ./scope { Grouping, Scope }
 
 pub data Place { scope: Scope, listing: Listing, selected: Size = 0 }
 
+spec fn can_be_shown(place: Place) -> Bool {
+  place.listing is not :by(grouping) or not place.scope.is_within_one(grouping)
+}
+
 // The state is copied at each key, so whatever is large is Frozen.
 pub type App {
   pub readonly report: Report,
@@ -17,6 +21,9 @@ pub type App {
 }
   // The page is never left over from another place, or another preview.
   claim @report.is_page(@page, @place.scope, @place.listing)
+
+  // A scope is never grouped by what it has only one of, so its rows always divide it.
+  claim can_be_shown(@place) and every place in @trail { can_be_shown(place) }
 
   // No key changes the bill, or the usage that's carried forward.
   claim every method {
@@ -30,6 +37,8 @@ pub fn App.new(take bill: Bill, recent_days: DayCount) -> App {
 }
 
 fn App.go_to(edit self, place: Place) {
+  proved require can_be_shown(place)
+
   @place = place
   @page = Frozen.of(@report.page(place.scope, place.listing))
 }
@@ -66,6 +75,8 @@ pub fn App.descend(edit self) {
 
 // A list of charges opens at its latest actual one, where the projected ones take over.
 fn App.open(edit self, scope: Scope, listing: Listing) {
+  proved require can_be_shown(Place { scope, listing })
+
   @go_to(Place { scope, listing })
   if @page.entries.find_last_where(entry => entry.basis is :actual) is some(at) { @select(at) }
 }

@@ -42,6 +42,11 @@ pub fn cell(field: Field, entry: Entry, scope: Scope, report: Report) -> Run {
     is_marked(result)
   }
 
+  claim if field is :cash_from
+      and report.cash_date_of(report.split(entry).charge.item) is some(shown) {
+    shown.begins is none or is_marked(result)
+  }
+
   split = report.split(entry)
   charge = split.charge
   style = figures.style_of(entry.basis)

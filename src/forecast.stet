@@ -43,20 +43,20 @@ pub spec fn is_usage_of(usage: Usage, bill: Bill) -> Bool {
         any rate in usage.rates { rate.item == item }
       }
     }
-    and usage.horizon >= bill.last_day
+    and outlasts_credit(usage.horizon, usage.days, bill)
+}
+
+// The projection outlasts each grant that has credit left, unless the calendar ends first.
+spec fn outlasts_credit(last_day: Int, days: Int, bill: Bill) -> Bool {
+  last_day >= min(bill.last_day + days, last_calendar_day)
+    and every at, grant in bill.actual.grants {
+      if bill.actual.left[at] > 0 { last_day >= min(grant.expires + days, last_calendar_day) }
+    }
 }
 
 pub fn recent_usage(bill: Bill, recent_days: DayCount) -> Usage {
   claim result.days == min(recent_days, bill.last_day - bill.first_day + 1)
   claim is_usage_of(result, bill)
-
-  // The projection outlasts each grant that has credit left, unless the calendar ends first.
-  claim result.horizon >= min(bill.last_day + result.days, last_calendar_day)
-  claim every at, grant in bill.actual.grants {
-    if bill.actual.left[at] > 0 {
-      result.horizon >= min(grant.expires + result.days, last_calendar_day)
-    }
-  }
 
   days: DayCount = min(recent_days, bill.last_day - bill.first_day + 1)
   var amounts = Map<Item, Cents>()
@@ -80,8 +80,15 @@ pub fn recent_usage(bill: Bill, recent_days: DayCount) -> Usage {
 
 // Every rate has a charge within `days` of the last expiry, so by then each has cost cash.
 fn horizon(bill: Bill, days: DayCount) -> Day {
+  claim outlasts_credit(result, days, bill)
+
   var last_expiry = bill.last_day
   for at, grant in bill.actual.grants {
+    invariant last_expiry >= bill.last_day
+    invariant every seen in 0..at {
+      if bill.actual.left[seen] > 0 { last_expiry >= bill.actual.grants[seen].expires }
+    }
+
     if bill.actual.left[at] > 0 { last_expiry = max(last_expiry, grant.expires) }
   }
 
