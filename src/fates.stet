@@ -60,6 +60,7 @@ fn last_payments(ledger: Ledger) -> List<Day?> {
 
   var days = List<Day?>.filled(ledger.grants.size, none)
   for at, split in ledger.splits {
+    // Each grant has the day of its last payment so far.
     invariant every grant, last in days { is_last_payment(last, grant, ledger.splits[..at]) }
 
     day = split.charge.last_day

@@ -84,11 +84,6 @@ fn horizon(bill: Bill, days: DayCount) -> Day {
 
   var last_expiry = bill.last_day
   for at, grant in bill.actual.grants {
-    invariant last_expiry >= bill.last_day
-    invariant every seen in 0..at {
-      if bill.actual.left[seen] > 0 { last_expiry >= bill.actual.grants[seen].expires }
-    }
-
     if bill.actual.left[at] > 0 { last_expiry = max(last_expiry, grant.expires) }
   }
 
@@ -205,6 +200,8 @@ fn pay_stretch(
   for turn, rate in rates {
     // Each grant has paid for just its own rates, among those that have had their turn.
     invariant stretch.is_midway(ledger.left, plan, first_day, last_day, turn)
+
+    // Those rates have been charged to the stretch's end, and the rest to its start.
     invariant stretch.are_carried(ledger.splits, plan, first_day, last_day, turn)
 
     spec before = ledger
@@ -214,7 +211,6 @@ fn pay_stretch(
       proof stretch.able_throughout(plan, first_day, last_day, rate, charge)
       ledger.pay(charge)
       spec split = ledger.splits[ledger.splits.size - 1]
-      prove ledger.left == after_paying(charge.amount, able, before.left)
       proof stretch.split_is_paid_daily(split, before.left, plan, first_day, last_day, turn)
       proof stretch.split_is_carried(before.splits, split, plan, first_day, last_day, turn)
     } else {

@@ -36,6 +36,7 @@ proof fn stays_richer(amount: Int, able: [Bool], poorer: [Int], richer: [Int]) {
   claim is_at_most(after_paying(amount, able, poorer), after_paying(amount, able, richer))
   claim is_at_most(after_paying(amount, able, poorer), richer)
 
+  // No more of the charge reaches each of the richer's grants, and each had no less to begin with.
   prove every at in 0..poorer.size {
     0
       <= after_paying(amount, able, poorer)[at]

@@ -193,7 +193,6 @@ proof fn next_is_covered(
 
   count = plan.rates.size
   start = balances(plan, first_day, 0)
-  accrues(rate, earlier, day)
   prove every at in 0..left.size {
     (if at == only { amount } else { 0 }) <= left[at] <= start[at]
   } by {
@@ -383,9 +382,7 @@ pub spec fn are_carried(
 
 proof fn costs_nothing(rate: Rate, first_day: Int, last_day: Int) {
   require accrued(rate, last_day) == accrued(rate, first_day - 1)
-  claim every day in first_day..last_day + 1 { cost_on(rate, day) == 0 } by {
-    accrues(rate, first_day - 1, day - 1)
-  }
+  claim every day in first_day..last_day + 1 { cost_on(rate, day) == 0 }
 }
 
 pub proof fn free_days_are_carried(
