@@ -41,16 +41,41 @@ The grant with the lowest `order` is used first. It pays for the services listed
 Load the charges from the day that the oldest grant started, since any earlier use of it can't be counted.
 
 ## What's proved
-- Every charge, actual or projected, divides exactly between credits and cash.
+The proofs start from the rows that were read from the two files, and end at a page's figures and its table's cells. They cover every run that doesn't stop at one of the checks below.
+
+**The bill**
+- It has each row of the charges file once, with that row's day, project, service and amount, and no other charge. Names are matched whatever their case.
+- Its grants have the amounts, dates and services that the grants file gives them. They go from the lowest `order` up, and by row where they tie.
+- Charges are paid oldest first, and those of one day by project name and then service name.
+
+**Each charge, actual or projected**
+- It divides exactly between credits and cash.
 - No credit pays for a service that isn't on its list, or for a day outside its dates.
 - No grant pays more than was donated, and a projection spends only what the actual charges left.
 - A grant pays only when each one before it that could pay that charge is empty, and cash is paid only when all of those are.
-- The actual bill has as many charges as were loaded, with the same total. Projected charges are kept separately, all fall after the bill's last day, and leave out the excluded projects.
-- A preview doesn't change the actual bill.
+
+**The projection**
+- Each project's use of each service goes on at the rate of the bill's recent days. It starts the day after the bill's last, and outlasts every grant that has credit left, unless the calendar ends first.
+- It skips no day that costs anything, and repeats none. A stretch of days is paid as those days would be one by one.
+- A preview leaves out just the excluded projects. It never makes any other use cost cash sooner, and it doesn't change the actual bill.
+
+**A page**
+- A row's actual totals have each of its actual payments once, under the right payer, and nothing else. Its projected totals have the same of the projection that's shown.
+- No payment of the bill is in two of a page's rows, or left out of them. A list of charges has each of its charges once.
+- A row's cash dates are the earliest of its use, by the rules in NOTES.md.
+- Whether a grant is used up, on what day, and how much of it expires unused. Where that's given as actual, only actual charges decide it.
+- The page is never left over from another place or another preview.
+- In a table of projects, services or grants, the cells for actual credit, cash and paid are made from the row's actual totals. In any table, a cell with a projected amount starts with `~`, and so does the date of a projected charge or of projected cash.
 
 ## What's only tested
-- Reading the files, matching names between them, and sorting grants and charges into order.
-- The size of projected charges, each row's totals and cash date, and what becomes of each grant. These are compared on generated bills with a model that pays one cent at a time.
-- That excluding a project never makes the others pay more cash, or pay it sooner.
-- The screens, including that they mark every projected figure and keep it out of actual totals.
+- Reading the files and the command line, and handing what was read to the bill.
+- Everything between a cell and the screen: how an amount or a date is written, which heading it's under, and fitting the columns. So is which amount goes in a projected column, in "Unused at expiry" or in a list of charges. Generated key presses check the amounts paid against their headings.
+- The lines above and below the table, and the "Date moves" column, including their `~` marks. Generated key presses check that a different projection changes no unmarked amount on the screen.
+- Where each key leads, and which project `x` excludes.
+- That a preview never adds to a row's projected cash, and that each row in use gets a date.
 - Size. A million charges load in about a second and take about 300 MB.
+
+Reports on generated bills are also compared with a model that pays one cent at a time.
+
+## What's checked as it runs
+Sums are checked for overflow, and positions for range, so a bug there would stop with an error and not show a wrong figure. That the limit on a file's total rules out overflow is only tested, with the largest charge carried across the whole calendar.
