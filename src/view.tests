@@ -175,6 +175,12 @@ test "a preview that puts off a row's cash doesn't say that its date has come cl
   expect row(frame_after("x", bill).text(), "Shop").ends_with("~2027-01-03 ~later")
 }
 
+test "a preview doesn't change the day since which a row has cost cash" {
+  bill = bill_of([], ["2027-01-01,Blog,dns,1", "2027-01-09,Blog,dns,1", "2027-01-09,Shop,dns,1"])
+  expect row(frame_after("s", bill).text(), "dns").ends_with("since 2027-01-01")
+  expect row(frame_after("xs", bill).text(), "dns").ends_with("since 2027-01-01 same")
+}
+
 test "? shows the help, which takes the keys until it's closed" {
   expect screen_after("?").contains("put every project back")
   expect screen_after(each("?x?", "?g\x1b")) == screen_after("")
