@@ -275,6 +275,9 @@ pub fn Report.cash_date_of(self, item: Item) -> CashDate? {
 fn Report.row(self, scope: Scope) -> Row {
   claim result.scope == scope and @is_row(result)
 
+  // A preview may end a row's cash, but it never gives it a different past.
+  claim if result.cash_date?.since is some(day) { result.baseline.since == day }
+
   cash_date = @outlook.cash_dates.of(scope)
   baseline = @baseline.cash_dates.of(scope)
   proof preview.scope_is_no_sooner(

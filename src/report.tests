@@ -197,6 +197,7 @@ test "a preview changes no actual figure, and costs the others no more, and no s
   previewed = after.rows()
   for at, row in before.rows() {
     expect previewed[at].scope == row.scope and previewed[at].actual == row.actual
+    if previewed[at].cash_date?.since is some(day) { expect row.baseline.since == day }
     expect previewed[at].projected.cash <= row.projected.cash
     if previewed[at].cash_date is some(date) and (date.since else date.begins) is some(first) {
       expect (row.baseline.since else row.baseline.begins) is some(was) and was <= first
