@@ -25,6 +25,7 @@
 - The projection runs past the last expiry of a grant with credit left, by as many days as were averaged, so that each row in use gets a date. It stops at 9999-12-31, and a row that's still covered then says "never".
 - Projected charges are listed by stretches of days, each with one payer. A day that's divided between payers is listed alone.
 - A project's use of a service "costs cash already" if both its latest charge and its next projected one do. A row's projected date is the first on which anything else in it does.
+- In a preview, a row that still costs cash keeps its "since" date, even if it was an excluded project that began paying then.
 - A grant's row has the date for all the use that it lists, whoever pays for that. Its "unused" amount is for the whole grant, even within one project.
 - In a preview, "later" means that some of a row which cost cash already is now covered until the date shown, and "gone" that nothing more in it will begin to cost cash. A date is never said to move earlier.
 - A narrow screen shortens names and then drops whole columns, and never cuts a number in a table. A screen of under 21 rows has no description below the table.

@@ -93,6 +93,16 @@ pub type Report {
   claim is_outlook_of(@baseline, plan_of(@bill, @usage), @bill, @usage.horizon)
   claim is_outlook_of(@outlook, plan_of(@bill, @usage).without(@excluded), @bill, @usage.horizon)
 
+// The shown projection decides all of the date but the day in `since`, which is in the past.
+spec fn Report.is_shown_date(self, date: CashDate, scope: Scope) -> Bool {
+  any own: CashDate {
+    is_date_of(own, scope, @bill.actual, @outlook.ledger)
+      and own.is_in_use == date.is_in_use
+      and own.begins == date.begins
+      and (own.since is none) == (date.since is none)
+  }
+}
+
 // The row's actual figures are the bill's, and its projected ones are the shown projection's.
 spec fn Report.is_row(self, row: Row) -> Bool {
   actual = @bill.actual
@@ -100,11 +110,12 @@ spec fn Report.is_row(self, row: Row) -> Bool {
     and are_totals_of(row.projected, row.scope, @outlook.ledger)
     and is_date_of(row.baseline, row.scope, actual, @baseline.ledger)
     and match row.cash_date {
-      some(date) =>
-        is_date_of(date, row.scope, actual, @outlook.ledger) and is_no_sooner(date, row.baseline)
+      some(date) => @is_shown_date(date, row.scope) and is_no_sooner(date, row.baseline)
       none => (row.scope.project is some(project) and @excluded.has(project))
         or (row.baseline.is_in_use and is_date_of(CashDate {}, row.scope, actual, @outlook.ledger))
     }
+    // A preview may end a row's cash, but it never gives it a different past.
+    and (row.cash_date?.since is not some(day) or row.baseline.since == day)
     and match row.scope.payer {
       some(:grant(at)) => at < actual.grants.size
         and row.fate is some(fate)
@@ -275,9 +286,6 @@ pub fn Report.cash_date_of(self, item: Item) -> CashDate? {
 fn Report.row(self, scope: Scope) -> Row {
   claim result.scope == scope and @is_row(result)
 
-  // A preview may end a row's cash, but it never gives it a different past.
-  claim if result.cash_date?.since is some(day) { result.baseline.since == day }
-
   cash_date = @outlook.cash_dates.of(scope)
   baseline = @baseline.cash_dates.of(scope)
   proof preview.scope_is_no_sooner(
@@ -292,11 +300,18 @@ fn Report.row(self, scope: Scope) -> Row {
     @usage.horizon,
   )
   is_excluded = @excludes(scope.project) or (baseline.is_in_use and not cash_date.is_in_use)
+
+  // The cash that an excluded project has paid stays paid, so it still counts toward `since`.
+  shown = CashDate {
+    ..cash_date,
+    since: if cash_date.since is none { none } else { baseline.since },
+  }
+
   Row {
     scope,
     actual: @actual.totals(scope),
     projected: @outlook.summary.totals(scope),
-    cash_date: if is_excluded { none } else { cash_date },
+    cash_date: if is_excluded { none } else { shown },
     baseline,
     fate: scope.grant().map(at => @outlook.fates[at]),
   }

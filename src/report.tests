@@ -155,6 +155,7 @@ fn Report.rows(self) -> List<Row> {
 test "every row agrees with the model" (world: World) {
   shown = world.preview()
   model = Model.new(world)
+  whole = Model.new(World { ..world, excluded: [none, none] })
   for row in shown.rows() {
     for basis in Basis.all {
       totals = row.totals(basis)
@@ -165,7 +166,10 @@ test "every row agrees with the model" (world: World) {
       }
     }
 
-    expect (row.cash_date else CashDate {}) == cash_date_of(model.cents_in(row.scope, shown.bill))
+    baseline = cash_date_of(whole.cents_in(row.scope, shown.bill))
+    var date = cash_date_of(model.cents_in(row.scope, shown.bill))
+    if date.since is not none { date.since = baseline.since }
+    expect row.baseline == baseline and (row.cash_date else CashDate {}) == date
     expect row.fate == row.scope.grant().map(grant => model.fate(gift_of(grant, shown.bill)))
   }
 }
