@@ -181,6 +181,15 @@ test "a preview doesn't change the day since which a row has cost cash" {
   expect row(frame_after("xs", bill).text(), "dns").ends_with("since 2027-01-01 same")
 }
 
+test "a preview that ends all of a row's cash doesn't say that its date is the same" {
+  bill = bill_of(
+    ["Gift,1,3000000,2027-01-01,9999-12-31,web"],
+    ["2027-01-01,Blog,dns,1", "2027-01-01,Shop,web,1"],
+  )
+  expect row(frame_after("", bill).text(), "Total").ends_with("since 2027-01-01")
+  expect row(frame_after("x", bill).text(), "Total").ends_with("~never ~gone")
+}
+
 test "? shows the help, which takes the keys until it's closed" {
   expect screen_after("?").contains("put every project back")
   expect screen_after(each("?x?", "?g\x1b")) == screen_after("")
