@@ -119,7 +119,10 @@ pub fn cash_from(unless_excluded: CashDate?) -> Run {
 }
 
 fn movement(baseline: CashDate, previewed: CashDate) -> Run {
-  if baseline.begins == previewed.begins { return figures.aside("same") }
+  if (baseline.begins else baseline.since) == (previewed.begins else previewed.since) {
+    return figures.aside("same")
+  }
+
   text = match (baseline.begins, previewed.begins) {
     (some(before), some(after)) if after > before => "+{(after - before).with_noun("day", "days")}"
     (_, none) => "gone"
