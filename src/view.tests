@@ -190,6 +190,19 @@ test "a preview that ends all of a row's cash doesn't say that its date is the s
   expect row(frame_after("x", bill).text(), "Total").ends_with("~never ~gone")
 }
 
+test "the heading of a preview has all of its amounts, though they're too long for one line" {
+  bill = bill_of(
+    ["Old,1,2000,2027-01-01,2027-01-01,web", "Gift,2,25000,2027-01-01,2027-12-31,web"],
+    ["2027-01-01,Blog,web,10", "2027-01-01,Shop,web,10"],
+  )
+  expect frame_after("x", bill)
+    .text()
+    .words()
+    .list()
+    .join(" ")
+    .contains("Credit expired unused: 1,980.00 Still to expire unused: ~21,360.00, was ~17,720.00")
+}
+
 test "? shows the help, which takes the keys until it's closed" {
   expect screen_after("?").contains("put every project back")
   expect screen_after(each("?x?", "?g\x1b")) == screen_after("")
