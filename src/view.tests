@@ -366,3 +366,41 @@ test "whatever is pressed, another projection changes no amount that's unmarked"
   amounts = unmarked_amounts(choices, 30)
   expect not amounts.is_empty() and amounts == unmarked_amounts(choices, 1)
 }
+
+// Its amounts are long, and a row has more payers than its description has room for.
+fn wordy_bill() -> Bill {
+  bill_of(
+    [
+      "Past,0,15555.55,2026-01-01,2027-01-01,mail",
+      "Community fund,1,1111.13,2027-01-01,2027-03-01,web",
+      "Open archives,2,2222.17,2027-01-01,2027-03-01,web;mail",
+      "Spring appeal,3,3333.19,2027-01-01,2027-03-01,web",
+      "Nonprofit program,4,907123.51,2027-01-02,2027-05-01,web;mail",
+    ],
+    [
+      "2027-01-01,Blog,web,10123.07",
+      "2027-01-01,Shop,mail,1234.83",
+      "2027-01-17,Blog,web,4123.01",
+      "2027-01-17,Shop,web,6123.47",
+      "2027-01-17,Shop,dns,1123.61",
+    ],
+  )
+}
+
+type Height = Int where 16 <= it <= 40
+
+test "whatever is pressed, no number is cut short anywhere on the screen" (
+  choices: [u8; 8],
+  width: Width,
+  height: Height,
+) {
+  var app = App.new(wordy_bill(), 30), session = ui.Session.new((width, height))
+  for choice in choices {
+    session.send_keys(steps[choice % steps.size])
+    frame = session.render((edit provider) => with ui.View = edit provider { show(edit app) })
+    for word in frame.text().words().filter(word => word.ends_with("…")) {
+      // One digit may be the number in a grant's name, and names may be shortened.
+      expect not word.starts_with("~") and word.bytes.count(byte => byte.is_digit()) <= 1
+    }
+  }
+}
