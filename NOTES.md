@@ -28,4 +28,4 @@
 - In a preview, a row that still costs cash keeps its "since" date, even if it was an excluded project that began paying then.
 - A grant's row has the date for all the use that it lists, whoever pays for that. Its "unused" amount is for the whole grant, even within one project.
 - In a preview, "later" means that some of a row which cost cash already is now covered until the date shown, and "gone" that nothing more in it will begin to cost cash. A date is never said to move earlier.
-- A narrow screen shortens names and then drops whole columns, and never cuts a number in a table. A screen of under 21 rows has no description below the table.
+- A narrow screen shortens names and then drops whole columns. The heading wraps, and a description that's too long ends in "…" between words. So from 40 columns by 16 rows up, no number is cut short. A screen of under 21 rows has no description below the table.

@@ -5,11 +5,10 @@ import ./columns
 import ./fates { Fate }
 import ./figures { date, money, plain }
 import ./ledger { Basis, Cents, Grant }
+import ./prose { Sentence }
 import ./report { Entry, Report, Row }
 import ./scope { Payer }
 import ./summary { Totals }
-
-pub type Sentence = List<Run>
 
 pub fn of_row(row: Row, bill: Bill) -> List<Sentence> {
   if row.scope.grant() is some(at) and row.fate is some(fate) {

@@ -8,6 +8,7 @@ import ./detail
 import ./figures { date, money, plain }
 import ./grid
 import ./ledger { Basis }
+import ./prose
 import ./report { Entry, Report }
 import ./scope { Grouping }
 
@@ -38,7 +39,7 @@ const dim = Style { dim: true }
 // This runs again after every key, so change the state only inside a handler.
 pub fn show(edit app: App) {
   ui.with_size((width, height) => {
-    heading(app)
+    heading(app, width)
     if app.report.is_preview() { preview_banner(app.report) } else { ui.separator() }
     ui.label(location(app), style: bold)
     match app.place.listing {
@@ -47,7 +48,7 @@ pub fn show(edit app: App) {
     }
 
     ui.separator()
-    if height >= least_height_for_detail { detail_panel(app, height / 5) }
+    if height >= least_height_for_detail { detail_panel(app, width, height / 5) }
   })
 
   ui.label(key_hints(app), style: dim)
@@ -86,19 +87,19 @@ fn key_hints(app: App) -> Text {
   "Enter open  Esc back  p s g group  c charges  {toggle}? help  q quit"
 }
 
-fn heading(app: App) {
+fn heading(app: App, width: Size) {
   ui.row(gap: 2, () => {
-    ui.label("When the Credits Run Out", style: bold)
-    ui.spacer()
+    ui.label("When the Credits Run Out", style: bold, width: :fill)
     ui.label("Actual to {date(:actual, app.report.bill.last_day).text}")
   })
 
   usage = app.report.usage
-  ui.label(
-    "~ marks what's projected to {date(:actual, usage.horizon).text}, "
+  legend = Run {
+    text: "~ marks what's projected to {date(:actual, usage.horizon).text}, "
       + "from the last {usage.days.with_noun("day", "days")} of use",
     style: figures.style_of(:projected),
-  )
+  }
+
   var unused: List<Run> = [
     plain("Credit expired unused: "),
     money(:actual, app.report.total_unused(:actual)),
@@ -109,7 +110,7 @@ fn heading(app: App) {
     unused.extend([plain(", was "), money(:projected, app.report.unused_without_preview())])
   }
 
-  line(unused)
+  for runs in prose.wrap([legend], width) + prose.wrap(unused, width) { line(runs) }
 }
 
 fn preview_banner(shown: Report) {
@@ -186,14 +187,14 @@ fn scrolling_table(
 }
 
 // Its height doesn't depend on the row, so that the list stays still as the selection moves.
-fn detail_panel(app: App, height: Size) {
+fn detail_panel(app: App, width: Size, height: Size) {
   sentences = match app.selected_entry() {
     some(entry) => detail.of_charge(entry, app.report)
     none => detail.of_row(app.selected_row() else app.page.total, app.report.bill)
   }
 
   ui.column(height: :fixed(height), () => {
-    for sentence in sentences { ui.styled_text(sentence) }
+    for runs in prose.fit(sentences, width, height) { line(runs) }
   })
 }
 

@@ -310,14 +310,17 @@ fn charge_figures(entry: Entry, app: App) -> List<Figure> {
   ].map(((top, word, cents)) => Figure { heading: (top, word), text: written(entry.basis, cents) })
 }
 
-const heading_line = 5
+// The table's heading is below the line that says where the treasurer is.
+fn heading_line(lines: [Text]) -> Size {
+  (lines.find_where(text => text.starts_with("All")) else panic("it doesn't say where")) + 1
+}
 
 // Amounts end where their headings do. Returns how many of them have a column on this screen.
 fn expect_under_headings(amounts: [Figure], text: Str, lines: [Text]) -> Size {
   amounts.count(figure => {
     for end in 1..=text.size {
-      top = lines[heading_line].pad_end(end).first_bytes(end)
-      bottom = lines[heading_line + 1].pad_end(end).first_bytes(end)
+      top = lines[heading_line(lines)].pad_end(end).first_bytes(end)
+      bottom = lines[heading_line(lines) + 1].pad_end(end).first_bytes(end)
       if top.ends_with(" {figure.heading.0}") and bottom.ends_with(" {figure.heading.1}") {
         expect text.first_bytes(end).ends_with(" {figure.text}")
         return true
@@ -336,7 +339,7 @@ test "whatever is pressed, each amount is in its own row and under its own headi
 ) {
   var app = App.new(uneven_bill(), 30)
   lines = lines_after(edit app, choices, steps, width)
-  table = lines[heading_line + 2..]
+  table = lines[heading_line(lines) + 2..]
   rows = app.page.rows.map(shown => row_figures(shown))
     + app.page.entries.map(entry => charge_figures(entry, app))
   has_one_payer = app.place.scope.payer is not none or app.place.listing is :by(:grant)

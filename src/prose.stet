@@ -1,0 +1,35 @@
+// Fits sentences to the screen. The widgets would cut text at any character, so that 17,720.00
+// could read as 17,72…, but these lines end between words.
+import extra/tui { Run }
+
+pub type Sentence = List<Run>
+
+// It stands for the words that there was no room for.
+const more = " …"
+
+// Any amount fits in this. One that was broken over two lines would lose its mark on the second.
+const shortest_line = 30
+
+pub fn wrap(sentence: Sentence, width: Size) -> List<List<Run>> {
+  var lines = tui.wrap(sentence, max(width - tui.display_width(more), shortest_line))
+  for edit line in lines { tui.trim_row_end(edit line) }
+  lines
+}
+
+// Each sentence gets a line, and the earlier ones share what's left of the height.
+pub fn fit(sentences: [Sentence], width: Size, height: Size) -> List<List<Run>> {
+  var lines = List<List<Run>>()
+  for at, sentence in sentences {
+    sentences_to_come = sentences.size - at - 1
+    room = max(height - lines.size - sentences_to_come, 1)
+    var its_lines = wrap(sentence, width)
+    if its_lines.size > room {
+      its_lines.truncate(room)
+      its_lines[room - 1].push(Run { text: more })
+    }
+
+    lines.append(its_lines)
+  }
+
+  lines
+}
