@@ -331,6 +331,13 @@ fn expect_under_headings(amounts: [Figure], text: Str, lines: [Text]) -> Size {
   })
 }
 
+test "a tab in a name doesn't move a charge's amounts from under their headings" {
+  var app = App.new(bill_of([], ["2027-01-01,Web\tshop,dns,1.23"]), 30)
+  lines = lines_after(edit app, [0], ["c"], 80)
+  amounts = charge_figures(app.page.entries[0], app)
+  expect expect_under_headings(amounts, lines[heading_line(lines) + 2], lines) == 3
+}
+
 type Width = Int where 40 <= it <= 160
 
 test "whatever is pressed, each amount is in its own row and under its own heading" (
