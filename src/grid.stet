@@ -23,7 +23,10 @@ pub fn fit(columns: [Column], rows: [List<Run>], room: Size) -> List<Slot> {
   var wanted = List<Size>(), slots = List<Slot>()
   for at, column in columns {
     var width = max(tui.display_width(column.title.0), tui.display_width(column.title.1))
-    for row in rows { width = max(width, tui.display_width(row[at].text)) }
+    for row in rows {
+      width = max(width, tui.display_width(without_tabs(row[at].text)))
+    }
+
     wanted.push(width)
     if column.content is :name { width = min(width, shortest_name) }
     slots.push(Slot { column: at, width })
@@ -46,6 +49,9 @@ pub fn fit(columns: [Column], rows: [List<Run>], room: Size) -> List<Slot> {
   slots
 }
 
+// A tab's width would depend on where its column begins.
+fn without_tabs(text: Str) -> Text { text.replace("\t", " ") }
+
 fn width_of(slots: [Slot]) -> Int {
   if slots.is_empty() { 0 } else { slots.sum(slot => slot.width + gap) - gap }
 }
@@ -55,7 +61,7 @@ pub fn line(columns: [Column], slots: [Slot], cells: [Run]) -> List<Run> {
   var runs = List<Run>()
   for at, slot in slots {
     cell = cells[slot.column]
-    text = tui.truncate(cell.text, slot.width)
+    text = tui.truncate(without_tabs(cell.text), slot.width)
     padding = " ".repeat(slot.width - tui.display_width(text))
     padded = if columns[slot.column].content is :number { padding + text } else { text + padding }
     if at > 0 { runs.push(Run { text: " ".repeat(gap) }) }
