@@ -31,6 +31,18 @@ test "a spreadsheet's export is read, whatever its columns' order and case" {
   expect read_charges(text) == [ChargeRow { day: 2, project: "A, B", service: "dns", amount: 7 }]
 }
 
+test "extra columns are ignored, even if they share a name" {
+  text = "date,Tag,project,service,amount,tag\n1970-01-03,x,Blog,dns,0.07,y\n"
+  expect read_charges(text) == [ChargeRow { day: 2, project: "Blog", service: "dns", amount: 7 }]
+}
+
+test "a missing column is reported on the line of the header" {
+  expect read_charges("\n\ndate,project,amount\n") fails Mistake {
+    line: 3,
+    problem: :no_column("service"),
+  }
+}
+
 test "an amount is never rounded or guessed at" {
   amount = each("0.001", "\"1,200.00\"", "$5", "five", "99999999999999999999")
   expect charges_mistake("2027-01-01,a,b,{amount}")
