@@ -148,3 +148,36 @@ test "grants are read back as they were written, in order" (
 
   expect read_grants(file_of(rows, turn)) == grants
 }
+
+// Some are alike, and some resemble a column that's needed.
+const extra_columns: List<Text> = ["", "note", " NOTE", "amount due", "grant", "dates"]
+
+test "whatever columns and blank lines are added, the same charges are read" (
+  extras: [(u8, u8, Text); 4],
+  blank_lines: u8,
+  repeated: u8?,
+) {
+  var rows: List<List<Text>> = [
+    ["date", "project", "service", "amount"],
+    ["1970-01-03", "Blog", "dns", "0.07"],
+  ]
+  if repeated is some(at) {
+    rows[0].push(rows[0][at % 4].upper_ascii())
+    rows[1].push(rows[1][at % 4])
+  }
+
+  for (place, name, value) in extras {
+    at = place % (rows[0].size + 1)
+    rows[0].insert(at, extra_columns[name % extra_columns.size])
+    rows[1].insert(at, quoted(value))
+  }
+
+  text = "\n".repeat(blank_lines) + file_of(rows, 0)
+  if repeated is none {
+    expect read_charges(text) == [ChargeRow { day: 2, project: "Blog", service: "dns", amount: 7 }]
+  } else {
+    // There's no telling which of the two was meant.
+    expect read_charges(text) fails Mistake { line, problem: :not_csv(:duplicate_column) }
+      and line == Int(blank_lines) + 1
+  }
+}
