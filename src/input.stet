@@ -88,37 +88,53 @@ pub fn read_charges(text: Str) -> List<ChargeRow> {
   charges
 }
 
-// Skips rows of blank cells, which spreadsheets often leave at the end.
-fn each_row(text: Str, columns: [Str], handle: fn(csv.Reader) fails Problem) {
-  {
-    var reader = csv.named_reader(text, ',')
-    reader.rename_columns(name => unicode.name_key(name))
-    for column in columns {
-      if not reader.names.has(column) { fail Mistake { line: 1, problem: :no_column(column) } }
-    }
+// A row's cells, and where each column that's needed is among them.
+type Row { cells: [Text], positions: read Map<Text, Size> }
 
+// Skips rows of blank cells, which spreadsheets often leave at the end. It doesn't use
+// `csv.named_reader`, which refuses a repeated name even among the columns that are ignored.
+fn each_row(text: Str, columns: [Str], handle: fn(Row) fails Problem) {
+  var reader = csv.reader(text, ',')
+  {
+    header = if reader.next() { reader.row.map(name => unicode.name_key(name)) } else { [] }
+    positions = find_columns(columns, header)
     while reader.next() {
+      if reader.row.size != header.size { fail Problem.not_csv(:wrong_cell_count) }
       if reader.row.all(value => value.is_blank()) { continue }
-      handle(reader) catch problem { fail Mistake { line: reader.line, problem } }
+      handle(Row { cells: reader.row, positions })
     }
-  } catch csv.ParseError(error) {
-    fail Mistake { line: error.line, problem: :not_csv(error.kind) }
+  } catch e {
+    fail match e {
+      csv.ParseError(error) => Mistake { line: error.line, problem: :not_csv(error.kind) }
+      Problem(problem) => Mistake { line: reader.line, problem }
+    }
   }
 }
 
-fn cell(row: csv.Reader, column: Str) -> Text {
-  value = unicode.trim(row.get(column) else panic("each_row has checked the columns"))
+fn find_columns(columns: [Str], header: [Text]) -> Map<Text, Size> {
+  var positions = Map<Text, Size>()
+  for column in columns {
+    positions[column] = header.find(column) else fail Problem.no_column(column)
+    if header.count(name => name == column) > 1 { fail Problem.not_csv(:duplicate_column) }
+  }
+
+  positions
+}
+
+fn cell(row: Row, column: Str) -> Text {
+  at = row.positions.get(column) else panic("each_row has found the columns")
+  value = unicode.trim(row.cells[at])
   if value.is_empty() { fail Problem.blank(column) }
   value
 }
 
-fn read_day(row: csv.Reader, column: Str) -> Day {
+fn read_day(row: Row, column: Str) -> Day {
   date = time.Date.parse(cell(row, column)) else fail Problem.bad_date(column)
   date.day_number()
 }
 
 // Reads the row's amount, and adds it to the file's total.
-fn read_amount(row: csv.Reader, edit total: Int) -> Cents {
+fn read_amount(row: Row, edit total: Int) -> Cents {
   money = Money.read(cell(row, "amount")) else fail Problem.bad_amount
   amount = Cents.of(money.units) else fail Problem.negative_amount
   if amount > max_total - total { fail Problem.too_much }
@@ -126,7 +142,7 @@ fn read_amount(row: csv.Reader, edit total: Int) -> Cents {
   amount
 }
 
-fn read_services(row: csv.Reader) -> List<Text> {
+fn read_services(row: Row) -> List<Text> {
   var services = List<Text>()
   for service in cell(row, "services").split(';') {
     if not unicode.trim(service).is_empty() { services.push(unicode.trim(service)) }

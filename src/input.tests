@@ -53,10 +53,9 @@ test "a charge that's wrong is refused, with its line" {
   expect charges_mistake("2027-01-01,a,b,1\n\n2027-01-01,a,b,-1") == "4: the amount is negative"
   expect charges_mistake("2027-02-29,a,b,1") == "2: the date cell isn't a date such as 2027-01-31"
   expect charges_mistake("2027-01-01, ,b,1") == "2: the project cell is blank"
-  expect read_charges(charges_header + "2027-01-01,a,b,1,200.00") fails Mistake {
-    line: 2,
-    problem: :not_csv(:wrong_cell_count),
-  }
+  expect read_charges(
+    charges_header + each("2027-01-01,a,b,1,200.00", "2027-01-01,a,b")
+  ) fails Mistake { line: 2, problem: :not_csv(:wrong_cell_count) }
 }
 
 test "a grant that's wrong is refused, with its line" {
