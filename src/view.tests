@@ -103,6 +103,16 @@ test "a project's charges are listed with their payers, and have two totals" {
   expect row(screen, "~Projected") == "~Projected ~62.00 ~20.00 ~42.00"
 }
 
+test "projected charges are listed by date, even if one costs only a cent a month" {
+  bill = bill_of(
+    ["Gift,1,100,2027-01-01,2027-03-31,web"],
+    ["2027-01-01,Art,web,0.01", "2027-01-30,Blog,web,30"],
+  )
+  lines = frame_after("c", bill).text().lines().filter(text => text.starts_with("~2027"))
+  expect lines.map(text => text.first_bytes(11))
+    == ["~2027-01-31", "~2027-03-01", "~2027-04-01", "~2027-04-30"]
+}
+
 test "the list opens at the latest actual charge, and says how the selected one divides" {
   expect screen_after("\rc").contains("Blog › hosting: actual charge for 2027-01-03")
   expect screen_after("\rc\x1b[A").contains("2.00 = 1. Seed 1.00 + 2. Main 1.00")
