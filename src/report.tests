@@ -193,6 +193,14 @@ test "a page's rows add up to its total, and so do its charges" (world: World) {
   }
 }
 
+test "a list of charges never goes back in time" (world: World) {
+  shown = world.preview()
+  for above in shown.page(Scope {}, :by(each(Grouping.all))).rows + [shown.row(Scope {})] {
+    entries = shown.page(above.scope, :charges).entries
+    expect entries.map(entry => shown.split(entry).charge.first_day).is_sorted()
+  }
+}
+
 test "a preview changes no actual figure, and costs the others no more, and no sooner" (
   world: World,
 ) {
