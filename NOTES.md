@@ -23,7 +23,7 @@
 - A row that's wrong stops the load, with its file and line, and exit code 1. So does a file with no charges. There may be no grants.
 - A day with no charge counts as no use. If the bill is shorter than the recent days, all of it is used.
 - The projection runs past the last expiry of a grant with credit left, by as many days as were averaged, so that each row in use gets a date. It stops at 9999-12-31, and a row that's still covered then says "never".
-- Projected charges are listed by stretches of days, each with one payer. A day that's divided between payers is listed alone.
+- Projected charges are listed by stretches of days, in order of their first day, each with one payer. A day that's divided between payers is listed alone.
 - A project's use of a service "costs cash already" if both its latest charge and its next projected one do. A row's projected date is the first on which anything else in it does.
 - In a preview, a row that still costs cash keeps its "since" date, even if it was an excluded project that began paying then.
 - A grant's row has the date for all the use that it lists, whoever pays for that. Its "unused" amount is for the whole grant, even within one project.

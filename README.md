@@ -61,7 +61,7 @@ The proofs start from the rows that were read from the two files, and end at a p
 
 **A page**
 - A row's actual totals have each of its actual payments once, under the right payer, and nothing else. Its projected totals have the same of the projection that's shown.
-- No payment of the bill is in two of a page's rows, or left out of them. A list of charges has each of its charges once.
+- No payment of the bill is in two of a page's rows, or left out of them. A list of charges has each of its charges once, the actual ones first, and then by date.
 - A row's cash dates are the earliest of its use, by the rules in NOTES.md.
 - Whether a grant is used up, on what day, and how much of it expires unused. Where that's given as actual, only actual charges decide it.
 - The page is never left over from another place or another preview.

@@ -152,6 +152,21 @@ spec fn is_before(entry: Entry, basis: Basis, at: Int) -> Bool {
   if entry.basis == basis { entry.at < at } else { entry.basis == :actual }
 }
 
+// It has each of the scope's charges once, with the actual ones first, and then by date.
+spec fn Report.is_charge_list(self, entries: [Entry], scope: Scope) -> Bool {
+  every entry: Entry {
+    entries.has(entry)
+      == (@splits(entry.basis).get(entry.at) is some(split) and is_listed_in(scope, split))
+  } and entries.strictly_sorted((a, b) => @is_listed_before(a, b))
+}
+
+// Those that begin on the same day stay in the order that they're paid.
+spec fn Report.is_listed_before(self, a: Entry, b: Entry) -> Bool {
+  day_a = @splits(a.basis).get(a.at)?.charge.first_day else 0
+  day_b = @splits(b.basis).get(b.at)?.charge.first_day else 0
+  if a.basis == b.basis and day_a != day_b { day_a < day_b } else { is_before(a, b.basis, b.at) }
+}
+
 // Its rows divide the scope between them, or else it lists each of the scope's charges once.
 pub spec fn Report.is_page(self, page: Page, scope: Scope, listing: Listing) -> Bool {
   page.total.scope == scope
@@ -160,7 +175,7 @@ pub spec fn Report.is_page(self, page: Page, scope: Scope, listing: Listing) -> 
     and match listing {
       :by(grouping) => scope.is_within_one(grouping)
         or is_divided_into(scope, page.rows.map(row => row.scope), @bill)
-      :charges => @are_charges_before(page.entries, scope, :projected, @splits(:projected).size)
+      :charges => @is_charge_list(page.entries, scope)
     }
 }
 
@@ -241,6 +256,7 @@ pub fn Report.page(self, scope: Scope, listing: Listing) -> Page {
     :charges => {
       @list_charges(edit page, scope, :actual)
       @list_charges(edit page, scope, :projected)
+      page.entries = @by_date(page.entries)
     }
   }
 
@@ -259,6 +275,17 @@ fn Report.list_charges(self, edit page: Page, scope: Scope, basis: Basis) {
     page.largest_charge = max(page.largest_charge, split.charge.amount)
     if split.is_divided() { page.divided.push(Entry { basis, at }) }
   }
+}
+
+// A projected ledger isn't quite in order of date, since a rate of under a cent a day costs nothing
+// on the first days of a stretch.
+fn Report.by_date(self, entries: [Entry]) -> List<Entry> {
+  proved require every entry in entries { entry.at < @splits(entry.basis).size }
+  proved require entries.strictly_sorted((a, b) => is_before(a, b.basis, b.at))
+  claim every entry: Entry { result.has(entry) == entries.has(entry) }
+  claim result.strictly_sorted((a, b) => @is_listed_before(a, b))
+
+  entries.sorted_by(entry => (entry.basis is :projected, @split(entry).charge.first_day, entry.at))
 }
 
 fn Report.ledger(self, basis: Basis) -> read Ledger {
