@@ -31,6 +31,11 @@ pub type App {
   }
 
 pub fn App.new(take bill: Bill, recent_days: DayCount) -> App {
+  // It shows the whole of this bill, and projects from the days that were asked for.
+  claim identical(result.report.bill, old bill) and not result.report.is_preview()
+  claim result.report.usage.days
+    == min(recent_days, result.report.bill.last_day - result.report.bill.first_day + 1)
+
   whole = Report.new(bill, recent_days)
   place = Place { scope: Scope {}, listing: :by(:project) }
   App { report: whole, place, page: Frozen.of(whole.page(place.scope, place.listing)) }
@@ -97,6 +102,8 @@ pub fn App.toggle_project(edit self) {
 }
 
 pub fn App.preview_without(edit self, take projects: Set<Size>) {
+  claim identical(@report.excluded, old projects) and @place == old @place
+
   @report.preview_without(projects)
   @page = Frozen.of(@report.page(@place.scope, @place.listing))
 }
