@@ -10,8 +10,8 @@ const more = " …"
 // Any amount fits in this. One that was broken over two lines would lose its mark on the second.
 const shortest_line = 30
 
-pub fn wrap(sentence: Sentence, width: Size) -> List<List<Run>> {
-  var lines = tui.wrap(sentence, max(width - tui.display_width(more), shortest_line))
+pub fn wrap(sentence: Sentence, width: Int) -> List<List<Run>> {
+  var lines = tui.wrap(sentence, max(width, shortest_line))
   for edit line in lines { tui.trim_row_end(edit line) }
   lines
 }
@@ -22,7 +22,7 @@ pub fn fit(sentences: [Sentence], width: Size, height: Size) -> List<List<Run>> 
   for at, sentence in sentences {
     sentences_to_come = sentences.size - at - 1
     room = max(height - lines.size - sentences_to_come, 1)
-    var its_lines = wrap(sentence, width)
+    var its_lines = wrap(sentence, width - tui.display_width(more))
     if its_lines.size > room {
       its_lines.truncate(room)
       its_lines[room - 1].push(Run { text: more })

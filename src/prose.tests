@@ -17,3 +17,8 @@ test "the largest amount is never broken over two lines, however narrow the scre
   expect fitted(["It will cost {largest}, in all."], each(0..60), 9)
     .any(line => line.contains(largest))
 }
+
+test "a sentence that just fits isn't wrapped" {
+  sentence = [Run { text: "The community fund will pay ~1,234.56" }]
+  expect wrap(sentence, 37).size == 1 and wrap(sentence, 36).size == 2
+}
