@@ -108,4 +108,4 @@ pub fn widest_cell(field: Field, largest_charge: Cents, report: Report) -> Run {
   }
 }
 
-fn longest(names: [Text]) -> Run { plain(names.max_by(name => tui.display_width(name)) else "") }
+fn longest(names: [Text]) -> Run { plain(names.max_by(name => grid.cell_width(name)) else "") }

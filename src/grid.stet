@@ -23,10 +23,7 @@ pub fn fit(columns: [Column], rows: [List<Run>], room: Size) -> List<Slot> {
   var wanted = List<Size>(), slots = List<Slot>()
   for at, column in columns {
     var width = max(tui.display_width(column.title.0), tui.display_width(column.title.1))
-    for row in rows {
-      width = max(width, tui.display_width(without_tabs(row[at].text)))
-    }
-
+    for row in rows { width = max(width, cell_width(row[at].text)) }
     wanted.push(width)
     if column.content is :name { width = min(width, shortest_name) }
     slots.push(Slot { column: at, width })
@@ -51,6 +48,8 @@ pub fn fit(columns: [Column], rows: [List<Run>], room: Size) -> List<Slot> {
 
 // A tab's width would depend on where its column begins.
 fn without_tabs(text: Str) -> Text { text.replace("\t", " ") }
+
+pub fn cell_width(text: Str) -> Size { tui.display_width(without_tabs(text)) }
 
 fn width_of(slots: [Slot]) -> Int {
   if slots.is_empty() { 0 } else { slots.sum(slot => slot.width + gap) - gap }

@@ -341,6 +341,11 @@ fn expect_under_headings(amounts: [Figure], text: Str, lines: [Text]) -> Size {
   })
 }
 
+test "a name isn't shortened because another has a tab" {
+  bill = bill_of([], ["2027-01-01,A\tB,dns,1", "2027-01-01,Archives,dns,1"])
+  expect row(frame_after("c", bill).text(), "2027-01-01 1 Arch").contains("Archives")
+}
+
 test "a tab in a name doesn't move a charge's amounts from under their headings" {
   var app = App.new(bill_of([], ["2027-01-01,Web\tshop,dns,1.23"]), 30)
   lines = lines_after(edit app, [0], ["c"], 80)
