@@ -4,7 +4,11 @@
 - **Does excluding a project rewrite the past?** We assume not. The project stops being charged after the bill's last day, and the credit that it has used stays used.
 - **How should a refund be handled?** The spec doesn't say whether it goes back to a grant or to cash, so a negative charge is refused, with its line.
 - **Who gets a grant's last cents?** Charges of one day are paid in order of project name and then service name. A donor who shares them out differently will differ from us on that one day.
-- **What is "recent usage"?** We take each project's use of each service over the bill's last 30 days, spread evenly. So a project that began last week is underestimated, and a yearly fee in that month is overestimated. `--recent` changes the number of days.
+- **What is "recent usage"?** We take each project's use of each service over the bill's last 30 days, spread evenly. So a project that began last week is underestimated, and a yearly fee in that month is overestimated. A service that's billed monthly can fall outside those days and show "no recent use", and one row with a mistyped year moves them for every project. `--recent` changes the number of days.
+- **How far should projected cash be added up?** We go past the last expiry of a grant with credit left, even if that credit runs out long before. So 100.00 that's dated 9999 turns 20.00 a day into ~58 million of projected cash. The dates are still right. A fixed period, such as a year, would be easier to budget from.
+- **What if a grant began before the bill?** We count it as whole on the bill's first day. That can overstate what's left and what "expired unused", and make cash dates too late. Only that grant's description warns of it. We could warn on every page, or ask for an opening balance.
+- **Which date matters for a row that pays cash now, when a grant will soon cover it?** It says "since", and not when that grant will begin or run out. A preview then says "same", even if the grant would last longer. Its list of charges has those dates.
+- **Should there be a way to read what doesn't fit?** At 80 columns, projects whose names differ only near the end can look alike until one is opened. A long description is cut, and with it the "(no charges)" that points out a misspelled service in a grant. The only remedy is a larger window.
 
 ## Rules that must always hold
 1. Every charge divides exactly, in cents, between credits and cash.

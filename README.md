@@ -28,7 +28,7 @@ Website          289.17    0.00    ~877.67    ~690.34  ~2027-07-01
 | `?`, `q` | Help, quit |
 
 ## The files
-Both are CSV in UTF-8. Columns may be in any order, and extra ones are ignored.
+Both are CSV in UTF-8. Columns may be in any order, and extra ones are ignored. A column that's needed can't be there twice.
 
     grant,order,amount,starts,expires,services
     Open archives,3,2500.00,2026-12-01,2027-06-30,storage;cdn
@@ -62,18 +62,18 @@ The proofs start from the rows that were read from the two files, and end at a p
 **A page**
 - A row's actual totals have each of its actual payments once, under the right payer, and nothing else. Its projected totals have the same of the projection that's shown.
 - No payment of the bill is in two of a page's rows, or left out of them. A list of charges has each of its charges once, the actual ones first, and then by date.
-- A row's cash dates are the earliest of its use, by the rules in NOTES.md.
+- A row's cash dates are the earliest of its use, by the rules in NOTES.md. A preview can end a row's cash, but never changes the day since which it has been paid.
 - Whether a grant is used up, on what day, and how much of it expires unused. Where that's given as actual, only actual charges decide it.
 - The page is never left over from another place or another preview.
 - In a table of projects, services or grants, the cells for actual credit, cash and paid are made from the row's actual totals. In any table, a cell with a projected amount starts with `~`, and so does the date of a projected charge or of projected cash.
 
 ## What's only tested
 - Reading the files and the command line, and handing what was read to the bill.
-- Everything between a cell and the screen: how an amount or a date is written, which heading it's under, and fitting the columns. So is which amount goes in a projected column, in "Unused at expiry" or in a list of charges. Generated key presses check the amounts paid against their headings.
+- Everything between a cell and the screen: how an amount or a date is written, which heading it's under, and fitting the columns. So is which name goes on a row, which date goes under "Costs cash from", and which amount goes in a projected column, in "Unused at expiry" or in a list of charges. Generated key presses check the amounts paid against their headings, and that no number is cut short.
 - The lines above and below the table, and the "Date moves" column, including their `~` marks. Generated key presses check that a different projection changes no unmarked amount on the screen.
 - Where each key leads, and which project `x` excludes.
 - That a preview never adds to a row's projected cash, and that each row in use gets a date.
-- Size. A million charges load in about a second and take about 300 MB.
+- Size. A million charges for 100 projects load in about a second and take about 300 MB. Thousands of projects are slower: with 2,000, the list of them takes about two seconds to appear, and with 10,000 about nine.
 
 Reports on generated bills are also compared with a model that pays one cent at a time.
 
