@@ -1,35 +1,40 @@
 # Notes
 
 ## Open questions
-- **Does excluding a project rewrite the past?** We assume not. The project stops being charged after the bill's last day, and the credit that it has used stays used.
-- **How should a refund be handled?** The spec doesn't say whether it goes back to a grant or to cash, so a negative charge is refused, with its line.
-- **Who gets a grant's last cents?** Charges of one day are paid in order of project name and then service name. A donor who shares them out differently will differ from us on that one day.
-- **What is "recent usage"?** We take each project's use of each service over the bill's last 30 days, spread evenly. So a project that began last week is underestimated, and a yearly fee in that month is overestimated. A service that's billed monthly can fall outside those days and show "no recent use", and one row with a mistyped year moves them for every project. `--recent` changes the number of days.
-- **How far should projected cash be added up?** We go past the last expiry of a grant with credit left, even if that credit runs out long before. So 100.00 that's dated 9999 turns 20.00 a day into ~58 million of projected cash. The dates are still right. A fixed period, such as a year, would be easier to budget from.
-- **What if a grant began before the bill?** We count it as whole on the bill's first day. That can overstate what's left and what "expired unused", and make cash dates too late. Only that grant's description warns of it. We could warn on every page, or ask for an opening balance.
-- **Which date matters for a row that pays cash now, when a grant will soon cover it?** It says "since", and not when that grant will begin or run out. A preview then says "same", even if the grant would last longer. Its list of charges has those dates.
-- **Should there be a way to read what doesn't fit?** At 80 columns, projects whose names differ only near the end can look alike until one is opened. A long description is cut, and with it the "(no charges)" that points out a misspelled service in a grant. The only remedy is a larger window.
+There are none.
 
 ## Rules that must always hold
 1. Every charge divides exactly, in cents, between credits and cash.
 2. No credit pays for a service that isn't on its list, or for a day outside its dates.
-3. No grant pays out more than was donated.
+3. What a grant used before the bill, has paid and will pay never adds up to more than was donated.
 4. Credits are used in the donor's order, and we never pay cash while a credit could pay.
 5. Projected charges are always marked, and never mixed into actual totals.
 6. Excluding a project is only a preview: it changes no actual figure, and never makes another project pay cash sooner.
+7. The period changes no actual figure, no cash date, and no amount that expires unused.
 
 ## Other rules
 - "Actual" ends on the date of the latest charge. Today's date plays no part.
 - Grants with the same `order` are used in the order of their rows.
+- Charges of one day are paid in order of project name and then service name, which decides who gets a grant's last cents.
 - Names that differ only in case, or in spaces around them, are the same. Two grants can't share a name.
 - Two rows for the same day, project and service are two charges.
-- Amounts are in one currency, with no symbol or commas, and a fraction of a cent is refused. A file's amounts may add up to 10,000,000,000.00, so that no projection can overflow.
+- Amounts are in one currency, with no symbol or commas, and a fraction of a cent is refused. A file's amounts may add up to 10,000,000,000.00, so that no projection can overflow. `used_before` is part of a gift, and doesn't add to that.
+- A refund, or any other negative amount, is refused.
 - A row that's wrong stops the load, with its file and line, and exit code 1. So does a file with no charges. There may be no grants.
-- A day with no charge counts as no use. If the bill is shorter than the recent days, all of it is used.
-- The projection runs past the last expiry of a grant with credit left, by as many days as were averaged, so that each row in use gets a date. It stops at 9999-12-31, and a row that's still covered then says "never".
-- Projected charges are listed by stretches of days, in order of their first day, each with one payer. A day that's divided between payers is listed alone.
+- `used_before` is wrong if it's malformed, negative or more than the grant, or if it's above zero for a grant that starts on or after the bill's first day. The column can't be there twice.
+- Only the rest of a grant can pay charges or expire unused. `used_before` is in no row's credit, cash or paid. The grant's description gives it beside the gift, and says if it used the grant up. A gift of 0.00 is never called used up.
+- A grant that starts before the bill, with no `used_before`, counts as whole. Every page then warns that credit may be overstated, and for how many grants, and their descriptions name the column. Any amount, even 0.00, ends both warnings for that grant.
+- Recent use is a flat average of each project's use of each service, so a service that's billed monthly can fall outside those days and show "no recent use". A day with no charge counts as no use. If the bill is shorter than the recent days, all of it is used.
+- Projected credit, cash and paid, and the list of charges, cover just the period. It starts the day after the bill's last, and ends a year after the bill does, on the same date (28 February for 29 February, and 9999-12-31 at most), or on the date of `--until`. The heading gives that day.
+- An `--until` that isn't a date, or isn't after the bill's last day, is refused with the reason and exit code 2.
+- Cash dates, "Date moves", the day that a grant is used up and what expires unused look beyond the period, so that each row in use gets a date. A row that's still covered on 9999-12-31 says "never".
+- Projected charges are listed by stretches of days, in order of their first day, each with one payer. A day that's divided between payers is listed alone, and a stretch stops at the period's end.
 - A project's use of a service "costs cash already" if both its latest charge and its next projected one do. A row's projected date is the first on which anything else in it does.
+- A row that pays cash now says "since", even if a grant will soon cover it.
+- Excluding a project changes only the future. It stops being charged after the bill's last day, and the credit that it has used stays used.
 - In a preview, a row that still costs cash keeps its "since" date, even if it was an excluded project that began paying then.
 - A grant's row has the date for all the use that it lists, whoever pays for that. Its "unused" amount is for the whole grant, even within one project.
 - In a preview, "later" means that some of a row which cost cash already is now covered until the date shown, and "gone" that nothing more in it will begin to cost cash. A date is never said to move earlier.
+- In a table of projects, services or grants, the description names the chosen row. At 80 by 24, a name of up to 60 columns is whole.
+- A grant's description lists first the services that have no charges.
 - A narrow screen shortens names and then drops whole columns. The heading wraps, and a description that's too long ends in "…" between words. So from 40 columns by 16 rows up, no number is cut short. A screen of under 21 rows has no description below the table.
