@@ -1,6 +1,8 @@
 // The state of the interface, and what the treasurer can do to it. It knows nothing of the screen.
 import ./bill { Bill }
 import ./forecast { DayCount }
+import ./ledger { Day }
+import ./period
 import ./report { Entry, Listing, Page, Report, Row }
 import ./scope { Grouping, Scope }
 
@@ -25,18 +27,21 @@ pub type App {
   // A scope is never grouped by what it has only one of, so its rows always divide it.
   claim can_be_shown(@place) and every place in @trail { can_be_shown(place) }
 
-  // No key changes the bill, or the usage that's carried forward.
+  // No key changes the bill, the usage that's carried forward or the period.
   claim every method {
-    identical(@report.bill, old @report.bill) and identical(@report.usage, old @report.usage)
+    identical(@report.bill, old @report.bill)
+      and identical(@report.usage, old @report.usage)
+      and @report.period_end == old @report.period_end
   }
 
-pub fn App.new(take bill: Bill, recent_days: DayCount) -> App {
-  // It shows the whole of this bill, and projects from the days that were asked for.
+pub fn App.new(take bill: Bill, recent_days: DayCount, until: Day? = none) -> App {
+  // It shows the whole of this bill, and projects from and to the days that were asked for.
   claim identical(result.report.bill, old bill) and not result.report.is_preview()
   claim result.report.usage.days
     == min(recent_days, result.report.bill.last_day - result.report.bill.first_day + 1)
+  claim result.report.period_end == (until else period.usual_end(result.report.bill.last_day))
 
-  whole = Report.new(bill, recent_days)
+  whole = Report.new(bill, recent_days, until)
   place = Place { scope: Scope {}, listing: :by(:project) }
   App { report: whole, place, page: Frozen.of(whole.page(place.scope, place.listing)) }
 }

@@ -3,7 +3,8 @@ import ./fixtures { bill_of, blog, day, shop, small_bill }
 import ./forecast
 
 fn cash_date(bill: Bill, scope: Scope = Scope {}, recent_days: forecast.DayCount = 30) -> CashDate {
-  projected = forecast.project(bill, forecast.recent_usage(bill, recent_days), Set())
+  usage = forecast.recent_usage(bill, recent_days)
+  projected = forecast.project(bill, usage, Set(), usage.horizon)
   CashDates.new(bill.actual, projected).of(scope)
 }
 

@@ -2,7 +2,8 @@ import ./fixtures { bill_of, day, small_bill }
 import ./forecast
 
 fn fates_in(bill: Bill) -> List<Fate> {
-  of_grants(bill, forecast.project(bill, forecast.recent_usage(bill, 30), Set()))
+  usage = forecast.recent_usage(bill, 30)
+  of_grants(bill, forecast.project(bill, usage, Set(), usage.horizon))
 }
 
 test "a grant is used up, or will be, or will expire unused" {

@@ -20,6 +20,13 @@ pub fn bill_of(grants: [Str], charges: [Str]) -> Bill {
   }
 }
 
+// Each project pays 10.00 for web on each day of December 2026.
+pub fn december(projects: [Str] = ["Site"]) -> List<Text> {
+  projects.flat_map(
+    name => List.filled_by(31, at => "2026-12-{(at + 1).zero_pad(2)},{name},web,10")
+  )
+}
+
 // Two projects use 3.00 of hosting a day between them, and Shop has a domain that no grant lists.
 // Seed runs out on the second day, Main has 29.00 left after the third, and nothing uses Spare.
 pub fn small_bill() -> Bill {

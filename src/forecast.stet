@@ -5,11 +5,10 @@
 import ./bill { Bill, comes_before }
 import ./daily { Plan, able_on, accrued, after_paying, balances, is_projection }
 import ./ledger { Cents, Charge, Day, Item, Ledger, Split }
+import ./period { last_calendar_day }
 import ./proofs/stretch
 
 pub type DayCount = Int where it >= 1
-
-const last_calendar_day = 2_932_896  // 9999-12-31
 
 // An item that goes on costing `amount` in every `days` days, from the day after `after`.
 pub data Rate { item: Item, amount: Cents, days: DayCount, after: Day } where amount > 0
@@ -19,7 +18,7 @@ pub data Usage {
   days: DayCount,
   // There's one for each item that cost anything then, in the order that they're paid.
   rates: List<Rate>,
-  // The last day to project.
+  // How far to project in order to find every cash date, and what becomes of each grant.
   horizon: Day,
 }
 
@@ -135,14 +134,14 @@ pub spec fn plan_of(bill: Bill, usage: Usage) -> Plan {
   }
 }
 
-// Returns the projected charges of all but the excluded projects.
-pub fn project(bill: Bill, usage: Usage, excluded: Set<Size>) -> Ledger {
+// Returns the projected charges of all but the excluded projects, up to and including `through`.
+pub fn project(bill: Bill, usage: Usage, excluded: Set<Size>, through: Day) -> Ledger {
   proved require is_usage_of(usage, bill)
   spec plan = plan_of(bill, usage).without(excluded)
 
-  // It has each day's use once, up to the horizon, and pays it as if it went a day at a time.
-  claim is_projection(result.splits, plan, usage.horizon)
-  claim result.left == balances(plan, usage.horizon + 1, 0)
+  // It has each day's use once, up to the last, and pays it as if it went a day at a time.
+  claim is_projection(result.splits, plan, through)
+  claim result.left == balances(plan, through + 1, 0)
   claim terminates
 
   // It spends only the credit that the actual charges left.
@@ -159,8 +158,8 @@ pub fn project(bill: Bill, usage: Usage, excluded: Set<Size>) -> Ledger {
   prove stretch.is_sound(plan)
   prove every rate in rates { rate.after == plan.after }
   var projected = bill.actual.carry_forward(), done = bill.last_day
-  while done < usage.horizon {
-    invariant bill.last_day <= done <= usage.horizon
+  while done < through {
+    invariant bill.last_day <= done <= through
     invariant projected.basis == :projected
       and projected.grants == bill.actual.grants
       and projected.opening == bill.actual.left
@@ -168,7 +167,7 @@ pub fn project(bill: Bill, usage: Usage, excluded: Set<Size>) -> Ledger {
     invariant projected.left == balances(plan, done + 1, 0)
 
     first_day = done + 1
-    last_day = stretch_end(projected, rates, first_day, usage.horizon)
+    last_day = stretch_end(projected, rates, first_day, through)
     pay_stretch(edit projected, rates, first_day, last_day, proof_only(plan))
     done = last_day
   }

@@ -3,7 +3,8 @@ import ./figures { date }
 
 // Describes each projected charge by its days, what each grant paid and the cash.
 fn projected(bill: Bill, excluded: [Size] = []) -> List<Text> {
-  project(bill, recent_usage(bill, 30), Set.of(excluded)).splits.map(split => {
+  usage = recent_usage(bill, 30)
+  project(bill, usage, Set.of(excluded), usage.horizon).splits.map(split => {
     first = date(:actual, split.charge.first_day).text
     last = date(:actual, split.charge.last_day).text
     "{first} {last} {split.credits.map(credit => credit.amount)} {split.cash}"
@@ -44,8 +45,8 @@ test "a cent a month is carried forward, and not rounded away" {
 test "an excluded project leaves its share to the others" {
   bill = small_bill()
   usage = recent_usage(bill, 30)
-  expect project(bill, usage, Set()).left == [0, 0, 5000]
-  expect project(bill, usage, Set.of([blog])).left == [0, 100, 5000]
+  expect project(bill, usage, Set(), usage.horizon).left == [0, 0, 5000]
+  expect project(bill, usage, Set.of([blog]), usage.horizon).left == [0, 100, 5000]
 }
 
 test "the largest charge can be carried across the whole calendar" {

@@ -4,7 +4,8 @@ import ./cash_dates { CashDate, CashDates, date_of, is_date_of, is_no_sooner }
 import ./daily { Plan, balances, is_projection }
 import ./fates { Fate, is_fate_of }
 import ./forecast { DayCount, Usage, is_usage_of, plan_of }
-import ./ledger { Basis, Cents, Item, Ledger, Split }
+import ./ledger { Basis, Cents, Day, Item, Ledger, Split }
+import ./period
 import ./proofs/preview
 import ./scope { Grouping, Scope, is_divided_into, is_listed_in }
 import ./summary { Summary, Totals, are_totals_of }
@@ -46,18 +47,21 @@ pub data Page {
   total: Row,
 }
 
-// What follows from carrying the usage forward.
-type Outlook { ledger: Ledger, summary: Summary, cash_dates: CashDates, fates: List<Fate> }
+spec fn is_ledger_of(ledger: Ledger, plan: Plan, bill: Bill, through: Int) -> Bool {
+  ledger.basis == :projected
+    and ledger.grants == bill.actual.grants
+    and ledger.opening == bill.actual.left
+    and is_projection(ledger.splits, plan, through)
+    and ledger.left == balances(plan, through + 1, 0)
+}
+
+// What follows from carrying the usage forward to the horizon. The period plays no part in it.
+type Outlook { ledger: ProofOnly<Ledger>, cash_dates: CashDates, fates: List<Fate> }
 
 // Its ledger is the plan's projection, and all its figures are that ledger's.
 spec fn is_outlook_of(outlook: Outlook, plan: Plan, bill: Bill, horizon: Int) -> Bool {
   ledger = outlook.ledger
-  ledger.basis == :projected
-    and ledger.grants == bill.actual.grants
-    and ledger.opening == bill.actual.left
-    and is_projection(ledger.splits, plan, horizon)
-    and ledger.left == balances(plan, horizon + 1, 0)
-    and identical(outlook.summary.source, ledger)
+  is_ledger_of(ledger, plan, bill, horizon)
     and identical(outlook.cash_dates.actual, bill.actual)
     and identical(outlook.cash_dates.projected, ledger)
     and outlook.fates.size == bill.actual.grants.size
@@ -68,28 +72,47 @@ fn Outlook.new(bill: Bill, usage: Usage, excluded: Set<Size>) -> Outlook {
   proved require is_usage_of(usage, bill)
   claim is_outlook_of(result, plan_of(bill, usage).without(excluded), bill, usage.horizon)
 
-  projected = forecast.project(bill, usage, excluded)
+  projected = forecast.project(bill, usage, excluded, usage.horizon)
   Outlook {
-    ledger: projected,
-    summary: Summary.new(projected),
+    ledger: proof_only(projected),
     cash_dates: CashDates.new(bill.actual, projected),
     fates: fates.of_grants(bill, projected),
   }
+}
+
+// The projected charges of the period, and their totals.
+type Budget { ledger: Ledger, summary: Summary }
+
+spec fn is_budget_of(budget: Budget, plan: Plan, bill: Bill, period_end: Int) -> Bool {
+  is_ledger_of(budget.ledger, plan, bill, period_end)
+    and identical(budget.summary.source, budget.ledger)
+}
+
+fn Budget.new(bill: Bill, usage: Usage, excluded: Set<Size>, period_end: Day) -> Budget {
+  proved require is_usage_of(usage, bill)
+  claim is_budget_of(result, plan_of(bill, usage).without(excluded), bill, period_end)
+
+  projected = forecast.project(bill, usage, excluded, period_end)
+  Budget { ledger: projected, summary: Summary.new(projected) }
 }
 
 // A report is copied at each key, so whatever is large is Frozen.
 pub type Report {
   pub readonly bill: Frozen<Bill>,
   pub readonly usage: Frozen<Usage>,
+  // The last day that projected amounts cover.
+  pub readonly period_end: Day,
   // The projects that the preview leaves out. There's no preview if it's empty.
   pub readonly excluded: Set<Size>,
   actual: Frozen<Summary>,
+  budget: Frozen<Budget>,
   // The outlook with every project, and the one that's shown.
   baseline: Frozen<Outlook>,
   outlook: Frozen<Outlook>,
 }
   claim is_usage_of(@usage, @bill)
   claim identical(@actual.source, @bill.actual)
+  claim is_budget_of(@budget, plan_of(@bill, @usage).without(@excluded), @bill, @period_end)
   claim is_outlook_of(@baseline, plan_of(@bill, @usage), @bill, @usage.horizon)
   claim is_outlook_of(@outlook, plan_of(@bill, @usage).without(@excluded), @bill, @usage.horizon)
 
@@ -103,11 +126,12 @@ spec fn Report.is_shown_date(self, date: CashDate, scope: Scope) -> Bool {
   }
 }
 
-// The row's actual figures are the bill's, and its projected ones are the shown projection's.
+// The row's actual figures are the bill's, its projected amounts are the period's, and its dates
+// and fate are the outlook's.
 spec fn Report.is_row(self, row: Row) -> Bool {
   actual = @bill.actual
   are_totals_of(row.actual, row.scope, actual)
-    and are_totals_of(row.projected, row.scope, @outlook.ledger)
+    and are_totals_of(row.projected, row.scope, @budget.ledger)
     and is_date_of(row.baseline, row.scope, actual, @baseline.ledger)
     and match row.cash_date {
       some(date) => @is_shown_date(date, row.scope) and is_no_sooner(date, row.baseline)
@@ -127,7 +151,7 @@ spec fn Report.is_row(self, row: Row) -> Bool {
 spec fn Report.splits(self, basis: Basis) -> [Split] {
   match basis {
     :actual => @bill.actual.splits
-    :projected => @outlook.ledger.splits
+    :projected => @budget.ledger.splits
   }
 }
 
@@ -179,21 +203,41 @@ pub spec fn Report.is_page(self, page: Page, scope: Scope, listing: Listing) -> 
     }
 }
 
-pub fn Report.new(take bill: Bill, recent_days: DayCount) -> Report {
+pub fn Report.new(take bill: Bill, recent_days: DayCount, until: Day? = none) -> Report {
+  require until is not some(day) or day > bill.last_day
   claim identical(result.bill, old bill) and result.excluded.is_empty()
   claim result.usage.days == min(recent_days, result.bill.last_day - result.bill.first_day + 1)
+  claim result.period_end == (until else period.usual_end(result.bill.last_day))
 
+  period_end = until else period.usual_end(bill.last_day)
   usage = Frozen.of(forecast.recent_usage(bill, recent_days))
   actual = Frozen.of(Summary.new(bill.actual))
+  budget = Frozen.of(Budget.new(bill, usage, Set(), period_end))
   baseline = Frozen.of(Outlook.new(bill, usage, Set()))
-  Report { bill: Frozen.of(bill), usage, excluded: Set(), actual, baseline, outlook: baseline }
+  Report {
+    bill: Frozen.of(bill),
+    usage,
+    period_end,
+    excluded: Set(),
+    actual,
+    budget,
+    baseline,
+    outlook: baseline,
+  }
 }
 
 pub fn Report.preview_without(edit self, take projects: Set<Size>) {
   // A preview changes nothing but the projection that's shown.
-  claim identical(self, Report { ..old self, excluded: @excluded, outlook: @outlook })
+  claim identical(self, Report {
+    ..old self,
+    excluded: @excluded,
+    budget: @budget,
+    outlook: @outlook,
+  })
+
   claim identical(@excluded, old projects)
 
+  @budget = Frozen.of(Budget.new(@bill, @usage, projects, @period_end))
   @outlook = if projects.is_empty() {
     @baseline
   } else {
@@ -289,7 +333,7 @@ fn Report.by_date(self, entries: [Entry]) -> List<Entry> {
 }
 
 fn Report.ledger(self, basis: Basis) -> read Ledger {
-  if basis is :actual { @bill.actual } else { @outlook.ledger }
+  if basis is :actual { @bill.actual } else { @budget.ledger }
 }
 
 pub fn Report.split(self, entry: Entry) -> read Split {
@@ -304,7 +348,7 @@ pub fn Report.cash_date_of(self, item: Item) -> CashDate? {
     == if @excluded.has(item.project) {
       none
     } else {
-      date_of(item, @splits(:actual), @splits(:projected))
+      date_of(item, @bill.actual.splits, @outlook.ledger.splits)
     }
 
   if @excludes(item.project) { none } else { @outlook.cash_dates.of_item(item) }
@@ -337,7 +381,7 @@ fn Report.row(self, scope: Scope) -> Row {
   Row {
     scope,
     actual: @actual.totals(scope),
-    projected: @outlook.summary.totals(scope),
+    projected: @budget.summary.totals(scope),
     cash_date: if is_excluded { none } else { shown },
     baseline,
     fate: scope.grant().map(at => @outlook.fates[at]),

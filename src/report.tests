@@ -9,7 +9,18 @@ type Small = Int where 0 <= it <= 12
 
 data Gift { order: Name, cents: u8, starts: Small, length: Small, services: [Name; 2] }
 data Use { day: Small, project: Name, service: Name, cents: Small }
-data World { gifts: [Gift; 3], first: Use, rest: [Use?; 10], recent: Small, excluded: [Name?; 2] }
+
+// The period may end before any grant does, or after them all.
+type Period = Int where 1 <= it <= 60
+
+data World {
+  gifts: [Gift; 3],
+  first: Use,
+  rest: [Use?; 10],
+  recent: Small,
+  period: Period,
+  excluded: [Name?; 2],
+}
 
 fn Gift.expires(self) -> Int { @starts + 2 * @length }
 
@@ -32,7 +43,8 @@ fn World.report(self) -> Report {
     "{date_text(use.day)},{use.project.name},{use.service.name},{money_text(use.cents)}"
   })
 
-  Report.new(bill_of([grants.join("\n")], [charges.join("\n")]), @recent + 1)
+  bill = bill_of([grants.join("\n")], [charges.join("\n")])
+  Report.new(bill, @recent + 1, until: bill.last_day + @period)
 }
 
 fn World.preview(self) -> Report {
@@ -45,7 +57,13 @@ fn World.preview(self) -> Report {
 // `gift` is none for cash. `charge` numbers the charges in the order that they're paid.
 data Cent { basis: Basis, charge: Int, day: Int, project: Name, service: Name, gift: Size? }
 
-type Model { gifts: [Gift; 3], left: List<Int>, cents: List<Cent> = [], last_day: Int }
+type Model {
+  gifts: [Gift; 3],
+  left: List<Int>,
+  cents: List<Cent> = [],
+  last_day: Int,
+  period_end: Int,
+}
 
 fn Model.pay(edit self, basis: Basis, day: Int, project: Name, service: Name, cents: Int) {
   charge = @cents.size
@@ -64,7 +82,13 @@ fn Model.pay(edit self, basis: Basis, day: Int, project: Name, service: Name, ce
 fn Model.new(world: World) -> Model {
   uses = world.uses().sorted_by(use => (use.day, Int(use.project), Int(use.service), use.cents))
   last_day = uses[uses.size - 1].day
-  var model = Model { gifts: world.gifts, left: world.gifts.map(gift => Int(gift.cents)), last_day }
+  var model = Model {
+    gifts: world.gifts,
+    left: world.gifts.map(gift => Int(gift.cents)),
+    last_day,
+    period_end: last_day + world.period,
+  }
+
   for use in uses {
     model.pay(:actual, use.day, use.project, use.service, use.cents)
   }
@@ -73,7 +97,7 @@ fn Model.new(world: World) -> Model {
   expiries = [0, 1, 2].filter(at => model.left[at] > 0).map(at => world.gifts[at].expires())
   end = max(expiries.max() else last_day, last_day) + days
   var owed = Map<(Name, Name), Int>()  // This is in cents times `days`.
-  for day in last_day + 1..=end {
+  for day in last_day + 1..=max(end, model.period_end) {
     for project in Name.all.filter(name => not world.excluded.has(name)) {
       for service in Name.all {
         edit due = owed.get_or_insert((project, service), 0)
@@ -108,7 +132,8 @@ fn Model.cents_in(self, scope: Scope, bill: Bill) -> List<Cent> {
 fn Model.paid(self, basis: Basis, scope: Scope, payer: Payer, bill: Bill) -> Int {
   if scope.payer is some(only) and only != payer { return 0 }
   gift: Size? = if payer is :grant(grant) { gift_of(grant, bill) } else { none }
-  @cents_in(scope, bill).count(cent => cent.basis == basis and cent.gift == gift)
+  @cents_in(scope, bill)
+    .count(cent => cent.basis == basis and cent.gift == gift and cent.day <= @period_end)
 }
 
 fn cash_date_of(cents: [Cent]) -> CashDate {
@@ -215,6 +240,28 @@ test "a preview changes no actual figure, and costs the others no more, and no s
       expect (row.baseline.since else row.baseline.begins) is some(was) and was <= first
     }
   }
+}
+
+test "no listed charge runs past the period" (world: World) {
+  shown = world.preview()
+  for entry in shown.page(Scope {}, :charges).entries {
+    expect shown.split(entry).charge.last_day <= shown.bill.last_day + world.period
+  }
+}
+
+test "the period changes no actual figure, no cash date and nothing that expires unused" (
+  world: World,
+  period: Period,
+) {
+  one = world.preview()
+  other = World { ..world, period }.preview()
+  other_rows = other.rows()
+  for at, row in one.rows() {
+    expect other_rows[at] == Row { ..row, projected: other_rows[at].projected }
+  }
+
+  for basis in Basis.all { expect one.total_unused(basis) == other.total_unused(basis) }
+  expect one.unused_without_preview() == other.unused_without_preview()
 }
 
 test "whatever is in use is given a date" (world: World) {

@@ -25,6 +25,9 @@ const help = """
   q                        quit
 
   ~ marks what's projected. It's never part of an actual total.
+  Projected credit, cash, paid and charges stop at the heading's date.
+  Cash dates, "Date moves", the day that a grant is used up and what
+  expires unused don't stop there, and may be beyond it.
 
   Under "Costs cash from":
   ~DATE            credit covers the row until the day before
@@ -95,7 +98,7 @@ fn heading(app: App, width: Size) {
 
   usage = app.report.usage
   legend = Run {
-    text: "~ marks what's projected to {date(:actual, usage.horizon).text}, "
+    text: "~ marks what's projected to {date(:actual, app.report.period_end).text}, "
       + "from the last {usage.days.with_noun("day", "days")} of use",
     style: figures.style_of(:projected),
   }

@@ -1,7 +1,7 @@
 // A Session runs the view with no terminal.
 import time
 import ./bill { Bill }
-import ./fixtures { bill_of, small_bill }
+import ./fixtures { bill_of, day, december, small_bill }
 import ./forecast
 import ./report { Row }
 
@@ -10,8 +10,8 @@ const back = "\x1b[D"
 
 fn screen_after(keys: Str) -> Text { frame_after(keys, small_bill()).text() }
 
-fn frame_after(keys: Str, bill: Bill) -> tui.Frame {
-  var app = App.new(bill, 30), session = ui.Session.new((80, 24))
+fn frame_after(keys: Str, bill: Bill, until: Str? = none) -> tui.Frame {
+  var app = App.new(bill, 30, until.map(text => day(text))), session = ui.Session.new((80, 24))
   session.send_keys(keys)
   session.render((edit provider) => with ui.View = edit provider { show(edit app) })
 }
@@ -25,21 +25,21 @@ fn row(screen: Str, start: Str) -> Text {
 test "the first screen has each project's credit and cash, and when it will cost cash" {
   screen = screen_after("")
   expect screen.contains("Actual to 2027-01-03")
-  expect screen.contains("~ marks what's projected to 2027-02-03, from the last 3 days of use")
-  expect row(screen, "Blog") == "Blog 6.00 0.00 ~20.00 ~42.00 ~2027-01-14"
-  expect row(screen, "Shop") == "Shop 3.00 0.30 ~9.00 ~25.10 ~2027-01-13, some now"
-  expect row(screen, "Total") == "Total 9.00 0.30 ~29.00 ~67.10 ~2027-01-13, some now"
+  expect screen.contains("~ marks what's projected to 2028-01-03, from the last 3 days of use")
+  expect row(screen, "Blog") == "Blog 6.00 0.00 ~20.00 ~710.00 ~2027-01-14"
+  expect row(screen, "Shop") == "Shop 3.00 0.30 ~9.00 ~392.50 ~2027-01-13, some now"
+  expect row(screen, "Total") == "Total 9.00 0.30 ~29.00 ~1,102.50 ~2027-01-13, some now"
 }
 
 test "the bill can be grouped by service or by grant" {
-  expect row(screen_after("s"), "hosting") == "hosting 9.00 0.00 ~29.00 ~64.00 ~2027-01-13"
-  expect row(screen_after("s"), "domain") == "domain 0.00 0.30 ~0.00 ~3.10 since 2027-01-01"
+  expect row(screen_after("s"), "hosting") == "hosting 9.00 0.00 ~29.00 ~1,066.00 ~2027-01-13"
+  expect row(screen_after("s"), "domain") == "domain 0.00 0.30 ~0.00 ~36.50 since 2027-01-01"
   screen = screen_after("g")
   expect row(screen, "1. Seed") == "1. Seed 4.00 ~0.00 0.00 2027-12-31 ~2027-01-13"
   expect row(screen, "2. Main") == "2. Main 5.00 ~29.00 ~0.00 2027-01-31 ~2027-01-13"
   expect row(screen, "3. Spare") == "3. Spare 0.00 ~0.00 ~50.00 2027-01-20 no recent use"
-  expect row(screen, "Cash") == "Cash 0.30 ~67.10 ~2027-01-13, some now"
-  expect row(screen, "Total") == "Total 9.30 ~96.10 ~2027-01-13, some now"
+  expect row(screen, "Cash") == "Cash 0.30 ~1,102.50 ~2027-01-13, some now"
+  expect row(screen, "Total") == "Total 9.30 ~1,131.50 ~2027-01-13, some now"
 }
 
 test "Enter descends from a project to a service to its grants" {
@@ -73,7 +73,7 @@ test "every page says how much credit goes unused" {
 test "the selected row says which grants cover it" {
   screen = screen_after(down)
   expect row(screen, "Actual:") == "Actual: 1. Seed 1.00 · 2. Main 2.00 · Cash 0.30"
-  expect row(screen, "Projected:") == "Projected: 2. Main ~9.00 · Cash ~25.10"
+  expect row(screen, "Projected:") == "Projected: 2. Main ~9.00 · Cash ~392.50"
   expect screen.contains("Part has cost cash since 2027-01-01. More of it will from ~2027-01-13.")
 }
 
@@ -100,7 +100,7 @@ test "a project's charges are listed with their payers, and have two totals" {
   expect row(screen, "2027-01-02") == "2027-01-02 1 hosting 2.00 2.00 0.00 1. Seed + 2. Main"
   expect row(screen, "~2027-01-04") == "~2027-01-04 9 hosting ~18.00 ~18.00 ~0.00 2. Main"
   expect row(screen, "Actual 6") == "Actual 6.00 6.00 0.00"
-  expect row(screen, "~Projected") == "~Projected ~62.00 ~20.00 ~42.00"
+  expect row(screen, "~Projected") == "~Projected ~730.00 ~20.00 ~710.00"
 }
 
 test "projected charges are listed by date, even if one costs only a cent a month" {
@@ -138,9 +138,9 @@ test "going back from the charges returns to the rows" {
 test "excluding a project shows how the date moves for the others" {
   screen = screen_after("{down}x")
   expect screen.contains("Preview (u ends it) without Shop")
-  expect row(screen, "Blog") == "Blog 6.00 0.00 ~29.00 ~33.00 ~2027-01-18 ~+4 days"
+  expect row(screen, "Blog") == "Blog 6.00 0.00 ~29.00 ~701.00 ~2027-01-18 ~+4 days"
   expect row(screen, "Shop") == "Shop 3.00 0.30 ~0.00 ~0.00 excluded"
-  expect row(screen, "Total") == "Total 9.00 0.30 ~29.00 ~33.00 ~2027-01-18 ~+5 days"
+  expect row(screen, "Total") == "Total 9.00 0.30 ~29.00 ~701.00 ~2027-01-18 ~+5 days"
   expect screen.contains("Costs cash, without the preview: ~2027-01-13, some now")
 }
 
@@ -213,6 +213,62 @@ test "the heading of a preview has all of its amounts, though they're too long f
     .contains("Credit expired unused: 1,980.00 Still to expire unused: ~21,360.00, was ~17,720.00")
 }
 
+fn december_bill(grant: Str, projects: [Str] = ["Site"]) -> Bill {
+  bill_of([grant], [december(projects).join("\n")])
+}
+
+const lasting_gift = "Gift,1,1000,2026-12-01,9999-12-31,web"
+
+test "projected amounts cover a year, however long a grant lasts" {
+  screen = frame_after("", december_bill(lasting_gift)).text()
+  expect screen.contains("projected to 2027-12-31")
+  expect row(screen, "Site") == "Site 310.00 0.00 ~690.00 ~2,960.00 ~2027-03-11"
+  expect row(screen, "Projected:") == "Projected: 1. Gift ~690.00 · Cash ~2,960.00"
+}
+
+test "a period includes its last day, and a cash date may be beyond it" {
+  (until, amounts) = each(("2027-01-31", "~310.00 ~0.00"), ("2027-03-11", "~690.00 ~10.00"))
+  screen = frame_after("", december_bill(lasting_gift), until).text()
+  expect screen.contains("projected to {until}")
+  expect row(screen, "Site") == "Site 310.00 0.00 {amounts} ~2027-03-11"
+}
+
+test "a stretch of projected charges stops at the period's end" {
+  screen = frame_after("c\x1b[F", december_bill(lasting_gift), "2027-01-31").text()
+  expect screen.lines().count(text => text.starts_with("~2027")) == 1
+  expect row(screen, "~2027").starts_with("~2027-01-01 31 Site web ~310.00")
+  expect row(screen, "~Projected") == "~Projected ~310.00 ~310.00 ~0.00"
+  expect screen.contains("projected charge for ~2027-01-01 to ~2027-01-31")
+  expect screen.contains("Costs cash: ~2027-03-11")
+}
+
+test "what expires unused is the same, whether the period ends before the grant or after" {
+  (until, amounts) =
+    each<(Str?, Str)>((none, "~3,650.00 ~0.00"), ("2029-12-31", "~7,310.00 ~3,650.00"))
+  screen = frame_after("", december_bill("Gift,1,10000,2026-12-01,2028-12-31,web"), until).text()
+  expect row(screen, "Site") == "Site 310.00 0.00 {amounts} ~2029-01-01"
+  expect screen.contains("Still to expire unused: ~2,380.00")
+}
+
+test "a grant may be used up beyond the period" {
+  screen = frame_after("g", december_bill(lasting_gift), "2027-01-31").text()
+  expect row(screen, "1. Gift") == "1. Gift 310.00 ~310.00 ~0.00 9999-12-31 ~2027-03-11"
+  expect screen.contains("690.00 is left, and will be used up on ~2027-03-10.")
+}
+
+test "a preview's amounts cover the period, and its date can move beyond it" {
+  bill = december_bill("Gift,1,1000,2026-12-01,2027-11-30,web", ["Blog", "Site"])
+  expect row(frame_after(each("", "xu"), bill, "2027-01-31").text(), "Site")
+    == "Site 310.00 0.00 ~190.00 ~120.00 ~2027-01-20"
+  expect row(frame_after("x", bill, "2027-01-31").text(), "Site")
+    == "Site 310.00 0.00 ~310.00 ~0.00 ~2027-02-08 ~+19 days"
+}
+
+test "the help says what goes beyond the period, and all of it fits on the screen" {
+  screen = screen_after("?")
+  expect screen.contains("may be beyond it") and help.lines().all(text => screen.contains(text))
+}
+
 test "? shows the help, which takes the keys until it's closed" {
   expect screen_after("?").contains("put every project back")
   expect screen_after(each("?x?", "?g\x1b")) == screen_after("")
@@ -250,9 +306,7 @@ test "whatever is pressed, on a screen of any size, a projected figure is marked
     for word in frame.text().words() {
       figure = word.trim_chars(ascii_set(".,"))
       if figure.to_float() is not none and figure.contains(".") { expect figure.ends_with(".00") }
-      if time.Date.parse(figure) is some(shown) and figure != "2027-07-24" {  // the horizon
-        expect shown.day % 10 is 1 | 7
-      }
+      if time.Date.parse(figure) is some(shown) { expect shown.day % 10 is 1 | 7 }
     }
   }
 }

@@ -60,9 +60,7 @@ def press(terminal, keys, expected):
     print(f"{keys!r}: {time.monotonic() - started:.2f} s")
 
 
-def main():
-    write_grants()
-    total = write_charges()
+def browse(total, period_end):
     child, terminal = pty.fork()
     if child == 0:
         fcntl.ioctl(0, termios.TIOCSWINSZ, struct.pack("HHHH", 40, 160, 0, 0))
@@ -72,7 +70,7 @@ def main():
     press(terminal, "x", "excluded")
     press(terminal, "g", money(total))
     press(terminal, "c", "each charge")
-    press(terminal, "\x1b[F", "~9999-12-31")
+    press(terminal, "\x1b[F", f"~{period_end}")
     os.write(terminal, b"q")
 
     # Read to the end, since it can't end while the terminal's buffer is full.
@@ -83,6 +81,12 @@ def main():
         pass
     _, status = os.waitpid(child, 0)
     assert status == 0, f"it ended with {status}"
+
+
+def main():
+    write_grants()
+    total = write_charges()
+    browse(total, "2028-05-15")
 
 
 main()
