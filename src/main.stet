@@ -1,10 +1,11 @@
-// credits GRANTS CHARGES [--recent DAYS]
+// credits GRANTS CHARGES [--recent DAYS] [--until DATE]
 //
 // Loads a charity's grants and charges, and shows them until the user quits. It saves nothing.
 import cli
 import io
 import screen_io { ScreenIo }
 import terminal
+import time
 import extra/term_ui as ui
 import ./app { App }
 import ./bill { Bill }
@@ -17,10 +18,11 @@ data Options {
   grants: cli.File,  // a CSV file with the columns grant, order, amount, starts, expires, services
   charges: cli.File,  // a CSV file with the columns date, project, service, amount
   recent: DayCount = 30,  // project the average use of the bill's last DAYS days
+  until: time.Date?,  // add up projected amounts to DATE, and not to a year after the bill's end
 }
 
 Options is cli.Cli {
-  grants as "GRANTS", charges as "CHARGES", recent as "--recent DAYS"
+  grants as "GRANTS", charges as "CHARGES", recent as "--recent DAYS", until as "--until DATE"
 }
 
 // How long the program has to finish after a signal such as SIGTERM.
@@ -57,7 +59,13 @@ fn run_on_screen(edit app: App) -> ui.Ending {
 fn main() -> u8 {
   options = cli.read<Options>("credits") catch e { return cli.report(e) }
   bill = load_bill(options) catch e { return io.report(1, "credits: {e.message}") }
-  var app = App.new(bill, options.recent)
+  until = options.until?.day_number()
+  if until is some(day) and day <= bill.last_day {
+    last_day = time.Date.from_day_number(bill.last_day)
+    return cli.report(cli.invalid("credits", "--until isn't after the bill's last day, {last_day}"))
+  }
+
+  var app = App.new(bill, options.recent, until)
   ending = run_on_screen(edit app) catch e {
     return io.report(1, "credits: can't use the terminal: {e}")
   }

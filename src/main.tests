@@ -76,3 +76,25 @@ test "--recent needs at least a day" {
   Env.arguments.extend(["--recent", "0"])
   expect main() == 2
 }
+
+test "--until chooses the period's last day, which may be the day after the bill's" {
+  run_as_written()
+  (until, credit) = each(("2027-01-03", "~2.00"), ("2027-01-04", "~4.00"))
+  Env.arguments.extend(["--until", until])
+  Stdin.after(1s, "q")
+  expect main() == 0 and Stdout.out.contains(until) and Stdout.out.contains(credit)
+}
+
+test "--until is refused unless it's after the bill's last day" {
+  run_as_written()
+  Env.arguments.extend(["--until", each("2027-01-02", "2027-01-01", "0000-01-01")])
+  expect main() == 2 and Stdout.out.is_empty()
+  expect Log.lines.any(line => line.contains("--until isn't after the bill's last day, 2027-01-02"))
+}
+
+test "--until is refused unless it's a date" {
+  run_as_written()
+  Env.arguments.extend(["--until", each("2027-02-30", "2027-02", "10000-01-01", "soon", "")])
+  expect main() == 2 and Stdout.out.is_empty()
+  expect Log.lines.any(line => line.contains("--until") and line.contains("date"))
+}

@@ -60,11 +60,11 @@ def press(terminal, keys, expected):
     print(f"{keys!r}: {time.monotonic() - started:.2f} s")
 
 
-def browse(total, period_end):
+def browse(total, period_end, *options):
     child, terminal = pty.fork()
     if child == 0:
         fcntl.ioctl(0, termios.TIOCSWINSZ, struct.pack("HHHH", 40, 160, 0, 0))
-        os.execv(os.environ["PROGRAM"], ["credits", "grants.csv", "charges.csv"])
+        os.execv(os.environ["PROGRAM"], ["credits", "grants.csv", "charges.csv", *options])
 
     press(terminal, "", "Site 000")
     press(terminal, "x", "excluded")
@@ -87,6 +87,7 @@ def main():
     write_grants()
     total = write_charges()
     browse(total, "2028-05-15")
+    browse(total, "9999-12-31", "--until", "9999-12-31")
 
 
 main()
