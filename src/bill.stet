@@ -1,7 +1,7 @@
 // What has actually happened: the loaded charges, each divided between the grants and cash.
 import unicode { name_key }
 import ./input { ChargeRow, GrantRow }
-import ./ledger { Cents, Charge, Day, Grant, Item, Ledger }
+import ./ledger { Cents, Charge, Day, Grant, Item, Ledger, is_opening_of }
 
 // Other modules can only read a bill, so nothing is added to its ledger once it's made.
 pub type Bill {
@@ -15,7 +15,7 @@ pub type Bill {
   pub readonly actual: Ledger,
 }
   claim @actual.basis == :actual
-  claim every at, grant in @actual.grants { @actual.opening[at] == grant.amount }
+  claim is_opening_of(@actual.opening, @actual.grants)
 
   // Each charge is for one day, and the bill runs from the first of those to the last.
   claim every split in @actual.splits {
@@ -63,6 +63,7 @@ spec fn key_at(names: [Text], at: Size) -> Text? { name_key(try names.get(at)) }
 spec fn is_grant_of(grant: Grant, row: GrantRow, services: [Text]) -> Bool {
   grant.name == row.name
     and grant.amount == row.amount
+    and grant.used_before == row.used_before
     and grant.starts == row.starts
     and grant.expires == row.expires
     and every at in 0..services.size {
@@ -172,7 +173,7 @@ fn pay_in_order(take grants: List<Grant>, charges: [Charge]) -> Ledger {
   claim is_permutation(result.splits.map(split => split.charge), charges)
   claim is_oldest_first(result.splits.map(split => split.charge))
   claim result.basis == :actual and result.grants == old grants
-  claim every at, grant in result.grants { result.opening[at] == grant.amount }
+  claim is_opening_of(result.opening, result.grants)
 
   in_order = charges.sorted_by(charge => {
     (charge.first_day, charge.item.project, charge.item.service, charge.amount)
@@ -198,6 +199,7 @@ fn grant_from(row: GrantRow, services: Names) -> Grant {
   Grant {
     name: row.name,
     amount: row.amount,
+    used_before: row.used_before,
     starts: row.starts,
     expires: row.expires,
     services: listed,

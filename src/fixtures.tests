@@ -8,11 +8,14 @@ pub fn day(date: Str) -> Day {
   (time.Date.parse(date) else panic("that's no date")).day_number()
 }
 
+const usual_columns = "grant,order,amount,starts,expires,services"
+pub const with_used_before = "grant,order,amount,starts,expires,services,used_before"
+
 // Makes a bill from the rows of the two files, without their headers.
-pub fn bill_of(grants: [Str], charges: [Str]) -> Bill {
+pub fn bill_of(grants: [Str], charges: [Str], grant_columns: Str = usual_columns) -> Bill {
   {
     Bill.new(
-      input.read_grants("grant,order,amount,starts,expires,services\n{grants.join("\n")}"),
+      input.read_grants("{grant_columns}\n{grants.join("\n")}"),
       input.read_charges("date,project,service,amount\n{charges.join("\n")}"),
     )
   } catch mistake {

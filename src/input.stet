@@ -9,10 +9,12 @@ pub data GrantRow {
   name: Text,
   order: Int,
   amount: Cents,
+  // What it paid before the bill's first day, if that's known.
+  used_before: Cents? = none,
   starts: Day,
   expires: Day,
   services: List<Text>,
-}
+} where (used_before else 0) <= amount
 
 pub data ChargeRow { day: Day, project: Text, service: Text, amount: Cents }
 
@@ -23,8 +25,9 @@ pub type Problem =
   | no_column(Text)
   | blank(Text)
   | bad_date(Text)
-  | bad_amount
-  | negative_amount
+  | bad_amount(Text)
+  | negative_amount(Text)
+  | used_more_than_given
   | too_much
   | bad_order
   | expires_before_start
@@ -37,8 +40,9 @@ pub fn Problem.message(self) -> LogLine {
     :no_column(column) => "there's no {column} column"
     :blank(column) => "the {column} cell is blank"
     :bad_date(column) => "the {column} cell isn't a date such as 2027-01-31"
-    :bad_amount => "the amount isn't a whole number of cents, written like 1234.50"
-    :negative_amount => "the amount is negative"
+    :bad_amount(column) => "the {column} isn't a whole number of cents, written like 1234.50"
+    :negative_amount(column) => "the {column} is negative"
+    :used_more_than_given => "the used_before is more than the grant's amount"
     :too_much => "the amounts add up to more than 10,000,000,000.00"
     :bad_order => "the order isn't a whole number"
     :expires_before_start => "the grant expires before it starts"
@@ -55,11 +59,16 @@ type Money = Decimal(2)
 
 pub fn read_grants(text: Str) -> List<GrantRow> {
   var grants = List<GrantRow>(), names = Set<Text>(), total = 0
-  each_row(text, ["grant", "order", "amount", "starts", "expires", "services"], row => {
+  needed = ["grant", "order", "amount", "starts", "expires", "services"]
+  each_row(text, needed, ["used_before"], row => {
+    name = cell(row, "grant")
+    order = cell(row, "order").to_int() else fail Problem.bad_order
+    amount = read_amount(row, edit total)
     grant = GrantRow {
-      name: cell(row, "grant"),
-      order: cell(row, "order").to_int() else fail Problem.bad_order,
-      amount: read_amount(row, edit total),
+      name,
+      order,
+      amount,
+      used_before: read_used_before(row, amount),
       starts: read_day(row, "starts"),
       expires: read_day(row, "expires"),
       services: read_services(row),
@@ -75,7 +84,7 @@ pub fn read_grants(text: Str) -> List<GrantRow> {
 
 pub fn read_charges(text: Str) -> List<ChargeRow> {
   var charges = List<ChargeRow>(), total = 0
-  each_row(text, ["date", "project", "service", "amount"], row => {
+  each_row(text, ["date", "project", "service", "amount"], [], row => {
     charges.push(ChargeRow {
       day: read_day(row, "date"),
       project: cell(row, "project"),
@@ -88,16 +97,16 @@ pub fn read_charges(text: Str) -> List<ChargeRow> {
   charges
 }
 
-// A row's cells, and where each column that's needed is among them.
+// A row's cells, and where each column that's read is among them.
 type Row { cells: [Text], positions: read Map<Text, Size> }
 
 // Skips rows of blank cells, which spreadsheets often leave at the end. It doesn't use
 // `csv.named_reader`, which refuses a repeated name even among the columns that are ignored.
-fn each_row(text: Str, columns: [Str], handle: fn(Row) fails Problem) {
+fn each_row(text: Str, needed: [Str], optional: [Str], handle: fn(Row) fails Problem) {
   var reader = csv.reader(text, ',')
   {
     header = if reader.next() { reader.row.map(name => unicode.name_key(name)) } else { [] }
-    positions = find_columns(columns, header)
+    positions = find_columns(needed, optional, header)
     while reader.next() {
       if reader.row.size != header.size { fail Problem.not_csv(:wrong_cell_count) }
       if reader.row.all(value => value.is_blank()) { continue }
@@ -111,9 +120,9 @@ fn each_row(text: Str, columns: [Str], handle: fn(Row) fails Problem) {
   }
 }
 
-fn find_columns(columns: [Str], header: [Text]) -> Map<Text, Size> {
+fn find_columns(needed: [Str], optional: [Str], header: [Text]) -> Map<Text, Size> {
   var positions = Map<Text, Size>()
-  for column in columns {
+  for column in needed + optional.filter(name => header.has(name)) {
     positions[column] = header.find(column) else fail Problem.no_column(column)
     if header.count(name => name == column) > 1 { fail Problem.not_csv(:duplicate_column) }
   }
@@ -121,11 +130,14 @@ fn find_columns(columns: [Str], header: [Text]) -> Map<Text, Size> {
   positions
 }
 
+// Returns none if the cell is blank, or the file has no such column.
+fn optional_cell(row: Row, column: Str) -> Text? {
+  value = unicode.trim(row.cells[try row.positions.get(column)])
+  if value.is_empty() { none } else { value }
+}
+
 fn cell(row: Row, column: Str) -> Text {
-  at = row.positions.get(column) else panic("each_row has found the columns")
-  value = unicode.trim(row.cells[at])
-  if value.is_empty() { fail Problem.blank(column) }
-  value
+  optional_cell(row, column) else fail Problem.blank(column)
 }
 
 fn read_day(row: Row, column: Str) -> Day {
@@ -133,13 +145,25 @@ fn read_day(row: Row, column: Str) -> Day {
   date.day_number()
 }
 
+fn read_cents(row: Row, column: Str) -> Cents {
+  money = Money.read(cell(row, column)) else fail Problem.bad_amount(column)
+  Cents.of(money.units) else fail Problem.negative_amount(column)
+}
+
 // Reads the row's amount, and adds it to the file's total.
 fn read_amount(row: Row, edit total: Int) -> Cents {
-  money = Money.read(cell(row, "amount")) else fail Problem.bad_amount
-  amount = Cents.of(money.units) else fail Problem.negative_amount
+  amount = read_cents(row, "amount")
   if amount > max_total - total { fail Problem.too_much }
   total += amount
   amount
+}
+
+// It's part of the gift, so it doesn't add to the file's total.
+fn read_used_before(row: Row, gift: Cents) -> Cents? {
+  if optional_cell(row, "used_before") is none { return none }
+  used = read_cents(row, "used_before")
+  if used > gift { fail Problem.used_more_than_given }
+  used
 }
 
 fn read_services(row: Row) -> List<Text> {

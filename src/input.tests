@@ -66,6 +66,42 @@ test "a grant that's wrong is refused, with its line" {
     == "3: an earlier grant has the same name"
 }
 
+const used_header = "grant,order,amount,starts,expires,services, Used_Before\n"
+
+fn used_before(gift: Str, used: Str) -> Text {
+  grants = read_grants(used_header + "A,1,{gift},2027-01-01,2027-01-01,b,{used}") catch mistake {
+    return describe(mistake)
+  }
+
+  if grants[0].used_before is some(cents) { "{cents}" } else { "unknown" }
+}
+
+test "a grant may say what it used before the bill, up to the whole gift" {
+  expect used_before("500", each("", " ", "\u{a0}")) == "unknown"
+  expect used_before("500", "0.00") == "0" and used_before("500", " 450.5 ") == "45050"
+  expect used_before("500", "500.00") == "50000"
+}
+
+test "earlier use is refused if it's malformed, negative or more than the grant" {
+  expect used_before("500", "500.01") == "2: the used_before is more than the grant's amount"
+  expect used_before("500", "-1.00") == "2: the used_before is negative"
+  expect used_before("500", each("half", "0.001", "$5", "99999999999999999999"))
+    == "2: the used_before isn't a whole number of cents, written like 1234.50"
+}
+
+test "earlier use doesn't count toward the limit on a file's total" {
+  expect used_before("10000000000", "10000000000") == "1000000000000"
+}
+
+test "used_before can't be there twice, though it's only an extra column among charges" {
+  expect read_grants("used_before," + used_header) fails Mistake {
+    line: 1,
+    problem: :not_csv(:duplicate_column),
+  }
+
+  expect read_charges("used_before,used_before,{charges_header}x,y,1970-01-03,a,b,1").size == 1
+}
+
 test "a file's total has a limit" {
   largest = "2027-01-01,a,b,10000000000.00\n"
   expect charges_mistake(largest) == "none"
@@ -88,6 +124,7 @@ test "a file that's empty or of the wrong kind lacks a column" {
 test "no text makes a reader panic" (rows: Text) {
   _ = grants_mistake(rows)
   _ = charges_mistake(rows)
+  _ = used_before("500", rows)
 }
 
 type Amount = Int where 0 <= it <= 100_000_000_000
@@ -126,15 +163,27 @@ test "charges are read back as they were written, in order" (
 }
 
 test "grants are read back as they were written, in order" (
-  drawn: [(Int, Amount, Day, Day, [u8; 3]); 5],
+  drawn: [(Int, Amount, Amount?, Day, Day, [u8; 3]); 5],
   turn: u8,
 ) {
   var grants = List<GrantRow>()
-  var rows: List<List<Text>> = [["grant", "order", "amount", "starts", "expires", "services"]]
-  for at, (order, amount, one_day, other_day, listed) in drawn {
+  var rows: List<List<Text>> = [
+    ["grant", "order", "amount", "starts", "expires", "services", "used_before"],
+  ]
+  for at, (order, amount, spent, one_day, other_day, listed) in drawn {
     (starts, expires) = (min(one_day, other_day), max(one_day, other_day))
     services = listed[..1 + listed[0] % 3].map(service => names[service % names.size])
-    grants.push(GrantRow { name: names[at], order, amount, starts, expires, services })
+    used = spent.map(cents => cents % (amount + 1))
+    grants.push(GrantRow {
+      name: names[at],
+      order,
+      amount,
+      used_before: used,
+      starts,
+      expires,
+      services,
+    })
+
     rows.push([
       quoted(names[at]),
       "{order}",
@@ -142,6 +191,7 @@ test "grants are read back as they were written, in order" (
       dated(starts),
       dated(expires),
       quoted(services.join(" ; ")),
+      used.map(cents => written(cents)) else "",
     ])
   }
 

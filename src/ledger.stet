@@ -6,7 +6,15 @@ pub type Cents = Int where it >= 0
 pub type Day = time.DayNumber
 
 // Projects, services and grants are known by their positions in the bill's lists of them.
-pub data Grant { name: Text, amount: Cents, starts: Day, expires: Day, services: List<Size> }
+pub data Grant {
+  name: Text,
+  amount: Cents,
+  // What it paid before the bill's first day, if that's known.
+  used_before: Cents? = none,
+  starts: Day,
+  expires: Day,
+  services: List<Size>,
+} where (used_before else 0) <= amount
 
 // One project's use of one service.
 pub data Item { project: Size, service: Size }
@@ -123,12 +131,17 @@ pub type Ledger {
     }
   }
 
-// Starts a ledger for actual charges, in which each grant has all that was donated.
+// Each grant begins with what was donated, less what it's known to have used before the bill.
+pub spec fn is_opening_of(opening: [Cents], grants: [Grant]) -> Bool {
+  every at, grant in grants { opening.get(at) == grant.amount - (grant.used_before else 0) }
+}
+
+// Starts a ledger for actual charges.
 pub fn Ledger.new(take grants: List<Grant>) -> Ledger {
   claim result.basis == :actual and result.grants == old grants and result.splits.is_empty()
-  claim every at, grant in result.grants { result.opening[at] == grant.amount }
+  claim is_opening_of(result.opening, result.grants)
 
-  opening: List<Cents> = grants.map(grant => grant.amount)
+  opening: List<Cents> = grants.map(grant => grant.amount - (grant.used_before else 0))
   Ledger { basis: :actual, grants, opening, left: opening, splits: [] }
 }
 

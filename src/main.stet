@@ -15,7 +15,9 @@ import ./view
 
 // Shows which donated credit covers each charge, and when the credits run out.
 data Options {
-  grants: cli.File,  // a CSV file with the columns grant, order, amount, starts, expires, services
+  // a CSV file with the columns grant, order, amount, starts, expires, services and perhaps
+  // used_before
+  grants: cli.File,
   charges: cli.File,  // a CSV file with the columns date, project, service, amount
   recent: DayCount = 30,  // project the average use of the bill's last DAYS days
   until: time.Date?,  // add up projected amounts to DATE, and not to a year after the bill's end

@@ -1,13 +1,13 @@
 // Compares reports on small, generated bills with a model that pays one cent at a time, and
 // projects one day at a time. The model calls none of the program's code.
 import time
-import ./fixtures { bill_of }
+import ./fixtures { bill_of, with_used_before }
 import ./scope { Payer }
 
 type Name = a | b | c  // With only three, projects often compete for a grant.
 type Small = Int where 0 <= it <= 12
 
-data Gift { order: Name, cents: u8, starts: Small, length: Small, services: [Name; 2] }
+data Gift { order: Name, cents: u8, spent: u8?, starts: Small, length: Small, services: [Name; 2] }
 data Use { day: Small, project: Name, service: Name, cents: Small }
 
 // The period may end before any grant does, or after them all.
@@ -26,6 +26,12 @@ fn Gift.expires(self) -> Int { @starts + 2 * @length }
 
 fn World.uses(self) -> List<Use> { @rest.filter_map(use => use) + [@first] }
 
+// Only a gift that starts before the bill can have been used by then.
+fn World.used_before(self, gift: Gift) -> Int? {
+  spent = try gift.spent
+  if @uses().all(use => gift.starts < use.day) { min(spent, gift.cents) } else { 0 }
+}
+
 fn date_text(day: Int) -> Text { "{time.Date.from_day_number(day)}" }
 
 fn money_text(cents: Int) -> Text { "{cents / 100}.{(cents % 100).zero_pad(2)}" }
@@ -36,14 +42,15 @@ fn World.report(self) -> Report {
     gift = @gifts[at]
     dates = "{date_text(gift.starts)},{date_text(gift.expires())}"
     services = "{gift.services[0].name};{gift.services[1].name}"
-    "{at},{Int(gift.order)},{money_text(gift.cents)},{dates},{services}"
+    used = @used_before(gift).map(cents => money_text(cents)) else ""
+    "{at},{Int(gift.order)},{money_text(gift.cents)},{dates},{services},{used}"
   })
 
   charges = @uses().map(use => {
     "{date_text(use.day)},{use.project.name},{use.service.name},{money_text(use.cents)}"
   })
 
-  bill = bill_of([grants.join("\n")], [charges.join("\n")])
+  bill = bill_of([grants.join("\n")], [charges.join("\n")], with_used_before)
   Report.new(bill, @recent + 1, until: bill.last_day + @period)
 }
 
@@ -84,7 +91,7 @@ fn Model.new(world: World) -> Model {
   last_day = uses[uses.size - 1].day
   var model = Model {
     gifts: world.gifts,
-    left: world.gifts.map(gift => Int(gift.cents)),
+    left: world.gifts.map(gift => gift.cents - (world.used_before(gift) else 0)),
     last_day,
     period_end: last_day + world.period,
   }
@@ -163,7 +170,7 @@ fn Model.fate(self, gift: Size) -> Fate {
     return :used_up(last.basis, last.day)
   }
 
-  is_over = @gifts[gift].expires() <= @last_day or @gifts[gift].cents == 0
+  is_over = @gifts[gift].expires() <= @last_day or @left[gift] == 0
   :unused(if is_over { :actual } else { :projected }, @left[gift])
 }
 
@@ -239,6 +246,17 @@ test "a preview changes no actual figure, and costs the others no more, and no s
     if previewed[at].cash_date is some(date) and (date.since else date.begins) is some(first) {
       expect (row.baseline.since else row.baseline.begins) is some(was) and was <= first
     }
+  }
+}
+
+test "what a grant used before, has paid and will pay is never more than was donated" (
+  world: World,
+) {
+  shown = world.preview()
+  total = shown.row(Scope {})
+  for at, paid in total.actual.by_grant {
+    gift = world.gifts[gift_of(at, shown.bill)]
+    expect (world.used_before(gift) else 0) + paid + total.projected.by_grant[at] <= gift.cents
   }
 }
 

@@ -1,7 +1,7 @@
 // A Session runs the view with no terminal.
 import time
 import ./bill { Bill }
-import ./fixtures { bill_of, day, december, small_bill }
+import ./fixtures { bill_of, day, december, small_bill, with_used_before }
 import ./forecast
 import ./report { Row }
 
@@ -262,6 +262,33 @@ test "a preview's amounts cover the period, and its date can move beyond it" {
     == "Site 310.00 0.00 ~190.00 ~120.00 ~2027-01-20"
   expect row(frame_after("x", bill, "2027-01-31").text(), "Site")
     == "Site 310.00 0.00 ~310.00 ~0.00 ~2027-02-08 ~+19 days"
+}
+
+// Each row of grants ends with its `used_before`.
+fn screen_with_earlier_use(keys: Str, grants: [Str]) -> Text {
+  frame_after(keys, bill_of(grants, [december().join("\n")], with_used_before)).text()
+}
+
+const june_gift = "Gift,1,1000,2026-06-01,2027-05-31,web"
+const expired_gift = "Gift,1,500,2026-01-01,2026-06-30,web"
+
+test "only the rest of a grant pays charges, and its earlier use is in no row" {
+  (used, site, paid) = each(
+    ("", "310.00 0.00 ~690.00 ~2,960.00 ~2027-03-11", "310.00"),
+    ("0.00", "310.00 0.00 ~690.00 ~2,960.00 ~2027-03-11", "310.00"),
+    ("600.00", "310.00 0.00 ~90.00 ~3,560.00 ~2027-01-10", "310.00"),
+    ("800.00", "200.00 110.00 ~0.00 ~3,650.00 since 2026-12-21", "200.00"),
+  )
+  grant = "{june_gift},{used}"
+  expect row(screen_with_earlier_use("", [grant]), "Site") == "Site {site}"
+  expect row(screen_with_earlier_use("g", [grant]), "1. Gift").starts_with("1. Gift {paid} ~")
+}
+
+test "only the rest of a grant expires unused" {
+  (used, unused) = each(("450.00", "50.00"), ("500.00", "0.00"))
+  screen = screen_with_earlier_use("g", ["{expired_gift},{used}"])
+  expect screen.contains("Credit expired unused: {unused} ")
+  expect row(screen, "1. Gift").starts_with("1. Gift 0.00 ~0.00 {unused} ")
 }
 
 test "the help says what goes beyond the period, and all of it fits on the screen" {
