@@ -14,10 +14,10 @@ pub const with_used_before = "grant,order,amount,starts,expires,services,used_be
 // Makes a bill from the rows of the two files, without their headers.
 pub fn bill_of(grants: [Str], charges: [Str], grant_columns: Str = usual_columns) -> Bill {
   {
-    Bill.new(
-      input.read_grants("{grant_columns}\n{grants.join("\n")}"),
-      input.read_charges("date,project,service,amount\n{charges.join("\n")}"),
-    )
+    grant_rows = input.read_grants("{grant_columns}\n{grants.join("\n")}")
+    charge_rows = input.read_charges("date,project,service,amount\n{charges.join("\n")}")
+    input.check_used_before(grant_rows, charge_rows)
+    Bill.new(grant_rows, charge_rows)
   } catch mistake {
     panic("line {mistake.line}: {mistake.problem.message()}")
   }

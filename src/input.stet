@@ -6,6 +6,7 @@ import unicode
 import ./ledger { Cents, Day }
 
 pub data GrantRow {
+  line: Size,
   name: Text,
   order: Int,
   amount: Cents,
@@ -28,6 +29,7 @@ pub type Problem =
   | bad_amount(Text)
   | negative_amount(Text)
   | used_more_than_given
+  | used_before_start(first_billed: Day)
   | too_much
   | bad_order
   | expires_before_start
@@ -43,6 +45,10 @@ pub fn Problem.message(self) -> LogLine {
     :bad_amount(column) => "the {column} isn't a whole number of cents, written like 1234.50"
     :negative_amount(column) => "the {column} is negative"
     :used_more_than_given => "the used_before is more than the grant's amount"
+    :used_before_start(day) => {
+      date = time.Date.from_day_number(day)
+      "the used_before is above zero, but the grant doesn't start before the bill's first day, {date}"
+    }
     :too_much => "the amounts add up to more than 10,000,000,000.00"
     :bad_order => "the order isn't a whole number"
     :expires_before_start => "the grant expires before it starts"
@@ -65,6 +71,7 @@ pub fn read_grants(text: Str) -> List<GrantRow> {
     order = cell(row, "order").to_int() else fail Problem.bad_order
     amount = read_amount(row, edit total)
     grant = GrantRow {
+      line: row.line,
       name,
       order,
       amount,
@@ -97,8 +104,25 @@ pub fn read_charges(text: Str) -> List<ChargeRow> {
   charges
 }
 
+// A grant can't have paid anything before it started. It takes both files to tell.
+pub fn check_used_before(grants: [GrantRow], charges: [ChargeRow]) {
+  require not charges.is_empty()
+  claim fails == any grant in grants {
+    grant.used_before is some(used)
+      and used > 0
+      and any charge in charges { charge.day <= grant.starts }
+  }
+
+  first_day = charges.map(charge => charge.day).min() else panic("there's a charge")
+  for grant in grants {
+    if grant.used_before is some(used) and used > 0 and grant.starts >= first_day {
+      fail Mistake { line: grant.line, problem: :used_before_start(first_day) }
+    }
+  }
+}
+
 // A row's cells, and where each column that's read is among them.
-type Row { cells: [Text], positions: read Map<Text, Size> }
+type Row { line: Size, cells: [Text], positions: read Map<Text, Size> }
 
 // Skips rows of blank cells, which spreadsheets often leave at the end. It doesn't use
 // `csv.named_reader`, which refuses a repeated name even among the columns that are ignored.
@@ -110,7 +134,7 @@ fn each_row(text: Str, needed: [Str], optional: [Str], handle: fn(Row) fails Pro
     while reader.next() {
       if reader.row.size != header.size { fail Problem.not_csv(:wrong_cell_count) }
       if reader.row.all(value => value.is_blank()) { continue }
-      handle(Row { cells: reader.row, positions })
+      handle(Row { line: reader.line, cells: reader.row, positions })
     }
   } catch e {
     fail match e {

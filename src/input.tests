@@ -16,6 +16,7 @@ fn charges_mistake(rows: Str) -> Text {
 test "a grant is read with its list of services" {
   expect read_grants(grants_header + "Seed,2,1500.5,1970-01-02,1970-02-01, compute ;DNS;\n") == [
     GrantRow {
+      line: 2,
       name: "Seed",
       order: 2,
       amount: 150_050,
@@ -87,6 +88,17 @@ test "earlier use is refused if it's malformed, negative or more than the grant"
   expect used_before("500", "-1.00") == "2: the used_before is negative"
   expect used_before("500", each("half", "0.001", "$5", "99999999999999999999"))
     == "2: the used_before isn't a whole number of cents, written like 1234.50"
+}
+
+test "only a grant that starts before the bill's first day can have been used by then" {
+  charges = read_charges(charges_header + "2027-01-09,a,b,1\n2027-01-05,a,b,0\n2027-01-07,a,b,1")
+  fine = "A,1,5,2027-01-04,2027-01-31,b,5\n\nB,1,5,2027-01-05,2027-01-31,b,0\n"
+  check_used_before(read_grants(used_header + fine), charges)
+  late = "C,0,5,{each("2027-01-05", "2027-01-06", "2027-01-31")},2027-01-31,b,0.01"
+  expect check_used_before(read_grants(used_header + fine + late), charges) fails Mistake {
+    line: 5,
+    problem: :used_before_start(_),
+  }
 }
 
 test "earlier use doesn't count toward the limit on a file's total" {
@@ -174,7 +186,9 @@ test "grants are read back as they were written, in order" (
     (starts, expires) = (min(one_day, other_day), max(one_day, other_day))
     services = listed[..1 + listed[0] % 3].map(service => names[service % names.size])
     used = spent.map(cents => cents % (amount + 1))
+    line = file_of(rows, turn).count("\n") + 2
     grants.push(GrantRow {
+      line,
       name: names[at],
       order,
       amount,

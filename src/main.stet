@@ -32,16 +32,22 @@ const time_to_stop = 5s
 
 type CantLoad { message: LogLine }
 
+fn CantLoad.at(path: Path, mistake: Mistake) -> CantLoad {
+  CantLoad { message: "{path.display()}, line {mistake.line}: {mistake.problem.message()}" }
+}
+
 fn load<T: Owned>(path: Path, parse: fn(Str) -> T fails Mistake) -> T {
   text = io.read_text(path) catch e { fail CantLoad { message: "{e}" } }
-  parse(text) catch mistake {
-    fail CantLoad { message: "{path.display()}, line {mistake.line}: {mistake.problem.message()}" }
-  }
+  parse(text) catch mistake { fail CantLoad.at(path, mistake) }
 }
 
 fn load_bill(options: Options) -> Bill {
   grants = load(options.grants.path(), input.read_grants)
   charges = load(options.charges.path(), input.read_charges)
+  input.check_used_before(grants, charges) catch mistake {
+    fail CantLoad.at(options.grants.path(), mistake)
+  }
+
   Bill.new(grants, charges)
 }
 

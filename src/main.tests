@@ -2,6 +2,7 @@
 import sockets { FakeSignals }
 import system { FakeDisk, FakeEnv, FakeLog, FakeStdin, FakeStdout }
 import unix { FakeTerminal }
+import ./fixtures { december, with_used_before }
 
 fn disk_with_bill() -> FakeDisk {
   var disk = FakeDisk.new()
@@ -56,6 +57,32 @@ test "a mistake is reported with its file and line, and no bill is shown" {
   Fs.files["charges.csv"] = copy "date,project,service,amount\n2027-01-01,Blog,hosting,-3".bytes
   expect main() == 1 and Stdout.out.is_empty()
   expect Log.lines == [`credits: "charges.csv", line 2: the amount is negative`]
+}
+
+fn write_december_bill(grant: Str) {
+  Fs.files["grants.csv"] = concat([with_used_before, "\n", grant])
+  Fs.files["charges.csv"] = concat(["date,project,service,amount\n", december().join("\n")])
+}
+
+test "a wrong used_before is reported with the grants file and its line" {
+  run_as_written()
+  write_december_bill("Gift,1,500,2026-01-01,2026-06-30,web,{each("500.01", "-1.00", "half")}")
+  expect main() == 1 and Stdout.out.is_empty()
+  expect Log.lines[0].starts_with(`credits: "grants.csv", line 2: the used_before`)
+}
+
+test "a grant that starts with the bill can't have been used before it" {
+  run_as_written()
+  write_december_bill("Gift,1,500,2026-12-01,2027-11-30,web,0.01")
+  expect main() == 1 and Stdout.out.is_empty()
+  expect Log.lines == [
+    `credits: "grants.csv", line 2: the used_before is above zero, but the grant doesn't start `
+      + "before the bill's first day, 2026-12-01",
+  ]
+
+  write_december_bill("Gift,1,500,2026-12-01,2027-11-30,web,0.00")
+  Stdin.after(1s, "q")
+  expect main() == 0
 }
 
 test "a file that's missing is named" {
