@@ -96,6 +96,7 @@ pub fn cell(field: Field, row: Row, bill: Bill) -> Run {
     :unused => match row.fate {
       some(:unused(basis, amount)) => figures.warning(money(basis, amount).text)
       some(:used_up(basis, _)) => money(basis, 0)
+      some(:used_up_before_bill) => money(:actual, 0)
       none => plain("")
     }
     :cash_from => cash_from(row.cash_date)

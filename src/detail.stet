@@ -76,9 +76,7 @@ fn about_cash_date(row: Row) -> List<Sentence> {
 }
 
 fn of_grant(grant: Grant, left: Cents, fate: Fate, bill: Bill) -> List<Sentence> {
-  terms = "{grant.name} gave {money(:actual, grant.amount).text} "
-    + "for {date(:actual, grant.starts).text} to {date(:actual, grant.expires).text}."
-  var sentences: List<Sentence> = [[plain(terms)], balance(left, fate), services(grant, bill)]
+  var sentences: List<Sentence> = [terms(grant), balance(left, fate), services(grant, bill)]
   if grant.starts < bill.first_day {
     sentences.push([figures.warning("It began before the bill, so any earlier use isn't counted.")])
   }
@@ -86,8 +84,19 @@ fn of_grant(grant: Grant, left: Cents, fate: Fate, bill: Bill) -> List<Sentence>
   sentences
 }
 
+fn terms(grant: Grant) -> Sentence {
+  var text = "{grant.name} gave {money(:actual, grant.amount).text} "
+  if grant.used_before is some(used) {
+    text.add("({money(:actual, used).text} used before the bill) ")
+  }
+
+  text.add("for {date(:actual, grant.starts).text} to {date(:actual, grant.expires).text}.")
+  [plain(text)]
+}
+
 fn balance(left: Cents, fate: Fate) -> Sentence {
   match fate {
+    :used_up_before_bill => [plain("It was used up before the bill.")]
     :used_up(:actual, day) => [plain("It was used up on "), date(:actual, day), plain(".")]
     :unused(:actual, amount) => [money(:actual, amount), plain(" of it went unused.")]
     :used_up(:projected, day) => [

@@ -3,7 +3,7 @@ import ./bill { Bill }
 import ./ledger { Basis, Cents, Day, Ledger, Split }
 
 // The basis is actual if it has happened by the bill's last day.
-pub type Fate = used_up(Basis, Day) | unused(Basis, Cents)
+pub type Fate = used_up_before_bill | used_up(Basis, Day) | unused(Basis, Cents)
 
 spec fn is_last_payment(day: Day?, grant: Int, splits: [Split]) -> Bool {
   every split in splits {
@@ -23,7 +23,10 @@ pub spec fn is_fate_of(fate: Fate, grant: Int, bill: Bill, projected: Ledger) ->
 
   is_over = bill.actual.left[grant] == 0 or bill.actual.grants[grant].expires <= bill.last_day
   ledger = if is_over { bill.actual } else { projected }
-  match fate {
+  terms = bill.actual.grants[grant]
+  is_all_used_before = terms.amount > 0 and terms.used_before == terms.amount
+  (fate is :used_up_before_bill) == is_all_used_before and match fate {
+    :used_up_before_bill => bill.actual.left[grant] == 0
     :used_up(basis, day) => basis == ledger.basis
       and ledger.left.get(grant) == 0
       and is_last_payment(day, grant, ledger.splits)
@@ -42,7 +45,9 @@ pub fn of_grants(bill: Bill, projected: Ledger) -> List<Fate> {
   last_actual = last_payments(bill.actual)
   last_projected = last_payments(projected)
   List.filled_by(projected.grants.size, at => {
-    if bill.actual.left[at] == 0 or projected.grants[at].expires <= bill.last_day {
+    if bill.actual.opening[at] == 0 and projected.grants[at].amount > 0 {
+      :used_up_before_bill
+    } else if bill.actual.left[at] == 0 or projected.grants[at].expires <= bill.last_day {
       fate(:actual, bill.actual.left[at], last_actual[at])
     } else {
       fate(:projected, projected.left[at], last_projected[at])

@@ -1,4 +1,4 @@
-import ./fixtures { bill_of, day, small_bill }
+import ./fixtures { bill_of, day, small_bill, with_used_before }
 import ./forecast
 
 fn fates_in(bill: Bill) -> List<Fate> {
@@ -35,4 +35,18 @@ test "a grant is used up on the day of its last cent, however slowly it's spent"
     ["2027-01-01,Blog,web,0.01", "2027-01-10,Blog,web,0"],
   )
   expect fates_in(bill) == [:used_up(:projected, day("2027-01-20"))]
+}
+
+test "a grant was used up before the bill only if there was a gift, and all of it was used" {
+  bill = bill_of(
+    [
+      "All,1,5,2026-01-01,2027-12-31,web,5",
+      "Nearly,2,5,2026-01-01,2027-12-31,web,4.99",
+      "Empty,3,0,2026-01-01,2027-12-31,web,0",
+    ],
+    ["2027-01-01,Blog,web,1"],
+    with_used_before,
+  )
+  expect fates_in(bill)
+    == [:used_up_before_bill, :used_up(:actual, day("2027-01-01")), :unused(:actual, 0)]
 }

@@ -170,7 +170,8 @@ fn Model.fate(self, gift: Size) -> Fate {
     return :used_up(last.basis, last.day)
   }
 
-  is_over = @gifts[gift].expires() <= @last_day or @left[gift] == 0
+  if @left[gift] == 0 and @gifts[gift].cents > 0 { return :used_up_before_bill }
+  is_over = @gifts[gift].expires() <= @last_day or @gifts[gift].cents == 0
   :unused(if is_over { :actual } else { :projected }, @left[gift])
 }
 

@@ -291,6 +291,16 @@ test "only the rest of a grant expires unused" {
   expect row(screen, "1. Gift").starts_with("1. Gift 0.00 ~0.00 {unused} ")
 }
 
+test "a grant's description gives its earlier use beside the whole gift" {
+  part = screen_with_earlier_use("g", ["{expired_gift},450"])
+  expect part.contains(
+    "Gift gave 500.00 (450.00 used before the bill) for 2026-01-01 to 2026-06-30."
+  )
+  expect part.contains("50.00 of it went unused.") and not part.contains("used up")
+  whole = screen_with_earlier_use("g", ["{expired_gift},500"])
+  expect whole.contains("It was used up before the bill.") and not whole.contains("went unused")
+}
+
 test "the help says what goes beyond the period, and all of it fits on the screen" {
   screen = screen_after("?")
   expect screen.contains("may be beyond it") and help.lines().all(text => screen.contains(text))
