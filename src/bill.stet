@@ -159,6 +159,15 @@ pub fn Bill.new(grant_rows: [GrantRow], charge_rows: [ChargeRow]) -> Bill {
   }
 }
 
+// Such a grant counts as whole, though some of it may have been spent.
+pub fn Bill.may_overstate(self, grant: Grant) -> Bool {
+  claim result
+    == (grant.used_before is none
+      and every split in @actual.splits { grant.starts < split.charge.first_day })
+
+  grant.starts < @first_day and grant.used_before is none
+}
+
 fn in_donors_order(rows: [GrantRow]) -> List<GrantRow> {
   // It has each row once, from the lowest order up, and those that tie stay as the file has them.
   claim result.sorted((a, b) => a.order < b.order)

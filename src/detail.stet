@@ -77,8 +77,12 @@ fn about_cash_date(row: Row) -> List<Sentence> {
 
 fn of_grant(grant: Grant, left: Cents, fate: Fate, bill: Bill) -> List<Sentence> {
   var sentences: List<Sentence> = [terms(grant), balance(left, fate), services(grant, bill)]
-  if grant.starts < bill.first_day {
-    sentences.push([figures.warning("It began before the bill, so any earlier use isn't counted.")])
+  if bill.may_overstate(grant) {
+    sentences.push([
+      figures.warning(
+        "Fill in used_before. It began before the bill, so earlier use isn't counted."
+      ),
+    ])
   }
 
   sentences

@@ -2,6 +2,7 @@
 import extra/term_ui as ui
 import extra/tui { Run, Style }
 import ./app { App }
+import ./bill { Bill }
 import ./charge_columns
 import ./columns
 import ./detail
@@ -43,6 +44,7 @@ const dim = Style { dim: true }
 pub fn show(edit app: App) {
   ui.with_size((width, height) => {
     heading(app, width)
+    overstatement_warning(app.report.bill, width)
     if app.report.is_preview() { preview_banner(app.report) } else { ui.separator() }
     ui.label(location(app), style: bold)
     match app.place.listing {
@@ -114,6 +116,15 @@ fn heading(app: App, width: Size) {
   }
 
   for runs in prose.wrap([legend], width) + prose.wrap(unused, width) { line(runs) }
+}
+
+// It keeps to one line, so that the smallest screen still has room for a row.
+fn overstatement_warning(bill: Bill, width: Size) {
+  count = bill.actual.grants.count(grant => bill.may_overstate(grant))
+  if count == 0 { return }
+  text = "Credit may be overstated for {count.with_noun("grant", "grants")} "
+    + "whose use before the bill isn't known."
+  for runs in prose.fit([[figures.warning(text)]], width, 1) { line(runs) }
 }
 
 fn preview_banner(shown: Report) {

@@ -90,7 +90,9 @@ test "a grant that began before the bill comes with a warning" {
   bill = bill_of(["Old,1,5,2026-12-01,2027-01-01,web"], ["2027-01-01,Blog,web,1"])
   screen = frame_after("g", bill).text()
   expect screen.contains("4.00 of it went unused.")
-  expect screen.contains("It began before the bill, so any earlier use isn't counted.")
+  expect screen.contains(
+    "Fill in used_before. It began before the bill, so earlier use isn't counted."
+  )
   expect not screen_after("g").contains("It began before")
 }
 
@@ -299,6 +301,34 @@ test "a grant's description gives its earlier use beside the whole gift" {
   expect part.contains("50.00 of it went unused.") and not part.contains("used up")
   whole = screen_with_earlier_use("g", ["{expired_gift},500"])
   expect whole.contains("It was used up before the bill.") and not whole.contains("went unused")
+}
+
+test "every page warns of a grant whose earlier use isn't known" {
+  keys = each("", "s", "g", "c", "x", "\r", "\r\r\r\r")
+  without_column = frame_after(keys, december_bill(june_gift)).text()
+  expect without_column.contains(
+    "Credit may be overstated for 1 grant whose use before the bill isn't known."
+  )
+  expect screen_with_earlier_use(keys, ["{june_gift},"]) == without_column
+}
+
+test "any amount ends both warnings, and a grant that starts with the bill needs none" {
+  grant = each("{june_gift},0.00", "{june_gift},600", "{lasting_gift},")
+  screen = screen_with_earlier_use(each("", "s", "g", "c"), [grant])
+  expect not screen.contains("overstated") and not screen.contains("used_before")
+}
+
+test "the warning counts just the grants that need an amount, and their descriptions ask for it" {
+  grants = [
+    "Expired,1,5,2026-01-01,2026-01-31,mail,",
+    "Known,2,5,2026-01-01,2027-12-31,web,0",
+    "Just before,3,5,2026-11-30,2027-12-31,web,",
+    "First day,4,5,2026-12-01,2027-12-31,web,",
+  ]
+  at = each(0..4)
+  screen = screen_with_earlier_use("g{down.repeat(at)}", grants)
+  expect screen.contains("Credit may be overstated for 2 grants ")
+  expect screen.contains("used_before") == (at is 0 | 2)
 }
 
 test "the help says what goes beyond the period, and all of it fits on the screen" {
@@ -518,5 +548,21 @@ test "whatever is pressed, no number is cut short anywhere on the screen" (
       // One digit may be the number in a grant's name, and names may be shortened.
       expect not word.starts_with("~") and word.bytes.count(byte => byte.is_digit()) <= 1
     }
+  }
+}
+
+test "whatever is pressed, on a screen of any size, the warning leaves room for a row" (
+  choices: [u8; 8],
+  width: Width,
+  height: Height,
+) {
+  var app = App.new(wordy_bill(), 30)
+  var session = ui.Session.new(each((40, 16), (40, 21), (width, height)))
+  for choice in choices {
+    session.send_keys(steps[choice % steps.size])
+    frame = session.render((edit provider) => with ui.View = edit provider { show(edit app) })
+    expect frame.text().contains("Credit may be overstated for 1 grant ")
+    has_rows = app.page.rows.size + app.page.entries.size > 0
+    expect ui.highlighted_text(frame).is_blank() != has_rows
   }
 }
