@@ -1,14 +1,24 @@
 // Describes the selected row in sentences, with what its columns have no room for.
-import extra/tui { Run }
+import extra/tui { Run, Style }
 import ./bill { Bill }
 import ./columns
 import ./fates { Fate }
 import ./figures { date, money, plain }
 import ./ledger { Basis, Cents, Grant }
-import ./prose { Sentence }
+import ./prose { Sentence, on_one_line }
 import ./report { Entry, Report, Row }
-import ./scope { Payer }
+import ./scope { Grouping, Payer }
 import ./summary { Totals }
+
+// It begins with the row's name, which the table may have had to shorten.
+pub fn of_chosen_row(row: Row, grouping: Grouping, bill: Bill) -> List<Sentence> {
+  sentences = of_row(row, bill)
+
+  // A grant's terms begin with its name already.
+  if grouping is :grant and row.scope.grant() is not none { return sentences }
+  name = row.scope.name(grouping, bill) else panic("a row is one of its grouping")
+  [[Run { text: on_one_line(name), style: Style { bold: true } }]] + sentences
+}
 
 pub fn of_row(row: Row, bill: Bill) -> List<Sentence> {
   if row.scope.grant() is some(at) and row.fate is some(fate) {
@@ -89,7 +99,7 @@ fn of_grant(grant: Grant, left: Cents, fate: Fate, bill: Bill) -> List<Sentence>
 }
 
 fn terms(grant: Grant) -> Sentence {
-  var text = "{grant.name} gave {money(:actual, grant.amount).text} "
+  var text = "{on_one_line(grant.name)} gave {money(:actual, grant.amount).text} "
   if grant.used_before is some(used) {
     text.add("({money(:actual, used).text} used before the bill) ")
   }

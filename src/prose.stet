@@ -10,6 +10,17 @@ const more = " …"
 // Any amount fits in this. One that was broken over two lines would lose its mark on the second.
 const shortest_line = 30
 
+// A tab or a line break in a name would push the rest of it off its line.
+pub fn on_one_line(name: Str) -> Text {
+  var text = ""
+  for char in name.chars {
+    is_break = char is '\t'..='\r' | '\u{85}' | '\u{2028}' | '\u{2029}'
+    text.push_char(if is_break { ' ' } else { char })
+  }
+
+  text
+}
+
 pub fn wrap(sentence: Sentence, width: Int) -> List<List<Run>> {
   var lines = tui.wrap(sentence, max(width, shortest_line))
   for edit line in lines { tui.trim_row_end(edit line) }

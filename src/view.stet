@@ -53,7 +53,7 @@ pub fn show(edit app: App) {
     }
 
     ui.separator()
-    if height >= least_height_for_detail { detail_panel(app, width, height / 5) }
+    if height >= least_height_for_detail { detail_panel(app, width, height) }
   })
 
   ui.label(key_hints(app), style: dim)
@@ -201,15 +201,23 @@ fn scrolling_table(
 }
 
 // Its height doesn't depend on the row, so that the list stays still as the selection moves.
-fn detail_panel(app: App, width: Size, height: Size) {
-  sentences = match app.selected_entry() {
-    some(entry) => detail.of_charge(entry, app.report)
-    none => detail.of_row(app.selected_row() else app.page.total, app.report.bill)
-  }
+fn detail_panel(app: App, width: Size, screen_height: Size) {
+  sentences = description(app)
 
+  // In a table, the row's name has a line of its own.
+  height = screen_height / 5 + if app.place.listing is :by(_) { 1 } else { 0 }
   ui.column(height: :fixed(height), () => {
     for runs in prose.fit(sentences, width, height) { line(runs) }
   })
+}
+
+fn description(app: App) -> List<prose.Sentence> {
+  if app.selected_entry() is some(entry) { return detail.of_charge(entry, app.report) }
+  if app.selected_row() is some(row) and app.place.listing is :by(grouping) {
+    return detail.of_chosen_row(row, grouping, app.report.bill)
+  }
+
+  detail.of_row(app.page.total, app.report.bill)
 }
 
 fn room_beside_scrollbar(width: Size) -> Size { max(width - 1, 0) }

@@ -331,6 +331,81 @@ test "the warning counts just the grants that need an amount, and their descript
   expect screen.contains("used_before") == (at is 0 | 2)
 }
 
+// The lines between the table and the keys.
+fn described(screen: Str) -> Text {
+  lines = screen.lines()
+  rule = lines.find_last_where(text => text.starts_with("──")) else panic("it has no rule")
+  lines[rule + 1..lines.size - 1].join("\n")
+}
+
+test "the description tells apart two projects that look alike in the table" {
+  (east, west) =
+    ("charity-website-production-europe-east", "charity-website-production-europe-west")
+  bill = december_bill(lasting_gift, [east, west])
+  expect described(frame_after("", bill).text()).starts_with("{east}\nActual:")
+  expect described(frame_after(down, bill).text()).starts_with("{west}\nActual:")
+}
+
+test "a row within a grant is named, and so is the row for cash" {
+  expect described(screen_after("g\r{down}")).starts_with("Shop\nSeed gave 4.00")
+  expect described(screen_after("g\rs")).starts_with("hosting\nSeed gave 4.00")
+  expect described(screen_after("g\x1b[F")).starts_with("Cash\nActual:")
+}
+
+test "a long name leaves room for the rest of a grant's description" {
+  name = "n".repeat(60)
+  (used, words) = each(("", "Fill in used_before"), ("600", "(600.00 used before the bill)"))
+  screen =
+    screen_with_earlier_use(each("g", "g\r"), ["{name},1,1000,2026-06-01,2027-05-31,web,{used}"])
+  text = described(screen).words().list().join(" ")
+  expect text.contains("{name} gave 1,000.00") and text.contains(words)
+  expect text.contains("is left, and will be used up on") and text.contains("It may pay for web.")
+}
+
+// Each is two columns wide, if a tab or a line break is drawn as a space.
+const name_parts: List<(Text, Text)> = [
+  ("ab", "ab"),
+  ("c-", "c-"),
+  (" d", " d"),
+  ("日", "日"),
+  ("\te", " e"),
+  ("\nf", " f"),
+]
+
+test "whatever is pressed, the description has the chosen row's name of 60 columns" (
+  choices: [u8; 8],
+  parts: [u8; 29],
+) {
+  written = parts[..].map(part => name_parts[part % name_parts.size].0).join("")
+  drawn = parts[..].map(part => name_parts[part % name_parts.size].1).join("")
+  bill = bill_of(
+    [
+      "\"G{written}1\",1,5,2026-01-01,2027-03-01,\"S{written}1\",",
+      "\"G{written}2\",2,9000000000,2026-01-01,2027-03-01,\"S{written}1\",1000000000",
+    ],
+    [
+      "2027-01-01,\"P{written}1\",\"S{written}1\",9",
+      "2027-01-01,\"P{written}2\",\"S{written}1\",9",
+      "2027-01-01,\"P{written}2\",\"S{written}2\",9",
+    ],
+    with_used_before,
+  )
+  var app = App.new(bill, 30), session = ui.Session.new((80, 24))
+  for choice in choices {
+    session.send_keys(steps[choice % steps.size])
+    frame = session.render((edit provider) => with ui.View = edit provider { show(edit app) })
+    scope = app.selected_row()?.scope else continue
+    name = match (app.place.listing, scope.project, scope.service, scope.grant()) {
+      (:by(:project), some(at), _, _) => "P{drawn}{at + 1}"
+      (:by(:service), _, some(at), _) => "S{drawn}{at + 1}"
+      (:by(:grant), _, _, some(at)) => "G{drawn}{at + 1}"
+      else => "Cash"
+    }
+
+    expect described(frame.text()).starts_with(name)
+  }
+}
+
 test "the help says what goes beyond the period, and all of it fits on the screen" {
   screen = screen_after("?")
   expect screen.contains("may be beyond it") and help.lines().all(text => screen.contains(text))
