@@ -128,12 +128,17 @@ fn balance(left: Cents, fate: Fate) -> Sentence {
   }
 }
 
-// A service with no charges may be spelled differently in the two files, so point it out.
+// A service with no charges may be spelled differently in the two files, so point it out. Those
+// come first, since a long list is cut short.
 fn services(grant: Grant, bill: Bill) -> Sentence {
-  names = grant.services.map(service => {
-    is_charged = bill.items.any(item => item.service == service)
-    "{bill.services[service]}{if is_charged { "" } else { " (no charges)" }}"
-  })
+  var uncharged = List<Text>(), charged = List<Text>()
+  for service in grant.services {
+    if bill.items.any(item => item.service == service) {
+      charged.push(bill.services[service])
+    } else {
+      uncharged.push("{bill.services[service]} (no charges)")
+    }
+  }
 
-  [plain("It may pay for {names.join(", ")}.")]
+  [plain("It may pay for {(uncharged + charged).join(", ")}.")]
 }

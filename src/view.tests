@@ -406,6 +406,23 @@ test "whatever is pressed, the description has the chosen row's name of 60 colum
   }
 }
 
+test "a misspelled service isn't cut off a long list" {
+  names = List.filled_by(30, at => "service-{(at + 1).zero_pad(2)}")
+  bill = bill_of(
+    ["Gift,1,1000,{each("2026-06-01", "2026-12-01")},2027-11-30,{names.join(";")};stroage"],
+    [names.map(name => "2026-12-01,Site,{name},10").join("\n")],
+  )
+  expect frame_after("g", bill).text().contains("It may pay for stroage (no charges), service-01, ")
+}
+
+test "a grant's services otherwise stay in the order of its file" {
+  bill = bill_of(
+    ["Gift,1,9,2027-01-01,2027-11-30,web;zip;dns;art"],
+    ["2027-01-01,Site,dns,1", "2027-01-01,Site,web,1"],
+  )
+  expect frame_after("g", bill).text().contains("zip (no charges), art (no charges), web, dns.")
+}
+
 test "the help says what goes beyond the period, and all of it fits on the screen" {
   screen = screen_after("?")
   expect screen.contains("may be beyond it") and help.lines().all(text => screen.contains(text))
