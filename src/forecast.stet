@@ -137,6 +137,7 @@ pub spec fn plan_of(bill: Bill, usage: Usage) -> Plan {
 // Returns the projected charges of all but the excluded projects, up to and including `through`.
 pub fn project(bill: Bill, usage: Usage, excluded: Set<Size>, through: Day) -> Ledger {
   proved require is_usage_of(usage, bill)
+  require through >= bill.last_day
   spec plan = plan_of(bill, usage).without(excluded)
 
   // It has each day's use once, up to the last, and pays it as if it went a day at a time.
