@@ -4,7 +4,7 @@ import ./cash_dates { CashDate, CashDates, date_of, is_date_of, is_no_sooner }
 import ./daily { Plan, balances, is_projection }
 import ./fates { Fate, is_fate_of }
 import ./forecast { DayCount, Usage, is_usage_of, plan_of }
-import ./ledger { Basis, Cents, Day, Item, Ledger, Split }
+import ./ledger { Basis, Cents, Day, Item, Ledger, Split, paid_by }
 import ./period
 import ./proofs/preview
 import ./scope { Grouping, Scope, is_divided_into, is_listed_in }
@@ -264,6 +264,19 @@ pub proof fn preview_is_never_sooner(report: Report, item: Item) {
     report.excluded,
     report.usage.horizon,
   )
+}
+
+// No gift is spent twice, whether it's followed to the period's end or for as long as it lasts.
+pub proof fn no_grant_is_overspent(report: Report, at: Size) {
+  require at < report.bill.actual.grants.size
+
+  spec grant = report.bill.actual.grants[at]
+  claim every projected in [report.budget.ledger.splits, report.outlook.ledger.splits] {
+    (grant.used_before else 0)
+        + report.bill.actual.splits.sum(split => paid_by(at, split.credits))
+        + projected.sum(split => paid_by(at, split.credits))
+      <= grant.amount
+  }
 }
 
 pub fn Report.is_preview(self) -> Bool { not @excluded.is_empty() }
