@@ -116,6 +116,14 @@ pub type Report {
   claim is_outlook_of(@baseline, plan_of(@bill, @usage), @bill, @usage.horizon)
   claim is_outlook_of(@outlook, plan_of(@bill, @usage).without(@excluded), @bill, @usage.horizon)
 
+  // Nothing else goes into an outlook, so the period doesn't.
+  claim identical(@baseline, Outlook.new(@bill, @usage, Set()))
+  claim if @excluded.is_empty() {
+    identical(@outlook, @baseline)
+  } else {
+    identical(@outlook, Outlook.new(@bill, @usage, @excluded))
+  }
+
 // The shown projection decides all of the date but the day in `since`, which is in the past.
 spec fn Report.is_shown_date(self, date: CashDate, scope: Scope) -> Bool {
   any own: CashDate {
@@ -207,6 +215,7 @@ pub fn Report.new(take bill: Bill, recent_days: DayCount, until: Day? = none) ->
   require until is not some(day) or day > bill.last_day
   claim identical(result.bill, old bill) and result.excluded.is_empty()
   claim result.usage.days == min(recent_days, result.bill.last_day - result.bill.first_day + 1)
+  claim identical(result.usage, forecast.recent_usage(result.bill, recent_days))
   claim result.period_end == (until else period.usual_end(result.bill.last_day))
 
   period_end = until else period.usual_end(bill.last_day)
@@ -277,6 +286,18 @@ pub proof fn no_grant_is_overspent(report: Report, at: Size) {
         + projected.sum(split => paid_by(at, split.credits))
       <= grant.amount
   }
+}
+
+// Two reports that differ in their periods have the same actual figures, cash dates and fates.
+pub proof fn period_changes_only_projected_amounts(a: Report, b: Report, scope: Scope, item: Item) {
+  require identical(a.bill, b.bill), identical(a.usage, b.usage), identical(a.excluded, b.excluded)
+  claim if a.row(scope) returns one and b.row(scope) returns other {
+    one == Row { ..other, projected: one.projected }
+  }
+
+  claim a.cash_date_of(item) == b.cash_date_of(item)
+  claim every basis: Basis { a.total_unused(basis) == b.total_unused(basis) }
+  claim a.unused_without_preview() == b.unused_without_preview()
 }
 
 pub fn Report.is_preview(self) -> Bool { not @excluded.is_empty() }
