@@ -1,7 +1,8 @@
 #!/usr/bin/env python3
 """Types into the built program, PROGRAM, with a bill far larger than a charity's.
 
-It has a million charges, 2,000 items and 40 grants, the last of which never expires.
+It has a million charges, 2,000 items and 42 grants. One never expires, and two began before the
+bill.
 """
 import datetime
 import fcntl
@@ -26,11 +27,13 @@ def money(cents):
 
 def write_grants():
     with open("grants.csv", "w") as file:
-        file.write("grant,order,amount,starts,expires,services\n")
+        file.write("grant,order,amount,starts,expires,services,used_before\n")
+        file.write(f"Known,0,300000.00,{day(-90)},{day(600)},s0;s1,250000.00\n")
+        file.write(f"Unknown,0,300000.00,{day(-90)},{day(600)},s2;s3,\n")
         for n in range(GRANTS):
             services = ";".join(f"s{s}" for s in range(SERVICES) if (s + n) % 3)
             expires = "9999-12-31" if n == GRANTS - 1 else day(n * 30 + 365)
-            file.write(f"Gift {n},{n},300000.00,{day(n * 30)},{expires},{services}\n")
+            file.write(f"Gift {n},{n},300000.00,{day(n * 30)},{expires},{services},\n")
 
 
 def write_charges():
@@ -68,6 +71,7 @@ def browse(total, period_end, *options):
 
     press(terminal, "", "Site 000")
     press(terminal, "x", "excluded")
+    press(terminal, "s", "Credit may be overstated for 1 grant ")
     press(terminal, "g", money(total))
     press(terminal, "c", "each charge")
     press(terminal, "\x1b[F", f"~{period_end}")
