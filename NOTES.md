@@ -11,6 +11,8 @@ There are none.
 5. Projected charges are always marked, and never mixed into actual totals.
 6. Excluding a project is only a preview: it changes no actual figure, and never makes another project pay cash sooner.
 7. The period changes no actual figure, no cash date, and no amount that expires unused.
+8. A plan changes no actual amount, and nothing that's charged before its earliest date.
+9. Each planned fee is charged exactly once on each of its days, after the bill and before its project closes.
 
 ## Other rules
 - "Actual" ends on the date of the latest charge. Today's date plays no part.
@@ -27,8 +29,8 @@ There are none.
 - Recent use is a flat average of each project's use of each service, so a service that's billed monthly can fall outside those days and show "no recent use". A day with no charge counts as no use. If the bill is shorter than the recent days, all of it is used.
 - Projected credit, cash and paid, and the list of charges, cover just the period. It starts the day after the bill's last, and ends a year after the bill does, on the same date (28 February for 29 February, and 9999-12-31 at most), or on the date of `--until`. The heading gives that day.
 - An `--until` that isn't a date, or isn't after the bill's last day, is refused with the reason and exit code 2.
-- Cash dates, "Date moves", the day that a grant is used up and what expires unused look beyond the period, so that each row in use gets a date. A row that's still covered on 9999-12-31 says "never".
-- Projected charges are listed by stretches of days, in order of their first day, each with one payer. A day that's divided between payers is listed alone, and a stretch stops at the period's end.
+- Cash dates, "Date moves", the day that a grant is used up and what expires unused look beyond the period, as far as the grants and the plan need. A row says "never" if its projected charges end before any costs cash, or it's still covered on 9999-12-31.
+- Projected charges are listed by stretches of days, in order of their first day, each with one payer and one daily rate. A day that has a fee, or is divided between payers, is listed alone, and a stretch stops at the period's end. A plan's row cuts only the stretches of the use that it names.
 - A project's use of a service "costs cash already" if both its latest charge and its next projected one do. A row's projected date is the first on which anything else in it does.
 - A row that pays cash now says "since", even if a grant will soon cover it.
 - Excluding a project changes only the future. It stops being charged after the bill's last day, and the credit that it has used stays used.
@@ -38,3 +40,19 @@ There are none.
 - In a table of projects, services or grants, the description names the chosen row. At 80 by 24, a name of up to 60 columns is whole.
 - A grant's description lists first the services that have no charges.
 - A narrow screen shortens names and then drops whole columns. The heading wraps, and a description that's too long ends in "…" between words. So from 40 columns by 16 rows up, no number is cut short. A screen of under 21 rows has no description below the table.
+
+### The plan
+A "use" is one project's use of one service.
+- A `daily` row replaces a use's recent average on its days. On other days the average charges just the cents that it would with no plan.
+- Fees come on top of daily use and of each other, and all that a use costs on one day is one charge. A day with a fee of 0.00 is still listed alone.
+- A `close` ends all of a project's charges from its day on, whatever other rows say.
+- The plan counts only after the bill's last day. Earlier rows are still checked, and their fees count toward a row's 120.
+- A plan's row is wrong if its change is unknown, a cell is missing or should be blank, `to` is before `from`, it gives over 120 fees, it shares a day with an earlier `daily` row for that use, it closes a project again, or it closes one that neither the bill nor another row has.
+- A change may be written in any case. A row's amount counts once toward the file's total, however many days it's for.
+- A name is spelled as the charges or the grants have it, or else as it first is in the plan.
+- A use that the plan names has rows whether or not it's ever charged. A project's or a service's description says "only in the plan" if the bill has no charge for it, within the project or service that's open. A grant's description still says "no charges" of a service that the bill has none for.
+- A row says "none planned" if it would have a projected charge with no plan, and has none with it.
+- A charge's description says if the plan set it or added to it.
+- Excluding a project also drops its planned charges. "Date moves" compares with and without the exclusion, both under the plan, or both with it set aside.
+- `w` sets the plan aside or brings it back, and keeps the page and any preview. While it's aside, figures are as with no plan, and rows that only the plan names say "no recent use".
+- With `--plan`, every page says whether the plan applies, even if it has no rows. Without it, no page does, and `w` does nothing.
