@@ -5,10 +5,10 @@ import ./ledger { Grant, Split, due_from, part_paid }
 
 // The rates begin on the day after `after`, when the grants have their `opening` balances. A rate's
 // position is its turn in each day.
-pub spec data Plan { grants: [Grant], opening: [Int], rates: [Rate], after: Int }
+pub spec data Scenario { grants: [Grant], opening: [Int], rates: [Rate], after: Int }
 
-pub spec fn Plan.without(self, projects: Set<Size>) -> Plan {
-  Plan { ..self, rates: @rates.filter(rate => not projects.has(rate.item.project)) }
+pub spec fn Scenario.without(self, projects: Set<Size>) -> Scenario {
+  Scenario { ..self, rates: @rates.filter(rate => not projects.has(rate.item.project)) }
 }
 
 // The whole cents that a rate has come to by the end of a day.
@@ -26,23 +26,27 @@ pub spec fn able_on(grants: [Grant], rate: Rate, day: Int) -> [Bool] {
 }
 
 // The balances once `turn` of that day's charges have been paid.
-pub spec fn balances(plan: Plan, day: Int, turn: Int) -> [Int] {
+pub spec fn balances(scenario: Scenario, day: Int, turn: Int) -> [Int] {
   opaque
 
-  require 0 <= turn <= plan.rates.size
-  decreases (max(day - plan.after, 0), turn)
-  claim result.size == plan.opening.size
+  require 0 <= turn <= scenario.rates.size
+  decreases (max(day - scenario.after, 0), turn)
+  claim result.size == scenario.opening.size
 
   if turn == 0 {
-    return if day <= plan.after + 1 {
-      plan.opening
+    return if day <= scenario.after + 1 {
+      scenario.opening
     } else {
-      balances(plan, day - 1, plan.rates.size)
+      balances(scenario, day - 1, scenario.rates.size)
     }
   }
 
-  rate = plan.rates[turn - 1]
-  after_paying(cost_on(rate, day), able_on(plan.grants, rate, day), balances(plan, day, turn - 1))
+  rate = scenario.rates[turn - 1]
+  after_paying(
+    cost_on(rate, day),
+    able_on(scenario.grants, rate, day),
+    balances(scenario, day, turn - 1),
+  )
 }
 
 pub spec fn after_paying(amount: Int, able: [Bool], left: [Int]) -> [Int] {
@@ -50,53 +54,58 @@ pub spec fn after_paying(amount: Int, able: [Bool], left: [Int]) -> [Int] {
 }
 
 // What a grant, or cash after the last grant, pays of one day's charge.
-pub spec fn paid_on(plan: Plan, day: Int, turn: Int, payer: Int) -> Int {
-  require 0 <= turn < plan.rates.size
+pub spec fn paid_on(scenario: Scenario, day: Int, turn: Int, payer: Int) -> Int {
+  require 0 <= turn < scenario.rates.size
 
-  rate = plan.rates[turn]
-  due_from(payer, cost_on(rate, day), able_on(plan.grants, rate, day), balances(plan, day, turn))
+  rate = scenario.rates[turn]
+  due_from(
+    payer,
+    cost_on(rate, day),
+    able_on(scenario.grants, rate, day),
+    balances(scenario, day, turn),
+  )
 }
 
 // The charge is what its days cost, and it's paid as they would be. If there are several, one payer
 // pays for them all.
-pub spec fn is_paid_daily(split: Split, plan: Plan, turn: Int) -> Bool {
+pub spec fn is_paid_daily(split: Split, scenario: Scenario, turn: Int) -> Bool {
   opaque
 
-  require 0 <= turn < plan.rates.size
+  require 0 <= turn < scenario.rates.size
 
-  rate = plan.rates[turn]
+  rate = scenario.rates[turn]
   charge = split.charge
   charge.amount == accrued(rate, charge.last_day) - accrued(rate, charge.first_day - 1)
     and cost_on(rate, charge.first_day) > 0
     and cost_on(rate, charge.last_day) > 0
-    and every payer in 0..plan.grants.size + 1 {
-      part = part_paid(payer, split, plan.grants.size)
+    and every payer in 0..scenario.grants.size + 1 {
+      part = part_paid(payer, split, scenario.grants.size)
       if charge.first_day == charge.last_day {
-        part == paid_on(plan, charge.first_day, turn, payer)
+        part == paid_on(scenario, charge.first_day, turn, payer)
       } else {
         (part == 0 or part == charge.amount)
           and every day in charge.first_day..charge.last_day + 1 {
-            paid_on(plan, day, turn, payer) == if part == 0 { 0 } else { cost_on(rate, day) }
+            paid_on(scenario, day, turn, payer) == if part == 0 { 0 } else { cost_on(rate, day) }
           }
       }
     }
 }
 
 // The rate's charges are paid daily, and leave out no day up to `through` that costs anything.
-pub spec fn is_carried(splits: [Split], plan: Plan, turn: Int, through: Int) -> Bool {
+pub spec fn is_carried(splits: [Split], scenario: Scenario, turn: Int, through: Int) -> Bool {
   opaque
 
-  require 0 <= turn < plan.rates.size
+  require 0 <= turn < scenario.rates.size
 
-  rate = plan.rates[turn]
+  rate = scenario.rates[turn]
   every split in splits {
     if split.charge.item == rate.item {
-      plan.after < split.charge.first_day
+      scenario.after < split.charge.first_day
         and split.charge.last_day <= through
-        and is_paid_daily(split, plan, turn)
+        and is_paid_daily(split, scenario, turn)
     }
   }
-    and every day in plan.after + 1..through + 1 {
+    and every day in scenario.after + 1..through + 1 {
       if cost_on(rate, day) > 0 {
         any split in splits {
           split.charge.item == rate.item and split.charge.first_day <= day <= split.charge.last_day
@@ -116,10 +125,10 @@ pub spec fn repeats_no_day(splits: [Split]) -> Bool {
   }
 }
 
-pub spec fn is_projection(splits: [Split], plan: Plan, horizon: Int) -> Bool {
+pub spec fn is_projection(splits: [Split], scenario: Scenario, horizon: Int) -> Bool {
   repeats_no_day(splits)
     and every split in splits {
-      any rate in plan.rates { rate.item == split.charge.item }
+      any rate in scenario.rates { rate.item == split.charge.item }
     }
-    and every turn in 0..plan.rates.size { is_carried(splits, plan, turn, horizon) }
+    and every turn in 0..scenario.rates.size { is_carried(splits, scenario, turn, horizon) }
 }

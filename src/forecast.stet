@@ -3,7 +3,7 @@
 // A grant that never expires may be dated 9999, so this doesn't go a day at a time. It goes by
 // stretches of days in which no item changes its payer, and there are only a few for each grant.
 import ./bill { Bill, comes_before }
-import ./daily { Plan, able_on, accrued, after_paying, balances, is_projection }
+import ./daily { Scenario, able_on, accrued, after_paying, balances, is_projection }
 import ./ledger { Cents, Charge, Day, Item, Ledger, Split }
 import ./period { last_calendar_day }
 import ./proofs/stretch
@@ -125,8 +125,8 @@ fn Rate.charge(self, first_day: Day, last_day: Day) -> Charge? {
   Charge { item: @item, first_day: first_paid, last_day: last_paid, amount }
 }
 
-pub spec fn plan_of(bill: Bill, usage: Usage) -> Plan {
-  Plan {
+pub spec fn scenario_of(bill: Bill, usage: Usage) -> Scenario {
+  Scenario {
     grants: bill.actual.grants,
     opening: bill.actual.left,
     rates: usage.rates,
@@ -138,11 +138,11 @@ pub spec fn plan_of(bill: Bill, usage: Usage) -> Plan {
 pub fn project(bill: Bill, usage: Usage, excluded: Set<Size>, through: Day) -> Ledger {
   proved require is_usage_of(usage, bill)
   require through >= bill.last_day
-  spec plan = plan_of(bill, usage).without(excluded)
+  spec scenario = scenario_of(bill, usage).without(excluded)
 
   // It has each day's use once, up to the last, and pays it as if it went a day at a time.
-  claim is_projection(result.splits, plan, through)
-  claim result.left == balances(plan, through + 1, 0)
+  claim is_projection(result.splits, scenario, through)
+  claim result.left == balances(scenario, through + 1, 0)
   claim terminates
 
   // It spends only the credit that the actual charges left.
@@ -155,21 +155,21 @@ pub fn project(bill: Bill, usage: Usage, excluded: Set<Size>, through: Day) -> L
   }
 
   rates = usage.rates.filter(rate => not excluded.has(rate.item.project))
-  prove plan.rates == rates
-  prove stretch.is_sound(plan)
-  prove every rate in rates { rate.after == plan.after }
+  prove scenario.rates == rates
+  prove stretch.is_sound(scenario)
+  prove every rate in rates { rate.after == scenario.after }
   var projected = bill.actual.carry_forward(), done = bill.last_day
   while done < through {
     invariant bill.last_day <= done <= through
     invariant projected.basis == :projected
       and projected.grants == bill.actual.grants
       and projected.opening == bill.actual.left
-    invariant is_projection(projected.splits, plan, done)
-    invariant projected.left == balances(plan, done + 1, 0)
+    invariant is_projection(projected.splits, scenario, done)
+    invariant projected.left == balances(scenario, done + 1, 0)
 
     first_day = done + 1
     last_day = stretch_end(projected, rates, first_day, through)
-    pay_stretch(edit projected, rates, first_day, last_day, proof_only(plan))
+    pay_stretch(edit projected, rates, first_day, last_day, proof_only(scenario))
     done = last_day
   }
 
@@ -182,44 +182,44 @@ fn pay_stretch(
   rates: [Rate],
   first_day: Day,
   last_day: Day,
-  plan: ProofOnly<Plan>,
+  scenario: ProofOnly<Scenario>,
 ) {
-  proved require plan.rates == rates and plan.grants == ledger.grants
-  proved require every rate in rates { rate.after == plan.after }
-  proved require stretch.is_stretch(plan, first_day, last_day)
-  proved require is_projection(ledger.splits, plan, first_day - 1)
-    and ledger.left == balances(plan, first_day, 0)
-  claim is_projection(ledger.splits, plan, last_day)
-    and ledger.left == balances(plan, last_day + 1, 0)
+  proved require scenario.rates == rates and scenario.grants == ledger.grants
+  proved require every rate in rates { rate.after == scenario.after }
+  proved require stretch.is_stretch(scenario, first_day, last_day)
+  proved require is_projection(ledger.splits, scenario, first_day - 1)
+    and ledger.left == balances(scenario, first_day, 0)
+  claim is_projection(ledger.splits, scenario, last_day)
+    and ledger.left == balances(scenario, last_day + 1, 0)
   claim ledger.basis == old ledger.basis
     and ledger.grants == old ledger.grants
     and ledger.opening == old ledger.opening
 
   // The stretch starts from the balances that going a day at a time gives.
-  proof stretch.stretch_begins(plan, first_day, last_day)
+  proof stretch.stretch_begins(scenario, first_day, last_day)
   for turn, rate in rates {
     // Each grant has paid for just its own rates, among those that have had their turn.
-    invariant stretch.is_midway(ledger.left, plan, first_day, last_day, turn)
+    invariant stretch.is_midway(ledger.left, scenario, first_day, last_day, turn)
 
     // Those rates have been charged to the stretch's end, and the rest to its start.
-    invariant stretch.are_carried(ledger.splits, plan, first_day, last_day, turn)
+    invariant stretch.are_carried(ledger.splits, scenario, first_day, last_day, turn)
 
     spec before = ledger
-    spec able = able_on(plan.grants, rate, first_day)
-    proof stretch.stretch_goes_on(ledger.left, plan, first_day, last_day, turn)
+    spec able = able_on(scenario.grants, rate, first_day)
+    proof stretch.stretch_goes_on(ledger.left, scenario, first_day, last_day, turn)
     if rate.charge(first_day, last_day) is some(charge) {
-      proof stretch.able_throughout(plan, first_day, last_day, rate, charge)
+      proof stretch.able_throughout(scenario, first_day, last_day, rate, charge)
       ledger.pay(charge)
       spec split = ledger.splits[ledger.splits.size - 1]
-      proof stretch.split_is_paid_daily(split, before.left, plan, first_day, last_day, turn)
-      proof stretch.split_is_carried(before.splits, split, plan, first_day, last_day, turn)
+      proof stretch.split_is_paid_daily(split, before.left, scenario, first_day, last_day, turn)
+      proof stretch.split_is_carried(before.splits, split, scenario, first_day, last_day, turn)
     } else {
       proof stretch.nothing_is_paid(able, ledger.left)
-      proof stretch.free_days_are_carried(ledger.splits, plan, first_day, last_day, turn)
+      proof stretch.free_days_are_carried(ledger.splits, scenario, first_day, last_day, turn)
     }
   }
 
-  proof stretch.stretch_ends(ledger.left, plan, first_day, last_day)
+  proof stretch.stretch_ends(ledger.left, scenario, first_day, last_day)
 }
 
 // Returns the last day of the stretch that begins on `first_day`. The day on which a grant falls

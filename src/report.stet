@@ -1,9 +1,9 @@
 // Works out the figures for a page.
 import ./bill { Bill }
 import ./cash_dates { CashDate, CashDates, date_of, is_date_of, is_no_sooner }
-import ./daily { Plan, balances, is_projection }
+import ./daily { Scenario, balances, is_projection }
 import ./fates { Fate, is_fate_of }
-import ./forecast { DayCount, Usage, is_usage_of, plan_of }
+import ./forecast { DayCount, Usage, is_usage_of, scenario_of }
 import ./ledger { Basis, Cents, Day, Item, Ledger, Split, paid_by }
 import ./period
 import ./proofs/preview
@@ -47,21 +47,21 @@ pub data Page {
   total: Row,
 }
 
-spec fn is_ledger_of(ledger: Ledger, plan: Plan, bill: Bill, through: Int) -> Bool {
+spec fn is_ledger_of(ledger: Ledger, scenario: Scenario, bill: Bill, through: Int) -> Bool {
   ledger.basis == :projected
     and ledger.grants == bill.actual.grants
     and ledger.opening == bill.actual.left
-    and is_projection(ledger.splits, plan, through)
-    and ledger.left == balances(plan, through + 1, 0)
+    and is_projection(ledger.splits, scenario, through)
+    and ledger.left == balances(scenario, through + 1, 0)
 }
 
 // What follows from carrying the usage forward to the horizon. The period plays no part in it.
 type Outlook { ledger: ProofOnly<Ledger>, cash_dates: CashDates, fates: List<Fate> }
 
-// Its ledger is the plan's projection, and all its figures are that ledger's.
-spec fn is_outlook_of(outlook: Outlook, plan: Plan, bill: Bill, horizon: Int) -> Bool {
+// Its ledger is the scenario's projection, and all its figures are that ledger's.
+spec fn is_outlook_of(outlook: Outlook, scenario: Scenario, bill: Bill, horizon: Int) -> Bool {
   ledger = outlook.ledger
-  is_ledger_of(ledger, plan, bill, horizon)
+  is_ledger_of(ledger, scenario, bill, horizon)
     and identical(outlook.cash_dates.actual, bill.actual)
     and identical(outlook.cash_dates.projected, ledger)
     and outlook.fates.size == bill.actual.grants.size
@@ -70,7 +70,7 @@ spec fn is_outlook_of(outlook: Outlook, plan: Plan, bill: Bill, horizon: Int) ->
 
 fn Outlook.new(bill: Bill, usage: Usage, excluded: Set<Size>) -> Outlook {
   proved require is_usage_of(usage, bill)
-  claim is_outlook_of(result, plan_of(bill, usage).without(excluded), bill, usage.horizon)
+  claim is_outlook_of(result, scenario_of(bill, usage).without(excluded), bill, usage.horizon)
 
   projected = forecast.project(bill, usage, excluded, usage.horizon)
   Outlook {
@@ -83,14 +83,14 @@ fn Outlook.new(bill: Bill, usage: Usage, excluded: Set<Size>) -> Outlook {
 // The projected charges of the period, and their totals.
 type Budget { ledger: Ledger, summary: Summary }
 
-spec fn is_budget_of(budget: Budget, plan: Plan, bill: Bill, period_end: Int) -> Bool {
-  is_ledger_of(budget.ledger, plan, bill, period_end)
+spec fn is_budget_of(budget: Budget, scenario: Scenario, bill: Bill, period_end: Int) -> Bool {
+  is_ledger_of(budget.ledger, scenario, bill, period_end)
     and identical(budget.summary.source, budget.ledger)
 }
 
 fn Budget.new(bill: Bill, usage: Usage, excluded: Set<Size>, period_end: Day) -> Budget {
   proved require is_usage_of(usage, bill)
-  claim is_budget_of(result, plan_of(bill, usage).without(excluded), bill, period_end)
+  claim is_budget_of(result, scenario_of(bill, usage).without(excluded), bill, period_end)
 
   projected = forecast.project(bill, usage, excluded, period_end)
   Budget { ledger: projected, summary: Summary.new(projected) }
@@ -112,9 +112,14 @@ pub type Report {
 }
   claim is_usage_of(@usage, @bill)
   claim identical(@actual.source, @bill.actual)
-  claim is_budget_of(@budget, plan_of(@bill, @usage).without(@excluded), @bill, @period_end)
-  claim is_outlook_of(@baseline, plan_of(@bill, @usage), @bill, @usage.horizon)
-  claim is_outlook_of(@outlook, plan_of(@bill, @usage).without(@excluded), @bill, @usage.horizon)
+  claim is_budget_of(@budget, scenario_of(@bill, @usage).without(@excluded), @bill, @period_end)
+  claim is_outlook_of(@baseline, scenario_of(@bill, @usage), @bill, @usage.horizon)
+  claim is_outlook_of(
+    @outlook,
+    scenario_of(@bill, @usage).without(@excluded),
+    @bill,
+    @usage.horizon,
+  )
 
   // Nothing else goes into an outlook, so the period doesn't.
   claim identical(@baseline, Outlook.new(@bill, @usage, Set()))
@@ -269,7 +274,7 @@ pub proof fn preview_is_never_sooner(report: Report, item: Item) {
     report.bill.actual.splits,
     report.baseline.ledger.splits,
     report.outlook.ledger.splits,
-    plan_of(report.bill, report.usage),
+    scenario_of(report.bill, report.usage),
     report.excluded,
     report.usage.horizon,
   )
@@ -400,7 +405,7 @@ fn Report.row(self, scope: Scope) -> Row {
     @bill.actual,
     @baseline.ledger,
     @outlook.ledger,
-    plan_of(@bill, @usage),
+    scenario_of(@bill, @usage),
     @excluded,
     @usage.horizon,
   )

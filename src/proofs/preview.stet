@@ -2,7 +2,8 @@
 // at least as much left as it would have had, so no more of the next charge falls through to cash.
 import /src/cash_dates { CashDate, date_of, first_cash, is_date_of, is_no_later, is_no_sooner }
 import /src/daily {
-  Plan, able_on, after_paying, balances, cost_on, is_carried, is_paid_daily, is_projection, paid_on,
+  Scenario, able_on, after_paying, balances, cost_on, is_carried, is_paid_daily, is_projection,
+  paid_on,
 }
 import /src/ledger { Item, Ledger, Split, due_from, part_paid, unpaid_at }
 import /src/scope { Scope }
@@ -49,80 +50,80 @@ proof fn stays_richer(amount: Int, able: [Bool], poorer: [Int], richer: [Int]) {
   }
 }
 
-// How many turns the preview has had, when the whole plan has had `turn`.
-spec fn turn_in_preview(plan: Plan, excluded: Set<Size>, turn: Int) -> Int {
-  require 0 <= turn <= plan.rates.size
-  claim 0 <= result <= plan.without(excluded).rates.size
+// How many turns the preview has had, when the whole scenario has had `turn`.
+spec fn turn_in_preview(scenario: Scenario, excluded: Set<Size>, turn: Int) -> Int {
+  require 0 <= turn <= scenario.rates.size
+  claim 0 <= result <= scenario.without(excluded).rates.size
 
-  plan.rates[..turn].filter(rate => not excluded.has(rate.item.project)).size
+  scenario.rates[..turn].filter(rate => not excluded.has(rate.item.project)).size
 }
 
-proof fn turns_line_up(plan: Plan, excluded: Set<Size>, turn: Int) {
-  require 0 <= turn < plan.rates.size
+proof fn turns_line_up(scenario: Scenario, excluded: Set<Size>, turn: Int) {
+  require 0 <= turn < scenario.rates.size
 
-  spec own = turn_in_preview(plan, excluded, turn)
-  spec next = turn_in_preview(plan, excluded, turn + 1)
-  claim if excluded.has(plan.rates[turn].item.project) {
+  spec own = turn_in_preview(scenario, excluded, turn)
+  spec next = turn_in_preview(scenario, excluded, turn + 1)
+  claim if excluded.has(scenario.rates[turn].item.project) {
     next == own
   } else {
-    next == own + 1 and plan.without(excluded).rates[own] == plan.rates[turn]
+    next == own + 1 and scenario.without(excluded).rates[own] == scenario.rates[turn]
   }
 }
 
-proof fn preview_is_richer(plan: Plan, excluded: Set<Size>, day: Int, turn: Int) {
-  require is_sound(plan), 0 <= turn <= plan.rates.size
-  decreases (max(day - plan.after, 0), turn)
+proof fn preview_is_richer(scenario: Scenario, excluded: Set<Size>, day: Int, turn: Int) {
+  require is_sound(scenario), 0 <= turn <= scenario.rates.size
+  decreases (max(day - scenario.after, 0), turn)
   claim is_at_most(
-    balances(plan, day, turn),
-    balances(plan.without(excluded), day, turn_in_preview(plan, excluded, turn)),
+    balances(scenario, day, turn),
+    balances(scenario.without(excluded), day, turn_in_preview(scenario, excluded, turn)),
   )
 
-  preview = plan.without(excluded)
+  preview = scenario.without(excluded)
   if turn > 0 {
-    preview_is_richer(plan, excluded, day, turn - 1)
-    rate = plan.rates[turn - 1]
+    preview_is_richer(scenario, excluded, day, turn - 1)
+    rate = scenario.rates[turn - 1]
     stays_richer(
       cost_on(rate, day),
-      able_on(plan.grants, rate, day),
-      balances(plan, day, turn - 1),
-      balances(preview, day, turn_in_preview(plan, excluded, turn - 1)),
+      able_on(scenario.grants, rate, day),
+      balances(scenario, day, turn - 1),
+      balances(preview, day, turn_in_preview(scenario, excluded, turn - 1)),
     )
-  } else if day > plan.after + 1 {
-    preview_is_richer(plan, excluded, day - 1, plan.rates.size)
+  } else if day > scenario.after + 1 {
+    preview_is_richer(scenario, excluded, day - 1, scenario.rates.size)
   }
 }
 
 // On no day does a rate that's kept cost more cash than it would have.
-proof fn no_more_cash(plan: Plan, excluded: Set<Size>, day: Int, turn: Int) {
-  require is_sound(plan),
-    0 <= turn < plan.rates.size,
-    not excluded.has(plan.rates[turn].item.project)
+proof fn no_more_cash(scenario: Scenario, excluded: Set<Size>, day: Int, turn: Int) {
+  require is_sound(scenario),
+    0 <= turn < scenario.rates.size,
+    not excluded.has(scenario.rates[turn].item.project)
 
-  spec own = turn_in_preview(plan, excluded, turn)
-  claim own < plan.without(excluded).rates.size
-  claim paid_on(plan.without(excluded), day, own, plan.grants.size)
-    <= paid_on(plan, day, turn, plan.grants.size)
+  spec own = turn_in_preview(scenario, excluded, turn)
+  claim own < scenario.without(excluded).rates.size
+  claim paid_on(scenario.without(excluded), day, own, scenario.grants.size)
+    <= paid_on(scenario, day, turn, scenario.grants.size)
 
-  turns_line_up(plan, excluded, turn)
-  preview_is_richer(plan, excluded, day, turn)
+  turns_line_up(scenario, excluded, turn)
+  preview_is_richer(scenario, excluded, day, turn)
 
   // With no less in each grant, no more of the day's charge is left for cash.
   less_is_unpaid(
-    plan.grants.size,
-    cost_on(plan.rates[turn], day),
-    able_on(plan.grants, plan.rates[turn], day),
-    balances(plan, day, turn),
-    balances(plan.without(excluded), day, own),
+    scenario.grants.size,
+    cost_on(scenario.rates[turn], day),
+    able_on(scenario.grants, scenario.rates[turn], day),
+    balances(scenario, day, turn),
+    balances(scenario.without(excluded), day, own),
   )
 }
 
 // A charge costs cash if its first day does, and if any of its days does.
-proof fn cash_of_days(split: Split, plan: Plan, turn: Int, day: Int) {
-  require 0 <= turn < plan.rates.size, is_paid_daily(split, plan, turn)
+proof fn cash_of_days(split: Split, scenario: Scenario, turn: Int, day: Int) {
+  require 0 <= turn < scenario.rates.size, is_paid_daily(split, scenario, turn)
   require split.charge.first_day <= day <= split.charge.last_day
-  claim cost_on(plan.rates[turn], split.charge.first_day) > 0
-  claim if cost_on(plan.rates[turn], day) > 0 {
-    (split.cash > 0) == (paid_on(plan, day, turn, plan.grants.size) > 0)
+  claim cost_on(scenario.rates[turn], split.charge.first_day) > 0
+  claim if cost_on(scenario.rates[turn], day) > 0 {
+    (split.cash > 0) == (paid_on(scenario, day, turn, scenario.grants.size) > 0)
   }
 }
 
@@ -130,22 +131,23 @@ proof fn cash_of_days(split: Split, plan: Plan, turn: Int, day: Int) {
 proof fn is_matched(
   split: Split,
   own_splits: [Split],
-  own_plan: Plan,
+  own_scenario: Scenario,
   own: Int,
   splits: [Split],
-  plan: Plan,
+  scenario: Scenario,
   turn: Int,
   horizon: Int,
 ) {
-  require 0 <= own < own_plan.rates.size, 0 <= turn < plan.rates.size
-  require own_plan.rates[own] == plan.rates[turn], own_plan.after == plan.after
-  require is_carried(own_splits, own_plan, own, horizon), is_carried(splits, plan, turn, horizon)
-  require own_splits.has(split), split.charge.item == plan.rates[turn].item
-  claim is_paid_daily(split, own_plan, own)
+  require 0 <= own < own_scenario.rates.size, 0 <= turn < scenario.rates.size
+  require own_scenario.rates[own] == scenario.rates[turn], own_scenario.after == scenario.after
+  require is_carried(own_splits, own_scenario, own, horizon),
+    is_carried(splits, scenario, turn, horizon)
+  require own_splits.has(split), split.charge.item == scenario.rates[turn].item
+  claim is_paid_daily(split, own_scenario, own)
   claim any other in splits {
     other.charge.item == split.charge.item
       and other.charge.first_day <= split.charge.first_day <= other.charge.last_day
-      and is_paid_daily(other, plan, turn)
+      and is_paid_daily(other, scenario, turn)
   }
 }
 
@@ -154,24 +156,24 @@ pub proof fn item_is_no_sooner(
   actual: [Split],
   whole: [Split],
   previewed: [Split],
-  plan: Plan,
+  scenario: Scenario,
   excluded: Set<Size>,
   horizon: Int,
 ) {
-  require is_sound(plan),
-    is_projection(whole, plan, horizon),
-    is_projection(previewed, plan.without(excluded), horizon)
+  require is_sound(scenario),
+    is_projection(whole, scenario, horizon),
+    is_projection(previewed, scenario.without(excluded), horizon)
   claim is_no_sooner(date_of(item, actual, previewed), date_of(item, actual, whole))
 
-  preview = plan.without(excluded)
+  preview = scenario.without(excluded)
   next = previewed.find_where(split => split.charge.item == item) else return
-  prove not excluded.has(item.project) and any rate in plan.rates { rate.item == item }
-  turn = plan.rates.find_where(rate => rate.item == item) else return
-  own = turn_in_preview(plan, excluded, turn)
-  turns_line_up(plan, excluded, turn)
-  prove is_carried(whole, plan, turn, horizon) and is_carried(previewed, preview, own, horizon)
+  prove not excluded.has(item.project) and any rate in scenario.rates { rate.item == item }
+  turn = scenario.rates.find_where(rate => rate.item == item) else return
+  own = turn_in_preview(scenario, excluded, turn)
+  turns_line_up(scenario, excluded, turn)
+  prove is_carried(whole, scenario, turn, horizon) and is_carried(previewed, preview, own, horizon)
 
-  // Each charge of the preview that costs cash begins within one of the whole plan that does.
+  // Each charge of the preview that costs cash begins within one of the whole scenario that does.
   prove every split in previewed {
     if split.charge.item == item {
       any other in whole {
@@ -182,22 +184,22 @@ pub proof fn item_is_no_sooner(
     }
   } by {
     day = split.charge.first_day
-    is_matched(split, previewed, preview, own, whole, plan, turn, horizon)
+    is_matched(split, previewed, preview, own, whole, scenario, turn, horizon)
     cash_of_days(split, preview, own, day)
-    no_more_cash(plan, excluded, day, turn)
+    no_more_cash(scenario, excluded, day, turn)
     prove every other in whole {
       if other.charge.first_day <= day <= other.charge.last_day
-          and is_paid_daily(other, plan, turn) {
+          and is_paid_daily(other, scenario, turn) {
         split.cash == 0 or other.cash > 0
       }
     } by {
-      cash_of_days(other, plan, turn, day)
+      cash_of_days(other, scenario, turn, day)
     }
   }
 
   // Both have their first charge on the same day.
   first = whole.find_where(split => split.charge.item == item) else return
-  is_matched(whole[first], whole, plan, turn, previewed, preview, own, horizon)
+  is_matched(whole[first], whole, scenario, turn, previewed, preview, own, horizon)
   prove previewed[next].charge.first_day <= whole[first].charge.first_day
   prove is_no_later(first_cash(item, whole), first_cash(item, previewed))
 }
@@ -209,13 +211,13 @@ pub proof fn scope_is_no_sooner(
   actual: Ledger,
   whole: Ledger,
   previewed: Ledger,
-  plan: Plan,
+  scenario: Scenario,
   excluded: Set<Size>,
   horizon: Int,
 ) {
-  require is_sound(plan),
-    is_projection(whole.splits, plan, horizon),
-    is_projection(previewed.splits, plan.without(excluded), horizon)
+  require is_sound(scenario),
+    is_projection(whole.splits, scenario, horizon),
+    is_projection(previewed.splits, scenario.without(excluded), horizon)
   require is_date_of(previewed_date, scope, actual, previewed),
     is_date_of(whole_date, scope, actual, whole)
   claim is_no_sooner(previewed_date, whole_date)
@@ -226,6 +228,8 @@ pub proof fn scope_is_no_sooner(
       date_of(item, actual.splits, whole.splits),
     )
   } by {
-    item_is_no_sooner(item, actual.splits, whole.splits, previewed.splits, plan, excluded, horizon)
+    item_is_no_sooner(
+      item, actual.splits, whole.splits, previewed.splits, scenario, excluded, horizon,
+    )
   }
 }

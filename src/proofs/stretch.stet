@@ -2,16 +2,16 @@
 // grant's balance just falls by what its own rates have cost.
 import /src/bill { comes_before }
 import /src/daily {
-  Plan, able_on, accrued, after_paying, balances, cost_on, is_paid_daily, is_carried, paid_on,
+  Scenario, able_on, accrued, after_paying, balances, cost_on, is_paid_daily, is_carried, paid_on,
   repeats_no_day,
 }
 import /src/forecast { Rate }
 import /src/ledger { Charge, Grant, Split, able_to_pay, due_from, part_paid }
 
-pub spec fn is_sound(plan: Plan) -> Bool {
-  plan.opening.size == plan.grants.size
-    and every balance in plan.opening { balance >= 0 }
-    and plan.rates.strictly_sorted((a, b) => comes_before(a.item, b.item))
+pub spec fn is_sound(scenario: Scenario) -> Bool {
+  scenario.opening.size == scenario.grants.size
+    and every balance in scenario.opening { balance >= 0 }
+    and scenario.rates.strictly_sorted((a, b) => comes_before(a.item, b.item))
 }
 
 pub proof fn accrues(rate: Rate, earlier: Int, later: Int) {
@@ -81,41 +81,47 @@ pub spec fn is_steady(
   }
 }
 
-// The same, for a plan's first rates.
-spec fn drawn(plan: Plan, payer: Int, first_day: Int, day: Int, turn: Int) -> Int {
+// The same, for a scenario's first rates.
+spec fn drawn(scenario: Scenario, payer: Int, first_day: Int, day: Int, turn: Int) -> Int {
   opaque
 
-  require plan.opening.size == plan.grants.size, 0 <= turn <= plan.rates.size
+  require scenario.opening.size == scenario.grants.size, 0 <= turn <= scenario.rates.size
   decreases turn
 
   if turn == 0 { return 0 }
-  rate = plan.rates[turn - 1]
-  drawn(plan, payer, first_day, day, turn - 1)
-    + if payer_in(plan, first_day, turn - 1) == payer {
+  rate = scenario.rates[turn - 1]
+  drawn(scenario, payer, first_day, day, turn - 1)
+    + if payer_in(scenario, first_day, turn - 1) == payer {
       accrued(rate, day) - accrued(rate, first_day - 1)
     } else {
       0
     }
 }
 
-spec fn payer_in(plan: Plan, first_day: Int, turn: Int) -> Int {
-  require plan.opening.size == plan.grants.size, 0 <= turn < plan.rates.size
+spec fn payer_in(scenario: Scenario, first_day: Int, turn: Int) -> Int {
+  require scenario.opening.size == scenario.grants.size, 0 <= turn < scenario.rates.size
 
-  payer_of(plan.rates[turn], plan.grants, balances(plan, first_day, 0), first_day)
+  payer_of(scenario.rates[turn], scenario.grants, balances(scenario, first_day, 0), first_day)
 }
 
-proof fn drawn_is_load(plan: Plan, payer: Int, first_day: Int, day: Int, turn: Int) {
-  require plan.opening.size == plan.grants.size, 0 <= turn <= plan.rates.size
+proof fn drawn_is_load(scenario: Scenario, payer: Int, first_day: Int, day: Int, turn: Int) {
+  require scenario.opening.size == scenario.grants.size, 0 <= turn <= scenario.rates.size
   decreases turn
-  claim drawn(plan, payer, first_day, day, turn)
-    == load(payer, plan.rates[..turn], plan.grants, balances(plan, first_day, 0), first_day, day)
+  claim drawn(scenario, payer, first_day, day, turn) == load(
+    payer,
+    scenario.rates[..turn],
+    scenario.grants,
+    balances(scenario, first_day, 0),
+    first_day,
+    day,
+  )
 
-  if turn > 0 { drawn_is_load(plan, payer, first_day, day, turn - 1) }
+  if turn > 0 { drawn_is_load(scenario, payer, first_day, day, turn - 1) }
 }
 
 // More rates, or more days, draw more.
 proof fn drawn_grows(
-  plan: Plan,
+  scenario: Scenario,
   payer: Int,
   first_day: Int,
   day: Int,
@@ -123,45 +129,51 @@ proof fn drawn_grows(
   from: Int,
   to: Int,
 ) {
-  require plan.opening.size == plan.grants.size, 0 <= from <= to <= plan.rates.size
+  require scenario.opening.size == scenario.grants.size, 0 <= from <= to <= scenario.rates.size
   require first_day - 1 <= day <= later
   decreases to
   claim 0
-    <= drawn(plan, payer, first_day, day, to) - drawn(plan, payer, first_day, day, from)
-    <= drawn(plan, payer, first_day, later, to) - drawn(plan, payer, first_day, later, from)
+    <= drawn(scenario, payer, first_day, day, to) - drawn(scenario, payer, first_day, day, from)
+    <= drawn(scenario, payer, first_day, later, to) - drawn(scenario, payer, first_day, later, from)
   claim if day == first_day - 1 {
-    drawn(plan, payer, first_day, day, to) == drawn(plan, payer, first_day, day, from)
+    drawn(scenario, payer, first_day, day, to) == drawn(scenario, payer, first_day, day, from)
   }
 
   if to > from {
-    drawn_grows(plan, payer, first_day, day, later, from, to - 1)
-    accrues(plan.rates[to - 1], day, later)
+    drawn_grows(scenario, payer, first_day, day, later, from, to - 1)
+    accrues(scenario.rates[to - 1], day, later)
   }
 }
 
-spec fn is_steady_in(plan: Plan, first_day: Int, last_day: Int) -> Bool {
-  is_sound(plan)
-    and plan.after < first_day <= last_day
-    and is_steady(plan.rates, plan.grants, balances(plan, first_day, 0), first_day, last_day)
+spec fn is_steady_in(scenario: Scenario, first_day: Int, last_day: Int) -> Bool {
+  is_sound(scenario)
+    and scenario.after < first_day <= last_day
+    and is_steady(
+      scenario.rates,
+      scenario.grants,
+      balances(scenario, first_day, 0),
+      first_day,
+      last_day,
+    )
 }
 
 // What the stretch has drawn, once `turn` of the rates have been paid through `day`, and the rest
 // through `earlier`.
 spec fn is_drawn_down(
   left: [Int],
-  plan: Plan,
+  scenario: Scenario,
   first_day: Int,
   earlier: Int,
   day: Int,
   turn: Int,
 ) -> Bool {
-  require plan.opening.size == plan.grants.size, 0 <= turn <= plan.rates.size
+  require scenario.opening.size == scenario.grants.size, 0 <= turn <= scenario.rates.size
 
-  left.size == plan.grants.size and every at, balance in left {
+  left.size == scenario.grants.size and every at, balance in left {
     balance
-      == balances(plan, first_day, 0)[at] - drawn(plan, at, first_day, day, turn) - (
-        drawn(plan, at, first_day, earlier, plan.rates.size)
-          - drawn(plan, at, first_day, earlier, turn)
+      == balances(scenario, first_day, 0)[at] - drawn(scenario, at, first_day, day, turn) - (
+        drawn(scenario, at, first_day, earlier, scenario.rates.size)
+          - drawn(scenario, at, first_day, earlier, turn)
       )
   }
 }
@@ -170,131 +182,153 @@ spec fn is_drawn_down(
 // payer.
 proof fn next_is_covered(
   left: [Int],
-  plan: Plan,
+  scenario: Scenario,
   first_day: Int,
   last_day: Int,
   earlier: Int,
   day: Int,
   turn: Int,
 ) {
-  require is_steady_in(plan, first_day, last_day), 0 <= turn < plan.rates.size
+  require is_steady_in(scenario, first_day, last_day), 0 <= turn < scenario.rates.size
   require first_day - 1 <= earlier < day <= last_day
-  require is_drawn_down(left, plan, first_day, earlier, day, turn)
+  require is_drawn_down(left, scenario, first_day, earlier, day, turn)
 
-  spec rate = plan.rates[turn]
+  spec rate = scenario.rates[turn]
   spec amount = accrued(rate, day) - accrued(rate, earlier)
-  spec able = able_on(plan.grants, rate, first_day)
-  spec only = payer_in(plan, first_day, turn)
-  claim every payer in 0..plan.grants.size + 1 {
+  spec able = able_on(scenario.grants, rate, first_day)
+  spec only = payer_in(scenario, first_day, turn)
+  claim every payer in 0..scenario.grants.size + 1 {
     due_from(payer, amount, able, left) == if payer == only { amount } else { 0 }
   }
 
-  claim is_drawn_down(after_paying(amount, able, left), plan, first_day, earlier, day, turn + 1)
+  claim is_drawn_down(after_paying(amount, able, left), scenario, first_day, earlier, day, turn + 1)
 
-  count = plan.rates.size
-  start = balances(plan, first_day, 0)
+  count = scenario.rates.size
+  start = balances(scenario, first_day, 0)
   prove every at in 0..left.size {
     (if at == only { amount } else { 0 }) <= left[at] <= start[at]
   } by {
-    drawn_is_load(plan, at, first_day, last_day, count)
-    drawn_grows(plan, at, first_day, day, last_day, 0, turn + 1)
-    drawn_grows(plan, at, first_day, earlier, last_day, turn + 1, count)
-    drawn_grows(plan, at, first_day, day, day, 0, turn)
-    drawn_grows(plan, at, first_day, earlier, earlier, turn, count)
+    drawn_is_load(scenario, at, first_day, last_day, count)
+    drawn_grows(scenario, at, first_day, day, last_day, 0, turn + 1)
+    drawn_grows(scenario, at, first_day, earlier, last_day, turn + 1, count)
+    drawn_grows(scenario, at, first_day, day, day, 0, turn)
+    drawn_grows(scenario, at, first_day, earlier, earlier, turn, count)
   }
 
   one_pays_all(only, amount, able, left)
 }
 
-proof fn same_grants_able(plan: Plan, first_day: Int, last_day: Int, rate: Rate, day: Int) {
-  require is_steady_in(plan, first_day, last_day), first_day <= day <= last_day
-  claim able_on(plan.grants, rate, day) == able_on(plan.grants, rate, first_day)
+proof fn same_grants_able(scenario: Scenario, first_day: Int, last_day: Int, rate: Rate, day: Int) {
+  require is_steady_in(scenario, first_day, last_day), first_day <= day <= last_day
+  claim able_on(scenario.grants, rate, day) == able_on(scenario.grants, rate, first_day)
 }
 
-proof fn days_draw_down(plan: Plan, first_day: Int, last_day: Int, day: Int, turn: Int) {
-  require is_steady_in(plan, first_day, last_day),
-    0 <= turn <= plan.rates.size,
+proof fn days_draw_down(scenario: Scenario, first_day: Int, last_day: Int, day: Int, turn: Int) {
+  require is_steady_in(scenario, first_day, last_day),
+    0 <= turn <= scenario.rates.size,
     first_day <= day <= last_day
   decreases (day - first_day, turn)
-  claim is_drawn_down(balances(plan, day, turn), plan, first_day, day - 1, day, turn)
+  claim is_drawn_down(balances(scenario, day, turn), scenario, first_day, day - 1, day, turn)
 
   if turn > 0 {
-    days_draw_down(plan, first_day, last_day, day, turn - 1)
+    days_draw_down(scenario, first_day, last_day, day, turn - 1)
     next_is_covered(
-      balances(plan, day, turn - 1),
-      plan,
+      balances(scenario, day, turn - 1),
+      scenario,
       first_day,
       last_day,
       day - 1,
       day,
       turn - 1,
     )
-    same_grants_able(plan, first_day, last_day, plan.rates[turn - 1], day)
+    same_grants_able(scenario, first_day, last_day, scenario.rates[turn - 1], day)
   } else if day > first_day {
-    days_draw_down(plan, first_day, last_day, day - 1, plan.rates.size)
+    days_draw_down(scenario, first_day, last_day, day - 1, scenario.rates.size)
   }
 }
 
-proof fn days_have_one_payer(plan: Plan, first_day: Int, last_day: Int, day: Int, turn: Int) {
-  require is_steady_in(plan, first_day, last_day),
-    0 <= turn < plan.rates.size,
+proof fn days_have_one_payer(
+  scenario: Scenario,
+  first_day: Int,
+  last_day: Int,
+  day: Int,
+  turn: Int,
+) {
+  require is_steady_in(scenario, first_day, last_day),
+    0 <= turn < scenario.rates.size,
     first_day <= day <= last_day
-  claim every payer in 0..plan.grants.size + 1 {
-    paid_on(plan, day, turn, payer)
-      == if payer == payer_in(plan, first_day, turn) { cost_on(plan.rates[turn], day) } else { 0 }
+  claim every payer in 0..scenario.grants.size + 1 {
+    paid_on(scenario, day, turn, payer)
+      == if payer == payer_in(scenario, first_day, turn) {
+        cost_on(scenario.rates[turn], day)
+      } else {
+        0
+      }
   }
 
-  days_draw_down(plan, first_day, last_day, day, turn)
-  next_is_covered(balances(plan, day, turn), plan, first_day, last_day, day - 1, day, turn)
+  days_draw_down(scenario, first_day, last_day, day, turn)
+  next_is_covered(balances(scenario, day, turn), scenario, first_day, last_day, day - 1, day, turn)
 }
 
-pub spec fn is_stretch(plan: Plan, first_day: Int, last_day: Int) -> Bool {
-  is_sound(plan)
-    and plan.after < first_day <= last_day
-    and (first_day == last_day or is_steady_in(plan, first_day, last_day))
+pub spec fn is_stretch(scenario: Scenario, first_day: Int, last_day: Int) -> Bool {
+  is_sound(scenario)
+    and scenario.after < first_day <= last_day
+    and (first_day == last_day or is_steady_in(scenario, first_day, last_day))
 }
 
 // The balances once `turn` of the rates have been paid for the whole stretch.
-pub spec fn is_midway(left: [Int], plan: Plan, first_day: Int, last_day: Int, turn: Int) -> Bool {
+pub spec fn is_midway(
+  left: [Int],
+  scenario: Scenario,
+  first_day: Int,
+  last_day: Int,
+  turn: Int,
+) -> Bool {
   opaque
-  is_stretch(plan, first_day, last_day)
-    and 0 <= turn <= plan.rates.size
+  is_stretch(scenario, first_day, last_day)
+    and 0 <= turn <= scenario.rates.size
     and if first_day == last_day {
-      left == balances(plan, first_day, turn)
+      left == balances(scenario, first_day, turn)
     } else {
-      is_drawn_down(left, plan, first_day, first_day - 1, last_day, turn)
+      is_drawn_down(left, scenario, first_day, first_day - 1, last_day, turn)
     }
 }
 
-pub proof fn stretch_begins(plan: Plan, first_day: Int, last_day: Int) {
-  require is_stretch(plan, first_day, last_day)
-  claim is_midway(balances(plan, first_day, 0), plan, first_day, last_day, 0)
+pub proof fn stretch_begins(scenario: Scenario, first_day: Int, last_day: Int) {
+  require is_stretch(scenario, first_day, last_day)
+  claim is_midway(balances(scenario, first_day, 0), scenario, first_day, last_day, 0)
 }
 
-pub proof fn stretch_ends(left: [Int], plan: Plan, first_day: Int, last_day: Int) {
-  require is_midway(left, plan, first_day, last_day, plan.rates.size)
-  claim left == balances(plan, last_day + 1, 0)
+pub proof fn stretch_ends(left: [Int], scenario: Scenario, first_day: Int, last_day: Int) {
+  require is_midway(left, scenario, first_day, last_day, scenario.rates.size)
+  claim left == balances(scenario, last_day + 1, 0)
 
   if first_day < last_day {
-    days_draw_down(plan, first_day, last_day, last_day, plan.rates.size)
+    days_draw_down(scenario, first_day, last_day, last_day, scenario.rates.size)
   }
 }
 
-pub proof fn stretch_goes_on(left: [Int], plan: Plan, first_day: Int, last_day: Int, turn: Int) {
-  require is_midway(left, plan, first_day, last_day, turn), 0 <= turn < plan.rates.size
+pub proof fn stretch_goes_on(
+  left: [Int],
+  scenario: Scenario,
+  first_day: Int,
+  last_day: Int,
+  turn: Int,
+) {
+  require is_midway(left, scenario, first_day, last_day, turn), 0 <= turn < scenario.rates.size
 
-  spec rate = plan.rates[turn]
+  spec rate = scenario.rates[turn]
   spec amount = accrued(rate, last_day) - accrued(rate, first_day - 1)
   claim is_midway(
-    after_paying(amount, able_on(plan.grants, rate, first_day), left),
-    plan,
+    after_paying(amount, able_on(scenario.grants, rate, first_day), left),
+    scenario,
     first_day,
     last_day,
     turn + 1,
   )
 
   if first_day < last_day {
-    next_is_covered(left, plan, first_day, last_day, first_day - 1, last_day, turn)
+    next_is_covered(left, scenario, first_day, last_day, first_day - 1, last_day, turn)
   }
 }
 
@@ -316,49 +350,50 @@ pub spec fn is_charge_for(charge: Charge, rate: Rate, first_day: Int, last_day: 
 }
 
 pub proof fn able_throughout(
-  plan: Plan,
+  scenario: Scenario,
   first_day: Int,
   last_day: Int,
   rate: Rate,
   charge: Charge,
 ) {
-  require is_stretch(plan, first_day, last_day), is_charge_for(charge, rate, first_day, last_day)
-  claim able_to_pay(plan.grants, charge) == able_on(plan.grants, rate, first_day)
+  require is_stretch(scenario, first_day, last_day),
+    is_charge_for(charge, rate, first_day, last_day)
+  claim able_to_pay(scenario.grants, charge) == able_on(scenario.grants, rate, first_day)
 }
 
 pub proof fn split_is_paid_daily(
   split: Split,
   left: [Int],
-  plan: Plan,
+  scenario: Scenario,
   first_day: Int,
   last_day: Int,
   turn: Int,
 ) {
-  require is_midway(left, plan, first_day, last_day, turn), 0 <= turn < plan.rates.size
-  require is_charge_for(split.charge, plan.rates[turn], first_day, last_day)
-  require every payer in 0..plan.grants.size + 1 {
-    part_paid(payer, split, plan.grants.size) == due_from(
+  require is_midway(left, scenario, first_day, last_day, turn), 0 <= turn < scenario.rates.size
+  require is_charge_for(split.charge, scenario.rates[turn], first_day, last_day)
+  require every payer in 0..scenario.grants.size + 1 {
+    part_paid(payer, split, scenario.grants.size) == due_from(
       payer,
       split.charge.amount,
-      able_on(plan.grants, plan.rates[turn], first_day),
+      able_on(scenario.grants, scenario.rates[turn], first_day),
       left,
     )
   }
 
-  claim is_paid_daily(split, plan, turn)
+  claim is_paid_daily(split, scenario, turn)
 
   if first_day < last_day {
-    next_is_covered(left, plan, first_day, last_day, first_day - 1, last_day, turn)
-    only = payer_in(plan, first_day, turn)
-    accrues(plan.rates[turn], split.charge.first_day, split.charge.last_day)
+    next_is_covered(left, scenario, first_day, last_day, first_day - 1, last_day, turn)
+    only = payer_in(scenario, first_day, turn)
+    accrues(scenario.rates[turn], split.charge.first_day, split.charge.last_day)
 
     prove every day in first_day..last_day + 1 {
-      every payer in 0..plan.grants.size + 1 {
-        paid_on(plan, day, turn, payer)
-          == if payer == only { cost_on(plan.rates[turn], day) } else { 0 }
+      every payer in 0..scenario.grants.size + 1 {
+        paid_on(scenario, day, turn, payer)
+          == if payer == only { cost_on(scenario.rates[turn], day) } else { 0 }
       }
     } by {
-      days_have_one_payer(plan, first_day, last_day, day, turn)
+      days_have_one_payer(scenario, first_day, last_day, day, turn)
     }
   }
 }
@@ -366,17 +401,17 @@ pub proof fn split_is_paid_daily(
 // `turn` of the rates have been carried to the stretch's end, and the rest to its start.
 pub spec fn are_carried(
   splits: [Split],
-  plan: Plan,
+  scenario: Scenario,
   first_day: Int,
   last_day: Int,
   turn: Int,
 ) -> Bool {
   repeats_no_day(splits)
     and every split in splits {
-      any rate in plan.rates { rate.item == split.charge.item }
+      any rate in scenario.rates { rate.item == split.charge.item }
     }
-    and every each in 0..plan.rates.size {
-      is_carried(splits, plan, each, if each < turn { last_day } else { first_day - 1 })
+    and every each in 0..scenario.rates.size {
+      is_carried(splits, scenario, each, if each < turn { last_day } else { first_day - 1 })
     }
 }
 
@@ -387,60 +422,65 @@ proof fn costs_nothing(rate: Rate, first_day: Int, last_day: Int) {
 
 pub proof fn free_days_are_carried(
   splits: [Split],
-  plan: Plan,
+  scenario: Scenario,
   first_day: Int,
   last_day: Int,
   turn: Int,
 ) {
-  require 0 <= turn < plan.rates.size,
+  require 0 <= turn < scenario.rates.size,
     first_day <= last_day,
-    are_carried(splits, plan, first_day, last_day, turn)
-  require accrued(plan.rates[turn], last_day) == accrued(plan.rates[turn], first_day - 1)
-  claim are_carried(splits, plan, first_day, last_day, turn + 1)
+    are_carried(splits, scenario, first_day, last_day, turn)
+  require accrued(scenario.rates[turn], last_day) == accrued(scenario.rates[turn], first_day - 1)
+  claim are_carried(splits, scenario, first_day, last_day, turn + 1)
 
-  costs_nothing(plan.rates[turn], first_day, last_day)
+  costs_nothing(scenario.rates[turn], first_day, last_day)
 }
 
 proof fn own_is_carried(
   splits: [Split],
   split: Split,
-  plan: Plan,
+  scenario: Scenario,
   first_day: Int,
   last_day: Int,
   turn: Int,
 ) {
-  require 0 <= turn < plan.rates.size,
-    plan.after < first_day,
-    is_carried(splits, plan, turn, first_day - 1)
-  require is_charge_for(split.charge, plan.rates[turn], first_day, last_day),
-    is_paid_daily(split, plan, turn)
-  claim is_carried(splits + [split], plan, turn, last_day)
+  require 0 <= turn < scenario.rates.size,
+    scenario.after < first_day,
+    is_carried(splits, scenario, turn, first_day - 1)
+  require is_charge_for(split.charge, scenario.rates[turn], first_day, last_day),
+    is_paid_daily(split, scenario, turn)
+  claim is_carried(splits + [split], scenario, turn, last_day)
 
-  costs_nothing(plan.rates[turn], first_day, split.charge.first_day - 1)
-  costs_nothing(plan.rates[turn], split.charge.last_day + 1, last_day)
+  costs_nothing(scenario.rates[turn], first_day, split.charge.first_day - 1)
+  costs_nothing(scenario.rates[turn], split.charge.last_day + 1, last_day)
 }
 
 pub proof fn split_is_carried(
   splits: [Split],
   split: Split,
-  plan: Plan,
+  scenario: Scenario,
   first_day: Int,
   last_day: Int,
   turn: Int,
 ) {
-  require is_sound(plan),
-    0 <= turn < plan.rates.size,
-    plan.after < first_day,
-    are_carried(splits, plan, first_day, last_day, turn)
-  require is_charge_for(split.charge, plan.rates[turn], first_day, last_day),
-    is_paid_daily(split, plan, turn)
-  claim are_carried(splits + [split], plan, first_day, last_day, turn + 1)
+  require is_sound(scenario),
+    0 <= turn < scenario.rates.size,
+    scenario.after < first_day,
+    are_carried(splits, scenario, first_day, last_day, turn)
+  require is_charge_for(split.charge, scenario.rates[turn], first_day, last_day),
+    is_paid_daily(split, scenario, turn)
+  claim are_carried(splits + [split], scenario, first_day, last_day, turn + 1)
 
-  prove every each in 0..plan.rates.size {
-    is_carried(splits + [split], plan, each, if each < turn + 1 { last_day } else { first_day - 1 })
+  prove every each in 0..scenario.rates.size {
+    is_carried(
+      splits + [split],
+      scenario,
+      each,
+      if each < turn + 1 { last_day } else { first_day - 1 },
+    )
   } by {
     if each == turn {
-      own_is_carried(splits, split, plan, first_day, last_day, turn)
+      own_is_carried(splits, split, scenario, first_day, last_day, turn)
     }
   }
 }
