@@ -1,9 +1,12 @@
-// Reads the treasurer's two CSV files. A row that's wrong stops the load, since a bill with a row
-// left out would still look complete.
+// Reads the treasurer's CSV files. A row that's wrong stops the load, since a bill with a row left
+// out would still look complete.
 import csv
+import sorted { SortedMap }
 import time
 import unicode
 import ./ledger { Cents, Day }
+import ./period { last_calendar_day }
+import ./plan { Change, Daily }
 
 pub data GrantRow {
   line: Size,
@@ -18,6 +21,9 @@ pub data GrantRow {
 } where (used_before else 0) <= amount
 
 pub data ChargeRow { day: Day, project: Text, service: Text, amount: Cents }
+
+// A row of fees has a change for each. A close has no service, since it's for them all.
+pub data PlanRow { line: Size, project: Text, service: Text?, changes: List<Change> }
 
 pub data Mistake { line: Size, problem: Problem }
 
@@ -35,6 +41,13 @@ pub type Problem =
   | expires_before_start
   | repeated_grant
   | no_charges
+  | unknown_change
+  | not_blank(Text)
+  | to_before_from
+  | too_many_fees
+  | shared_day
+  | repeated_close
+  | unknown_project
 
 pub fn Problem.message(self) -> LogLine {
   match self {
@@ -54,12 +67,22 @@ pub fn Problem.message(self) -> LogLine {
     :expires_before_start => "the grant expires before it starts"
     :repeated_grant => "an earlier grant has the same name"
     :no_charges => "there are no charges"
+    :unknown_change => "the change isn't daily, once, monthly, yearly or close"
+    :not_blank(column) => "the {column} cell should be blank for this change"
+    :to_before_from => "the to date is before the from date"
+    :too_many_fees => "the row gives more than {max_fees} fees"
+    :shared_day => "an earlier daily row for this project and service has one of the same days"
+    :repeated_close => "an earlier row closes the same project"
+    :unknown_project => "it closes a project that neither the bill nor another row has"
   }
 }
 
-// The most that a file's amounts may add up to. This much on every day of the calendar still fits
-// in an Int, so no projection can overflow.
+// The most that a file's amounts may add up to. This much on every day of the calendar, from both
+// the charges and the plan, still fits in an Int, so no projection can overflow.
 const max_total = 1_000_000_000_000
+
+// The most that one row of a plan may give.
+const max_fees = 120
 
 type Money = Decimal(2)
 
@@ -121,6 +144,76 @@ pub fn check_used_before(grants: [GrantRow], charges: [ChargeRow]) {
   }
 }
 
+type ChangeKind = daily | once | monthly | yearly | close
+
+pub fn read_plan(text: Str) -> List<PlanRow> {
+  var rows = List<PlanRow>(), total = 0
+  var daily_days = Map<(Text, Text), SortedMap<Day, Day>>(), closed = Set<Text>()
+  each_row(text, ["change", "project", "service", "amount", "from", "to"], [], row => {
+    word = unicode.name_key(cell(row, "change"))
+    kind = ChangeKind.from_name(word) else fail Problem.unknown_change
+    project = cell(row, "project")
+    changes = read_changes(row, kind, edit total)
+    service: Text? = if kind is :close { none } else { cell(row, "service") }
+    if kind is :close and not closed.add(unicode.name_key(project)) { fail Problem.repeated_close }
+    if changes is [:daily(daily)] and service is some(name) {
+      use = (unicode.name_key(project), unicode.name_key(name))
+      reserve_days(edit daily_days.get_or_insert(use, SortedMap.new()), daily)
+    }
+
+    rows.push(PlanRow { line: row.line, project, service, changes })
+  })
+
+  rows
+}
+
+fn read_changes(row: Row, kind: ChangeKind, edit total: Int) -> List<Change> {
+  from = read_day(row, "from")
+  match kind {
+    :daily => {
+      to = if optional_cell(row, "to") is none { last_calendar_day } else { read_to(row, from) }
+      [:daily(Daily { amount: read_amount(row, edit total), first_day: from, last_day: to })]
+    }
+    :once => {
+      check_blank(row, ["to"])
+      [:fee(read_amount(row, edit total), from)]
+    }
+    :monthly | :yearly => {
+      days = plan.fee_days(from, read_to(row, from), if kind is :yearly { 12 } else { 1 })
+      if days.size > max_fees { fail Problem.too_many_fees }
+      amount = read_amount(row, edit total)
+      days.map(day => Change.fee(amount, day))
+    }
+    :close => {
+      check_blank(row, ["service", "amount", "to"])
+      [:close(from)]
+    }
+  }
+}
+
+// `taken` has the first and the last day of each earlier daily row for the same use.
+fn reserve_days(edit taken: SortedMap<Day, Day>, daily: Daily) {
+  var earlier = taken.iter().at_most(daily.last_day).descending()
+  if earlier.next() is some(latest) and latest.value >= daily.first_day { fail Problem.shared_day }
+  _ = taken.put(daily.first_day, daily.last_day)
+}
+
+// A close of a misspelled project would change nothing, and have no row to show it.
+pub fn check_closes(rows: [PlanRow], charges: [ChargeRow]) {
+  var spellings = Set<Text>()
+  for charge in charges { spellings.add(charge.project) }
+  for row in rows {
+    if row.service is not none { spellings.add(row.project) }
+  }
+
+  projects = Set.of(spellings.map(spelling => unicode.name_key(spelling)))
+  for row in rows {
+    if not projects.has(unicode.name_key(row.project)) {
+      fail Mistake { line: row.line, problem: :unknown_project }
+    }
+  }
+}
+
 // A row's cells, and where each column that's read is among them.
 type Row { line: Size, cells: [Text], positions: read Map<Text, Size> }
 
@@ -164,9 +257,21 @@ fn cell(row: Row, column: Str) -> Text {
   optional_cell(row, column) else fail Problem.blank(column)
 }
 
+fn check_blank(row: Row, columns: [Str]) {
+  for column in columns {
+    if optional_cell(row, column) is not none { fail Problem.not_blank(column) }
+  }
+}
+
 fn read_day(row: Row, column: Str) -> Day {
   date = time.Date.parse(cell(row, column)) else fail Problem.bad_date(column)
   date.day_number()
+}
+
+fn read_to(row: Row, from: Day) -> Day {
+  to = read_day(row, "to")
+  if to < from { fail Problem.to_before_from }
+  to
 }
 
 fn read_cents(row: Row, column: Str) -> Cents {

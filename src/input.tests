@@ -137,6 +137,7 @@ test "no text makes a reader panic" (rows: Text) {
   _ = grants_mistake(rows)
   _ = charges_mistake(rows)
   _ = used_before("500", rows)
+  _ = plan_mistake([rows])
 }
 
 type Amount = Int where 0 <= it <= 100_000_000_000
@@ -243,4 +244,114 @@ test "whatever columns and blank lines are added, the same charges are read" (
     expect read_charges(text) fails Mistake { line, problem: :not_csv(:duplicate_column) }
       and line == Int(blank_lines) + 1
   }
+}
+
+const plan_header = "change,project,service,amount,from,to\n"
+
+// The bill has one project, Site.
+fn plan_mistake(rows: [Str]) -> Text {
+  {
+    charges = read_charges(charges_header + "2026-12-31,Site,web,1")
+    check_closes(read_plan(plan_header + rows.join("\n")), charges)
+  } catch mistake {
+    return describe(mistake)
+  }
+
+  "none"
+}
+
+test "a plan is read, whatever its columns' order and case" {
+  rows = read_plan("""
+    To,From,Amount,Note,Service,Project,Change
+    ,1970-01-02,1.50,,web, Site ,Daily
+    1970-01-01,1970-01-01,0,,web,Site,daily
+    ,1970-01-03,2,,dns,Site,once
+    ,,,,,,
+    1970-02-01,1970-01-01,3,,dns,Site,monthly
+    1971-12-31,1970-01-01,4,,dns,Site,YEARLY
+    ,1970-01-04,,ended,,Site,close
+    """)
+  expect rows.all(row => row.project == "Site")
+  expect rows.map(row => (row.line, row.service, row.changes)) == [
+    (2, "web", [:daily(Daily { amount: 150, first_day: 1, last_day: last_calendar_day })]),
+    (3, "web", [:daily(Daily { amount: 0, first_day: 0, last_day: 0 })]),
+    (4, "dns", [:fee(200, 2)]),
+    (6, "dns", [:fee(300, 0), :fee(300, 31)]),
+    (7, "dns", [:fee(400, 0), :fee(400, 365)]),
+    (8, none, [:close(3)]),
+  ]
+}
+
+test "a plan may have no rows, but it needs all of its columns" {
+  expect plan_mistake([]) == "none"
+  expect read_plan("change,project,service,amount,from") fails Mistake {
+    line: 1,
+    problem: :no_column("to"),
+  }
+}
+
+test "a plan's row is refused if a cell is wrong, is missing or should be blank" {
+  (row, message) = each(
+    ("weekly,Site,web,1,2027-01-01,", "the change isn't daily, once, monthly, yearly or close"),
+    (",Site,web,1,2027-01-01,", "the change cell is blank"),
+    ("close,,,,2027-01-01,", "the project cell is blank"),
+    ("daily,Site,,1,2027-01-01,", "the service cell is blank"),
+    ("once,Site,web,,2027-01-01,", "the amount cell is blank"),
+    ("daily,Site,web,1,,", "the from cell is blank"),
+    ("yearly,Site,web,1,2027-01-01,", "the to cell is blank"),
+    ("daily,Site,web,-1,2027-01-01,", "the amount is negative"),
+    ("daily,Site,web,1,2027-01-01,never", "the to cell isn't a date such as 2027-01-31"),
+    ("daily,Site,web,1,2027-02-01,2027-01-31", "the to date is before the from date"),
+    ("monthly,Site,web,1,2027-02-01,2027-01-31", "the to date is before the from date"),
+    ("once,Site,web,1,2027-01-01,2027-01-01", "the to cell should be blank for this change"),
+    ("close,Site,web,,2027-01-01,", "the service cell should be blank for this change"),
+    ("close,Site,,0,2027-01-01,", "the amount cell should be blank for this change"),
+    ("close,Site,,,2027-01-01,2027-01-01", "the to cell should be blank for this change"),
+  )
+  expect plan_mistake([row]) == "2: {message}"
+}
+
+test "a row may give 120 fees, and no more" {
+  (kind, most, too_many) =
+    each(("monthly", "2036-12-31", "2037-01-01"), ("yearly", "2146-12-31", "2147-01-01"))
+  expect plan_mistake(["{kind},Site,web,1,2027-01-01,{most}"]) == "none"
+  expect plan_mistake(["{kind},Site,web,1,2027-01-01,{each(too_many, "9999-12-31")}"])
+    == "2: the row gives more than 120 fees"
+}
+
+test "each row's amount counts once toward a plan's total" {
+  largest = "monthly,Site,web,10000000000,2027-01-01,2027-12-31"
+  expect plan_mistake([largest]) == "none"
+  expect plan_mistake([largest, "daily,Site,web,0.01,2027-01-01,"])
+    == "3: the amounts add up to more than 10,000,000,000.00"
+}
+
+type EarlyDay = Int where 0 <= it <= 15
+
+test "the first daily row that shares a day with an earlier one for its use is refused" (
+  drawn: [(Bool, EarlyDay, EarlyDay?); 4],
+) {
+  var rows = List<Text>(), taken = Set<(Bool, Int)>(), expected: Text = "none"
+  for at, (is_web, from, length) in drawn {
+    service = if not is_web { "dns" } else if at % 2 == 0 { "web" } else { "WEB" }
+    to = length.map(days => from + days / 4)
+    rows.push("daily,Site,{service},1,{dated(from)},{to.map(day => dated(day)) else ""}")
+    for day in from..=(to else 20) {
+      if not taken.add((is_web, day)) and expected == "none" {
+        expected =
+          "{at + 2}: an earlier daily row for this project and service has one of the same days"
+      }
+    }
+  }
+
+  expect plan_mistake(rows) == expected
+}
+
+test "a project can be closed once, if the bill or another row has it" {
+  expect plan_mistake(["close,SITE,,,2027-01-01,"]) == "none"
+  expect plan_mistake(["close,app,,,2027-01-01,", "once,App,web,1,2020-01-01,"]) == "none"
+  expect plan_mistake(["close,Site,,,2027-01-01,", "close,site,,,2026-01-01,"])
+    == "3: an earlier row closes the same project"
+  expect plan_mistake(["once,App,web,1,2027-01-01,", "close,Stie,,,2027-01-01,"])
+    == "3: it closes a project that neither the bill nor another row has"
 }

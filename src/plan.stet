@@ -1,0 +1,22 @@
+// The changes to the forecast that the treasurer knows of.
+import time
+import ./ledger { Cents, Day }
+
+// A use costs `amount` on each of these days, in place of its recent average.
+pub data Daily { amount: Cents, first_day: Day, last_day: Day } where first_day <= last_day
+
+pub type Change = daily(Daily) | fee(amount: Cents, day: Day) | close(from: Day)
+
+// Returns `from`, and the same date every so many months, up to and including `to`.
+pub fn fee_days(from: Day, to: Day, months_apart: Int) -> List<Day> {
+  require months_apart >= 1
+
+  // Each is counted from the first, so that a short month doesn't move the ones after it.
+  first = time.Date.from_day_number(from)
+  var days = List<Day>()
+  while first.plus_months(days.size * months_apart) is some(date) and date.day_number() <= to {
+    days.push(date.day_number())
+  }
+
+  days
+}
