@@ -1,18 +1,25 @@
-// What has actually happened: the loaded charges, each divided between the grants and cash.
+// What has actually happened: the loaded charges, each divided between the grants and cash. It
+// also holds the plan's rows, which share its names.
 import unicode { name_key }
-import ./input { ChargeRow, GrantRow }
+import ./input { ChargeRow, GrantRow, PlanRow }
 import ./ledger { Cents, Charge, Day, Grant, Item, Ledger, is_opening_of }
+import ./plan { Planned }
 
 // Other modules can only read a bill, so nothing is added to its ledger once it's made.
 pub type Bill {
-  // Both are in order of name. The services include any that only a grant mentions.
+  // Both are in order of name. They include any that only a grant or the plan mentions.
   pub readonly projects: List<Text>,
   pub readonly services: List<Text>,
-  // Each item that has a charge, in order of project and then service.
+  // Each item that has a charge or is in the plan, in order of project and then service.
   pub readonly items: List<Item>,
+  // Just those that have a charge.
+  pub readonly charged: List<Item>,
   pub readonly first_day: Day,
   pub readonly last_day: Day,
   pub readonly actual: Ledger,
+  // Whether there's a plan at all. It may have no rows.
+  pub readonly has_plan: Bool,
+  pub readonly plan: List<Planned>,
 }
   claim @actual.basis == :actual
   claim is_opening_of(@actual.opening, @actual.grants)
@@ -27,10 +34,14 @@ pub type Bill {
   claim any split in @actual.splits { split.charge.first_day == @last_day }
   claim is_oldest_first(@actual.splits.map(split => split.charge))
 
-  // The items are those that have a charge, once each.
-  claim every split in @actual.splits { @items.has(split.charge.item) }
-  claim every item in @items {
+  // The items are those that have a charge or are in the plan, once each.
+  claim every split in @actual.splits { @charged.has(split.charge.item) }
+  claim every item in @charged {
     any split in @actual.splits { split.charge.item == item }
+  }
+
+  claim every item: Item {
+    @items.has(item) == (@charged.has(item) or any row in @plan { row.item() == item })
   }
 
   claim @items.strictly_sorted((a, b) => comes_before(a, b))
@@ -93,7 +104,7 @@ spec fn charge_facts(charge: Charge, projects: [Text], services: [Text]) -> Fact
   }
 }
 
-pub fn Bill.new(grant_rows: [GrantRow], charge_rows: [ChargeRow]) -> Bill {
+pub fn Bill.new(grant_rows: [GrantRow], charge_rows: [ChargeRow], plan_file: [PlanRow]?) -> Bill {
   require not charge_rows.is_empty()
 
   // The actual ledger has as many charges as were loaded, and they come to the same total.
@@ -112,6 +123,7 @@ pub fn Bill.new(grant_rows: [GrantRow], charge_rows: [ChargeRow]) -> Bill {
     is_grant_of(result.actual.grants[at], row, result.services)
   }
 
+  plan_rows = plan_file else []
   var project_spellings = Set<Text>(), service_spellings = Set<Text>()
   for row in charge_rows {
     project_spellings.add(row.project)
@@ -119,6 +131,11 @@ pub fn Bill.new(grant_rows: [GrantRow], charge_rows: [ChargeRow]) -> Bill {
   }
 
   for row in grant_rows { service_spellings.extend(row.services) }
+  for row in plan_rows {
+    project_spellings.add(row.project)
+    if row.service is some(service) { service_spellings.add(service) }
+  }
+
   projects = Names.new(project_spellings)
   services = Names.new(service_spellings)
 
@@ -149,13 +166,18 @@ pub fn Bill.new(grant_rows: [GrantRow], charge_rows: [ChargeRow]) -> Bill {
     permutation_map(paid, charges, charge => charge_facts(charge, projects.shown, services.shown))
   }
 
+  planned = plan_rows.map(row => planned_from(row, projects, services))
+  charged = items_of(charges)
   Bill {
     projects: projects.shown,
     services: services.shown,
-    items: items_of(charges),
+    items: in_paying_order(Set.of(charged + planned.filter_map(row => row.item()))),
+    charged,
     first_day: charges.map(charge => charge.first_day).min() else panic("there's a charge"),
     last_day: charges.map(charge => charge.last_day).max() else panic("there's a charge"),
     actual,
+    has_plan: plan_file is not none,
+    plan: planned,
   }
 }
 
@@ -223,16 +245,29 @@ fn charge_from(row: ChargeRow, projects: Names, services: Names) -> Charge {
   Charge { item, first_day: row.day, last_day: row.day, amount: row.amount }
 }
 
+fn planned_from(row: PlanRow, projects: Names, services: Names) -> Planned {
+  Planned {
+    project: projects.position(row.project),
+    service: row.service.map(service => services.position(service)),
+    changes: row.changes,
+  }
+}
+
 fn items_of(charges: [Charge]) -> List<Item> {
   claim every charge in charges { result.has(charge.item) }
   claim every item in result {
     any charge in charges { charge.item == item }
   }
 
-  claim result.strictly_sorted((a, b) => comes_before(a, b))
-
   var items = Set<Item>()
   for charge in charges { items.add(charge.item) }
+  items.keys()
+}
+
+fn in_paying_order(items: Set<Item>) -> List<Item> {
+  claim every item: Item { result.has(item) == items.has(item) }
+  claim result.strictly_sorted((a, b) => comes_before(a, b))
+
   items.keys().sorted_by(item => (item.project, item.service))
 }
 

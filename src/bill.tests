@@ -43,3 +43,14 @@ test "a service isn't covered because its name resembles a listed one" {
 test "two rows that are alike are two charges" {
   expect cash_paid(bill_of([], ["2027-01-01,Shop,web,1", "2027-01-01,Shop,web,1"])) == [100, 100]
 }
+
+test "a plan's names take their places among the bill's, which keep their spelling" {
+  bill = bill_of(["Gift,1,9,2027-01-01,2027-12-31,Mail"], ["2027-01-01,Site,web,1"], plan: [
+    "close,SITE,,,2027-02-01,", "once,App,MAIL,1,2020-01-01,", "daily,site,WEB,1,2027-01-01,",
+  ])
+  expect bill.projects == ["App", "Site"] and bill.services == ["Mail", "web"]
+  expect bill.plan.map(row => (row.project, row.service)) == [(1, none), (0, 0), (1, 1)]
+  expect bill.items == [Item { project: 0, service: 0 }, Item { project: 1, service: 1 }]
+  expect bill.charged == [Item { project: 1, service: 1 }]
+  expect (bill.first_day, bill.last_day) == (day("2027-01-01"), day("2027-01-01"))
+}

@@ -133,7 +133,7 @@ fn balance(left: Cents, fate: Fate) -> Sentence {
 fn services(grant: Grant, bill: Bill) -> Sentence {
   var uncharged = List<Text>(), charged = List<Text>()
   for service in grant.services {
-    if bill.items.any(item => item.service == service) {
+    if bill.charged.any(item => item.service == service) {
       charged.push(bill.services[service])
     } else {
       uncharged.push("{bill.services[service]} (no charges)")

@@ -10,14 +10,23 @@ pub fn day(date: Str) -> Day {
 
 const usual_columns = "grant,order,amount,starts,expires,services"
 pub const with_used_before = "grant,order,amount,starts,expires,services,used_before"
+pub const plan_columns = "change,project,service,amount,from,to"
 
-// Makes a bill from the rows of the two files, without their headers.
-pub fn bill_of(grants: [Str], charges: [Str], grant_columns: Str = usual_columns) -> Bill {
+// Makes a bill from the rows of the files, without their headers.
+pub fn bill_of(
+  grants: [Str],
+  charges: [Str],
+  grant_columns: Str = usual_columns,
+  plan: [Str]? = none,
+) -> Bill {
   {
     grant_rows = input.read_grants("{grant_columns}\n{grants.join("\n")}")
     charge_rows = input.read_charges("date,project,service,amount\n{charges.join("\n")}")
     input.check_used_before(grant_rows, charge_rows)
-    Bill.new(grant_rows, charge_rows)
+    lines = plan else return Bill.new(grant_rows, charge_rows, none)
+    plan_rows = input.read_plan("{plan_columns}\n{lines.join("\n")}")
+    input.check_closes(plan_rows, charge_rows)
+    Bill.new(grant_rows, charge_rows, plan_rows)
   } catch mistake {
     panic("line {mistake.line}: {mistake.problem.message()}")
   }

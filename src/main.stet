@@ -48,7 +48,7 @@ fn load_bill(options: Options) -> Bill {
     fail CantLoad.at(options.grants.path(), mistake)
   }
 
-  Bill.new(grants, charges)
+  Bill.new(grants, charges, none)
 }
 
 // Takes over the terminal, runs the view until it ends, and then puts the terminal back.

@@ -1,11 +1,16 @@
 // The changes to the forecast that the treasurer knows of.
 import time
-import ./ledger { Cents, Day }
+import ./ledger { Cents, Day, Item }
 
 // A use costs `amount` on each of these days, in place of its recent average.
 pub data Daily { amount: Cents, first_day: Day, last_day: Day } where first_day <= last_day
 
 pub type Change = daily(Daily) | fee(amount: Cents, day: Day) | close(from: Day)
+
+// A row of the plan. A close has no service, since it's for them all.
+pub data Planned { project: Size, service: Size?, changes: List<Change> }
+
+pub fn Planned.item(self) -> Item? { Item { project: @project, service: try @service } }
 
 // Returns `from`, and the same date every so many months, up to and including `to`.
 pub fn fee_days(from: Day, to: Day, months_apart: Int) -> List<Day> {
