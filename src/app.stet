@@ -1,8 +1,8 @@
 // The state of the interface, and what the treasurer can do to it. It knows nothing of the screen.
 import ./bill { Bill }
-import ./forecast { DayCount }
 import ./ledger { Day }
 import ./period
+import ./rate { DayCount }
 import ./report { Entry, Listing, Page, Report, Row }
 import ./scope { Grouping, Scope }
 

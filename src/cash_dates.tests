@@ -1,8 +1,9 @@
 import ./bill { Bill }
 import ./fixtures { bill_of, blog, day, shop, small_bill }
 import ./forecast
+import ./rate { DayCount }
 
-fn cash_date(bill: Bill, scope: Scope = Scope {}, recent_days: forecast.DayCount = 30) -> CashDate {
+fn cash_date(bill: Bill, scope: Scope = Scope {}, recent_days: DayCount = 30) -> CashDate {
   usage = forecast.recent_usage(bill, recent_days)
   projected = forecast.project(bill, usage, Set(), usage.horizon)
   CashDates.new(bill.actual, projected).of(scope)

@@ -1,7 +1,8 @@
 // What a projection means: each day's charges are paid in turn, one day after another. It's all for
 // claims, and none of it runs. Keep it independent of forecast's code, which is proved against it.
-import ./forecast { Rate }
 import ./ledger { Grant, Split, due_from, part_paid }
+import ./plan { Change }
+import ./rate { Pace, Rate }
 
 // The rates begin on the day after `after`, when the grants have their `opening` balances. A rate's
 // position is its turn in each day.
@@ -11,11 +12,46 @@ pub spec fn Scenario.without(self, projects: Set<Size>) -> Scenario {
   Scenario { ..self, rates: @rates.filter(rate => not projects.has(rate.item.project)) }
 }
 
-// The whole cents that a rate has come to by the end of a day.
-pub spec fn accrued(rate: Rate, day: Int) -> Int {
+// The whole cents that a pace has come to by the end of a day.
+pub spec fn reached(pace: Pace, day: Int) -> Int {
   opaque
-  rate.amount * max(day - rate.after, 0) / rate.days
+  pace.amount * max(day - pace.after, 0) / pace.days
 }
+
+pub spec fn is_closed_on(changes: [Change], day: Int) -> Bool {
+  any change in changes { change is :close(from) and from <= day }
+}
+
+pub spec fn daily_amount_on(changes: [Change], day: Int) -> Int? {
+  at = try changes.find_where(
+    change => change is :daily(daily) and daily.first_day <= day <= daily.last_day
+  )
+  if changes[at] is :daily(daily) { daily.amount } else { none }
+}
+
+pub spec fn fees_on(changes: [Change], day: Int) -> Int {
+  changes.sum(change => if change is :fee(amount, due) and due == day { amount } else { 0 })
+}
+
+// What a use costs on a day after the bill: its daily amount or else its average, and each of that
+// day's fees once. It costs nothing once its project has closed.
+pub spec fn due_on(average: Pace, changes: [Change], day: Int) -> Int {
+  opaque
+  if is_closed_on(changes, day) { return 0 }
+  usual = reached(average, day) - reached(average, day - 1)
+  (daily_amount_on(changes, day) else usual) + fees_on(changes, day)
+}
+
+pub spec fn due_through(average: Pace, changes: [Change], day: Int) -> Int {
+  opaque
+
+  decreases max(day - average.after, 0)
+
+  if day <= average.after { return 0 }
+  due_through(average, changes, day - 1) + due_on(average, changes, day)
+}
+
+pub spec fn accrued(rate: Rate, day: Int) -> Int { due_through(rate.average, rate.changes, day) }
 
 pub spec fn cost_on(rate: Rate, day: Int) -> Int { accrued(rate, day) - accrued(rate, day - 1) }
 

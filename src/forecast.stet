@@ -4,19 +4,17 @@
 // stretches of days in which no item changes its payer, and there are only a few for each grant.
 import ./bill { Bill, comes_before }
 import ./daily { Scenario, able_on, accrued, after_paying, balances, is_projection }
-import ./ledger { Cents, Charge, Day, Item, Ledger, Split }
+import ./ledger { Cents, Day, Item, Ledger, Split }
 import ./period { last_calendar_day }
+import ./plan { Planned }
 import ./proofs/stretch
-
-pub type DayCount = Int where it >= 1
-
-// An item that goes on costing `amount` in every `days` days, from the day after `after`.
-pub data Rate { item: Item, amount: Cents, days: DayCount, after: Day } where amount > 0
+import ./rate { DayCount, Pace, Rate }
 
 pub data Usage {
   // How many of the bill's last days it was measured over.
   days: DayCount,
-  // There's one for each item that cost anything then, in the order that they're paid.
+  // There's one for each item that cost anything then or is in the plan, in the order that they're
+  // paid.
   rates: List<Rate>,
   // How far to project in order to find every cash date, and what becomes of each grant.
   horizon: Day,
@@ -33,9 +31,9 @@ pub spec fn is_usage_of(usage: Usage, bill: Bill) -> Bool {
   start = bill.last_day - usage.days
   usage.rates.strictly_sorted((a, b) => comes_before(a.item, b.item))
     and every rate in usage.rates {
-      rate.days == usage.days
-        and rate.after == bill.last_day
-        and rate.amount == used_after(start, rate.item, bill.actual.splits)
+      rate.average.days == usage.days
+        and rate.average.after == bill.last_day
+        and rate.average.amount == used_after(start, rate.item, bill.actual.splits)
     }
     and every item in bill.items {
       if used_after(start, item, bill.actual.splits) > 0 {
@@ -53,6 +51,7 @@ spec fn outlasts_credit(last_day: Int, days: Int, bill: Bill) -> Bool {
     }
 }
 
+// Returns the usage with no plan.
 pub fn recent_usage(bill: Bill, recent_days: DayCount) -> Usage {
   claim result.days == min(recent_days, bill.last_day - bill.first_day + 1)
   claim is_usage_of(result, bill)
@@ -70,8 +69,12 @@ pub fn recent_usage(bill: Bill, recent_days: DayCount) -> Usage {
     }
   }
 
+  for row in bill.plan {
+    if row.item() is some(item) { _ = amounts.get_or_insert(item, 0) }
+  }
+
   rates = bill.items.filter_map(item => {
-    amounts.get(item).map(amount => Rate { item, amount, days, after: bill.last_day })
+    amounts.get(item).map(amount => Rate.new(item, Pace { amount, days, after: bill.last_day }, []))
   })
 
   Usage { days, rates, horizon: horizon(bill, days) }
@@ -89,40 +92,11 @@ fn horizon(bill: Bill, days: DayCount) -> Day {
   min(last_expiry + days, last_calendar_day)
 }
 
-// Rounding the running total, and not each day, loses no cents as the days add up.
-fn Rate.cost_through(self, day: Int) -> Int {
-  claim if day >= @after { result == accrued(self, day) }
-
-  @amount * (day - @after) / @days
-}
-
-fn Rate.cost(self, first_day: Day, last_day: Day) -> Cents {
-  @cost_through(last_day) - @cost_through(first_day - 1)
-}
-
-// The first day through which the cost comes to `total`.
-fn Rate.day_reaching(self, total: Int) -> Day {
-  claim if total > 0 { accrued(self, result - 1) < total <= accrued(self, result) }
-
-  @after + (total * @days).ceil_div(@amount)
-}
-
-// A rate of under a cent a day has days that cost nothing. A charge leaves those off its ends, so
-// that something is really paid on its first day and on its last.
-fn Rate.charge(self, first_day: Day, last_day: Day) -> Charge? {
-  proved require @after < first_day <= last_day
-  claim match result {
-    some(charge) => stretch.is_charge_for(charge, self, first_day, last_day)
-    none => accrued(self, last_day) == accrued(self, first_day - 1)
-  }
-
-  amount = @cost(first_day, last_day)
-  if amount == 0 { return none }
-  first_paid = @day_reaching(@cost_through(first_day - 1) + 1)
-  last_paid = @day_reaching(@cost_through(last_day))
-  prove accrued(self, first_day - 1) >= 0
-  prove last_paid <= last_day
-  Charge { item: @item, first_day: first_paid, last_day: last_paid, amount }
+// Returns the same averages, with the plan's changes. A plan may start or stop a use on any day, so
+// it's followed to the end of the calendar, which takes few more stretches.
+pub fn Usage.under(self, rows: [Planned]) -> Usage {
+  rates = @rates.map(rate => Rate.new(rate.item, rate.average, plan.changes_to(rate.item, rows)))
+  Usage { days: @days, rates, horizon: last_calendar_day }
 }
 
 pub spec fn scenario_of(bill: Bill, usage: Usage) -> Scenario {
@@ -157,7 +131,7 @@ pub fn project(bill: Bill, usage: Usage, excluded: Set<Size>, through: Day) -> L
   rates = usage.rates.filter(rate => not excluded.has(rate.item.project))
   prove scenario.rates == rates
   prove stretch.is_sound(scenario)
-  prove every rate in rates { rate.after == scenario.after }
+  prove every rate in rates { rate.average.after == scenario.after }
   var projected = bill.actual.carry_forward(), done = bill.last_day
   while done < through {
     invariant bill.last_day <= done <= through
@@ -176,7 +150,7 @@ pub fn project(bill: Bill, usage: Usage, excluded: Set<Size>, through: Day) -> L
   projected
 }
 
-// Pays each rate's charge for the whole stretch at once.
+// Pays each rate's charges for the whole stretch, one rate after another.
 fn pay_stretch(
   edit ledger: Ledger,
   rates: [Rate],
@@ -185,7 +159,7 @@ fn pay_stretch(
   scenario: ProofOnly<Scenario>,
 ) {
   proved require scenario.rates == rates and scenario.grants == ledger.grants
-  proved require every rate in rates { rate.after == scenario.after }
+  proved require every rate in rates { rate.average.after == scenario.after }
   proved require stretch.is_stretch(scenario, first_day, last_day)
   proved require is_projection(ledger.splits, scenario, first_day - 1)
     and ledger.left == balances(scenario, first_day, 0)
@@ -204,29 +178,27 @@ fn pay_stretch(
     // Those rates have been charged to the stretch's end, and the rest to its start.
     invariant stretch.are_carried(ledger.splits, scenario, first_day, last_day, turn)
 
-    spec before = ledger
-    spec able = able_on(scenario.grants, rate, first_day)
-    proof stretch.stretch_goes_on(ledger.left, scenario, first_day, last_day, turn)
-    if rate.charge(first_day, last_day) is some(charge) {
-      proof stretch.able_throughout(scenario, first_day, last_day, rate, charge)
-      ledger.pay(charge)
-      spec split = ledger.splits[ledger.splits.size - 1]
-      proof stretch.split_is_paid_daily(split, before.left, scenario, first_day, last_day, turn)
-      proof stretch.split_is_carried(before.splits, split, scenario, first_day, last_day, turn)
-    } else {
-      proof stretch.nothing_is_paid(able, ledger.left)
-      proof stretch.free_days_are_carried(ledger.splits, scenario, first_day, last_day, turn)
-    }
+    pay_rate(edit ledger, rate, first_day, last_day)
   }
 
   proof stretch.stretch_ends(ledger.left, scenario, first_day, last_day)
+}
+
+// It has a charge for each span of the plan, so one use's fees don't cut another's stretches.
+fn pay_rate(edit ledger: Ledger, rate: Rate, first_day: Day, last_day: Day) {
+  var done = first_day - 1
+  while done < last_day {
+    through = min(rate.span_on(done + 1).last_day, last_day)
+    if rate.charge(done + 1, through) is some(charge) { ledger.pay(charge) }
+    done = through
+  }
 }
 
 // Returns the last day of the stretch that begins on `first_day`. The day on which a grant falls
 // short is a stretch by itself, since that day's charges are divided.
 fn stretch_end(ledger: Ledger, rates: [Rate], first_day: Day, horizon: Day) -> Day {
   require first_day <= horizon
-  proved require every rate in rates { rate.after < first_day }
+  proved require every rate in rates { rate.average.after < first_day }
   claim first_day <= result <= horizon
   claim result == first_day
     or stretch.is_steady(rates, ledger.grants, ledger.left, first_day, result)
@@ -299,7 +271,7 @@ fn next_grant(ledger: Ledger, service: Size, day: Day) -> Size? {
 // Searches for the last day that `balance` pays in full. Returns `first_day` if there's none.
 fn last_day_covered(rates: [Rate], balance: Cents, first_day: Day, last_day: Day) -> Day {
   require first_day <= last_day
-  proved require every rate in rates { rate.after < first_day }
+  proved require every rate in rates { rate.average.after < first_day }
   claim first_day <= result <= last_day
   claim stretch.is_covered(rates, balance, first_day, result)
 

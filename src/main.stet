@@ -9,8 +9,8 @@ import time
 import extra/term_ui as ui
 import ./app { App }
 import ./bill { Bill }
-import ./forecast { DayCount }
 import ./input { Mistake }
+import ./rate { DayCount }
 import ./view
 
 // Shows which donated credit covers each charge, and when the credits run out.

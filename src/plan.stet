@@ -12,6 +12,13 @@ pub data Planned { project: Size, service: Size?, changes: List<Change> }
 
 pub fn Planned.item(self) -> Item? { Item { project: @project, service: try @service } }
 
+// Returns the changes of the rows for this item, and the close of its project.
+pub fn changes_to(item: Item, rows: [Planned]) -> List<Change> {
+  rows
+    .filter(row => row.project == item.project and (row.service else item.service) == item.service)
+    .flat_map(row => row.changes)
+}
+
 // Returns `from`, and the same date every so many months, up to and including `to`.
 pub fn fee_days(from: Day, to: Day, months_apart: Int) -> List<Day> {
   require months_apart >= 1

@@ -3,10 +3,11 @@ import ./bill { Bill }
 import ./cash_dates { CashDate, CashDates, date_of, is_date_of, is_no_sooner }
 import ./daily { Scenario, balances, is_projection }
 import ./fates { Fate, is_fate_of }
-import ./forecast { DayCount, Usage, is_usage_of, scenario_of }
+import ./forecast { Usage, is_usage_of, scenario_of }
 import ./ledger { Basis, Cents, Day, Item, Ledger, Split, paid_by }
 import ./period
 import ./proofs/preview
+import ./rate { DayCount }
 import ./scope { Grouping, Scope, is_divided_into, is_listed_in }
 import ./summary { Summary, Totals, are_totals_of }
 

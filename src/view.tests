@@ -2,7 +2,7 @@
 import time
 import ./bill { Bill }
 import ./fixtures { bill_of, day, december, small_bill, with_used_before }
-import ./forecast
+import ./rate { DayCount }
 import ./report { Row }
 
 const down = "\x1b[B"
@@ -590,7 +590,7 @@ test "whatever is pressed, each amount is in its own row and under its own headi
   }
 }
 
-fn unmarked_amounts(choices: [u8], recent_days: forecast.DayCount) -> List<Text> {
+fn unmarked_amounts(choices: [u8], recent_days: DayCount) -> List<Text> {
   var app = App.new(uneven_bill(), recent_days)
   lines_after(edit app, choices, steps.filter(key => key != "\x1b[F"), 160)
     .flat_map(text => text.words().map(word => word.trim_chars(ascii_set(".,")).replace(",", "")))

@@ -5,8 +5,8 @@ import /src/daily {
   Scenario, able_on, accrued, after_paying, balances, cost_on, is_paid_daily, is_carried, paid_on,
   repeats_no_day,
 }
-import /src/forecast { Rate }
 import /src/ledger { Charge, Grant, Split, able_to_pay, due_from, part_paid }
+import /src/rate { Rate }
 
 pub spec fn is_sound(scenario: Scenario) -> Bool {
   scenario.opening.size == scenario.grants.size
