@@ -100,7 +100,11 @@ fn Budget.new(bill: Bill, usage: Usage, excluded: Set<Size>, period_end: Day) ->
 // A report is copied at each key, so whatever is large is Frozen.
 pub type Report {
   pub readonly bill: Frozen<Bill>,
+  // The usage with no plan, and the one that's projected.
+  pub readonly recent: Frozen<Usage>,
   pub readonly usage: Frozen<Usage>,
+  // It's false if there's no plan, or it's set aside.
+  pub readonly plan_applies: Bool,
   // The last day that projected amounts cover.
   pub readonly period_end: Day,
   // The projects that the preview leaves out. There's no preview if it's empty.
@@ -221,17 +225,21 @@ pub fn Report.new(take bill: Bill, recent_days: DayCount, until: Day? = none) ->
   require until is not some(day) or day > bill.last_day
   claim identical(result.bill, old bill) and result.excluded.is_empty()
   claim result.usage.days == min(recent_days, result.bill.last_day - result.bill.first_day + 1)
-  claim identical(result.usage, forecast.recent_usage(result.bill, recent_days))
+  claim identical(result.recent, forecast.recent_usage(result.bill, recent_days))
+  claim result.plan_applies == result.bill.has_plan
   claim result.period_end == (until else period.usual_end(result.bill.last_day))
 
   period_end = until else period.usual_end(bill.last_day)
-  usage = Frozen.of(forecast.recent_usage(bill, recent_days))
+  recent = Frozen.of(forecast.recent_usage(bill, recent_days))
+  usage = if bill.has_plan { Frozen.of(recent.under(bill.plan)) } else { recent }
   actual = Frozen.of(Summary.new(bill.actual))
   budget = Frozen.of(Budget.new(bill, usage, Set(), period_end))
   baseline = Frozen.of(Outlook.new(bill, usage, Set()))
   Report {
     bill: Frozen.of(bill),
+    recent,
     usage,
+    plan_applies: bill.has_plan,
     period_end,
     excluded: Set(),
     actual,
@@ -260,6 +268,20 @@ pub fn Report.preview_without(edit self, take projects: Set<Size>) {
   }
 
   @excluded = projects
+}
+
+// Sets the plan aside, or brings it back.
+pub fn Report.toggle_plan(edit self) {
+  if not @bill.has_plan { return }
+  @plan_applies = not @plan_applies
+  @usage = if @plan_applies { Frozen.of(@recent.under(@bill.plan)) } else { @recent }
+  @budget = Frozen.of(Budget.new(@bill, @usage, @excluded, @period_end))
+  @baseline = Frozen.of(Outlook.new(@bill, @usage, Set()))
+  @outlook = if @excluded.is_empty() {
+    @baseline
+  } else {
+    Frozen.of(Outlook.new(@bill, @usage, @excluded))
+  }
 }
 
 // It holds of each item too, so one that costs cash already can't hide another that's made to

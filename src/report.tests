@@ -2,6 +2,7 @@
 // projects one day at a time. The model calls none of the program's code.
 import time
 import ./fixtures { bill_of, with_used_before }
+import ./ledger
 import ./scope { Payer }
 
 type Name = a | b | c  // With only three, projects often compete for a grant.
@@ -13,6 +14,11 @@ data Use { day: Small, project: Name, service: Name, cents: Small }
 // The period may end before any grant does, or after them all.
 type Period = Int where 1 <= it <= 60
 
+// A plan's row may begin before the bill, or after every grant has expired.
+type PlanDay = Int where 0 <= it <= 45
+type Kind = daily(length: Small?) | once | monthly(length: u8) | close
+data Step { kind: Kind, project: Name, service: Name, cents: Small, from: PlanDay }
+
 data World {
   gifts: [Gift; 3],
   first: Use,
@@ -20,6 +26,8 @@ data World {
   recent: Small,
   period: Period,
   excluded: [Name?; 2],
+  plan: [Step?; 6]?,
+  is_aside: Bool,
 }
 
 fn Gift.expires(self) -> Int { @starts + 2 * @length }
@@ -32,9 +40,62 @@ fn World.used_before(self, gift: Gift) -> Int? {
   if @uses().all(use => gift.starts < use.day) { min(spent, gift.cents) } else { 0 }
 }
 
+fn Step.to(self) -> Int? {
+  match @kind {
+    :daily(length) => @from + try length
+    :monthly(length) => @from + length / 4
+    :once | :close => none
+  }
+}
+
+fn Step.is_daily_on(self, day: Int) -> Bool {
+  @kind is :daily(_) and @from <= day <= (@to() else day)
+}
+
+fn Step.is_fee_on(self, day: Int) -> Bool {
+  if @kind is :once { return day == @from }
+  if @kind is not :monthly(_) or not @from <= day <= (@to() else day) { return false }
+  (date, first) = (time.Date.from_day_number(day), time.Date.from_day_number(@from))
+  date.day == first.day or (date.day < first.day and time.Date.from_day_number(day + 1).day == 1)
+}
+
+// The plan's rows, without those that the program refuses.
+fn World.steps(self) -> List<Step> {
+  drawn = @plan else return []
+  var steps = List<Step>()
+  for step in drawn.filter_map(each => each) {
+    others = steps.filter(other => other.project == step.project)
+    is_refused = if step.kind is :close {
+      others.any(other => other.kind is :close)
+        or (others.is_empty() and not @uses().any(use => use.project == step.project))
+    } else {
+      others.any(other => {
+        day = max(other.from, step.from)
+        other.service == step.service and other.is_daily_on(day) and step.is_daily_on(day)
+      })
+    }
+
+    if not is_refused { steps.push(step) }
+  }
+
+  steps
+}
+
 fn date_text(day: Int) -> Text { "{time.Date.from_day_number(day)}" }
 
 fn money_text(cents: Int) -> Text { "{cents / 100}.{(cents % 100).zero_pad(2)}" }
+
+fn Step.text(self) -> Text {
+  change = match @kind {
+    :daily(_) => "daily"
+    :once => "once"
+    :monthly(_) => "monthly"
+    :close => return "close,{@project.name},,,{date_text(@from)},"
+  }
+
+  dates = "{date_text(@from)},{@to().map(day => date_text(day)) else ""}"
+  "{change},{@project.name},{@service.name},{money_text(@cents)},{dates}"
+}
 
 // A gift is named for its position in the file.
 fn World.report(self) -> Report {
@@ -50,8 +111,16 @@ fn World.report(self) -> Report {
     "{date_text(use.day)},{use.project.name},{use.service.name},{money_text(use.cents)}"
   })
 
-  bill = bill_of([grants.join("\n")], [charges.join("\n")], with_used_before)
-  Report.new(bill, @recent + 1, until: bill.last_day + @period)
+  steps = @steps().map(step => step.text()).join("\n")
+  bill = if @plan is none {
+    bill_of([grants.join("\n")], [charges.join("\n")], with_used_before)
+  } else {
+    bill_of([grants.join("\n")], [charges.join("\n")], with_used_before, [steps])
+  }
+
+  var whole = Report.new(bill, @recent + 1, until: bill.last_day + @period)
+  if @is_aside { whole.toggle_plan() }
+  whole
 }
 
 fn World.preview(self) -> Report {
@@ -102,10 +171,13 @@ fn Model.new(world: World) -> Model {
 
   days = min(world.recent + 1, last_day - uses[0].day + 1)
   expiries = [0, 1, 2].filter(at => model.left[at] > 0).map(at => world.gifts[at].expires())
-  end = max(expiries.max() else last_day, last_day) + days
+  steps = if world.is_aside { [] } else { world.steps() }
+  end = ([last_day] + expiries + steps.map(step => (step.to() else step.from) + 1)).max() else 0
   var owed = Map<(Name, Name), Int>()  // This is in cents times `days`.
-  for day in last_day + 1..=max(end, model.period_end) {
+  for day in last_day + 1..=max(end + days, model.period_end) {
     for project in Name.all.filter(name => not world.excluded.has(name)) {
+      own = steps.filter(step => step.project == project)
+      if own.any(step => step.kind is :close and step.from <= day) { continue }
       for service in Name.all {
         edit due = owed.get_or_insert((project, service), 0)
         due += uses
@@ -113,7 +185,10 @@ fn Model.new(world: World) -> Model {
             use => use.day > last_day - days and (use.project, use.service) == (project, service)
           )
           .sum(use => use.cents)
-        model.pay(:projected, day, project, service, due / days)
+        daily = own.first_where(step => step.service == service and step.is_daily_on(day))
+        fees = own.filter(step => step.service == service and step.is_fee_on(day))
+        cents = (daily?.cents else due / days) + fees.sum(fee => fee.cents)
+        model.pay(:projected, day, project, service, cents)
         due %= days
       }
     }
@@ -283,10 +358,62 @@ test "the period changes no actual figure, no cash date and nothing that expires
   expect one.unused_without_preview() == other.unused_without_preview()
 }
 
-test "whatever is in use is given a date" (world: World) {
-  for row in world.preview().rows() {
+test "unless a plan applies, whatever is in use is given a date" (world: World) {
+  for row in World { ..world, is_aside: true }.preview().rows() {
     if row.cash_date is some(date) {
       expect date.is_in_use == ((date.since else date.begins) is not none)
+    }
+  }
+}
+
+// Describes a report's charges by their names, since a plan's names move the others' positions.
+fn Report.charges(self, basis: Basis) -> List<(Text, Text, Day, Day, Cents, List<ledger.Credit>)> {
+  @ledger(basis).splits.map(split => {
+    charge = split.charge
+    names = (@bill.projects[charge.item.project], @bill.services[charge.item.service])
+    (names.0, names.1, charge.first_day, charge.last_day, split.cash, split.credits)
+  })
+}
+
+test "a plan changes no actual charge, and none that's projected before its earliest date" (
+  world: World,
+  steps: [Step?; 6],
+) {
+  planned = World { ..world, plan: steps, is_aside: false }
+  unplanned = World { ..world, plan: none }
+  expect planned.preview().charges(:actual) == unplanned.preview().charges(:actual)
+  earliest = planned.steps().map(step => step.from).min() else return
+  period = Period.of(earliest - 1 - planned.report().bill.last_day) else return
+  expect World { ..planned, period }.preview().charges(:projected)
+    == World { ..unplanned, period }.preview().charges(:projected)
+}
+
+test "setting the plan aside gives the charges of no plan, and bringing it back undoes that" (
+  world: World,
+  steps: [Step?; 6],
+) {
+  planned = World { ..world, plan: steps, is_aside: false }.preview()
+  var shown = copy planned
+  shown.toggle_plan()
+  unplanned = World { ..world, plan: none }.preview()
+  expect shown.charges(:projected) == unplanned.charges(:projected)
+  expect shown.unused_without_preview() == unplanned.unused_without_preview()
+  shown.toggle_plan()
+  expect shown.rows() == planned.rows()
+}
+
+test "a stretch has one daily rate, and a day with a fee stands alone" (
+  world: World,
+  drawn: [Step?; 6],
+) {
+  planned = World { ..world, plan: drawn, is_aside: false }
+  for (project, service, first_day, last_day, _, _) in planned.preview().charges(:projected) {
+    for step in planned.steps() {
+      if step.project.name != project or step.service.name != service { continue }
+      for day in first_day..=last_day {
+        expect step.is_daily_on(day) == step.is_daily_on(first_day)
+        if step.is_fee_on(day) { expect first_day == last_day }
+      }
     }
   }
 }
