@@ -21,22 +21,23 @@ pub type App {
   pub readonly page: Frozen<Page>,
   pub is_showing_help: Bool = false,
 }
-  // The page is never left over from another place, or another preview.
+  // The page is never left over from another place or preview, or from before the plan was toggled.
   claim @report.is_page(@page, @place.scope, @place.listing)
 
   // A scope is never grouped by what it has only one of, so its rows always divide it.
   claim can_be_shown(@place) and every place in @trail { can_be_shown(place) }
 
-  // No key changes the bill, the usage that's carried forward or the period.
+  // No key changes the bill, its plan, the recent usage or the period.
   claim every method {
     identical(@report.bill, old @report.bill)
-      and identical(@report.usage, old @report.usage)
+      and identical(@report.recent, old @report.recent)
       and @report.period_end == old @report.period_end
   }
 
 pub fn App.new(take bill: Bill, recent_days: DayCount, until: Day? = none) -> App {
   // It shows the whole of this bill, and projects from and to the days that were asked for.
   claim identical(result.report.bill, old bill) and not result.report.is_preview()
+  claim result.report.plan_applies == result.report.bill.has_plan
   claim result.report.usage.days
     == min(recent_days, result.report.bill.last_day - result.report.bill.first_day + 1)
   claim result.report.period_end == (until else period.usual_end(result.report.bill.last_day))
@@ -110,5 +111,12 @@ pub fn App.preview_without(edit self, take projects: Set<Size>) {
   claim identical(@report.excluded, old projects) and @place == old @place
 
   @report.preview_without(projects)
+  @page = Frozen.of(@report.page(@place.scope, @place.listing))
+}
+
+// Sets the plan aside, or brings it back.
+pub fn App.toggle_plan(edit self) {
+  if not @report.bill.has_plan { return }
+  @report.toggle_plan()
   @page = Frozen.of(@report.page(@place.scope, @place.listing))
 }

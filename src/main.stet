@@ -1,4 +1,4 @@
-// credits GRANTS CHARGES [--recent DAYS] [--until DATE]
+// credits GRANTS CHARGES [--recent DAYS] [--until DATE] [--plan FILE]
 //
 // Loads a charity's grants and charges, and shows them until the user quits. It saves nothing.
 import cli
@@ -21,10 +21,16 @@ data Options {
   charges: cli.File,  // a CSV file with the columns date, project, service, amount
   recent: DayCount = 30,  // project the average use of the bill's last DAYS days
   until: time.Date?,  // add up projected amounts to DATE, and not to a year after the bill's end
+  // a CSV file of known changes, with the columns change, project, service, amount, from, to
+  plan: cli.File?,
 }
 
 Options is cli.Cli {
-  grants as "GRANTS", charges as "CHARGES", recent as "--recent DAYS", until as "--until DATE"
+  grants as "GRANTS",
+  charges as "CHARGES",
+  recent as "--recent DAYS",
+  until as "--until DATE",
+  plan as "--plan FILE"
 }
 
 // How long the program has to finish after a signal such as SIGTERM.
@@ -48,7 +54,10 @@ fn load_bill(options: Options) -> Bill {
     fail CantLoad.at(options.grants.path(), mistake)
   }
 
-  Bill.new(grants, charges, none)
+  plan_file = options.plan else return Bill.new(grants, charges, none)
+  plan = load(plan_file.path(), input.read_plan)
+  input.check_closes(plan, charges) catch mistake { fail CantLoad.at(plan_file.path(), mistake) }
+  Bill.new(grants, charges, plan)
 }
 
 // Takes over the terminal, runs the view until it ends, and then puts the terminal back.

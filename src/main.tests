@@ -2,7 +2,7 @@
 import sockets { FakeSignals }
 import system { FakeDisk, FakeEnv, FakeLog, FakeStdin, FakeStdout }
 import unix { FakeTerminal }
-import ./fixtures { december, with_used_before }
+import ./fixtures { december, plan_columns, with_used_before }
 
 fn disk_with_bill() -> FakeDisk {
   var disk = FakeDisk.new()
@@ -124,4 +124,63 @@ test "--until is refused unless it's a date" {
   Env.arguments.extend(["--until", each("2027-02-30", "2027-02", "10000-01-01", "soon", "")])
   expect main() == 2 and Stdout.out.is_empty()
   expect Log.lines.any(line => line.contains("--until") and line.contains("date"))
+}
+
+fn write_plan(rows: Str) {
+  write_december_bill("Gift,1,1000.00,2026-12-01,2027-11-30,web,")
+  Fs.files["plan.csv"] = concat([plan_columns, "\n", rows])
+  Env.arguments.extend(["--plan", "plan.csv"])
+}
+
+test "--plan changes the forecast" {
+  run_as_written()
+  write_plan("daily,App,web,20.00,2027-02-01,")
+  Stdin.after(1s, "q")
+  expect main() == 0 and Stdout.out.contains("~2027-02-14")
+}
+
+test "a wrong row of the plan is reported with its file and line" {
+  run_as_written()
+  write_plan(
+    each(
+      "weekly,Site,web,1.00,2027-01-01,2027-06-30",
+      "daily,Site,,1.00,2027-01-01,",
+      "daily,Site,web,-1.00,2027-01-01,",
+      "daily,Site,web,1.00,2027-02-01,2027-01-31",
+      "once,Site,web,1.00,2027-01-01,2027-01-02",
+      "monthly,Site,web,1.00,2027-01-01,",
+      "monthly,Site,web,1.00,2027-01-01,2037-01-01",
+      "close,Site,web,,2027-01-01,",
+      "close,Stie,,,2027-01-01,",
+    )
+  )
+  expect main() == 1 and Stdout.out.is_empty()
+  expect Log.lines[0].starts_with(`credits: "plan.csv", line 2: `)
+}
+
+const january = "daily,Site,web,1.00,2027-01-01,2027-01-31"
+
+test "of two daily rows that share a day, the later is reported" {
+  run_as_written()
+  write_plan("{january}\ndaily,SITE,web,2.00,2027-01-31,")
+  expect main() == 1 and Log.lines[0].starts_with(`credits: "plan.csv", line 3: an earlier daily`)
+}
+
+test "a plan loads with no rows, with 120 fees, and with daily rows that only touch" {
+  run_as_written()
+  write_plan(
+    each<Text>(
+      "",
+      "monthly,Site,web,1.00,2027-01-01,2036-12-31",
+      "{january}\ndaily,SITE,web,2.00,2027-02-01,",
+    )
+  )
+  Stdin.after(1s, "q")
+  expect main() == 0
+}
+
+test "a plan that's missing is named" {
+  run_as_written()
+  Env.arguments.extend(["--plan", "plan.csv"])
+  expect main() == 1 and Log.lines == [`credits: "plan.csv": no such file or folder`]
 }

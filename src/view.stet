@@ -23,6 +23,7 @@ const help = """
   c                        list each charge, and what paid it
   x                        preview without this project, or put it back
   u                        put every project back
+  w                        set the plan aside, or bring it back
   q                        quit
 
   ~ marks what's projected. It's never part of an actual total.
@@ -70,6 +71,7 @@ fn handle_keys(edit app: App) {
   if ui.is_pressed(:char('c')) { app.list(:charges) }
   if ui.is_pressed(:char('x')) { app.toggle_project() }
   if ui.is_pressed(:char('u')) { app.preview_without(Set()) }
+  if ui.is_pressed(:char('w')) { app.toggle_plan() }
   if ui.is_pressed(:char('?')) { app.is_showing_help = true }
   if ui.is_pressed(:char('q')) { ui.quit() }
 }
@@ -89,12 +91,14 @@ fn key_hints(app: App) -> Text {
     none => ""
   }
 
-  "Enter open  Esc back  p s g group  c charges  {toggle}? help  q quit"
+  plan = if app.report.bill.has_plan { "w plan  " } else { "" }
+  "Enter open  Esc back  p s g group  c charges  {toggle}{plan}? help  q quit"
 }
 
 fn heading(app: App, width: Size) {
   ui.row(gap: 2, () => {
     ui.label("When the Credits Run Out", style: bold, width: :fill)
+    if app.report.bill.has_plan { plan_status(app.report) }
     ui.label("Actual to {date(:actual, app.report.bill.last_day).text}")
   })
 
@@ -116,6 +120,17 @@ fn heading(app: App, width: Size) {
   }
 
   for runs in prose.wrap([legend], width) + prose.wrap(unused, width) { line(runs) }
+}
+
+// It shares the title's line, since the smallest screen has none to spare.
+fn plan_status(shown: Report) {
+  status = if shown.plan_applies {
+    plain("Plan applies")
+  } else {
+    figures.warning("Plan set aside")
+  }
+
+  ui.label(status.text, style: status.style)
 }
 
 // It keeps to one line, so that the smallest screen still has room for a row.

@@ -433,7 +433,7 @@ test "? shows the help, which takes the keys until it's closed" {
   expect screen_after(each("?x?", "?g\x1b")) == screen_after("")
 }
 
-const steps = [down, "\x1b[A", "\x1b[F", "\x1b[H", "\r", back, "p", "s", "g", "c", "x", "u"]
+const steps = [down, "\x1b[A", "\x1b[F", "\x1b[H", "\r", back, "p", "s", "g", "c", "x", "u", "w"]
 
 // Its actual amounts are all whole, and the dates in its files all end in 1 or 7. So a figure that
 // isn't like that can only be projected.
@@ -606,7 +606,13 @@ test "whatever is pressed, another projection changes no amount that's unmarked"
 }
 
 // Its amounts are long, and a row has more payers than its description has room for.
-fn wordy_bill() -> Bill {
+fn wordy_bill(has_plan: Bool) -> Bill {
+  plan = [
+    "daily,Shop,web,12345.67,2027-01-01,",
+    "monthly,Shop,web,23456.78,2027-01-18,2027-12-31",
+    "once,Launch,video,34567.89,2027-03-01,",
+    "close,Blog,,,2027-01-01,",
+  ]
   bill_of(
     [
       "Past,0,15555.55,2026-01-01,2027-01-01,mail",
@@ -622,6 +628,7 @@ fn wordy_bill() -> Bill {
       "2027-01-17,Shop,web,6123.47",
       "2027-01-17,Shop,dns,1123.61",
     ],
+    plan: if has_plan { plan } else { none },
   )
 }
 
@@ -632,7 +639,7 @@ test "whatever is pressed, no number is cut short anywhere on the screen" (
   width: Width,
   height: Height,
 ) {
-  var app = App.new(wordy_bill(), 30), session = ui.Session.new((width, height))
+  var app = App.new(wordy_bill(each(false, true)), 30), session = ui.Session.new((width, height))
   for choice in choices {
     session.send_keys(steps[choice % steps.size])
     frame = session.render((edit provider) => with ui.View = edit provider { show(edit app) })
@@ -648,13 +655,103 @@ test "whatever is pressed, on a screen of any size, the warning leaves room for 
   width: Width,
   height: Height,
 ) {
-  var app = App.new(wordy_bill(), 30)
+  has_plan = each(false, true)
+  var app = App.new(wordy_bill(has_plan), 30)
   var session = ui.Session.new(each((40, 16), (40, 21), (width, height)))
   for choice in choices {
     session.send_keys(steps[choice % steps.size])
     frame = session.render((edit provider) => with ui.View = edit provider { show(edit app) })
     expect frame.text().contains("Credit may be overstated for 1 grant ")
+    status = if app.report.plan_applies { "Plan applies" } else { "Plan set aside" }
+    expect frame.text().contains(status) == has_plan
     has_rows = app.page.rows.size + app.page.entries.size > 0
     expect ui.highlighted_text(frame).is_blank() != has_rows
   }
+}
+
+const gift = "Gift,1,1000.00,2026-12-01,2027-11-30,web"
+
+fn planned_bill(plan: [Str]?, charges: [Text] = december()) -> Bill {
+  bill_of([gift], [charges.join("\n")], plan: plan)
+}
+
+fn planned_screen(keys: Str, plan: [Str], until: Str? = none) -> Text {
+  frame_after(keys, planned_bill(plan), until).text()
+}
+
+// A project pays for web on these days of December 2026.
+fn web_charges(project: Str, amount: Str, from: Int = 1, to: Int = 31) -> List<Text> {
+  List.filled_by(to - from + 1, at => "2026-12-{(from + at).zero_pad(2)},{project},web,{amount}")
+}
+
+test "a daily amount replaces a new project's average, until w sets the plan aside" {
+  charges = web_charges("Site", "1.00") + web_charges("New", "30.00", from: 27)
+  bill = planned_bill(["daily,New,web,30.00,2027-01-01,"], charges)
+  planned = frame_after("", bill).text()
+  expect row(planned, "New") == "New 150.00 0.00 ~793.00 ~10,157.00 ~2027-01-27"
+  expect row(planned, "Site") == "Site 31.00 0.00 ~26.00 ~339.00 ~2027-01-27"
+  for frame in [
+    frame_after("w", bill),
+    frame_after("", planned_bill(none, charges)),
+    frame_after("", planned_bill([], charges)),
+  ] {
+    expect row(frame.text(), "New") == "New 150.00 0.00 ~683.00 ~1,142.00 ~2027-05-17"
+  }
+
+  expect frame_after("ww", bill).text() == planned
+}
+
+test "a yearly fee stays in the average too, until a daily row replaces that" {
+  charges = web_charges("Site", "1.00") + ["2026-12-15,Site,web,300.00"]
+  yearly = "yearly,Site,web,300.00,2026-12-15,2030-12-31"
+  both = frame_after("", planned_bill([yearly, "daily,Site,web,1.00,2026-12-01,"], charges)).text()
+  expect row(both, "Site") == "Site 331.00 0.00 ~334.00 ~331.00 ~2027-12-01"
+  expect both.contains("Still to expire unused: ~335.00")
+  expect row(frame_after("", planned_bill([yearly], charges)).text(), "Site")
+    == "Site 331.00 0.00 ~669.00 ~3,646.00 ~2027-03-02"
+}
+
+test "on other days, the average charges the cents that it would with no plan" {
+  charges: List<Text> = ["2026-12-29,Site,web,1.00", "2026-12-31,Site,web,0.00"]
+  bill = planned_bill(["daily,Site,web,5.00,2027-01-02,2027-01-02"], charges)
+  (until, credit) = each(("01", "0.33"), ("02", "5.33"), ("03", "5.67"), ("04", "6.00"))
+  expect row(frame_after("", bill, "2027-01-{until}").text(), "Site")
+    == "Site 1.00 0.00 ~{credit} ~0.00 ~2027-12-01"
+}
+
+const launch = "daily,App,web,20.00,2027-02-01,"
+
+test "a project that only the plan names has a row, and can be excluded" {
+  screen = planned_screen("", [launch])
+  expect row(screen, "App") == "App 0.00 0.00 ~260.00 ~6,420.00 ~2027-02-14"
+  expect row(screen, "Site") == "Site 310.00 0.00 ~430.00 ~3,220.00 ~2027-02-13"
+  expect row(planned_screen("x", [launch]), "Site")
+    == "Site 310.00 0.00 ~690.00 ~2,960.00 ~2027-03-11 ~+26 days"
+  expect row(planned_screen("xuw", [launch]), "App") == "App 0.00 0.00 ~0.00 ~0.00 no recent use"
+}
+
+test "w keeps the page and the preview" {
+  screen = planned_screen("x{down}\rw", [launch])
+  expect screen.contains("All › Site, by service") and screen.contains("without App")
+  expect row(screen, "web") == "web 310.00 0.00 ~690.00 ~2,960.00 ~2027-03-11 same"
+}
+
+test "a planned fee gives its row a date beyond the period and every grant" {
+  plan = ["yearly,Site,dns,15.00,2028-02-29,2032-02-29"]
+  (until, cash) =
+    each<(Str?, Str)>((none, "~0.00"), ("2032-02-28", "~60.00"), ("2032-02-29", "~75.00"))
+  expect row(planned_screen("s", plan, until), "dns") == "dns 0.00 0.00 ~0.00 {cash} ~2028-02-29"
+  listed = planned_screen("s\rc", plan, "2032-02-28").lines().map(text => text.first_bytes(11))
+  expect listed.filter(text => text.starts_with("~20"))
+    == ["~2028-02-29", "~2029-02-28", "~2030-02-28", "~2031-02-28"]
+}
+
+test "every page says whether the plan applies, and with no plan w does nothing" {
+  keys = each("", "s", "g", "c", "x", "\r", "\r\r\r\r")
+  expect planned_screen(keys, []).contains("Plan applies")
+  aside = planned_screen("{keys}w", [launch])
+  expect aside.contains("Plan set aside") and not aside.contains("Plan applies")
+  expect aside.contains("w plan  ? help  q quit")
+  expect screen_after("{keys}w") == screen_after(keys)
+  expect not screen_after(keys).lower_ascii().contains("plan")
 }
