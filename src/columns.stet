@@ -99,7 +99,7 @@ pub fn cell(field: Field, row: Row, bill: Bill) -> Run {
       some(:used_up_before_bill) => money(:actual, 0)
       none => plain("")
     }
-    :cash_from => cash_from(row.cash_date)
+    :cash_from => cash_from(row.cash_date, row.is_ended_by_plan)
     :moves => if row.cash_date is some(previewed) {
       movement(row.baseline, previewed)
     } else {
@@ -108,13 +108,14 @@ pub fn cell(field: Field, row: Row, bill: Bill) -> Run {
   }
 }
 
-pub fn cash_from(unless_excluded: CashDate?) -> Run {
+pub fn cash_from(unless_excluded: CashDate?, is_ended_by_plan: Bool = false) -> Run {
   cash_date = unless_excluded else return figures.preview("excluded")
   match (cash_date.since, cash_date.begins) {
     (none, some(day)) => date(:projected, day)
     (some(_), some(day)) => figures.warning("{date(:projected, day).text}, some now")
     (some(day), none) => figures.warning("since {date(:actual, day).text}")
     _ if cash_date.is_in_use => figures.marked(:projected, "never")
+    _ if is_ended_by_plan => figures.aside("none planned")
     else => figures.aside("no recent use")
   }
 }

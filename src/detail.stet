@@ -41,11 +41,13 @@ pub fn of_charge(entry: Entry, report: Report) -> List<Sentence> {
 
   project = report.bill.projects[charge.item.project]
   service = report.bill.services[charge.item.service]
+  cash_from =
+    columns.cash_from(report.cash_date_of(charge.item), report.is_ended_by_plan(charge.item))
   [
     [plain("{project} › {service}: {entry.basis.name} charge for ")] + days,
     [money(entry.basis, charge.amount), plain(" = ")]
       + payments(entry.basis, Payer.of_split(split), " + ", report.bill),
-    [plain("Costs cash: "), columns.cash_from(report.cash_date_of(charge.item))],
+    [plain("Costs cash: "), cash_from],
   ]
 }
 
@@ -69,7 +71,8 @@ fn payments(basis: Basis, paid: [(Payer, Cents)], separator: Str, bill: Bill) ->
 
 fn about_cash_date(row: Row) -> List<Sentence> {
   if row.cash_date != row.baseline {
-    return [[plain("Costs cash, without the preview: "), columns.cash_from(row.baseline)]]
+    cash_from = columns.cash_from(row.baseline, row.is_ended_by_plan)
+    return [[plain("Costs cash, without the preview: "), cash_from]]
   }
 
   since = row.baseline.since else return []

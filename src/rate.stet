@@ -19,6 +19,8 @@ pub fn Pace.cost(self, first_day: Day, last_day: Day) -> Cents {
   @cost_through(last_day) - @cost_through(first_day - 1)
 }
 
+pub fn Pace.has_any_cost(self) -> Bool { @cost_through(last_calendar_day) > 0 }
+
 // The first day through which the cost comes to `total`.
 fn Pace.day_reaching(self, total: Int) -> Day { @after + (total * @days).ceil_div(@amount) }
 

@@ -19,6 +19,8 @@ pub data Row {
   cash_date: CashDate?,
   // The date with every project, which a preview is compared with.
   baseline: CashDate,
+  // Whether it has recent use, which the plan leaves with no projected charge.
+  is_ended_by_plan: Bool,
   // What becomes of the whole grant, if the scope is within one.
   fate: Fate?,
 }
@@ -416,6 +418,19 @@ pub fn Report.cash_date_of(self, item: Item) -> CashDate? {
   if @excludes(item.project) { none } else { @outlook.cash_dates.of_item(item) }
 }
 
+pub fn Report.is_ended_by_plan(self, item: Item) -> Bool {
+  @plan_applies
+    and not @baseline.cash_dates.of_item(item).is_in_use
+    and @is_in_use_without_plan(Scope { project: item.project, service: item.service })
+}
+
+// An average may come to nothing before the calendar ends, and that isn't the plan's doing.
+fn Report.is_in_use_without_plan(self, scope: Scope) -> Bool {
+  @recent.rates.any(rate => {
+    scope.has_item(rate.item, @bill.actual.grants) and rate.average.has_any_cost()
+  })
+}
+
 fn Report.row(self, scope: Scope) -> Row {
   claim result.scope == scope and @is_row(result)
 
@@ -446,6 +461,7 @@ fn Report.row(self, scope: Scope) -> Row {
     projected: @budget.summary.totals(scope),
     cash_date: if is_excluded { none } else { shown },
     baseline,
+    is_ended_by_plan: @plan_applies and not baseline.is_in_use and @is_in_use_without_plan(scope),
     fate: scope.grant().map(at => @outlook.fates[at]),
   }
 }

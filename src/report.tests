@@ -264,6 +264,7 @@ test "every row agrees with the model" (world: World) {
   shown = world.preview()
   model = Model.new(world)
   whole = Model.new(World { ..world, excluded: [none, none] })
+  unplanned = Model.new(World { ..world, excluded: [none, none], plan: none })
   for row in shown.rows() {
     for basis in Basis.all {
       totals = row.totals(basis)
@@ -278,6 +279,9 @@ test "every row agrees with the model" (world: World) {
     var date = cash_date_of(model.cents_in(row.scope, shown.bill))
     if date.since is not none { date.since = baseline.since }
     expect row.baseline == baseline and (row.cash_date else CashDate {}) == date
+    expect row.is_ended_by_plan
+      == (cash_date_of(unplanned.cents_in(row.scope, shown.bill)).is_in_use
+        and not baseline.is_in_use)
     expect row.fate == row.scope.grant().map(grant => model.fate(gift_of(grant, shown.bill)))
   }
 }

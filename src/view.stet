@@ -35,7 +35,9 @@ const help = """
   ~DATE            credit covers the row until the day before
   ~DATE, some now  part of it costs cash already, and more will then
   since DATE       it costs cash already
+  ~never           its projected charges end before any costs cash
   no recent use    there's nothing to project
+  none planned     it has recent use, but the plan leaves it no charge
   """
 
 const bold = Style { bold: true }

@@ -755,3 +755,33 @@ test "every page says whether the plan applies, and with no plan w does nothing"
   expect screen_after("{keys}w") == screen_after(keys)
   expect not screen_after(keys).lower_ascii().contains("plan")
 }
+
+fn closed_screen(keys: Str, from: Str) -> Text {
+  charges = web_charges("Site", "1.00") + web_charges("Old", "30.00", to: 21)
+  plan = ["close,Old,,,{from},", "once,Old,web,99.00,2027-02-01,"]
+  frame_after(keys, planned_bill([plan.join("\n")], charges)).text()
+}
+
+test "a project that has closed has none planned, whatever other rows say" {
+  screen = closed_screen("", "2026-12-22")
+  expect row(screen, "Old") == "Old 630.00 0.00 ~0.00 ~0.00 none planned"
+  expect row(screen, "Site") == "Site 31.00 0.00 ~334.00 ~31.00 ~2027-12-01"
+  expect screen.contains("Still to expire unused: ~5.00")
+  expect row(closed_screen("g\r", "2026-12-22"), "Old").ends_with("none planned")
+  expect closed_screen("x", "2026-12-22").contains("without the preview: none planned")
+  charges = closed_screen("\r\rc", "2026-12-22")
+  expect charges.contains("Costs cash: none planned")
+  expect row(charges, "2026-12-21").contains("none planned")
+}
+
+test "a project that closes before it costs cash never does" {
+  screen = closed_screen("", "2027-01-06")
+  expect row(screen, "Old") == "Old 630.00 0.00 ~100.00 ~0.00 ~never"
+  expect row(screen, "Site").ends_with("~2027-08-28")
+}
+
+test "a use with nothing to carry forward doesn't say that the plan ended it" {
+  expect row(planned_screen("", ["once,App,web,1,2026-12-31,"]), "App").ends_with("no recent use")
+  last = bill_of([], ["9999-12-31,Site,web,1"], plan: ["once,Site,web,1,9999-12-31,"])
+  expect row(frame_after("", last).text(), "Site").ends_with("no recent use")
+}
