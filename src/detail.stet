@@ -7,6 +7,7 @@ import ./figures { date, money, plain }
 import ./ledger { Basis, Cents, Grant }
 import ./prose { Sentence, on_one_line }
 import ./report { Entry, Report, Row }
+import ./schedule { Terms }
 import ./scope { Grouping, Payer }
 import ./summary { Totals }
 
@@ -17,7 +18,14 @@ pub fn of_chosen_row(row: Row, grouping: Grouping, bill: Bill) -> List<Sentence>
   // A grant's terms begin with its name already.
   if grouping is :grant and row.scope.grant() is not none { return sentences }
   name = row.scope.name(grouping, bill) else panic("a row is one of its grouping")
-  [[Run { text: on_one_line(name), style: Style { bold: true } }]] + sentences
+  var title: Sentence = [Run { text: on_one_line(name), style: Style { bold: true } }]
+
+  // It shares the name's line, since a grant's description has none to spare.
+  if grouping is not :grant and not row.scope.is_billed(bill) {
+    title.push(figures.warning(": only in the plan"))
+  }
+
+  [title] + sentences
 }
 
 pub fn of_row(row: Row, bill: Bill) -> List<Sentence> {
@@ -48,7 +56,14 @@ pub fn of_charge(entry: Entry, report: Report) -> List<Sentence> {
     [money(entry.basis, charge.amount), plain(" = ")]
       + payments(entry.basis, Payer.of_split(split), " + ", report.bill),
     [plain("Costs cash: "), cash_from],
-  ]
+  ] + if entry.basis is :projected { about_plan(report.terms_of(charge)) } else { [] }
+}
+
+fn about_plan(terms: Terms) -> List<Sentence> {
+  daily = terms.daily.map(amount => "sets {money(:projected, amount).text} a day")
+  fees = terms.fees.map(amount => "adds {money(:projected, amount).text} in fees")
+  changes = [daily, fees].filter_map(change => change)
+  if changes.is_empty() { [] } else { [[plain("The plan {changes.join(" and ")}.")]] }
 }
 
 fn payers(totals: Totals, bill: Bill) -> Sentence {

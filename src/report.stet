@@ -4,10 +4,11 @@ import ./cash_dates { CashDate, CashDates, date_of, is_date_of, is_no_sooner }
 import ./daily { Scenario, balances, is_projection }
 import ./fates { Fate, is_fate_of }
 import ./forecast { Usage, is_usage_of, scenario_of }
-import ./ledger { Basis, Cents, Day, Item, Ledger, Split, paid_by }
+import ./ledger { Basis, Cents, Charge, Day, Item, Ledger, Split, paid_by }
 import ./period
 import ./proofs/preview
 import ./rate { DayCount }
+import ./schedule { Terms }
 import ./scope { Grouping, Scope, is_divided_into, is_listed_in }
 import ./summary { Summary, Totals, are_totals_of }
 
@@ -404,6 +405,12 @@ pub fn Report.split(self, entry: Entry) -> read Split {
   claim result == @splits(entry.basis)[entry.at]
 
   @ledger(entry.basis).splits[entry.at]
+}
+
+// Returns what the plan says of each day of a projected charge.
+pub fn Report.terms_of(self, charge: Charge) -> Terms {
+  rate = @usage.rates.first_where(each => each.item == charge.item) else panic("it was projected")
+  rate.span_on(charge.first_day).terms
 }
 
 // Returns none if the item's project is excluded.

@@ -76,6 +76,11 @@ pub fn Scope.has_split(self, split: Split, grants: [Grant]) -> Bool {
     and (@payer is none or Payer.of_split(split).any(((payer, _)) => @payer == payer))
 }
 
+// Whether the bill has a charge for the scope's project and service, whoever could pay it.
+pub fn Scope.is_billed(self, bill: Bill) -> Bool {
+  bill.charged.any(item => Scope { ..self, payer: none }.has_item(item, bill.actual.grants))
+}
+
 pub fn Scope.is_within_one(self, grouping: Grouping) -> Bool {
   match grouping {
     :project => @project is not none

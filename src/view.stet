@@ -30,7 +30,7 @@ const help = """
   Projected credit, cash, paid and charges stop at the heading's date.
   Cash dates, "Date moves", the day that a grant is used up and what
   expires unused don't stop there, and may be beyond it.
-
+  A name that's "only in the plan" has no charge in the bill.
   Under "Costs cash from":
   ~DATE            credit covers the row until the day before
   ~DATE, some now  part of it costs cash already, and more will then

@@ -450,6 +450,7 @@ fn round_bill() -> Bill {
       "2027-01-07,Shop,mail,2",
       "2027-01-07,Shop,dns,1",
     ],
+    plan: ["daily,App,mail,0.15,2027-01-09,", "once,App,mail,0.25,2027-01-12,"],
   )
 }
 
@@ -487,6 +488,7 @@ fn uneven_bill() -> Bill {
       "2027-01-07,Shop,mail,2.29",
       "2027-01-07,Shop,dns,1.61",
     ],
+    plan: ["daily,Shop,mail,1.37,2027-01-08,", "once,Blog,web,7.77,2027-01-08,"],
   )
 }
 
@@ -784,4 +786,70 @@ test "a use with nothing to carry forward doesn't say that the plan ended it" {
   expect row(planned_screen("", ["once,App,web,1,2026-12-31,"]), "App").ends_with("no recent use")
   last = bill_of([], ["9999-12-31,Site,web,1"], plan: ["once,Site,web,1,9999-12-31,"])
   expect row(frame_after("", last).text(), "Site").ends_with("no recent use")
+}
+
+test "a project or a service that only the plan names says so, even with the plan aside" {
+  plan = ["daily,App,web,20.00,2027-02-01,", "once,Site,dns,1,2027-02-01,"]
+  aside = each("", "w")
+  (keys, title) = each<(Text, Text)>(
+    ("", "App: only in the plan"),
+    (down, "Site"),
+    ("s", "dns: only in the plan"),
+    ("s{down}", "web"),
+    ("g\r", "App: only in the plan"),
+    ("{down}\r", "dns: only in the plan"),
+    ("\r\r\x1b[F", "Cash"),
+  )
+  expect described(planned_screen(aside + keys, plan)).starts_with("{title}\n")
+}
+
+test "a name of 60 columns leaves room to say that it's only in the plan" {
+  name = "n".repeat(60)
+  bill = bill_of([june_gift], [december().join("\n")], plan: ["once,{name},web,1,2027-02-01,"])
+  expect described(frame_after(each("", "g\r"), bill).text())
+    .starts_with("{name}: only in the plan\n")
+}
+
+test "a grant's service has no charges until the bill has one" {
+  bill = bill_of(["{gift};dns"], [december().join("\n")], plan: ["once,Site,dns,1,2027-02-01,"])
+  expect frame_after("g", bill).text().contains("It may pay for dns (no charges), web.")
+}
+
+const monthly_fee = "monthly,Site,web,100.00,2026-12-31,2027-04-30"
+
+test "each day with a fee is listed alone, and its description speaks of the plan" {
+  expect row(planned_screen("", [monthly_fee]), "Site")
+    == "Site 310.00 0.00 ~690.00 ~3,360.00 ~2027-02-28"
+  (presses, day, paid) = each(
+    (2, "~2027-01-31", "1. Gift ~110.00"),
+    (4, "~2027-02-28", "1. Gift ~10.00 + Cash ~100.00"),
+    (6, "~2027-03-31", "Cash ~110.00"),
+    (8, "~2027-04-30", "Cash ~110.00"),
+  )
+  screen = planned_screen("c{down.repeat(presses)}", [monthly_fee])
+  expect row(screen, day).starts_with("{day} 1 Site web ~110.00 ")
+  expect described(screen).lines() == [
+    "Site › web: projected charge for {day}",
+    "~110.00 = {paid}",
+    "Costs cash: ~2027-02-28",
+    "The plan adds ~100.00 in fees.",
+  ]
+}
+
+test "a charge that the plan didn't change doesn't speak of it" {
+  expect row(planned_screen("c", [monthly_fee]), "2026-12-31").contains(" web 10.00 ")
+  keys = each<Text>("c", "c{down}", "c{down}{down}w")
+  expect not described(planned_screen(keys, [monthly_fee])).contains("plan")
+}
+
+test "a charge's description says if the plan set its daily amount" {
+  plan = [monthly_fee, "daily,Site,web,2,2027-01-01,", "once,Site,web,3,2027-01-31,"]
+  expect described(planned_screen("c{down}", plan)).contains("The plan sets ~2.00 a day.")
+  expect described(planned_screen("c{down}{down}", plan))
+    .contains("The plan sets ~2.00 a day and adds ~103.00 in fees.")
+}
+
+test "the help gives the plan's key and its wordings" {
+  words = each("set the plan aside", "~never", "none planned", "only in the plan")
+  expect planned_screen("?", []).contains(words)
 }
