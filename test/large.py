@@ -2,7 +2,7 @@
 """Types into the built program, PROGRAM, with a bill far larger than a charity's.
 
 It has a million charges, 2,000 items and 42 grants. One never expires, and two began before the
-bill.
+bill. Its plan has 44,000 rows, and nearly a quarter of a million fees.
 """
 import datetime
 import fcntl
@@ -14,6 +14,7 @@ import termios
 import time
 
 PROJECTS, SERVICES, DAYS, GRANTS = 100, 20, 500, 40
+TRIAL_DAYS = 40_000
 FIRST_DAY = datetime.date(2026, 1, 1)
 
 
@@ -51,6 +52,20 @@ def write_charges():
     return total
 
 
+def write_plan():
+    """Each item has 120 fees, on days of its own. One has 40,000 daily rows, the latest first."""
+    with open("plan.csv", "w") as file:
+        file.write("change,project,service,amount,from,to\n")
+        for p in range(PROJECTS):
+            for s in range(SERVICES):
+                start = DAYS + p * SERVICES + s
+                file.write(f"monthly,Site {p:03},s{s},25.00,{day(start)},{day(start + 3640)}\n")
+                file.write(f"daily,Site {p:03},s{s},3.00,{day(start)},{day(start + 400)}\n")
+        for d in reversed(range(TRIAL_DAYS)):
+            file.write(f"daily,Trial,s1,{money(d % 900)},{day(DAYS + d)},{day(DAYS + d)}\n")
+        file.write(f"close,Site 001,,,{day(DAYS)},\n")
+
+
 def press(terminal, keys, expected):
     """Ctrl-L follows the keys, so that the whole screen is sent and not just what changed."""
     started, output = time.monotonic(), b""
@@ -63,7 +78,7 @@ def press(terminal, keys, expected):
     print(f"{keys!r}: {time.monotonic() - started:.2f} s")
 
 
-def browse(total, period_end, *options):
+def browse(total, last_listed, *options):
     child, terminal = pty.fork()
     if child == 0:
         fcntl.ioctl(0, termios.TIOCSWINSZ, struct.pack("HHHH", 40, 160, 0, 0))
@@ -71,10 +86,13 @@ def browse(total, period_end, *options):
 
     press(terminal, "", "Site 000")
     press(terminal, "x", "excluded")
+    if "--plan" in options:
+        press(terminal, "w", "Plan set aside")
+        press(terminal, "w", "none planned")
     press(terminal, "s", "Credit may be overstated for 1 grant ")
     press(terminal, "g", money(total))
     press(terminal, "c", "each charge")
-    press(terminal, "\x1b[F", f"~{period_end}")
+    press(terminal, "\x1b[F", f"~{last_listed}")
     os.write(terminal, b"q")
 
     # Read to the end, since it can't end while the terminal's buffer is full.
@@ -92,6 +110,9 @@ def main():
     total = write_charges()
     browse(total, "2028-05-15")
     browse(total, "9999-12-31", "--until", "9999-12-31")
+    write_plan()
+    browse(total, "2028-05-15", "--plan", "plan.csv")
+    browse(total, day(DAYS + TRIAL_DAYS - 1), "--plan", "plan.csv", "--until", "9999-12-31")
 
 
 main()
