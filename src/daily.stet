@@ -1,6 +1,6 @@
 // What a projection means: each day's charges are paid in turn, one day after another. It's all for
 // claims, and none of it runs. Keep it independent of forecast's code, which is proved against it.
-import ./ledger { Grant, Split, due_from, part_paid }
+import ./ledger { Charge, Grant, Split, due_from, part_paid }
 import ./plan { Change }
 import ./rate { Pace, Rate }
 
@@ -29,6 +29,10 @@ pub spec fn daily_amount_on(changes: [Change], day: Int) -> Int? {
   if changes[at] is :daily(daily) { daily.amount } else { none }
 }
 
+pub spec fn has_fee_on(changes: [Change], day: Int) -> Bool {
+  any change in changes { change is :fee(_, due) and due == day }
+}
+
 pub spec fn fees_on(changes: [Change], day: Int) -> Int {
   changes.sum(change => if change is :fee(amount, due) and due == day { amount } else { 0 })
 }
@@ -37,6 +41,9 @@ pub spec fn fees_on(changes: [Change], day: Int) -> Int {
 // day's fees once. It costs nothing once its project has closed.
 pub spec fn due_on(average: Pace, changes: [Change], day: Int) -> Int {
   opaque
+
+  claim result >= 0
+
   if is_closed_on(changes, day) { return 0 }
   usual = reached(average, day) - reached(average, day - 1)
   (daily_amount_on(changes, day) else usual) + fees_on(changes, day)
@@ -51,9 +58,21 @@ pub spec fn due_through(average: Pace, changes: [Change], day: Int) -> Int {
   due_through(average, changes, day - 1) + due_on(average, changes, day)
 }
 
-pub spec fn accrued(rate: Rate, day: Int) -> Int { due_through(rate.average, rate.changes, day) }
+pub spec fn accrued(rate: Rate, day: Int) -> Int {
+  opaque
+  due_through(rate.average, rate.changes, day)
+}
 
 pub spec fn cost_on(rate: Rate, day: Int) -> Int { accrued(rate, day) - accrued(rate, day - 1) }
+
+// The charge is for one day, or else its days have no fee and one daily rate.
+pub spec fn has_one_rate(charge: Charge, changes: [Change]) -> Bool {
+  opaque
+  charge.first_day == charge.last_day or every day in charge.first_day..charge.last_day + 1 {
+    not has_fee_on(changes, day)
+      and daily_amount_on(changes, day) == daily_amount_on(changes, charge.first_day)
+  }
+}
 
 pub spec fn able_on(grants: [Grant], rate: Rate, day: Int) -> [Bool] {
   grants.map(
@@ -114,6 +133,7 @@ pub spec fn is_paid_daily(split: Split, scenario: Scenario, turn: Int) -> Bool {
   charge.amount == accrued(rate, charge.last_day) - accrued(rate, charge.first_day - 1)
     and cost_on(rate, charge.first_day) > 0
     and cost_on(rate, charge.last_day) > 0
+    and has_one_rate(charge, rate.changes)
     and every payer in 0..scenario.grants.size + 1 {
       part = part_paid(payer, split, scenario.grants.size)
       if charge.first_day == charge.last_day {

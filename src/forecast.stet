@@ -26,7 +26,8 @@ spec fn used_after(day: Int, item: Item, splits: [Split]) -> Int {
   })
 }
 
-// Each item that cost anything in the bill's last days has one rate, which is what it cost then.
+// Each item that cost anything in the bill's last days has one rate, whose average is what it cost
+// then. So does each item in the plan.
 pub spec fn is_usage_of(usage: Usage, bill: Bill) -> Bool {
   start = bill.last_day - usage.days
   usage.rates.strictly_sorted((a, b) => comes_before(a.item, b.item))
@@ -39,6 +40,9 @@ pub spec fn is_usage_of(usage: Usage, bill: Bill) -> Bool {
       if used_after(start, item, bill.actual.splits) > 0 {
         any rate in usage.rates { rate.item == item }
       }
+    }
+    and every row in bill.plan {
+      row.service is none or any rate in usage.rates { row.item() == rate.item }
     }
     and outlasts_credit(usage.horizon, usage.days, bill)
 }
@@ -55,6 +59,7 @@ spec fn outlasts_credit(last_day: Int, days: Int, bill: Bill) -> Bool {
 pub fn recent_usage(bill: Bill, recent_days: DayCount) -> Usage {
   claim result.days == min(recent_days, bill.last_day - bill.first_day + 1)
   claim is_usage_of(result, bill)
+  claim every rate in result.rates { rate.changes.is_empty() }
 
   days: DayCount = min(recent_days, bill.last_day - bill.first_day + 1)
   var amounts = Map<Item, Cents>()
@@ -69,7 +74,15 @@ pub fn recent_usage(bill: Bill, recent_days: DayCount) -> Usage {
     }
   }
 
-  for row in bill.plan {
+  for at, row in bill.plan {
+    invariant every item: Item {
+      (amounts.get(item) else 0) == used_after(bill.last_day - days, item, bill.actual.splits)
+    }
+
+    invariant every seen in bill.plan[..at] {
+      if seen.item() is some(item) { amounts.has(item) }
+    }
+
     if row.item() is some(item) { _ = amounts.get_or_insert(item, 0) }
   }
 
@@ -92,9 +105,22 @@ fn horizon(bill: Bill, days: DayCount) -> Day {
   min(last_expiry + days, last_calendar_day)
 }
 
+pub spec fn is_under(usage: Usage, recent: Usage, rows: [Planned]) -> Bool {
+  usage.days == recent.days
+    and usage.horizon == last_calendar_day
+    and usage.rates.size == recent.rates.size
+    and every at, rate in usage.rates {
+      rate.item == recent.rates[at].item
+        and rate.average == recent.rates[at].average
+        and rate.changes == plan.changes_for(rate.item, rows)
+    }
+}
+
 // Returns the same averages, with the plan's changes. A plan may start or stop a use on any day, so
 // it's followed to the end of the calendar, which takes few more stretches.
 pub fn Usage.under(self, rows: [Planned]) -> Usage {
+  claim is_under(result, self, rows)
+
   rates = @rates.map(rate => Rate.new(rate.item, rate.average, plan.changes_to(rate.item, rows)))
   Usage { days: @days, rates, horizon: last_calendar_day }
 }
@@ -176,20 +202,69 @@ fn pay_stretch(
     invariant stretch.is_midway(ledger.left, scenario, first_day, last_day, turn)
 
     // Those rates have been charged to the stretch's end, and the rest to its start.
-    invariant stretch.are_carried(ledger.splits, scenario, first_day, last_day, turn)
+    invariant stretch.are_carried(ledger.splits, scenario, first_day, last_day, turn, first_day - 1)
 
-    pay_rate(edit ledger, rate, first_day, last_day)
+    proof stretch.stretch_goes_on(ledger.left, scenario, first_day, last_day, turn)
+    pay_rate(edit ledger, rate, first_day, last_day, scenario, proof_only(turn))
   }
 
   proof stretch.stretch_ends(ledger.left, scenario, first_day, last_day)
 }
 
 // It has a charge for each span of the plan, so one use's fees don't cut another's stretches.
-fn pay_rate(edit ledger: Ledger, rate: Rate, first_day: Day, last_day: Day) {
+fn pay_rate(
+  edit ledger: Ledger,
+  rate: Rate,
+  first_day: Day,
+  last_day: Day,
+  scenario: ProofOnly<Scenario>,
+  turn: ProofOnly<Int>,
+) {
+  proved require 0 <= turn < scenario.rates.size and identical(scenario.rates[turn], rate)
+  proved require scenario.grants == ledger.grants and rate.average.after == scenario.after
+  proved require stretch.is_stretch(scenario, first_day, last_day)
+  proved require stretch.is_midway(ledger.left, scenario, first_day, last_day, turn)
+  proved require stretch.are_carried(
+    ledger.splits,
+    scenario,
+    first_day,
+    last_day,
+    turn,
+    first_day - 1,
+  )
+  claim ledger.left == stretch.left_through(old ledger.left, scenario, first_day, turn, last_day)
+  claim stretch.are_carried(ledger.splits, scenario, first_day, last_day, turn, last_day)
+  claim ledger.basis == old ledger.basis
+    and ledger.grants == old ledger.grants
+    and ledger.opening == old ledger.opening
+
+  spec start = ledger.left
+  spec able = able_on(scenario.grants, rate, first_day)
+  proof stretch.nothing_is_paid(able, start)
   var done = first_day - 1
   while done < last_day {
+    invariant first_day - 1 <= done <= last_day
+    invariant ledger.basis == old ledger.basis
+      and ledger.grants == old ledger.grants
+      and ledger.opening == old ledger.opening
+    invariant ledger.left == stretch.left_through(start, scenario, first_day, turn, done)
+    invariant stretch.are_carried(ledger.splits, scenario, first_day, last_day, turn, done)
+
     through = min(rate.span_on(done + 1).last_day, last_day)
-    if rate.charge(done + 1, through) is some(charge) { ledger.pay(charge) }
+    spec before = ledger
+    spec part = stretch.Part { first_day, last_day, done, through }
+    proof stretch.parts_add_up(start, scenario, part, turn)
+    if rate.charge(done + 1, through) is some(charge) {
+      proof stretch.able_throughout(scenario, part, rate, charge)
+      ledger.pay(charge)
+      spec split = ledger.splits[ledger.splits.size - 1]
+      proof stretch.split_is_paid_daily(split, start, scenario, part, turn)
+      proof stretch.split_is_carried(before.splits, split, scenario, part, turn)
+    } else {
+      proof stretch.nothing_is_paid(able, ledger.left)
+      proof stretch.free_days_are_carried(ledger.splits, scenario, part, turn)
+    }
+
     done = through
   }
 }
@@ -281,12 +356,22 @@ fn last_day_covered(rates: [Rate], balance: Cents, first_day: Day, last_day: Day
       and stretch.is_covered(rates, balance, first_day, low)
 
     middle = high - (high - low) / 2
-    if rates.sum(rate => rate.cost(first_day, middle)) <= balance {
-      low = middle
-    } else {
-      high = middle - 1
-    }
+    if total_cost(rates, first_day, middle) <= balance { low = middle } else { high = middle - 1 }
   }
 
   low
+}
+
+fn total_cost(rates: [Rate], first_day: Day, last_day: Day) -> Cents {
+  proved require first_day <= last_day and every rate in rates { rate.average.after < first_day }
+  claim result == stretch.cost_of(rates, first_day, last_day)
+
+  var total = 0
+  for at, rate in rates {
+    invariant total == stretch.cost_of(rates[..at], first_day, last_day)
+
+    total += rate.cost(first_day, last_day)
+  }
+
+  total
 }

@@ -12,8 +12,18 @@ pub data Planned { project: Size, service: Size?, changes: List<Change> }
 
 pub fn Planned.item(self) -> Item? { Item { project: @project, service: try @service } }
 
-// Returns the changes of the rows for this item, and the close of its project.
+// The changes of the rows for this item, and the close of its project.
+pub spec fn changes_for(item: Item, rows: [Planned]) -> [Change] {
+  rows
+    .filter(
+      row => row.project == item.project and (row.service is none or row.service == item.service)
+    )
+    .flat_map(row => row.changes)
+}
+
 pub fn changes_to(item: Item, rows: [Planned]) -> List<Change> {
+  claim result == changes_for(item, rows)
+
   rows
     .filter(row => row.project == item.project and (row.service else item.service) == item.service)
     .flat_map(row => row.changes)

@@ -3,7 +3,7 @@ import ./bill { Bill }
 import ./cash_dates { CashDate, CashDates, date_of, is_date_of, is_no_sooner }
 import ./daily { Scenario, balances, is_projection }
 import ./fates { Fate, is_fate_of }
-import ./forecast { Usage, is_usage_of, scenario_of }
+import ./forecast { Usage, is_under, is_usage_of, scenario_of }
 import ./ledger { Basis, Cents, Charge, Day, Item, Ledger, Split, paid_by }
 import ./period
 import ./proofs/preview
@@ -118,7 +118,13 @@ pub type Report {
   baseline: Frozen<Outlook>,
   outlook: Frozen<Outlook>,
 }
-  claim is_usage_of(@usage, @bill)
+  claim is_usage_of(@recent, @bill) and is_usage_of(@usage, @bill)
+  claim every rate in @recent.rates { rate.changes.is_empty() }
+  claim if @plan_applies {
+    is_under(@usage, @recent, @bill.plan)
+  } else {
+    identical(@usage, @recent)
+  }
   claim identical(@actual.source, @bill.actual)
   claim is_budget_of(@budget, scenario_of(@bill, @usage).without(@excluded), @bill, @period_end)
   claim is_outlook_of(@baseline, scenario_of(@bill, @usage), @bill, @usage.horizon)
@@ -275,6 +281,18 @@ pub fn Report.preview_without(edit self, take projects: Set<Size>) {
 
 // Sets the plan aside, or brings it back.
 pub fn Report.toggle_plan(edit self) {
+  claim @plan_applies == if @bill.has_plan { not old @plan_applies } else { old @plan_applies }
+
+  // It changes nothing but the projections.
+  claim identical(self, Report {
+    ..old self,
+    usage: @usage,
+    plan_applies: @plan_applies,
+    budget: @budget,
+    baseline: @baseline,
+    outlook: @outlook,
+  })
+
   if not @bill.has_plan { return }
   @plan_applies = not @plan_applies
   @usage = if @plan_applies { Frozen.of(@recent.under(@bill.plan)) } else { @recent }
@@ -322,6 +340,7 @@ pub proof fn no_grant_is_overspent(report: Report, at: Size) {
 // Two reports that differ in their periods have the same actual figures, cash dates and fates.
 pub proof fn period_changes_only_projected_amounts(a: Report, b: Report, scope: Scope, item: Item) {
   require identical(a.bill, b.bill), identical(a.usage, b.usage), identical(a.excluded, b.excluded)
+  require identical(a.recent, b.recent), a.plan_applies == b.plan_applies
   claim if a.row(scope) returns one and b.row(scope) returns other {
     one == Row { ..other, projected: one.projected }
   }

@@ -2,8 +2,8 @@
 // grant's balance just falls by what its own rates have cost.
 import /src/bill { comes_before }
 import /src/daily {
-  Scenario, able_on, accrued, after_paying, balances, cost_on, is_paid_daily, is_carried, paid_on,
-  repeats_no_day,
+  Scenario, able_on, accrued, after_paying, balances, cost_on, due_through, has_one_rate,
+  is_paid_daily, is_carried, paid_on, repeats_no_day,
 }
 import /src/ledger { Charge, Grant, Split, able_to_pay, due_from, part_paid }
 import /src/rate { Rate }
@@ -16,7 +16,10 @@ pub spec fn is_sound(scenario: Scenario) -> Bool {
 
 pub proof fn accrues(rate: Rate, earlier: Int, later: Int) {
   require earlier <= later
+  decreases later - earlier
   claim accrued(rate, earlier) <= accrued(rate, later)
+
+  if earlier < later { accrues(rate, earlier, later - 1) }
 }
 
 // The first grant that can pay anything, or else cash.
@@ -31,11 +34,18 @@ pub spec fn first_payer(able: [Bool], left: [Int]) -> Int {
   range_list(0, able.size).find_where(at => able[at] and left[at] > 0) else able.size
 }
 
+// Nothing before `only` can pay, and it has enough.
+spec fn can_pay_all(only: Int, amount: Int, able: [Bool], left: [Int]) -> Bool {
+  able.size == left.size
+    and amount >= 0
+    and 0 <= only <= able.size
+    and every balance in left { balance >= 0 }
+    and every at in 0..only { not able[at] or left[at] == 0 }
+    and (only == able.size or (able[only] and amount <= left[only]))
+}
+
 proof fn one_pays_all(only: Int, amount: Int, able: [Bool], left: [Int]) {
-  require able.size == left.size, amount >= 0, 0 <= only <= able.size
-  require every balance in left { balance >= 0 }
-  require every at in 0..only { not able[at] or left[at] == 0 }
-  require only == able.size or (able[only] and amount <= left[only])
+  require can_pay_all(only, amount, able, left)
   claim every payer in 0..able.size + 1 {
     due_from(payer, amount, able, left) == if payer == only { amount } else { 0 }
   }
@@ -201,6 +211,7 @@ proof fn next_is_covered(
     due_from(payer, amount, able, left) == if payer == only { amount } else { 0 }
   }
 
+  claim can_pay_all(only, amount, able, left)
   claim is_drawn_down(after_paying(amount, able, left), scenario, first_day, earlier, day, turn + 1)
 
   count = scenario.rates.size
@@ -347,93 +358,166 @@ pub spec fn is_charge_for(charge: Charge, rate: Rate, first_day: Int, last_day: 
     and accrued(rate, charge.last_day) == accrued(rate, last_day)
     and cost_on(rate, charge.first_day) > 0
     and cost_on(rate, charge.last_day) > 0
+    and has_one_rate(charge, rate.changes)
 }
 
-pub proof fn able_throughout(
+// Some days of a stretch, from the day after `done` to `through`. A rate is paid in such parts,
+// one for each span of the plan.
+pub spec data Part { first_day: Int, last_day: Int, done: Int, through: Int }
+
+pub spec fn Part.is_within(self) -> Bool { @first_day - 1 <= @done < @through <= @last_day }
+
+// The balances once a rate has been paid from the stretch's start through `day`.
+pub spec fn left_through(
+  start: [Int],
   scenario: Scenario,
   first_day: Int,
-  last_day: Int,
-  rate: Rate,
-  charge: Charge,
+  turn: Int,
+  day: Int,
+) -> [Int] {
+  require 0 <= turn < scenario.rates.size
+
+  rate = scenario.rates[turn]
+  amount = accrued(rate, day) - accrued(rate, first_day - 1)
+  after_paying(amount, able_on(scenario.grants, rate, first_day), start)
+}
+
+proof fn one_pays_each_part(
+  only: Int,
+  paid: Int,
+  next: Int,
+  whole: Int,
+  able: [Bool],
+  left: [Int],
 ) {
-  require is_stretch(scenario, first_day, last_day),
-    is_charge_for(charge, rate, first_day, last_day)
-  claim able_to_pay(scenario.grants, charge) == able_on(scenario.grants, rate, first_day)
+  require can_pay_all(only, whole, able, left), paid >= 0, next >= 0, paid + next <= whole
+
+  spec between = after_paying(paid, able, left)
+  claim can_pay_all(only, next, able, between)
+  claim after_paying(next, able, between) == after_paying(paid + next, able, left)
+
+  one_pays_all(only, paid, able, left)
+  one_pays_all(only, next, able, between)
+  one_pays_all(only, paid + next, able, left)
+}
+
+// Paying a rate in parts leaves what paying it at once would. If the stretch has several days, its
+// first payer pays each part.
+pub proof fn parts_add_up(start: [Int], scenario: Scenario, part: Part, turn: Int) {
+  require is_midway(start, scenario, part.first_day, part.last_day, turn), part.is_within()
+  require 0 <= turn < scenario.rates.size, every balance in start { balance >= 0 }
+
+  spec rate = scenario.rates[turn]
+  spec amount = accrued(rate, part.through) - accrued(rate, part.done)
+  spec able = able_on(scenario.grants, rate, part.first_day)
+  spec left = left_through(start, scenario, part.first_day, turn, part.done)
+  claim after_paying(amount, able, left)
+    == left_through(start, scenario, part.first_day, turn, part.through)
+  claim if part.first_day == part.last_day {
+    left == balances(scenario, part.first_day, turn)
+  } else {
+    can_pay_all(payer_in(scenario, part.first_day, turn), amount, able, left)
+  }
+
+  before = part.first_day - 1
+  if part.first_day == part.last_day {
+    nothing_is_paid(able, start)
+  } else {
+    next_is_covered(start, scenario, part.first_day, part.last_day, before, part.last_day, turn)
+    accrues(rate, before, part.done)
+    accrues(rate, part.done, part.through)
+    accrues(rate, part.through, part.last_day)
+    one_pays_each_part(
+      payer_in(scenario, part.first_day, turn),
+      accrued(rate, part.done) - accrued(rate, before),
+      amount,
+      accrued(rate, part.last_day) - accrued(rate, before),
+      able,
+      start,
+    )
+  }
+}
+
+pub proof fn able_throughout(scenario: Scenario, part: Part, rate: Rate, charge: Charge) {
+  require is_stretch(scenario, part.first_day, part.last_day), part.is_within()
+  require is_charge_for(charge, rate, part.done + 1, part.through)
+  claim able_to_pay(scenario.grants, charge) == able_on(scenario.grants, rate, part.first_day)
 }
 
 pub proof fn split_is_paid_daily(
   split: Split,
-  left: [Int],
+  start: [Int],
   scenario: Scenario,
-  first_day: Int,
-  last_day: Int,
+  part: Part,
   turn: Int,
 ) {
-  require is_midway(left, scenario, first_day, last_day, turn), 0 <= turn < scenario.rates.size
-  require is_charge_for(split.charge, scenario.rates[turn], first_day, last_day)
+  require is_midway(start, scenario, part.first_day, part.last_day, turn), part.is_within()
+  require 0 <= turn < scenario.rates.size, every balance in start { balance >= 0 }
+  require is_charge_for(split.charge, scenario.rates[turn], part.done + 1, part.through)
+
+  spec able = able_on(scenario.grants, scenario.rates[turn], part.first_day)
+  spec left = left_through(start, scenario, part.first_day, turn, part.done)
+
   require every payer in 0..scenario.grants.size + 1 {
-    part_paid(payer, split, scenario.grants.size) == due_from(
-      payer,
-      split.charge.amount,
-      able_on(scenario.grants, scenario.rates[turn], first_day),
-      left,
-    )
+    part_paid(payer, split, scenario.grants.size)
+      == due_from(payer, split.charge.amount, able, left)
   }
 
   claim is_paid_daily(split, scenario, turn)
 
-  if first_day < last_day {
-    next_is_covered(left, scenario, first_day, last_day, first_day - 1, last_day, turn)
-    only = payer_in(scenario, first_day, turn)
+  parts_add_up(start, scenario, part, turn)
+  if part.first_day < part.last_day {
+    only = payer_in(scenario, part.first_day, turn)
+    one_pays_all(only, split.charge.amount, able, left)
     accrues(scenario.rates[turn], split.charge.first_day, split.charge.last_day)
 
-    prove every day in first_day..last_day + 1 {
+    prove every day in part.first_day..part.last_day + 1 {
       every payer in 0..scenario.grants.size + 1 {
         paid_on(scenario, day, turn, payer)
           == if payer == only { cost_on(scenario.rates[turn], day) } else { 0 }
       }
     } by {
-      days_have_one_payer(scenario, first_day, last_day, day, turn)
+      days_have_one_payer(scenario, part.first_day, part.last_day, day, turn)
     }
   }
 }
 
-// `turn` of the rates have been carried to the stretch's end, and the rest to its start.
+// `turn` of the rates have been carried to the stretch's end, the next through `done`, and the rest
+// to its start.
 pub spec fn are_carried(
   splits: [Split],
   scenario: Scenario,
   first_day: Int,
   last_day: Int,
   turn: Int,
+  done: Int,
 ) -> Bool {
   repeats_no_day(splits)
     and every split in splits {
       any rate in scenario.rates { rate.item == split.charge.item }
     }
     and every each in 0..scenario.rates.size {
-      is_carried(splits, scenario, each, if each < turn { last_day } else { first_day - 1 })
+      through = if each < turn { last_day } else if each == turn { done } else { first_day - 1 }
+      is_carried(splits, scenario, each, through)
     }
 }
 
 proof fn costs_nothing(rate: Rate, first_day: Int, last_day: Int) {
   require accrued(rate, last_day) == accrued(rate, first_day - 1)
-  claim every day in first_day..last_day + 1 { cost_on(rate, day) == 0 }
+  claim every day in first_day..last_day + 1 { cost_on(rate, day) == 0 } by {
+    accrues(rate, first_day - 1, day - 1)
+    accrues(rate, day - 1, day)
+    accrues(rate, day, last_day)
+  }
 }
 
-pub proof fn free_days_are_carried(
-  splits: [Split],
-  scenario: Scenario,
-  first_day: Int,
-  last_day: Int,
-  turn: Int,
-) {
-  require 0 <= turn < scenario.rates.size,
-    first_day <= last_day,
-    are_carried(splits, scenario, first_day, last_day, turn)
-  require accrued(scenario.rates[turn], last_day) == accrued(scenario.rates[turn], first_day - 1)
-  claim are_carried(splits, scenario, first_day, last_day, turn + 1)
+pub proof fn free_days_are_carried(splits: [Split], scenario: Scenario, part: Part, turn: Int) {
+  require 0 <= turn < scenario.rates.size, part.is_within()
+  require are_carried(splits, scenario, part.first_day, part.last_day, turn, part.done)
+  require accrued(scenario.rates[turn], part.through) == accrued(scenario.rates[turn], part.done)
+  claim are_carried(splits, scenario, part.first_day, part.last_day, turn, part.through)
 
-  costs_nothing(scenario.rates[turn], first_day, last_day)
+  costs_nothing(scenario.rates[turn], part.done + 1, part.through)
 }
 
 proof fn own_is_carried(
@@ -459,30 +543,17 @@ pub proof fn split_is_carried(
   splits: [Split],
   split: Split,
   scenario: Scenario,
-  first_day: Int,
-  last_day: Int,
+  part: Part,
   turn: Int,
 ) {
-  require is_sound(scenario),
-    0 <= turn < scenario.rates.size,
-    scenario.after < first_day,
-    are_carried(splits, scenario, first_day, last_day, turn)
-  require is_charge_for(split.charge, scenario.rates[turn], first_day, last_day),
+  require is_sound(scenario), 0 <= turn < scenario.rates.size
+  require scenario.after < part.first_day, part.is_within()
+  require are_carried(splits, scenario, part.first_day, part.last_day, turn, part.done)
+  require is_charge_for(split.charge, scenario.rates[turn], part.done + 1, part.through),
     is_paid_daily(split, scenario, turn)
-  claim are_carried(splits + [split], scenario, first_day, last_day, turn + 1)
+  claim are_carried(splits + [split], scenario, part.first_day, part.last_day, turn, part.through)
 
-  prove every each in 0..scenario.rates.size {
-    is_carried(
-      splits + [split],
-      scenario,
-      each,
-      if each < turn + 1 { last_day } else { first_day - 1 },
-    )
-  } by {
-    if each == turn {
-      own_is_carried(splits, split, scenario, first_day, last_day, turn)
-    }
-  }
+  own_is_carried(splits, split, scenario, part.done + 1, part.through, turn)
 }
 
 pub spec fn cost_of(rates: [Rate], first_day: Int, last_day: Int) -> Int {
@@ -504,7 +575,9 @@ pub proof fn fewer_days_are_covered(
   require first_day <= last_day <= later, is_covered(rates, balance, first_day, later)
   claim is_covered(rates, balance, first_day, last_day)
 
-  prove every rate in rates { accrued(rate, last_day) <= accrued(rate, later) }
+  prove every rate in rates { accrued(rate, last_day) <= accrued(rate, later) } by {
+    accrues(rate, last_day, later)
+  }
 }
 
 pub proof fn load_of_own_rates(
