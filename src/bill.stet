@@ -83,6 +83,15 @@ spec fn is_grant_of(grant: Grant, row: GrantRow, services: [Text]) -> Bool {
     }
 }
 
+spec fn is_planned_by(planned: Planned, row: PlanRow, projects: [Text], services: [Text]) -> Bool {
+  planned.changes == row.changes
+    and key_at(projects, planned.project) == name_key(row.project)
+    and match row.service {
+      some(name) => planned.service is some(at) and key_at(services, at) == name_key(name)
+      none => planned.service is none
+    }
+}
+
 // What a row or a charge says, however its names are spelled.
 spec data Facts { day: Day, project: Text?, service: Text?, amount: Cents }
 
@@ -121,6 +130,13 @@ pub fn Bill.new(grant_rows: [GrantRow], charge_rows: [ChargeRow], plan_file: [Pl
   claim result.actual.grants.size == grant_rows.size
   claim every at, row in in_donors_order(grant_rows) {
     is_grant_of(result.actual.grants[at], row, result.services)
+  }
+
+  // Its plan has each of the file's rows once, with that row's project, service and changes.
+  claim result.has_plan == (plan_file is not none)
+  claim result.plan.size == (plan_file else []).size
+  claim every at, row in (plan_file else []) {
+    is_planned_by(result.plan[at], row, result.projects, result.services)
   }
 
   plan_rows = plan_file else []
@@ -246,6 +262,8 @@ fn charge_from(row: ChargeRow, projects: Names, services: Names) -> Charge {
 }
 
 fn planned_from(row: PlanRow, projects: Names, services: Names) -> Planned {
+  claim is_planned_by(result, row, projects.shown, services.shown)
+
   Planned {
     project: projects.position(row.project),
     service: row.service.map(service => services.position(service)),

@@ -29,14 +29,28 @@ pub fn changes_to(item: Item, rows: [Planned]) -> List<Change> {
     .flat_map(row => row.changes)
 }
 
+// It has the first day's date, so many months on, or else the last day of a month without that
+// date.
+spec fn is_months_after(day: Day, from: Day, months: Int) -> Bool {
+  (date, first) = (time.Date.from_day_number(day), time.Date.from_day_number(from))
+  date.year * 12 + date.month == first.year * 12 + first.month + months
+    and date.day == min(first.day, time.days_in_month(date.year, date.month))
+}
+
 // Returns `from`, and the same date every so many months, up to and including `to`.
 pub fn fee_days(from: Day, to: Day, months_apart: Int) -> List<Day> {
   require months_apart >= 1
+  claim every at, day in result { day <= to and is_months_after(day, from, at * months_apart) }
+  claim every day: Day {
+    if is_months_after(day, from, result.size * months_apart) { day > to }
+  }
 
   // Each is counted from the first, so that a short month doesn't move the ones after it.
   first = time.Date.from_day_number(from)
   var days = List<Day>()
   while first.plus_months(days.size * months_apart) is some(date) and date.day_number() <= to {
+    invariant every at, day in days { day <= to and is_months_after(day, from, at * months_apart) }
+
     days.push(date.day_number())
   }
 

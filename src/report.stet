@@ -1,11 +1,13 @@
 // Works out the figures for a page.
 import ./bill { Bill }
 import ./cash_dates { CashDate, CashDates, date_of, is_date_of, is_no_sooner }
-import ./daily { Scenario, balances, is_projection }
+import ./daily { Scenario, balances, fees_on, is_carried, is_closed_on, is_projection }
 import ./fates { Fate, is_fate_of }
 import ./forecast { Usage, is_under, is_usage_of, scenario_of }
 import ./ledger { Basis, Cents, Charge, Day, Item, Ledger, Split, paid_by }
 import ./period
+import ./plan { Planned, changes_for }
+import ./proofs/planning
 import ./proofs/preview
 import ./rate { DayCount }
 import ./schedule { Terms }
@@ -348,6 +350,63 @@ pub proof fn period_changes_only_projected_amounts(a: Report, b: Report, scope: 
   claim a.cash_date_of(item) == b.cash_date_of(item)
   claim every basis: Basis { a.total_unused(basis) == b.total_unused(basis) }
   claim a.unused_without_preview() == b.unused_without_preview()
+}
+
+// Before a plan's earliest date, each day costs what it would with no plan, and is paid alike.
+pub proof fn plan_changes_nothing_earlier(report: Report, day: Day) {
+  require every row in report.bill.plan {
+    every change in row.changes { day < planning.starts_on(change) }
+  }
+
+  spec shown = scenario_of(report.bill, report.usage).without(report.excluded)
+  spec unplanned = scenario_of(report.bill, report.recent).without(report.excluded)
+  claim planning.is_same_day(shown, unplanned, day)
+
+  prove every rate in report.usage.rates {
+    every change in rate.changes { day < planning.starts_on(change) }
+  }
+
+  planning.previews_are_alike(day + 1, report.usage.rates, report.recent.rates, report.excluded)
+  planning.days_are_alike(day + 1, shown, unplanned, day)
+}
+
+// A day's fees for a use are in exactly one of the period's charges, if its project is still open.
+pub proof fn each_fee_is_charged_once(report: Report, item: Item, day: Day) {
+  require report.plan_applies, any row in report.bill.plan { row.item() == item }
+  require not report.excluded.has(item.project), report.bill.last_day < day <= report.period_end
+
+  spec changes = changes_for(item, report.bill.plan)
+
+  require fees_on(changes, day) > 0, not is_closed_on(changes, day)
+
+  claim any rate in report.usage.rates {
+    rate.item == item
+      and rate.changes == changes
+      and planning.is_charged_once(report.budget.ledger.splits, rate, day)
+  }
+
+  shown = scenario_of(report.bill, report.usage).without(report.excluded)
+  prove any rate in report.usage.rates { rate.item == item }
+  prove any rate in shown.rates { rate.item == item }
+  turn = shown.rates.find_where(rate => rate.item == item) else return
+  planning.fees_are_charged(report.budget.ledger.splits, shown, report.period_end, turn, day)
+}
+
+// Whatever the plan's other rows say, a project is charged nothing from the day that it closes.
+pub proof fn closed_project_is_charged_nothing(report: Report, row: Planned, from: Day) {
+  require report.plan_applies, report.bill.plan.has(row)
+  require row.service is none, row.changes.has(:close(from))
+  claim every split in report.budget.ledger.splits {
+    if split.charge.item.project == row.project { split.charge.last_day < from }
+  } by {
+    shown = scenario_of(report.bill, report.usage).without(report.excluded)
+    if shown.rates.find_where(rate => rate.item == split.charge.item) is some(turn) {
+      prove is_carried(report.budget.ledger.splits, shown, turn, report.period_end)
+      planning.ends_before_close(split, shown, turn)
+      prove shown.rates[turn].changes == changes_for(split.charge.item, report.bill.plan)
+      prove shown.rates[turn].changes.has(:close(from))
+    }
+  }
 }
 
 pub fn Report.is_preview(self) -> Bool { not @excluded.is_empty() }
