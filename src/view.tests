@@ -853,3 +853,11 @@ test "the help gives the plan's key and its wordings" {
   words = each("set the plan aside", "~never", "none planned", "only in the plan")
   expect planned_screen("?", []).contains(words)
 }
+
+test "the largest bill and the largest plan can be added up to the end of the calendar" {
+  plan = ["daily,B,web,9000000000,0000-01-01,", "yearly,A,web,1000000000,9880-12-31,9999-12-31"]
+  var app =
+    App.new(bill_of([], ["0000-01-01,A,web,10000000000"], plan: plan), 30, day("9999-12-31"))
+  expect row(lines_after(edit app, [], steps, 160).join("\n"), "Total")
+    .contains(" ~69,396,176,000,000,000.00 ")
+}
