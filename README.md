@@ -1,6 +1,6 @@
 # When the Credits Run Out
 
-A terminal program for a charity's treasurer. It opens the computing bill by project, service or grant, and shows which donated credit covers each charge, which credit will expire unused, and when each row will begin costing cash. It only reads its two files.
+A terminal program for a charity's treasurer. It opens the computing bill by project, service or grant, and shows which donated credit covers each charge, which credit will expire unused, and when each row will begin costing cash. It only reads its files.
 
     stet build
     tmp/main samples/grants.csv samples/charges.csv
@@ -27,10 +27,11 @@ Projected amounts and charges cover the year after the bill's last day. Add `--u
 | `c` | List each charge, and what paid it |
 | `x` | Preview without the selected project, or put it back |
 | `u` | Put every project back |
+| `w` | Set the plan aside, or bring it back |
 | `?`, `q` | Help, quit |
 
 ## The files
-Both are CSV in UTF-8. Columns may be in any order, and extra ones are ignored. A column that's read can't be there twice.
+All are CSV in UTF-8. Columns may be in any order, and extra ones are ignored. A column that's read can't be there twice.
 
     grant,order,amount,starts,expires,services
     Open archives,3,2500.00,2026-12-01,2027-06-30,storage;cdn
@@ -49,13 +50,43 @@ A blank cell, or no column, means that it isn't known. Such a grant counts as wh
 
 **Bring `used_before` up to date whenever the bill's first day changes,** as when you download a different range of charges. The program can't tell that it's out of date, and would count some use twice or not at all.
 
+## A plan
+If you know of changes to come, put them in a third file, and add `--plan samples/plan.csv`.
+
+    change,project,service,amount,from,to
+    daily,Volunteer app,compute,4.00,2027-03-01,
+    once,Oral history,storage,150.00,2027-02-15,
+    monthly,Donations,email,12.00,2027-01-31,2027-12-31
+    yearly,Website,domain,18.00,2027-06-01,2031-06-01
+    close,Food bank map,,,2027-05-01,
+
+| Change | What it does to that project's use of that service |
+|-|-|
+| `daily` | It costs `amount` each day, in place of its recent average. A blank `to` means no end |
+| `once` | It has a fee of `amount` on `from`. `to` is blank |
+| `monthly`, `yearly` | It has a fee on `from`, and on the same date each month or year up to `to`. A month without that date takes its last day |
+| `close` | The whole project is charged nothing from `from` on, whatever other rows say. `service`, `amount` and `to` are blank |
+
+Both dates are included, and the rows may be in any order. Fees come on top of daily use and of each other. The plan counts only after the bill's last day, so an old one still loads.
+
+**A fee that was billed within the recent days stays in the average too,** so planning it again counts it twice. Add a `daily` row with what that use costs without the fee, even 0.00, to replace the average.
+
+Projected amounts, cash dates and what becomes of each grant all follow the plan. "~never" means that a row's charges end before any costs cash, and "none planned" that the plan leaves its recent use with no charge. If a description says "only in the plan" of a name that you expected in the bill, check its spelling.
+
+A plan's limits:
+- A `monthly` or `yearly` row needs a `to`, and may give 120 fees at most.
+- Two `daily` rows for one project and service can't share a day.
+- A project can be closed once, and only if the bill or another row has it. To stop just one service, or to pause it, give it a `daily` amount of 0.00.
+- No amount can be negative, and as in the other files, they may add up to 10,000,000,000.00. Each row's counts once.
+
 ## What's proved
-The proofs start from the rows that were read from the two files, and end at a page's figures and its table's cells. They cover every run that doesn't stop at one of the checks below.
+The proofs start from the rows that were read from the files, and end at a page's figures and its table's cells. They cover every run that doesn't stop at one of the checks below.
 
 **The bill**
 - It has each row of the charges file once, with that row's day, project, service and amount, and no other charge. Names are matched whatever their case.
 - Its grants have the amounts, earlier use, dates and services that the grants file gives them. They go from the lowest `order` up, and by row where they tie.
 - Charges are paid oldest first, and those of one day by project name and then service name.
+- All of that holds whatever the plan says, and no key changes the bill.
 
 **Each charge, actual or projected**
 - It divides exactly between credits and cash.
@@ -64,29 +95,39 @@ The proofs start from the rows that were read from the two files, and end at a p
 - A grant pays only when each one before it that could pay that charge is empty, and cash is paid only when all of those are.
 
 **The projection**
-- Each project's use of each service goes on at the rate of the bill's recent days. It starts the day after the bill's last.
-- For amounts and the list of charges, it ends on the period's last day, which is the one that was asked for, or else a year after the bill's. For cash dates and what becomes of a grant, it outlasts every grant that has credit left, unless the calendar ends first.
+- Each project's use of each service goes on at the rate of the bill's recent days, except where a plan changes it. It starts the day after the bill's last.
+- For amounts and the list of charges, it ends on the period's last day, which is the one that was asked for, or else a year after the bill's. For cash dates and what becomes of a grant, it outlasts every grant that has credit left, unless the calendar ends first. Under a plan, it goes to the calendar's end.
 - The period changes no actual total, no cash date, no day that a grant is used up, and no amount that expires unused.
 - It skips no day that costs anything, and repeats none. A stretch of days is paid as those days would be one by one.
 - A preview leaves out just the excluded projects. It never makes any other use cost cash sooner, and it doesn't change the actual bill.
+
+**A plan**
+- It has each row of its file once, for that row's project and service. A repeating fee is on the right date of each month or year, up to `to`.
+- On each day after the bill, a use costs its `daily` amount, or else the cents that its average would with no plan, and that day's fees.
+- Within the period, a day's fees for a use are in exactly one charge, which has no other day, unless they're 0.00, or the project is closed by then or excluded. A closed project has no charge from that day on.
+- A charge for several days has one daily rate, and no fee.
+- Before the plan's earliest date, each use costs on each day what it would with no plan, and is paid in the same way.
+- While it's set aside, none of its changes is projected. `w` keeps the preview and the period.
 
 **A page**
 - A row's actual totals have each of its actual payments once, under the right payer, and nothing else. Its projected totals have the same of the period, with any preview.
 - No payment of the bill is in two of a page's rows, or left out of them. A list of charges has each of its charges once, the actual ones first, and then by date.
 - A row's cash dates are the earliest of its use, by the rules in NOTES.md. A preview can end a row's cash, but never changes the day since which it has been paid.
 - Whether a grant is used up, on what day or before the bill, and how much of it expires unused. Where that's given as actual, only actual charges decide it.
-- The page is never left over from another place or another preview.
+- The page is never left over from another place or another preview, or from before `w`.
 - In a table of projects, services or grants, the cells for actual credit, cash and paid are made from the row's actual totals. In any table, a cell with a projected amount starts with `~`, and so does the date of a projected charge or of projected cash.
 
 ## What's only tested
-- Reading the files and the command line, refusing a wrong `used_before` or `--until`, and handing what was read to the bill.
+- Reading the files and the command line, refusing a wrong `used_before`, `--until` or row of a plan, turning a plan's row into its changes, and handing what was read to the bill.
 - Everything between a cell and the screen: how an amount or a date is written, which heading it's under, and fitting the columns. So is which name goes on a row, which date goes under "Costs cash from", and which amount goes in a projected column, in "Unused at expiry" or in a list of charges. Generated key presses check the amounts paid against their headings, and that no number is cut short.
 - The lines above and below the table, and the "Date moves" column, including their `~` marks and the warnings about earlier use. Generated key presses check that a different projection changes no unmarked amount on the screen, and that the description has the chosen row's name in full.
+- Which rows say "none planned" or "only in the plan", what a charge's description says of the plan, and whether the heading says that it applies.
+- That runs with and without `--plan` have the same actual charges, name by name, and the same projected ones once the plan is set aside.
 - Where each key leads, and which project `x` excludes.
-- That a preview never adds to a row's projected cash, and that each row in use gets a date.
-- Size. A million charges for 100 projects load in about a second and take about 300 MB. Thousands of projects are slower: with 2,000, the list of them takes about two seconds to appear, and with 10,000 about nine.
+- That a preview never adds to a row's projected cash, and that with no plan, each row in use gets a date.
+- Size. A million charges for 100 projects load in about a second and take about 300 MB. Thousands of projects are slower: with 2,000, the list of them takes about two seconds to appear, and with 10,000 about nine. A plan with a quarter of a million fees adds about half a second, to loading and to `w`. One with twelve million takes about three seconds and 1.2 GB.
 
-Reports on generated bills are also compared with a model that pays one cent at a time.
+Reports on generated bills and plans are also compared with a model that pays one cent at a time.
 
 ## What's checked as it runs
-Sums are checked for overflow, and positions for range, so a bug there would stop with an error and not show a wrong figure. That the limit on a file's total rules out overflow is only tested, with the largest charge carried across the whole calendar.
+Sums are checked for overflow, and positions for range, so a bug there would stop with an error and not show a wrong figure. That the limit on a file's total rules out overflow is only tested, with the largest charge and the largest plan carried across the whole calendar. That a use's `daily` rows share no day is checked again before they're projected.
