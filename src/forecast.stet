@@ -243,11 +243,9 @@ fn pay_rate(
   proof stretch.nothing_is_paid(able, start)
   var done = first_day - 1
   while done < last_day {
-    invariant first_day - 1 <= done <= last_day
-    invariant ledger.basis == old ledger.basis
-      and ledger.grants == old ledger.grants
-      and ledger.opening == old ledger.opening
     invariant ledger.left == stretch.left_through(start, scenario, first_day, turn, done)
+
+    // This rate has been charged for each day through `done`, and the others are as they were.
     invariant stretch.are_carried(ledger.splits, scenario, first_day, last_day, turn, done)
 
     through = min(rate.span_on(done + 1).last_day, last_day)
@@ -261,7 +259,6 @@ fn pay_rate(
       proof stretch.split_is_paid_daily(split, start, scenario, part, turn)
       proof stretch.split_is_carried(before.splits, split, scenario, part, turn)
     } else {
-      proof stretch.nothing_is_paid(able, ledger.left)
       proof stretch.free_days_are_carried(ledger.splits, scenario, part, turn)
     }
 
@@ -352,6 +349,7 @@ fn last_day_covered(rates: [Rate], balance: Cents, first_day: Day, last_day: Day
 
   var low = first_day, high = last_day
   while low < high {
+    // The days through `low` are always covered.
     invariant first_day <= low <= high <= last_day
       and stretch.is_covered(rates, balance, first_day, low)
 
@@ -367,11 +365,7 @@ fn total_cost(rates: [Rate], first_day: Day, last_day: Day) -> Cents {
   claim result == stretch.cost_of(rates, first_day, last_day)
 
   var total = 0
-  for at, rate in rates {
-    invariant total == stretch.cost_of(rates[..at], first_day, last_day)
-
-    total += rate.cost(first_day, last_day)
-  }
+  for rate in rates { total += rate.cost(first_day, last_day) }
 
   total
 }

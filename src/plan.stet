@@ -49,8 +49,6 @@ pub fn fee_days(from: Day, to: Day, months_apart: Int) -> List<Day> {
   first = time.Date.from_day_number(from)
   var days = List<Day>()
   while first.plus_months(days.size * months_apart) is some(date) and date.day_number() <= to {
-    invariant every at, day in days { day <= to and is_months_after(day, from, at * months_apart) }
-
     days.push(date.day_number())
   }
 

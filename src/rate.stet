@@ -107,10 +107,6 @@ proof fn keeps_pace(span: Span, pace: Pace, average: Pace, changes: [Change]) {
     due_through(average, changes, day) - reached(pace, day)
       == due_through(average, changes, span.first_day - 1) - reached(pace, span.first_day - 1)
   }
-
-  prove every day in span.first_day..span.last_day + 1 {
-    due_on(average, changes, day) == reached(pace, day) - reached(pace, day - 1)
-  }
 }
 
 fn Rate.leg_on(self, day: Day) -> read Leg {

@@ -401,7 +401,6 @@ pub proof fn closed_project_is_charged_nothing(report: Report, row: Planned, fro
   } by {
     shown = scenario_of(report.bill, report.usage).without(report.excluded)
     if shown.rates.find_where(rate => rate.item == split.charge.item) is some(turn) {
-      prove is_carried(report.budget.ledger.splits, shown, turn, report.period_end)
       planning.ends_before_close(split, shown, turn)
       prove shown.rates[turn].changes == changes_for(split.charge.item, report.bill.plan)
       prove shown.rates[turn].changes.has(:close(from))

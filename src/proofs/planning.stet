@@ -53,7 +53,7 @@ proof fn balances_are_alike(earliest: Int, a: Scenario, b: Scenario, day: Int, t
   if turn > 0 {
     balances_are_alike(earliest, a, b, day, turn - 1)
     costs_its_average(a.rates[turn - 1], day)
-    costs_its_average(b.rates[turn - 1], day)
+    costs_its_average(b.rates[turn - 1], day)  // So both pay the same charge.
   } else if day > a.after + 1 {
     balances_are_alike(earliest, a, b, day - 1, a.rates.size)
   }
@@ -81,7 +81,7 @@ pub proof fn days_are_alike(earliest: Int, a: Scenario, b: Scenario, day: Int) {
   } by {
     balances_are_alike(earliest, a, b, day, turn)
     costs_its_average(a.rates[turn], day)
-    costs_its_average(b.rates[turn], day)
+    costs_its_average(b.rates[turn], day)  // So both pay the same charge.
   }
 }
 
@@ -118,18 +118,9 @@ pub proof fn fees_are_charged(splits: [Split], scenario: Scenario, end: Int, tur
   prove cost_on(rate, day) == due_on(rate.average, rate.changes, day)
   prove cost_on(rate, day) > 0
   prove is_carried(splits, scenario, turn, end)
-  at = splits.find_where(
-    split => split.charge.item == rate.item
-      and split.charge.first_day <= day <= split.charge.last_day
-  ) else return
-  prove is_paid_daily(splits[at], scenario, turn)
-  prove splits[at].charge.first_day == day and splits[at].charge.last_day == day
-  prove splits[at].charge.amount == cost_on(rate, day)
 }
 
 pub proof fn ends_before_close(split: Split, scenario: Scenario, turn: Int) {
   require 0 <= turn < scenario.rates.size, is_paid_daily(split, scenario, turn)
   claim not is_closed_on(scenario.rates[turn].changes, split.charge.last_day)
-
-  prove cost_on(scenario.rates[turn], split.charge.last_day) > 0
 }

@@ -151,7 +151,6 @@ proof fn drawn_grows(
 
   if to > from {
     drawn_grows(scenario, payer, first_day, day, later, from, to - 1)
-    accrues(scenario.rates[to - 1], day, later)
   }
 }
 
@@ -229,11 +228,6 @@ proof fn next_is_covered(
   one_pays_all(only, amount, able, left)
 }
 
-proof fn same_grants_able(scenario: Scenario, first_day: Int, last_day: Int, rate: Rate, day: Int) {
-  require is_steady_in(scenario, first_day, last_day), first_day <= day <= last_day
-  claim able_on(scenario.grants, rate, day) == able_on(scenario.grants, rate, first_day)
-}
-
 proof fn days_draw_down(scenario: Scenario, first_day: Int, last_day: Int, day: Int, turn: Int) {
   require is_steady_in(scenario, first_day, last_day),
     0 <= turn <= scenario.rates.size,
@@ -252,7 +246,6 @@ proof fn days_draw_down(scenario: Scenario, first_day: Int, last_day: Int, day: 
       day,
       turn - 1,
     )
-    same_grants_able(scenario, first_day, last_day, scenario.rates[turn - 1], day)
   } else if day > first_day {
     days_draw_down(scenario, first_day, last_day, day - 1, scenario.rates.size)
   }
@@ -424,9 +417,6 @@ pub proof fn parts_add_up(start: [Int], scenario: Scenario, part: Part, turn: In
     nothing_is_paid(able, start)
   } else {
     next_is_covered(start, scenario, part.first_day, part.last_day, before, part.last_day, turn)
-    accrues(rate, before, part.done)
-    accrues(rate, part.done, part.through)
-    accrues(rate, part.through, part.last_day)
     one_pays_each_part(
       payer_in(scenario, part.first_day, turn),
       accrued(rate, part.done) - accrued(rate, before),
@@ -469,7 +459,6 @@ pub proof fn split_is_paid_daily(
   if part.first_day < part.last_day {
     only = payer_in(scenario, part.first_day, turn)
     one_pays_all(only, split.charge.amount, able, left)
-    accrues(scenario.rates[turn], split.charge.first_day, split.charge.last_day)
 
     prove every day in part.first_day..part.last_day + 1 {
       every payer in 0..scenario.grants.size + 1 {
@@ -504,11 +493,7 @@ pub spec fn are_carried(
 
 proof fn costs_nothing(rate: Rate, first_day: Int, last_day: Int) {
   require accrued(rate, last_day) == accrued(rate, first_day - 1)
-  claim every day in first_day..last_day + 1 { cost_on(rate, day) == 0 } by {
-    accrues(rate, first_day - 1, day - 1)
-    accrues(rate, day - 1, day)
-    accrues(rate, day, last_day)
-  }
+  claim every day in first_day..last_day + 1 { cost_on(rate, day) == 0 }
 }
 
 pub proof fn free_days_are_carried(splits: [Split], scenario: Scenario, part: Part, turn: Int) {
@@ -575,9 +560,7 @@ pub proof fn fewer_days_are_covered(
   require first_day <= last_day <= later, is_covered(rates, balance, first_day, later)
   claim is_covered(rates, balance, first_day, last_day)
 
-  prove every rate in rates { accrued(rate, last_day) <= accrued(rate, later) } by {
-    accrues(rate, last_day, later)
-  }
+  prove every rate in rates { accrued(rate, last_day) <= accrued(rate, later) }
 }
 
 pub proof fn load_of_own_rates(
