@@ -123,7 +123,7 @@ pub type Report {
   claim is_usage_of(@recent, @bill) and is_usage_of(@usage, @bill)
   claim every rate in @recent.rates { rate.changes.is_empty() }
   claim if @plan_applies {
-    is_under(@usage, @recent, @bill.plan)
+    is_under(@usage, @recent, @bill.plan) and identical(@usage, @recent.under(@bill.plan))
   } else {
     identical(@usage, @recent)
   }
@@ -341,8 +341,8 @@ pub proof fn no_grant_is_overspent(report: Report, at: Size) {
 
 // Two reports that differ in their periods have the same actual figures, cash dates and fates.
 pub proof fn period_changes_only_projected_amounts(a: Report, b: Report, scope: Scope, item: Item) {
-  require identical(a.bill, b.bill), identical(a.usage, b.usage), identical(a.excluded, b.excluded)
-  require identical(a.recent, b.recent), a.plan_applies == b.plan_applies
+  require identical(a.bill, b.bill), identical(a.recent, b.recent)
+  require identical(a.excluded, b.excluded), a.plan_applies == b.plan_applies
   claim if a.row(scope) returns one and b.row(scope) returns other {
     one == Row { ..other, projected: one.projected }
   }
