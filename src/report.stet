@@ -424,6 +424,14 @@ pub fn Report.total_unused(self, basis: Basis) -> Cents {
   claim result
     == unused_in(if basis == :actual { @bill.actual } else { @outlook.ledger }, @bill.last_day)
 
+  // Each grant's fate has just what that ledger leaves unused.
+  spec ledger = if basis == :actual { @bill.actual } else { @outlook.ledger }
+  prove every at, fate in @outlook.fates {
+    has_expired = ledger.grants[at].expires <= @bill.last_day
+    (if fate is :unused(when, amount) and when == basis { amount } else { 0 })
+      == if has_expired == (basis == :actual) { ledger.left[at] } else { 0 }
+  }
+
   fates.total_unused(@outlook.fates, basis)
 }
 
