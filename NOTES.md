@@ -1,7 +1,7 @@
 # Notes
 
 ## Open questions
-There are none.
+- **Should credit that was spent before `--from` stay spent?** The ticket says to pay the charges that stay "as if the file began with them". If a grant paid an earlier charge, that would let it spend the same credit again, which breaks rule 3. So for now it stays spent, as if the file began there and `used_before` had been brought up to date. Where no grant paid an earlier charge, the two readings agree.
 
 ## Rules that must always hold
 1. Every charge divides exactly, in cents, between credits and cash.
@@ -13,6 +13,8 @@ There are none.
 7. The period changes no actual figure, no cash date, and no amount that expires unused.
 8. A plan changes no actual amount, and nothing that's charged before its earliest date.
 9. Each planned fee is charged exactly once on each of its days, after the bill and before its project closes.
+10. No charge dated before `--from` is in a row's credit, cash or paid, or in a list of charges. Every other charge is there exactly once.
+11. What a project is projected to cost, in credit and cash together, is the same with `--from` as without it.
 
 ## Other rules
 - "Actual" ends on the date of the latest charge. Today's date plays no part.
@@ -40,6 +42,13 @@ There are none.
 - In a table of projects, services or grants, the description names the chosen row. At 80 by 24, a name of up to 60 columns is whole.
 - A grant's description lists first the services that have no charges.
 - A narrow screen shortens names and then drops whole columns. The heading wraps, and a description that's too long ends in "…" between words. So from 40 columns by 16 rows up, no number is cut short. A screen of under 21 rows has no description below the table.
+
+### The first day of the accounts
+- `--from` leaves out the charges dated before it, and keeps those of that day. On or before the oldest charge, it changes no figure. One that isn't a date, or is after the bill's last day, is refused with the reason and exit code 2.
+- "The bill" is still the whole file: for refusals and warnings, `used_before`, recent use, which rows there are, "only in the plan" and "no charges".
+- Credit that paid a charge which is left out can't pay another, or expire unused. A grant's description gives that amount beside the gift, unless it's 0.00. The day that a grant was used up may be before `--from`.
+- "Since" looks only at the charges that stay, so it's never before `--from`. A use that has none of them doesn't cost cash already, and gets the date of its first projected cash.
+- Every page gives the date of `--from` as it was asked for, beside the bill's last day. On a narrow screen they have a line of their own, and if there's no description, the rule below the table makes way for it.
 
 ### The plan
 A "use" is one project's use of one service.
