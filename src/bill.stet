@@ -206,6 +206,17 @@ pub fn Bill.may_overstate(self, grant: Grant) -> Bool {
   grant.starts < @first_day and grant.used_before is none
 }
 
+// Returns how many charges are dated before `from`. They're the first in the ledger.
+pub fn Bill.count_before(self, from: Day?) -> Size {
+  claim result <= @actual.splits.size
+  claim every at, split in @actual.splits {
+    (at < result) == (from is some(day) and split.charge.first_day < day)
+  }
+
+  day = from else return 0
+  @actual.splits.partition_point(split => split.charge.first_day < day)
+}
+
 fn in_donors_order(rows: [GrantRow]) -> List<GrantRow> {
   // It has each row once, from the lowest order up, and those that tie stay as the file has them.
   claim result.sorted((a, b) => a.order < b.order)

@@ -92,6 +92,7 @@ type Budget { ledger: Ledger, summary: Summary }
 spec fn is_budget_of(budget: Budget, scenario: Scenario, bill: Bill, period_end: Int) -> Bool {
   is_ledger_of(budget.ledger, scenario, bill, period_end)
     and identical(budget.summary.source, budget.ledger)
+    and budget.summary.left_out == 0
 }
 
 fn Budget.new(bill: Bill, usage: Usage, excluded: Set<Size>, period_end: Day) -> Budget {
@@ -110,6 +111,10 @@ pub type Report {
   pub readonly usage: Frozen<Usage>,
   // It's false if there's no plan, or it's set aside.
   pub readonly plan_applies: Bool,
+  // The first day that actual amounts cover, if one was asked for, and how many charges are before
+  // it. The bill has still paid those, so that no credit is spent twice.
+  pub readonly from: Day?,
+  left_out: Size,
   // The last day that projected amounts cover.
   pub readonly period_end: Day,
   // The projects that the preview leaves out. There's no preview if it's empty.
@@ -127,7 +132,8 @@ pub type Report {
   } else {
     identical(@usage, @recent)
   }
-  claim identical(@actual.source, @bill.actual)
+  claim @left_out == @bill.count_before(@from)
+  claim identical(@actual.source, @bill.actual) and @actual.left_out == @left_out
   claim is_budget_of(@budget, scenario_of(@bill, @usage).without(@excluded), @bill, @period_end)
   claim is_outlook_of(@baseline, scenario_of(@bill, @usage), @bill, @usage.horizon)
   claim is_outlook_of(
@@ -159,8 +165,8 @@ spec fn Report.is_shown_date(self, date: CashDate, scope: Scope) -> Bool {
 // and fate are the outlook's.
 spec fn Report.is_row(self, row: Row) -> Bool {
   actual = @bill.actual
-  are_totals_of(row.actual, row.scope, actual)
-    and are_totals_of(row.projected, row.scope, @budget.ledger)
+  are_totals_of(row.actual, row.scope, actual, @left_out)
+    and are_totals_of(row.projected, row.scope, @budget.ledger, 0)
     and is_date_of(row.baseline, row.scope, actual, @baseline.ledger)
     and match row.cash_date {
       some(date) => @is_shown_date(date, row.scope) and is_no_sooner(date, row.baseline)
@@ -184,6 +190,13 @@ spec fn Report.splits(self, basis: Basis) -> [Split] {
   }
 }
 
+// It's one of the scope's charges, and isn't an actual one that's dated before `from`.
+spec fn Report.is_listed(self, entry: Entry, scope: Scope) -> Bool {
+  @splits(entry.basis).get(entry.at) is some(split)
+    and is_listed_in(scope, split)
+    and not (entry.basis == :actual and @from is some(day) and split.charge.first_day < day)
+}
+
 // The entries are the scope's charges up to a place in one ledger, once each, with the actual ones
 // first.
 spec fn Report.are_charges_before(
@@ -194,10 +207,7 @@ spec fn Report.are_charges_before(
   end: Int,
 ) -> Bool {
   entries.strictly_sorted((a, b) => is_before(a, b.basis, b.at)) and every entry: Entry {
-    entries.has(entry)
-      == (is_before(entry, basis, end)
-        and @splits(entry.basis).get(entry.at) is some(split)
-        and is_listed_in(scope, split))
+    entries.has(entry) == (is_before(entry, basis, end) and @is_listed(entry, scope))
   }
 }
 
@@ -207,10 +217,8 @@ spec fn is_before(entry: Entry, basis: Basis, at: Int) -> Bool {
 
 // It has each of the scope's charges once, with the actual ones first, and then by date.
 spec fn Report.is_charge_list(self, entries: [Entry], scope: Scope) -> Bool {
-  every entry: Entry {
-    entries.has(entry)
-      == (@splits(entry.basis).get(entry.at) is some(split) and is_listed_in(scope, split))
-  } and entries.strictly_sorted((a, b) => @is_listed_before(a, b))
+  every entry: Entry { entries.has(entry) == @is_listed(entry, scope) }
+    and entries.strictly_sorted((a, b) => @is_listed_before(a, b))
 }
 
 // Those that begin on the same day stay in the order that they're paid.
@@ -232,18 +240,25 @@ pub spec fn Report.is_page(self, page: Page, scope: Scope, listing: Listing) -> 
     }
 }
 
-pub fn Report.new(take bill: Bill, recent_days: DayCount, until: Day? = none) -> Report {
+pub fn Report.new(
+  take bill: Bill,
+  recent_days: DayCount,
+  until: Day? = none,
+  from: Day? = none,
+) -> Report {
   require until is not some(day) or day > bill.last_day
   claim identical(result.bill, old bill) and result.excluded.is_empty()
   claim result.usage.days == min(recent_days, result.bill.last_day - result.bill.first_day + 1)
   claim identical(result.recent, forecast.recent_usage(result.bill, recent_days))
   claim result.plan_applies == result.bill.has_plan
   claim result.period_end == (until else period.usual_end(result.bill.last_day))
+  claim result.from == from
 
   period_end = until else period.usual_end(bill.last_day)
   recent = Frozen.of(forecast.recent_usage(bill, recent_days))
   usage = if bill.has_plan { Frozen.of(recent.under(bill.plan)) } else { recent }
-  actual = Frozen.of(Summary.new(bill.actual))
+  left_out = bill.count_before(from)
+  actual = Frozen.of(Summary.new(bill.actual, left_out))
   budget = Frozen.of(Budget.new(bill, usage, Set(), period_end))
   baseline = Frozen.of(Outlook.new(bill, usage, Set()))
   Report {
@@ -251,6 +266,8 @@ pub fn Report.new(take bill: Bill, recent_days: DayCount, until: Day? = none) ->
     recent,
     usage,
     plan_applies: bill.has_plan,
+    from,
+    left_out,
     period_end,
     excluded: Set(),
     actual,
@@ -342,7 +359,7 @@ pub proof fn no_grant_is_overspent(report: Report, at: Size) {
 // Two reports that differ in their periods have the same actual figures, cash dates and fates.
 pub proof fn period_changes_only_projected_amounts(a: Report, b: Report, scope: Scope, item: Item) {
   require identical(a.bill, b.bill), identical(a.recent, b.recent)
-  require identical(a.excluded, b.excluded), a.plan_applies == b.plan_applies
+  require identical(a.excluded, b.excluded), a.plan_applies == b.plan_applies, a.from == b.from
   claim if a.row(scope) returns one and b.row(scope) returns other {
     one == Row { ..other, projected: one.projected }
   }
@@ -464,6 +481,7 @@ fn Report.list_charges(self, edit page: Page, scope: Scope, basis: Basis) {
   for at, split in @ledger(basis).splits {
     invariant @are_charges_before(page.entries, scope, basis, at)
 
+    if basis is :actual and at < @left_out { continue }
     if not scope.has_split(split, @bill.actual.grants) { continue }
     page.entries.push(Entry { basis, at })
     page.largest_charge = max(page.largest_charge, split.charge.amount)

@@ -24,6 +24,7 @@ data World {
   first: Use,
   rest: [Use?; 10],
   recent: Small,
+  from: Small?,
   period: Period,
   excluded: [Name?; 2],
   plan: [Step?; 6]?,
@@ -33,6 +34,9 @@ data World {
 fn Gift.expires(self) -> Int { @starts + 2 * @length }
 
 fn World.uses(self) -> List<Use> { @rest.filter_map(use => use) + [@first] }
+
+// The program refuses a day that's after the bill's last.
+fn World.first_day(self) -> Day? { min(try @from, try @uses().map(use => use.day).max()) }
 
 // Only a gift that starts before the bill can have been used by then.
 fn World.used_before(self, gift: Gift) -> Int? {
@@ -118,7 +122,7 @@ fn World.report(self) -> Report {
     bill_of([grants.join("\n")], [charges.join("\n")], with_used_before, [steps])
   }
 
-  var whole = Report.new(bill, @recent + 1, until: bill.last_day + @period)
+  var whole = Report.new(bill, @recent + 1, until: bill.last_day + @period, from: @first_day())
   if @is_aside { whole.toggle_plan() }
   whole
 }
@@ -137,6 +141,7 @@ type Model {
   gifts: [Gift; 3],
   left: List<Int>,
   cents: List<Cent> = [],
+  first_day: Int,
   last_day: Int,
   period_end: Int,
 }
@@ -161,6 +166,7 @@ fn Model.new(world: World) -> Model {
   var model = Model {
     gifts: world.gifts,
     left: world.gifts.map(gift => gift.cents - (world.used_before(gift) else 0)),
+    first_day: world.first_day() else uses[0].day,
     last_day,
     period_end: last_day + world.period,
   }
@@ -214,8 +220,9 @@ fn Model.cents_in(self, scope: Scope, bill: Bill) -> List<Cent> {
 fn Model.paid(self, basis: Basis, scope: Scope, payer: Payer, bill: Bill) -> Int {
   if scope.payer is some(only) and only != payer { return 0 }
   gift: Size? = if payer is :grant(grant) { gift_of(grant, bill) } else { none }
-  @cents_in(scope, bill)
-    .count(cent => cent.basis == basis and cent.gift == gift and cent.day <= @period_end)
+  @cents_in(scope, bill).count(
+    cent => cent.basis == basis and cent.gift == gift and @first_day <= cent.day <= @period_end
+  )
 }
 
 fn cash_date_of(cents: [Cent]) -> CashDate {
@@ -420,4 +427,63 @@ test "a stretch has one daily rate, and a day with a fee stands alone" (
       }
     }
   }
+}
+
+fn Report.listed(self, basis: Basis) -> List<Split> {
+  @page(Scope {}, :charges).entries
+    .filter(entry => entry.basis == basis)
+    .map(entry => copy @split(entry))
+}
+
+test "the list has each of the file's charges from the first day on, once, and no earlier one" (
+  world: World,
+) {
+  shown = world.preview()
+  listed = shown.listed(:actual).map(split => {
+    charge = split.charge
+    names = (shown.bill.projects[charge.item.project], shown.bill.services[charge.item.service])
+    "{charge.first_day} {names.0} {names.1} {charge.amount}"
+  })
+
+  kept = world.uses().filter(use => use.day >= (world.first_day() else use.day))
+  expect listed.sorted()
+    == kept.map(use => "{use.day} {use.project.name} {use.service.name} {use.cents}").sorted()
+}
+
+test "the first day changes no projected amount, no fate and no row's place" (
+  world: World,
+  from: Small,
+) {
+  later = World { ..world, from }.preview()
+  whole = World { ..world, from: none }.preview()
+  expect later.rows().map(row => (row.scope, row.projected, row.fate))
+    == whole.rows().map(row => (row.scope, row.projected, row.fate))
+  expect later.listed(:projected) == whole.listed(:projected)
+}
+
+test "a first day on or before the oldest charge changes nothing" (world: World, from: Small) {
+  oldest = world.report().bill.first_day
+  expect World { ..world, from: min(from, oldest) }.preview().rows()
+    == World { ..world, from: none }.preview().rows()
+}
+
+// The file begins on the first day, and each gift's earlier use is brought up to date.
+fn World.cut(self) -> World {
+  whole = Model.new(self)
+  kept = @uses().filter(use => use.day >= whole.first_day)
+  var cut = World { ..self, from: none, first: kept[0] }
+  for at, edit use in cut.rest { use = kept.get(at + 1).map(each => each) }
+  for at, edit gift in cut.gifts {
+    paid = whole.cents.count(cent => cent.gift == at and cent.day < whole.first_day)
+    gift.spent = u8((@used_before(gift) else 0) + paid)
+  }
+
+  cut
+}
+
+test "the charges that stay are paid as if the file began with them, and used_before were right" (
+  world: World,
+) {
+  expect world.report().listed(:actual).map(split => (split.credits, split.cash))
+    == world.cut().report().listed(:actual).map(split => (split.credits, split.cash))
 }

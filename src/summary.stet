@@ -9,11 +9,14 @@ pub type Summary {
   grants: List<Grant>,
   paid: Map<(Item, Payer), Cents>,
   pub readonly source: ProofOnly<Ledger>,
+  // How many of the ledger's first charges it leaves out.
+  pub readonly left_out: ProofOnly<Size>,
 }
+  claim @left_out <= @source.splits.size
   claim @basis == @source.basis and @grants == @source.grants
   claim every scope: Scope {
     every payer: Payer {
-      summed(@paid.entry_list(), scope, payer) == paid_in(scope, payer, @source.splits)
+      summed(@paid.entry_list(), scope, payer) == paid_in(scope, payer, @source.splits[@left_out..])
     }
   }
 
@@ -49,28 +52,35 @@ pub type Totals {
 }
 
 // They have each payment of that scope in that ledger once, under its own payer, and nothing else.
-pub spec fn are_totals_of(totals: Totals, scope: Scope, ledger: Ledger) -> Bool {
+// The first `left_out` charges don't count.
+pub spec fn are_totals_of(totals: Totals, scope: Scope, ledger: Ledger, left_out: Size) -> Bool {
+  require left_out <= ledger.splits.size
+
+  splits = ledger.splits[left_out..]
   totals.basis == ledger.basis
-    and totals.cash == paid_in(scope, :cash, ledger.splits)
+    and totals.cash == paid_in(scope, :cash, splits)
     and totals.by_grant.size == ledger.grants.size
-    and every at, paid in totals.by_grant { paid == paid_in(scope, :grant(at), ledger.splits) }
+    and every at, paid in totals.by_grant { paid == paid_in(scope, :grant(at), splits) }
 }
 
 pub fn Totals.credit(self) -> Cents { @by_grant.sum() }
 
-pub fn Summary.new(ledger: Ledger) -> Summary {
+pub fn Summary.new(ledger: Ledger, left_out: Size = 0) -> Summary {
+  require left_out <= ledger.splits.size
   claim result.basis == ledger.basis and identical(result.source, ledger)
+  claim result.left_out == left_out
 
-  // It has every cent of the ledger's charges, and no other.
-  claim result.paid.values().sum() == ledger.splits.sum(split => split.charge.amount)
+  // It has every cent of the charges that stay, and no other.
+  claim result.paid.values().sum() == ledger.splits[left_out..].sum(split => split.charge.amount)
 
+  splits = ledger.splits[left_out..]
   var paid = Map<(Item, Payer), Cents>()
-  for at, split in ledger.splits {
-    invariant paid.values().sum() == ledger.splits[..at].sum(done => done.charge.amount)
+  for at, split in splits {
+    invariant paid.values().sum() == splits[..at].sum(done => done.charge.amount)
     invariant are_listed(paid, ledger.grants)
     invariant every scope: Scope {
       every payer: Payer {
-        summed(paid.entry_list(), scope, payer) == paid_in(scope, payer, ledger.splits[..at])
+        summed(paid.entry_list(), scope, payer) == paid_in(scope, payer, splits[..at])
       }
     }
 
@@ -82,7 +92,7 @@ pub fn Summary.new(ledger: Ledger) -> Summary {
       invariant every scope: Scope {
         every payer: Payer {
           summed(paid.entry_list(), scope, payer)
-            == paid_in(scope, payer, ledger.splits[..at])
+            == paid_in(scope, payer, splits[..at])
               + if payer is :grant(grant) and is_in(scope, item, payer) {
                 paid_by(grant, split.credits[..taken])
               } else {
@@ -97,12 +107,18 @@ pub fn Summary.new(ledger: Ledger) -> Summary {
     if split.cash > 0 { paid.get_or_insert((item, :cash), 0) += split.cash }
   }
 
-  Summary { basis: ledger.basis, grants: ledger.grants, paid, source: proof_only(ledger) }
+  Summary {
+    basis: ledger.basis,
+    grants: ledger.grants,
+    paid,
+    source: proof_only(ledger),
+    left_out: proof_only(left_out),
+  }
 }
 
 pub fn Summary.totals(self, scope: Scope) -> Totals {
   claim result.basis == @basis
-  claim are_totals_of(result, scope, @source)
+  claim are_totals_of(result, scope, @source, @left_out)
 
   var by_grant = List<Cents>.filled(@grants.size, 0), cash = 0
   for (item, payer), amount in @paid {
