@@ -54,24 +54,23 @@ pub spec fn is_no_sooner(previewed: CashDate, baseline: CashDate) -> Bool {
 }
 
 // Each of a scope's two dates is the earliest among its items.
-pub spec fn is_date_of(date: CashDate, scope: Scope, actual: Ledger, projected: Ledger) -> Bool {
+pub spec fn is_date_of(date: CashDate, scope: Scope, actual: [Split], projected: Ledger) -> Bool {
   every item: Item {
-    own = date_of(item, actual.splits, projected.splits)
-    if is_use_in(scope, item, actual.grants) and own.is_in_use {
+    own = date_of(item, actual, projected.splits)
+    if is_use_in(scope, item, projected.grants) and own.is_in_use {
       date.is_in_use and is_no_later(date.since, own.since) and is_no_later(date.begins, own.begins)
     }
   }
     and (not date.is_in_use or any item: Item {
-      is_use_in(scope, item, actual.grants)
-        and date_of(item, actual.splits, projected.splits).is_in_use
+      is_use_in(scope, item, projected.grants) and date_of(item, actual, projected.splits).is_in_use
     })
     and (date.since is none or any item: Item {
-      is_use_in(scope, item, actual.grants)
-        and date_of(item, actual.splits, projected.splits).since == date.since
+      is_use_in(scope, item, projected.grants)
+        and date_of(item, actual, projected.splits).since == date.since
     })
     and (date.begins is none or any item: Item {
-      is_use_in(scope, item, actual.grants)
-        and date_of(item, actual.splits, projected.splits).begins == date.begins
+      is_use_in(scope, item, projected.grants)
+        and date_of(item, actual, projected.splits).begins == date.begins
     })
 }
 
@@ -79,11 +78,11 @@ pub spec fn is_date_of(date: CashDate, scope: Scope, actual: Ledger, projected: 
 pub type CashDates {
   grants: List<Grant>,
   by_item: Map<Item, CashDate>,
-  pub readonly actual: ProofOnly<Ledger>,
+  pub readonly actual: ProofOnly<List<Split>>,
   pub readonly projected: ProofOnly<Ledger>,
 }
-  claim @grants == @actual.grants
-  claim has_dates_of(@by_item, @actual.splits, @projected.splits)
+  claim @grants == @projected.grants
+  claim has_dates_of(@by_item, @actual, @projected.splits)
 
 spec fn has_dates_of(by_item: Map<Item, CashDate>, actual: [Split], projected: [Split]) -> Bool {
   every item: Item {
@@ -92,13 +91,13 @@ spec fn has_dates_of(by_item: Map<Item, CashDate>, actual: [Split], projected: [
   }
 }
 
-pub fn CashDates.new(actual: Ledger, projected: Ledger) -> CashDates {
-  claim identical(result.actual, actual) and identical(result.projected, projected)
+pub fn CashDates.new(actual: [Split], projected: Ledger) -> CashDates {
+  claim result.actual == actual and identical(result.projected, projected)
 
   paying = paying_since(actual)
   var by_item = Map<Item, CashDate>()
   for at, split in projected.splits {
-    invariant has_dates_of(by_item, actual.splits, projected.splits[..at])
+    invariant has_dates_of(by_item, actual, projected.splits[..at])
 
     item = split.charge.item
     is_first = not by_item.has(item)
@@ -112,7 +111,7 @@ pub fn CashDates.new(actual: Ledger, projected: Ledger) -> CashDates {
   }
 
   CashDates {
-    grants: actual.grants,
+    grants: projected.grants,
     by_item,
     actual: proof_only(actual),
     projected: proof_only(projected),
@@ -120,12 +119,12 @@ pub fn CashDates.new(actual: Ledger, projected: Ledger) -> CashDates {
 }
 
 // For each item whose latest charge cost cash, returns the day when that run of charges began.
-fn paying_since(actual: Ledger) -> Map<Item, Day> {
-  claim every item: Item { result.get(item) == cash_since(item, actual.splits) }
+fn paying_since(actual: [Split]) -> Map<Item, Day> {
+  claim every item: Item { result.get(item) == cash_since(item, actual) }
 
   var since = Map<Item, Day>()
-  for at, split in actual.splits {
-    invariant every item: Item { since.get(item) == cash_since(item, actual.splits[..at]) }
+  for at, split in actual {
+    invariant every item: Item { since.get(item) == cash_since(item, actual[..at]) }
 
     if split.cash > 0 {
       _ = since.get_or_insert(split.charge.item, split.charge.first_day)
@@ -138,7 +137,7 @@ fn paying_since(actual: Ledger) -> Map<Item, Day> {
 }
 
 pub fn CashDates.of_item(self, item: Item) -> CashDate {
-  claim result == date_of(item, @actual.splits, @projected.splits)
+  claim result == date_of(item, @actual, @projected.splits)
 
   @by_item.get(item) else CashDate {}
 }
@@ -170,7 +169,7 @@ pub fn CashDates.of(self, scope: Scope) -> CashDate {
   }
 
   prove every seen, own in @by_item {
-    own == date_of(seen, @actual.splits, @projected.splits) and own.is_in_use
+    own == date_of(seen, @actual, @projected.splits) and own.is_in_use
   }
 
   all

@@ -6,7 +6,7 @@ import ./rate { DayCount }
 fn cash_date(bill: Bill, scope: Scope = Scope {}, recent_days: DayCount = 30) -> CashDate {
   usage = forecast.recent_usage(bill, recent_days)
   projected = forecast.project(bill, usage, Set(), usage.horizon)
-  CashDates.new(bill.actual, projected).of(scope)
+  CashDates.new(bill.actual.splits, projected).of(scope)
 }
 
 fn beginning(date: Str) -> CashDate { CashDate { is_in_use: true, begins: day(date) } }

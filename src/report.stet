@@ -64,24 +64,38 @@ spec fn is_ledger_of(ledger: Ledger, scenario: Scenario, bill: Bill, through: In
 // What follows from carrying the usage forward to the horizon. The period plays no part in it.
 type Outlook { ledger: ProofOnly<Ledger>, cash_dates: CashDates, fates: List<Fate> }
 
-// Its ledger is the scenario's projection, and all its figures are that ledger's.
-spec fn is_outlook_of(outlook: Outlook, scenario: Scenario, bill: Bill, horizon: Int) -> Bool {
+// Its ledger is the scenario's projection, and all its figures are that ledger's. Its cash dates
+// look back at just the charges that are `kept`.
+spec fn is_outlook_of(
+  outlook: Outlook,
+  scenario: Scenario,
+  bill: Bill,
+  kept: [Split],
+  horizon: Int,
+) -> Bool {
   ledger = outlook.ledger
   is_ledger_of(ledger, scenario, bill, horizon)
-    and identical(outlook.cash_dates.actual, bill.actual)
+    and outlook.cash_dates.actual == kept
     and identical(outlook.cash_dates.projected, ledger)
     and outlook.fates.size == bill.actual.grants.size
     and every at, fate in outlook.fates { is_fate_of(fate, at, bill, ledger) }
 }
 
-fn Outlook.new(bill: Bill, usage: Usage, excluded: Set<Size>) -> Outlook {
+fn Outlook.new(bill: Bill, usage: Usage, excluded: Set<Size>, left_out: Size) -> Outlook {
   proved require is_usage_of(usage, bill)
-  claim is_outlook_of(result, scenario_of(bill, usage).without(excluded), bill, usage.horizon)
+  require left_out <= bill.actual.splits.size
+  claim is_outlook_of(
+    result,
+    scenario_of(bill, usage).without(excluded),
+    bill,
+    bill.actual.splits[left_out..],
+    usage.horizon,
+  )
 
   projected = forecast.project(bill, usage, excluded, usage.horizon)
   Outlook {
     ledger: proof_only(projected),
-    cash_dates: CashDates.new(bill.actual, projected),
+    cash_dates: CashDates.new(bill.actual.splits[left_out..], projected),
     fates: fates.of_grants(bill, projected),
   }
 }
@@ -135,26 +149,36 @@ pub type Report {
   claim @left_out == @bill.count_before(@from)
   claim identical(@actual.source, @bill.actual) and @actual.left_out == @left_out
   claim is_budget_of(@budget, scenario_of(@bill, @usage).without(@excluded), @bill, @period_end)
-  claim is_outlook_of(@baseline, scenario_of(@bill, @usage), @bill, @usage.horizon)
+  claim is_outlook_of(
+    @baseline,
+    scenario_of(@bill, @usage),
+    @bill,
+    @bill.actual.splits[@left_out..],
+    @usage.horizon,
+  )
   claim is_outlook_of(
     @outlook,
     scenario_of(@bill, @usage).without(@excluded),
     @bill,
+    @bill.actual.splits[@left_out..],
     @usage.horizon,
   )
 
   // Nothing else goes into an outlook, so the period doesn't.
-  claim identical(@baseline, Outlook.new(@bill, @usage, Set()))
+  claim identical(@baseline, Outlook.new(@bill, @usage, Set(), @left_out))
   claim if @excluded.is_empty() {
     identical(@outlook, @baseline)
   } else {
-    identical(@outlook, Outlook.new(@bill, @usage, @excluded))
+    identical(@outlook, Outlook.new(@bill, @usage, @excluded, @left_out))
   }
+
+// The actual charges that aren't before `from`.
+spec fn Report.kept(self) -> [Split] { @bill.actual.splits[@left_out..] }
 
 // The shown projection decides all of the date but the day in `since`, which is in the past.
 spec fn Report.is_shown_date(self, date: CashDate, scope: Scope) -> Bool {
   any own: CashDate {
-    is_date_of(own, scope, @bill.actual, @outlook.ledger)
+    is_date_of(own, scope, @kept(), @outlook.ledger)
       and own.is_in_use == date.is_in_use
       and own.begins == date.begins
       and (own.since is none) == (date.since is none)
@@ -167,11 +191,11 @@ spec fn Report.is_row(self, row: Row) -> Bool {
   actual = @bill.actual
   are_totals_of(row.actual, row.scope, actual, @left_out)
     and are_totals_of(row.projected, row.scope, @budget.ledger, 0)
-    and is_date_of(row.baseline, row.scope, actual, @baseline.ledger)
+    and is_date_of(row.baseline, row.scope, @kept(), @baseline.ledger)
     and match row.cash_date {
       some(date) => @is_shown_date(date, row.scope) and is_no_sooner(date, row.baseline)
       none => (row.scope.project is some(project) and @excluded.has(project))
-        or (row.baseline.is_in_use and is_date_of(CashDate {}, row.scope, actual, @outlook.ledger))
+        or (row.baseline.is_in_use and is_date_of(CashDate {}, row.scope, @kept(), @outlook.ledger))
     }
     // A preview may end a row's cash, but it never gives it a different past.
     and (row.cash_date?.since is not some(day) or row.baseline.since == day)
@@ -260,7 +284,7 @@ pub fn Report.new(
   left_out = bill.count_before(from)
   actual = Frozen.of(Summary.new(bill.actual, left_out))
   budget = Frozen.of(Budget.new(bill, usage, Set(), period_end))
-  baseline = Frozen.of(Outlook.new(bill, usage, Set()))
+  baseline = Frozen.of(Outlook.new(bill, usage, Set(), left_out))
   Report {
     bill: Frozen.of(bill),
     recent,
@@ -292,7 +316,7 @@ pub fn Report.preview_without(edit self, take projects: Set<Size>) {
   @outlook = if projects.is_empty() {
     @baseline
   } else {
-    Frozen.of(Outlook.new(@bill, @usage, projects))
+    Frozen.of(Outlook.new(@bill, @usage, projects, @left_out))
   }
 
   @excluded = projects
@@ -316,11 +340,11 @@ pub fn Report.toggle_plan(edit self) {
   @plan_applies = not @plan_applies
   @usage = if @plan_applies { Frozen.of(@recent.under(@bill.plan)) } else { @recent }
   @budget = Frozen.of(Budget.new(@bill, @usage, @excluded, @period_end))
-  @baseline = Frozen.of(Outlook.new(@bill, @usage, Set()))
+  @baseline = Frozen.of(Outlook.new(@bill, @usage, Set(), @left_out))
   @outlook = if @excluded.is_empty() {
     @baseline
   } else {
-    Frozen.of(Outlook.new(@bill, @usage, @excluded))
+    Frozen.of(Outlook.new(@bill, @usage, @excluded, @left_out))
   }
 }
 
@@ -328,13 +352,13 @@ pub fn Report.toggle_plan(edit self) {
 // sooner.
 pub proof fn preview_is_never_sooner(report: Report, item: Item) {
   claim is_no_sooner(
-    date_of(item, report.bill.actual.splits, report.outlook.ledger.splits),
-    date_of(item, report.bill.actual.splits, report.baseline.ledger.splits),
+    date_of(item, report.kept(), report.outlook.ledger.splits),
+    date_of(item, report.kept(), report.baseline.ledger.splits),
   )
 
   preview.item_is_no_sooner(
     item,
-    report.bill.actual.splits,
+    report.kept(),
     report.baseline.ledger.splits,
     report.outlook.ledger.splits,
     scenario_of(report.bill, report.usage),
@@ -522,7 +546,7 @@ pub fn Report.cash_date_of(self, item: Item) -> CashDate? {
     == if @excluded.has(item.project) {
       none
     } else {
-      date_of(item, @bill.actual.splits, @outlook.ledger.splits)
+      date_of(item, @kept(), @outlook.ledger.splits)
     }
 
   if @excludes(item.project) { none } else { @outlook.cash_dates.of_item(item) }
@@ -550,7 +574,7 @@ fn Report.row(self, scope: Scope) -> Row {
     cash_date,
     baseline,
     scope,
-    @bill.actual,
+    @kept(),
     @baseline.ledger,
     @outlook.ledger,
     scenario_of(@bill, @usage),

@@ -207,10 +207,11 @@ fn gift_of(grant: Size, bill: Bill) -> Size {
   bill.actual.grants[grant].name.to_int() else panic("it's named for its position")
 }
 
-// The cents of the items in a scope, whoever paid them.
+// The cents of the items in a scope from the first day on, whoever paid them.
 fn Model.cents_in(self, scope: Scope, bill: Bill) -> List<Cent> {
   @cents.filter(cent => {
-    (scope.project is not some(project) or bill.projects[project] == cent.project.name)
+    cent.day >= @first_day
+      and (scope.project is not some(project) or bill.projects[project] == cent.project.name)
       and (scope.service is not some(service) or bill.services[service] == cent.service.name)
       and (scope.payer is not some(:grant(grant))
         or @gifts[gift_of(grant, bill)].services.has(cent.service))
@@ -220,9 +221,8 @@ fn Model.cents_in(self, scope: Scope, bill: Bill) -> List<Cent> {
 fn Model.paid(self, basis: Basis, scope: Scope, payer: Payer, bill: Bill) -> Int {
   if scope.payer is some(only) and only != payer { return 0 }
   gift: Size? = if payer is :grant(grant) { gift_of(grant, bill) } else { none }
-  @cents_in(scope, bill).count(
-    cent => cent.basis == basis and cent.gift == gift and @first_day <= cent.day <= @period_end
-  )
+  @cents_in(scope, bill)
+    .count(cent => cent.basis == basis and cent.gift == gift and cent.day <= @period_end)
 }
 
 fn cash_date_of(cents: [Cent]) -> CashDate {
@@ -486,4 +486,13 @@ test "the charges that stay are paid as if the file began with them, and used_be
 ) {
   expect world.report().listed(:actual).map(split => (split.credits, split.cash))
     == world.cut().report().listed(:actual).map(split => (split.credits, split.cash))
+}
+
+test "no row has cost cash since before the first day" (world: World, from: Small) {
+  later = World { ..world, from }
+  for row in later.preview().rows() {
+    for since in [row.baseline.since, row.cash_date?.since].filter_map(day => day) {
+      expect later.first_day() is some(first) and since >= first
+    }
+  }
 }

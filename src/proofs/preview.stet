@@ -208,7 +208,7 @@ pub proof fn scope_is_no_sooner(
   previewed_date: CashDate,
   whole_date: CashDate,
   scope: Scope,
-  actual: Ledger,
+  actual: [Split],
   whole: Ledger,
   previewed: Ledger,
   scenario: Scenario,
@@ -218,18 +218,14 @@ pub proof fn scope_is_no_sooner(
   require is_sound(scenario),
     is_projection(whole.splits, scenario, horizon),
     is_projection(previewed.splits, scenario.without(excluded), horizon)
+  require previewed.grants == whole.grants
   require is_date_of(previewed_date, scope, actual, previewed),
     is_date_of(whole_date, scope, actual, whole)
   claim is_no_sooner(previewed_date, whole_date)
 
   prove every item: Item {
-    is_no_sooner(
-      date_of(item, actual.splits, previewed.splits),
-      date_of(item, actual.splits, whole.splits),
-    )
+    is_no_sooner(date_of(item, actual, previewed.splits), date_of(item, actual, whole.splits))
   } by {
-    item_is_no_sooner(
-      item, actual.splits, whole.splits, previewed.splits, scenario, excluded, horizon,
-    )
+    item_is_no_sooner(item, actual, whole.splits, previewed.splits, scenario, excluded, horizon)
   }
 }
