@@ -27,22 +27,29 @@ pub type App {
   // A scope is never grouped by what it has only one of, so its rows always divide it.
   claim can_be_shown(@place) and every place in @trail { can_be_shown(place) }
 
-  // No key changes the bill, its plan, the recent usage or the period.
+  // No key changes the bill, its plan, the recent usage, the first day or the period.
   claim every method {
     identical(@report.bill, old @report.bill)
       and identical(@report.recent, old @report.recent)
+      and @report.from == old @report.from
       and @report.period_end == old @report.period_end
   }
 
-pub fn App.new(take bill: Bill, recent_days: DayCount, until: Day? = none) -> App {
-  // It shows the whole of this bill, and projects from and to the days that were asked for.
+pub fn App.new(
+  take bill: Bill,
+  recent_days: DayCount,
+  until: Day? = none,
+  from: Day? = none,
+) -> App {
+  // It shows this bill from the day that was asked for, and projects from and to those that were.
   claim identical(result.report.bill, old bill) and not result.report.is_preview()
+  claim result.report.from == from
   claim result.report.plan_applies == result.report.bill.has_plan
   claim result.report.usage.days
     == min(recent_days, result.report.bill.last_day - result.report.bill.first_day + 1)
   claim result.report.period_end == (until else period.usual_end(result.report.bill.last_day))
 
-  whole = Report.new(bill, recent_days, until)
+  whole = Report.new(bill, recent_days, until, from)
   place = Place { scope: Scope {}, listing: :by(:project) }
   App { report: whole, place, page: Frozen.of(whole.page(place.scope, place.listing)) }
 }

@@ -39,6 +39,11 @@ pub fn december(projects: [Str] = ["Site"]) -> List<Text> {
   )
 }
 
+// It has a charge on each day of November and December 2026, for a use such as "Site,web,10".
+pub fn two_months(use: Str) -> List<Text> {
+  List.filled_by(61, at => "{time.Date.from_day_number(day("2026-11-01") + at)},{use}")
+}
+
 // Two projects use 3.00 of hosting a day between them, and Shop has a domain that no grant lists.
 // Seed runs out on the second day, Main has 29.00 left after the third, and nothing uses Spare.
 pub fn small_bill() -> Bill {

@@ -1,4 +1,4 @@
-// credits GRANTS CHARGES [--recent DAYS] [--until DATE] [--plan FILE]
+// credits GRANTS CHARGES [--recent DAYS] [--from DATE] [--until DATE] [--plan FILE]
 //
 // Loads a charity's grants and charges, and shows them until the user quits. It saves nothing.
 import cli
@@ -20,6 +20,7 @@ data Options {
   grants: cli.File,
   charges: cli.File,  // a CSV file with the columns date, project, service, amount
   recent: DayCount = 30,  // project the average use of the bill's last DAYS days
+  from: time.Date?,  // leave out the charges before DATE, though the credit they used stays used
   until: time.Date?,  // add up projected amounts to DATE, and not to a year after the bill's end
   // a CSV file of known changes, with the columns change, project, service, amount, from, to
   plan: cli.File?,
@@ -29,6 +30,7 @@ Options is cli.Cli {
   grants as "GRANTS",
   charges as "CHARGES",
   recent as "--recent DAYS",
+  from as "--from DATE",
   until as "--until DATE",
   plan as "--plan FILE"
 }
@@ -76,13 +78,18 @@ fn run_on_screen(edit app: App) -> ui.Ending {
 fn main() -> u8 {
   options = cli.read<Options>("credits") catch e { return cli.report(e) }
   bill = load_bill(options) catch e { return io.report(1, "credits: {e.message}") }
+  last_day = time.Date.from_day_number(bill.last_day)
+  from = options.from?.day_number()
+  if from is some(day) and day > bill.last_day {
+    return cli.report(cli.invalid("credits", "--from is after the bill's last day, {last_day}"))
+  }
+
   until = options.until?.day_number()
   if until is some(day) and day <= bill.last_day {
-    last_day = time.Date.from_day_number(bill.last_day)
     return cli.report(cli.invalid("credits", "--until isn't after the bill's last day, {last_day}"))
   }
 
-  var app = App.new(bill, options.recent, until)
+  var app = App.new(bill, options.recent, until, from)
   ending = run_on_screen(edit app) catch e {
     return io.report(1, "credits: can't use the terminal: {e}")
   }

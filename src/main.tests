@@ -2,7 +2,7 @@
 import sockets { FakeSignals }
 import system { FakeDisk, FakeEnv, FakeLog, FakeStdin, FakeStdout }
 import unix { FakeTerminal }
-import ./fixtures { december, plan_columns, with_used_before }
+import ./fixtures { december, plan_columns, two_months, with_used_before }
 
 fn disk_with_bill() -> FakeDisk {
   var disk = FakeDisk.new()
@@ -183,4 +183,53 @@ test "a plan that's missing is named" {
   run_as_written()
   Env.arguments.extend(["--plan", "plan.csv"])
   expect main() == 1 and Log.lines == [`credits: "plan.csv": no such file or folder`]
+}
+
+fn write_autumn_bill(grant: Str, charges: [Text] = two_months("Site,web,10.00")) {
+  Fs.files["grants.csv"] = concat([with_used_before, "\n", grant])
+  Fs.files["charges.csv"] = concat(["date,project,service,amount\n", charges.join("\n")])
+}
+
+const december_gift = "Gift,1,1000.00,2026-12-01,2027-11-30,web,"
+
+test "--from chooses the first day of the accounts, which may be the bill's last" {
+  run_as_written()
+  write_autumn_bill(december_gift)
+  (from, credit) =
+    each(("2026-12-08", "240.00"), ("2026-12-31", " 10.00"), ("0000-01-01", "310.00"))
+  Env.arguments.extend(["--from", from])
+  Stdin.after(1s, "q")
+  expect main() == 0 and Stdout.out.contains(from) and Stdout.out.contains(credit)
+}
+
+test "--from is refused if it's after the bill's last day" {
+  run_as_written()
+  write_autumn_bill(december_gift)
+  Env.arguments.extend(["--from", each("2027-01-01", "9999-12-31")])
+  expect main() == 2 and Stdout.out.is_empty()
+  expect Log.lines.any(line => line.contains("--from is after the bill's last day, 2026-12-31"))
+}
+
+test "--from is refused unless it's a date" {
+  run_as_written()
+  Env.arguments.extend(["--from", each("2026-02-30", "2026-12", "soon", "")])
+  expect main() == 2 and Stdout.out.is_empty()
+  expect Log.lines.any(line => line.contains("--from") and line.contains("date"))
+}
+
+test "a charge that --from leaves out is still checked" {
+  run_as_written()
+  var charges = two_months("Site,web,10.00")
+  charges[0] = "2026-11-01,Site,web,-10.00"
+  write_autumn_bill(december_gift, charges)
+  Env.arguments.extend(["--from", "2026-12-01"])
+  expect main() == 1 and Stdout.out.is_empty()
+  expect Log.lines == [`credits: "charges.csv", line 2: the amount is negative`]
+}
+
+test "with --from, used_before is still checked against the file's first day" {
+  run_as_written()
+  write_autumn_bill("Gift,1,500,2026-11-15,2027-11-30,web,0.01")
+  Env.arguments.extend(["--from", "2026-12-01"])
+  expect main() == 1 and Log.lines[0].ends_with("the bill's first day, 2026-11-01")
 }

@@ -271,6 +271,7 @@ pub fn Report.new(
   from: Day? = none,
 ) -> Report {
   require until is not some(day) or day > bill.last_day
+  require from is not some(day) or day <= bill.last_day
   claim identical(result.bill, old bill) and result.excluded.is_empty()
   claim result.usage.days == min(recent_days, result.bill.last_day - result.bill.first_day + 1)
   claim identical(result.recent, forecast.recent_usage(result.bill, recent_days))

@@ -101,7 +101,7 @@ fn heading(app: App, width: Size) {
   ui.row(gap: 2, () => {
     ui.label("When the Credits Run Out", style: bold, width: :fill)
     if app.report.bill.has_plan { plan_status(app.report) }
-    ui.label("Actual to {date(:actual, app.report.bill.last_day).text}")
+    ui.label(actual_days(app.report))
   })
 
   usage = app.report.usage
@@ -122,6 +122,14 @@ fn heading(app: App, width: Size) {
   }
 
   for runs in prose.wrap([legend], width) + prose.wrap(unused, width) { line(runs) }
+}
+
+fn actual_days(shown: Report) -> Text {
+  last = date(:actual, shown.bill.last_day).text
+  match shown.from {
+    some(first) => "Actual {date(:actual, first).text} to {last}"
+    none => "Actual to {last}"
+  }
 }
 
 // It shares the title's line, since the smallest screen has none to spare.

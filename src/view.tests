@@ -1,7 +1,7 @@
 // A Session runs the view with no terminal.
 import time
 import ./bill { Bill }
-import ./fixtures { bill_of, day, december, small_bill, with_used_before }
+import ./fixtures { bill_of, day, december, small_bill, two_months, with_used_before }
 import ./rate { DayCount }
 import ./report { Row }
 
@@ -11,7 +11,11 @@ const back = "\x1b[D"
 fn screen_after(keys: Str) -> Text { frame_after(keys, small_bill()).text() }
 
 fn frame_after(keys: Str, bill: Bill, until: Str? = none) -> tui.Frame {
-  var app = App.new(bill, 30, until.map(text => day(text))), session = ui.Session.new((80, 24))
+  frame_of(App.new(bill, 30, until.map(text => day(text))), keys)
+}
+
+fn frame_of(take app: App, keys: Str, size: (Size, Size) = (80, 24)) -> tui.Frame {
+  var session = ui.Session.new(size)
   session.send_keys(keys)
   session.render((edit provider) => with ui.View = edit provider { show(edit app) })
 }
@@ -860,4 +864,101 @@ test "the largest bill and the largest plan can be added up to the end of the ca
     App.new(bill_of([], ["0000-01-01,A,web,10000000000"], plan: plan), 30, day("9999-12-31"))
   expect row(lines_after(edit app, [], steps, 160).join("\n"), "Total")
     .contains(" ~69,396,176,000,000,000.00 ")
+}
+
+// Site pays 10.00 for web on each day of November and December, and there may be other charges.
+fn autumn_bill(others: [Text] = [], plan: [Str]? = none) -> Bill {
+  planned_bill(plan, two_months("Site,web,10") + others)
+}
+
+fn screen_from(from: Str, keys: Str, bill: Bill = autumn_bill()) -> Text {
+  frame_of(App.new(bill, 30, from: day(from)), keys).text()
+}
+
+test "the accounts start on the first day, and the forecast stays as it was" {
+  whole = frame_after("", autumn_bill()).text()
+  expect row(whole, "Site") == "Site 310.00 300.00 ~690.00 ~2,960.00 ~2027-03-11"
+  expect whole.contains("Actual to 2026-12-31")
+  expect row(screen_from("2026-12-01", ""), "Site")
+    == "Site 310.00 0.00 ~690.00 ~2,960.00 ~2027-03-11"
+  grants = screen_from("2026-12-01", "g")
+  expect row(grants, "1. Gift").starts_with("1. Gift 310.00 ~")
+  expect row(grants, "Cash").starts_with("Cash 0.00 ~")
+}
+
+test "every page gives the first day, as it was asked for" {
+  from = each("2026-12-01", "2020-01-01")
+  keys = each("", "s", "g", "c", "x", "w", "\r", "\r\r\r\r")
+  expect screen_from(from, keys, autumn_bill(plan: [])).contains("Actual {from} to 2026-12-31")
+}
+
+test "the list of charges starts on the first day" {
+  screen = frame_of(App.new(autumn_bill(), 30, from: day("2026-12-01")), "c", (80, 80)).text()
+  listed = screen.lines().filter(text => text.starts_with("2026-"))
+  expect listed.size == 31 and listed[0].starts_with("2026-12-01")
+  expect row(screen, "Actual 3") == "Actual 310.00 310.00 0.00"
+}
+
+test "the first day's own charges stay, and a day before the oldest leaves nothing out" {
+  (from, cash) = each(("2026-11-30", "10.00"), ("2026-11-01", "300.00"), ("2020-01-01", "300.00"))
+  expect row(screen_from(from, ""), "Site") == "Site 310.00 {cash} ~690.00 ~2,960.00 ~2027-03-11"
+}
+
+test "recent use is averaged over days before the first, too" {
+  charges = web_charges("Site", "1.00", to: 29) + web_charges("Site", "16.00", from: 30)
+  (days, cash) = each((30, "~730.00"), (2, "~5,840.00"))
+  app = App.new(bill_of([], [charges.join("\n")]), days, from: day("2026-12-31"))
+  screen = frame_of(app, "").text()
+  expect row(screen, "Site") == "Site 0.00 16.00 ~0.00 {cash} since 2026-12-31"
+  expect screen.contains("from the last {days} days of use")
+}
+
+test "a name whose charges are all left out keeps its row, and is still in the bill" {
+  plan = each<[Str]?>(none, ["close,Old,,,2027-01-01,"])
+  bill = autumn_bill(["2026-11-10,Old,web,5.00"], plan)
+  screen = screen_from("2026-12-01", "", bill)
+  expect row(screen, "Old") == "Old 0.00 0.00 ~0.00 ~0.00 no recent use"
+  expect described(screen).starts_with("Old\nActual:")
+  expect row(screen_from("2026-12-01", "\rc", bill), "Actual 0") == "Actual 0.00 0.00 0.00"
+}
+
+test "a grant's service has charges, even if they're all left out" {
+  bill = bill_of(["{gift};dns"], ["2026-11-10,Site,dns,1", "2026-12-01,Site,web,1"])
+  expect screen_from("2026-12-01", "g", bill).contains("It may pay for web, dns.")
+}
+
+test "a use whose charges are all left out doesn't cost cash already" {
+  bill = bill_of([], ["2026-12-30,Art,dns,2", "2026-12-31,Site,dns,2"])
+  expect row(screen_from("2026-12-31", "", bill), "Art")
+    == "Art 0.00 0.00 ~0.00 ~365.00 ~2027-01-01"
+}
+
+test "the first day works with a period and a preview" {
+  app = App.new(autumn_bill(two_months("Map,maps,2")), 30, day("2027-03-31"), day("2026-12-01"))
+  screen = frame_of(app, "").text()
+  expect row(screen, "Map") == "Map 0.00 62.00 ~0.00 ~180.00 since 2026-12-01"
+  expect row(screen, "Site") == "Site 310.00 0.00 ~690.00 ~210.00 ~2027-03-11"
+  preview = frame_of(app, "{down}x").text()
+  expect preview.contains("without Site")
+  expect row(preview, "Total").starts_with("Total 310.00 62.00 ")
+}
+
+// Gift pays 300.00 in November, and then runs out on 20 December.
+test "credit that was spent before the first day isn't spent again" {
+  bill = bill_of(["Gift,1,500,2026-11-01,2027-10-31,web"], [two_months("Site,web,10").join("\n")])
+  expect row(screen_from("2026-12-01", "", bill), "Site")
+    == "Site 200.00 110.00 ~0.00 ~3,650.00 since 2026-12-21"
+}
+
+test "credit that was spent before the first day doesn't expire unused" {
+  bill = bill_of(["Gift,1,500,2026-11-01,2026-11-30,web"], [two_months("Site,web,10").join("\n")])
+  screen = screen_from("2026-12-01", "g", bill)
+  expect row(screen, "1. Gift").starts_with("1. Gift 0.00 ~0.00 200.00 ")
+  expect screen.contains("Credit expired unused: 200.00 ")
+}
+
+test "the warning is still about the file's first day" {
+  (starts, warns) = each(("2026-10-31", true), ("2026-11-01", false))
+  bill = bill_of(["Gift,1,500,{starts},2027-10-31,web"], [two_months("Site,web,10").join("\n")])
+  expect screen_from(each("2026-12-01", "2020-01-01"), "g", bill).contains("overstated") == warns
 }
