@@ -15,6 +15,9 @@ import ./scope { Grouping }
 
 const least_height_for_detail = 20
 
+// The title, the plan's status and the two dates of `--from` fit on a line of this width.
+const least_width_for_both_dates = 73
+
 const help = """
   Up, Down, Page Up, Page Down, Home, End   choose a row
   Enter or Right           open the row
@@ -46,7 +49,8 @@ const dim = Style { dim: true }
 // This runs again after every key, so change the state only inside a handler.
 pub fn show(edit app: App) {
   ui.with_size((width, height) => {
-    heading(app, width)
+    are_dates_apart = app.report.from is not none and width < least_width_for_both_dates
+    heading(app, width, are_dates_apart)
     overstatement_warning(app.report.bill, width)
     if app.report.is_preview() { preview_banner(app.report) } else { ui.separator() }
     ui.label(location(app), style: bold)
@@ -55,8 +59,10 @@ pub fn show(edit app: App) {
       :charges => charge_list(edit app, width)
     }
 
-    ui.separator()
-    if height >= least_height_for_detail { detail_panel(app, width, height) }
+    // The smallest screen has no line to spare, so there the dates take this rule's.
+    has_detail = height >= least_height_for_detail
+    if has_detail or not are_dates_apart { ui.separator() }
+    if has_detail { detail_panel(app, width, height) }
   })
 
   ui.label(key_hints(app), style: dim)
@@ -97,12 +103,14 @@ fn key_hints(app: App) -> Text {
   "Enter open  Esc back  p s g group  c charges  {toggle}{plan}? help  q quit"
 }
 
-fn heading(app: App, width: Size) {
+fn heading(app: App, width: Size, are_dates_apart: Bool) {
   ui.row(gap: 2, () => {
     ui.label("When the Credits Run Out", style: bold, width: :fill)
     if app.report.bill.has_plan { plan_status(app.report) }
-    ui.label(actual_days(app.report))
+    if not are_dates_apart { ui.label(actual_days(app.report)) }
   })
+
+  if are_dates_apart { ui.label(actual_days(app.report)) }
 
   usage = app.report.usage
   legend = Run {

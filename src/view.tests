@@ -2,6 +2,7 @@
 import time
 import ./bill { Bill }
 import ./fixtures { bill_of, day, december, small_bill, two_months, with_used_before }
+import ./ledger { Day }
 import ./rate { DayCount }
 import ./report { Row }
 
@@ -645,7 +646,8 @@ test "whatever is pressed, no number is cut short anywhere on the screen" (
   width: Width,
   height: Height,
 ) {
-  var app = App.new(wordy_bill(each(false, true)), 30), session = ui.Session.new((width, height))
+  var app = App.new(wordy_bill(each(false, true)), 30, from: each<Day?>(none, day("2027-01-02")))
+  var session = ui.Session.new((width, height))
   for choice in choices {
     session.send_keys(steps[choice % steps.size])
     frame = session.render((edit provider) => with ui.View = edit provider { show(edit app) })
@@ -662,12 +664,17 @@ test "whatever is pressed, on a screen of any size, the warning leaves room for 
   height: Height,
 ) {
   has_plan = each(false, true)
-  var app = App.new(wordy_bill(has_plan), 30)
+  (from, days) = each<(Day?, Str)>(
+    (none, "Actual to 2027-01-17"),
+    (day("2027-01-02"), "Actual 2027-01-02 to 2027-01-17"),
+  )
+  var app = App.new(wordy_bill(has_plan), 30, from: from)
   var session = ui.Session.new(each((40, 16), (40, 21), (width, height)))
   for choice in choices {
     session.send_keys(steps[choice % steps.size])
     frame = session.render((edit provider) => with ui.View = edit provider { show(edit app) })
     expect frame.text().contains("Credit may be overstated for 1 grant ")
+    expect frame.text().contains(days)
     status = if app.report.plan_applies { "Plan applies" } else { "Plan set aside" }
     expect frame.text().contains(status) == has_plan
     has_rows = app.page.rows.size + app.page.entries.size > 0
@@ -961,4 +968,18 @@ test "the warning is still about the file's first day" {
   (starts, warns) = each(("2026-10-31", true), ("2026-11-01", false))
   bill = bill_of(["Gift,1,500,{starts},2027-10-31,web"], [two_months("Site,web,10").join("\n")])
   expect screen_from(each("2026-12-01", "2020-01-01"), "g", bill).contains("overstated") == warns
+}
+
+test "a narrow screen has both dates, the plan's status and a row" {
+  app = App.new(autumn_bill(plan: [launch]), 30, from: day("2026-12-01"))
+  screen = frame_of(app, "w", (each(40, 72, 73), 16)).text()
+  expect screen.contains("Actual 2026-12-01 to 2026-12-31") and screen.contains("Plan set aside")
+  expect screen.contains("When the Credits Run Out")
+  expect row(screen, "Site").ends_with("~2027-03-11")
+}
+
+test "the tallest heading leaves the smallest screen room for a charge" {
+  app = App.new(wordy_bill(true), 30, from: day("2027-01-02"))
+  frame = frame_of(app, "{down}{down}{down}xwc", (40, each(16..=24)))
+  expect frame.text().contains("Preview") and ui.highlighted_text(frame).starts_with("2027-01-17")
 }
