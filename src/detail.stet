@@ -12,8 +12,9 @@ import ./scope { Grouping, Payer }
 import ./summary { Totals }
 
 // It begins with the row's name, which the table may have had to shorten.
-pub fn of_chosen_row(row: Row, grouping: Grouping, bill: Bill) -> List<Sentence> {
-  sentences = of_row(row, bill)
+pub fn of_chosen_row(row: Row, grouping: Grouping, report: Report) -> List<Sentence> {
+  bill = report.bill
+  sentences = of_row(row, report)
 
   // A grant's terms begin with its name already.
   if grouping is :grant and row.scope.grant() is not none { return sentences }
@@ -28,14 +29,12 @@ pub fn of_chosen_row(row: Row, grouping: Grouping, bill: Bill) -> List<Sentence>
   [title] + sentences
 }
 
-pub fn of_row(row: Row, bill: Bill) -> List<Sentence> {
-  if row.scope.grant() is some(at) and row.fate is some(fate) {
-    return of_grant(bill.actual.grants[at], bill.actual.left[at], fate, bill)
-  }
+pub fn of_row(row: Row, report: Report) -> List<Sentence> {
+  if row.scope.grant() is some(at) and row.fate is some(fate) { return of_grant(at, fate, report) }
 
   [
-    [plain("Actual:    ")] + payers(row.actual, bill),
-    [plain("Projected: ")] + payers(row.projected, bill),
+    [plain("Actual:    ")] + payers(row.actual, report.bill),
+    [plain("Projected: ")] + payers(row.projected, report.bill),
   ] + about_cash_date(row)
 }
 
@@ -103,8 +102,14 @@ fn about_cash_date(row: Row) -> List<Sentence> {
   ]
 }
 
-fn of_grant(grant: Grant, left: Cents, fate: Fate, bill: Bill) -> List<Sentence> {
-  var sentences: List<Sentence> = [terms(grant), balance(left, fate), services(grant, bill)]
+fn of_grant(at: Size, fate: Fate, report: Report) -> List<Sentence> {
+  bill = report.bill
+  grant = bill.actual.grants[at]
+  var sentences: List<Sentence> = [
+    terms(grant, earlier_use(at, report)),
+    balance(bill.actual.left[at], fate),
+    services(grant, bill),
+  ]
   if bill.may_overstate(grant) {
     sentences.push([
       figures.warning(
@@ -116,12 +121,25 @@ fn of_grant(grant: Grant, left: Cents, fate: Fate, bill: Bill) -> List<Sentence>
   sentences
 }
 
-fn terms(grant: Grant) -> Sentence {
-  var text = "{on_one_line(grant.name)} gave {money(:actual, grant.amount).text} "
-  if grant.used_before is some(used) {
-    text.add("({money(:actual, used).text} used before the bill) ")
+// What the grant has spent that's in no row.
+fn earlier_use(at: Size, report: Report) -> List<Text> {
+  var parts = List<Text>()
+  if report.bill.actual.grants[at].used_before is some(used) {
+    parts.push("{money(:actual, used).text} used before the bill")
   }
 
+  left_out = report.credit_left_out(at)
+  if left_out > 0 and report.from is some(day) {
+    word = if parts.is_empty() { "used" } else { "more" }
+    parts.push("{money(:actual, left_out).text} {word} before {date(:actual, day).text}")
+  }
+
+  parts
+}
+
+fn terms(grant: Grant, earlier: [Text]) -> Sentence {
+  var text = "{on_one_line(grant.name)} gave {money(:actual, grant.amount).text} "
+  if not earlier.is_empty() { text.add("({earlier.join(", ")}) ") }
   text.add("for {date(:actual, grant.starts).text} to {date(:actual, grant.expires).text}.")
   [plain(text)]
 }

@@ -483,6 +483,14 @@ pub fn Report.unused_without_preview(self) -> Cents {
   fates.total_unused(@baseline.fates, :projected)
 }
 
+// What a grant paid of the charges that `from` leaves out.
+pub fn Report.credit_left_out(self, grant: Size) -> Cents {
+  require grant < @bill.actual.grants.size
+  claim result == @bill.actual.splits[..@left_out].sum(split => paid_by(grant, split.credits))
+
+  @bill.actual.opening[grant] - @bill.actual.left[grant] - @actual.totals(Scope {}).by_grant[grant]
+}
+
 pub fn Report.page(self, scope: Scope, listing: Listing) -> Page {
   claim @is_page(result, scope, listing)
 

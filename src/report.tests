@@ -343,7 +343,8 @@ test "what a grant used before, has paid and will pay is never more than was don
   total = shown.row(Scope {})
   for at, paid in total.actual.by_grant {
     gift = world.gifts[gift_of(at, shown.bill)]
-    expect (world.used_before(gift) else 0) + paid + total.projected.by_grant[at] <= gift.cents
+    earlier = (world.used_before(gift) else 0) + shown.credit_left_out(at)
+    expect earlier + paid + total.projected.by_grant[at] <= gift.cents
   }
 }
 
@@ -467,6 +468,18 @@ test "a first day on or before the oldest charge changes nothing" (world: World,
     == World { ..world, from: none }.preview().rows()
 }
 
+fn Model.paid_earlier(self, gift: Size) -> Int {
+  @cents.count(cent => cent.gift == gift and cent.day < @first_day)
+}
+
+test "what each grant paid before the first day agrees with the model" (world: World) {
+  shown = world.preview()
+  model = Model.new(world)
+  for at in 0..world.gifts.size {
+    expect shown.credit_left_out(at) == model.paid_earlier(gift_of(at, shown.bill))
+  }
+}
+
 // The file begins on the first day, and each gift's earlier use is brought up to date.
 fn World.cut(self) -> World {
   whole = Model.new(self)
@@ -474,8 +487,7 @@ fn World.cut(self) -> World {
   var cut = World { ..self, from: none, first: kept[0] }
   for at, edit use in cut.rest { use = kept.get(at + 1).map(each => each) }
   for at, edit gift in cut.gifts {
-    paid = whole.cents.count(cent => cent.gift == at and cent.day < whole.first_day)
-    gift.spent = u8((@used_before(gift) else 0) + paid)
+    gift.spent = u8((@used_before(gift) else 0) + whole.paid_earlier(at))
   }
 
   cut

@@ -247,10 +247,10 @@ fn detail_panel(app: App, width: Size, screen_height: Size) {
 fn description(app: App) -> List<prose.Sentence> {
   if app.selected_entry() is some(entry) { return detail.of_charge(entry, app.report) }
   if app.selected_row() is some(row) and app.place.listing is :by(grouping) {
-    return detail.of_chosen_row(row, grouping, app.report.bill)
+    return detail.of_chosen_row(row, grouping, app.report)
   }
 
-  detail.of_row(app.page.total, app.report.bill)
+  detail.of_row(app.page.total, app.report)
 }
 
 fn room_beside_scrollbar(width: Size) -> Size { max(width - 1, 0) }

@@ -983,3 +983,23 @@ test "the tallest heading leaves the smallest screen room for a charge" {
   frame = frame_of(app, "{down}{down}{down}xwc", (40, each(16..=24)))
   expect frame.text().contains("Preview") and ui.highlighted_text(frame).starts_with("2027-01-17")
 }
+
+test "a grant's description gives what it paid before the first day, beside the gift" {
+  (used, from, earlier) = each(
+    ("", "2026-12-01", "(300.00 used before 2026-12-01) "),
+    ("200", "2026-12-01", "(200.00 used before the bill, 300.00 more before 2026-12-01) "),
+    ("200", "2026-11-01", "(200.00 used before the bill) "),
+    ("", "2026-11-01", ""),
+  )
+  bill = bill_of(["{june_gift},{used}"], [two_months("Site,web,10").join("\n")], with_used_before)
+  text = described(screen_from(from, "g", bill)).words().list().join(" ")
+  expect text.starts_with("Gift gave 1,000.00 {earlier}for 2026-06-01 to 2027-05-31.")
+  expect text.contains("{if used.is_empty() { "390.00" } else { "190.00" }} is left")
+}
+
+test "a grant may have been used up before the first day" {
+  bill = bill_of(["Gift,1,50,2026-11-01,2027-10-31,web"], [two_months("Site,web,10").join("\n")])
+  expect screen_from("2026-12-01", "g", bill).contains("It was used up on 2026-11-05.")
+  expect row(screen_from("2026-12-01", "", bill), "Site")
+    == "Site 0.00 310.00 ~0.00 ~3,650.00 since 2026-12-01"
+}
