@@ -147,6 +147,7 @@ pub type Report {
     identical(@usage, @recent)
   }
   claim @left_out == @bill.count_before(@from)
+  claim identical(@actual, Summary.new(@bill.actual, @left_out))
   claim identical(@actual.source, @bill.actual) and @actual.left_out == @left_out
   claim is_budget_of(@budget, scenario_of(@bill, @usage).without(@excluded), @bill, @period_end)
   claim is_outlook_of(
@@ -163,6 +164,9 @@ pub type Report {
     @bill.actual.splits[@left_out..],
     @usage.horizon,
   )
+
+  // Nothing else goes into a budget, so `from` doesn't.
+  claim identical(@budget, Budget.new(@bill, @usage, @excluded, @period_end))
 
   // Nothing else goes into an outlook, so the period doesn't.
   claim identical(@baseline, Outlook.new(@bill, @usage, Set(), @left_out))
@@ -392,6 +396,47 @@ pub proof fn period_changes_only_projected_amounts(a: Report, b: Report, scope: 
   claim a.cash_date_of(item) == b.cash_date_of(item)
   claim every basis: Basis { a.total_unused(basis) == b.total_unused(basis) }
   claim a.unused_without_preview() == b.unused_without_preview()
+}
+
+// Two reports that differ in their first days project the same charges and amounts.
+pub proof fn from_changes_no_projected_amount(a: Report, b: Report, scope: Scope) {
+  require identical(a.bill, b.bill), identical(a.recent, b.recent), a.period_end == b.period_end
+  require identical(a.excluded, b.excluded), a.plan_applies == b.plan_applies
+  claim a.splits(:projected) == b.splits(:projected)
+  claim if a.row(scope) returns one and b.row(scope) returns other {
+    one.projected == other.projected
+  }
+}
+
+// A first day on or before the oldest charge gives the same rows as none.
+pub proof fn early_from_changes_nothing(a: Report, b: Report, scope: Scope) {
+  require identical(a.bill, b.bill), identical(a.recent, b.recent), a.period_end == b.period_end
+  require identical(a.excluded, b.excluded), a.plan_applies == b.plan_applies
+  require a.from is some(day) and day <= a.bill.first_day, b.from is none
+  claim if a.row(scope) returns one and b.row(scope) returns other { one == other }
+
+  // Neither leaves a charge out.
+  prove a.left_out == 0 and b.left_out == 0
+}
+
+// Leaving charges out gives no credit back, so none seems to last longer or to go unused.
+pub proof fn from_changes_no_fate(bill: Bill, usage: Usage, excluded: Set<Size>, a: Size, b: Size) {
+  require is_usage_of(usage, bill), max(a, b) <= bill.actual.splits.size
+  claim if Outlook.new(bill, usage, excluded, a) returns one
+      and Outlook.new(bill, usage, excluded, b) returns other {
+    one.fates == other.fates
+  }
+}
+
+pub proof fn since_is_never_before_from(report: Report, row: Row, item: Item, first: Day) {
+  require report.from == first, report.is_row(row)
+  claim every since in [
+    row.baseline.since,
+    row.cash_date?.since,
+    report.cash_date_of(item)?.since,
+  ] {
+    since is not some(day) or day >= first
+  }
 }
 
 // Before a plan's earliest date, each day costs what it would with no plan, and is paid alike.
