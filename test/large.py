@@ -38,8 +38,8 @@ def write_grants():
 
 
 def write_charges():
-    """Returns their total in cents."""
-    total = 0
+    """Returns each day's total in cents."""
+    totals = [0] * DAYS
     with open("charges.csv", "w") as file:
         file.write("date,project,service,amount\n")
         for d in reversed(range(DAYS)):
@@ -47,9 +47,9 @@ def write_charges():
             for p in range(PROJECTS):
                 for s in range(SERVICES):
                     cents = (d * 31 + p * 17 + s * 101) % 900
-                    total += cents
+                    totals[d] += cents
                     file.write(f"{date},Site {p:03},s{s},{money(cents)}\n")
-    return total
+    return totals
 
 
 def write_plan():
@@ -107,12 +107,14 @@ def browse(total, last_listed, *options):
 
 def main():
     write_grants()
-    total = write_charges()
+    totals = write_charges()
+    total = sum(totals)
     browse(total, "2028-05-15")
     browse(total, "9999-12-31", "--until", "9999-12-31")
     write_plan()
     browse(total, "2028-05-15", "--plan", "plan.csv")
     browse(total, day(DAYS + TRIAL_DAYS - 1), "--plan", "plan.csv", "--until", "9999-12-31")
+    browse(sum(totals[135:]), "2028-05-15", "--plan", "plan.csv", "--from", str(day(135)))
 
 
 main()
