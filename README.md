@@ -18,6 +18,12 @@ Website          289.17    0.00    ~877.67    ~835.87  ~2027-07-01
 
 Projected amounts and charges cover the year after the bill's last day. Add `--until 2027-03-31` to end that period on another day, which is included. Cash dates, the day that a grant is used up and what expires unused may lie beyond it.
 
+To see one financial year, give its first day and its last:
+
+    tmp/main samples/grants.csv samples/charges.csv --from 2026-12-01 --until 2027-11-30
+
+`--from` leaves the charges before that day out of every row and list, and the heading gives it. It can't be after the bill's last day. Leave out `--until` if the bill already reaches the year's end. Projected amounts stay as they were, since recent use is still averaged over the same days. **Credit that paid an earlier charge stays spent,** and the grant's description says how much.
+
 | Key | What it does |
 |-|-|
 | Up, Down, Page Up, Page Down, Home, End | Choose a row |
@@ -48,7 +54,7 @@ If a grant started before the oldest charge, add a column `used_before` to the g
 
 A blank cell, or no column, means that it isn't known. Such a grant counts as whole, and every page warns of that until it has an amount, even 0.00.
 
-**Bring `used_before` up to date whenever the bill's first day changes,** as when you download a different range of charges. The program can't tell that it's out of date, and would count some use twice or not at all.
+**Bring `used_before` up to date whenever the bill's first day changes,** as when you download a different range of charges. The program can't tell that it's out of date, and would count some use twice or not at all. `--from` doesn't change the bill's first day, so leave `used_before` as it is for that.
 
 ## A plan
 If you know of changes to come, put them in a third file, and add `--plan samples/plan.csv`.
@@ -109,20 +115,26 @@ The proofs start from the rows that were read from the files, and end at a page'
 - Before the plan's earliest date, each use costs on each day what it would with no plan, and is paid in the same way.
 - While it's set aside, none of its changes is projected. `w` keeps the preview and the period.
 
+**The first day, `--from`**
+- It leaves out just the charges dated before it, and no key changes it. No "since" date is before it.
+- It changes no projected charge or amount, no day that a grant is used up, and no amount that expires unused. On or before the oldest charge, it changes no row's figures.
+- The rules for each charge cover those that are left out too, so no credit is spent twice. What a grant paid before that day is the sum of its payments of them.
+
 **A page**
-- A row's actual totals have each of its actual payments once, under the right payer, and nothing else. Its projected totals have the same of the period, with any preview.
-- No payment of the bill is in two of a page's rows, or left out of them. A list of charges has each of its charges once, the actual ones first, and then by date.
+- A row's actual totals have each of its actual payments from the first day on once, under the right payer, and nothing else. Its projected totals have the same of the period, with any preview.
+- No payment from the first day on is in two of a page's rows, or left out of them. A list of charges has each of its charges from then on once, the actual ones first, and then by date.
 - A row's cash dates are the earliest of its use, by the rules in NOTES.md. A preview can end a row's cash, but never changes the day since which it has been paid.
 - Whether a grant is used up, on what day or before the bill, and how much of it expires unused. Where that's given as actual, only actual charges decide it.
 - The page is never left over from another place or another preview, or from before `w`.
 - In a table of projects, services or grants, the cells for actual credit, cash and paid are made from the row's actual totals. In any table, a cell with a projected amount starts with `~`, and so does the date of a projected charge or of projected cash.
 
 ## What's only tested
-- Reading the files and the command line, refusing a wrong `used_before`, `--until` or row of a plan, turning a plan's row into its changes, and handing what was read to the bill.
+- Reading the files and the command line, refusing a wrong `used_before`, `--from`, `--until` or row of a plan, turning a plan's row into its changes, and handing what was read to the bill.
 - Everything between a cell and the screen: how an amount or a date is written, which heading it's under, and fitting the columns. So is which name goes on a row, which date goes under "Costs cash from", and which amount goes in a projected column, in "Unused at expiry" or in a list of charges. Generated key presses check the amounts paid against their headings, and that no number is cut short.
 - The lines above and below the table, and the "Date moves" column, including their `~` marks and the warnings about earlier use. Generated key presses check that a different projection changes no unmarked amount on the screen, and that the description has the chosen row's name in full.
 - Which rows say "none planned" or "only in the plan", what a charge's description says of the plan, and whether the heading says that it applies.
 - That runs with and without `--plan` have the same actual charges, name by name, and the same projected ones once the plan is set aside.
+- That with `--from` the heading has both dates, the rows and warnings are the same, and the charges that stay are paid as they would be if the file began with them and `used_before` were brought up to date.
 - Where each key leads, and which project `x` excludes.
 - That a preview never adds to a row's projected cash, and that with no plan, each row in use gets a date.
 - Size. A million charges for 100 projects load in about a second and take about 300 MB. Thousands of projects are slower: with 2,000, the list of them takes about two seconds to appear, and with 10,000 about nine. A plan with a quarter of a million fees adds about half a second, to loading and to `w`. One with twelve million takes about three seconds and 1.2 GB.
