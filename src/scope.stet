@@ -176,6 +176,7 @@ fn Scope.by_payer(self, items: [Item], grants: [Grant]) -> List<Scope> {
         and every other in parts[..listed] { other.payer != part.payer }
     }
 
+    // Each grant so far that could pay for one of the items has a part.
     invariant every grant in 0..at {
       every item in items {
         if is_use_in(Scope { ..self, payer: :grant(grant) }, item, grants) {

@@ -44,6 +44,7 @@ proof fn stays_richer(amount: Int, able: [Bool], poorer: [Int], richer: [Int]) {
       <= after_paying(amount, able, richer)[at]
       <= richer[at]
   } by {
+    // Each balance falls by what's still unpaid at its turn, which is no more for the richer.
     balance_after(at, amount, able, poorer)
     balance_after(at, amount, able, richer)
     less_is_unpaid(at, amount, able, poorer, richer)
