@@ -86,7 +86,9 @@ A plan's limits:
 - No amount can be negative, and as in the other files, they may add up to 10,000,000,000.00. Each row's counts once.
 
 ## What's proved
-The proofs start from the rows that were read from the files, and end at a page's figures and its table's cells. They cover every run that doesn't stop at one of the checks below.
+The proofs start from the rows that were read from the files, and end at the figures that a page is drawn from. Reading the files, what each key does and nearly all of the drawing are only tested, as the next section says. The proofs cover every run that doesn't stop with an error.
+
+A "use" is one project's use of one service. The "period" is the days that projected amounts cover.
 
 **The bill**
 - It has each row of the charges file once, with that row's day, project, service and amount, and no other charge. Names are matched whatever their case.
@@ -97,45 +99,47 @@ The proofs start from the rows that were read from the files, and end at a page'
 **Each charge, actual or projected**
 - It divides exactly between credits and cash.
 - No credit pays for a service that isn't on its list, or for a day outside its dates.
-- A grant opens with its gift less its `used_before`, and a projection spends only what the actual charges left. So what it used before, has paid and will pay never adds up to more than was donated.
-- A grant pays only when each one before it that could pay that charge is empty, and cash is paid only when all of those are.
+- A grant's `used_before`, what it has paid and what it will pay never add up to more than was donated. A blank `used_before` counts as 0.00 here, so such a grant may really have less left.
+- A grant pays only when every earlier one that could pay that charge is empty. Cash pays only when no grant can.
 
 **The projection**
-- Each project's use of each service goes on at the rate of the bill's recent days, except where a plan changes it. It starts the day after the bill's last.
-- For amounts and the list of charges, it ends on the period's last day, which is the one that was asked for, or else a year after the bill's. For cash dates and what becomes of a grant, it outlasts every grant that has credit left, unless the calendar ends first. Under a plan, it goes to the calendar's end.
-- The period changes no actual total, no cash date, no day that a grant is used up, and no amount that expires unused.
-- It skips no day that costs anything, and repeats none. A stretch of days is paid as those days would be one by one.
+- From the day after the bill's last, each use goes on at its average over the recent days, except where a plan changes it.
+- No day that costs anything is skipped or charged twice. A charge for several days is paid as those days would be one by one.
+- Projected amounts and charges stop on the date of `--until`, or else a year after the bill's last day.
+- To find cash dates and what becomes of each grant, it goes on until every grant is empty or has expired. Under a plan, it goes on to 9999-12-31. So the period changes none of those, and no actual total.
 - A preview leaves out just the excluded projects. It never makes any other use cost cash sooner, and it doesn't change the actual bill.
 
 **A plan**
-- It has each row of its file once, for that row's project and service. A repeating fee is on the right date of each month or year, up to `to`.
-- On each day after the bill, a use costs its `daily` amount, or else the cents that its average would with no plan, and that day's fees.
-- Within the period, a day's fees for a use are in exactly one charge, which has no other day, unless they're 0.00, or the project is closed by then or excluded. A closed project has no charge from that day on.
+- Each row that was read applies once, to that row's project and service.
+- A repeating fee keeps its date of the month, or takes a shorter month's last day, and misses none up to `to`. That `monthly` repeats every month, and `yearly` every twelve, is only tested.
+- On each day after the bill, a use costs its `daily` amount, or else what it would with no plan. That day's fees come on top.
+- Each fee in the period is charged exactly once, in a charge for just that day, unless its project is closed by then or excluded. A fee of 0.00 may have no charge.
+- A closed project has no projected charge from the day that it closes.
 - A charge for several days has one daily rate, and no fee.
-- Before the plan's earliest date, each use costs on each day what it would with no plan, and is paid in the same way.
-- While it's set aside, none of its changes is projected. `w` keeps the preview and the period.
+- Before the plan's earliest date, each use costs what it would with no plan, and is paid in the same way.
+- While the plan is set aside, none of its changes is projected, and the period is the same.
 
-**The first day, `--from`**
+**`--from`**
 - It leaves out just the charges dated before it, and no key changes it. No "since" date is before it.
 - It changes no projected charge or amount, no day that a grant is used up, and no amount that expires unused. On or before the oldest charge, it changes no row's figures.
-- The rules for each charge cover those that are left out too, so no credit is spent twice. What a grant paid before that day is the sum of its payments of them.
+- Credit that paid a charge before that date is never spent again. The amount that a grant is said to have used before that date is exactly what it paid of those charges.
 
 **A page**
-- A row's actual totals have each of its actual payments from the first day on once, under the right payer, and nothing else. Its projected totals have the same of the period, with any preview.
-- No payment from the first day on is in two of a page's rows, or left out of them. A list of charges has each of its charges from then on once, the actual ones first, and then by date.
-- A row's cash dates are the earliest of its use, by the rules in NOTES.md. A preview can end a row's cash, but never changes the day since which it has been paid.
-- Whether a grant is used up, on what day or before the bill, and how much of it expires unused. Where that's given as actual, only actual charges decide it.
-- The page is never left over from another place or another preview, or from before `w`.
-- In a table of projects, services or grants, the cells for actual credit, cash and paid are made from the row's actual totals. In any table, a cell with a projected amount starts with `~`, and so does the date of a projected charge or of projected cash.
+- A row's actual totals have each of its actual payments once, under the grant or cash that paid it, and nothing else. Its projected totals have each of its projected payments in the period in the same way, and follow any preview.
+- Apart from what `--from` leaves out, each payment that belongs on a page is in exactly one of its rows. A list of charges has each charge once, actual before projected, and each kind in order of date.
+- A row's "since" date and its projected cash date are each the earliest among its uses, by the rules in NOTES.md. A preview can take a "since" date away, but never changes it.
+- It's worked out correctly whether each grant is used up, and when, or else how much of it expires unused. Where that's given as actual, no projected charge has a part in it.
+- The figures always belong to the page that's open, the current preview, and the plan as it now applies or is set aside.
+- In a table of projects, services or grants, the cells for actual credit, cash and paid are made from the row's actual totals. In any table, a projected amount starts with `~`, and so does the date of a projected charge or of projected cash.
 
 ## What's only tested
-- Reading the files and the command line, refusing a wrong `used_before`, `--from`, `--until` or row of a plan, turning a plan's row into its changes, and handing what was read to the bill.
+- Reading the files and the command line, refusing a wrong `used_before`, `--from`, `--until` or row of a plan, working out what a plan's row asks for, and handing what was read to the bill.
 - Everything between a cell and the screen: how an amount or a date is written, which heading it's under, and fitting the columns. So is which name goes on a row, which date goes under "Costs cash from", and which amount goes in a projected column, in "Unused at expiry" or in a list of charges. Generated key presses check the amounts paid against their headings, and that no number is cut short.
 - The lines above and below the table, and the "Date moves" column, including their `~` marks and the warnings about earlier use. Generated key presses check that a different projection changes no unmarked amount on the screen, and that the description has the chosen row's name in full.
 - Which rows say "none planned" or "only in the plan", what a charge's description says of the plan, and whether the heading says that it applies.
 - That runs with and without `--plan` have the same actual charges, name by name, and the same projected ones once the plan is set aside.
 - That with `--from` the heading has both dates, the rows and warnings are the same, and the charges that stay are paid as they would be if the file began with them and `used_before` were brought up to date.
-- Where each key leads, and which project `x` excludes.
+- What each key does: where it leads, which project `x` excludes, and that `w` sets the plan aside or brings it back, and keeps the page and any preview.
 - That a preview never adds to a row's projected cash, and that with no plan, each row in use gets a date.
 - Size. A million charges for 100 projects load in about a second and take about 300 MB. Thousands of projects are slower: with 2,000, the list of them takes about two seconds to appear, and with 10,000 about nine. A plan with a quarter of a million fees adds about half a second, to loading and to `w`. One with twelve million takes about three seconds and 1.2 GB.
 
