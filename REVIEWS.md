@@ -23,3 +23,24 @@ Each of these follows README.md or NOTES.md, but could mislead a treasurer. Thos
 10. **With `--from`, a use that has always cost cash can look covered.** Add Map, maps, 2.00 a day up to 2026-12-30. With `--from 2026-12-31` it says "~2027-01-01", which the help explains as "credit covers the row until the day before". No grant lists maps.
 11. **Wrong files that can't be told from right ones.** A file cut inside its last amount loads 125.00 as 12.00. A `used_before` that's out of date gives no warning. Services written as `"web, db"` are one service, so Gift pays nothing, and its description reads "It may pay for web, db (no charges)", as if only db had none.
 12. **A refund stops the load,** so an export that has one must be edited by hand.
+
+## 2027-01-09, second review, of 6563b45
+**No bug found.** This looked where the first review didn't, again on the built program, through a terminal:
+- 300 random bills, with grants, plans, `--from`, `--until` and `--recent`, and 30 keys each. About 62,000 listed charges, each list's totals, the description below the table and "Date moves" agreed with a separate model that goes a day at a time. "Later" never came up, so it was tried by hand.
+- The same keys on a second screen, of 40 to 80 columns by 16 to 26 rows. The chosen row was always in view, and no amount or date was cut short or lost its `~`.
+- Files edited by hand: CR line endings, ditto marks, short blank rows, invisible characters in names, and amounts with exponents.
+- The largest amounts across the whole calendar, and a bill that ends on 9999-12-31.
+- Ctrl-Z and `fg`, `NO_COLOR`, `TERM=dumb`, and redirected input or output, which is refused.
+- Other kinds of size: 3,650 grants, grants that list 3,000 services, and a plan of 60,000 rows for 20,000 uses. Loading, and each key, took under a second.
+
+### For the owner to decide
+These add to the list above, and use its bill and its Gift. None breaks README.md or NOTES.md. Those likeliest to hurt come first.
+
+13. **A small planned fee can hide the day that credit runs out, and what a preview does to it.** Run the samples with `--plan samples/plan.csv`, and exclude Donations. Website says "~2027-06-01" and "same", because of its 18.00 domain fee. Yet its compute is now covered 65 days longer, and its projected cash falls from ~920.23 to ~692.15.
+14. **Days that are missing from the export count as free.** Take out 2 to 21 December. Site's cash date moves from ~2027-03-11 to ~2027-09-25, and its projected cash falls from ~2,960.00 to ~326.66. Nothing says that 20 of the last 30 days have no rows at all.
+15. **A misspelled service in a plan adds to the cost that it was meant to replace.** With `daily,Site,wbe,12.00,2027-01-01,` Site's projected cash is ~7,340.00, where `web` would give ~3,690.00. The first page has no warning, since "only in the plan" is said only once that service's row is chosen.
+16. **One stray early charge ends the warning about earlier use.** Start Gift on 2026-06-01, with no `used_before`, and every page warns that credit may be overstated. Add a charge of 0.00 dated 2025-12-31, and the warning goes, though June to October are still unknown.
+17. **Ditto marks in an ignored column swallow rows.** Give the charges a `note` column, with a word in the first row and a lone `"` in each of the others. CSV reads each pair of marks as one quoted cell, so 30 of the 61 charges are lost with no warning, and Site's actual credit and cash are 150.00 and 160.00. A whole grant can be lost in the same way. It takes a file that was typed by hand, since a spreadsheet would escape the marks.
+18. **A project can't reopen after a `close`, and the plan doesn't say so.** With `close,Site,,,2027-02-01,` and `daily,Site,web,10.00,2027-04-01,` the second row loads and does nothing. Site says "~never", with a projected cash of ~0.00.
+19. **Some amounts and names aren't read as they were meant.** A gift of `1.000`, as a thousand is written in much of Europe, loads as 1.00. A spreadsheet's rounded `1.23E+03` loads as 1,230.00. If the bill's `web` ends in a zero-width space, Gift pays nothing, and says "web (no charges)" of a bill that shows web.
+20. **Columns are dropped with no sign.** With the samples at 80 by 24, a preview loses "Projected credit". At 40 by 16, the list of projects has no amounts, and a grant's list of charges loses "Its share" and both totals, so it shows only whole charges.
