@@ -112,13 +112,6 @@ test "--until chooses the period's last day, which may be the day after the bill
   expect main() == 0 and Stdout.out.contains(until) and Stdout.out.contains(credit)
 }
 
-test "--until is refused unless it's after the bill's last day" {
-  run_as_written()
-  Env.arguments.extend(["--until", each("2027-01-02", "2027-01-01", "0000-01-01")])
-  expect main() == 2 and Stdout.out.is_empty()
-  expect Log.lines.any(line => line.contains("--until isn't after the bill's last day, 2027-01-02"))
-}
-
 test "--until is refused unless it's a date" {
   run_as_written()
   Env.arguments.extend(["--until", each("2027-02-30", "2027-02", "10000-01-01", "soon", "")])
@@ -232,4 +225,31 @@ test "with --from, used_before is still checked against the file's first day" {
   write_autumn_bill("Gift,1,500,2026-11-15,2027-11-30,web,0.01")
   Env.arguments.extend(["--from", "2026-12-01"])
   expect main() == 1 and Log.lines[0].ends_with("the bill's first day, 2026-11-01")
+}
+
+test "--until may end the accounts on any day of the bill" {
+  run_as_written()
+  write_autumn_bill(december_gift)
+  (until, total) =
+    each(("2026-11-01", " 10.00"), ("2026-12-10", "100.00"), ("2026-12-31", "310.00"))
+  Env.arguments.extend(["--from", each("2025-12-01", "2026-11-01"), "--until", until])
+  Stdin.after(1s, "q")
+  expect main() == 0 and Stdout.out.contains(until) and Stdout.out.contains(total)
+}
+
+test "--until is refused if it's before --from" {
+  run_as_written()
+  write_autumn_bill(december_gift)
+  Env.arguments.extend(["--from", "2026-12-02", "--until", "2026-12-01"])
+  expect main() == 2 and Stdout.out.is_empty()
+  expect Log.lines.any(line => line.contains("--until is before --from"))
+}
+
+test "--until is refused if it's before the oldest charge" {
+  run_as_written()
+  write_autumn_bill(december_gift)
+  Env.arguments.extend(["--until", each("2026-10-31", "0000-01-01")])
+  if each(false, true) { Env.arguments.extend(["--from", "0000-01-01"]) }
+  expect main() == 2 and Stdout.out.is_empty()
+  expect Log.lines.any(line => line.contains("--until is before the oldest charge, 2026-11-01"))
 }

@@ -1003,3 +1003,88 @@ test "a grant may have been used up before the first day" {
   expect row(screen_from("2026-12-01", "", bill), "Site")
     == "Site 0.00 310.00 ~0.00 ~3,650.00 since 2026-12-01"
 }
+
+fn app_for(from: Str?, until: Str?, bill: Bill = autumn_bill()) -> App {
+  App.new(bill, 30, until.map(text => day(text)), from.map(text => day(text)))
+}
+
+fn finished_year(keys: Str, bill: Bill = autumn_bill()) -> Text {
+  frame_of(app_for("2025-12-01", "2026-11-30", bill), keys).text()
+}
+
+// The screen's words, however its lines are wrapped.
+fn unwrapped(screen: Str) -> Text { screen.words().list().join(" ") }
+
+test "a year that has ended has none of the next year's charges, and keeps its cash date" {
+  expect row(finished_year(""), "Site") == "Site 0.00 300.00 ~0.00 ~0.00 ~2027-03-11"
+  planned = autumn_bill(plan: ["once,Site,web,50.00,2027-01-05,"])
+  expect row(finished_year("", planned), "Site") == "Site 0.00 300.00 ~0.00 ~0.00 ~2027-03-06"
+}
+
+test "every page of a year that has ended gives its last day, and the bill's" {
+  (from, until, days) = each<(Str?, Str, Str)>(
+    ("2025-12-01", "2026-11-30", "Actual 2025-12-01 to 2026-11-30"),
+    (none, "2026-11-30", "Actual to 2026-11-30"),
+    (none, "2026-12-31", "Actual to 2026-12-31"),
+  )
+  keys = each("", "s", "g", "c", "x", "w", "\r", "\r\r\r\r")
+  app = app_for(from, until, autumn_bill(plan: []))
+  screen = frame_of(app, keys, each((80, 24), (40, 16))).text()
+  expect screen.contains(days) and screen.contains("Bill ends on 2026-12-31.")
+  expect not unwrapped(screen).contains("projected to")
+}
+
+test "the list of a year that has ended stops on its last day, with nothing projected" {
+  screen = frame_of(app_for("2025-12-01", "2026-11-30"), "c", (80, 80)).text()
+  listed = screen.lines().filter(text => text.starts_with("20") or text.starts_with("~20"))
+  expect listed.size == 30 and listed.all(text => text.starts_with("2026-11-"))
+  expect row(screen, "Actual 3") == "Actual 300.00 0.00 300.00"
+  expect row(screen, "~Projected") == "~Projected ~0.00 ~0.00 ~0.00"
+}
+
+test "the last day's own charges stay, whether it's actual or projected" {
+  (from, until, amounts) = each<(Str?, Str, Str)>(
+    (none, "2026-12-10", "100.00 300.00 ~0.00 ~0.00"),
+    ("2026-12-10", "2026-12-10", "10.00 0.00 ~0.00 ~0.00"),
+    (none, "2026-12-31", "310.00 300.00 ~0.00 ~0.00"),
+    (none, "2027-01-01", "310.00 300.00 ~10.00 ~0.00"),
+  )
+  expect row(frame_of(app_for(from, until), "").text(), "Site") == "Site {amounts} ~2027-03-11"
+}
+
+test "a grant's description gives what it paid after the last day, so that its figures add up" {
+  screen = finished_year("g")
+  expect row(screen, "1. Gift").starts_with("1. Gift 0.00 ~0.00 ~0.00 ")
+  expect screen.contains("Gift gave 1,000.00 (310.00 paid after 2026-11-30) for 2026-12-01 to ")
+  expect screen.contains("690.00 is left, and will be used up on ~2027-03-10.")
+  expect not frame_of(app_for(none, each("2026-12-31", "2027-01-31")), "g").text().contains("after")
+}
+
+test "a grant's description has room for what it paid on both sides of the year" {
+  (used, earlier) = each(("", "300.00 used"), ("200", "200.00 used before the bill, 300.00 more"))
+  bill = bill_of(["{june_gift},{used}"], [two_months("Site,web,10").join("\n")], with_used_before)
+  expect unwrapped(frame_of(app_for("2026-12-01", "2026-12-10", bill), "g").text()).contains(
+    "({earlier} before 2026-12-01, 210.00 paid after 2026-12-10) for 2026-06-01 to 2027-05-31."
+  )
+}
+
+// Old expires with 2,860.00 unused, and New runs out on 2026-10-27.
+fn three_year_bill() -> Bill {
+  first = day("2025-06-01")
+  charges = List.filled_by(day("2027-01-09") - first + 1, at => {
+    "{time.Date.from_day_number(first + at)},Site,web,10"
+  })
+
+  bill_of(
+    ["Old,1,5000,2025-06-01,2025-12-31,web", "New,2,3000,2026-01-01,2027-05-31,web"],
+    [charges.join("\n")],
+  )
+}
+
+test "a year in the middle of the bill has its own charges, and a since date may be after it" {
+  year = app_for("2026-01-01", "2026-12-31", three_year_bill())
+  expect row(frame_of(year, "").text(), "Site")
+    == "Site 3,000.00 650.00 ~0.00 ~0.00 since 2026-10-28"
+  expect row(frame_of(app_for(none, "2025-12-31", three_year_bill()), "").text(), "Site")
+    == "Site 2,140.00 0.00 ~0.00 ~0.00 since 2026-10-28"
+}
