@@ -11,8 +11,8 @@ type Small = Int where 0 <= it <= 12
 data Gift { order: Name, cents: u8, spent: u8?, starts: Small, length: Small, services: [Name; 2] }
 data Use { day: Small, project: Name, service: Name, cents: Small }
 
-// The period may end before any grant does, or after them all.
-type Period = Int where 1 <= it <= 60
+// The period may end within the bill, before any grant does, or after them all.
+type Period = Int where -12 <= it <= 60
 
 // A plan's row may begin before the bill, or after every grant has expired.
 type PlanDay = Int where 0 <= it <= 45
@@ -37,6 +37,12 @@ fn World.uses(self) -> List<Use> { @rest.filter_map(use => use) + [@first] }
 
 // The program refuses a day that's after the bill's last.
 fn World.first_day(self) -> Day? { min(try @from, try @uses().map(use => use.day).max()) }
+
+// The program refuses a day that's before the first, or before the oldest charge.
+fn World.period_end(self) -> Day {
+  days = @uses().map(use => use.day).sorted()
+  max(days[days.size - 1] + @period, max(days[0], @first_day() else days[0]))
+}
 
 // Only a gift that starts before the bill can have been used by then.
 fn World.used_before(self, gift: Gift) -> Int? {
@@ -122,7 +128,7 @@ fn World.report(self) -> Report {
     bill_of([grants.join("\n")], [charges.join("\n")], with_used_before, [steps])
   }
 
-  var whole = Report.new(bill, @recent + 1, until: bill.last_day + @period, from: @first_day())
+  var whole = Report.new(bill, @recent + 1, until: @period_end(), from: @first_day())
   if @is_aside { whole.toggle_plan() }
   whole
 }
@@ -168,7 +174,7 @@ fn Model.new(world: World) -> Model {
     left: world.gifts.map(gift => gift.cents - (world.used_before(gift) else 0)),
     first_day: world.first_day() else uses[0].day,
     last_day,
-    period_end: last_day + world.period,
+    period_end: world.period_end(),
   }
 
   for use in uses {
@@ -351,19 +357,21 @@ test "what a grant used before, has paid and will pay is never more than was don
 test "no listed charge runs past the period" (world: World) {
   shown = world.preview()
   for entry in shown.page(Scope {}, :charges).entries {
-    expect shown.split(entry).charge.last_day <= shown.bill.last_day + world.period
+    expect shown.split(entry).charge.last_day <= world.period_end()
   }
 }
 
-test "the period changes no actual figure, no cash date and nothing that expires unused" (
+test "the period changes no cash date or fate, nor any actual figure if it has the whole bill" (
   world: World,
   period: Period,
 ) {
   one = world.preview()
   other = World { ..world, period }.preview()
-  other_rows = other.rows()
-  for at, row in one.rows() {
-    expect other_rows[at] == Row { ..row, projected: other_rows[at].projected }
+  (rows, other_rows) = (one.rows(), other.rows())
+  expect other_rows.size == rows.size
+  for at, row in rows {
+    actual = if min(world.period, period) >= 0 { row.actual } else { other_rows[at].actual }
+    expect other_rows[at] == Row { ..row, actual, projected: other_rows[at].projected }
   }
 
   for basis in Basis.all { expect one.total_unused(basis) == other.total_unused(basis) }
@@ -436,7 +444,7 @@ fn Report.listed(self, basis: Basis) -> List<Split> {
     .map(entry => copy @split(entry))
 }
 
-test "the list has each of the file's charges from the first day on, once, and no earlier one" (
+test "the list has each of the file's charges from the first day to the last, once, and no other" (
   world: World,
 ) {
   shown = world.preview()
@@ -446,9 +454,15 @@ test "the list has each of the file's charges from the first day on, once, and n
     "{charge.first_day} {names.0} {names.1} {charge.amount}"
   })
 
-  kept = world.uses().filter(use => use.day >= (world.first_day() else use.day))
+  kept = world.uses().filter(use => (world.first_day() else 0) <= use.day <= world.period_end())
   expect listed.sorted()
     == kept.map(use => "{use.day} {use.project.name} {use.service.name} {use.cents}").sorted()
+}
+
+test "the period changes nothing about who pays an actual charge" (world: World) {
+  whole = World { ..world, period: 1 }.preview().listed(:actual)
+  expect world.preview().listed(:actual)
+    == whole.filter(split => split.charge.first_day <= world.period_end())
 }
 
 test "the first day changes no projected amount, no fate and no row's place" (
@@ -496,8 +510,10 @@ fn World.cut(self) -> World {
 test "the charges that stay are paid as if the file began with them, and used_before were right" (
   world: World,
 ) {
-  expect world.report().listed(:actual).map(split => (split.credits, split.cash))
-    == world.cut().report().listed(:actual).map(split => (split.credits, split.cash))
+  // A period that ends within the bill may end before the oldest charge that stays.
+  whole = World { ..world, period: max(world.period, 0) }
+  expect whole.report().listed(:actual).map(split => (split.credits, split.cash))
+    == whole.cut().report().listed(:actual).map(split => (split.credits, split.cash))
 }
 
 test "no row has cost cash since before the first day" (world: World, from: Small) {
