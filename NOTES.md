@@ -1,7 +1,7 @@
 # Notes
 
 ## Open questions
-- **Should credit that was spent before `--from` stay spent?** The ticket says to pay the charges that stay "as if the file began with them". If a grant paid an earlier charge, that would let it spend the same credit again, which breaks rule 3. So for now it stays spent, as if the file began there and `used_before` had been brought up to date. Where no grant paid an earlier charge, the two readings agree.
+None.
 
 ## Rules that must always hold
 1. Every charge divides exactly, in cents, between credits and cash.
@@ -10,14 +10,14 @@
 4. Credits are used in the donor's order, and we never pay cash while a credit could pay.
 5. Projected charges are always marked, and never mixed into actual totals.
 6. Excluding a project is only a preview: it changes no actual figure, and never makes another project pay cash sooner.
-7. The period changes no actual figure, no cash date, and no amount that expires unused.
+7. `--until` changes no cash date, no grant's unused amount, and nothing about who pays a charge.
 8. A plan changes no actual amount, and nothing that's charged before its earliest date.
 9. Each planned fee is charged exactly once on each of its days, after the bill and before its project closes.
-10. No charge dated before `--from` is in a row's credit, cash or paid, or in a list of charges. Every other charge is there exactly once.
+10. Every actual charge from `--from` to `--until` is in the rows and lists exactly once, and no other is.
 11. What a project is projected to cost, in credit and cash together, is the same with `--from` as without it.
 
 ## Other rules
-- "Actual" ends on the date of the latest charge. Today's date plays no part.
+- "Actual" ends on the date of the latest charge, or of `--until` if that's earlier. Today's date plays no part.
 - Grants with the same `order` are used in the order of their rows.
 - Charges of one day are paid in order of project name and then service name, which decides who gets a grant's last cents.
 - Names that differ only in case, or in spaces around them, are the same. Two grants can't share a name.
@@ -29,8 +29,8 @@
 - Only the rest of a grant can pay charges or expire unused. `used_before` is in no row's credit, cash or paid. The grant's description gives it beside the gift, and says if it used the grant up. A gift of 0.00 is never called used up.
 - A grant that starts before the bill, with no `used_before`, counts as whole. Every page then warns that credit may be overstated, and for how many grants, and their descriptions name the column. Any amount, even 0.00, ends both warnings for that grant.
 - Recent use is a flat average of each project's use of each service, so a service that's billed monthly can fall outside those days and show "no recent use". A day with no charge counts as no use. If the bill is shorter than the recent days, all of it is used.
-- Projected credit, cash and paid, and the list of charges, cover just the period. It starts the day after the bill's last, and ends a year after the bill does, on the same date (28 February for 29 February, and 9999-12-31 at most), or on the date of `--until`. The heading gives that day.
-- An `--until` that isn't a date, or isn't after the bill's last day, is refused with the reason and exit code 2.
+- Projected credit, cash and paid, and the list of charges, cover just the days of the period that are after the bill's last. It ends a year after the bill does, on the same date (28 February for 29 February, and 9999-12-31 at most), or on the date of `--until`. The heading gives that day.
+- An `--until` that isn't a date, or is before `--from` or the oldest charge, is refused with the reason and exit code 2.
 - Cash dates, "Date moves", the day that a grant is used up and what expires unused look beyond the period, as far as the grants and the plan need. A row says "never" if its projected charges end before any costs cash, or it's still covered on 9999-12-31.
 - Projected charges are listed by stretches of days, in order of their first day, each with one payer and one daily rate. A day that has a fee, or is divided between payers, is listed alone, and a stretch stops at the period's end. A plan's row cuts only the stretches of the use that it names.
 - A project's use of a service "costs cash already" if both its latest charge and its next projected one do. A row's projected date is the first on which anything else in it does.
@@ -47,8 +47,14 @@
 - `--from` leaves out the charges dated before it, and keeps those of that day. On or before the oldest charge, it changes no figure. One that isn't a date, or is after the bill's last day, is refused with the reason and exit code 2.
 - "The bill" is still the whole file: for refusals and warnings, `used_before`, recent use, which rows there are, "only in the plan" and "no charges".
 - Credit that paid a charge which is left out can't pay another, or expire unused. A grant's description gives that amount beside the gift, unless it's 0.00. The day that a grant was used up may be before `--from`.
-- "Since" looks only at the charges that stay, so it's never before `--from`. A use that has none of them doesn't cost cash already, and gets the date of its first projected cash.
-- Every page gives the date of `--from` as it was asked for, beside the bill's last day. On a narrow screen they have a line of their own, and if there's no description, the rule below the table makes way for it.
+- "Since" looks only at the charges from `--from` on, so it's never before `--from`. A use that has none of them doesn't cost cash already, and gets the date of its first projected cash.
+- Every page gives the date of `--from` as it was asked for, beside the last actual day. On a narrow screen they have a line of their own, and if there's no description, the rule below the table makes way for it.
+
+### A year that has ended
+- An `--until` on or before the bill's last day leaves out the charges dated after it, and keeps those of that day. No projected charge is listed, and projected credit, cash and paid are ~0.00.
+- Cash dates, "Date moves", warnings, which rows there are, and what becomes of each grant are as without `--until`. So a "since" date, or the day that a grant was used up, may be after it.
+- Every page gives it as the last actual day, and says when the bill ends, even if that's the same day.
+- A grant's description gives what the whole grant actually paid after it, beside the gift, unless that's 0.00. What's "left" is still what it has at the bill's end.
 
 ### The plan
 A "use" is one project's use of one service.

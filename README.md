@@ -18,11 +18,14 @@ Website          289.17    0.00    ~877.67    ~835.87  ~2027-07-01
 
 Projected amounts and charges cover the year after the bill's last day. Add `--until 2027-03-31` to end that period on another day, which is included. Cash dates, the day that a grant is used up and what expires unused may lie beyond it.
 
-To see one financial year, give its first day and its last:
+To see one financial year, give its first day and its last. The first of these years is still running, and the second is finished:
 
     tmp/main samples/grants.csv samples/charges.csv --from 2026-12-01 --until 2027-11-30
+    tmp/main samples/grants.csv samples/charges.csv --from 2025-12-01 --until 2026-11-30
 
-`--from` leaves the charges before that day out of every row and list, and the heading gives it. It can't be after the bill's last day. Leave out `--until` if the bill already reaches the year's end. Projected amounts stay as they were, since recent use is still averaged over the same days. **Credit that paid an earlier charge stays spent,** and the grant's description says how much.
+`--from` leaves the charges before that day out of every row and list, and the heading gives it. It can't be after the bill's last day. Projected amounts stay as they were, since recent use is still averaged over the same days. **Credit that paid an earlier charge stays spent,** and the grant's description says how much.
+
+If the bill reaches `--until`, the charges after that day are left out too, and every projected credit, cash and paid is ~0.00. The heading gives that day as the last actual one, and says when the bill ends. Cash dates and what becomes of each grant still follow the whole bill, and a grant's description says what it paid after the year. `--until` can't be before `--from`, or before the oldest charge.
 
 | Key | What it does |
 |-|-|
@@ -88,7 +91,7 @@ A plan's limits:
 ## What's proved
 The proofs start from the rows that were read from the files, and end at the figures that a page is drawn from. Reading the files, what each key does and nearly all of the drawing are only tested, as the next section says. The proofs cover every run that doesn't stop with an error.
 
-A "use" is one project's use of one service. The "period" is the days that projected amounts cover.
+A "use" is one project's use of one service. The "period" ends on the date of `--until`, or else a year after the bill's last day.
 
 **The bill**
 - It has each row of the charges file once, with that row's day, project, service and amount, and no other charge. Names are matched whatever their case.
@@ -105,8 +108,8 @@ A "use" is one project's use of one service. The "period" is the days that proje
 **The projection**
 - From the day after the bill's last, each use goes on at its average over the recent days, except where a plan changes it.
 - No day that costs anything is skipped or charged twice. A charge for several days is paid as those days would be one by one.
-- Projected amounts and charges stop on the date of `--until`, or else a year after the bill's last day.
-- To find cash dates and what becomes of each grant, it goes on until every grant is empty or has expired. Under a plan, it goes on to 9999-12-31. So the period changes none of those, and no actual total.
+- Projected amounts and charges stop at the period's end, so there are none if the bill reaches it.
+- To find cash dates and what becomes of each grant, it goes on until every grant is empty or has expired. Under a plan, it goes on to 9999-12-31. So the period changes none of those. It changes an actual total only if it ends before the bill does.
 - A preview leaves out just the excluded projects. It never makes any other use cost cash sooner, and it doesn't change the actual bill.
 
 **A plan**
@@ -119,14 +122,15 @@ A "use" is one project's use of one service. The "period" is the days that proje
 - Before the plan's earliest date, each use costs what it would with no plan, and is paid in the same way.
 - While the plan is set aside, none of its changes is projected, and the period is the same.
 
-**`--from`**
-- It leaves out just the charges dated before it, and no key changes it. No "since" date is before it.
-- It changes no projected charge or amount, no day that a grant is used up, and no amount that expires unused. On or before the oldest charge, it changes no row's figures.
-- Credit that paid a charge before that date is never spent again. The amount that a grant is said to have used before that date is exactly what it paid of those charges.
+**`--from` and `--until`**
+- They leave out just the actual charges dated before the one or after the other, and no key changes them. Neither changes who paid a charge.
+- No "since" date is before `--from`.
+- `--from` changes no projected charge or amount, no day that a grant is used up, and no amount that expires unused. On or before the oldest charge, it changes no row's figures.
+- Credit that paid a charge which is left out is never spent again. The amounts that a grant is said to have used before `--from`, and paid after `--until`, are exactly what it paid of those charges.
 
 **A page**
 - A row's actual totals have each of its actual payments once, under the grant or cash that paid it, and nothing else. Its projected totals have each of its projected payments in the period in the same way, and follow any preview.
-- Apart from what `--from` leaves out, each payment that belongs on a page is in exactly one of its rows. A list of charges has each charge once, actual before projected, and each kind in order of date.
+- Apart from what `--from` and `--until` leave out, each payment that belongs on a page is in exactly one of its rows. A list of charges has each charge once, actual before projected, and each kind in order of date.
 - A row's "since" date and its projected cash date are each the earliest among its uses, by the rules in NOTES.md. A preview can take a "since" date away, but never changes it.
 - It's worked out correctly whether each grant is used up, and when, or else how much of it expires unused. Where that's given as actual, no projected charge has a part in it.
 - The figures always belong to the page that's open, the current preview, and the plan as it now applies or is set aside.
@@ -139,6 +143,7 @@ A "use" is one project's use of one service. The "period" is the days that proje
 - Which rows say "none planned" or "only in the plan", what a charge's description says of the plan, and whether the heading says that it applies.
 - That runs with and without `--plan` have the same actual charges, name by name, and the same projected ones once the plan is set aside.
 - That with `--from` the heading has both dates, the rows and warnings are the same, and the charges that stay are paid as they would be if the file began with them and `used_before` were brought up to date.
+- That with an `--until` that the bill reaches, the heading gives that day and the bill's last.
 - What each key does: where it leads, which project `x` excludes, and that `w` sets the plan aside or brings it back, and keeps the page and any preview.
 - That a preview never adds to a row's projected cash, and that with no plan, each row in use gets a date.
 - Size. A million charges for 100 projects load in about a second and take about 300 MB. Thousands of projects are slower: with 2,000, the list of them takes about two seconds to appear, and with 10,000 about nine. A plan with a quarter of a million fees adds about half a second, to loading and to `w`. One with twelve million takes about three seconds and 1.2 GB.

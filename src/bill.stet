@@ -217,6 +217,14 @@ pub fn Bill.count_before(self, from: Day?) -> Size {
   @actual.splits.partition_point(split => split.charge.first_day < day)
 }
 
+// Returns how many charges are dated on or before `day`.
+pub fn Bill.count_through(self, day: Day) -> Size {
+  claim result <= @actual.splits.size
+  claim every at, split in @actual.splits { (at < result) == (split.charge.first_day <= day) }
+
+  @actual.splits.partition_point(split => split.charge.first_day <= day)
+}
+
 fn in_donors_order(rows: [GrantRow]) -> List<GrantRow> {
   // It has each row once, from the lowest order up, and those that tie stay as the file has them.
   claim result.sorted((a, b) => a.order < b.order)

@@ -106,7 +106,7 @@ fn of_grant(at: Size, fate: Fate, report: Report) -> List<Sentence> {
   bill = report.bill
   grant = bill.actual.grants[at]
   var sentences: List<Sentence> = [
-    terms(grant, earlier_use(at, report)),
+    terms(grant, other_use(at, report)),
     balance(bill.actual.left[at], fate),
     services(grant, bill),
   ]
@@ -121,8 +121,8 @@ fn of_grant(at: Size, fate: Fate, report: Report) -> List<Sentence> {
   sentences
 }
 
-// What the grant has spent that's in no row.
-fn earlier_use(at: Size, report: Report) -> List<Text> {
+// What the grant has spent outside the period.
+fn other_use(at: Size, report: Report) -> List<Text> {
   var parts = List<Text>()
   if report.bill.actual.grants[at].used_before is some(used) {
     parts.push("{money(:actual, used).text} used before the bill")
@@ -134,12 +134,17 @@ fn earlier_use(at: Size, report: Report) -> List<Text> {
     parts.push("{money(:actual, left_out).text} {word} before {date(:actual, day).text}")
   }
 
+  later = report.credit_after_period(at)
+  if later > 0 {
+    parts.push("{money(:actual, later).text} paid after {date(:actual, report.period_end).text}")
+  }
+
   parts
 }
 
-fn terms(grant: Grant, earlier: [Text]) -> Sentence {
+fn terms(grant: Grant, spent: [Text]) -> Sentence {
   var text = "{on_one_line(grant.name)} gave {money(:actual, grant.amount).text} "
-  if not earlier.is_empty() { text.add("({earlier.join(", ")}) ") }
+  if not spent.is_empty() { text.add("({spent.join(", ")}) ") }
   text.add("for {date(:actual, grant.starts).text} to {date(:actual, grant.expires).text}.")
   [plain(text)]
 }

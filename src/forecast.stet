@@ -135,9 +135,9 @@ pub spec fn scenario_of(bill: Bill, usage: Usage) -> Scenario {
 }
 
 // Returns the projected charges of all but the excluded projects, up to and including `through`.
+// There are none if the bill reaches that day.
 pub fn project(bill: Bill, usage: Usage, excluded: Set<Size>, through: Day) -> Ledger {
   proved require is_usage_of(usage, bill)
-  require through >= bill.last_day
   spec scenario = scenario_of(bill, usage).without(excluded)
 
   // It has each day's use once, up to the last, and pays it as if it went a day at a time.
@@ -160,7 +160,7 @@ pub fn project(bill: Bill, usage: Usage, excluded: Set<Size>, through: Day) -> L
   prove every rate in rates { rate.average.after == scenario.after }
   var projected = bill.actual.carry_forward(), done = bill.last_day
   while done < through {
-    invariant bill.last_day <= done <= through
+    invariant bill.last_day <= done <= max(through, bill.last_day)
     invariant projected.basis == :projected
       and projected.grants == bill.actual.grants
       and projected.opening == bill.actual.left

@@ -21,7 +21,7 @@ data Options {
   charges: cli.File,  // a CSV file with the columns date, project, service, amount
   recent: DayCount = 30,  // project the average use of the bill's last DAYS days
   from: time.Date?,  // leave out the charges before DATE, though the credit they used stays used
-  until: time.Date?,  // add up projected amounts to DATE, and not to a year after the bill's end
+  until: time.Date?,  // add up amounts to DATE, and not to a year after the bill's end
   // a CSV file of known changes, with the columns change, project, service, amount, from, to
   plan: cli.File?,
 }
@@ -85,8 +85,13 @@ fn main() -> u8 {
   }
 
   until = options.until?.day_number()
-  if until is some(day) and day <= bill.last_day {
-    return cli.report(cli.invalid("credits", "--until isn't after the bill's last day, {last_day}"))
+  if until is some(day) and from is some(first) and day < first {
+    return cli.report(cli.invalid("credits", "--until is before --from"))
+  }
+
+  if until is some(day) and day < bill.first_day {
+    oldest = time.Date.from_day_number(bill.first_day)
+    return cli.report(cli.invalid("credits", "--until is before the oldest charge, {oldest}"))
   }
 
   var app = App.new(bill, options.recent, until, from)

@@ -1,4 +1,4 @@
-// The days that projected amounts cover, from the day after the bill's last.
+// The days that a report's amounts cover. Any that are after the bill's last are projected.
 import time
 import ./ledger { Day }
 

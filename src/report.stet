@@ -106,7 +106,8 @@ type Budget { ledger: Ledger, summary: Summary }
 spec fn is_budget_of(budget: Budget, scenario: Scenario, bill: Bill, period_end: Int) -> Bool {
   is_ledger_of(budget.ledger, scenario, bill, period_end)
     and identical(budget.summary.source, budget.ledger)
-    and budget.summary.left_out == 0
+    and budget.summary.start == 0
+    and budget.summary.end == budget.ledger.splits.size
 }
 
 fn Budget.new(bill: Bill, usage: Usage, excluded: Set<Size>, period_end: Day) -> Budget {
@@ -114,7 +115,7 @@ fn Budget.new(bill: Bill, usage: Usage, excluded: Set<Size>, period_end: Day) ->
   claim is_budget_of(result, scenario_of(bill, usage).without(excluded), bill, period_end)
 
   projected = forecast.project(bill, usage, excluded, period_end)
-  Budget { ledger: projected, summary: Summary.new(projected) }
+  Budget { ledger: projected, summary: Summary.new(projected, 0, projected.splits.size) }
 }
 
 // A report is copied at each key, so whatever is large is Frozen.
@@ -129,11 +130,15 @@ pub type Report {
   // it. The bill has still paid those, so that no credit is spent twice.
   pub readonly from: Day?,
   left_out: Size,
-  // The last day that projected amounts cover.
+  // The last day that amounts cover, whether it's actual or projected, and how many charges are on
+  // or before it.
   pub readonly period_end: Day,
+  through_end: Size,
   // The projects that the preview leaves out. There's no preview if it's empty.
   pub readonly excluded: Set<Size>,
+  // The totals of the period's actual charges, and of those after it.
   actual: Frozen<Summary>,
+  later: Frozen<Summary>,
   budget: Frozen<Budget>,
   // The outlook with every project, and the one that's shown.
   baseline: Frozen<Outlook>,
@@ -147,8 +152,14 @@ pub type Report {
     identical(@usage, @recent)
   }
   claim @left_out == @bill.count_before(@from)
-  claim identical(@actual, Summary.new(@bill.actual, @left_out))
-  claim identical(@actual.source, @bill.actual) and @actual.left_out == @left_out
+  claim @through_end == @bill.count_through(@period_end) and @left_out <= @through_end
+  claim identical(@actual, Summary.new(@bill.actual, @left_out, @through_end))
+  claim identical(@actual.source, @bill.actual)
+    and @actual.start == @left_out
+    and @actual.end == @through_end
+  claim identical(@later.source, @bill.actual)
+    and @later.start == @through_end
+    and @later.end == @bill.actual.splits.size
   claim is_budget_of(@budget, scenario_of(@bill, @usage).without(@excluded), @bill, @period_end)
   claim is_outlook_of(
     @baseline,
@@ -176,7 +187,7 @@ pub type Report {
     identical(@outlook, Outlook.new(@bill, @usage, @excluded, @left_out))
   }
 
-// The actual charges that aren't before `from`.
+// The actual charges that aren't before `from`. Cash dates look at them all, even after the period.
 spec fn Report.kept(self) -> [Split] { @bill.actual.splits[@left_out..] }
 
 // The shown projection decides all of the date but the day in `since`, which is in the past.
@@ -189,12 +200,12 @@ spec fn Report.is_shown_date(self, date: CashDate, scope: Scope) -> Bool {
   }
 }
 
-// The row's actual figures are the bill's, its projected amounts are the period's, and its dates
-// and fate are the outlook's.
+// The row's actual and projected amounts are the period's, and its dates and fate are the
+// outlook's.
 spec fn Report.is_row(self, row: Row) -> Bool {
   actual = @bill.actual
-  are_totals_of(row.actual, row.scope, actual, @left_out)
-    and are_totals_of(row.projected, row.scope, @budget.ledger, 0)
+  are_totals_of(row.actual, row.scope, actual, @left_out, @through_end)
+    and are_totals_of(row.projected, row.scope, @budget.ledger, 0, @budget.ledger.splits.size)
     and is_date_of(row.baseline, row.scope, @kept(), @baseline.ledger)
     and match row.cash_date {
       some(date) => @is_shown_date(date, row.scope) and is_no_sooner(date, row.baseline)
@@ -218,11 +229,12 @@ spec fn Report.splits(self, basis: Basis) -> [Split] {
   }
 }
 
-// It's one of the scope's charges, and isn't an actual one that's dated before `from`.
+// It's one of the scope's charges, and isn't an actual one that's dated outside the period.
 spec fn Report.is_listed(self, entry: Entry, scope: Scope) -> Bool {
   @splits(entry.basis).get(entry.at) is some(split)
     and is_listed_in(scope, split)
     and not (entry.basis == :actual and @from is some(day) and split.charge.first_day < day)
+    and not (entry.basis == :actual and split.charge.first_day > @period_end)
 }
 
 // The entries are the scope's charges up to a place in one ledger, once each, with the actual ones
@@ -274,8 +286,7 @@ pub fn Report.new(
   until: Day? = none,
   from: Day? = none,
 ) -> Report {
-  require until is not some(day) or day > bill.last_day
-  require from is not some(day) or day <= bill.last_day
+  require from is not some(day) or day <= min(until else day, bill.last_day)
   claim identical(result.bill, old bill) and result.excluded.is_empty()
   claim result.usage.days == min(recent_days, result.bill.last_day - result.bill.first_day + 1)
   claim identical(result.recent, forecast.recent_usage(result.bill, recent_days))
@@ -287,7 +298,9 @@ pub fn Report.new(
   recent = Frozen.of(forecast.recent_usage(bill, recent_days))
   usage = if bill.has_plan { Frozen.of(recent.under(bill.plan)) } else { recent }
   left_out = bill.count_before(from)
-  actual = Frozen.of(Summary.new(bill.actual, left_out))
+  through_end = bill.count_through(period_end)
+  actual = Frozen.of(Summary.new(bill.actual, left_out, through_end))
+  later = Frozen.of(Summary.new(bill.actual, through_end, bill.actual.splits.size))
   budget = Frozen.of(Budget.new(bill, usage, Set(), period_end))
   baseline = Frozen.of(Outlook.new(bill, usage, Set(), left_out))
   Report {
@@ -298,8 +311,10 @@ pub fn Report.new(
     from,
     left_out,
     period_end,
+    through_end,
     excluded: Set(),
     actual,
+    later,
     budget,
     baseline,
     outlook: baseline,
@@ -385,12 +400,14 @@ pub proof fn no_grant_is_overspent(report: Report, at: Size) {
   }
 }
 
-// Two reports that differ in their periods have the same actual figures, cash dates and fates.
-pub proof fn period_changes_only_projected_amounts(a: Report, b: Report, scope: Scope, item: Item) {
+// Two reports that differ in their last days have the same cash dates and fates. If both reach the
+// bill's end, they have the same actual figures too.
+pub proof fn period_changes_only_amounts(a: Report, b: Report, scope: Scope, item: Item) {
   require identical(a.bill, b.bill), identical(a.recent, b.recent)
   require identical(a.excluded, b.excluded), a.plan_applies == b.plan_applies, a.from == b.from
   claim if a.row(scope) returns one and b.row(scope) returns other {
-    one == Row { ..other, projected: one.projected }
+    one == Row { ..other, actual: one.actual, projected: one.projected }
+      and (min(a.period_end, b.period_end) < a.bill.last_day or one.actual == other.actual)
   }
 
   claim a.cash_date_of(item) == b.cash_date_of(item)
@@ -495,6 +512,8 @@ pub proof fn closed_project_is_charged_nothing(report: Report, row: Planned, fro
   }
 }
 
+pub fn Report.last_actual_day(self) -> Day { min(@period_end, @bill.last_day) }
+
 pub fn Report.is_preview(self) -> Bool { not @excluded.is_empty() }
 
 pub fn Report.excludes(self, project: Size?) -> Bool { project is some(at) and @excluded.has(at) }
@@ -533,7 +552,16 @@ pub fn Report.credit_left_out(self, grant: Size) -> Cents {
   require grant < @bill.actual.grants.size
   claim result == @bill.actual.splits[..@left_out].sum(split => paid_by(grant, split.credits))
 
-  @bill.actual.opening[grant] - @bill.actual.left[grant] - @actual.totals(Scope {}).by_grant[grant]
+  spent = @bill.actual.opening[grant] - @bill.actual.left[grant]
+  spent - @actual.totals(Scope {}).by_grant[grant] - @credit_after_period(grant)
+}
+
+// What a grant paid of the actual charges that are after the period.
+pub fn Report.credit_after_period(self, grant: Size) -> Cents {
+  require grant < @bill.actual.grants.size
+  claim result == @bill.actual.splits[@through_end..].sum(split => paid_by(grant, split.credits))
+
+  @later.totals(Scope {}).by_grant[grant]
 }
 
 pub fn Report.page(self, scope: Scope, listing: Listing) -> Page {
@@ -559,7 +587,7 @@ fn Report.list_charges(self, edit page: Page, scope: Scope, basis: Basis) {
   for at, split in @ledger(basis).splits {
     invariant @are_charges_before(page.entries, scope, basis, at)
 
-    if basis is :actual and at < @left_out { continue }
+    if basis is :actual and not @left_out <= at < @through_end { continue }
     if not scope.has_split(split, @bill.actual.grants) { continue }
     page.entries.push(Entry { basis, at })
     page.largest_charge = max(page.largest_charge, split.charge.amount)

@@ -350,7 +350,8 @@ test "what a grant used before, has paid and will pay is never more than was don
   for at, paid in total.actual.by_grant {
     gift = world.gifts[gift_of(at, shown.bill)]
     earlier = (world.used_before(gift) else 0) + shown.credit_left_out(at)
-    expect earlier + paid + total.projected.by_grant[at] <= gift.cents
+    later = shown.credit_after_period(at) + total.projected.by_grant[at]
+    expect earlier + paid + later <= gift.cents
   }
 }
 
@@ -486,11 +487,15 @@ fn Model.paid_earlier(self, gift: Size) -> Int {
   @cents.count(cent => cent.gift == gift and cent.day < @first_day)
 }
 
-test "what each grant paid before the first day agrees with the model" (world: World) {
+test "what each grant paid outside the period agrees with the model" (world: World) {
   shown = world.preview()
   model = Model.new(world)
   for at in 0..world.gifts.size {
-    expect shown.credit_left_out(at) == model.paid_earlier(gift_of(at, shown.bill))
+    gift = gift_of(at, shown.bill)
+    expect shown.credit_left_out(at) == model.paid_earlier(gift)
+    expect shown.credit_after_period(at) == model.cents.count(cent => {
+      cent.gift == gift and cent.basis is :actual and cent.day > model.period_end
+    })
   }
 }
 

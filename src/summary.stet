@@ -9,14 +9,16 @@ pub type Summary {
   grants: List<Grant>,
   paid: Map<(Item, Payer), Cents>,
   pub readonly source: ProofOnly<Ledger>,
-  // How many of the ledger's first charges it leaves out.
-  pub readonly left_out: ProofOnly<Size>,
+  // It has the ledger's charges from `start` up to `end`.
+  pub readonly start: ProofOnly<Size>,
+  pub readonly end: ProofOnly<Size>,
 }
-  claim @left_out <= @source.splits.size
+  claim @start <= @end <= @source.splits.size
   claim @basis == @source.basis and @grants == @source.grants
   claim every scope: Scope {
     every payer: Payer {
-      summed(@paid.entry_list(), scope, payer) == paid_in(scope, payer, @source.splits[@left_out..])
+      summed(@paid.entry_list(), scope, payer)
+        == paid_in(scope, payer, @source.splits[@start..@end])
     }
   }
 
@@ -52,11 +54,17 @@ pub type Totals {
 }
 
 // They have each payment of that scope in that ledger once, under its own payer, and nothing else.
-// The first `left_out` charges don't count.
-pub spec fn are_totals_of(totals: Totals, scope: Scope, ledger: Ledger, left_out: Size) -> Bool {
-  require left_out <= ledger.splits.size
+// Only the charges from `start` up to `end` count.
+pub spec fn are_totals_of(
+  totals: Totals,
+  scope: Scope,
+  ledger: Ledger,
+  start: Int,
+  end: Int,
+) -> Bool {
+  require 0 <= start <= end <= ledger.splits.size
 
-  splits = ledger.splits[left_out..]
+  splits = ledger.splits[start..end]
   totals.basis == ledger.basis
     and totals.cash == paid_in(scope, :cash, splits)
     and totals.by_grant.size == ledger.grants.size
@@ -65,15 +73,15 @@ pub spec fn are_totals_of(totals: Totals, scope: Scope, ledger: Ledger, left_out
 
 pub fn Totals.credit(self) -> Cents { @by_grant.sum() }
 
-pub fn Summary.new(ledger: Ledger, left_out: Size = 0) -> Summary {
-  require left_out <= ledger.splits.size
+pub fn Summary.new(ledger: Ledger, start: Size, end: Size) -> Summary {
+  require start <= end <= ledger.splits.size
   claim result.basis == ledger.basis and identical(result.source, ledger)
-  claim result.left_out == left_out
+  claim result.start == start and result.end == end
 
-  // It has every cent of the charges that stay, and no other.
-  claim result.paid.values().sum() == ledger.splits[left_out..].sum(split => split.charge.amount)
+  // It has every cent of those charges, and no other.
+  claim result.paid.values().sum() == ledger.splits[start..end].sum(split => split.charge.amount)
 
-  splits = ledger.splits[left_out..]
+  splits = ledger.splits[start..end]
   var paid = Map<(Item, Payer), Cents>()
   for at, split in splits {
     invariant paid.values().sum() == splits[..at].sum(done => done.charge.amount)
@@ -112,13 +120,14 @@ pub fn Summary.new(ledger: Ledger, left_out: Size = 0) -> Summary {
     grants: ledger.grants,
     paid,
     source: proof_only(ledger),
-    left_out: proof_only(left_out),
+    start: proof_only(start),
+    end: proof_only(end),
   }
 }
 
 pub fn Summary.totals(self, scope: Scope) -> Totals {
   claim result.basis == @basis
-  claim are_totals_of(result, scope, @source, @left_out)
+  claim are_totals_of(result, scope, @source, @start, @end)
 
   var by_grant = List<Cents>.filled(@grants.size, 0), cash = 0
   for (item, payer), amount in @paid {

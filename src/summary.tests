@@ -1,7 +1,8 @@
 import ./fixtures { blog, hosting, seed, shop, small_bill }
 
 fn paid(scope: Scope) -> (List<Cents>, Cents) {
-  totals = Summary.new(small_bill().actual).totals(scope)
+  actual = small_bill().actual
+  totals = Summary.new(actual, 0, actual.splits.size).totals(scope)
   (totals.by_grant, totals.cash)
 }
 

@@ -112,13 +112,6 @@ fn heading(app: App, width: Size, are_dates_apart: Bool) {
 
   if are_dates_apart { ui.label(actual_days(app.report)) }
 
-  usage = app.report.usage
-  legend = Run {
-    text: "~ marks what's projected to {date(:actual, app.report.period_end).text}, "
-      + "from the last {usage.days.with_noun("day", "days")} of use",
-    style: figures.style_of(:projected),
-  }
-
   var unused: List<Run> = [
     plain("Credit expired unused: "),
     money(:actual, app.report.total_unused(:actual)),
@@ -129,11 +122,26 @@ fn heading(app: App, width: Size, are_dates_apart: Bool) {
     unused.extend([plain(", was "), money(:projected, app.report.unused_without_preview())])
   }
 
-  for runs in prose.wrap([legend], width) + prose.wrap(unused, width) { line(runs) }
+  for runs in prose.wrap(legend(app.report), width) + prose.wrap(unused, width) { line(runs) }
+}
+
+// Either wording takes two lines of the smallest screen, which has none to spare.
+fn legend(shown: Report) -> prose.Sentence {
+  style = figures.style_of(:projected)
+  recent = "from the last {shown.usage.days.with_noun("day", "days")}"
+  if shown.period_end > shown.bill.last_day {
+    end = date(:actual, shown.period_end).text
+    return [Run { text: "~ marks what's projected to {end}, {recent} of use", style }]
+  }
+
+  [
+    plain("Bill ends on {date(:actual, shown.bill.last_day).text}. "),
+    Run { text: "~ marks what's projected, {recent}", style },
+  ]
 }
 
 fn actual_days(shown: Report) -> Text {
-  last = date(:actual, shown.bill.last_day).text
+  last = date(:actual, shown.last_actual_day()).text
   match shown.from {
     some(first) => "Actual {date(:actual, first).text} to {last}"
     none => "Actual to {last}"

@@ -646,7 +646,9 @@ test "whatever is pressed, no number is cut short anywhere on the screen" (
   width: Width,
   height: Height,
 ) {
-  var app = App.new(wordy_bill(each(false, true)), 30, from: each<Day?>(none, day("2027-01-02")))
+  (from, until) =
+    each<(Str?, Str?)>((none, none), ("2027-01-02", none), ("2027-01-01", "2027-01-02"))
+  var app = app_for(from, until, wordy_bill(each(false, true)))
   var session = ui.Session.new((width, height))
   for choice in choices {
     session.send_keys(steps[choice % steps.size])
@@ -979,7 +981,7 @@ test "a narrow screen has both dates, the plan's status and a row" {
 }
 
 test "the tallest heading leaves the smallest screen room for a charge" {
-  app = App.new(wordy_bill(true), 30, from: day("2027-01-02"))
+  app = app_for("2027-01-02", each<Str?>(none, "2027-01-17"), wordy_bill(true))
   frame = frame_of(app, "{down}{down}{down}xwc", (40, each(16..=24)))
   expect frame.text().contains("Preview") and ui.highlighted_text(frame).starts_with("2027-01-17")
 }
@@ -1055,7 +1057,8 @@ test "the last day's own charges stay, whether it's actual or projected" {
 test "a grant's description gives what it paid after the last day, so that its figures add up" {
   screen = finished_year("g")
   expect row(screen, "1. Gift").starts_with("1. Gift 0.00 ~0.00 ~0.00 ")
-  expect screen.contains("Gift gave 1,000.00 (310.00 paid after 2026-11-30) for 2026-12-01 to ")
+  expect unwrapped(screen)
+    .contains("Gift gave 1,000.00 (310.00 paid after 2026-11-30) for 2026-12-01 to ")
   expect screen.contains("690.00 is left, and will be used up on ~2027-03-10.")
   expect not frame_of(app_for(none, each("2026-12-31", "2027-01-31")), "g").text().contains("after")
 }
