@@ -1091,3 +1091,30 @@ test "a year in the middle of the bill has its own charges, and a since date may
   expect row(frame_of(app_for(none, "2025-12-31", three_year_bill()), "").text(), "Site")
     == "Site 2,140.00 0.00 ~0.00 ~0.00 since 2026-10-28"
 }
+
+// The charges of November and December, without those of 2 to 21 December.
+fn with_gap() -> List<Text> {
+  charges = two_months("Site,web,10")
+  charges[..31] + charges[51..]
+}
+
+test "every page warns of recent days that have no row, and they still count as free" {
+  bill = planned_bill([], with_gap())
+  expect row(frame_after("", bill).text(), "Site")
+    == "Site 110.00 300.00 ~890.00 ~326.66 ~2027-09-25"
+  app = app_for(each<Str?>(none, "2026-12-25"), each<Str?>(none, "2026-12-31"), bill)
+  keys = each("", "s", "g", "c", "x", "w", "\r", "\r\r\r\r")
+  expect frame_of(app, keys).text().contains("20 of the last 30 days have no charges")
+}
+
+test "the warning counts just the days that are averaged, and a row of 0.00 is a row" {
+  (charges, recent_days, warning) = each<(List<Text>, DayCount, Str)>(
+    (with_gap(), 11, "1 of the last 11 days has"),
+    (with_gap() + ["2026-12-02,Map,maps,0.00"], 30, "19 of the last 30 days have"),
+    (two_months("Site,web,10") + ["2027-12-31,Site,web,10"], 30, "29 of the last 30 days have"),
+    (["2026-12-27,Site,web,10", "2026-12-31,Site,web,10"], 30, "3 of the last 5 days have"),
+  )
+  screen = frame_of(App.new(planned_bill(none, charges), recent_days), "").text()
+  expect screen.contains("\n{warning} no charges")
+  expect not frame_of(App.new(planned_bill(none, with_gap()), 10), "").text().contains("no charges")
+}
