@@ -1118,3 +1118,49 @@ test "the warning counts just the days that are averaged, and a row of 0.00 is a
   expect screen.contains("\n{warning} no charges")
   expect not frame_of(App.new(planned_bill(none, with_gap()), 10), "").text().contains("no charges")
 }
+
+// It has few choices, so that days are often missing and rows often alike.
+type Few = Int where 0 <= it <= 2
+type DrawnDay = Int where 0 <= it <= 7
+data DrawnRow { day: DrawnDay, is_blog: Bool, is_dns: Bool, is_upper: Bool, cents: Few }
+
+data Export {
+  first: DrawnRow,
+  rest: [DrawnRow?; 12],
+  recent: DrawnDay,
+  from: DrawnDay?,
+  until: DrawnDay?,
+  choices: [u8; 4],
+}
+
+fn Export.rows(self) -> List<DrawnRow> { @rest.filter_map(each => each) + [@first] }
+
+fn DrawnRow.text(self) -> Text {
+  use = "{if @is_blog { "blog" } else { "site" }},{if @is_dns { "dns" } else { "web" }}"
+  "{time.Date.from_day_number(@day)},{if @is_upper { use.upper_ascii() } else { use }},0.0{@cents}"
+}
+
+// Its dates are moved to ones that the program accepts.
+fn Export.screen(self) -> Text {
+  plan = ["daily,App,web,0.01,1970-01-01,"]
+  bill = bill_of([], [@rows().map(each => each.text()).join("\n")], plan: plan)
+  from = @from.map(first => min(first, bill.last_day))
+  until = @until.map(last => max(last, max(bill.first_day, from else 0)))
+  keys = @choices[..].map(choice => steps[choice % steps.size]).join("")
+  frame_of(App.new(bill, @recent + 1, until, from), keys).text()
+}
+
+test "whatever is loaded and pressed, the page counts the averaged days that have no row" (
+  export: Export,
+) {
+  days = export.rows().map(each => each.day).sorted()
+  averaged = List
+    .filled_by(export.recent + 1, back_by => days[days.size - 1] - back_by)
+    .filter(each => each >= days[0])
+  missing = averaged.count(each => not days.has(each))
+  screen = export.screen()
+  expect screen.contains("no charges") == (missing > 0)
+  if missing > 0 {
+    expect screen.contains("\n{missing} of the last {averaged.size} days ha")
+  }
+}
