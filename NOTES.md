@@ -15,6 +15,7 @@ None.
 9. Each planned fee is charged exactly once on each of its days, after the bill and before its project closes.
 10. Every actual charge from `--from` to `--until` is in the rows and lists exactly once, and no other is.
 11. What a project is projected to cost, in credit and cash together, is the same with `--from` as without it.
+12. Missing recent days never pass without a warning, and no warning changes a figure.
 
 ## Other rules
 - "Actual" ends on the date of the latest charge, or of `--until` if that's earlier. Today's date plays no part.
@@ -42,6 +43,7 @@ None.
 - In a table of projects, services or grants, the description names the chosen row. At 80 by 24, a name of up to 60 columns is whole.
 - A grant's description lists first the services that have no charges.
 - A narrow screen shortens names and then drops whole columns. The heading wraps, and a description that's too long ends in "…" between words. So from 40 columns by 16 rows up, no number is cut short. A screen of under 21 rows has no description below the table.
+- Warnings are whole, and wrap, if that leaves room for one row of the table. Otherwise they share one line, which begins with how many there are.
 
 ### The first day of the accounts
 - `--from` leaves out the charges dated before it, and keeps those of that day. On or before the oldest charge, it changes no figure. One that isn't a date, or is after the bill's last day, is refused with the reason and exit code 2.

@@ -59,6 +59,13 @@ A blank cell, or no column, means that it isn't known. Such a grant counts as wh
 
 **Bring `used_before` up to date whenever the bill's first day changes,** as when you download a different range of charges. The program can't tell that it's out of date, and would count some use twice or not at all. `--from` doesn't change the bill's first day, so leave `used_before` as it is for that.
 
+## A wrong export
+The program can't tell a wrong export from a right one, so it keeps the figures and warns on every page. It looks at the whole file, whatever `--from` and `--until` say.
+
+- **A day with no row counts as free,** which lowers the average and puts cash dates off. The warning says how many of the days that are averaged have no row at all. If a day really was free, give it a row of 0.00. There's no warning for an earlier gap, or for a day that has lost only some of its rows.
+
+If the screen is too small for all the warnings, it says how many there are. Enlarge it to read them.
+
 ## A plan
 If you know of changes to come, put them in a third file, and add `--plan samples/plan.csv`.
 
@@ -128,6 +135,9 @@ A "use" is one project's use of one service. The "period" ends on the date of `-
 - `--from` changes no projected charge or amount, no day that a grant is used up, and no amount that expires unused. On or before the oldest charge, it changes no row's figures.
 - Credit that paid a charge which is left out is never spent again. The amounts that a grant is said to have used before `--from`, and paid after `--until`, are exactly what it paid of those charges.
 
+**Warnings**
+- The count of missing days is exactly how many of the averaged days have no charge in the bill. No key changes it.
+
 **A page**
 - A row's actual totals have each of its actual payments once, under the grant or cash that paid it, and nothing else. Its projected totals have each of its projected payments in the period in the same way, and follow any preview.
 - Apart from what `--from` and `--until` leave out, each payment that belongs on a page is in exactly one of its rows. A list of charges has each charge once, actual before projected, and each kind in order of date.
@@ -139,7 +149,7 @@ A "use" is one project's use of one service. The "period" ends on the date of `-
 ## What's only tested
 - Reading the files and the command line, refusing a wrong `used_before`, `--from`, `--until` or row of a plan, working out what a plan's row asks for, and handing what was read to the bill.
 - Everything between a cell and the screen: how an amount or a date is written, which heading it's under, and fitting the columns. So is which name goes on a row, which date goes under "Costs cash from", and which amount goes in a projected column, in "Unused at expiry" or in a list of charges. Generated key presses check the amounts paid against their headings, and that no number is cut short.
-- The lines above and below the table, and the "Date moves" column, including their `~` marks and the warnings about earlier use. Generated key presses check that a different projection changes no unmarked amount on the screen, and that the description has the chosen row's name in full.
+- The lines above and below the table, and the "Date moves" column, including their `~` marks and the warnings. Generated key presses check that a different projection changes no unmarked amount on the screen, and that the description has the chosen row's name in full.
 - Which rows say "none planned" or "only in the plan", what a charge's description says of the plan, and whether the heading says that it applies.
 - That runs with and without `--plan` have the same actual charges, name by name, and the same projected ones once the plan is set aside.
 - That with `--from` the heading has both dates, the rows and warnings are the same, and the charges that stay are paid as they would be if the file began with them and `used_before` were brought up to date.

@@ -3,6 +3,7 @@ import ./bill { Bill }
 import ./cash_dates { CashDate, CashDates, date_of, is_date_of, is_no_sooner }
 import ./daily { Scenario, balances, fees_on, is_carried, is_closed_on, is_projection }
 import ./fates { Fate, is_fate_of }
+import ./flaws
 import ./forecast { Usage, is_under, is_usage_of, scenario_of }
 import ./ledger { Basis, Cents, Charge, Day, Item, Ledger, Split, paid_by }
 import ./period
@@ -124,6 +125,8 @@ pub type Report {
   // The usage with no plan, and the one that's projected.
   pub readonly recent: Frozen<Usage>,
   pub readonly usage: Frozen<Usage>,
+  // How many of the days that are averaged have no charge at all.
+  pub readonly missing_days: Size,
   // It's false if there's no plan, or it's set aside.
   pub readonly plan_applies: Bool,
   // The first day that actual amounts cover, if one was asked for, and how many charges are before
@@ -151,6 +154,8 @@ pub type Report {
   } else {
     identical(@usage, @recent)
   }
+  claim @usage.days <= @bill.last_day - @bill.first_day + 1
+  claim @missing_days == flaws.missing_days(@bill, @usage.days)
   claim @left_out == @bill.count_before(@from)
   claim @through_end == @bill.count_through(@period_end) and @left_out <= @through_end
   claim identical(@actual, Summary.new(@bill.actual, @left_out, @through_end))
@@ -297,6 +302,7 @@ pub fn Report.new(
   period_end = until else period.usual_end(bill.last_day)
   recent = Frozen.of(forecast.recent_usage(bill, recent_days))
   usage = if bill.has_plan { Frozen.of(recent.under(bill.plan)) } else { recent }
+  missing_days = flaws.missing_days(bill, recent.days)
   left_out = bill.count_before(from)
   through_end = bill.count_through(period_end)
   actual = Frozen.of(Summary.new(bill.actual, left_out, through_end))
@@ -307,6 +313,7 @@ pub fn Report.new(
     bill: Frozen.of(bill),
     recent,
     usage,
+    missing_days,
     plan_applies: bill.has_plan,
     from,
     left_out,
@@ -413,6 +420,11 @@ pub proof fn period_changes_only_amounts(a: Report, b: Report, scope: Scope, ite
   claim a.cash_date_of(item) == b.cash_date_of(item)
   claim every basis: Basis { a.total_unused(basis) == b.total_unused(basis) }
   claim a.unused_without_preview() == b.unused_without_preview()
+
+  // A period that reaches the bill's end has all of its charges.
+  prove every each in [a, b] {
+    each.period_end < each.bill.last_day or each.through_end == each.bill.actual.splits.size
+  }
 }
 
 // Two reports that differ in their first days project the same charges and amounts.
@@ -453,6 +465,14 @@ pub proof fn since_is_never_before_from(report: Report, row: Row, item: Item, fi
     report.cash_date_of(item)?.since,
   ] {
     since is not some(day) or day >= first
+  }
+
+  // A "since" date is the day of a charge that's kept.
+  prove every split in report.kept() { split.charge.first_day >= first }
+  prove every projected in [report.baseline.ledger.splits, report.outlook.ledger.splits] {
+    every each: Item {
+      date_of(each, report.kept(), projected).since is not some(day) or day >= first
+    }
   }
 }
 

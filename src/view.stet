@@ -2,7 +2,6 @@
 import extra/term_ui as ui
 import extra/tui { Run, Style }
 import ./app { App }
-import ./bill { Bill }
 import ./charge_columns
 import ./columns
 import ./detail
@@ -12,8 +11,12 @@ import ./ledger { Basis }
 import ./prose
 import ./report { Entry, Report }
 import ./scope { Grouping }
+import ./warnings
 
 const least_height_for_detail = 20
+
+// It's for the preview's banner or a rule, the location, two lines of titles, a row and two totals.
+const least_height_for_list = 7
 
 // The title, the plan's status and the two dates of `--from` fit on a line of this width.
 const least_width_for_both_dates = 73
@@ -50,8 +53,15 @@ const dim = Style { dim: true }
 pub fn show(edit app: App) {
   ui.with_size((width, height) => {
     are_dates_apart = app.report.from is not none and width < least_width_for_both_dates
-    heading(app, width, are_dates_apart)
-    overstatement_warning(app.report.bill, width)
+    has_detail = height >= least_height_for_detail
+    detail_height = if has_detail { height / 5 } else { 0 }
+
+    // The smallest screen has no line to spare, so there the dates take the lower rule's.
+    has_rule = has_detail or not are_dates_apart
+    above = heading(app, width, are_dates_apart)
+    below = least_height_for_list + detail_height + if has_rule { 1 } else { 0 }
+    for runs in warnings.lines(app.report, width, height - above - below) { line(runs) }
+
     if app.report.is_preview() { preview_banner(app.report) } else { ui.separator() }
     ui.label(location(app), style: bold)
     match app.place.listing {
@@ -59,10 +69,8 @@ pub fn show(edit app: App) {
       :charges => charge_list(edit app, width)
     }
 
-    // The smallest screen has no line to spare, so there the dates take this rule's.
-    has_detail = height >= least_height_for_detail
-    if has_detail or not are_dates_apart { ui.separator() }
-    if has_detail { detail_panel(app, width, height) }
+    if has_rule { ui.separator() }
+    if has_detail { detail_panel(app, width, detail_height) }
   })
 
   ui.label(key_hints(app), style: dim)
@@ -103,7 +111,8 @@ fn key_hints(app: App) -> Text {
   "Enter open  Esc back  p s g group  c charges  {toggle}{plan}? help  q quit"
 }
 
-fn heading(app: App, width: Size, are_dates_apart: Bool) {
+// Draws the heading, and returns its height.
+fn heading(app: App, width: Size, are_dates_apart: Bool) -> Int {
   ui.row(gap: 2, () => {
     ui.label("When the Credits Run Out", style: bold, width: :fill)
     if app.report.bill.has_plan { plan_status(app.report) }
@@ -122,7 +131,10 @@ fn heading(app: App, width: Size, are_dates_apart: Bool) {
     unused.extend([plain(", was "), money(:projected, app.report.unused_without_preview())])
   }
 
-  for runs in prose.wrap(legend(app.report), width) + prose.wrap(unused, width) { line(runs) }
+  lines = prose.wrap(legend(app.report), width) + prose.wrap(unused, width)
+  for runs in lines { line(runs) }
+
+  lines.size + if are_dates_apart { 2 } else { 1 }
 }
 
 // Either wording takes two lines of the smallest screen, which has none to spare.
@@ -157,15 +169,6 @@ fn plan_status(shown: Report) {
   }
 
   ui.label(status.text, style: status.style)
-}
-
-// It keeps to one line, so that the smallest screen still has room for a row.
-fn overstatement_warning(bill: Bill, width: Size) {
-  count = bill.actual.grants.count(grant => bill.may_overstate(grant))
-  if count == 0 { return }
-  text = "Credit may be overstated for {count.with_noun("grant", "grants")} "
-    + "whose use before the bill isn't known."
-  for runs in prose.fit([[figures.warning(text)]], width, 1) { line(runs) }
 }
 
 fn preview_banner(shown: Report) {
@@ -242,11 +245,11 @@ fn scrolling_table(
 }
 
 // Its height doesn't depend on the row, so that the list stays still as the selection moves.
-fn detail_panel(app: App, width: Size, screen_height: Size) {
+fn detail_panel(app: App, width: Size, usual_height: Size) {
   sentences = description(app)
 
-  // In a table, the row's name has a line of its own.
-  height = screen_height / 5 + if app.place.listing is :by(_) { 1 } else { 0 }
+  // In a table, the row's name has a line of its own, in place of a second total.
+  height = usual_height + if app.place.listing is :by(_) { 1 } else { 0 }
   ui.column(height: :fixed(height), () => {
     for runs in prose.fit(sentences, width, height) { line(runs) }
   })

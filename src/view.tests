@@ -660,7 +660,10 @@ test "whatever is pressed, no number is cut short anywhere on the screen" (
   }
 }
 
-test "whatever is pressed, on a screen of any size, the warning leaves room for a row" (
+const overstated = "Credit may be overstated for 1 grant whose use before the bill isn't known."
+const too_low = "so the projection may be too low."
+
+test "whatever is pressed, on a screen of any size, the warnings leave room for a row" (
   choices: [u8; 8],
   width: Width,
   height: Height,
@@ -670,12 +673,18 @@ test "whatever is pressed, on a screen of any size, the warning leaves room for 
     (none, "Actual to 2027-01-17"),
     (day("2027-01-02"), "Actual 2027-01-02 to 2027-01-17"),
   )
-  var app = App.new(wordy_bill(has_plan), 30, from: from)
+  (recent_days, count, whole) = each<(DayCount, Str, Text)>(
+    (1, "1 warning", overstated),
+    (30, "2 warnings", "{overstated} 15 of the last 17 days have no charges, {too_low}"),
+  )
+  var app = App.new(wordy_bill(has_plan), recent_days, from: from)
   var session = ui.Session.new(each((40, 16), (40, 21), (width, height)))
   for choice in choices {
     session.send_keys(steps[choice % steps.size])
     frame = session.render((edit provider) => with ui.View = edit provider { show(edit app) })
-    expect frame.text().contains("Credit may be overstated for 1 grant ")
+    is_counted = frame.text().contains("\n{count}: Credit may be overstated ")
+    expect unwrapped(frame.text()).contains(whole)
+      or (is_counted and frame.text().lines().size < 28)
     expect frame.text().contains(days)
     status = if app.report.plan_applies { "Plan applies" } else { "Plan set aside" }
     expect frame.text().contains(status) == has_plan
