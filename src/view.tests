@@ -2,6 +2,7 @@
 import time
 import ./bill { Bill }
 import ./fixtures { bill_of, day, december, small_bill, two_months, with_used_before }
+import ./input
 import ./ledger { Day }
 import ./rate { DayCount }
 import ./report { Row }
@@ -1172,4 +1173,58 @@ test "whatever is loaded and pressed, the page counts the averaged days that hav
   if missing > 0 {
     expect screen.contains("\n{missing} of the last {averaged.size} days ha")
   }
+}
+
+test "every page warns of repeated rows, and they still count" {
+  bill = autumn_bill(december(), plan: [])
+  expect row(frame_after("", bill).text(), "Site")
+    == "Site 620.00 300.00 ~380.00 ~6,920.00 ~2027-01-20"
+  (from, until) = each<(Str?, Str?)>((none, none), (none, "2026-11-30"), ("2026-12-25", none))
+  keys = each("", "s", "g", "c", "x", "w", "\r", "\r\r\r\r")
+  expect frame_of(app_for(from, until, bill), keys)
+    .text()
+    .contains("\n31 repeated rows, the earliest on 2026-12-01,")
+}
+
+fn with_more_on_one_day(uses: [Str]) -> Text {
+  frame_after("", autumn_bill(uses.map(use => "2026-11-05,{use}"))).text()
+}
+
+test "a row is a repeat however it's spelled, unless its amount differs or is 0.00" {
+  expect with_more_on_one_day(["Site,web,9.99", "SITE,web,10", "Site,web,10.00"])
+    .contains("\n2 repeated rows, the earliest on 2026-11-05,")
+  expect not with_more_on_one_day(["Site,web,0.00", "Site,web,0.00"]).contains("repeated")
+}
+
+const sample_grants: [u8] = embed "../samples/grants.csv"
+const sample_charges: [u8] = embed "../samples/charges.csv"
+
+test "a sound export has no warning about its rows" {
+  grants = input.read_grants(sample_grants.utf8_lossy())
+  sample = Bill.new(grants, input.read_charges(sample_charges.utf8_lossy()), none)
+  for screen in [frame_after("", sample).text(), frame_after("", autumn_bill()).text()] {
+    expect not screen.contains("repeated") and not screen.contains("no charges")
+  }
+}
+
+fn bill_with_three_warnings() -> Bill {
+  bill_of([june_gift], [with_gap().join("\n"), "2026-12-31,Site,web,10"], plan: [])
+}
+
+test "a screen of 80 by 24 has all three warnings whole" {
+  keys = each("", "s", "g", "c", "x", "\r\r\r\r")
+  expect frame_after(keys, bill_with_three_warnings()).text().lines()[3..6] == [
+    overstated,
+    "20 of the last 30 days have no charges, {too_low}",
+    "1 repeated row, the earliest on 2026-12-31, may be counted twice.",
+  ]
+}
+
+test "the smallest screen says that there are three warnings, and still has a row" {
+  app = app_for("2026-12-01", "2026-12-30", bill_with_three_warnings())
+  screen = frame_of(app, "wx", (40, 16)).text()
+  expect row(screen, "3 warnings") == "3 warnings: Credit may be overstated …"
+  expect row(screen, "Site") == "Site 0.00 excluded"
+  expect screen.contains("Actual 2026-12-01 to 2026-12-30") and screen.contains("Plan set aside")
+  expect screen.contains("Bill ends on 2026-12-31.")
 }
