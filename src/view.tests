@@ -1228,3 +1228,17 @@ test "the smallest screen says that there are three warnings, and still has a ro
   expect screen.contains("Actual 2026-12-01 to 2026-12-30") and screen.contains("Plan set aside")
   expect screen.contains("Bill ends on 2026-12-31.")
 }
+
+test "whatever is loaded and pressed, the page counts the rows that repeat an earlier one" (
+  export: Export,
+) {
+  var seen = Set<Text>(), days = List<Day>()
+  for drawn in export.rows() {
+    if not seen.add(drawn.text().lower_ascii()) and drawn.cents > 0 { days.push(drawn.day) }
+  }
+
+  screen = export.screen()
+  expect screen.contains("repeated") == not days.is_empty()
+  earliest = time.Date.from_day_number(days.min() else return)
+  expect screen.contains("\n{days.size.with_noun("repeated row")}, the earliest on {earliest},")
+}
