@@ -15,7 +15,7 @@ None.
 9. Each planned fee is charged exactly once on each of its days, after the bill and before its project closes.
 10. Every actual charge from `--from` to `--until` is in the rows and lists exactly once, and no other is.
 11. What a project is projected to cost, in credit and cash together, is the same with `--from` as without it.
-12. Missing recent days never pass without a warning, and no warning changes a figure.
+12. Missing recent days and repeated rows never pass without a warning, and no warning changes a figure.
 
 ## Other rules
 - "Actual" ends on the date of the latest charge, or of `--until` if that's earlier. Today's date plays no part.

@@ -63,6 +63,7 @@ A blank cell, or no column, means that it isn't known. Such a grant counts as wh
 The program can't tell a wrong export from a right one, so it keeps the figures and warns on every page. It looks at the whole file, whatever `--from` and `--until` say.
 
 - **A day with no row counts as free,** which lowers the average and puts cash dates off. The warning says how many of the days that are averaged have no row at all. If a day really was free, give it a row of 0.00. There's no warning for an earlier gap, or for a day that has lost only some of its rows.
+- **Rows that are there twice count twice,** as when two exports overlap. The warning says how many rows repeat an earlier row's date, project, service and amount, and gives the earliest date that has one. Rows of 0.00 are never repeats. If equal charges are real, the warning stays until you add them up in one row. There's no warning for an overlap whose amounts differ, even by a cent.
 
 If the screen is too small for all the warnings, it says how many there are. Enlarge it to read them.
 
@@ -136,7 +137,9 @@ A "use" is one project's use of one service. The "period" ends on the date of `-
 - Credit that paid a charge which is left out is never spent again. The amounts that a grant is said to have used before `--from`, and paid after `--until`, are exactly what it paid of those charges.
 
 **Warnings**
-- The count of missing days is exactly how many of the averaged days have no charge in the bill. No key changes it.
+- The count of missing days is exactly how many of the averaged days have no charge in the bill.
+- The count of repeated rows is exactly how many charges above 0.00 have an earlier one's day, project, service and amount. Its date is the earliest that has one.
+- Both come from the whole bill, whatever `--from`, `--until`, the plan and the keys say. That they're then shown is only tested.
 
 **A page**
 - A row's actual totals have each of its actual payments once, under the grant or cash that paid it, and nothing else. Its projected totals have each of its projected payments in the period in the same way, and follow any preview.

@@ -53,12 +53,14 @@ pub spec fn comes_before(a: Item, b: Item) -> Bool {
   a.project < b.project or (a.project == b.project and a.service < b.service)
 }
 
-// Those of one day go by project and then by service.
+// Those of one day go by project, then by service and then by amount.
 pub spec fn is_oldest_first(charges: [Charge]) -> Bool {
   every at, later in charges {
     every earlier in charges[..at] {
       earlier.first_day < later.first_day
-        or (earlier.first_day == later.first_day and not comes_before(later.item, earlier.item))
+        or (earlier.first_day == later.first_day
+          and (comes_before(earlier.item, later.item)
+            or (earlier.item == later.item and earlier.amount <= later.amount)))
     }
   }
 }

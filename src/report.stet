@@ -3,7 +3,7 @@ import ./bill { Bill }
 import ./cash_dates { CashDate, CashDates, date_of, is_date_of, is_no_sooner }
 import ./daily { Scenario, balances, fees_on, is_carried, is_closed_on, is_projection }
 import ./fates { Fate, is_fate_of }
-import ./flaws
+import ./flaws { Repeats }
 import ./forecast { Usage, is_under, is_usage_of, scenario_of }
 import ./ledger { Basis, Cents, Charge, Day, Item, Ledger, Split, paid_by }
 import ./period
@@ -127,6 +127,7 @@ pub type Report {
   pub readonly usage: Frozen<Usage>,
   // How many of the days that are averaged have no charge at all.
   pub readonly missing_days: Size,
+  pub readonly repeats: Repeats?,
   // It's false if there's no plan, or it's set aside.
   pub readonly plan_applies: Bool,
   // The first day that actual amounts cover, if one was asked for, and how many charges are before
@@ -156,6 +157,7 @@ pub type Report {
   }
   claim @usage.days <= @bill.last_day - @bill.first_day + 1
   claim @missing_days == flaws.missing_days(@bill, @usage.days)
+  claim @repeats == flaws.repeats(@bill)
   claim @left_out == @bill.count_before(@from)
   claim @through_end == @bill.count_through(@period_end) and @left_out <= @through_end
   claim identical(@actual, Summary.new(@bill.actual, @left_out, @through_end))
@@ -303,6 +305,7 @@ pub fn Report.new(
   recent = Frozen.of(forecast.recent_usage(bill, recent_days))
   usage = if bill.has_plan { Frozen.of(recent.under(bill.plan)) } else { recent }
   missing_days = flaws.missing_days(bill, recent.days)
+  repeats = flaws.repeats(bill)
   left_out = bill.count_before(from)
   through_end = bill.count_through(period_end)
   actual = Frozen.of(Summary.new(bill.actual, left_out, through_end))
@@ -314,6 +317,7 @@ pub fn Report.new(
     recent,
     usage,
     missing_days,
+    repeats,
     plan_applies: bill.has_plan,
     from,
     left_out,

@@ -1,12 +1,14 @@
 // Words the warnings that every page has, and fits them to the screen.
 import extra/tui { Run }
-import ./figures { warning }
+import ./figures { date, warning }
 import ./prose
 import ./report { Report }
 
 // Gives each warning whole if `height` allows. Otherwise one line says how many there are.
 pub fn lines(report: Report, width: Size, height: Int) -> List<List<Run>> {
-  texts = [overstated_credit(report), missing_days(report)].filter_map(text => text)
+  texts = [overstated_credit(report), missing_days(report), repeated_rows(report)].filter_map(
+    text => text
+  )
   whole = texts.flat_map(text => prose.wrap([warning(text)], width))
   if whole.size <= max(height, 1) { return whole }
 
@@ -26,4 +28,10 @@ fn missing_days(report: Report) -> Text? {
   if count == 0 { return none }
   "{count.with_commas()} of the last {report.usage.days.with_noun("day", "days")} "
     + "{if count == 1 { "has" } else { "have" }} no charges, so the projection may be too low."
+}
+
+fn repeated_rows(report: Report) -> Text? {
+  repeats = try report.repeats
+  "{repeats.count.with_noun("repeated row")}, the earliest on {date(:actual, repeats.earliest).text}, "
+    + "may be counted twice."
 }
