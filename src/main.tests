@@ -253,3 +253,27 @@ test "--until is refused if it's before the oldest charge" {
   expect main() == 2 and Stdout.out.is_empty()
   expect Log.lines.any(line => line.contains("--until is before the oldest charge, 2026-11-01"))
 }
+
+fn gift_for(services: Str) -> Text { "Gift,1,1000.00,2026-12-01,2027-11-30,\"{services}\"," }
+
+test "services that are separated by commas are refused, with the grants file and its line" {
+  run_as_written()
+  write_autumn_bill(gift_for(each("web, db", "web;db, mail")))
+  if each(false, true) {
+    Fs.files["plan.csv"] = concat([plan_columns, "\nonce,Site,db,1,2027-01-01,"])
+    Env.arguments.extend(["--plan", "plan.csv"])
+  }
+
+  Stdin.after(1s, "q")
+  expect main() == 1 and Stdout.out.is_empty()
+  expect Log.lines[0].starts_with(`credits: "grants.csv", line 2: `)
+  expect Log.lines[0].contains("semicolons separate services")
+}
+
+test "semicolons separate services, and one that's billed may have a comma" {
+  run_as_written()
+  (listed, billed) = each(("web; db", "web"), ("Web, EU", "web, eu"))
+  write_autumn_bill(gift_for(listed), two_months("Site,\"{billed}\",10.00"))
+  Stdin.after(1s, "q")
+  expect main() == 0 and Stdout.out.contains("310.00")
+}
