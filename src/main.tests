@@ -277,3 +277,43 @@ test "semicolons separate services, and one that's billed may have a comma" {
   Stdin.after(1s, "q")
   expect main() == 0 and Stdout.out.contains("310.00")
 }
+
+// Some are the same name, and some are part of another.
+table Spelling | written: Str | meant: Str {
+  web          | "web"        | "web"
+  db           | "db"         | "db"
+  both         | "web, db"    | "web, db"
+  shouted      | " WEB, DB "  | "web, db"
+  unspaced     | "web,db"     | "web,db"
+  three        | "web, db, x" | "web, db, x"
+  trailing     | "web,"       | "web,"
+}
+
+test "a grant loads just if each of its services with a comma is billed or planned" (
+  grants: [(Spelling, Spelling?); 2],
+  billed: [Spelling; 2],
+  planned: Spelling?,
+) {
+  run_as_written()
+  lists = grants[..].map(((first, second)) => [first, second else first])
+  rows = List.filled_by(lists.size, at => {
+    "G{at},{-at},5,2026-12-01,2027-11-30,\"{lists[at].map(name => name.written).join(";")}\","
+  })
+
+  write_autumn_bill(rows.join("\n"), billed[..].map(name => "2026-12-01,Site,\"{name.written}\",0"))
+  if planned is some(name) {
+    Fs.files["plan.csv"] = concat([plan_columns, "\nonce,App,\"{name.written}\",1,2027-01-01,"])
+    Env.arguments.extend(["--plan", "plan.csv"])
+  }
+
+  known = [billed[0], billed[1], planned else billed[0]].map(name => name.meant)
+  wrong = lists.find_where(names => {
+    names.any(name => name.meant.contains(",") and not known.has(name.meant))
+  })
+
+  Stdin.after(1s, "q")
+  expect main() == if wrong is none { 0 } else { 1 }
+  if wrong is some(at) {
+    expect Log.lines[0].starts_with("credits: \"grants.csv\", line {at + 2}: ")
+  }
+}
