@@ -26,6 +26,7 @@ None.
 - Amounts are in one currency, with no symbol or commas, and a fraction of a cent is refused. A file's amounts may add up to 10,000,000,000.00, so that no projection can overflow. `used_before` is part of a gift, and doesn't add to that.
 - A refund, or any other negative amount, is refused.
 - A row that's wrong stops the load, with its file and line, and exit code 1. So does a file with no charges. There may be no grants.
+- A grant's row is wrong if one of its services has a comma, and neither the charges nor the plan have that name. Another grant's list doesn't count, but a charge that `--from` or `--until` leaves out does.
 - `used_before` is wrong if it's malformed, negative or more than the grant, or if it's above zero for a grant that starts on or after the bill's first day. The column can't be there twice.
 - Only the rest of a grant can pay charges or expire unused. `used_before` is in no row's credit, cash or paid. The grant's description gives it beside the gift, and says if it used the grant up. A gift of 0.00 is never called used up.
 - A grant that starts before the bill, with no `used_before`, counts as whole. Every page then warns that credit may be overstated, and for how many grants, and their descriptions name the column. Any amount, even 0.00, ends both warnings for that grant.

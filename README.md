@@ -47,6 +47,8 @@ All are CSV in UTF-8. Columns may be in any order, and extra ones are ignored. A
 
 The grant with the lowest `order` is used first. It pays for the services listed, which are separated by semicolons, from `starts` to `expires`, including both days.
 
+A service with a comma in it, such as `"web, db"`, is refused, unless the charges or the plan have a service of just that name. Other mistakes in a list, such as `web db` or a misspelling, still load, and the grant's description says "(no charges)" of that name.
+
     date,project,service,amount
     2026-12-31,Website,cdn,1.21
 
@@ -150,7 +152,7 @@ A "use" is one project's use of one service. The "period" ends on the date of `-
 - In a table of projects, services or grants, the cells for actual credit, cash and paid are made from the row's actual totals. In any table, a projected amount starts with `~`, and so does the date of a projected charge or of projected cash.
 
 ## What's only tested
-- Reading the files and the command line, refusing a wrong `used_before`, `--from`, `--until` or row of a plan, working out what a plan's row asks for, and handing what was read to the bill.
+- Reading the files and the command line, refusing a service with a comma, or a wrong `used_before`, `--from`, `--until` or row of a plan, working out what a plan's row asks for, and handing what was read to the bill.
 - Everything between a cell and the screen: how an amount or a date is written, which heading it's under, and fitting the columns. So is which name goes on a row, which date goes under "Costs cash from", and which amount goes in a projected column, in "Unused at expiry" or in a list of charges. Generated key presses check the amounts paid against their headings, and that no number is cut short.
 - The lines above and below the table, and the "Date moves" column, including their `~` marks and the warnings. Generated key presses check that a different projection changes no unmarked amount on the screen, and that the description has the chosen row's name in full.
 - Which rows say "none planned" or "only in the plan", what a charge's description says of the plan, and whether the heading says that it applies.

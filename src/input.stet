@@ -40,6 +40,7 @@ pub type Problem =
   | bad_order
   | expires_before_start
   | repeated_grant
+  | comma_in_service(Text)
   | no_charges
   | unknown_change
   | not_blank(Text)
@@ -66,6 +67,9 @@ pub fn Problem.message(self) -> LogLine {
     :bad_order => "the order isn't a whole number"
     :expires_before_start => "the grant expires before it starts"
     :repeated_grant => "an earlier grant has the same name"
+    :comma_in_service(name) => {
+      "{name} isn't a service that's billed or planned, and semicolons separate services, not commas"
+    }
     :no_charges => "there are no charges"
     :unknown_change => "the change isn't daily, once, monthly, yearly or close"
     :not_blank(column) => "the {column} cell should be blank for this change"
@@ -140,6 +144,21 @@ pub fn check_used_before(grants: [GrantRow], charges: [ChargeRow]) {
   for grant in grants {
     if grant.used_before is some(used) and used > 0 and grant.starts >= first_day {
       fail Mistake { line: grant.line, problem: :used_before_start(first_day) }
+    }
+  }
+}
+
+// A list that's separated by commas would be read as one service, and so pay for nothing.
+pub fn check_commas(grants: [GrantRow], charges: [ChargeRow], plan_rows: [PlanRow]) {
+  var spellings = Set<Text>()
+  for charge in charges { spellings.add(charge.service) }
+  spellings.extend(plan_rows.filter_map(row => row.service))
+  services = Set.of(spellings.map(spelling => unicode.name_key(spelling)))
+  for grant in grants {
+    for service in grant.services {
+      if service.contains(",") and not services.has(unicode.name_key(service)) {
+        fail Mistake { line: grant.line, problem: :comma_in_service(service) }
+      }
     }
   }
 }

@@ -9,7 +9,7 @@ import time
 import extra/term_ui as ui
 import ./app { App }
 import ./bill { Bill }
-import ./input { Mistake }
+import ./input { ChargeRow, Mistake, PlanRow }
 import ./rate { DayCount }
 import ./view
 
@@ -56,10 +56,19 @@ fn load_bill(options: Options) -> Bill {
     fail CantLoad.at(options.grants.path(), mistake)
   }
 
-  plan_file = options.plan else return Bill.new(grants, charges, none)
-  plan = load(plan_file.path(), input.read_plan)
-  input.check_closes(plan, charges) catch mistake { fail CantLoad.at(plan_file.path(), mistake) }
+  plan = load_plan(options, charges)
+  input.check_commas(grants, charges, plan else []) catch mistake {
+    fail CantLoad.at(options.grants.path(), mistake)
+  }
+
   Bill.new(grants, charges, plan)
+}
+
+fn load_plan(options: Options, charges: [ChargeRow]) -> List<PlanRow>? {
+  file = try options.plan
+  plan = load(file.path(), input.read_plan)
+  input.check_closes(plan, charges) catch mistake { fail CantLoad.at(file.path(), mistake) }
+  plan
 }
 
 // Takes over the terminal, runs the view until it ends, and then puts the terminal back.
