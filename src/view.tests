@@ -973,7 +973,7 @@ test "credit that was spent before the first day doesn't expire unused" {
   bill = bill_of(["Gift,1,500,2026-11-01,2026-11-30,web"], [two_months("Site,web,10").join("\n")])
   screen = screen_from("2026-12-01", "g", bill)
   expect row(screen, "1. Gift").starts_with("1. Gift 0.00 ~0.00 200.00 ")
-  expect screen.contains("Credit expired unused: 200.00 ")
+  expect screen_from("2026-11-30", "g", bill).contains("Credit expired unused: 200.00 ")
 }
 
 test "the warning is still about the file's first day" {
@@ -1241,4 +1241,32 @@ test "whatever is loaded and pressed, the page counts the rows that repeat an ea
   expect screen.contains("repeated") == not days.is_empty()
   earliest = time.Date.from_day_number(days.min() else return)
   expect screen.contains("\n{days.size.with_noun("repeated row")}, the earliest on {earliest},")
+}
+
+test "the heading doesn't count credit that expired before the year, but its row does" {
+  early = "Early,2,900,2026-11-01,2026-11-10,web"
+  bill = bill_of([gift, early], [two_months("Site,web,10").join("\n")])
+  screen = screen_from("2026-12-01", "g", bill)
+  expect screen.contains("Credit expired unused: 0.00 ")
+  expect row(screen, "2. Early").starts_with("2. Early 0.00 ~0.00 800.00 ")
+}
+
+test "the heading counts credit that expired on its first or last day, and none outside them" {
+  (from, until, expired) = each<(Str?, Str?, Str)>(
+    ("2026-01-01", "2026-12-31", "0.00"),
+    ("2025-12-31", none, "2,860.00"),
+    (none, "2025-12-31", "2,860.00"),
+    (none, none, "2,860.00"),
+    ("2026-01-01", none, "0.00"),
+    (none, "2025-12-30", "0.00"),
+  )
+  screen = frame_of(app_for(from, until, three_year_bill()), "g").text()
+  expect screen.contains("Credit expired unused: {expired}  Still to expire unused: ~0.00")
+  expect row(screen, "1. Old").contains(" 2,860.00 2025-12-31 ")
+}
+
+test "a first day before the oldest charge still decides which expired credit is counted" {
+  (from, expired) = each(("2026-06-30", "500.00"), ("2026-07-01", "0.00"))
+  expect screen_from(from, "", december_bill(expired_gift))
+    .contains("Credit expired unused: {expired} ")
 }
