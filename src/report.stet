@@ -422,7 +422,9 @@ pub proof fn period_changes_only_amounts(a: Report, b: Report, scope: Scope, ite
   }
 
   claim a.cash_date_of(item) == b.cash_date_of(item)
-  claim every basis: Basis { a.total_unused(basis) == b.total_unused(basis) }
+  claim a.total_unused(:projected) == b.total_unused(:projected)
+  claim min(a.period_end, b.period_end) < a.bill.last_day
+    or a.total_unused(:actual) == b.total_unused(:actual)
   claim a.unused_without_preview() == b.unused_without_preview()
 
   // A period that reaches the bill's end has all of its charges.
@@ -542,17 +544,20 @@ pub fn Report.is_preview(self) -> Bool { not @excluded.is_empty() }
 
 pub fn Report.excludes(self, project: Size?) -> Bool { project is some(at) and @excluded.has(at) }
 
-// What a ledger has left of the grants that have expired by the bill's last day, or of the rest.
-spec fn unused_in(ledger: Ledger, last_day: Int) -> Int {
+// What a ledger has left of the grants whose last days are from `first` to `last`.
+spec fn unused_in(ledger: Ledger, first: Int?, last: Int?) -> Int {
   range_list(0, ledger.grants.size).sum(at => {
-    has_expired = ledger.grants[at].expires <= last_day
-    if has_expired == (ledger.basis == :actual) { ledger.left[at] } else { 0 }
+    expires = ledger.grants[at].expires
+    if (first else expires) <= expires <= (last else expires) { ledger.left[at] } else { 0 }
   })
 }
 
+// The credit that expired unused on one of the period's actual days, or that will after the bill.
 pub fn Report.total_unused(self, basis: Basis) -> Cents {
-  claim result
-    == unused_in(if basis == :actual { @bill.actual } else { @outlook.ledger }, @bill.last_day)
+  claim result == match basis {
+    :actual => unused_in(@bill.actual, @from, min(@period_end, @bill.last_day))
+    :projected => unused_in(@outlook.ledger, @bill.last_day + 1, none)
+  }
 
   // Each grant's fate has just what that ledger leaves unused.
   spec ledger = if basis == :actual { @bill.actual } else { @outlook.ledger }
@@ -566,7 +571,7 @@ pub fn Report.total_unused(self, basis: Basis) -> Cents {
 }
 
 pub fn Report.unused_without_preview(self) -> Cents {
-  claim result == unused_in(@baseline.ledger, @bill.last_day)
+  claim result == unused_in(@baseline.ledger, @bill.last_day + 1, none)
 
   fates.total_unused(@baseline.fates, :projected)
 }

@@ -368,14 +368,19 @@ test "the period changes no cash date or fate, nor any actual figure if it has t
 ) {
   one = world.preview()
   other = World { ..world, period }.preview()
+  has_whole_bill = min(world.period, period) >= 0
   (rows, other_rows) = (one.rows(), other.rows())
   expect other_rows.size == rows.size
   for at, row in rows {
-    actual = if min(world.period, period) >= 0 { row.actual } else { other_rows[at].actual }
+    actual = if has_whole_bill { row.actual } else { other_rows[at].actual }
     expect other_rows[at] == Row { ..row, actual, projected: other_rows[at].projected }
   }
 
-  for basis in Basis.all { expect one.total_unused(basis) == other.total_unused(basis) }
+  expect one.total_unused(:projected) == other.total_unused(:projected)
+  if has_whole_bill {
+    expect one.total_unused(:actual) == other.total_unused(:actual)
+  }
+
   expect one.unused_without_preview() == other.unused_without_preview()
 }
 
@@ -497,6 +502,33 @@ test "what each grant paid outside the period agrees with the model" (world: Wor
       cent.gift == gift and cent.basis is :actual and cent.day > model.period_end
     })
   }
+}
+
+test "credit that has expired unused is in just one of two years that follow each other" (
+  world: World,
+  cut: Small,
+) {
+  whole = World { ..world, from: none, period: 0 }.report()
+  bill = whole.bill
+  if not bill.first_day <= cut < bill.last_day { return }
+  earlier = Report.new(bill, 1, until: cut)
+  later = Report.new(bill, 1, from: cut + 1)
+  expect earlier.total_unused(:actual) + later.total_unused(:actual) == whole.total_unused(:actual)
+}
+
+test "the credit that expires unused agrees with the model" (world: World) {
+  shown = world.preview()
+  model = Model.new(world)
+  var expired = 0, to_expire = 0
+  for at, gift in world.gifts {
+    if gift.expires() > model.last_day {
+      to_expire += model.left[at]
+    } else if (world.first_day() else 0) <= gift.expires() <= model.period_end {
+      expired += model.left[at]
+    }
+  }
+
+  expect shown.total_unused(:actual) == expired and shown.total_unused(:projected) == to_expire
 }
 
 // The file begins on the first day, and each gift's earlier use is brought up to date.
