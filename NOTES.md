@@ -39,6 +39,7 @@ None.
 - A row that pays cash now says "since", even if a grant will soon cover it.
 - Excluding a project changes only the future. It stops being charged after the bill's last day, and the credit that it has used stays used.
 - In a preview, a row that still costs cash keeps its "since" date, even if it was an excluded project that began paying then.
+- "Credit expired unused" counts the grants whose last day is within the heading's actual dates, both included, even if `--from` is before the oldest charge. Without `--from` there's no first day. So a grant that expired after `--until`, and by the bill's last day, is in neither of the heading's figures.
 - A grant's row has the date for all the use that it lists, whoever pays for that. Its "unused" amount is for the whole grant, even within one project.
 - In a preview, "later" means that some of a row which cost cash already is now covered until the date shown, and "gone" that nothing more in it will begin to cost cash. A date is never said to move earlier.
 - In a table of projects, services or grants, the description names the chosen row. At 80 by 24, a name of up to 60 columns is whole.
@@ -47,7 +48,7 @@ None.
 - Warnings are whole, and wrap, if that leaves room for one row of the table. Otherwise they share one line, which begins with how many there are.
 
 ### The first day of the accounts
-- `--from` leaves out the charges dated before it, and keeps those of that day. On or before the oldest charge, it changes no figure. One that isn't a date, or is after the bill's last day, is refused with the reason and exit code 2.
+- `--from` leaves out the charges dated before it, and keeps those of that day. On or before the oldest charge, it changes no row's figures. One that isn't a date, or is after the bill's last day, is refused with the reason and exit code 2.
 - "The bill" is still the whole file: for refusals and warnings, `used_before`, recent use, which rows there are, "only in the plan" and "no charges".
 - Credit that paid a charge which is left out can't pay another, or expire unused. A grant's description gives that amount beside the gift, unless it's 0.00. The day that a grant was used up may be before `--from`.
 - "Since" looks only at the charges from `--from` on, so it's never before `--from`. A use that has none of them doesn't cost cash already, and gets the date of its first projected cash.

@@ -27,6 +27,8 @@ To see one financial year, give its first day and its last. The first of these y
 
 If the bill reaches `--until`, the charges after that day are left out too, and every projected credit, cash and paid is ~0.00. The heading gives that day as the last actual one, and says when the bill ends. Cash dates and what becomes of each grant still follow the whole bill, and a grant's description says what it paid after the year. `--until` can't be before `--from`, or before the oldest charge.
 
+"Credit expired unused" counts only the grants whose last day is within the heading's actual dates. Each grant's own row gives what it left unused, whenever it expired.
+
 | Key | What it does |
 |-|-|
 | Up, Down, Page Up, Page Down, Home, End | Choose a row |
@@ -135,7 +137,8 @@ A "use" is one project's use of one service. The "period" ends on the date of `-
 **`--from` and `--until`**
 - They leave out just the actual charges dated before the one or after the other, and no key changes them. Neither changes who paid a charge.
 - No "since" date is before `--from`.
-- `--from` changes no projected charge or amount, no day that a grant is used up, and no amount that expires unused. On or before the oldest charge, it changes no row's figures.
+- `--from` changes no projected charge or amount, no day that a grant is used up, and no grant's unused amount. On or before the oldest charge, it changes no row's figures.
+- "Credit expired unused" is exactly what was left of the grants whose last day is from `--from` to the last actual day, both included. "Still to expire unused" is what will be left of those that expire after the bill's last day.
 - Credit that paid a charge which is left out is never spent again. The amounts that a grant is said to have used before `--from`, and paid after `--until`, are exactly what it paid of those charges.
 
 **Warnings**

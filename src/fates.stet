@@ -87,7 +87,7 @@ fn last_payments(ledger: Ledger) -> List<Day?> {
   days
 }
 
-// The credit that has expired unused, or that's projected to.
-pub fn total_unused(fates: [Fate], basis: Basis) -> Cents {
-  fates.sum(fate => if fate is :unused(when, amount) and when == basis { amount } else { 0 })
+// The credit that's projected to expire unused.
+pub fn still_to_expire(fates: [Fate]) -> Cents {
+  fates.sum(fate => if fate is :unused(:projected, amount) { amount } else { 0 })
 }

@@ -26,7 +26,7 @@ test "credit that has expired is kept apart from credit that will" {
     )
   )
   expect fates == [:unused(:actual, 400), :unused(:projected, 200), :unused(:actual, 0)]
-  expect total_unused(fates, :actual) == 400 and total_unused(fates, :projected) == 200
+  expect still_to_expire(fates) == 200
 }
 
 test "a grant is used up on the day of its last cent, however slowly it's spent" {

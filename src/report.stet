@@ -422,9 +422,9 @@ pub proof fn period_changes_only_amounts(a: Report, b: Report, scope: Scope, ite
   }
 
   claim a.cash_date_of(item) == b.cash_date_of(item)
-  claim a.total_unused(:projected) == b.total_unused(:projected)
+  claim a.still_to_expire() == b.still_to_expire()
   claim min(a.period_end, b.period_end) < a.bill.last_day
-    or a.total_unused(:actual) == b.total_unused(:actual)
+    or a.expired_unused() == b.expired_unused()
   claim a.unused_without_preview() == b.unused_without_preview()
 
   // A period that reaches the bill's end has all of its charges.
@@ -552,28 +552,30 @@ spec fn unused_in(ledger: Ledger, first: Int?, last: Int?) -> Int {
   })
 }
 
-// The credit that expired unused on one of the period's actual days, or that will after the bill.
-pub fn Report.total_unused(self, basis: Basis) -> Cents {
-  claim result == match basis {
-    :actual => unused_in(@bill.actual, @from, min(@period_end, @bill.last_day))
-    :projected => unused_in(@outlook.ledger, @bill.last_day + 1, none)
+// The credit that expired unused on one of the period's actual days.
+pub fn Report.expired_unused(self) -> Cents {
+  claim result == unused_in(@bill.actual, @from, min(@period_end, @bill.last_day))
+
+  var total = 0
+  for at, grant in @bill.actual.grants {
+    if @from is some(day) and grant.expires < day { continue }
+    if grant.expires <= @last_actual_day() { total += @bill.actual.left[at] }
   }
 
-  // Each grant's fate has just what that ledger leaves unused.
-  spec ledger = if basis == :actual { @bill.actual } else { @outlook.ledger }
-  prove every at, fate in @outlook.fates {
-    has_expired = ledger.grants[at].expires <= @bill.last_day
-    (if fate is :unused(when, amount) and when == basis { amount } else { 0 })
-      == if has_expired == (basis == :actual) { ledger.left[at] } else { 0 }
-  }
+  total
+}
 
-  fates.total_unused(@outlook.fates, basis)
+// The credit that will expire unused after the bill's last day, whatever the period.
+pub fn Report.still_to_expire(self) -> Cents {
+  claim result == unused_in(@outlook.ledger, @bill.last_day + 1, none)
+
+  fates.still_to_expire(@outlook.fates)
 }
 
 pub fn Report.unused_without_preview(self) -> Cents {
   claim result == unused_in(@baseline.ledger, @bill.last_day + 1, none)
 
-  fates.total_unused(@baseline.fates, :projected)
+  fates.still_to_expire(@baseline.fates)
 }
 
 // What a grant paid of the charges that `from` leaves out.

@@ -376,10 +376,8 @@ test "the period changes no cash date or fate, nor any actual figure if it has t
     expect other_rows[at] == Row { ..row, actual, projected: other_rows[at].projected }
   }
 
-  expect one.total_unused(:projected) == other.total_unused(:projected)
-  if has_whole_bill {
-    expect one.total_unused(:actual) == other.total_unused(:actual)
-  }
+  expect one.still_to_expire() == other.still_to_expire()
+  if has_whole_bill { expect one.expired_unused() == other.expired_unused() }
 
   expect one.unused_without_preview() == other.unused_without_preview()
 }
@@ -513,7 +511,7 @@ test "credit that has expired unused is in just one of two years that follow eac
   if not bill.first_day <= cut < bill.last_day { return }
   earlier = Report.new(bill, 1, until: cut)
   later = Report.new(bill, 1, from: cut + 1)
-  expect earlier.total_unused(:actual) + later.total_unused(:actual) == whole.total_unused(:actual)
+  expect earlier.expired_unused() + later.expired_unused() == whole.expired_unused()
 }
 
 test "the credit that expires unused agrees with the model" (world: World) {
@@ -528,7 +526,7 @@ test "the credit that expires unused agrees with the model" (world: World) {
     }
   }
 
-  expect shown.total_unused(:actual) == expired and shown.total_unused(:projected) == to_expire
+  expect shown.expired_unused() == expired and shown.still_to_expire() == to_expire
 }
 
 // The file begins on the first day, and each gift's earlier use is brought up to date.

@@ -123,9 +123,9 @@ fn heading(app: App, width: Size, are_dates_apart: Bool) -> Int {
 
   var unused: List<Run> = [
     plain("Credit expired unused: "),
-    money(:actual, app.report.total_unused(:actual)),
+    money(:actual, app.report.expired_unused()),
     plain("  Still to expire unused: "),
-    money(:projected, app.report.total_unused(:projected)),
+    money(:projected, app.report.still_to_expire()),
   ]
   if app.report.is_preview() {
     unused.extend([plain(", was "), money(:projected, app.report.unused_without_preview())])
