@@ -78,7 +78,7 @@ def press(terminal, keys, expected):
     print(f"{keys!r}: {time.monotonic() - started:.2f} s")
 
 
-def browse(total, last_listed, *options):
+def browse(total, last_listed, *options, warning="Credit may be overstated for 1 grant "):
     child, terminal = pty.fork()
     if child == 0:
         fcntl.ioctl(0, termios.TIOCSWINSZ, struct.pack("HHHH", 40, 160, 0, 0))
@@ -89,10 +89,10 @@ def browse(total, last_listed, *options):
     if "--plan" in options:
         press(terminal, "w", "Plan set aside")
         press(terminal, "w", "none planned")
-    press(terminal, "s", "Credit may be overstated for 1 grant ")
+    press(terminal, "s", warning)
     press(terminal, "g", money(total))
     press(terminal, "c", "each charge")
-    press(terminal, "\x1b[F", f"~{last_listed}")
+    press(terminal, "\x1b[F", last_listed)
     os.write(terminal, b"q")
 
     # Read to the end, since it can't end while the terminal's buffer is full.
@@ -109,12 +109,22 @@ def main():
     write_grants()
     totals = write_charges()
     total = sum(totals)
-    browse(total, "2028-05-15")
-    browse(total, "9999-12-31", "--until", "9999-12-31")
+    browse(total, "~2028-05-15")
+    browse(total, "~9999-12-31", "--until", "9999-12-31")
     write_plan()
-    browse(total, "2028-05-15", "--plan", "plan.csv")
-    browse(total, day(DAYS + TRIAL_DAYS - 1), "--plan", "plan.csv", "--until", "9999-12-31")
-    browse(sum(totals[135:]), "2028-05-15", "--plan", "plan.csv", "--from", str(day(135)))
+    browse(total, "~2028-05-15", "--plan", "plan.csv")
+    browse(total, f"~{day(DAYS + TRIAL_DAYS - 1)}", "--plan", "plan.csv", "--until", "9999-12-31")
+    browse(sum(totals[135:]), "~2028-05-15", "--plan", "plan.csv", "--from", str(day(135)))
+    year = ["--from", str(day(135)), "--until", str(day(364))]
+    browse(sum(totals[135:365]), f"charge for {day(364)}", "--plan", "plan.csv", *year)
+
+    # A mistyped year leaves nearly three million days with no row, and that row is repeated.
+    with open("charges.csv", "a") as file:
+        file.write("9999-12-31,Site 000,s0,1.00\n" * 100_000)
+    days = (datetime.date.max - FIRST_DAY).days + 1
+    for warning in [f"{days - DAYS - 1:,} of the last {days:,} days", "99,999 repeated rows"]:
+        browse(total, f"charge for {day(DAYS - 1)}", "--recent", str(days), "--until",
+               str(day(DAYS - 1)), warning=warning)
 
 
 main()
