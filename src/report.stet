@@ -516,6 +516,8 @@ pub proof fn each_fee_is_charged_once(report: Report, item: Item, day: Day) {
   }
 
   shown = scenario_of(report.bill, report.usage).without(report.excluded)
+
+  // A planned use has a rate, which the preview keeps.
   prove any rate in report.usage.rates { rate.item == item }
   prove any rate in shown.rates { rate.item == item }
   turn = shown.rates.find_where(rate => rate.item == item) else return

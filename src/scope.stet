@@ -134,6 +134,8 @@ pub fn Scope.parts(self, grouping: Grouping, bill: Bill) -> List<Scope> {
 
   grants = bill.actual.grants
   items = bill.items.filter(item => @has_item(item, grants))
+
+  // They include every item that could be paid in this scope.
   prove every item in bill.items {
     every payer: Payer {
       if is_in(self, item, payer) and is_use_in(Scope { payer }, item, grants) { items.has(item) }

@@ -44,9 +44,11 @@ proof fn stays_richer(amount: Int, able: [Bool], poorer: [Int], richer: [Int]) {
       <= after_paying(amount, able, richer)[at]
       <= richer[at]
   } by {
-    // Each balance falls by what's still unpaid at its turn, which is no more for the richer.
+    // Each balance falls by what's still unpaid at its turn.
     balance_after(at, amount, able, poorer)
     balance_after(at, amount, able, richer)
+
+    // That is no more for the richer.
     less_is_unpaid(at, amount, able, poorer, richer)
   }
 }
