@@ -1,4 +1,5 @@
 # Reviews
+The owner has decided the points below. 2 and 6 are fixed, 3, 4 and 14 now bring a warning, and the commas of 11 are refused. The rest need no change.
 
 ## 2027-01-09, of c6e13ce
 **No bug found.** All of this was tried on the built program, through a terminal:
