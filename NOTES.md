@@ -31,7 +31,7 @@ None.
 - Only the rest of a grant can pay charges or expire unused. `used_before` is in no row's credit, cash or paid. The grant's description gives it beside the gift, and says if it used the grant up. A gift of 0.00 is never called used up.
 - A grant that starts before the bill, with no `used_before`, counts as whole. Every page then warns that credit may be overstated, and for how many grants, and their descriptions name the column. Any amount, even 0.00, ends both warnings for that grant.
 - Recent use is a flat average of each project's use of each service, so a service that's billed monthly can fall outside those days and show "no recent use". A day with no charge counts as no use. If the bill is shorter than the recent days, all of it is used.
-- Projected credit, cash and paid, and the list of charges, cover just the days of the period that are after the bill's last. It ends a year after the bill does, on the same date (28 February for 29 February, and 9999-12-31 at most), or on the date of `--until`. The heading gives that day.
+- Projected credit, cash and paid, and the projected charges that are listed, cover just the days of the period that are after the bill's last. The period ends a year after the bill does, on the same date (28 February for 29 February, and 9999-12-31 at most), or on the date of `--until`. The heading gives that day.
 - An `--until` that isn't a date, or is before `--from` or the oldest charge, is refused with the reason and exit code 2.
 - Cash dates, "Date moves", the day that a grant is used up and what expires unused look beyond the period, as far as the grants and the plan need. A row says "never" if its projected charges end before any costs cash, or it's still covered on 9999-12-31.
 - Projected charges are listed by stretches of days, in order of their first day, each with one payer and one daily rate. A day that has a fee, or is divided between payers, is listed alone, and a stretch stops at the period's end. A plan's row cuts only the stretches of the use that it names.

@@ -32,6 +32,6 @@ fn missing_days(report: Report) -> Text? {
 
 fn repeated_rows(report: Report) -> Text? {
   repeats = try report.repeats
-  "{repeats.count.with_noun("repeated row")}, the earliest on {date(:actual, repeats.earliest).text}, "
-    + "may be counted twice."
+  earliest = date(:actual, repeats.earliest).text
+  "{repeats.count.with_noun("repeated row")}, the earliest on {earliest}, may be counted twice."
 }
