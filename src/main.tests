@@ -317,3 +317,53 @@ test "a grant loads just if each of its services with a comma is billed or plann
     expect Log.lines[0].starts_with("credits: \"grants.csv\", line {at + 2}: ")
   }
 }
+
+test "a service with a comma is billed, even if --from leaves its charge out" {
+  run_as_written()
+  charges = two_months("Site,web,10.00") + [`2026-11-10,Site,"db, eu",5.00`]
+  write_autumn_bill(gift_for("web;db, eu"), charges)
+  Env.arguments.extend(["--from", "2026-12-01"])
+  Stdin.after(1s, "q")
+  expect main() == 0 and Stdout.out.contains("310.00")
+}
+
+test "of several mistakes in the files only the first is reported, and none in the dates" {
+  run_as_written()
+  (used, closed, message) = each(
+    ("0.01", "Stie", `"grants.csv", line 2: the used_before is above zero`),
+    ("", "Stie", `"plan.csv", line 2: it closes a project`),
+    ("", "Site", `"grants.csv", line 2: "web, db" isn't a service`),
+  )
+  write_autumn_bill(gift_for("web, db") + used)
+  Fs.files["plan.csv"] = concat([plan_columns, "\nclose,{closed},,,2027-01-01,"])
+  Env.arguments.extend(["--plan", "plan.csv"])
+  Env.arguments.extend(["--from", "2027-01-02", "--until", "2026-10-01"])
+  expect main() == 1 and Stdout.out.is_empty()
+  expect Log.lines is [only] and only.starts_with("credits: {message}")
+}
+
+test "a wrong used_before is reported before the plan is even opened" {
+  run_as_written()
+  write_autumn_bill(gift_for("web") + "0.01")
+  Env.arguments.extend(["--plan", "missing.csv"])
+  expect main() == 1 and Log.lines is [only] and only.contains("the used_before")
+}
+
+test "if both dates are wrong, only --from is reported" {
+  run_as_written()
+  write_autumn_bill(december_gift)
+  Fs.files["plan.csv"] = concat([plan_columns, "\nclose,Site,,,2027-01-01,"])
+  Env.arguments.extend(["--plan", "plan.csv"])
+  Env.arguments.extend(["--from", "2027-01-02", "--until", "2026-10-01"])
+  expect main() == 2 and Stdout.out.is_empty()
+  expect Log.lines.any(line => line.contains("--from is after the bill's last day, 2026-12-31"))
+  expect not Log.lines.any(line => line.contains("--until is"))
+}
+
+test "q quits from the help" {
+  run_as_written()
+  write_autumn_bill(december_gift)
+  Stdin.after(1s, "\x1b[Cc\x1b[H\x1b[6~\x1b[5~?")  // Right, c, Home, Page Down, Page Up and ?
+  Stdin.after(2s, "q")
+  expect main() == 0 and Stdout.out.contains("Help")
+}

@@ -1199,10 +1199,13 @@ test "a row is a repeat however it's spelled, unless its amount differs or is 0.
 const sample_grants: [u8] = embed "../samples/grants.csv"
 const sample_charges: [u8] = embed "../samples/charges.csv"
 
-test "a sound export has no warning about its rows" {
+fn sample_bill() -> Bill {
   grants = input.read_grants(sample_grants.utf8_lossy())
-  sample = Bill.new(grants, input.read_charges(sample_charges.utf8_lossy()), none)
-  for screen in [frame_after("", sample).text(), frame_after("", autumn_bill()).text()] {
+  Bill.new(grants, input.read_charges(sample_charges.utf8_lossy()), none)
+}
+
+test "a sound export has no warning about its rows" {
+  for screen in [frame_after("", sample_bill()).text(), frame_after("", autumn_bill()).text()] {
     expect not screen.contains("repeated") and not screen.contains("no charges")
   }
 }
@@ -1269,4 +1272,86 @@ test "a first day before the oldest charge still decides which expired credit is
   (from, expired) = each(("2026-06-30", "500.00"), ("2026-07-01", "0.00"))
   expect screen_from(from, "", december_bill(expired_gift))
     .contains("Credit expired unused: {expired} ")
+}
+
+test "the samples give the rows that README.md shows" {
+  screen = frame_after("", sample_bill()).text()
+  expect screen.lines()[5..11] == [
+    "                 Actual  Actual  Projected  Projected  Costs cash",
+    "Project          credit    cash     credit       cash  from",
+    "Donations        440.74    0.00  ~1,397.26  ~1,286.94  ~2027-07-10",
+    "Food bank map    159.62   27.66    ~498.87    ~632.01  ~2027-07-10, some now",
+    "Oral history     759.08    0.00  ~2,351.42  ~2,218.13  ~2027-07-01",
+    "Website          289.17    0.00    ~877.67    ~835.87  ~2027-07-01",
+  ]
+}
+
+test "a finished year of the samples has its own total, but the same date and unused credit" {
+  (from, until, amounts) = each<(Str?, Str?, Str)>(
+    (none, none, "1,648.61 27.66 ~5,125.22 ~4,972.95"),
+    ("2025-12-01", "2026-11-30", "806.99 12.99 ~0.00 ~0.00"),
+  )
+  screen = frame_of(app_for(from, until, sample_bill()), "").text()
+  expect row(screen, "Total") == "Total {amounts} ~2027-07-01, some now"
+  expect row(screen, "Credit expired")
+    == "Credit expired unused: 505.99 Still to expire unused: ~2,320.18"
+}
+
+test "a preview moves the dates of a year that has ended, and none of its amounts" {
+  app = app_for("2026-11-16", "2026-12-10", autumn_bill(two_months("Blog,web,10")))
+  (keys, dates) = each(("", "~2027-01-20"), ("x", "~2027-02-08 ~+19 days"))
+  screen = frame_of(app, keys, (100, 24)).text()
+  expect row(screen, "Site") == "Site 100.00 150.00 ~0.00 ~0.00 {dates}"
+}
+
+test "a close applies though the bill has later charges, and no row reopens the project" {
+  bill = autumn_bill(plan: ["close,Site,,,2026-06-01,", "daily,Site,web,10.00,2027-04-01,"])
+  screen = frame_after("", bill).text()
+  expect row(screen, "Site") == "Site 310.00 300.00 ~0.00 ~0.00 none planned"
+  expect screen.contains("Still to expire unused: ~690.00")
+}
+
+test "a misspelled service adds to the cost that it was meant to replace" {
+  bill = autumn_bill(plan: ["daily,Site,wbe,12.00,2027-01-01,"])
+  expect row(frame_after("", bill).text(), "Site")
+    == "Site 310.00 300.00 ~690.00 ~7,340.00 ~2027-01-01"
+  opened = frame_after("\r", bill).text()
+  expect row(opened, "wbe") == "wbe 0.00 0.00 ~0.00 ~4,380.00 ~2027-01-01"
+  expect row(opened, "web") == "web 310.00 300.00 ~690.00 ~2,960.00 ~2027-03-11"
+}
+
+test "a grant's service may have a comma, even if its only charge is before the first day" {
+  bill = bill_of(
+    [`Gift,1,1000.00,2026-12-01,2027-11-30,"web;db, eu"`],
+    [two_months("Site,web,10").join("\n"), `2026-11-10,Site,"db, eu",5.00`],
+  )
+  expect row(screen_from("2026-12-01", "g", bill), "1. Gift").starts_with("1. Gift 310.00 ~")
+}
+
+test "an amount may have an exponent, or a third decimal that's zero" {
+  bill =
+    bill_of(["Gift,1,1e3,2026-12-01,2027-11-30,web"], [two_months("Site,web,1.500").join("\n")])
+  screen = frame_after("", bill).text()
+  expect row(screen, "Site") == "Site 46.50 45.00 ~501.00 ~46.50 ~2027-12-01"
+  expect screen.contains("Still to expire unused: ~452.50")
+}
+
+test "a screen of 21 rows has a description, and one of 20 has just the rule" {
+  app = app_for(none, none)
+  expect described(frame_of(app, "", (80, 21)).text()).trim_end().lines() == [
+    "Site",
+    "Actual:    1. Gift 310.00 · Cash 300.00",
+    "Projected: 1. Gift ~690.00 · Cash ~2,960.00",
+  ]
+  lines = frame_of(app, "", (80, 20)).text().lines()
+  expect lines[17].starts_with("Total") and lines[18] == "─".repeat(80)
+  expect lines[19].starts_with("Enter open")
+}
+
+test "Right opens a row as Enter does, and Page Down and Page Up move by a page" {
+  opened = frame_after("\x1b[C", autumn_bill()).text()
+  expect opened.contains("All › Site, by service")
+  expect opened == frame_after("\r", autumn_bill()).text()
+  (keys, chosen) = each(("\x1b[6~", "2026-11-09"), ("\x1b[6~\x1b[5~", "2026-11-01"))
+  expect ui.highlighted_text(frame_after("\x1b[Cc\x1b[H{keys}", autumn_bill())).starts_with(chosen)
 }
