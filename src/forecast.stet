@@ -4,8 +4,7 @@
 // stretches of days in which no item changes its payer, and there are only a few for each grant.
 import ./bill { Bill, comes_before }
 import ./daily { Scenario, able_on, accrued, after_paying, balances, is_projection }
-import ./ledger { Cents, Day, Item, Ledger, Split }
-import ./period { last_calendar_day }
+import ./ledger { Cents, Day, Item, Ledger, Split, last_calendar_day }
 import ./plan { Planned }
 import ./proofs/stretch
 import ./rate { DayCount, Pace, Rate }

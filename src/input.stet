@@ -4,8 +4,7 @@ import csv
 import sorted { SortedMap }
 import time
 import unicode
-import ./ledger { Cents, Day }
-import ./period { last_calendar_day }
+import ./ledger { Cents, Day, last_calendar_day }
 import ./plan { Change, Daily }
 
 pub data GrantRow {

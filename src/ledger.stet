@@ -5,6 +5,8 @@ import time
 pub type Cents = Int where it >= 0
 pub type Day = time.DayNumber
 
+pub const last_calendar_day = 2_932_896  // 9999-12-31
+
 // Projects, services and grants are known by their positions in the bill's lists of them.
 pub data Grant {
   name: Text,

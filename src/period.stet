@@ -1,8 +1,6 @@
 // The days that a report's amounts cover. Any that are after the bill's last are projected.
 import time
-import ./ledger { Day }
-
-pub const last_calendar_day = 2_932_896  // 9999-12-31
+import ./ledger { Day, last_calendar_day }
 
 // A period ends a year after the bill does, unless the treasurer chooses another day.
 pub fn usual_end(last_billed: Day) -> Day {

@@ -1,8 +1,7 @@
 // What one project's use of one service is projected to cost: its recent average, as the plan
 // changes it.
 import ./daily { accrued, due_on, due_through, has_one_rate, reached }
-import ./ledger { Cents, Charge, Day, Item }
-import ./period { last_calendar_day }
+import ./ledger { Cents, Charge, Day, Item, last_calendar_day }
 import ./plan { Change }
 import ./proofs/stretch
 import ./schedule { Schedule, Span, Terms, are_terms_on, is_span_of }

@@ -1,7 +1,6 @@
 // Divides the calendar into spans of days on which the plan treats one use alike.
 import ./daily { daily_amount_on, fees_on, has_fee_on, is_closed_on }
-import ./ledger { Cents, Day }
-import ./period { last_calendar_day }
+import ./ledger { Cents, Day, last_calendar_day }
 import ./plan { Change, Daily }
 
 // What the plan says of a use on a day. Where it says nothing, the recent average goes on.
