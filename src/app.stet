@@ -1,7 +1,6 @@
 // The state of the interface, and what the treasurer can do to it. It knows nothing of the screen.
 import ./bill { Bill }
-import ./ledger { Day }
-import ./period
+import ./period { Period }
 import ./rate { DayCount }
 import ./report { Entry, Listing, Page, Report, Row }
 import ./scope { Grouping, Scope }
@@ -27,29 +26,22 @@ pub type App {
   // A scope is never grouped by what it has only one of, so its rows always divide it.
   claim can_be_shown(@place) and every place in @trail { can_be_shown(place) }
 
-  // No key changes the bill, its plan, the recent usage, the first day or the period.
+  // No key changes the bill, its plan, the recent usage or the period.
   claim every method {
     identical(@report.bill, old @report.bill)
       and identical(@report.recent, old @report.recent)
-      and @report.from == old @report.from
-      and @report.period_end == old @report.period_end
+      and @report.period == old @report.period
   }
 
-pub fn App.new(
-  take bill: Bill,
-  recent_days: DayCount,
-  until: Day? = none,
-  from: Day? = none,
-) -> App {
-  // It shows this bill from the day that was asked for, and projects from and to those that were.
+pub fn App.new(take bill: Bill, recent_days: DayCount, period: Period) -> App {
+  // It shows this bill for this period, and projects from the days that were asked for.
   claim identical(result.report.bill, old bill) and not result.report.is_preview()
-  claim result.report.from == from
+  claim result.report.period == period
   claim result.report.plan_applies == result.report.bill.has_plan
   claim result.report.usage.days
     == min(recent_days, result.report.bill.last_day - result.report.bill.first_day + 1)
-  claim result.report.period_end == (until else period.usual_end(result.report.bill.last_day))
 
-  whole = Report.new(bill, recent_days, until, from)
+  whole = Report.new(bill, recent_days, period)
   place = Place { scope: Scope {}, listing: :by(:project) }
   App { report: whole, place, page: Frozen.of(whole.page(place.scope, place.listing)) }
 }

@@ -208,23 +208,12 @@ pub fn Bill.may_overstate(self, grant: Grant) -> Bool {
   grant.starts < @first_day and grant.used_before is none
 }
 
-// Returns how many charges are dated before `from`. They're the first in the ledger.
-pub fn Bill.count_before(self, from: Day?) -> Size {
+// Returns how many charges are dated before `day`. They're the first in the ledger.
+pub fn Bill.count_before(self, day: Int) -> Size {
   claim result <= @actual.splits.size
-  claim every at, split in @actual.splits {
-    (at < result) == (from is some(day) and split.charge.first_day < day)
-  }
+  claim every at, split in @actual.splits { (at < result) == (split.charge.first_day < day) }
 
-  day = from else return 0
   @actual.splits.partition_point(split => split.charge.first_day < day)
-}
-
-// Returns how many charges are dated on or before `day`.
-pub fn Bill.count_through(self, day: Day) -> Size {
-  claim result <= @actual.splits.size
-  claim every at, split in @actual.splits { (at < result) == (split.charge.first_day <= day) }
-
-  @actual.splits.partition_point(split => split.charge.first_day <= day)
 }
 
 fn in_donors_order(rows: [GrantRow]) -> List<GrantRow> {

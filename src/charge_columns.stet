@@ -99,7 +99,7 @@ pub fn widest_cell(field: Field, largest_charge: Cents, report: Report) -> Run {
   bill = report.bill
   match field {
     :date => date(:projected, bill.last_day)
-    :days => plain("{report.period_end - report.last_actual_day()}")
+    :days => plain("{report.period.until - report.last_actual_day()}")
     :project => longest(bill.projects)
     :service => longest(bill.services)
     :charge | :credit | :cash | :share => money(:projected, largest_charge)

@@ -128,15 +128,15 @@ fn other_use(at: Size, report: Report) -> List<Text> {
     parts.push("{money(:actual, used).text} used before the bill")
   }
 
-  left_out = report.credit_left_out(at)
-  if left_out > 0 and report.from is some(day) {
+  earlier = report.credit_before_period(at)
+  if earlier > 0 and report.period.from is some(day) {
     word = if parts.is_empty() { "used" } else { "more" }
-    parts.push("{money(:actual, left_out).text} {word} before {date(:actual, day).text}")
+    parts.push("{money(:actual, earlier).text} {word} before {date(:actual, day).text}")
   }
 
   later = report.credit_after_period(at)
   if later > 0 {
-    parts.push("{money(:actual, later).text} paid after {date(:actual, report.period_end).text}")
+    parts.push("{money(:actual, later).text} paid after {date(:actual, report.period.until).text}")
   }
 
   parts

@@ -3,6 +3,7 @@ import time
 import ./bill { Bill }
 import ./input
 import ./ledger { Day }
+import ./period { Period }
 
 pub fn day(date: Str) -> Day {
   (time.Date.parse(date) else panic("that's no date")).day_number()
@@ -30,6 +31,10 @@ pub fn bill_of(
   } catch mistake {
     panic("line {mistake.line}: {mistake.problem.message()}")
   }
+}
+
+pub fn period_of(bill: Bill, from: Day? = none, until: Day? = none) -> Period {
+  Period.new(bill, from, until) catch refusal { panic("{refusal.message()}") }
 }
 
 // Each project pays 10.00 for web on each day of December 2026.

@@ -14,7 +14,7 @@ pub fn missing_days(bill: Bill, days: DayCount) -> Size {
   for day in first..bill.last_day + 1 {
     invariant missing == range_list(first, day).count(seen => is_missing(seen, bill))
 
-    if bill.count_before(day) == bill.count_through(day) { missing += 1 }
+    if bill.count_before(day) == bill.count_before(day + 1) { missing += 1 }
   }
 
   missing

@@ -32,6 +32,9 @@ pub data Split { charge: Charge, credits: List<Credit>, cash: Cents }
 
 pub fn Split.is_divided(self) -> Bool { @credits.size + min(@cash, 1) > 1 }
 
+// Some of a ledger's charges, by their positions: from `start` up to but not including `end`.
+pub data Extent { start: Size, end: Size } where start <= end
+
 pub type Basis = actual | projected
 
 pub fn Grant.may_pay(self, service: Size, first_day: Day, last_day: Day) -> Bool {

@@ -10,6 +10,7 @@ import extra/term_ui as ui
 import ./app { App }
 import ./bill { Bill }
 import ./input { ChargeRow, Mistake, PlanRow }
+import ./period { Period }
 import ./rate { DayCount }
 import ./view
 
@@ -87,23 +88,11 @@ fn run_on_screen(edit app: App) -> ui.Ending {
 fn main() -> u8 {
   options = cli.read<Options>("credits") catch e { return cli.report(e) }
   bill = load_bill(options) catch e { return io.report(1, "credits: {e.message}") }
-  last_day = time.Date.from_day_number(bill.last_day)
-  from = options.from?.day_number()
-  if from is some(day) and day > bill.last_day {
-    return cli.report(cli.invalid("credits", "--from is after the bill's last day, {last_day}"))
+  period = Period.new(bill, options.from?.day_number(), options.until?.day_number()) catch refusal {
+    return cli.report(cli.invalid("credits", refusal.message()))
   }
 
-  until = options.until?.day_number()
-  if until is some(day) and from is some(first) and day < first {
-    return cli.report(cli.invalid("credits", "--until is before --from"))
-  }
-
-  if until is some(day) and day < bill.first_day {
-    oldest = time.Date.from_day_number(bill.first_day)
-    return cli.report(cli.invalid("credits", "--until is before the oldest charge, {oldest}"))
-  }
-
-  var app = App.new(bill, options.recent, until, from)
+  var app = App.new(bill, options.recent, period)
   ending = run_on_screen(edit app) catch e {
     return io.report(1, "credits: can't use the terminal: {e}")
   }

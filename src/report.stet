@@ -5,8 +5,8 @@ import ./daily { Scenario, balances, fees_on, is_carried, is_closed_on, is_proje
 import ./fates { Fate, is_fate_of }
 import ./flaws { Repeats }
 import ./forecast { Usage, is_under, is_usage_of, scenario_of }
-import ./ledger { Basis, Cents, Charge, Day, Item, Ledger, Split, paid_by }
-import ./period
+import ./ledger { Basis, Cents, Charge, Day, Extent, Item, Ledger, Split, paid_by }
+import ./period { Period }
 import ./plan { Planned, changes_for }
 import ./proofs/planning
 import ./proofs/preview
@@ -66,37 +66,36 @@ spec fn is_ledger_of(ledger: Ledger, scenario: Scenario, bill: Bill, through: In
 type Outlook { ledger: ProofOnly<Ledger>, cash_dates: CashDates, fates: List<Fate> }
 
 // Its ledger is the scenario's projection, and all its figures are that ledger's. Its cash dates
-// look back at just the charges that are `kept`.
+// look back at just the actual charges in `history`.
 spec fn is_outlook_of(
   outlook: Outlook,
   scenario: Scenario,
   bill: Bill,
-  kept: [Split],
+  history: [Split],
   horizon: Int,
 ) -> Bool {
   ledger = outlook.ledger
   is_ledger_of(ledger, scenario, bill, horizon)
-    and outlook.cash_dates.actual == kept
+    and outlook.cash_dates.actual == history
     and identical(outlook.cash_dates.projected, ledger)
     and outlook.fates.size == bill.actual.grants.size
     and every at, fate in outlook.fates { is_fate_of(fate, at, bill, ledger) }
 }
 
-fn Outlook.new(bill: Bill, usage: Usage, excluded: Set<Size>, left_out: Size) -> Outlook {
+fn Outlook.new(bill: Bill, usage: Usage, excluded: Set<Size>, history: [Split]) -> Outlook {
   proved require is_usage_of(usage, bill)
-  require left_out <= bill.actual.splits.size
   claim is_outlook_of(
     result,
     scenario_of(bill, usage).without(excluded),
     bill,
-    bill.actual.splits[left_out..],
+    history,
     usage.horizon,
   )
 
   projected = forecast.project(bill, usage, excluded, usage.horizon)
   Outlook {
     ledger: proof_only(projected),
-    cash_dates: CashDates.new(bill.actual.splits[left_out..], projected),
+    cash_dates: CashDates.new(history, projected),
     fates: fates.of_grants(bill, projected),
   }
 }
@@ -104,19 +103,19 @@ fn Outlook.new(bill: Bill, usage: Usage, excluded: Set<Size>, left_out: Size) ->
 // The projected charges of the period, and their totals.
 type Budget { ledger: Ledger, summary: Summary }
 
-spec fn is_budget_of(budget: Budget, scenario: Scenario, bill: Bill, period_end: Int) -> Bool {
-  is_ledger_of(budget.ledger, scenario, bill, period_end)
+spec fn is_budget_of(budget: Budget, scenario: Scenario, bill: Bill, until: Int) -> Bool {
+  is_ledger_of(budget.ledger, scenario, bill, until)
     and identical(budget.summary.source, budget.ledger)
-    and budget.summary.start == 0
-    and budget.summary.end == budget.ledger.splits.size
+    and budget.summary.extent == Extent { start: 0, end: budget.ledger.splits.size }
 }
 
-fn Budget.new(bill: Bill, usage: Usage, excluded: Set<Size>, period_end: Day) -> Budget {
+fn Budget.new(bill: Bill, usage: Usage, excluded: Set<Size>, until: Day) -> Budget {
   proved require is_usage_of(usage, bill)
-  claim is_budget_of(result, scenario_of(bill, usage).without(excluded), bill, period_end)
+  claim is_budget_of(result, scenario_of(bill, usage).without(excluded), bill, until)
 
-  projected = forecast.project(bill, usage, excluded, period_end)
-  Budget { ledger: projected, summary: Summary.new(projected, 0, projected.splits.size) }
+  projected = forecast.project(bill, usage, excluded, until)
+  whole = Extent { start: 0, end: projected.splits.size }
+  Budget { ledger: projected, summary: Summary.new(projected, whole) }
 }
 
 // A report is copied at each key, so whatever is large is Frozen.
@@ -130,14 +129,9 @@ pub type Report {
   pub readonly repeats: Repeats?,
   // It's false if there's no plan, or it's set aside.
   pub readonly plan_applies: Bool,
-  // The first day that actual amounts cover, if one was asked for, and how many charges are before
-  // it. The bill has still paid those, so that no credit is spent twice.
-  pub readonly from: Day?,
-  left_out: Size,
-  // The last day that amounts cover, whether it's actual or projected, and how many charges are on
-  // or before it.
-  pub readonly period_end: Day,
-  through_end: Size,
+  pub readonly period: Period,
+  // Which of the bill's charges are in the period.
+  extent: Extent,
   // The projects that the preview leaves out. There's no preview if it's empty.
   pub readonly excluded: Set<Size>,
   // The totals of the period's actual charges, and of those after it.
@@ -158,49 +152,49 @@ pub type Report {
   claim @usage.days <= @bill.last_day - @bill.first_day + 1
   claim @missing_days == flaws.missing_days(@bill, @usage.days)
   claim @repeats == flaws.repeats(@bill)
-  claim @left_out == @bill.count_before(@from)
-  claim @through_end == @bill.count_through(@period_end) and @left_out <= @through_end
-  claim identical(@actual, Summary.new(@bill.actual, @left_out, @through_end))
-  claim identical(@actual.source, @bill.actual)
-    and @actual.start == @left_out
-    and @actual.end == @through_end
+  claim @extent == @period.extent_in(@bill)
+  claim identical(@actual, Summary.new(@bill.actual, @extent))
+  claim identical(@actual.source, @bill.actual) and @actual.extent == @extent
   claim identical(@later.source, @bill.actual)
-    and @later.start == @through_end
-    and @later.end == @bill.actual.splits.size
-  claim is_budget_of(@budget, scenario_of(@bill, @usage).without(@excluded), @bill, @period_end)
+    and @later.extent.start == @extent.end
+    and @later.extent.end == @bill.actual.splits.size
+  claim is_budget_of(@budget, scenario_of(@bill, @usage).without(@excluded), @bill, @period.until)
   claim is_outlook_of(
     @baseline,
     scenario_of(@bill, @usage),
     @bill,
-    @bill.actual.splits[@left_out..],
+    @bill.actual.splits[@extent.start..],
     @usage.horizon,
   )
   claim is_outlook_of(
     @outlook,
     scenario_of(@bill, @usage).without(@excluded),
     @bill,
-    @bill.actual.splits[@left_out..],
+    @bill.actual.splits[@extent.start..],
     @usage.horizon,
   )
 
   // Nothing else goes into a budget, so `from` doesn't.
-  claim identical(@budget, Budget.new(@bill, @usage, @excluded, @period_end))
+  claim identical(@budget, Budget.new(@bill, @usage, @excluded, @period.until))
 
   // Nothing else goes into an outlook, so the period doesn't.
-  claim identical(@baseline, Outlook.new(@bill, @usage, Set(), @left_out))
+  claim identical(
+    @baseline,
+    Outlook.new(@bill, @usage, Set(), @bill.actual.splits[@extent.start..]),
+  )
   claim if @excluded.is_empty() {
     identical(@outlook, @baseline)
   } else {
-    identical(@outlook, Outlook.new(@bill, @usage, @excluded, @left_out))
+    identical(@outlook, Outlook.new(@bill, @usage, @excluded, @bill.actual.splits[@extent.start..]))
   }
 
-// The actual charges that aren't before `from`. Cash dates look at them all, even after the period.
-spec fn Report.kept(self) -> [Split] { @bill.actual.splits[@left_out..] }
+// The actual charges that a "since" date looks back at: those of the period, and any later ones.
+spec fn Report.history(self) -> [Split] { @bill.actual.splits[@extent.start..] }
 
 // The shown projection decides all of the date but the day in `since`, which is in the past.
 spec fn Report.is_shown_date(self, date: CashDate, scope: Scope) -> Bool {
   any own: CashDate {
-    is_date_of(own, scope, @kept(), @outlook.ledger)
+    is_date_of(own, scope, @history(), @outlook.ledger)
       and own.is_in_use == date.is_in_use
       and own.begins == date.begins
       and (own.since is none) == (date.since is none)
@@ -211,13 +205,15 @@ spec fn Report.is_shown_date(self, date: CashDate, scope: Scope) -> Bool {
 // outlook's.
 spec fn Report.is_row(self, row: Row) -> Bool {
   actual = @bill.actual
-  are_totals_of(row.actual, row.scope, actual, @left_out, @through_end)
-    and are_totals_of(row.projected, row.scope, @budget.ledger, 0, @budget.ledger.splits.size)
-    and is_date_of(row.baseline, row.scope, @kept(), @baseline.ledger)
+  all_projected = Extent { start: 0, end: @budget.ledger.splits.size }
+  are_totals_of(row.actual, row.scope, actual, @extent)
+    and are_totals_of(row.projected, row.scope, @budget.ledger, all_projected)
+    and is_date_of(row.baseline, row.scope, @history(), @baseline.ledger)
     and match row.cash_date {
       some(date) => @is_shown_date(date, row.scope) and is_no_sooner(date, row.baseline)
       none => (row.scope.project is some(project) and @excluded.has(project))
-        or (row.baseline.is_in_use and is_date_of(CashDate {}, row.scope, @kept(), @outlook.ledger))
+        or (row.baseline.is_in_use
+          and is_date_of(CashDate {}, row.scope, @history(), @outlook.ledger))
     }
     // A preview may end a row's cash, but it never gives it a different past.
     and (row.cash_date?.since is not some(day) or row.baseline.since == day)
@@ -240,8 +236,8 @@ spec fn Report.splits(self, basis: Basis) -> [Split] {
 spec fn Report.is_listed(self, entry: Entry, scope: Scope) -> Bool {
   @splits(entry.basis).get(entry.at) is some(split)
     and is_listed_in(scope, split)
-    and not (entry.basis == :actual and @from is some(day) and split.charge.first_day < day)
-    and not (entry.basis == :actual and split.charge.first_day > @period_end)
+    and not (entry.basis == :actual and @period.from is some(day) and split.charge.first_day < day)
+    and not (entry.basis == :actual and split.charge.first_day > @period.until)
 }
 
 // The entries are the scope's charges up to a place in one ledger, once each, with the actual ones
@@ -287,31 +283,23 @@ pub spec fn Report.is_page(self, page: Page, scope: Scope, listing: Listing) -> 
     }
 }
 
-pub fn Report.new(
-  take bill: Bill,
-  recent_days: DayCount,
-  until: Day? = none,
-  from: Day? = none,
-) -> Report {
-  require from is not some(day) or day <= min(until else day, bill.last_day)
+pub fn Report.new(take bill: Bill, recent_days: DayCount, period: Period) -> Report {
   claim identical(result.bill, old bill) and result.excluded.is_empty()
   claim result.usage.days == min(recent_days, result.bill.last_day - result.bill.first_day + 1)
   claim identical(result.recent, forecast.recent_usage(result.bill, recent_days))
   claim result.plan_applies == result.bill.has_plan
-  claim result.period_end == (until else period.usual_end(result.bill.last_day))
-  claim result.from == from
+  claim result.period == period
 
-  period_end = until else period.usual_end(bill.last_day)
   recent = Frozen.of(forecast.recent_usage(bill, recent_days))
   usage = if bill.has_plan { Frozen.of(recent.under(bill.plan)) } else { recent }
   missing_days = flaws.missing_days(bill, recent.days)
   repeats = flaws.repeats(bill)
-  left_out = bill.count_before(from)
-  through_end = bill.count_through(period_end)
-  actual = Frozen.of(Summary.new(bill.actual, left_out, through_end))
-  later = Frozen.of(Summary.new(bill.actual, through_end, bill.actual.splits.size))
-  budget = Frozen.of(Budget.new(bill, usage, Set(), period_end))
-  baseline = Frozen.of(Outlook.new(bill, usage, Set(), left_out))
+  extent = period.extent_in(bill)
+  after = Extent { start: extent.end, end: bill.actual.splits.size }
+  actual = Frozen.of(Summary.new(bill.actual, extent))
+  later = Frozen.of(Summary.new(bill.actual, after))
+  budget = Frozen.of(Budget.new(bill, usage, Set(), period.until))
+  baseline = Frozen.of(Outlook.new(bill, usage, Set(), bill.actual.splits[extent.start..]))
   Report {
     bill: Frozen.of(bill),
     recent,
@@ -319,10 +307,8 @@ pub fn Report.new(
     missing_days,
     repeats,
     plan_applies: bill.has_plan,
-    from,
-    left_out,
-    period_end,
-    through_end,
+    period,
+    extent,
     excluded: Set(),
     actual,
     later,
@@ -343,11 +329,11 @@ pub fn Report.preview_without(edit self, take projects: Set<Size>) {
 
   claim identical(@excluded, old projects)
 
-  @budget = Frozen.of(Budget.new(@bill, @usage, projects, @period_end))
+  @budget = Frozen.of(Budget.new(@bill, @usage, projects, @period.until))
   @outlook = if projects.is_empty() {
     @baseline
   } else {
-    Frozen.of(Outlook.new(@bill, @usage, projects, @left_out))
+    Frozen.of(Outlook.new(@bill, @usage, projects, @bill.actual.splits[@extent.start..]))
   }
 
   @excluded = projects
@@ -370,12 +356,12 @@ pub fn Report.toggle_plan(edit self) {
   if not @bill.has_plan { return }
   @plan_applies = not @plan_applies
   @usage = if @plan_applies { Frozen.of(@recent.under(@bill.plan)) } else { @recent }
-  @budget = Frozen.of(Budget.new(@bill, @usage, @excluded, @period_end))
-  @baseline = Frozen.of(Outlook.new(@bill, @usage, Set(), @left_out))
+  @budget = Frozen.of(Budget.new(@bill, @usage, @excluded, @period.until))
+  @baseline = Frozen.of(Outlook.new(@bill, @usage, Set(), @bill.actual.splits[@extent.start..]))
   @outlook = if @excluded.is_empty() {
     @baseline
   } else {
-    Frozen.of(Outlook.new(@bill, @usage, @excluded, @left_out))
+    Frozen.of(Outlook.new(@bill, @usage, @excluded, @bill.actual.splits[@extent.start..]))
   }
 }
 
@@ -383,13 +369,13 @@ pub fn Report.toggle_plan(edit self) {
 // sooner.
 pub proof fn preview_is_never_sooner(report: Report, item: Item) {
   claim is_no_sooner(
-    date_of(item, report.kept(), report.outlook.ledger.splits),
-    date_of(item, report.kept(), report.baseline.ledger.splits),
+    date_of(item, report.history(), report.outlook.ledger.splits),
+    date_of(item, report.history(), report.baseline.ledger.splits),
   )
 
   preview.item_is_no_sooner(
     item,
-    report.kept(),
+    report.history(),
     report.baseline.ledger.splits,
     report.outlook.ledger.splits,
     scenario_of(report.bill, report.usage),
@@ -415,27 +401,29 @@ pub proof fn no_grant_is_overspent(report: Report, at: Size) {
 // bill's end, they have the same actual figures too.
 pub proof fn period_changes_only_amounts(a: Report, b: Report, scope: Scope, item: Item) {
   require identical(a.bill, b.bill), identical(a.recent, b.recent)
-  require identical(a.excluded, b.excluded), a.plan_applies == b.plan_applies, a.from == b.from
+  require identical(a.excluded, b.excluded),
+    a.plan_applies == b.plan_applies,
+    a.period.from == b.period.from
   claim if a.row(scope) returns one and b.row(scope) returns other {
     one == Row { ..other, actual: one.actual, projected: one.projected }
-      and (min(a.period_end, b.period_end) < a.bill.last_day or one.actual == other.actual)
+      and (min(a.period.until, b.period.until) < a.bill.last_day or one.actual == other.actual)
   }
 
   claim a.cash_date_of(item) == b.cash_date_of(item)
   claim a.still_to_expire() == b.still_to_expire()
-  claim min(a.period_end, b.period_end) < a.bill.last_day
+  claim min(a.period.until, b.period.until) < a.bill.last_day
     or a.expired_unused() == b.expired_unused()
   claim a.unused_without_preview() == b.unused_without_preview()
 
   // A period that reaches the bill's end has all of its charges.
   prove every each in [a, b] {
-    each.period_end < each.bill.last_day or each.through_end == each.bill.actual.splits.size
+    each.period.until < each.bill.last_day or each.extent.end == each.bill.actual.splits.size
   }
 }
 
 // Two reports that differ in their first days project the same charges and amounts.
 pub proof fn from_changes_no_projected_amount(a: Report, b: Report, scope: Scope) {
-  require identical(a.bill, b.bill), identical(a.recent, b.recent), a.period_end == b.period_end
+  require identical(a.bill, b.bill), identical(a.recent, b.recent), a.period.until == b.period.until
   require identical(a.excluded, b.excluded), a.plan_applies == b.plan_applies
   claim a.splits(:projected) == b.splits(:projected)
   claim if a.row(scope) returns one and b.row(scope) returns other {
@@ -445,18 +433,24 @@ pub proof fn from_changes_no_projected_amount(a: Report, b: Report, scope: Scope
 
 // A first day on or before the oldest charge gives the same rows as none.
 pub proof fn early_from_changes_nothing(a: Report, b: Report, scope: Scope) {
-  require identical(a.bill, b.bill), identical(a.recent, b.recent), a.period_end == b.period_end
+  require identical(a.bill, b.bill), identical(a.recent, b.recent), a.period.until == b.period.until
   require identical(a.excluded, b.excluded), a.plan_applies == b.plan_applies
-  require a.from is some(day) and day <= a.bill.first_day, b.from is none
+  require a.period.from is some(day) and day <= a.bill.first_day, b.period.from is none
   claim if a.row(scope) returns one and b.row(scope) returns other { one == other }
 
   // Neither leaves a charge out.
-  prove a.left_out == 0 and b.left_out == 0
+  prove a.extent.start == 0 and b.extent.start == 0
 }
 
 // Leaving charges out gives no credit back, so none seems to last longer or to go unused.
-pub proof fn from_changes_no_fate(bill: Bill, usage: Usage, excluded: Set<Size>, a: Size, b: Size) {
-  require is_usage_of(usage, bill), max(a, b) <= bill.actual.splits.size
+pub proof fn from_changes_no_fate(
+  bill: Bill,
+  usage: Usage,
+  excluded: Set<Size>,
+  a: [Split],
+  b: [Split],
+) {
+  require is_usage_of(usage, bill)
   claim if Outlook.new(bill, usage, excluded, a) returns one
       and Outlook.new(bill, usage, excluded, b) returns other {
     one.fates == other.fates
@@ -464,7 +458,7 @@ pub proof fn from_changes_no_fate(bill: Bill, usage: Usage, excluded: Set<Size>,
 }
 
 pub proof fn since_is_never_before_from(report: Report, row: Row, item: Item, first: Day) {
-  require report.from == first, report.is_row(row)
+  require report.period.from == first, report.is_row(row)
   claim every since in [
     row.baseline.since,
     row.cash_date?.since,
@@ -473,11 +467,11 @@ pub proof fn since_is_never_before_from(report: Report, row: Row, item: Item, fi
     since is not some(day) or day >= first
   }
 
-  // A "since" date is the day of a charge that's kept.
-  prove every split in report.kept() { split.charge.first_day >= first }
+  // A "since" date is the day of a charge in the history.
+  prove every split in report.history() { split.charge.first_day >= first }
   prove every projected in [report.baseline.ledger.splits, report.outlook.ledger.splits] {
     every each: Item {
-      date_of(each, report.kept(), projected).since is not some(day) or day >= first
+      date_of(each, report.history(), projected).since is not some(day) or day >= first
     }
   }
 }
@@ -503,7 +497,7 @@ pub proof fn plan_changes_nothing_earlier(report: Report, day: Day) {
 // A day's fees for a use are in exactly one of the period's charges, if its project is still open.
 pub proof fn each_fee_is_charged_once(report: Report, item: Item, day: Day) {
   require report.plan_applies, any row in report.bill.plan { row.item() == item }
-  require not report.excluded.has(item.project), report.bill.last_day < day <= report.period_end
+  require not report.excluded.has(item.project), report.bill.last_day < day <= report.period.until
 
   spec changes = changes_for(item, report.bill.plan)
 
@@ -521,7 +515,7 @@ pub proof fn each_fee_is_charged_once(report: Report, item: Item, day: Day) {
   prove any rate in report.usage.rates { rate.item == item }
   prove any rate in shown.rates { rate.item == item }
   turn = shown.rates.find_where(rate => rate.item == item) else return
-  planning.fees_are_charged(report.budget.ledger.splits, shown, report.period_end, turn, day)
+  planning.fees_are_charged(report.budget.ledger.splits, shown, report.period.until, turn, day)
 }
 
 // Whatever the plan's other rows say, a project is charged nothing from the day that it closes.
@@ -540,7 +534,7 @@ pub proof fn closed_project_is_charged_nothing(report: Report, row: Planned, fro
   }
 }
 
-pub fn Report.last_actual_day(self) -> Day { min(@period_end, @bill.last_day) }
+pub fn Report.last_actual_day(self) -> Day { min(@period.until, @bill.last_day) }
 
 pub fn Report.is_preview(self) -> Bool { not @excluded.is_empty() }
 
@@ -556,11 +550,11 @@ spec fn unused_in(ledger: Ledger, first: Int?, last: Int?) -> Int {
 
 // The credit that expired unused on one of the period's actual days.
 pub fn Report.expired_unused(self) -> Cents {
-  claim result == unused_in(@bill.actual, @from, min(@period_end, @bill.last_day))
+  claim result == unused_in(@bill.actual, @period.from, min(@period.until, @bill.last_day))
 
   var total = 0
   for at, grant in @bill.actual.grants {
-    if @from is some(day) and grant.expires < day { continue }
+    if @period.from is some(day) and grant.expires < day { continue }
     if grant.expires <= @last_actual_day() { total += @bill.actual.left[at] }
   }
 
@@ -580,19 +574,33 @@ pub fn Report.unused_without_preview(self) -> Cents {
   fates.still_to_expire(@baseline.fates)
 }
 
-// What a grant paid of the charges that `from` leaves out.
-pub fn Report.credit_left_out(self, grant: Size) -> Cents {
+// What a grant paid of the charges that are before the period.
+pub fn Report.credit_before_period(self, grant: Size) -> Cents {
   require grant < @bill.actual.grants.size
-  claim result == @bill.actual.splits[..@left_out].sum(split => paid_by(grant, split.credits))
+  claim result == @bill.actual.splits[..@extent.start].sum(split => paid_by(grant, split.credits))
 
   spent = @bill.actual.opening[grant] - @bill.actual.left[grant]
-  spent - @actual.totals(Scope {}).by_grant[grant] - @credit_after_period(grant)
+  within = @actual.totals(Scope {}).by_grant[grant]
+
+  // Each charge is before the period, in it or after it.
+  spec splits = @bill.actual.splits
+  prove within == splits[@extent.start..@extent.end].sum(split => paid_by(grant, split.credits))
+  proof payments_add_up(grant, splits, @extent)
+  spent - within - @credit_after_period(grant)
+}
+
+proof fn payments_add_up(grant: Size, splits: [Split], extent: Extent) {
+  require extent.end <= splits.size
+  claim splits.sum(split => paid_by(grant, split.credits))
+    == splits[..extent.start].sum(split => paid_by(grant, split.credits))
+      + splits[extent.start..extent.end].sum(split => paid_by(grant, split.credits))
+      + splits[extent.end..].sum(split => paid_by(grant, split.credits))
 }
 
 // What a grant paid of the actual charges that are after the period.
 pub fn Report.credit_after_period(self, grant: Size) -> Cents {
   require grant < @bill.actual.grants.size
-  claim result == @bill.actual.splits[@through_end..].sum(split => paid_by(grant, split.credits))
+  claim result == @bill.actual.splits[@extent.end..].sum(split => paid_by(grant, split.credits))
 
   @later.totals(Scope {}).by_grant[grant]
 }
@@ -620,7 +628,7 @@ fn Report.list_charges(self, edit page: Page, scope: Scope, basis: Basis) {
   for at, split in @ledger(basis).splits {
     invariant @are_charges_before(page.entries, scope, basis, at)
 
-    if basis is :actual and not @left_out <= at < @through_end { continue }
+    if basis is :actual and not @extent.start <= at < @extent.end { continue }
     if not scope.has_split(split, @bill.actual.grants) { continue }
     page.entries.push(Entry { basis, at })
     page.largest_charge = max(page.largest_charge, split.charge.amount)
@@ -661,7 +669,7 @@ pub fn Report.cash_date_of(self, item: Item) -> CashDate? {
     == if @excluded.has(item.project) {
       none
     } else {
-      date_of(item, @kept(), @outlook.ledger.splits)
+      date_of(item, @history(), @outlook.ledger.splits)
     }
 
   if @excludes(item.project) { none } else { @outlook.cash_dates.of_item(item) }
@@ -689,7 +697,7 @@ fn Report.row(self, scope: Scope) -> Row {
     cash_date,
     baseline,
     scope,
-    @kept(),
+    @history(),
     @baseline.ledger,
     @outlook.ledger,
     scenario_of(@bill, @usage),

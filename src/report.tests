@@ -1,7 +1,7 @@
 // Compares reports on small, generated bills with a model that pays one cent at a time, and
 // projects one day at a time. The model calls none of the program's code.
 import time
-import ./fixtures { bill_of, with_used_before }
+import ./fixtures { bill_of, period_of, with_used_before }
 import ./ledger
 import ./scope { Payer }
 
@@ -12,7 +12,7 @@ data Gift { order: Name, cents: u8, spent: u8?, starts: Small, length: Small, se
 data Use { day: Small, project: Name, service: Name, cents: Small }
 
 // The period may end within the bill, before any grant does, or after them all.
-type Period = Int where -12 <= it <= 60
+type DaysAhead = Int where -12 <= it <= 60
 
 // A plan's row may begin before the bill, or after every grant has expired.
 type PlanDay = Int where 0 <= it <= 45
@@ -25,7 +25,7 @@ data World {
   rest: [Use?; 10],
   recent: Small,
   from: Small?,
-  period: Period,
+  period: DaysAhead,
   excluded: [Name?; 2],
   plan: [Step?; 6]?,
   is_aside: Bool,
@@ -128,7 +128,7 @@ fn World.report(self) -> Report {
     bill_of([grants.join("\n")], [charges.join("\n")], with_used_before, [steps])
   }
 
-  var whole = Report.new(bill, @recent + 1, until: @period_end(), from: @first_day())
+  var whole = Report.new(bill, @recent + 1, period_of(bill, @first_day(), @period_end()))
   if @is_aside { whole.toggle_plan() }
   whole
 }
@@ -349,7 +349,7 @@ test "what a grant used before, has paid and will pay is never more than was don
   total = shown.row(Scope {})
   for at, paid in total.actual.by_grant {
     gift = world.gifts[gift_of(at, shown.bill)]
-    earlier = (world.used_before(gift) else 0) + shown.credit_left_out(at)
+    earlier = (world.used_before(gift) else 0) + shown.credit_before_period(at)
     later = shown.credit_after_period(at) + total.projected.by_grant[at]
     expect earlier + paid + later <= gift.cents
   }
@@ -364,7 +364,7 @@ test "no listed charge runs past the period" (world: World) {
 
 test "the period changes no cash date or fate, nor any actual figure if it has the whole bill" (
   world: World,
-  period: Period,
+  period: DaysAhead,
 ) {
   one = world.preview()
   other = World { ..world, period }.preview()
@@ -407,7 +407,7 @@ test "a plan changes no actual charge, and none that's projected before its earl
   unplanned = World { ..world, plan: none }
   expect planned.preview().charges(:actual) == unplanned.preview().charges(:actual)
   earliest = planned.steps().map(step => step.from).min() else return
-  period = Period.of(earliest - 1 - planned.report().bill.last_day) else return
+  period = DaysAhead.of(earliest - 1 - planned.report().bill.last_day) else return
   expect World { ..planned, period }.preview().charges(:projected)
     == World { ..unplanned, period }.preview().charges(:projected)
 }
@@ -495,7 +495,7 @@ test "what each grant paid outside the period agrees with the model" (world: Wor
   model = Model.new(world)
   for at in 0..world.gifts.size {
     gift = gift_of(at, shown.bill)
-    expect shown.credit_left_out(at) == model.paid_earlier(gift)
+    expect shown.credit_before_period(at) == model.paid_earlier(gift)
     expect shown.credit_after_period(at) == model.cents.count(cent => {
       cent.gift == gift and cent.basis is :actual and cent.day > model.period_end
     })
@@ -509,8 +509,8 @@ test "credit that has expired unused is in just one of two years that follow eac
   whole = World { ..world, from: none, period: 0 }.report()
   bill = whole.bill
   if not bill.first_day <= cut < bill.last_day { return }
-  earlier = Report.new(bill, 1, until: cut)
-  later = Report.new(bill, 1, from: cut + 1)
+  earlier = Report.new(bill, 1, period_of(bill, until: cut))
+  later = Report.new(bill, 1, period_of(bill, from: cut + 1))
   expect earlier.expired_unused() + later.expired_unused() == whole.expired_unused()
 }
 

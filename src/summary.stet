@@ -1,6 +1,6 @@
 // Adds up a ledger. A total comes from one ledger and keeps its basis, and there's no way to add
 // two together, so actual and projected amounts stay apart.
-import ./ledger { Basis, Cents, Grant, Item, Ledger, Split, paid_by }
+import ./ledger { Basis, Cents, Extent, Grant, Item, Ledger, Split, paid_by }
 import ./scope { Payer, Scope, is_in, share_of }
 
 // What each payer paid for each item, so that a screen needn't go through every charge.
@@ -9,16 +9,15 @@ pub type Summary {
   grants: List<Grant>,
   paid: Map<(Item, Payer), Cents>,
   pub readonly source: ProofOnly<Ledger>,
-  // It has the ledger's charges from `start` up to `end`.
-  pub readonly start: ProofOnly<Size>,
-  pub readonly end: ProofOnly<Size>,
+  // Which of the ledger's charges it has.
+  pub readonly extent: ProofOnly<Extent>,
 }
-  claim @start <= @end <= @source.splits.size
+  claim @extent.end <= @source.splits.size
   claim @basis == @source.basis and @grants == @source.grants
   claim every scope: Scope {
     every payer: Payer {
       summed(@paid.entry_list(), scope, payer)
-        == paid_in(scope, payer, @source.splits[@start..@end])
+        == paid_in(scope, payer, @source.splits[@extent.start..@extent.end])
     }
   }
 
@@ -54,17 +53,11 @@ pub type Totals {
 }
 
 // They have each payment of that scope in that ledger once, under its own payer, and nothing else.
-// Only the charges from `start` up to `end` count.
-pub spec fn are_totals_of(
-  totals: Totals,
-  scope: Scope,
-  ledger: Ledger,
-  start: Int,
-  end: Int,
-) -> Bool {
-  require 0 <= start <= end <= ledger.splits.size
+// Only the charges in the extent count.
+pub spec fn are_totals_of(totals: Totals, scope: Scope, ledger: Ledger, extent: Extent) -> Bool {
+  require extent.end <= ledger.splits.size
 
-  splits = ledger.splits[start..end]
+  splits = ledger.splits[extent.start..extent.end]
   totals.basis == ledger.basis
     and totals.cash == paid_in(scope, :cash, splits)
     and totals.by_grant.size == ledger.grants.size
@@ -73,15 +66,16 @@ pub spec fn are_totals_of(
 
 pub fn Totals.credit(self) -> Cents { @by_grant.sum() }
 
-pub fn Summary.new(ledger: Ledger, start: Size, end: Size) -> Summary {
-  require start <= end <= ledger.splits.size
+pub fn Summary.new(ledger: Ledger, extent: Extent) -> Summary {
+  require extent.end <= ledger.splits.size
   claim result.basis == ledger.basis and identical(result.source, ledger)
-  claim result.start == start and result.end == end
+  claim result.extent == extent
 
   // It has every cent of those charges, and no other.
-  claim result.paid.values().sum() == ledger.splits[start..end].sum(split => split.charge.amount)
+  claim result.paid.values().sum()
+    == ledger.splits[extent.start..extent.end].sum(split => split.charge.amount)
 
-  splits = ledger.splits[start..end]
+  splits = ledger.splits[extent.start..extent.end]
   var paid = Map<(Item, Payer), Cents>()
   for at, split in splits {
     invariant paid.values().sum() == splits[..at].sum(done => done.charge.amount)
@@ -120,14 +114,13 @@ pub fn Summary.new(ledger: Ledger, start: Size, end: Size) -> Summary {
     grants: ledger.grants,
     paid,
     source: proof_only(ledger),
-    start: proof_only(start),
-    end: proof_only(end),
+    extent: proof_only(extent),
   }
 }
 
 pub fn Summary.totals(self, scope: Scope) -> Totals {
   claim result.basis == @basis
-  claim are_totals_of(result, scope, @source, @start, @end)
+  claim are_totals_of(result, scope, @source, @extent)
 
   var by_grant = List<Cents>.filled(@grants.size, 0), cash = 0
   for (item, payer), amount in @paid {

@@ -2,7 +2,7 @@ import ./fixtures { blog, hosting, seed, shop, small_bill }
 
 fn paid(scope: Scope) -> (List<Cents>, Cents) {
   actual = small_bill().actual
-  totals = Summary.new(actual, 0, actual.splits.size).totals(scope)
+  totals = Summary.new(actual, Extent { start: 0, end: actual.splits.size }).totals(scope)
   (totals.by_grant, totals.cash)
 }
 

@@ -52,7 +52,7 @@ const dim = Style { dim: true }
 // This runs again after every key, so change the state only inside a handler.
 pub fn show(edit app: App) {
   ui.with_size((width, height) => {
-    are_dates_apart = app.report.from is not none and width < least_width_for_both_dates
+    are_dates_apart = app.report.period.from is not none and width < least_width_for_both_dates
     has_detail = height >= least_height_for_detail
     detail_height = if has_detail { height / 5 } else { 0 }
 
@@ -141,8 +141,8 @@ fn heading(app: App, width: Size, are_dates_apart: Bool) -> Int {
 fn legend(shown: Report) -> prose.Sentence {
   style = figures.style_of(:projected)
   recent = "from the last {shown.usage.days.with_noun("day", "days")}"
-  if shown.period_end > shown.bill.last_day {
-    end = date(:actual, shown.period_end).text
+  if shown.period.until > shown.bill.last_day {
+    end = date(:actual, shown.period.until).text
     return [Run { text: "~ marks what's projected to {end}, {recent} of use", style }]
   }
 
@@ -154,7 +154,7 @@ fn legend(shown: Report) -> prose.Sentence {
 
 fn actual_days(shown: Report) -> Text {
   last = date(:actual, shown.last_actual_day()).text
-  match shown.from {
+  match shown.period.from {
     some(first) => "Actual {date(:actual, first).text} to {last}"
     none => "Actual to {last}"
   }

@@ -1,7 +1,7 @@
 // A Session runs the view with no terminal.
 import time
 import ./bill { Bill }
-import ./fixtures { bill_of, day, december, small_bill, two_months, with_used_before }
+import ./fixtures { bill_of, day, december, period_of, small_bill, two_months, with_used_before }
 import ./input
 import ./ledger { Day }
 import ./rate { DayCount }
@@ -10,10 +10,15 @@ import ./report { Row }
 const down = "\x1b[B"
 const back = "\x1b[D"
 
+fn app_of(bill: Bill, from: Str? = none, until: Str? = none, recent_days: DayCount = 30) -> App {
+  period = period_of(bill, from.map(text => day(text)), until.map(text => day(text)))
+  App.new(bill, recent_days, period)
+}
+
 fn screen_after(keys: Str) -> Text { frame_after(keys, small_bill()).text() }
 
 fn frame_after(keys: Str, bill: Bill, until: Str? = none) -> tui.Frame {
-  frame_of(App.new(bill, 30, until.map(text => day(text))), keys)
+  frame_of(app_of(bill, until: until), keys)
 }
 
 fn frame_of(take app: App, keys: Str, size: (Size, Size) = (80, 24)) -> tui.Frame {
@@ -396,7 +401,7 @@ test "whatever is pressed, the description has the chosen row's name of 60 colum
     ],
     with_used_before,
   )
-  var app = App.new(bill, 30), session = ui.Session.new((80, 24))
+  var app = app_of(bill), session = ui.Session.new((80, 24))
   for choice in choices {
     session.send_keys(steps[choice % steps.size])
     frame = session.render((edit provider) => with ui.View = edit provider { show(edit app) })
@@ -465,7 +470,7 @@ test "whatever is pressed, on a screen of any size, a projected figure is marked
   width: u8,
   height: u8,
 ) {
-  var app = App.new(round_bill(), 30), session = ui.Session.new((width, height % 40))
+  var app = app_of(round_bill()), session = ui.Session.new((width, height % 40))
   for choice in choices {
     session.send_keys(steps[choice % steps.size])
     frame = session.render((edit provider) => with ui.View = edit provider { show(edit app) })
@@ -568,7 +573,7 @@ test "a name isn't shortened because another has a tab" {
 }
 
 test "a tab in a name doesn't move a charge's amounts from under their headings" {
-  var app = App.new(bill_of([], ["2027-01-01,Web\tshop,dns,1.23"]), 30)
+  var app = app_of(bill_of([], ["2027-01-01,Web\tshop,dns,1.23"]))
   lines = lines_after(edit app, [0], ["c"], 80)
   amounts = charge_figures(app.page.entries[0], app)
   expect expect_under_headings(amounts, lines[heading_line(lines) + 2], lines) == 3
@@ -580,7 +585,7 @@ test "whatever is pressed, each amount is in its own row and under its own headi
   choices: [u8; 8],
   width: Width,
 ) {
-  var app = App.new(uneven_bill(), 30)
+  var app = app_of(uneven_bill())
   lines = lines_after(edit app, choices, steps, width)
   table = lines[heading_line(lines) + 2..]
   rows = app.page.rows.map(shown => row_figures(shown))
@@ -599,7 +604,7 @@ test "whatever is pressed, each amount is in its own row and under its own headi
 }
 
 fn unmarked_amounts(choices: [u8], recent_days: DayCount) -> List<Text> {
-  var app = App.new(uneven_bill(), recent_days)
+  var app = app_of(uneven_bill(), recent_days: recent_days)
   lines_after(edit app, choices, steps.filter(key => key != "\x1b[F"), 160)
     .flat_map(text => text.words().map(word => word.trim_chars(ascii_set(".,")).replace(",", "")))
     .filter(word => word.contains(".") and word.to_float() is not none)
@@ -649,7 +654,7 @@ test "whatever is pressed, no number is cut short anywhere on the screen" (
 ) {
   (from, until) =
     each<(Str?, Str?)>((none, none), ("2027-01-02", none), ("2027-01-01", "2027-01-02"))
-  var app = app_for(from, until, wordy_bill(each(false, true)))
+  var app = app_of(wordy_bill(each(false, true)), from, until)
   var session = ui.Session.new((width, height))
   for choice in choices {
     session.send_keys(steps[choice % steps.size])
@@ -670,15 +675,15 @@ test "whatever is pressed, on a screen of any size, the warnings leave room for 
   height: Height,
 ) {
   has_plan = each(false, true)
-  (from, days) = each<(Day?, Str)>(
+  (from, days) = each<(Str?, Str)>(
     (none, "Actual to 2027-01-17"),
-    (day("2027-01-02"), "Actual 2027-01-02 to 2027-01-17"),
+    ("2027-01-02", "Actual 2027-01-02 to 2027-01-17"),
   )
   (recent_days, count, whole) = each<(DayCount, Str, Text)>(
     (1, "1 warning", overstated),
     (30, "2 warnings", "{overstated} 15 of the last 17 days have no charges, {too_low}"),
   )
-  var app = App.new(wordy_bill(has_plan), recent_days, from: from)
+  var app = app_of(wordy_bill(has_plan), from: from, recent_days: recent_days)
   var session = ui.Session.new(each((40, 16), (40, 21), (width, height)))
   for choice in choices {
     session.send_keys(steps[choice % steps.size])
@@ -879,8 +884,7 @@ test "the help gives the plan's key and its wordings" {
 
 test "the largest bill and the largest plan can be added up to the end of the calendar" {
   plan = ["daily,B,web,9000000000,0000-01-01,", "yearly,A,web,1000000000,9880-12-31,9999-12-31"]
-  var app =
-    App.new(bill_of([], ["0000-01-01,A,web,10000000000"], plan: plan), 30, day("9999-12-31"))
+  var app = app_of(bill_of([], ["0000-01-01,A,web,10000000000"], plan: plan), until: "9999-12-31")
   expect row(lines_after(edit app, [], steps, 160).join("\n"), "Total")
     .contains(" ~69,396,176,000,000,000.00 ")
 }
@@ -891,7 +895,7 @@ fn autumn_bill(others: [Text] = [], plan: [Str]? = none) -> Bill {
 }
 
 fn screen_from(from: Str, keys: Str, bill: Bill = autumn_bill()) -> Text {
-  frame_of(App.new(bill, 30, from: day(from)), keys).text()
+  frame_of(app_of(bill, from: from), keys).text()
 }
 
 test "the accounts start on the first day, and the forecast stays as it was" {
@@ -912,7 +916,7 @@ test "every page gives the first day, as it was asked for" {
 }
 
 test "the list of charges starts on the first day" {
-  screen = frame_of(App.new(autumn_bill(), 30, from: day("2026-12-01")), "c", (80, 80)).text()
+  screen = frame_of(app_of(autumn_bill(), from: "2026-12-01"), "c", (80, 80)).text()
   listed = screen.lines().filter(text => text.starts_with("2026-"))
   expect listed.size == 31 and listed[0].starts_with("2026-12-01")
   expect row(screen, "Actual 3") == "Actual 310.00 310.00 0.00"
@@ -926,7 +930,7 @@ test "the first day's own charges stay, and a day before the oldest leaves nothi
 test "recent use is averaged over days before the first, too" {
   charges = web_charges("Site", "1.00", to: 29) + web_charges("Site", "16.00", from: 30)
   (days, cash) = each((30, "~730.00"), (2, "~5,840.00"))
-  app = App.new(bill_of([], [charges.join("\n")]), days, from: day("2026-12-31"))
+  app = app_of(bill_of([], [charges.join("\n")]), from: "2026-12-31", recent_days: days)
   screen = frame_of(app, "").text()
   expect row(screen, "Site") == "Site 0.00 16.00 ~0.00 {cash} since 2026-12-31"
   expect screen.contains("from the last {days} days of use")
@@ -953,7 +957,7 @@ test "a use whose charges are all left out doesn't cost cash already" {
 }
 
 test "the first day works with a period and a preview" {
-  app = App.new(autumn_bill(two_months("Map,maps,2")), 30, day("2027-03-31"), day("2026-12-01"))
+  app = app_of(autumn_bill(two_months("Map,maps,2")), from: "2026-12-01", until: "2027-03-31")
   screen = frame_of(app, "").text()
   expect row(screen, "Map") == "Map 0.00 62.00 ~0.00 ~180.00 since 2026-12-01"
   expect row(screen, "Site") == "Site 310.00 0.00 ~690.00 ~210.00 ~2027-03-11"
@@ -983,7 +987,7 @@ test "the warning is still about the file's first day" {
 }
 
 test "a narrow screen has both dates, the plan's status and a row" {
-  app = App.new(autumn_bill(plan: [launch]), 30, from: day("2026-12-01"))
+  app = app_of(autumn_bill(plan: [launch]), from: "2026-12-01")
   screen = frame_of(app, "w", (each(40, 72, 73), 16)).text()
   expect screen.contains("Actual 2026-12-01 to 2026-12-31") and screen.contains("Plan set aside")
   expect screen.contains("When the Credits Run Out")
@@ -991,7 +995,7 @@ test "a narrow screen has both dates, the plan's status and a row" {
 }
 
 test "the tallest heading leaves the smallest screen room for a charge" {
-  app = app_for("2027-01-02", each<Str?>(none, "2027-01-17"), wordy_bill(true))
+  app = app_of(wordy_bill(true), "2027-01-02", each<Str?>(none, "2027-01-17"))
   frame = frame_of(app, "{down}{down}{down}xwc", (40, each(16..=24)))
   expect frame.text().contains("Preview") and ui.highlighted_text(frame).starts_with("2027-01-17")
 }
@@ -1016,12 +1020,8 @@ test "a grant may have been used up before the first day" {
     == "Site 0.00 310.00 ~0.00 ~3,650.00 since 2026-12-01"
 }
 
-fn app_for(from: Str?, until: Str?, bill: Bill = autumn_bill()) -> App {
-  App.new(bill, 30, until.map(text => day(text)), from.map(text => day(text)))
-}
-
 fn finished_year(keys: Str, bill: Bill = autumn_bill()) -> Text {
-  frame_of(app_for("2025-12-01", "2026-11-30", bill), keys).text()
+  frame_of(app_of(bill, "2025-12-01", "2026-11-30"), keys).text()
 }
 
 // The screen's words, however its lines are wrapped.
@@ -1040,14 +1040,14 @@ test "every page of a year that has ended gives its last day, and the bill's" {
     (none, "2026-12-31", "Actual to 2026-12-31"),
   )
   keys = each("", "s", "g", "c", "x", "w", "\r", "\r\r\r\r")
-  app = app_for(from, until, autumn_bill(plan: []))
+  app = app_of(autumn_bill(plan: []), from, until)
   screen = frame_of(app, keys, each((80, 24), (40, 16))).text()
   expect screen.contains(days) and screen.contains("Bill ends on 2026-12-31.")
   expect not unwrapped(screen).contains("projected to")
 }
 
 test "the list of a year that has ended stops on its last day, with nothing projected" {
-  screen = frame_of(app_for("2025-12-01", "2026-11-30"), "c", (80, 80)).text()
+  screen = frame_of(app_of(autumn_bill(), "2025-12-01", "2026-11-30"), "c", (80, 80)).text()
   listed = screen.lines().filter(text => text.starts_with("20") or text.starts_with("~20"))
   expect listed.size == 30 and listed.all(text => text.starts_with("2026-11-"))
   expect row(screen, "Actual 3") == "Actual 300.00 0.00 300.00"
@@ -1061,7 +1061,8 @@ test "the last day's own charges stay, whether it's actual or projected" {
     (none, "2026-12-31", "310.00 300.00 ~0.00 ~0.00"),
     (none, "2027-01-01", "310.00 300.00 ~10.00 ~0.00"),
   )
-  expect row(frame_of(app_for(from, until), "").text(), "Site") == "Site {amounts} ~2027-03-11"
+  expect row(frame_of(app_of(autumn_bill(), from, until), "").text(), "Site")
+    == "Site {amounts} ~2027-03-11"
 }
 
 test "a grant's description gives what it paid after the last day, so that its figures add up" {
@@ -1070,13 +1071,15 @@ test "a grant's description gives what it paid after the last day, so that its f
   expect unwrapped(screen)
     .contains("Gift gave 1,000.00 (310.00 paid after 2026-11-30) for 2026-12-01 to ")
   expect screen.contains("690.00 is left, and will be used up on ~2027-03-10.")
-  expect not frame_of(app_for(none, each("2026-12-31", "2027-01-31")), "g").text().contains("after")
+  expect not frame_of(app_of(autumn_bill(), none, each("2026-12-31", "2027-01-31")), "g")
+    .text()
+    .contains("after")
 }
 
 test "a grant's description has room for what it paid on both sides of the year" {
   (used, earlier) = each(("", "300.00 used"), ("200", "200.00 used before the bill, 300.00 more"))
   bill = bill_of(["{june_gift},{used}"], [two_months("Site,web,10").join("\n")], with_used_before)
-  expect unwrapped(frame_of(app_for("2026-12-01", "2026-12-10", bill), "g").text()).contains(
+  expect unwrapped(frame_of(app_of(bill, "2026-12-01", "2026-12-10"), "g").text()).contains(
     "({earlier} before 2026-12-01, 210.00 paid after 2026-12-10) for 2026-06-01 to 2027-05-31."
   )
 }
@@ -1095,10 +1098,10 @@ fn three_year_bill() -> Bill {
 }
 
 test "a year in the middle of the bill has its own charges, and a since date may be after it" {
-  year = app_for("2026-01-01", "2026-12-31", three_year_bill())
+  year = app_of(three_year_bill(), "2026-01-01", "2026-12-31")
   expect row(frame_of(year, "").text(), "Site")
     == "Site 3,000.00 650.00 ~0.00 ~0.00 since 2026-10-28"
-  expect row(frame_of(app_for(none, "2025-12-31", three_year_bill()), "").text(), "Site")
+  expect row(frame_of(app_of(three_year_bill(), none, "2025-12-31"), "").text(), "Site")
     == "Site 2,140.00 0.00 ~0.00 ~0.00 since 2026-10-28"
 }
 
@@ -1112,7 +1115,7 @@ test "every page warns of recent days that have no row, and they still count as 
   bill = planned_bill([], with_gap())
   expect row(frame_after("", bill).text(), "Site")
     == "Site 110.00 300.00 ~890.00 ~326.66 ~2027-09-25"
-  app = app_for(each<Str?>(none, "2026-12-25"), each<Str?>(none, "2026-12-31"), bill)
+  app = app_of(bill, each<Str?>(none, "2026-12-25"), each<Str?>(none, "2026-12-31"))
   keys = each("", "s", "g", "c", "x", "w", "\r", "\r\r\r\r")
   expect frame_of(app, keys).text().contains("20 of the last 30 days have no charges")
 }
@@ -1124,9 +1127,11 @@ test "the warning counts just the days that are averaged, and a row of 0.00 is a
     (two_months("Site,web,10") + ["2027-12-31,Site,web,10"], 30, "29 of the last 30 days have"),
     (["2026-12-27,Site,web,10", "2026-12-31,Site,web,10"], 30, "3 of the last 5 days have"),
   )
-  screen = frame_of(App.new(planned_bill(none, charges), recent_days), "").text()
+  screen = frame_of(app_of(planned_bill(none, charges), recent_days: recent_days), "").text()
   expect screen.contains("\n{warning} no charges")
-  expect not frame_of(App.new(planned_bill(none, with_gap()), 10), "").text().contains("no charges")
+  expect not frame_of(app_of(planned_bill(none, with_gap()), recent_days: 10), "")
+    .text()
+    .contains("no charges")
 }
 
 // It has few choices, so that days are often missing and rows often alike.
@@ -1157,7 +1162,7 @@ fn Export.screen(self) -> Text {
   from = @from.map(first => min(first, bill.last_day))
   until = @until.map(last => max(last, max(bill.first_day, from else 0)))
   keys = @choices[..].map(choice => steps[choice % steps.size]).join("")
-  frame_of(App.new(bill, @recent + 1, until, from), keys).text()
+  frame_of(App.new(bill, @recent + 1, period_of(bill, from, until)), keys).text()
 }
 
 test "whatever is loaded and pressed, the page counts the averaged days that have no row" (
@@ -1181,7 +1186,7 @@ test "every page warns of repeated rows, and they still count" {
     == "Site 620.00 300.00 ~380.00 ~6,920.00 ~2027-01-20"
   (from, until) = each<(Str?, Str?)>((none, none), (none, "2026-11-30"), ("2026-12-25", none))
   keys = each("", "s", "g", "c", "x", "w", "\r", "\r\r\r\r")
-  expect frame_of(app_for(from, until, bill), keys)
+  expect frame_of(app_of(bill, from, until), keys)
     .text()
     .contains("\n31 repeated rows, the earliest on 2026-12-01,")
 }
@@ -1224,7 +1229,7 @@ test "a screen of 80 by 24 has all three warnings whole" {
 }
 
 test "the smallest screen says that there are three warnings, and still has a row" {
-  app = app_for("2026-12-01", "2026-12-30", bill_with_three_warnings())
+  app = app_of(bill_with_three_warnings(), "2026-12-01", "2026-12-30")
   screen = frame_of(app, "wx", (40, 16)).text()
   expect row(screen, "3 warnings") == "3 warnings: Credit may be overstated …"
   expect row(screen, "Site") == "Site 0.00 excluded"
@@ -1263,7 +1268,7 @@ test "the heading counts credit that expired on its first or last day, and none 
     ("2026-01-01", none, "0.00"),
     (none, "2025-12-30", "0.00"),
   )
-  screen = frame_of(app_for(from, until, three_year_bill()), "g").text()
+  screen = frame_of(app_of(three_year_bill(), from, until), "g").text()
   expect screen.contains("Credit expired unused: {expired}  Still to expire unused: ~0.00")
   expect row(screen, "1. Old").contains(" 2,860.00 2025-12-31 ")
 }
@@ -1291,14 +1296,14 @@ test "a finished year of the samples has its own total, but the same date and un
     (none, none, "1,648.61 27.66 ~5,125.22 ~4,972.95"),
     ("2025-12-01", "2026-11-30", "806.99 12.99 ~0.00 ~0.00"),
   )
-  screen = frame_of(app_for(from, until, sample_bill()), "").text()
+  screen = frame_of(app_of(sample_bill(), from, until), "").text()
   expect row(screen, "Total") == "Total {amounts} ~2027-07-01, some now"
   expect row(screen, "Credit expired")
     == "Credit expired unused: 505.99 Still to expire unused: ~2,320.18"
 }
 
 test "a preview moves the dates of a year that has ended, and none of its amounts" {
-  app = app_for("2026-11-16", "2026-12-10", autumn_bill(two_months("Blog,web,10")))
+  app = app_of(autumn_bill(two_months("Blog,web,10")), "2026-11-16", "2026-12-10")
   (keys, dates) = each(("", "~2027-01-20"), ("x", "~2027-02-08 ~+19 days"))
   screen = frame_of(app, keys, (100, 24)).text()
   expect row(screen, "Site") == "Site 100.00 150.00 ~0.00 ~0.00 {dates}"
@@ -1337,7 +1342,7 @@ test "an amount may have an exponent, or a third decimal that's zero" {
 }
 
 test "a screen of 21 rows has a description, and one of 20 has just the rule" {
-  app = app_for(none, none)
+  app = app_of(autumn_bill(), none, none)
   expect described(frame_of(app, "", (80, 21)).text()).trim_end().lines() == [
     "Site",
     "Actual:    1. Gift 310.00 · Cash 300.00",
