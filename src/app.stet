@@ -38,7 +38,7 @@ pub fn App.new(take bill: Bill, recent_days: DayCount, period: Period) -> App {
   claim identical(result.report.bill, old bill) and not result.report.is_preview()
   claim result.report.period == period
   claim result.report.plan_applies == result.report.bill.has_plan
-  claim result.report.usage.days
+  claim result.report.recent.days
     == min(recent_days, result.report.bill.last_day - result.report.bill.first_day + 1)
 
   whole = Report.new(bill, recent_days, period)

@@ -140,7 +140,7 @@ fn heading(app: App, width: Size, are_dates_apart: Bool) -> Int {
 // Either wording takes two lines of the smallest screen, which has none to spare.
 fn legend(shown: Report) -> prose.Sentence {
   style = figures.style_of(:projected)
-  recent = "from the last {shown.usage.days.with_noun("day", "days")}"
+  recent = "from the last {shown.recent.days.with_noun("day", "days")}"
   if shown.period.until > shown.bill.last_day {
     end = date(:actual, shown.period.until).text
     return [Run { text: "~ marks what's projected to {end}, {recent} of use", style }]

@@ -26,7 +26,7 @@ fn overstated_credit(report: Report) -> Text? {
 fn missing_days(report: Report) -> Text? {
   count = report.missing_days
   if count == 0 { return none }
-  "{count.with_commas()} of the last {report.usage.days.with_noun("day", "days")} "
+  "{count.with_commas()} of the last {report.recent.days.with_noun("day", "days")} "
     + "{if count == 1 { "has" } else { "have" }} no charges, so the projection may be too low."
 }
 

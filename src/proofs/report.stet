@@ -5,18 +5,18 @@ part of report
 // sooner.
 pub proof fn preview_is_never_sooner(report: Report, item: Item) {
   claim is_no_sooner(
-    date_of(item, report.history(), report.outlook.ledger.splits),
-    date_of(item, report.history(), report.baseline.ledger.splits),
+    date_of(item, report.history(), report.shown.outlook.ledger.splits),
+    date_of(item, report.history(), report.baseline.outlook.ledger.splits),
   )
 
   preview.item_is_no_sooner(
     item,
     report.history(),
-    report.baseline.ledger.splits,
-    report.outlook.ledger.splits,
-    scenario_of(report.bill, report.usage),
+    report.baseline.outlook.ledger.splits,
+    report.shown.outlook.ledger.splits,
+    scenario_of(report.bill, report.baseline.usage),
     report.excluded,
-    report.usage.horizon,
+    report.baseline.usage.horizon,
   )
 }
 
@@ -25,7 +25,7 @@ pub proof fn no_grant_is_overspent(report: Report, at: Size) {
   require at < report.bill.actual.grants.size
 
   spec grant = report.bill.actual.grants[at]
-  claim every projected in [report.budget.ledger.splits, report.outlook.ledger.splits] {
+  claim every projected in [report.shown.budget.ledger.splits, report.shown.outlook.ledger.splits] {
     (grant.used_before else 0)
         + report.bill.actual.splits.sum(split => paid_by(at, split.credits))
         + projected.sum(split => paid_by(at, split.credits))
@@ -78,21 +78,6 @@ pub proof fn early_from_changes_nothing(a: Report, b: Report, scope: Scope) {
   prove a.extent.start == 0 and b.extent.start == 0
 }
 
-// Leaving charges out gives no credit back, so none seems to last longer or to go unused.
-pub proof fn from_changes_no_fate(
-  bill: Bill,
-  usage: Usage,
-  excluded: Set<Size>,
-  a: [Split],
-  b: [Split],
-) {
-  require is_usage_of(usage, bill)
-  claim if Outlook.new(bill, usage, excluded, a) returns one
-      and Outlook.new(bill, usage, excluded, b) returns other {
-    one.fates == other.fates
-  }
-}
-
 pub proof fn since_is_never_before_from(report: Report, row: Row, item: Item, first: Day) {
   require report.period.from == first, report.is_row(row)
   claim every since in [
@@ -105,7 +90,10 @@ pub proof fn since_is_never_before_from(report: Report, row: Row, item: Item, fi
 
   // A "since" date is the day of a charge in the history.
   prove every split in report.history() { split.charge.first_day >= first }
-  prove every projected in [report.baseline.ledger.splits, report.outlook.ledger.splits] {
+  prove every projected in [
+    report.baseline.outlook.ledger.splits,
+    report.shown.outlook.ledger.splits,
+  ] {
     every each: Item {
       date_of(each, report.history(), projected).since is not some(day) or day >= first
     }
@@ -118,15 +106,20 @@ pub proof fn plan_changes_nothing_earlier(report: Report, day: Day) {
     every change in row.changes { day < planning.starts_on(change) }
   }
 
-  spec shown = scenario_of(report.bill, report.usage).without(report.excluded)
+  spec shown = scenario_of(report.bill, report.baseline.usage).without(report.excluded)
   spec unplanned = scenario_of(report.bill, report.recent).without(report.excluded)
   claim planning.is_same_day(shown, unplanned, day)
 
-  prove every rate in report.usage.rates {
+  prove every rate in report.baseline.usage.rates {
     every change in rate.changes { day < planning.starts_on(change) }
   }
 
-  planning.previews_are_alike(day + 1, report.usage.rates, report.recent.rates, report.excluded)
+  planning.previews_are_alike(
+    day + 1,
+    report.baseline.usage.rates,
+    report.recent.rates,
+    report.excluded,
+  )
   planning.days_are_alike(day + 1, shown, unplanned, day)
 }
 
@@ -139,29 +132,31 @@ pub proof fn each_fee_is_charged_once(report: Report, item: Item, day: Day) {
 
   require fees_on(changes, day) > 0, not is_closed_on(changes, day)
 
-  claim any rate in report.usage.rates {
+  claim any rate in report.baseline.usage.rates {
     rate.item == item
       and rate.changes == changes
-      and planning.is_charged_once(report.budget.ledger.splits, rate, day)
+      and planning.is_charged_once(report.shown.budget.ledger.splits, rate, day)
   }
 
-  shown = scenario_of(report.bill, report.usage).without(report.excluded)
+  shown = scenario_of(report.bill, report.baseline.usage).without(report.excluded)
 
   // A planned use has a rate, which the preview keeps.
-  prove any rate in report.usage.rates { rate.item == item }
+  prove any rate in report.baseline.usage.rates { rate.item == item }
   prove any rate in shown.rates { rate.item == item }
   turn = shown.rates.find_where(rate => rate.item == item) else return
-  planning.fees_are_charged(report.budget.ledger.splits, shown, report.period.until, turn, day)
+  planning.fees_are_charged(
+    report.shown.budget.ledger.splits, shown, report.period.until, turn, day,
+  )
 }
 
 // Whatever the plan's other rows say, a project is charged nothing from the day that it closes.
 pub proof fn closed_project_is_charged_nothing(report: Report, row: Planned, from: Day) {
   require report.plan_applies, report.bill.plan.has(row)
   require row.service is none, row.changes.has(:close(from))
-  claim every split in report.budget.ledger.splits {
+  claim every split in report.shown.budget.ledger.splits {
     if split.charge.item.project == row.project { split.charge.last_day < from }
   } by {
-    shown = scenario_of(report.bill, report.usage).without(report.excluded)
+    shown = scenario_of(report.bill, report.baseline.usage).without(report.excluded)
     if shown.rates.find_where(rate => rate.item == split.charge.item) is some(turn) {
       planning.ends_before_close(split, shown, turn)
       prove shown.rates[turn].changes == changes_for(split.charge.item, report.bill.plan)

@@ -25,15 +25,15 @@ pub fn Report.expired_unused(self) -> Cents {
 
 // The credit that will expire unused after the bill's last day, whatever the period.
 pub fn Report.still_to_expire(self) -> Cents {
-  claim result == unused_in(@outlook.ledger, @bill.last_day + 1, none)
+  claim result == unused_in(@shown.outlook.ledger, @bill.last_day + 1, none)
 
-  fates.still_to_expire(@outlook.fates)
+  fates.still_to_expire(@shown.outlook.fates)
 }
 
 pub fn Report.unused_without_preview(self) -> Cents {
-  claim result == unused_in(@baseline.ledger, @bill.last_day + 1, none)
+  claim result == unused_in(@baseline.outlook.ledger, @bill.last_day + 1, none)
 
-  fates.still_to_expire(@baseline.fates)
+  fates.still_to_expire(@baseline.outlook.fates)
 }
 
 // What a grant paid of the charges that are before the period.

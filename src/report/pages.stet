@@ -43,7 +43,7 @@ pub data Page {
 // The shown projection decides all of the date but the day in `since`, which is in the past.
 spec fn Report.is_shown_date(self, date: CashDate, scope: Scope) -> Bool {
   any own: CashDate {
-    is_date_of(own, scope, @history(), @outlook.ledger)
+    is_date_of(own, scope, @history(), @shown.outlook.ledger)
       and own.is_in_use == date.is_in_use
       and own.begins == date.begins
       and (own.since is none) == (date.since is none)
@@ -54,22 +54,22 @@ spec fn Report.is_shown_date(self, date: CashDate, scope: Scope) -> Bool {
 // outlook's.
 spec fn Report.is_row(self, row: Row) -> Bool {
   actual = @bill.actual
-  all_projected = Extent { start: 0, end: @budget.ledger.splits.size }
+  all_projected = Extent { start: 0, end: @shown.budget.ledger.splits.size }
   are_totals_of(row.actual, row.scope, actual, @extent)
-    and are_totals_of(row.projected, row.scope, @budget.ledger, all_projected)
-    and is_date_of(row.baseline, row.scope, @history(), @baseline.ledger)
+    and are_totals_of(row.projected, row.scope, @shown.budget.ledger, all_projected)
+    and is_date_of(row.baseline, row.scope, @history(), @baseline.outlook.ledger)
     and match row.cash_date {
       some(date) => @is_shown_date(date, row.scope) and is_no_sooner(date, row.baseline)
       none => (row.scope.project is some(project) and @excluded.has(project))
         or (row.baseline.is_in_use
-          and is_date_of(CashDate {}, row.scope, @history(), @outlook.ledger))
+          and is_date_of(CashDate {}, row.scope, @history(), @shown.outlook.ledger))
     }
     // A preview may end a row's cash, but it never gives it a different past.
     and (row.cash_date?.since is not some(day) or row.baseline.since == day)
     and match row.scope.payer {
       some(:grant(at)) => at < actual.grants.size
         and row.fate is some(fate)
-        and is_fate_of(fate, at, @bill, @outlook.ledger)
+        and is_fate_of(fate, at, @bill, @shown.outlook.ledger)
       else => row.fate is none
     }
 }
@@ -77,7 +77,7 @@ spec fn Report.is_row(self, row: Row) -> Bool {
 spec fn Report.splits(self, basis: Basis) -> [Split] {
   match basis {
     :actual => @bill.actual.splits
-    :projected => @budget.ledger.splits
+    :projected => @shown.budget.ledger.splits
   }
 }
 
@@ -175,7 +175,7 @@ fn Report.by_date(self, entries: [Entry]) -> List<Entry> {
 }
 
 fn Report.ledger(self, basis: Basis) -> read Ledger {
-  if basis is :actual { @bill.actual } else { @budget.ledger }
+  if basis is :actual { @bill.actual } else { @shown.budget.ledger }
 }
 
 pub fn Report.split(self, entry: Entry) -> read Split {
@@ -186,7 +186,8 @@ pub fn Report.split(self, entry: Entry) -> read Split {
 
 // Returns what the plan says of each day of a projected charge.
 pub fn Report.terms_of(self, charge: Charge) -> Terms {
-  rate = @usage.rates.first_where(each => each.item == charge.item) else panic("it was projected")
+  rate = @baseline.usage.rates.first_where(each => each.item == charge.item)
+    else panic("it was projected")
   rate.span_on(charge.first_day).terms
 }
 
@@ -196,15 +197,15 @@ pub fn Report.cash_date_of(self, item: Item) -> CashDate? {
     == if @excluded.has(item.project) {
       none
     } else {
-      date_of(item, @history(), @outlook.ledger.splits)
+      date_of(item, @history(), @shown.outlook.ledger.splits)
     }
 
-  if @excludes(item.project) { none } else { @outlook.cash_dates.of_item(item) }
+  if @excludes(item.project) { none } else { @shown.outlook.cash_dates.of_item(item) }
 }
 
 pub fn Report.is_ended_by_plan(self, item: Item) -> Bool {
   @plan_applies
-    and not @baseline.cash_dates.of_item(item).is_in_use
+    and not @baseline.outlook.cash_dates.of_item(item).is_in_use
     and @is_in_use_without_plan(Scope { project: item.project, service: item.service })
 }
 
@@ -218,18 +219,18 @@ fn Report.is_in_use_without_plan(self, scope: Scope) -> Bool {
 fn Report.row(self, scope: Scope) -> Row {
   claim result.scope == scope and @is_row(result)
 
-  cash_date = @outlook.cash_dates.of(scope)
-  baseline = @baseline.cash_dates.of(scope)
+  cash_date = @shown.outlook.cash_dates.of(scope)
+  baseline = @baseline.outlook.cash_dates.of(scope)
   proof preview.scope_is_no_sooner(
     cash_date,
     baseline,
     scope,
     @history(),
-    @baseline.ledger,
-    @outlook.ledger,
-    scenario_of(@bill, @usage),
+    @baseline.outlook.ledger,
+    @shown.outlook.ledger,
+    scenario_of(@bill, @baseline.usage),
     @excluded,
-    @usage.horizon,
+    @baseline.usage.horizon,
   )
   is_excluded = @excludes(scope.project) or (baseline.is_in_use and not cash_date.is_in_use)
 
@@ -242,10 +243,10 @@ fn Report.row(self, scope: Scope) -> Row {
   Row {
     scope,
     actual: @actual.totals(scope),
-    projected: @budget.summary.totals(scope),
+    projected: @shown.budget.summary.totals(scope),
     cash_date: if is_excluded { none } else { shown },
     baseline,
     is_ended_by_plan: @plan_applies and not baseline.is_in_use and @is_in_use_without_plan(scope),
-    fate: scope.grant().map(at => @outlook.fates[at]),
+    fate: scope.grant().map(at => @shown.outlook.fates[at]),
   }
 }
