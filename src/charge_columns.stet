@@ -60,7 +60,8 @@ pub fn cell(field: Field, entry: Entry, scope: Scope, report: Report) -> Run {
     :cash => money(entry.basis, split.cash)
     :share => money(entry.basis, share(split, scope))
     :paid_by => Run { text: payer_names(split, report.bill), style }
-    :cash_from => cash_from(report.cash_date_of(charge.item), report.is_ended_by_plan(charge.item))
+    :cash_from =>
+      cash_from(report.cash_date_of(charge.item), report.is_item_ended_by_plan(charge.item))
   }
 }
 

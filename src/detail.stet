@@ -49,7 +49,7 @@ pub fn of_charge(entry: Entry, report: Report) -> List<Sentence> {
   project = report.bill.projects[charge.item.project]
   service = report.bill.services[charge.item.service]
   cash_from =
-    columns.cash_from(report.cash_date_of(charge.item), report.is_ended_by_plan(charge.item))
+    columns.cash_from(report.cash_date_of(charge.item), report.is_item_ended_by_plan(charge.item))
   [
     [plain("{project} › {service}: {entry.basis.name} charge for ")] + days,
     [money(entry.basis, charge.amount), plain(" = ")]

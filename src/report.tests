@@ -379,7 +379,7 @@ test "the period changes no cash date or fate, nor any actual figure if it has t
   expect one.still_to_expire() == other.still_to_expire()
   if has_whole_bill { expect one.expired_unused() == other.expired_unused() }
 
-  expect one.unused_without_preview() == other.unused_without_preview()
+  expect one.still_to_expire_without_preview() == other.still_to_expire_without_preview()
 }
 
 test "unless a plan applies, whatever is in use is given a date" (world: World) {
@@ -421,7 +421,7 @@ test "setting the plan aside gives the charges of no plan, and bringing it back 
   shown.toggle_plan()
   unplanned = World { ..world, plan: none }.preview()
   expect shown.charges(:projected) == unplanned.charges(:projected)
-  expect shown.unused_without_preview() == unplanned.unused_without_preview()
+  expect shown.still_to_expire_without_preview() == unplanned.still_to_expire_without_preview()
   shown.toggle_plan()
   expect shown.rows() == planned.rows()
 }

@@ -128,7 +128,10 @@ fn heading(app: App, width: Size, are_dates_apart: Bool) -> Int {
     money(:projected, app.report.still_to_expire()),
   ]
   if app.report.is_preview() {
-    unused.extend([plain(", was "), money(:projected, app.report.unused_without_preview())])
+    unused.extend([
+      plain(", was "),
+      money(:projected, app.report.still_to_expire_without_preview()),
+    ])
   }
 
   lines = prose.wrap(legend(app.report), width) + prose.wrap(unused, width)

@@ -49,7 +49,7 @@ pub proof fn period_changes_only_amounts(a: Report, b: Report, scope: Scope, ite
   claim a.still_to_expire() == b.still_to_expire()
   claim min(a.period.until, b.period.until) < a.bill.last_day
     or a.expired_unused() == b.expired_unused()
-  claim a.unused_without_preview() == b.unused_without_preview()
+  claim a.still_to_expire_without_preview() == b.still_to_expire_without_preview()
 
   // A period that reaches the bill's end has all of its charges.
   prove every each in [a, b] {

@@ -30,7 +30,7 @@ pub fn Report.still_to_expire(self) -> Cents {
   fates.still_to_expire(@shown.outlook.fates)
 }
 
-pub fn Report.unused_without_preview(self) -> Cents {
+pub fn Report.still_to_expire_without_preview(self) -> Cents {
   claim result == unused_in(@baseline.outlook.ledger, @bill.last_day + 1, none)
 
   fates.still_to_expire(@baseline.outlook.fates)

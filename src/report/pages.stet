@@ -203,15 +203,15 @@ pub fn Report.cash_date_of(self, item: Item) -> CashDate? {
   if @excludes(item.project) { none } else { @shown.outlook.cash_dates.of_item(item) }
 }
 
-pub fn Report.is_ended_by_plan(self, item: Item) -> Bool {
-  @plan_applies
-    and not @baseline.outlook.cash_dates.of_item(item).is_in_use
-    and @is_in_use_without_plan(Scope { project: item.project, service: item.service })
+pub fn Report.is_item_ended_by_plan(self, item: Item) -> Bool {
+  scope = Scope { project: item.project, service: item.service }
+  @is_ended_by_plan(scope, @baseline.outlook.cash_dates.of_item(item))
 }
 
-// An average may come to nothing before the calendar ends, and that isn't the plan's doing.
-fn Report.is_in_use_without_plan(self, scope: Scope) -> Bool {
-  @recent.rates.any(rate => {
+// `baseline` is the scope's date with every project. An average may come to nothing before the
+// calendar ends, and that isn't the plan's doing.
+fn Report.is_ended_by_plan(self, scope: Scope, baseline: CashDate) -> Bool {
+  @plan_applies and not baseline.is_in_use and @recent.rates.any(rate => {
     scope.has_item(rate.item, @bill.actual.grants) and rate.average.has_any_cost()
   })
 }
@@ -246,7 +246,7 @@ fn Report.row(self, scope: Scope) -> Row {
     projected: @shown.budget.summary.totals(scope),
     cash_date: if is_excluded { none } else { shown },
     baseline,
-    is_ended_by_plan: @plan_applies and not baseline.is_in_use and @is_in_use_without_plan(scope),
+    is_ended_by_plan: @is_ended_by_plan(scope, baseline),
     fate: scope.grant().map(at => @shown.outlook.fates[at]),
   }
 }
