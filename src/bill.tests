@@ -16,7 +16,9 @@ test "grants are used in their stated order, and not by row or expiry" {
 }
 
 test "charges are paid by date and then by name, however the file is sorted" {
-  var charges = ["2027-01-02,Art,web,1", "2027-01-01,Zoo,web,1", "2027-01-01,blog,web,1"]
+  var charges: List<Text> = [
+    "2027-01-02,Art,web,1", "2027-01-01,Zoo,web,1", "2027-01-01,blog,web,1",
+  ]
   if each(false, true) { charges.reverse() }
   bill = bill_of(["Gift,1,1.25,2027-01-01,2027-12-31,web"], charges)
   expect bill.projects == ["Art", "blog", "Zoo"]

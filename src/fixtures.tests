@@ -1,4 +1,4 @@
-// Bills that several modules' tests share.
+// Bills, and the parts to write one from, that several modules' tests share.
 import time
 import ./bill { Bill }
 import ./input
@@ -9,20 +9,26 @@ pub fn day(date: Str) -> Day {
   (time.Date.parse(date) else panic("that's no date")).day_number()
 }
 
+pub fn date_text(number: Day) -> Text { "{time.Date.from_day_number(number)}" }
+
+// Writes an amount as a file has it.
+pub fn money_text(cents: Int) -> Text { "{cents / 100}.{(cents % 100).zero_pad(2)}" }
+
 const usual_columns = "grant,order,amount,starts,expires,services"
 pub const with_used_before = "grant,order,amount,starts,expires,services,used_before"
+pub const charge_columns = "date,project,service,amount"
 pub const plan_columns = "change,project,service,amount,from,to"
 
 // Makes a bill from the rows of the files, without their headers.
 pub fn bill_of(
-  grants: [Str],
-  charges: [Str],
+  grants: [Text],
+  charges: [Text],
   grant_columns: Str = usual_columns,
-  plan: [Str]? = none,
+  plan: [Text]? = none,
 ) -> Bill {
   {
     grant_rows = input.read_grants("{grant_columns}\n{grants.join("\n")}")
-    charge_rows = input.read_charges("date,project,service,amount\n{charges.join("\n")}")
+    charge_rows = input.read_charges("{charge_columns}\n{charges.join("\n")}")
     input.check_used_before(grant_rows, charge_rows)
     lines = plan else return Bill.new(grant_rows, charge_rows, none)
     plan_rows = input.read_plan("{plan_columns}\n{lines.join("\n")}")
@@ -37,17 +43,15 @@ pub fn period_of(bill: Bill, from: Day? = none, until: Day? = none) -> Period {
   Period.new(bill, from, until) catch refusal { panic("{refusal.message()}") }
 }
 
-// Each project pays 10.00 for web on each day of December 2026.
-pub fn december(projects: [Str] = ["Site"]) -> List<Text> {
-  projects.flat_map(
-    name => List.filled_by(31, at => "2026-12-{(at + 1).zero_pad(2)},{name},web,10")
-  )
+// Writes a charge such as "Site,web,10" for each day, by default of November and December 2026.
+pub fn daily_charges(charge: Str, from: Str = "2026-11-01", to: Str = "2026-12-31") -> List<Text> {
+  List.filled_by(day(to) - day(from) + 1, at => "{date_text(day(from) + at)},{charge}")
 }
 
-// It has a charge on each day of November and December 2026, for a use such as "Site,web,10".
-pub fn two_months(use: Str) -> List<Text> {
-  List.filled_by(61, at => "{time.Date.from_day_number(day("2026-11-01") + at)},{use}")
-}
+// Most tests of whole screens start from this grant, and from one of these two lists of charges.
+pub const gift = "Gift,1,1000.00,2026-12-01,2027-11-30,web"
+pub const two_months: List<Text> = daily_charges("Site,web,10.00")
+pub const december: List<Text> = daily_charges("Site,web,10.00", from: "2026-12-01")
 
 // Two projects use 3.00 of hosting a day between them, and Shop has a domain that no grant lists.
 // Seed runs out on the second day, Main has 29.00 left after the third, and nothing uses Spare.

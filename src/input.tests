@@ -1,3 +1,5 @@
+import ./fixtures { date_text, money_text }
+
 const grants_header = "grant,order,amount,starts,expires,services\n"
 const charges_header = "date,project,service,amount\n"
 
@@ -147,10 +149,6 @@ const names: List<Text> = ["Web", "A, B", "The \"Map\"", "Café", "two\nlines"]
 
 fn quoted(text: Str) -> Text { "\" {text.replace("\"", "\"\"")} \"" }
 
-fn written(cents: Amount) -> Text { "{cents / 100}.{(cents % 100).zero_pad(2)}" }
-
-fn dated(day: Day) -> Text { "{time.Date.from_day_number(day)}" }
-
 // Writes a file whose columns have been rotated by `turn` places.
 fn file_of(rows: [List<Text>], turn: u8) -> Text {
   rows.map(row => (row[turn % row.size..] + row[..turn % row.size]).join(",")).join("\r\n")
@@ -169,7 +167,12 @@ test "charges are read back as they were written, in order" (
 
   var rows: List<List<Text>> = [["date", "project", "service", "amount"]]
   for row in charges {
-    rows.push([dated(row.day), quoted(row.project), quoted(row.service), written(row.amount)])
+    rows.push([
+      date_text(row.day),
+      quoted(row.project),
+      quoted(row.service),
+      money_text(row.amount),
+    ])
   }
 
   expect read_charges(file_of(rows, turn)) == charges
@@ -202,11 +205,11 @@ test "grants are read back as they were written, in order" (
     rows.push([
       quoted(names[at]),
       "{order}",
-      written(amount),
-      dated(starts),
-      dated(expires),
+      money_text(amount),
+      date_text(starts),
+      date_text(expires),
       quoted(services.join(" ; ")),
-      used.map(cents => written(cents)) else "",
+      used.map(cents => money_text(cents)) else "",
     ])
   }
 
@@ -335,7 +338,7 @@ test "the first daily row that shares a day with an earlier one for its use is r
   for at, (is_web, from, length) in drawn {
     service = if not is_web { "dns" } else if at % 2 == 0 { "web" } else { "WEB" }
     to = length.map(days => from + days / 4)
-    rows.push("daily,Site,{service},1,{dated(from)},{to.map(day => dated(day)) else ""}")
+    rows.push("daily,Site,{service},1,{date_text(from)},{to.map(day => date_text(day)) else ""}")
     for day in from..=(to else 20) {
       if not taken.add((is_web, day)) and expected == "none" {
         expected =

@@ -2,7 +2,9 @@
 import sockets { FakeSignals }
 import system { FakeDisk, FakeEnv, FakeLog, FakeStdin, FakeStdout }
 import unix { FakeTerminal }
-import ./fixtures { december, plan_columns, two_months, with_used_before }
+import ./fixtures {
+  charge_columns, daily_charges, december, gift, plan_columns, two_months, with_used_before,
+}
 
 fn disk_with_bill() -> FakeDisk {
   var disk = FakeDisk.new()
@@ -25,6 +27,20 @@ with Env = FakeEnv { vars: Map(), arguments: ["grants.csv", "charges.csv"] },
   Stdin = FakeStdin { input: [], stays_open: true },
   Stdout, Console = FakeStdout.new(),
   Terminal = FakeTerminal.new()
+
+// Each row of grants ends with its `used_before`.
+fn write_bill(grants: Text = "{gift},", charges: [Text] = two_months) {
+  Fs.files["grants.csv"] = concat([with_used_before, "\n", grants])
+  Fs.files["charges.csv"] = concat([charge_columns, "\n", charges.join("\n")])
+}
+
+// Writes a plan, and asks for it.
+fn write_plan(rows: Str) {
+  Fs.files["plan.csv"] = concat([plan_columns, "\n", rows])
+  Env.arguments.extend(["--plan", "plan.csv"])
+}
+
+fn gift_for(services: Str) -> Text { "Gift,1,1000.00,2026-12-01,2027-11-30,\"{services}\"," }
 
 test "q quits, and the terminal is put back" {
   // If the q were lost, the program would rightly keep running.
@@ -59,28 +75,23 @@ test "a mistake is reported with its file and line, and no bill is shown" {
   expect Log.lines == [`credits: "charges.csv", line 2: the amount is negative`]
 }
 
-fn write_december_bill(grant: Str) {
-  Fs.files["grants.csv"] = concat([with_used_before, "\n", grant])
-  Fs.files["charges.csv"] = concat(["date,project,service,amount\n", december().join("\n")])
-}
-
 test "a wrong used_before is reported with the grants file and its line" {
   run_as_written()
-  write_december_bill("Gift,1,500,2026-01-01,2026-06-30,web,{each("500.01", "-1.00", "half")}")
+  write_bill("Gift,1,500,2026-01-01,2026-06-30,web,{each("500.01", "-1.00", "half")}", december)
   expect main() == 1 and Stdout.out.is_empty()
   expect Log.lines[0].starts_with(`credits: "grants.csv", line 2: the used_before`)
 }
 
 test "a grant that starts with the bill can't have been used before it" {
   run_as_written()
-  write_december_bill("Gift,1,500,2026-12-01,2027-11-30,web,0.01")
+  write_bill("Gift,1,500,2026-12-01,2027-11-30,web,0.01", december)
   expect main() == 1 and Stdout.out.is_empty()
   expect Log.lines == [
     `credits: "grants.csv", line 2: the used_before is above zero, but the grant doesn't start `
       + "before the bill's first day, 2026-12-01",
   ]
 
-  write_december_bill("Gift,1,500,2026-12-01,2027-11-30,web,0.00")
+  write_bill("Gift,1,500,2026-12-01,2027-11-30,web,0.00", december)
   Stdin.after(1s, "q")
   expect main() == 0
 }
@@ -119,14 +130,9 @@ test "--until is refused unless it's a date" {
   expect Log.lines.any(line => line.contains("--until") and line.contains("date"))
 }
 
-fn write_plan(rows: Str) {
-  write_december_bill("Gift,1,1000.00,2026-12-01,2027-11-30,web,")
-  Fs.files["plan.csv"] = concat([plan_columns, "\n", rows])
-  Env.arguments.extend(["--plan", "plan.csv"])
-}
-
 test "--plan changes the forecast" {
   run_as_written()
+  write_bill(charges: december)
   write_plan("daily,App,web,20.00,2027-02-01,")
   Stdin.after(1s, "q")
   expect main() == 0 and Stdout.out.contains("~2027-02-14")
@@ -134,6 +140,7 @@ test "--plan changes the forecast" {
 
 test "a wrong row of the plan is reported with its file and line" {
   run_as_written()
+  write_bill(charges: december)
   write_plan(
     each(
       "weekly,Site,web,1.00,2027-01-01,2027-06-30",
@@ -155,12 +162,14 @@ const january = "daily,Site,web,1.00,2027-01-01,2027-01-31"
 
 test "of two daily rows that share a day, the later is reported" {
   run_as_written()
+  write_bill(charges: december)
   write_plan("{january}\ndaily,SITE,web,2.00,2027-01-31,")
   expect main() == 1 and Log.lines[0].starts_with(`credits: "plan.csv", line 3: an earlier daily`)
 }
 
 test "a plan loads with no rows, with 120 fees, and with daily rows that only touch" {
   run_as_written()
+  write_bill(charges: december)
   write_plan(
     each<Text>(
       "",
@@ -178,16 +187,9 @@ test "a plan that's missing is named" {
   expect main() == 1 and Log.lines == [`credits: "plan.csv": no such file or folder`]
 }
 
-fn write_autumn_bill(grant: Str, charges: [Text] = two_months("Site,web,10.00")) {
-  Fs.files["grants.csv"] = concat([with_used_before, "\n", grant])
-  Fs.files["charges.csv"] = concat(["date,project,service,amount\n", charges.join("\n")])
-}
-
-const december_gift = "Gift,1,1000.00,2026-12-01,2027-11-30,web,"
-
 test "--from chooses the first day of the accounts, which may be the bill's last" {
   run_as_written()
-  write_autumn_bill(december_gift)
+  write_bill()
   (from, credit) =
     each(("2026-12-08", "240.00"), ("2026-12-31", " 10.00"), ("0000-01-01", "310.00"))
   Env.arguments.extend(["--from", from])
@@ -197,7 +199,7 @@ test "--from chooses the first day of the accounts, which may be the bill's last
 
 test "--from is refused if it's after the bill's last day" {
   run_as_written()
-  write_autumn_bill(december_gift)
+  write_bill()
   Env.arguments.extend(["--from", each("2027-01-01", "9999-12-31")])
   expect main() == 2 and Stdout.out.is_empty()
   expect Log.lines.any(line => line.contains("--from is after the bill's last day, 2026-12-31"))
@@ -212,9 +214,9 @@ test "--from is refused unless it's a date" {
 
 test "a charge that --from leaves out is still checked" {
   run_as_written()
-  var charges = two_months("Site,web,10.00")
+  var charges = copy two_months
   charges[0] = "2026-11-01,Site,web,-10.00"
-  write_autumn_bill(december_gift, charges)
+  write_bill(charges: charges)
   Env.arguments.extend(["--from", "2026-12-01"])
   expect main() == 1 and Stdout.out.is_empty()
   expect Log.lines == [`credits: "charges.csv", line 2: the amount is negative`]
@@ -222,14 +224,14 @@ test "a charge that --from leaves out is still checked" {
 
 test "with --from, used_before is still checked against the file's first day" {
   run_as_written()
-  write_autumn_bill("Gift,1,500,2026-11-15,2027-11-30,web,0.01")
+  write_bill("Gift,1,500,2026-11-15,2027-11-30,web,0.01")
   Env.arguments.extend(["--from", "2026-12-01"])
   expect main() == 1 and Log.lines[0].ends_with("the bill's first day, 2026-11-01")
 }
 
 test "--until may end the accounts on any day of the bill" {
   run_as_written()
-  write_autumn_bill(december_gift)
+  write_bill()
   (until, total) =
     each(("2026-11-01", " 10.00"), ("2026-12-10", "100.00"), ("2026-12-31", "310.00"))
   Env.arguments.extend(["--from", each("2025-12-01", "2026-11-01"), "--until", until])
@@ -239,7 +241,7 @@ test "--until may end the accounts on any day of the bill" {
 
 test "--until is refused if it's before --from" {
   run_as_written()
-  write_autumn_bill(december_gift)
+  write_bill()
   Env.arguments.extend(["--from", "2026-12-02", "--until", "2026-12-01"])
   expect main() == 2 and Stdout.out.is_empty()
   expect Log.lines.any(line => line.contains("--until is before --from"))
@@ -247,22 +249,17 @@ test "--until is refused if it's before --from" {
 
 test "--until is refused if it's before the oldest charge" {
   run_as_written()
-  write_autumn_bill(december_gift)
+  write_bill()
   Env.arguments.extend(["--until", each("2026-10-31", "0000-01-01")])
   if each(false, true) { Env.arguments.extend(["--from", "0000-01-01"]) }
   expect main() == 2 and Stdout.out.is_empty()
   expect Log.lines.any(line => line.contains("--until is before the oldest charge, 2026-11-01"))
 }
 
-fn gift_for(services: Str) -> Text { "Gift,1,1000.00,2026-12-01,2027-11-30,\"{services}\"," }
-
 test "services that are separated by commas are refused, with the grants file and its line" {
   run_as_written()
-  write_autumn_bill(gift_for(each("web, db", "web;db, mail")))
-  if each(false, true) {
-    Fs.files["plan.csv"] = concat([plan_columns, "\nonce,Site,db,1,2027-01-01,"])
-    Env.arguments.extend(["--plan", "plan.csv"])
-  }
+  write_bill(gift_for(each("web, db", "web;db, mail")))
+  if each(false, true) { write_plan("once,Site,db,1,2027-01-01,") }
 
   Stdin.after(1s, "q")
   expect main() == 1 and Stdout.out.is_empty()
@@ -273,7 +270,7 @@ test "services that are separated by commas are refused, with the grants file an
 test "semicolons separate services, and one that's billed may have a comma" {
   run_as_written()
   (listed, billed) = each(("web; db", "web"), ("Web, EU", "web, eu"))
-  write_autumn_bill(gift_for(listed), two_months("Site,\"{billed}\",10.00"))
+  write_bill(gift_for(listed), daily_charges("Site,\"{billed}\",10.00"))
   Stdin.after(1s, "q")
   expect main() == 0 and Stdout.out.contains("310.00")
 }
@@ -300,11 +297,8 @@ test "a grant loads just if each of its services with a comma is billed or plann
     "G{at},{-at},5,2026-12-01,2027-11-30,\"{lists[at].map(name => name.written).join(";")}\","
   })
 
-  write_autumn_bill(rows.join("\n"), billed[..].map(name => "2026-12-01,Site,\"{name.written}\",0"))
-  if planned is some(name) {
-    Fs.files["plan.csv"] = concat([plan_columns, "\nonce,App,\"{name.written}\",1,2027-01-01,"])
-    Env.arguments.extend(["--plan", "plan.csv"])
-  }
+  write_bill(rows.join("\n"), billed[..].map(name => "2026-12-01,Site,\"{name.written}\",0"))
+  if planned is some(name) { write_plan("once,App,\"{name.written}\",1,2027-01-01,") }
 
   known = [billed[0], billed[1], planned else billed[0]].map(name => name.meant)
   wrong = lists.find_where(names => {
@@ -320,8 +314,8 @@ test "a grant loads just if each of its services with a comma is billed or plann
 
 test "a service with a comma is billed, even if --from leaves its charge out" {
   run_as_written()
-  charges = two_months("Site,web,10.00") + [`2026-11-10,Site,"db, eu",5.00`]
-  write_autumn_bill(gift_for("web;db, eu"), charges)
+  charges = two_months + [`2026-11-10,Site,"db, eu",5.00`]
+  write_bill(gift_for("web;db, eu"), charges)
   Env.arguments.extend(["--from", "2026-12-01"])
   Stdin.after(1s, "q")
   expect main() == 0 and Stdout.out.contains("310.00")
@@ -334,9 +328,8 @@ test "of several mistakes in the files only the first is reported, and none in t
     ("", "Stie", `"plan.csv", line 2: it closes a project`),
     ("", "Site", `"grants.csv", line 2: "web, db" isn't a service`),
   )
-  write_autumn_bill(gift_for("web, db") + used)
-  Fs.files["plan.csv"] = concat([plan_columns, "\nclose,{closed},,,2027-01-01,"])
-  Env.arguments.extend(["--plan", "plan.csv"])
+  write_bill(gift_for("web, db") + used)
+  write_plan("close,{closed},,,2027-01-01,")
   Env.arguments.extend(["--from", "2027-01-02", "--until", "2026-10-01"])
   expect main() == 1 and Stdout.out.is_empty()
   expect Log.lines is [only] and only.starts_with("credits: {message}")
@@ -344,16 +337,15 @@ test "of several mistakes in the files only the first is reported, and none in t
 
 test "a wrong used_before is reported before the plan is even opened" {
   run_as_written()
-  write_autumn_bill(gift_for("web") + "0.01")
+  write_bill(gift_for("web") + "0.01")
   Env.arguments.extend(["--plan", "missing.csv"])
   expect main() == 1 and Log.lines is [only] and only.contains("the used_before")
 }
 
 test "if both dates are wrong, only --from is reported" {
   run_as_written()
-  write_autumn_bill(december_gift)
-  Fs.files["plan.csv"] = concat([plan_columns, "\nclose,Site,,,2027-01-01,"])
-  Env.arguments.extend(["--plan", "plan.csv"])
+  write_bill()
+  write_plan("close,Site,,,2027-01-01,")
   Env.arguments.extend(["--from", "2027-01-02", "--until", "2026-10-01"])
   expect main() == 2 and Stdout.out.is_empty()
   expect Log.lines.any(line => line.contains("--from is after the bill's last day, 2026-12-31"))
@@ -362,7 +354,7 @@ test "if both dates are wrong, only --from is reported" {
 
 test "q quits from the help" {
   run_as_written()
-  write_autumn_bill(december_gift)
+  write_bill()
   Stdin.after(1s, "\x1b[Cc\x1b[H\x1b[6~\x1b[5~?")  // Right, c, Home, Page Down, Page Up and ?
   Stdin.after(2s, "q")
   expect main() == 0 and Stdout.out.contains("Help")

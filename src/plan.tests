@@ -1,7 +1,7 @@
-import ./fixtures { day }
+import ./fixtures { date_text, day }
 
 fn fee_dates(from: Str, to: Str, months_apart: Int) -> List<Text> {
-  fee_days(day(from), day(to), months_apart).map(due => "{time.Date.from_day_number(due)}")
+  fee_days(day(from), day(to), months_apart).map(due => date_text(due))
 }
 
 test "a month without the fee's date takes its last day, and the next has the date again" {

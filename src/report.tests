@@ -1,7 +1,7 @@
 // Compares reports on small, generated bills with a model that pays one cent at a time, and
 // projects one day at a time. The model calls none of the program's code.
 import time
-import ./fixtures { bill_of, period_of, with_used_before }
+import ./fixtures { bill_of, date_text, money_text, period_of, with_used_before }
 import ./ledger
 import ./scope { Payer }
 
@@ -91,10 +91,6 @@ fn World.steps(self) -> List<Step> {
   steps
 }
 
-fn date_text(day: Int) -> Text { "{time.Date.from_day_number(day)}" }
-
-fn money_text(cents: Int) -> Text { "{cents / 100}.{(cents % 100).zero_pad(2)}" }
-
 fn Step.text(self) -> Text {
   change = match @kind {
     :daily(_) => "daily"
@@ -121,13 +117,8 @@ fn World.report(self) -> Report {
     "{date_text(use.day)},{use.project.name},{use.service.name},{money_text(use.cents)}"
   })
 
-  steps = @steps().map(step => step.text()).join("\n")
-  bill = if @plan is none {
-    bill_of([grants.join("\n")], [charges.join("\n")], with_used_before)
-  } else {
-    bill_of([grants.join("\n")], [charges.join("\n")], with_used_before, [steps])
-  }
-
+  steps = @steps().map(step => step.text())
+  bill = bill_of(grants, charges, with_used_before, if @plan is none { none } else { steps })
   var whole = Report.new(bill, @recent + 1, period_of(bill, @first_day(), @period_end()))
   if @is_aside { whole.toggle_plan() }
   whole

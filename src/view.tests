@@ -1,7 +1,10 @@
 // A Session runs the view with no terminal.
 import time
 import ./bill { Bill }
-import ./fixtures { bill_of, day, december, period_of, small_bill, two_months, with_used_before }
+import ./fixtures {
+  bill_of, daily_charges, date_text, day, december, gift, period_of, small_bill, two_months,
+  with_used_before,
+}
 import ./input
 import ./ledger { Day }
 import ./rate { DayCount }
@@ -182,7 +185,7 @@ test "x does nothing where no project is selected" {
 }
 
 test "a preview can give credit to a project that's costing cash, or end its cash for good" {
-  charges = ["2027-01-01,Blog,web,1", "2027-01-01,Shop,web,1"]
+  charges: List<Text> = ["2027-01-01,Blog,web,1", "2027-01-01,Shop,web,1"]
   brief = bill_of(["Gift,1,1,2027-01-02,2027-01-31,web"], charges)
   expect row(frame_after("x", brief).text(), "Shop").ends_with("~2027-01-03 ~later")
   lasting = bill_of(["Gift,1,3000000,2027-01-01,9999-12-31,web"], charges)
@@ -226,14 +229,10 @@ test "the heading of a preview has all of its amounts, though they're too long f
     .contains("Credit expired unused: 1,980.00 Still to expire unused: ~21,360.00, was ~17,720.00")
 }
 
-fn december_bill(grant: Str, projects: [Str] = ["Site"]) -> Bill {
-  bill_of([grant], [december(projects).join("\n")])
-}
-
 const lasting_gift = "Gift,1,1000,2026-12-01,9999-12-31,web"
 
 test "projected amounts cover a year, however long a grant lasts" {
-  screen = frame_after("", december_bill(lasting_gift)).text()
+  screen = frame_after("", bill_of([lasting_gift], december)).text()
   expect screen.contains("projected to 2027-12-31")
   expect row(screen, "Site") == "Site 310.00 0.00 ~690.00 ~2,960.00 ~2027-03-11"
   expect row(screen, "Projected:") == "Projected: 1. Gift ~690.00 · Cash ~2,960.00"
@@ -241,13 +240,13 @@ test "projected amounts cover a year, however long a grant lasts" {
 
 test "a period includes its last day, and a cash date may be beyond it" {
   (until, amounts) = each(("2027-01-31", "~310.00 ~0.00"), ("2027-03-11", "~690.00 ~10.00"))
-  screen = frame_after("", december_bill(lasting_gift), until).text()
+  screen = frame_after("", bill_of([lasting_gift], december), until).text()
   expect screen.contains("projected to {until}")
   expect row(screen, "Site") == "Site 310.00 0.00 {amounts} ~2027-03-11"
 }
 
 test "a stretch of projected charges stops at the period's end" {
-  screen = frame_after("c\x1b[F", december_bill(lasting_gift), "2027-01-31").text()
+  screen = frame_after("c\x1b[F", bill_of([lasting_gift], december), "2027-01-31").text()
   expect screen.lines().count(text => text.starts_with("~2027")) == 1
   expect row(screen, "~2027").starts_with("~2027-01-01 31 Site web ~310.00")
   expect row(screen, "~Projected") == "~Projected ~310.00 ~310.00 ~0.00"
@@ -258,19 +257,20 @@ test "a stretch of projected charges stops at the period's end" {
 test "what expires unused is the same, whether the period ends before the grant or after" {
   (until, amounts) =
     each<(Str?, Str)>((none, "~3,650.00 ~0.00"), ("2029-12-31", "~7,310.00 ~3,650.00"))
-  screen = frame_after("", december_bill("Gift,1,10000,2026-12-01,2028-12-31,web"), until).text()
+  screen =
+    frame_after("", bill_of(["Gift,1,10000,2026-12-01,2028-12-31,web"], december), until).text()
   expect row(screen, "Site") == "Site 310.00 0.00 {amounts} ~2029-01-01"
   expect screen.contains("Still to expire unused: ~2,380.00")
 }
 
 test "a grant may be used up beyond the period" {
-  screen = frame_after("g", december_bill(lasting_gift), "2027-01-31").text()
+  screen = frame_after("g", bill_of([lasting_gift], december), "2027-01-31").text()
   expect row(screen, "1. Gift") == "1. Gift 310.00 ~310.00 ~0.00 9999-12-31 ~2027-03-11"
   expect screen.contains("690.00 is left, and will be used up on ~2027-03-10.")
 }
 
 test "a preview's amounts cover the period, and its date can move beyond it" {
-  bill = december_bill("Gift,1,1000,2026-12-01,2027-11-30,web", ["Blog", "Site"])
+  bill = bill_of([gift], daily_charges("Blog,web,10", "2026-12-01") + december)
   expect row(frame_after(each("", "xu"), bill, "2027-01-31").text(), "Site")
     == "Site 310.00 0.00 ~190.00 ~120.00 ~2027-01-20"
   expect row(frame_after("x", bill, "2027-01-31").text(), "Site")
@@ -278,8 +278,8 @@ test "a preview's amounts cover the period, and its date can move beyond it" {
 }
 
 // Each row of grants ends with its `used_before`.
-fn screen_with_earlier_use(keys: Str, grants: [Str]) -> Text {
-  frame_after(keys, bill_of(grants, [december().join("\n")], with_used_before)).text()
+fn screen_with_earlier_use(keys: Str, grants: [Text]) -> Text {
+  frame_after(keys, bill_of(grants, december, with_used_before)).text()
 }
 
 const june_gift = "Gift,1,1000,2026-06-01,2027-05-31,web"
@@ -316,7 +316,7 @@ test "a grant's description gives its earlier use beside the whole gift" {
 
 test "every page warns of a grant whose earlier use isn't known" {
   keys = each("", "s", "g", "c", "x", "\r", "\r\r\r\r")
-  without_column = frame_after(keys, december_bill(june_gift)).text()
+  without_column = frame_after(keys, bill_of([june_gift], december)).text()
   expect without_column.contains(
     "Credit may be overstated for 1 grant whose use before the bill isn't known."
   )
@@ -330,7 +330,7 @@ test "any amount ends both warnings, and a grant that starts with the bill needs
 }
 
 test "the warning counts just the grants that need an amount, and their descriptions ask for it" {
-  grants = [
+  grants: List<Text> = [
     "Expired,1,5,2026-01-01,2026-01-31,mail,",
     "Known,2,5,2026-01-01,2027-12-31,web,0",
     "Just before,3,5,2026-11-30,2027-12-31,web,",
@@ -352,7 +352,10 @@ fn described(screen: Str) -> Text {
 test "the description tells apart two projects that look alike in the table" {
   (east, west) =
     ("charity-website-production-europe-east", "charity-website-production-europe-west")
-  bill = december_bill(lasting_gift, [east, west])
+  bill = bill_of(
+    [lasting_gift],
+    [east, west].flat_map(name => daily_charges("{name},web,10", "2026-12-01")),
+  )
   expect described(frame_after("", bill).text()).starts_with("{east}\nActual:")
   expect described(frame_after(down, bill).text()).starts_with("{west}\nActual:")
 }
@@ -421,7 +424,7 @@ test "a misspelled service isn't cut off a long list" {
   names = List.filled_by(30, at => "service-{(at + 1).zero_pad(2)}")
   bill = bill_of(
     ["Gift,1,1000,{each("2026-06-01", "2026-12-01")},2027-11-30,{names.join(";")};stroage"],
-    [names.map(name => "2026-12-01,Site,{name},10").join("\n")],
+    names.map(name => "2026-12-01,Site,{name},10"),
   )
   expect frame_after("g", bill).text().contains("It may pay for stroage (no charges), service-01, ")
 }
@@ -620,7 +623,7 @@ test "whatever is pressed, another projection changes no amount that's unmarked"
 
 // Its amounts are long, and a row has more payers than its description has room for.
 fn wordy_bill(has_plan: Bool) -> Bill {
-  plan = [
+  plan: List<Text> = [
     "daily,Shop,web,12345.67,2027-01-01,",
     "monthly,Shop,web,23456.78,2027-01-18,2027-12-31",
     "once,Launch,video,34567.89,2027-03-01,",
@@ -699,31 +702,21 @@ test "whatever is pressed, on a screen of any size, the warnings leave room for 
   }
 }
 
-const gift = "Gift,1,1000.00,2026-12-01,2027-11-30,web"
-
-fn planned_bill(plan: [Str]?, charges: [Text] = december()) -> Bill {
-  bill_of([gift], [charges.join("\n")], plan: plan)
-}
-
-fn planned_screen(keys: Str, plan: [Str], until: Str? = none) -> Text {
-  frame_after(keys, planned_bill(plan), until).text()
-}
-
-// A project pays for web on these days of December 2026.
-fn web_charges(project: Str, amount: Str, from: Int = 1, to: Int = 31) -> List<Text> {
-  List.filled_by(to - from + 1, at => "2026-12-{(from + at).zero_pad(2)},{project},web,{amount}")
+fn planned_screen(keys: Str, plan: [Text], until: Str? = none) -> Text {
+  frame_after(keys, bill_of([gift], december, plan: plan), until).text()
 }
 
 test "a daily amount replaces a new project's average, until w sets the plan aside" {
-  charges = web_charges("Site", "1.00") + web_charges("New", "30.00", from: 27)
-  bill = planned_bill(["daily,New,web,30.00,2027-01-01,"], charges)
+  charges =
+    daily_charges("Site,web,1.00", "2026-12-01") + daily_charges("New,web,30.00", "2026-12-27")
+  bill = bill_of([gift], charges, plan: ["daily,New,web,30.00,2027-01-01,"])
   planned = frame_after("", bill).text()
   expect row(planned, "New") == "New 150.00 0.00 ~793.00 ~10,157.00 ~2027-01-27"
   expect row(planned, "Site") == "Site 31.00 0.00 ~26.00 ~339.00 ~2027-01-27"
   for frame in [
     frame_after("w", bill),
-    frame_after("", planned_bill(none, charges)),
-    frame_after("", planned_bill([], charges)),
+    frame_after("", bill_of([gift], charges)),
+    frame_after("", bill_of([gift], charges, plan: [])),
   ] {
     expect row(frame.text(), "New") == "New 150.00 0.00 ~683.00 ~1,142.00 ~2027-05-17"
   }
@@ -732,18 +725,21 @@ test "a daily amount replaces a new project's average, until w sets the plan asi
 }
 
 test "a yearly fee stays in the average too, until a daily row replaces that" {
-  charges = web_charges("Site", "1.00") + ["2026-12-15,Site,web,300.00"]
+  charges = daily_charges("Site,web,1.00", "2026-12-01") + ["2026-12-15,Site,web,300.00"]
   yearly = "yearly,Site,web,300.00,2026-12-15,2030-12-31"
-  both = frame_after("", planned_bill([yearly, "daily,Site,web,1.00,2026-12-01,"], charges)).text()
+  both = frame_after("", bill_of([gift], charges, plan: [
+    yearly,
+    "daily,Site,web,1.00,2026-12-01,",
+  ])).text()
   expect row(both, "Site") == "Site 331.00 0.00 ~334.00 ~331.00 ~2027-12-01"
   expect both.contains("Still to expire unused: ~335.00")
-  expect row(frame_after("", planned_bill([yearly], charges)).text(), "Site")
+  expect row(frame_after("", bill_of([gift], charges, plan: [yearly])).text(), "Site")
     == "Site 331.00 0.00 ~669.00 ~3,646.00 ~2027-03-02"
 }
 
 test "on other days, the average charges the cents that it would with no plan" {
   charges: List<Text> = ["2026-12-29,Site,web,1.00", "2026-12-31,Site,web,0.00"]
-  bill = planned_bill(["daily,Site,web,5.00,2027-01-02,2027-01-02"], charges)
+  bill = bill_of([gift], charges, plan: ["daily,Site,web,5.00,2027-01-02,2027-01-02"])
   (until, credit) = each(("01", "0.33"), ("02", "5.33"), ("03", "5.67"), ("04", "6.00"))
   expect row(frame_after("", bill, "2027-01-{until}").text(), "Site")
     == "Site 1.00 0.00 ~{credit} ~0.00 ~2027-12-01"
@@ -767,7 +763,7 @@ test "w keeps the page and the preview" {
 }
 
 test "a planned fee gives its row a date beyond the period and every grant" {
-  plan = ["yearly,Site,dns,15.00,2028-02-29,2032-02-29"]
+  plan: List<Text> = ["yearly,Site,dns,15.00,2028-02-29,2032-02-29"]
   (until, cash) =
     each<(Str?, Str)>((none, "~0.00"), ("2032-02-28", "~60.00"), ("2032-02-29", "~75.00"))
   expect row(planned_screen("s", plan, until), "dns") == "dns 0.00 0.00 ~0.00 {cash} ~2028-02-29"
@@ -787,9 +783,10 @@ test "every page says whether the plan applies, and with no plan w does nothing"
 }
 
 fn closed_screen(keys: Str, from: Str) -> Text {
-  charges = web_charges("Site", "1.00") + web_charges("Old", "30.00", to: 21)
-  plan = ["close,Old,,,{from},", "once,Old,web,99.00,2027-02-01,"]
-  frame_after(keys, planned_bill([plan.join("\n")], charges)).text()
+  charges = daily_charges("Site,web,1.00", "2026-12-01")
+    + daily_charges("Old,web,30.00", "2026-12-01", "2026-12-21")
+  plan: List<Text> = ["close,Old,,,{from},", "once,Old,web,99.00,2027-02-01,"]
+  frame_after(keys, bill_of([gift], charges, plan: plan)).text()
 }
 
 test "a project that has closed has none planned, whatever other rows say" {
@@ -817,7 +814,7 @@ test "a use with nothing to carry forward doesn't say that the plan ended it" {
 }
 
 test "a project or a service that only the plan names says so, even with the plan aside" {
-  plan = ["daily,App,web,20.00,2027-02-01,", "once,Site,dns,1,2027-02-01,"]
+  plan: List<Text> = ["daily,App,web,20.00,2027-02-01,", "once,Site,dns,1,2027-02-01,"]
   aside = each("", "w")
   (keys, title) = each<(Text, Text)>(
     ("", "App: only in the plan"),
@@ -833,13 +830,13 @@ test "a project or a service that only the plan names says so, even with the pla
 
 test "a name of 60 columns leaves room to say that it's only in the plan" {
   name = "n".repeat(60)
-  bill = bill_of([june_gift], [december().join("\n")], plan: ["once,{name},web,1,2027-02-01,"])
+  bill = bill_of([june_gift], december, plan: ["once,{name},web,1,2027-02-01,"])
   expect described(frame_after(each("", "g\r"), bill).text())
     .starts_with("{name}: only in the plan\n")
 }
 
 test "a grant's service has no charges until the bill has one" {
-  bill = bill_of(["{gift};dns"], [december().join("\n")], plan: ["once,Site,dns,1,2027-02-01,"])
+  bill = bill_of(["{gift};dns"], december, plan: ["once,Site,dns,1,2027-02-01,"])
   expect frame_after("g", bill).text().contains("It may pay for dns (no charges), web.")
 }
 
@@ -871,7 +868,7 @@ test "a charge that the plan didn't change doesn't speak of it" {
 }
 
 test "a charge's description says if the plan set its daily amount" {
-  plan = [monthly_fee, "daily,Site,web,2,2027-01-01,", "once,Site,web,3,2027-01-31,"]
+  plan: List<Text> = [monthly_fee, "daily,Site,web,2,2027-01-01,", "once,Site,web,3,2027-01-31,"]
   expect described(planned_screen("c{down}", plan)).contains("The plan sets ~2.00 a day.")
   expect described(planned_screen("c{down}{down}", plan))
     .contains("The plan sets ~2.00 a day and adds ~103.00 in fees.")
@@ -883,23 +880,22 @@ test "the help gives the plan's key and its wordings" {
 }
 
 test "the largest bill and the largest plan can be added up to the end of the calendar" {
-  plan = ["daily,B,web,9000000000,0000-01-01,", "yearly,A,web,1000000000,9880-12-31,9999-12-31"]
+  plan: List<Text> = [
+    "daily,B,web,9000000000,0000-01-01,", "yearly,A,web,1000000000,9880-12-31,9999-12-31",
+  ]
   var app = app_of(bill_of([], ["0000-01-01,A,web,10000000000"], plan: plan), until: "9999-12-31")
   expect row(lines_after(edit app, [], steps, 160).join("\n"), "Total")
     .contains(" ~69,396,176,000,000,000.00 ")
 }
 
-// Site pays 10.00 for web on each day of November and December, and there may be other charges.
-fn autumn_bill(others: [Text] = [], plan: [Str]? = none) -> Bill {
-  planned_bill(plan, two_months("Site,web,10") + others)
-}
+fn usual_bill(plan: [Text]? = none) -> Bill { bill_of([gift], two_months, plan: plan) }
 
-fn screen_from(from: Str, keys: Str, bill: Bill = autumn_bill()) -> Text {
+fn screen_from(from: Str, keys: Str, bill: Bill = usual_bill()) -> Text {
   frame_of(app_of(bill, from: from), keys).text()
 }
 
 test "the accounts start on the first day, and the forecast stays as it was" {
-  whole = frame_after("", autumn_bill()).text()
+  whole = frame_after("", usual_bill()).text()
   expect row(whole, "Site") == "Site 310.00 300.00 ~690.00 ~2,960.00 ~2027-03-11"
   expect whole.contains("Actual to 2026-12-31")
   expect row(screen_from("2026-12-01", ""), "Site")
@@ -912,11 +908,11 @@ test "the accounts start on the first day, and the forecast stays as it was" {
 test "every page gives the first day, as it was asked for" {
   from = each("2026-12-01", "2020-01-01")
   keys = each("", "s", "g", "c", "x", "w", "\r", "\r\r\r\r")
-  expect screen_from(from, keys, autumn_bill(plan: [])).contains("Actual {from} to 2026-12-31")
+  expect screen_from(from, keys, usual_bill(plan: [])).contains("Actual {from} to 2026-12-31")
 }
 
 test "the list of charges starts on the first day" {
-  screen = frame_of(app_of(autumn_bill(), from: "2026-12-01"), "c", (80, 80)).text()
+  screen = frame_of(app_of(usual_bill(), from: "2026-12-01"), "c", (80, 80)).text()
   listed = screen.lines().filter(text => text.starts_with("2026-"))
   expect listed.size == 31 and listed[0].starts_with("2026-12-01")
   expect row(screen, "Actual 3") == "Actual 310.00 310.00 0.00"
@@ -928,17 +924,18 @@ test "the first day's own charges stay, and a day before the oldest leaves nothi
 }
 
 test "recent use is averaged over days before the first, too" {
-  charges = web_charges("Site", "1.00", to: 29) + web_charges("Site", "16.00", from: 30)
+  charges = daily_charges("Site,web,1.00", "2026-12-01", "2026-12-29")
+    + daily_charges("Site,web,16.00", "2026-12-30")
   (days, cash) = each((30, "~730.00"), (2, "~5,840.00"))
-  app = app_of(bill_of([], [charges.join("\n")]), from: "2026-12-31", recent_days: days)
+  app = app_of(bill_of([], charges), from: "2026-12-31", recent_days: days)
   screen = frame_of(app, "").text()
   expect row(screen, "Site") == "Site 0.00 16.00 ~0.00 {cash} since 2026-12-31"
   expect screen.contains("from the last {days} days of use")
 }
 
 test "a name whose charges are all left out keeps its row, and is still in the bill" {
-  plan = each<[Str]?>(none, ["close,Old,,,2027-01-01,"])
-  bill = autumn_bill(["2026-11-10,Old,web,5.00"], plan)
+  plan = each<List<Text>?>(none, ["close,Old,,,2027-01-01,"])
+  bill = bill_of([gift], two_months + ["2026-11-10,Old,web,5.00"], plan: plan)
   screen = screen_from("2026-12-01", "", bill)
   expect row(screen, "Old") == "Old 0.00 0.00 ~0.00 ~0.00 no recent use"
   expect described(screen).starts_with("Old\nActual:")
@@ -957,7 +954,11 @@ test "a use whose charges are all left out doesn't cost cash already" {
 }
 
 test "the first day works with a period and a preview" {
-  app = app_of(autumn_bill(two_months("Map,maps,2")), from: "2026-12-01", until: "2027-03-31")
+  app = app_of(
+    bill_of([gift], two_months + daily_charges("Map,maps,2")),
+    from: "2026-12-01",
+    until: "2027-03-31",
+  )
   screen = frame_of(app, "").text()
   expect row(screen, "Map") == "Map 0.00 62.00 ~0.00 ~180.00 since 2026-12-01"
   expect row(screen, "Site") == "Site 310.00 0.00 ~690.00 ~210.00 ~2027-03-11"
@@ -968,13 +969,13 @@ test "the first day works with a period and a preview" {
 
 // Gift pays 300.00 in November, and then runs out on 20 December.
 test "credit that was spent before the first day isn't spent again" {
-  bill = bill_of(["Gift,1,500,2026-11-01,2027-10-31,web"], [two_months("Site,web,10").join("\n")])
+  bill = bill_of(["Gift,1,500,2026-11-01,2027-10-31,web"], two_months)
   expect row(screen_from("2026-12-01", "", bill), "Site")
     == "Site 200.00 110.00 ~0.00 ~3,650.00 since 2026-12-21"
 }
 
 test "credit that was spent before the first day doesn't expire unused" {
-  bill = bill_of(["Gift,1,500,2026-11-01,2026-11-30,web"], [two_months("Site,web,10").join("\n")])
+  bill = bill_of(["Gift,1,500,2026-11-01,2026-11-30,web"], two_months)
   screen = screen_from("2026-12-01", "g", bill)
   expect row(screen, "1. Gift").starts_with("1. Gift 0.00 ~0.00 200.00 ")
   expect screen_from("2026-11-30", "g", bill).contains("Credit expired unused: 200.00 ")
@@ -982,12 +983,12 @@ test "credit that was spent before the first day doesn't expire unused" {
 
 test "the warning is still about the file's first day" {
   (starts, warns) = each(("2026-10-31", true), ("2026-11-01", false))
-  bill = bill_of(["Gift,1,500,{starts},2027-10-31,web"], [two_months("Site,web,10").join("\n")])
+  bill = bill_of(["Gift,1,500,{starts},2027-10-31,web"], two_months)
   expect screen_from(each("2026-12-01", "2020-01-01"), "g", bill).contains("overstated") == warns
 }
 
 test "a narrow screen has both dates, the plan's status and a row" {
-  app = app_of(autumn_bill(plan: [launch]), from: "2026-12-01")
+  app = app_of(usual_bill(plan: [launch]), from: "2026-12-01")
   screen = frame_of(app, "w", (each(40, 72, 73), 16)).text()
   expect screen.contains("Actual 2026-12-01 to 2026-12-31") and screen.contains("Plan set aside")
   expect screen.contains("When the Credits Run Out")
@@ -1007,20 +1008,20 @@ test "a grant's description gives what it paid before the first day, beside the 
     ("200", "2026-11-01", "(200.00 used before the bill) "),
     ("", "2026-11-01", ""),
   )
-  bill = bill_of(["{june_gift},{used}"], [two_months("Site,web,10").join("\n")], with_used_before)
+  bill = bill_of(["{june_gift},{used}"], two_months, with_used_before)
   text = described(screen_from(from, "g", bill)).words().list().join(" ")
   expect text.starts_with("Gift gave 1,000.00 {earlier}for 2026-06-01 to 2027-05-31.")
   expect text.contains("{if used.is_empty() { "390.00" } else { "190.00" }} is left")
 }
 
 test "a grant may have been used up before the first day" {
-  bill = bill_of(["Gift,1,50,2026-11-01,2027-10-31,web"], [two_months("Site,web,10").join("\n")])
+  bill = bill_of(["Gift,1,50,2026-11-01,2027-10-31,web"], two_months)
   expect screen_from("2026-12-01", "g", bill).contains("It was used up on 2026-11-05.")
   expect row(screen_from("2026-12-01", "", bill), "Site")
     == "Site 0.00 310.00 ~0.00 ~3,650.00 since 2026-12-01"
 }
 
-fn finished_year(keys: Str, bill: Bill = autumn_bill()) -> Text {
+fn finished_year(keys: Str, bill: Bill = usual_bill()) -> Text {
   frame_of(app_of(bill, "2025-12-01", "2026-11-30"), keys).text()
 }
 
@@ -1029,7 +1030,7 @@ fn unwrapped(screen: Str) -> Text { screen.words().list().join(" ") }
 
 test "a year that has ended has none of the next year's charges, and keeps its cash date" {
   expect row(finished_year(""), "Site") == "Site 0.00 300.00 ~0.00 ~0.00 ~2027-03-11"
-  planned = autumn_bill(plan: ["once,Site,web,50.00,2027-01-05,"])
+  planned = usual_bill(plan: ["once,Site,web,50.00,2027-01-05,"])
   expect row(finished_year("", planned), "Site") == "Site 0.00 300.00 ~0.00 ~0.00 ~2027-03-06"
 }
 
@@ -1040,14 +1041,14 @@ test "every page of a year that has ended gives its last day, and the bill's" {
     (none, "2026-12-31", "Actual to 2026-12-31"),
   )
   keys = each("", "s", "g", "c", "x", "w", "\r", "\r\r\r\r")
-  app = app_of(autumn_bill(plan: []), from, until)
+  app = app_of(usual_bill(plan: []), from, until)
   screen = frame_of(app, keys, each((80, 24), (40, 16))).text()
   expect screen.contains(days) and screen.contains("Bill ends on 2026-12-31.")
   expect not unwrapped(screen).contains("projected to")
 }
 
 test "the list of a year that has ended stops on its last day, with nothing projected" {
-  screen = frame_of(app_of(autumn_bill(), "2025-12-01", "2026-11-30"), "c", (80, 80)).text()
+  screen = frame_of(app_of(usual_bill(), "2025-12-01", "2026-11-30"), "c", (80, 80)).text()
   listed = screen.lines().filter(text => text.starts_with("20") or text.starts_with("~20"))
   expect listed.size == 30 and listed.all(text => text.starts_with("2026-11-"))
   expect row(screen, "Actual 3") == "Actual 300.00 0.00 300.00"
@@ -1061,7 +1062,7 @@ test "the last day's own charges stay, whether it's actual or projected" {
     (none, "2026-12-31", "310.00 300.00 ~0.00 ~0.00"),
     (none, "2027-01-01", "310.00 300.00 ~10.00 ~0.00"),
   )
-  expect row(frame_of(app_of(autumn_bill(), from, until), "").text(), "Site")
+  expect row(frame_of(app_of(usual_bill(), from, until), "").text(), "Site")
     == "Site {amounts} ~2027-03-11"
 }
 
@@ -1071,14 +1072,14 @@ test "a grant's description gives what it paid after the last day, so that its f
   expect unwrapped(screen)
     .contains("Gift gave 1,000.00 (310.00 paid after 2026-11-30) for 2026-12-01 to ")
   expect screen.contains("690.00 is left, and will be used up on ~2027-03-10.")
-  expect not frame_of(app_of(autumn_bill(), none, each("2026-12-31", "2027-01-31")), "g")
+  expect not frame_of(app_of(usual_bill(), none, each("2026-12-31", "2027-01-31")), "g")
     .text()
     .contains("after")
 }
 
 test "a grant's description has room for what it paid on both sides of the year" {
   (used, earlier) = each(("", "300.00 used"), ("200", "200.00 used before the bill, 300.00 more"))
-  bill = bill_of(["{june_gift},{used}"], [two_months("Site,web,10").join("\n")], with_used_before)
+  bill = bill_of(["{june_gift},{used}"], two_months, with_used_before)
   expect unwrapped(frame_of(app_of(bill, "2026-12-01", "2026-12-10"), "g").text()).contains(
     "({earlier} before 2026-12-01, 210.00 paid after 2026-12-10) for 2026-06-01 to 2027-05-31."
   )
@@ -1086,14 +1087,9 @@ test "a grant's description has room for what it paid on both sides of the year"
 
 // Old expires with 2,860.00 unused, and New runs out on 2026-10-27.
 fn three_year_bill() -> Bill {
-  first = day("2025-06-01")
-  charges = List.filled_by(day("2027-01-09") - first + 1, at => {
-    "{time.Date.from_day_number(first + at)},Site,web,10"
-  })
-
   bill_of(
     ["Old,1,5000,2025-06-01,2025-12-31,web", "New,2,3000,2026-01-01,2027-05-31,web"],
-    [charges.join("\n")],
+    daily_charges("Site,web,10", "2025-06-01", "2027-01-09"),
   )
 }
 
@@ -1106,13 +1102,10 @@ test "a year in the middle of the bill has its own charges, and a since date may
 }
 
 // The charges of November and December, without those of 2 to 21 December.
-fn with_gap() -> List<Text> {
-  charges = two_months("Site,web,10")
-  charges[..31] + charges[51..]
-}
+fn with_gap() -> List<Text> { two_months[..31] + two_months[51..] }
 
 test "every page warns of recent days that have no row, and they still count as free" {
-  bill = planned_bill([], with_gap())
+  bill = bill_of([gift], with_gap(), plan: [])
   expect row(frame_after("", bill).text(), "Site")
     == "Site 110.00 300.00 ~890.00 ~326.66 ~2027-09-25"
   app = app_of(bill, each<Str?>(none, "2026-12-25"), each<Str?>(none, "2026-12-31"))
@@ -1124,12 +1117,12 @@ test "the warning counts just the days that are averaged, and a row of 0.00 is a
   (charges, recent_days, warning) = each<(List<Text>, DayCount, Str)>(
     (with_gap(), 11, "1 of the last 11 days has"),
     (with_gap() + ["2026-12-02,Map,maps,0.00"], 30, "19 of the last 30 days have"),
-    (two_months("Site,web,10") + ["2027-12-31,Site,web,10"], 30, "29 of the last 30 days have"),
+    (two_months + ["2027-12-31,Site,web,10"], 30, "29 of the last 30 days have"),
     (["2026-12-27,Site,web,10", "2026-12-31,Site,web,10"], 30, "3 of the last 5 days have"),
   )
-  screen = frame_of(app_of(planned_bill(none, charges), recent_days: recent_days), "").text()
+  screen = frame_of(app_of(bill_of([gift], charges), recent_days: recent_days), "").text()
   expect screen.contains("\n{warning} no charges")
-  expect not frame_of(app_of(planned_bill(none, with_gap()), recent_days: 10), "")
+  expect not frame_of(app_of(bill_of([gift], with_gap()), recent_days: 10), "")
     .text()
     .contains("no charges")
 }
@@ -1152,13 +1145,13 @@ fn Export.rows(self) -> List<DrawnRow> { @rest.filter_map(each => each) + [@firs
 
 fn DrawnRow.text(self) -> Text {
   use = "{if @is_blog { "blog" } else { "site" }},{if @is_dns { "dns" } else { "web" }}"
-  "{time.Date.from_day_number(@day)},{if @is_upper { use.upper_ascii() } else { use }},0.0{@cents}"
+  "{date_text(@day)},{if @is_upper { use.upper_ascii() } else { use }},0.0{@cents}"
 }
 
 // Its dates are moved to ones that the program accepts.
 fn Export.screen(self) -> Text {
-  plan = ["daily,App,web,0.01,1970-01-01,"]
-  bill = bill_of([], [@rows().map(each => each.text()).join("\n")], plan: plan)
+  plan: List<Text> = ["daily,App,web,0.01,1970-01-01,"]
+  bill = bill_of([], @rows().map(each => each.text()), plan: plan)
   from = @from.map(first => min(first, bill.last_day))
   until = @until.map(last => max(last, max(bill.first_day, from else 0)))
   keys = @choices[..].map(choice => steps[choice % steps.size]).join("")
@@ -1181,7 +1174,7 @@ test "whatever is loaded and pressed, the page counts the averaged days that hav
 }
 
 test "every page warns of repeated rows, and they still count" {
-  bill = autumn_bill(december(), plan: [])
+  bill = bill_of([gift], two_months + december, plan: [])
   expect row(frame_after("", bill).text(), "Site")
     == "Site 620.00 300.00 ~380.00 ~6,920.00 ~2027-01-20"
   (from, until) = each<(Str?, Str?)>((none, none), (none, "2026-11-30"), ("2026-12-25", none))
@@ -1192,7 +1185,7 @@ test "every page warns of repeated rows, and they still count" {
 }
 
 fn with_more_on_one_day(uses: [Str]) -> Text {
-  frame_after("", autumn_bill(uses.map(use => "2026-11-05,{use}"))).text()
+  frame_after("", bill_of([gift], two_months + uses.map(use => "2026-11-05,{use}"))).text()
 }
 
 test "a row is a repeat however it's spelled, unless its amount differs or is 0.00" {
@@ -1210,13 +1203,13 @@ fn sample_bill() -> Bill {
 }
 
 test "a sound export has no warning about its rows" {
-  for screen in [frame_after("", sample_bill()).text(), frame_after("", autumn_bill()).text()] {
+  for screen in [frame_after("", sample_bill()).text(), frame_after("", usual_bill()).text()] {
     expect not screen.contains("repeated") and not screen.contains("no charges")
   }
 }
 
 fn bill_with_three_warnings() -> Bill {
-  bill_of([june_gift], [with_gap().join("\n"), "2026-12-31,Site,web,10"], plan: [])
+  bill_of([june_gift], with_gap() + ["2026-12-31,Site,web,10"], plan: [])
 }
 
 test "a screen of 80 by 24 has all three warnings whole" {
@@ -1247,13 +1240,13 @@ test "whatever is loaded and pressed, the page counts the rows that repeat an ea
 
   screen = export.screen()
   expect screen.contains("repeated") == not days.is_empty()
-  earliest = time.Date.from_day_number(days.min() else return)
+  earliest = date_text(days.min() else return)
   expect screen.contains("\n{days.size.with_noun("repeated row")}, the earliest on {earliest},")
 }
 
 test "the heading doesn't count credit that expired before the year, but its row does" {
   early = "Early,2,900,2026-11-01,2026-11-10,web"
-  bill = bill_of([gift, early], [two_months("Site,web,10").join("\n")])
+  bill = bill_of([gift, early], two_months)
   screen = screen_from("2026-12-01", "g", bill)
   expect screen.contains("Credit expired unused: 0.00 ")
   expect row(screen, "2. Early").starts_with("2. Early 0.00 ~0.00 800.00 ")
@@ -1275,7 +1268,7 @@ test "the heading counts credit that expired on its first or last day, and none 
 
 test "a first day before the oldest charge still decides which expired credit is counted" {
   (from, expired) = each(("2026-06-30", "500.00"), ("2026-07-01", "0.00"))
-  expect screen_from(from, "", december_bill(expired_gift))
+  expect screen_from(from, "", bill_of([expired_gift], december))
     .contains("Credit expired unused: {expired} ")
 }
 
@@ -1303,21 +1296,25 @@ test "a finished year of the samples has its own total, but the same date and un
 }
 
 test "a preview moves the dates of a year that has ended, and none of its amounts" {
-  app = app_of(autumn_bill(two_months("Blog,web,10")), "2026-11-16", "2026-12-10")
+  app = app_of(
+    bill_of([gift], two_months + daily_charges("Blog,web,10")),
+    "2026-11-16",
+    "2026-12-10",
+  )
   (keys, dates) = each(("", "~2027-01-20"), ("x", "~2027-02-08 ~+19 days"))
   screen = frame_of(app, keys, (100, 24)).text()
   expect row(screen, "Site") == "Site 100.00 150.00 ~0.00 ~0.00 {dates}"
 }
 
 test "a close applies though the bill has later charges, and no row reopens the project" {
-  bill = autumn_bill(plan: ["close,Site,,,2026-06-01,", "daily,Site,web,10.00,2027-04-01,"])
+  bill = usual_bill(plan: ["close,Site,,,2026-06-01,", "daily,Site,web,10.00,2027-04-01,"])
   screen = frame_after("", bill).text()
   expect row(screen, "Site") == "Site 310.00 300.00 ~0.00 ~0.00 none planned"
   expect screen.contains("Still to expire unused: ~690.00")
 }
 
 test "a misspelled service adds to the cost that it was meant to replace" {
-  bill = autumn_bill(plan: ["daily,Site,wbe,12.00,2027-01-01,"])
+  bill = usual_bill(plan: ["daily,Site,wbe,12.00,2027-01-01,"])
   expect row(frame_after("", bill).text(), "Site")
     == "Site 310.00 300.00 ~690.00 ~7,340.00 ~2027-01-01"
   opened = frame_after("\r", bill).text()
@@ -1328,21 +1325,20 @@ test "a misspelled service adds to the cost that it was meant to replace" {
 test "a grant's service may have a comma, even if its only charge is before the first day" {
   bill = bill_of(
     [`Gift,1,1000.00,2026-12-01,2027-11-30,"web;db, eu"`],
-    [two_months("Site,web,10").join("\n"), `2026-11-10,Site,"db, eu",5.00`],
+    two_months + [`2026-11-10,Site,"db, eu",5.00`],
   )
   expect row(screen_from("2026-12-01", "g", bill), "1. Gift").starts_with("1. Gift 310.00 ~")
 }
 
 test "an amount may have an exponent, or a third decimal that's zero" {
-  bill =
-    bill_of(["Gift,1,1e3,2026-12-01,2027-11-30,web"], [two_months("Site,web,1.500").join("\n")])
+  bill = bill_of(["Gift,1,1e3,2026-12-01,2027-11-30,web"], daily_charges("Site,web,1.500"))
   screen = frame_after("", bill).text()
   expect row(screen, "Site") == "Site 46.50 45.00 ~501.00 ~46.50 ~2027-12-01"
   expect screen.contains("Still to expire unused: ~452.50")
 }
 
 test "a screen of 21 rows has a description, and one of 20 has just the rule" {
-  app = app_of(autumn_bill(), none, none)
+  app = app_of(usual_bill(), none, none)
   expect described(frame_of(app, "", (80, 21)).text()).trim_end().lines() == [
     "Site",
     "Actual:    1. Gift 310.00 · Cash 300.00",
@@ -1354,9 +1350,9 @@ test "a screen of 21 rows has a description, and one of 20 has just the rule" {
 }
 
 test "Right opens a row as Enter does, and Page Down and Page Up move by a page" {
-  opened = frame_after("\x1b[C", autumn_bill()).text()
+  opened = frame_after("\x1b[C", usual_bill()).text()
   expect opened.contains("All › Site, by service")
-  expect opened == frame_after("\r", autumn_bill()).text()
+  expect opened == frame_after("\r", usual_bill()).text()
   (keys, chosen) = each(("\x1b[6~", "2026-11-09"), ("\x1b[6~\x1b[5~", "2026-11-01"))
-  expect ui.highlighted_text(frame_after("\x1b[Cc\x1b[H{keys}", autumn_bill())).starts_with(chosen)
+  expect ui.highlighted_text(frame_after("\x1b[Cc\x1b[H{keys}", usual_bill())).starts_with(chosen)
 }
