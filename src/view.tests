@@ -1,43 +1,20 @@
-// A Session runs the view with no terminal.
 import time
 import ./bill { Bill }
 import ./fixtures {
-  bill_of, daily_charges, date_text, day, december, gift, period_of, small_bill, two_months,
+  bill_of, daily_charges, date_text, december, gift, period_of, small_bill, two_months,
   with_used_before,
 }
 import ./input
 import ./ledger { Day }
 import ./rate { DayCount }
 import ./report { Row }
-
-const down = "\x1b[B"
-const back = "\x1b[D"
-
-fn app_of(bill: Bill, from: Str? = none, until: Str? = none, recent_days: DayCount = 30) -> App {
-  period = period_of(bill, from.map(text => day(text)), until.map(text => day(text)))
-  App.new(bill, recent_days, period)
-}
-
-fn screen_after(keys: Str) -> Text { frame_after(keys, small_bill()).text() }
-
-fn frame_after(keys: Str, bill: Bill, until: Str? = none) -> tui.Frame {
-  frame_of(app_of(bill, until: until), keys)
-}
-
-fn frame_of(take app: App, keys: Str, size: (Size, Size) = (80, 24)) -> tui.Frame {
-  var session = ui.Session.new(size)
-  session.send_keys(keys)
-  session.render((edit provider) => with ui.View = edit provider { show(edit app) })
-}
-
-// Returns the first line that starts with these words, with one space between its cells.
-fn row(screen: Str, start: Str) -> Text {
-  lines = screen.lines().map(text => text.words().list().join(" "))
-  lines.first_where(text => text.starts_with(start)) else panic("no {start} in\n{screen}")
+import ./screens/helpers {
+  app_of, back, described, down, end, every_page, frame_of, home, keys_for, page_down, page_up,
+  press, right, row, screen_of, steps, unwrapped, up,
 }
 
 test "the first screen has each project's credit and cash, and when it will cost cash" {
-  screen = screen_after("")
+  screen = screen_of(small_bill())
   expect screen.contains("Actual to 2027-01-03")
   expect screen.contains("~ marks what's projected to 2028-01-03, from the last 3 days of use")
   expect row(screen, "Blog") == "Blog 6.00 0.00 ~20.00 ~710.00 ~2027-01-14"
@@ -46,9 +23,11 @@ test "the first screen has each project's credit and cash, and when it will cost
 }
 
 test "the bill can be grouped by service or by grant" {
-  expect row(screen_after("s"), "hosting") == "hosting 9.00 0.00 ~29.00 ~1,066.00 ~2027-01-13"
-  expect row(screen_after("s"), "domain") == "domain 0.00 0.30 ~0.00 ~36.50 since 2027-01-01"
-  screen = screen_after("g")
+  expect row(screen_of(small_bill(), "s"), "hosting")
+    == "hosting 9.00 0.00 ~29.00 ~1,066.00 ~2027-01-13"
+  expect row(screen_of(small_bill(), "s"), "domain")
+    == "domain 0.00 0.30 ~0.00 ~36.50 since 2027-01-01"
+  screen = screen_of(small_bill(), "g")
   expect row(screen, "1. Seed") == "1. Seed 4.00 ~0.00 0.00 2027-12-31 ~2027-01-13"
   expect row(screen, "2. Main") == "2. Main 5.00 ~29.00 ~0.00 2027-01-31 ~2027-01-13"
   expect row(screen, "3. Spare") == "3. Spare 0.00 ~0.00 ~50.00 2027-01-20 no recent use"
@@ -57,61 +36,64 @@ test "the bill can be grouped by service or by grant" {
 }
 
 test "Enter descends from a project to a service to its grants" {
-  screen = screen_after("{down}\r{down}\r")
+  screen = screen_of(small_bill(), "{down}\r{down}\r")
   expect screen.contains("All › Shop › hosting, by grant")
   expect row(screen, "1. Seed") == "1. Seed 1.00 ~0.00 0.00 2027-12-31 ~2027-01-13"
 }
 
 test "a grant opens to show what it paid for each project" {
-  screen = screen_after("g\r")
+  screen = screen_of(small_bill(), "g\r")
   expect screen.contains("All › 1. Seed, by project")
   expect row(screen, "Blog") == "Blog 3.00 ~0.00 ~2027-01-14"
 }
 
 test "going back returns to the row that was opened, and stops at the top" {
   key = each(back, "\x7f", "\x1b", "{back}{back}")
-  expect ui.highlighted_text(frame_after("{down}\r{key}", small_bill())).starts_with("Shop")
+  expect ui.highlighted_text(frame_of(app_of(small_bill()), "{down}\r{key}")).starts_with("Shop")
 }
 
-test "one project can't be grouped by project" { expect screen_after("\rp") == screen_after("\r") }
+test "one project can't be grouped by project" {
+  expect screen_of(small_bill(), "\rp") == screen_of(small_bill(), "\r")
+}
 
 test "a page with no rows has nothing to open" {
-  expect screen_after("g{down}{down}\r\r").contains("All › 3. Spare, by project")
+  expect screen_of(small_bill(), "g{down}{down}\r\r").contains("All › 3. Spare, by project")
 }
 
 test "every page says how much credit goes unused" {
-  expect row(screen_after(each("", "\r")), "Credit expired")
+  expect row(screen_of(small_bill(), each("", "\r")), "Credit expired")
     == "Credit expired unused: 0.00 Still to expire unused: ~50.00"
 }
 
 test "the selected row says which grants cover it" {
-  screen = screen_after(down)
+  screen = screen_of(small_bill(), down)
   expect row(screen, "Actual:") == "Actual: 1. Seed 1.00 · 2. Main 2.00 · Cash 0.30"
   expect row(screen, "Projected:") == "Projected: 2. Main ~9.00 · Cash ~392.50"
   expect screen.contains("Part has cost cash since 2027-01-01. More of it will from ~2027-01-13.")
 }
 
 test "the selected grant says what its terms are, and what becomes of it" {
-  expect screen_after("g").contains("Seed gave 4.00 for 2027-01-01 to 2027-12-31.")
-  expect screen_after("g").contains("It was used up on 2027-01-02.")
-  expect screen_after("g{down}").contains("29.00 is left, and will be used up on ~2027-01-13.")
-  spare = screen_after("g{down}{down}")
+  expect screen_of(small_bill(), "g").contains("Seed gave 4.00 for 2027-01-01 to 2027-12-31.")
+  expect screen_of(small_bill(), "g").contains("It was used up on 2027-01-02.")
+  expect screen_of(small_bill(), "g{down}")
+    .contains("29.00 is left, and will be used up on ~2027-01-13.")
+  spare = screen_of(small_bill(), "g{down}{down}")
   expect spare.contains("50.00 is left, of which ~50.00 will expire unused.")
   expect spare.contains("It may pay for video (no charges).")
 }
 
 test "a grant that began before the bill comes with a warning" {
   bill = bill_of(["Old,1,5,2026-12-01,2027-01-01,web"], ["2027-01-01,Blog,web,1"])
-  screen = frame_after("g", bill).text()
+  screen = screen_of(bill, "g")
   expect screen.contains("4.00 of it went unused.")
   expect screen.contains(
     "Fill in used_before. It began before the bill, so earlier use isn't counted."
   )
-  expect not screen_after("g").contains("It began before")
+  expect not screen_of(small_bill(), "g").contains("It began before")
 }
 
 test "a project's charges are listed with their payers, and have two totals" {
-  screen = screen_after("\rc")
+  screen = screen_of(small_bill(), "\rc")
   expect screen.contains("All › Blog, each charge")
   expect row(screen, "2027-01-02") == "2027-01-02 1 hosting 2.00 2.00 0.00 1. Seed + 2. Main"
   expect row(screen, "~2027-01-04") == "~2027-01-04 9 hosting ~18.00 ~18.00 ~0.00 2. Main"
@@ -124,22 +106,22 @@ test "projected charges are listed by date, even if one costs only a cent a mont
     ["Gift,1,100,2027-01-01,2027-03-31,web"],
     ["2027-01-01,Art,web,0.01", "2027-01-30,Blog,web,30"],
   )
-  lines = frame_after("c", bill).text().lines().filter(text => text.starts_with("~2027"))
+  lines = screen_of(bill, "c").lines().filter(text => text.starts_with("~2027"))
   expect lines.map(text => text.first_bytes(11))
     == ["~2027-01-31", "~2027-03-01", "~2027-04-01", "~2027-04-30"]
 }
 
 test "the list opens at the latest actual charge, and says how the selected one divides" {
-  expect screen_after("\rc").contains("Blog › hosting: actual charge for 2027-01-03")
-  expect screen_after("\rc\x1b[A").contains("2.00 = 1. Seed 1.00 + 2. Main 1.00")
-  screen = screen_after("\rc{down}")
+  expect screen_of(small_bill(), "\rc").contains("Blog › hosting: actual charge for 2027-01-03")
+  expect screen_of(small_bill(), "\rc{up}").contains("2.00 = 1. Seed 1.00 + 2. Main 1.00")
+  screen = screen_of(small_bill(), "\rc{down}")
   expect screen.contains("Blog › hosting: projected charge for ~2027-01-04 to ~2027-01-12")
   expect screen.contains("~18.00 = 2. Main ~18.00")
   expect screen.contains("Costs cash: ~2027-01-14")
 }
 
 test "descending ends at the charges that one grant paid, with its share of each" {
-  screen = screen_after("\r\r\r\r")
+  screen = screen_of(small_bill(), "\r\r\r\r")
   expect screen.contains("All › Blog › hosting › 1. Seed, each charge")
   expect row(screen, "2027-01-02") == "2027-01-02 1 2.00 1.00 1. Seed + 2. Main ~2027-01-14"
   expect row(screen, "Actual 3") == "Actual 3.00"
@@ -147,12 +129,12 @@ test "descending ends at the charges that one grant paid, with its share of each
 }
 
 test "going back from the charges returns to the rows" {
-  expect screen_after("{down}c{back}") == screen_after(down)
-  expect screen_after("\rcg{back}") == screen_after("")
+  expect screen_of(small_bill(), "{down}c{back}") == screen_of(small_bill(), down)
+  expect screen_of(small_bill(), "\rcg{back}") == screen_of(small_bill())
 }
 
 test "excluding a project shows how the date moves for the others" {
-  screen = screen_after("{down}x")
+  screen = screen_of(small_bill(), "{down}x")
   expect screen.contains("Preview (u ends it) without Shop")
   expect row(screen, "Blog") == "Blog 6.00 0.00 ~29.00 ~701.00 ~2027-01-18 ~+4 days"
   expect row(screen, "Shop") == "Shop 3.00 0.30 ~0.00 ~0.00 excluded"
@@ -161,35 +143,36 @@ test "excluding a project shows how the date moves for the others" {
 }
 
 test "the date can't move past the grant's expiry, and the rest of the credit goes unused" {
-  screen = screen_after("x")
+  screen = screen_of(small_bill(), "x")
   expect row(screen, "Shop").ends_with("~2027-02-01, some now ~+19 days")
   expect screen.contains("Still to expire unused: ~51.00, was ~50.00")
 }
 
 test "the preview holds on every page" {
-  expect row(screen_after("{down}xs"), "domain") == "domain 0.00 0.30 ~0.00 ~0.00 excluded"
-  expect row(screen_after("xs"), "domain").ends_with("since 2027-01-01 same")
-  charges = screen_after("\rcx")
+  expect row(screen_of(small_bill(), "{down}xs"), "domain")
+    == "domain 0.00 0.30 ~0.00 ~0.00 excluded"
+  expect row(screen_of(small_bill(), "xs"), "domain").ends_with("since 2027-01-01 same")
+  charges = screen_of(small_bill(), "\rcx")
   expect row(charges, "~Projected") == "~Projected ~0.00 ~0.00 ~0.00"
   expect charges.contains("Costs cash: excluded")
 }
 
 test "a project is put back by x, and all of them by u" {
-  expect screen_after("x{down}x").contains("without Blog, Shop")
-  expect screen_after("xx") == screen_after("")
-  expect screen_after("x{down}xu") == screen_after(down)
+  expect screen_of(small_bill(), "x{down}x").contains("without Blog, Shop")
+  expect screen_of(small_bill(), "xx") == screen_of(small_bill())
+  expect screen_of(small_bill(), "x{down}xu") == screen_of(small_bill(), down)
 }
 
 test "x does nothing where no project is selected" {
-  expect screen_after("sx") == screen_after("s")
+  expect screen_of(small_bill(), "sx") == screen_of(small_bill(), "s")
 }
 
 test "a preview can give credit to a project that's costing cash, or end its cash for good" {
   charges: List<Text> = ["2027-01-01,Blog,web,1", "2027-01-01,Shop,web,1"]
   brief = bill_of(["Gift,1,1,2027-01-02,2027-01-31,web"], charges)
-  expect row(frame_after("x", brief).text(), "Shop").ends_with("~2027-01-03 ~later")
+  expect row(screen_of(brief, "x"), "Shop").ends_with("~2027-01-03 ~later")
   lasting = bill_of(["Gift,1,3000000,2027-01-01,9999-12-31,web"], charges)
-  expect row(frame_after("x", lasting).text(), "Shop").ends_with("~never ~gone")
+  expect row(screen_of(lasting, "x"), "Shop").ends_with("~never ~gone")
 }
 
 test "a preview that puts off a row's cash doesn't say that its date has come closer" {
@@ -197,14 +180,14 @@ test "a preview that puts off a row's cash doesn't say that its date has come cl
     ["Gift,1,1,2027-01-02,2027-01-31,web", "Post,2,99,2027-01-01,2027-01-31,mail"],
     ["2027-01-01,Blog,web,1", "2027-01-01,Shop,web,1", "2027-01-01,Shop,mail,1"],
   )
-  expect row(frame_after("", bill).text(), "Shop").ends_with("~2027-02-01, some now")
-  expect row(frame_after("x", bill).text(), "Shop").ends_with("~2027-01-03 ~later")
+  expect row(screen_of(bill), "Shop").ends_with("~2027-02-01, some now")
+  expect row(screen_of(bill, "x"), "Shop").ends_with("~2027-01-03 ~later")
 }
 
 test "a preview doesn't change the day since which a row has cost cash" {
   bill = bill_of([], ["2027-01-01,Blog,dns,1", "2027-01-09,Blog,dns,1", "2027-01-09,Shop,dns,1"])
-  expect row(frame_after("s", bill).text(), "dns").ends_with("since 2027-01-01")
-  expect row(frame_after("xs", bill).text(), "dns").ends_with("since 2027-01-01 same")
+  expect row(screen_of(bill, "s"), "dns").ends_with("since 2027-01-01")
+  expect row(screen_of(bill, "xs"), "dns").ends_with("since 2027-01-01 same")
 }
 
 test "a preview that ends all of a row's cash doesn't say that its date is the same" {
@@ -212,8 +195,8 @@ test "a preview that ends all of a row's cash doesn't say that its date is the s
     ["Gift,1,3000000,2027-01-01,9999-12-31,web"],
     ["2027-01-01,Blog,dns,1", "2027-01-01,Shop,web,1"],
   )
-  expect row(frame_after("", bill).text(), "Total").ends_with("since 2027-01-01")
-  expect row(frame_after("x", bill).text(), "Total").ends_with("~never ~gone")
+  expect row(screen_of(bill), "Total").ends_with("since 2027-01-01")
+  expect row(screen_of(bill, "x"), "Total").ends_with("~never ~gone")
 }
 
 test "the heading of a preview has all of its amounts, though they're too long for one line" {
@@ -221,18 +204,14 @@ test "the heading of a preview has all of its amounts, though they're too long f
     ["Old,1,2000,2027-01-01,2027-01-01,web", "Gift,2,25000,2027-01-01,2027-12-31,web"],
     ["2027-01-01,Blog,web,10", "2027-01-01,Shop,web,10"],
   )
-  expect frame_after("x", bill)
-    .text()
-    .words()
-    .list()
-    .join(" ")
+  expect unwrapped(screen_of(bill, "x"))
     .contains("Credit expired unused: 1,980.00 Still to expire unused: ~21,360.00, was ~17,720.00")
 }
 
 const lasting_gift = "Gift,1,1000,2026-12-01,9999-12-31,web"
 
 test "projected amounts cover a year, however long a grant lasts" {
-  screen = frame_after("", bill_of([lasting_gift], december)).text()
+  screen = screen_of(bill_of([lasting_gift], december))
   expect screen.contains("projected to 2027-12-31")
   expect row(screen, "Site") == "Site 310.00 0.00 ~690.00 ~2,960.00 ~2027-03-11"
   expect row(screen, "Projected:") == "Projected: 1. Gift ~690.00 · Cash ~2,960.00"
@@ -240,13 +219,13 @@ test "projected amounts cover a year, however long a grant lasts" {
 
 test "a period includes its last day, and a cash date may be beyond it" {
   (until, amounts) = each(("2027-01-31", "~310.00 ~0.00"), ("2027-03-11", "~690.00 ~10.00"))
-  screen = frame_after("", bill_of([lasting_gift], december), until).text()
+  screen = screen_of(bill_of([lasting_gift], december), until: until)
   expect screen.contains("projected to {until}")
   expect row(screen, "Site") == "Site 310.00 0.00 {amounts} ~2027-03-11"
 }
 
 test "a stretch of projected charges stops at the period's end" {
-  screen = frame_after("c\x1b[F", bill_of([lasting_gift], december), "2027-01-31").text()
+  screen = screen_of(bill_of([lasting_gift], december), "c{end}", until: "2027-01-31")
   expect screen.lines().count(text => text.starts_with("~2027")) == 1
   expect row(screen, "~2027").starts_with("~2027-01-01 31 Site web ~310.00")
   expect row(screen, "~Projected") == "~Projected ~310.00 ~310.00 ~0.00"
@@ -257,29 +236,23 @@ test "a stretch of projected charges stops at the period's end" {
 test "what expires unused is the same, whether the period ends before the grant or after" {
   (until, amounts) =
     each<(Str?, Str)>((none, "~3,650.00 ~0.00"), ("2029-12-31", "~7,310.00 ~3,650.00"))
-  screen =
-    frame_after("", bill_of(["Gift,1,10000,2026-12-01,2028-12-31,web"], december), until).text()
+  screen = screen_of(bill_of(["Gift,1,10000,2026-12-01,2028-12-31,web"], december), until: until)
   expect row(screen, "Site") == "Site 310.00 0.00 {amounts} ~2029-01-01"
   expect screen.contains("Still to expire unused: ~2,380.00")
 }
 
 test "a grant may be used up beyond the period" {
-  screen = frame_after("g", bill_of([lasting_gift], december), "2027-01-31").text()
+  screen = screen_of(bill_of([lasting_gift], december), "g", until: "2027-01-31")
   expect row(screen, "1. Gift") == "1. Gift 310.00 ~310.00 ~0.00 9999-12-31 ~2027-03-11"
   expect screen.contains("690.00 is left, and will be used up on ~2027-03-10.")
 }
 
 test "a preview's amounts cover the period, and its date can move beyond it" {
   bill = bill_of([gift], daily_charges("Blog,web,10", "2026-12-01") + december)
-  expect row(frame_after(each("", "xu"), bill, "2027-01-31").text(), "Site")
+  expect row(screen_of(bill, each("", "xu"), until: "2027-01-31"), "Site")
     == "Site 310.00 0.00 ~190.00 ~120.00 ~2027-01-20"
-  expect row(frame_after("x", bill, "2027-01-31").text(), "Site")
+  expect row(screen_of(bill, "x", until: "2027-01-31"), "Site")
     == "Site 310.00 0.00 ~310.00 ~0.00 ~2027-02-08 ~+19 days"
-}
-
-// Each row of grants ends with its `used_before`.
-fn screen_with_earlier_use(keys: Str, grants: [Text]) -> Text {
-  frame_after(keys, bill_of(grants, december, with_used_before)).text()
 }
 
 const june_gift = "Gift,1,1000,2026-06-01,2027-05-31,web"
@@ -293,39 +266,40 @@ test "only the rest of a grant pays charges, and its earlier use is in no row" {
     ("800.00", "200.00 110.00 ~0.00 ~3,650.00 since 2026-12-21", "200.00"),
   )
   grant = "{june_gift},{used}"
-  expect row(screen_with_earlier_use("", [grant]), "Site") == "Site {site}"
-  expect row(screen_with_earlier_use("g", [grant]), "1. Gift").starts_with("1. Gift {paid} ~")
+  expect row(screen_of(bill_of([grant], december, with_used_before)), "Site") == "Site {site}"
+  expect row(screen_of(bill_of([grant], december, with_used_before), "g"), "1. Gift")
+    .starts_with("1. Gift {paid} ~")
 }
 
 test "only the rest of a grant expires unused" {
   (used, unused) = each(("450.00", "50.00"), ("500.00", "0.00"))
-  screen = screen_with_earlier_use("g", ["{expired_gift},{used}"])
+  screen = screen_of(bill_of(["{expired_gift},{used}"], december, with_used_before), "g")
   expect screen.contains("Credit expired unused: {unused} ")
   expect row(screen, "1. Gift").starts_with("1. Gift 0.00 ~0.00 {unused} ")
 }
 
 test "a grant's description gives its earlier use beside the whole gift" {
-  part = screen_with_earlier_use("g", ["{expired_gift},450"])
+  part = screen_of(bill_of(["{expired_gift},450"], december, with_used_before), "g")
   expect part.contains(
     "Gift gave 500.00 (450.00 used before the bill) for 2026-01-01 to 2026-06-30."
   )
   expect part.contains("50.00 of it went unused.") and not part.contains("used up")
-  whole = screen_with_earlier_use("g", ["{expired_gift},500"])
+  whole = screen_of(bill_of(["{expired_gift},500"], december, with_used_before), "g")
   expect whole.contains("It was used up before the bill.") and not whole.contains("went unused")
 }
 
 test "every page warns of a grant whose earlier use isn't known" {
-  keys = each("", "s", "g", "c", "x", "\r", "\r\r\r\r")
-  without_column = frame_after(keys, bill_of([june_gift], december)).text()
+  keys = each(every_page)
+  without_column = screen_of(bill_of([june_gift], december), keys)
   expect without_column.contains(
     "Credit may be overstated for 1 grant whose use before the bill isn't known."
   )
-  expect screen_with_earlier_use(keys, ["{june_gift},"]) == without_column
+  expect screen_of(bill_of(["{june_gift},"], december, with_used_before), keys) == without_column
 }
 
 test "any amount ends both warnings, and a grant that starts with the bill needs none" {
   grant = each("{june_gift},0.00", "{june_gift},600", "{lasting_gift},")
-  screen = screen_with_earlier_use(each("", "s", "g", "c"), [grant])
+  screen = screen_of(bill_of([grant], december, with_used_before), each(every_page))
   expect not screen.contains("overstated") and not screen.contains("used_before")
 }
 
@@ -337,16 +311,9 @@ test "the warning counts just the grants that need an amount, and their descript
     "First day,4,5,2026-12-01,2027-12-31,web,",
   ]
   at = each(0..4)
-  screen = screen_with_earlier_use("g{down.repeat(at)}", grants)
+  screen = screen_of(bill_of(grants, december, with_used_before), "g{down.repeat(at)}")
   expect screen.contains("Credit may be overstated for 2 grants ")
   expect screen.contains("used_before") == (at is 0 | 2)
-}
-
-// The lines between the table and the keys.
-fn described(screen: Str) -> Text {
-  lines = screen.lines()
-  rule = lines.find_last_where(text => text.starts_with("──")) else panic("it has no rule")
-  lines[rule + 1..lines.size - 1].join("\n")
 }
 
 test "the description tells apart two projects that look alike in the table" {
@@ -356,22 +323,24 @@ test "the description tells apart two projects that look alike in the table" {
     [lasting_gift],
     [east, west].flat_map(name => daily_charges("{name},web,10", "2026-12-01")),
   )
-  expect described(frame_after("", bill).text()).starts_with("{east}\nActual:")
-  expect described(frame_after(down, bill).text()).starts_with("{west}\nActual:")
+  expect described(screen_of(bill)).starts_with("{east}\nActual:")
+  expect described(screen_of(bill, down)).starts_with("{west}\nActual:")
 }
 
 test "a row within a grant is named, and so is the row for cash" {
-  expect described(screen_after("g\r{down}")).starts_with("Shop\nSeed gave 4.00")
-  expect described(screen_after("g\rs")).starts_with("hosting\nSeed gave 4.00")
-  expect described(screen_after("g\x1b[F")).starts_with("Cash\nActual:")
+  expect described(screen_of(small_bill(), "g\r{down}")).starts_with("Shop\nSeed gave 4.00")
+  expect described(screen_of(small_bill(), "g\rs")).starts_with("hosting\nSeed gave 4.00")
+  expect described(screen_of(small_bill(), "g{end}")).starts_with("Cash\nActual:")
 }
 
 test "a long name leaves room for the rest of a grant's description" {
   name = "n".repeat(60)
   (used, words) = each(("", "Fill in used_before"), ("600", "(600.00 used before the bill)"))
-  screen =
-    screen_with_earlier_use(each("g", "g\r"), ["{name},1,1000,2026-06-01,2027-05-31,web,{used}"])
-  text = described(screen).words().list().join(" ")
+  screen = screen_of(
+    bill_of(["{name},1,1000,2026-06-01,2027-05-31,web,{used}"], december, with_used_before),
+    each("g", "g\r"),
+  )
+  text = unwrapped(described(screen))
   expect text.contains("{name} gave 1,000.00") and text.contains(words)
   expect text.contains("is left, and will be used up on") and text.contains("It may pay for web.")
 }
@@ -406,8 +375,7 @@ test "whatever is pressed, the description has the chosen row's name of 60 colum
   )
   var app = app_of(bill), session = ui.Session.new((80, 24))
   for choice in choices {
-    session.send_keys(steps[choice % steps.size])
-    frame = session.render((edit provider) => with ui.View = edit provider { show(edit app) })
+    frame = press(edit app, edit session, keys_for([choice]))
     scope = app.selected_row()?.scope else continue
     name = match (app.place.listing, scope.project, scope.service, scope.grant()) {
       (:by(:project), some(at), _, _) => "P{drawn}{at + 1}"
@@ -426,7 +394,7 @@ test "a misspelled service isn't cut off a long list" {
     ["Gift,1,1000,{each("2026-06-01", "2026-12-01")},2027-11-30,{names.join(";")};stroage"],
     names.map(name => "2026-12-01,Site,{name},10"),
   )
-  expect frame_after("g", bill).text().contains("It may pay for stroage (no charges), service-01, ")
+  expect screen_of(bill, "g").contains("It may pay for stroage (no charges), service-01, ")
 }
 
 test "a grant's services otherwise stay in the order of its file" {
@@ -434,20 +402,18 @@ test "a grant's services otherwise stay in the order of its file" {
     ["Gift,1,9,2027-01-01,2027-11-30,web;zip;dns;art"],
     ["2027-01-01,Site,dns,1", "2027-01-01,Site,web,1"],
   )
-  expect frame_after("g", bill).text().contains("zip (no charges), art (no charges), web, dns.")
+  expect screen_of(bill, "g").contains("zip (no charges), art (no charges), web, dns.")
 }
 
 test "the help says what goes beyond the period, and all of it fits on the screen" {
-  screen = screen_after("?")
+  screen = screen_of(small_bill(), "?")
   expect screen.contains("may be beyond it") and help.lines().all(text => screen.contains(text))
 }
 
 test "? shows the help, which takes the keys until it's closed" {
-  expect screen_after("?").contains("put every project back")
-  expect screen_after(each("?x?", "?g\x1b")) == screen_after("")
+  expect screen_of(small_bill(), "?").contains("put every project back")
+  expect screen_of(small_bill(), each("?x?", "?g\x1b")) == screen_of(small_bill())
 }
-
-const steps = [down, "\x1b[A", "\x1b[F", "\x1b[H", "\r", back, "p", "s", "g", "c", "x", "u", "w"]
 
 // Its actual amounts are all whole, and the dates in its files all end in 1 or 7. So a figure that
 // isn't like that can only be projected.
@@ -475,8 +441,7 @@ test "whatever is pressed, on a screen of any size, a projected figure is marked
 ) {
   var app = app_of(round_bill()), session = ui.Session.new((width, height % 40))
   for choice in choices {
-    session.send_keys(steps[choice % steps.size])
-    frame = session.render((edit provider) => with ui.View = edit provider { show(edit app) })
+    frame = press(edit app, edit session, keys_for([choice]))
     for word in frame.text().words() {
       figure = word.trim_chars(ascii_set(".,"))
       if figure.to_float() is not none and figure.contains(".") { expect figure.ends_with(".00") }
@@ -507,12 +472,7 @@ fn uneven_bill() -> Bill {
 }
 
 // The screen is tall enough that no list scrolls.
-fn lines_after(edit app: App, choices: [u8], keys: [Str], width: Size) -> List<Text> {
-  var session = ui.Session.new((width, 80))
-  for choice in choices { session.send_keys(keys[choice % keys.size]) }
-  frame = session.render((edit provider) => with ui.View = edit provider { show(edit app) })
-  frame.text().lines().map(text => "{text}")
-}
+const tall = 80
 
 fn written(basis: Basis, cents: Int) -> Text {
   mark = if basis is :projected { "~" } else { "" }
@@ -550,18 +510,18 @@ fn charge_figures(entry: Entry, app: App) -> List<Figure> {
 }
 
 // The table's heading is below the line that says where the treasurer is.
-fn heading_line(lines: [Text]) -> Size {
+fn heading_line(lines: [Str]) -> Size {
   (lines.find_where(text => text.starts_with("All")) else panic("it doesn't say where")) + 1
 }
 
 // Amounts end where their headings do. Returns how many of them have a column on this screen.
-fn expect_under_headings(amounts: [Figure], text: Str, lines: [Text]) -> Size {
+fn expect_under_headings(amounts: [Figure], text: Str, lines: [Str]) -> Size {
   amounts.count(figure => {
-    for end in 1..=text.size {
-      top = lines[heading_line(lines)].pad_end(end).first_bytes(end)
-      bottom = lines[heading_line(lines) + 1].pad_end(end).first_bytes(end)
+    for edge in 1..=text.size {
+      top = lines[heading_line(lines)].pad_end(edge).first_bytes(edge)
+      bottom = lines[heading_line(lines) + 1].pad_end(edge).first_bytes(edge)
       if top.ends_with(" {figure.heading.0}") and bottom.ends_with(" {figure.heading.1}") {
-        expect text.first_bytes(end).ends_with(" {figure.text}")
+        expect text.first_bytes(edge).ends_with(" {figure.text}")
         return true
       }
     }
@@ -572,12 +532,13 @@ fn expect_under_headings(amounts: [Figure], text: Str, lines: [Text]) -> Size {
 
 test "a name isn't shortened because another has a tab" {
   bill = bill_of([], ["2027-01-01,A\tB,dns,1", "2027-01-01,Archives,dns,1"])
-  expect row(frame_after("c", bill).text(), "2027-01-01 1 Arch").contains("Archives")
+  expect row(screen_of(bill, "c"), "2027-01-01 1 Arch").contains("Archives")
 }
 
 test "a tab in a name doesn't move a charge's amounts from under their headings" {
   var app = app_of(bill_of([], ["2027-01-01,Web\tshop,dns,1.23"]))
-  lines = lines_after(edit app, [0], ["c"], 80)
+  var session = ui.Session.new((80, tall))
+  lines = press(edit app, edit session, "c").text().lines()
   amounts = charge_figures(app.page.entries[0], app)
   expect expect_under_headings(amounts, lines[heading_line(lines) + 2], lines) == 3
 }
@@ -588,8 +549,8 @@ test "whatever is pressed, each amount is in its own row and under its own headi
   choices: [u8; 8],
   width: Width,
 ) {
-  var app = app_of(uneven_bill())
-  lines = lines_after(edit app, choices, steps, width)
+  var app = app_of(uneven_bill()), session = ui.Session.new((width, tall))
+  lines = press(edit app, edit session, keys_for(choices)).text().lines()
   table = lines[heading_line(lines) + 2..]
   rows = app.page.rows.map(shown => row_figures(shown))
     + app.page.entries.map(entry => charge_figures(entry, app))
@@ -607,9 +568,10 @@ test "whatever is pressed, each amount is in its own row and under its own headi
 }
 
 fn unmarked_amounts(choices: [u8], recent_days: DayCount) -> List<Text> {
-  var app = app_of(uneven_bill(), recent_days: recent_days)
-  lines_after(edit app, choices, steps.filter(key => key != "\x1b[F"), 160)
-    .flat_map(text => text.words().map(word => word.trim_chars(ascii_set(".,")).replace(",", "")))
+  keys = keys_for(choices, steps.filter(key => key != end))
+  screen_of(uneven_bill(), keys, recent_days: recent_days, size: (160, tall))
+    .words()
+    .map(word => word.trim_chars(ascii_set(".,")).replace(",", ""))
     .filter(word => word.contains(".") and word.to_float() is not none)
 }
 
@@ -660,8 +622,7 @@ test "whatever is pressed, no number is cut short anywhere on the screen" (
   var app = app_of(wordy_bill(each(false, true)), from, until)
   var session = ui.Session.new((width, height))
   for choice in choices {
-    session.send_keys(steps[choice % steps.size])
-    frame = session.render((edit provider) => with ui.View = edit provider { show(edit app) })
+    frame = press(edit app, edit session, keys_for([choice]))
     for word in frame.text().words().filter(word => word.ends_with("…")) {
       // One digit may be the number in a grant's name, and names may be shortened.
       expect not word.starts_with("~") and word.bytes.count(byte => byte.is_digit()) <= 1
@@ -689,8 +650,7 @@ test "whatever is pressed, on a screen of any size, the warnings leave room for 
   var app = app_of(wordy_bill(has_plan), from: from, recent_days: recent_days)
   var session = ui.Session.new(each((40, 16), (40, 21), (width, height)))
   for choice in choices {
-    session.send_keys(steps[choice % steps.size])
-    frame = session.render((edit provider) => with ui.View = edit provider { show(edit app) })
+    frame = press(edit app, edit session, keys_for([choice]))
     is_counted = frame.text().contains("\n{count}: Credit may be overstated ")
     expect unwrapped(frame.text()).contains(whole)
       or (is_counted and frame.text().lines().size < 28)
@@ -702,38 +662,33 @@ test "whatever is pressed, on a screen of any size, the warnings leave room for 
   }
 }
 
-fn planned_screen(keys: Str, plan: [Text], until: Str? = none) -> Text {
-  frame_after(keys, bill_of([gift], december, plan: plan), until).text()
-}
+fn planned_bill(plan: [Text]) -> Bill { bill_of([gift], december, plan: plan) }
 
 test "a daily amount replaces a new project's average, until w sets the plan aside" {
   charges =
     daily_charges("Site,web,1.00", "2026-12-01") + daily_charges("New,web,30.00", "2026-12-27")
   bill = bill_of([gift], charges, plan: ["daily,New,web,30.00,2027-01-01,"])
-  planned = frame_after("", bill).text()
+  planned = screen_of(bill)
   expect row(planned, "New") == "New 150.00 0.00 ~793.00 ~10,157.00 ~2027-01-27"
   expect row(planned, "Site") == "Site 31.00 0.00 ~26.00 ~339.00 ~2027-01-27"
-  for frame in [
-    frame_after("w", bill),
-    frame_after("", bill_of([gift], charges)),
-    frame_after("", bill_of([gift], charges, plan: [])),
+  for screen in [
+    screen_of(bill, "w"),
+    screen_of(bill_of([gift], charges)),
+    screen_of(bill_of([gift], charges, plan: [])),
   ] {
-    expect row(frame.text(), "New") == "New 150.00 0.00 ~683.00 ~1,142.00 ~2027-05-17"
+    expect row(screen, "New") == "New 150.00 0.00 ~683.00 ~1,142.00 ~2027-05-17"
   }
 
-  expect frame_after("ww", bill).text() == planned
+  expect screen_of(bill, "ww") == planned
 }
 
 test "a yearly fee stays in the average too, until a daily row replaces that" {
   charges = daily_charges("Site,web,1.00", "2026-12-01") + ["2026-12-15,Site,web,300.00"]
   yearly = "yearly,Site,web,300.00,2026-12-15,2030-12-31"
-  both = frame_after("", bill_of([gift], charges, plan: [
-    yearly,
-    "daily,Site,web,1.00,2026-12-01,",
-  ])).text()
+  both = screen_of(bill_of([gift], charges, plan: [yearly, "daily,Site,web,1.00,2026-12-01,"]))
   expect row(both, "Site") == "Site 331.00 0.00 ~334.00 ~331.00 ~2027-12-01"
   expect both.contains("Still to expire unused: ~335.00")
-  expect row(frame_after("", bill_of([gift], charges, plan: [yearly])).text(), "Site")
+  expect row(screen_of(bill_of([gift], charges, plan: [yearly])), "Site")
     == "Site 331.00 0.00 ~669.00 ~3,646.00 ~2027-03-02"
 }
 
@@ -741,23 +696,24 @@ test "on other days, the average charges the cents that it would with no plan" {
   charges: List<Text> = ["2026-12-29,Site,web,1.00", "2026-12-31,Site,web,0.00"]
   bill = bill_of([gift], charges, plan: ["daily,Site,web,5.00,2027-01-02,2027-01-02"])
   (until, credit) = each(("01", "0.33"), ("02", "5.33"), ("03", "5.67"), ("04", "6.00"))
-  expect row(frame_after("", bill, "2027-01-{until}").text(), "Site")
+  expect row(screen_of(bill, until: "2027-01-{until}"), "Site")
     == "Site 1.00 0.00 ~{credit} ~0.00 ~2027-12-01"
 }
 
 const launch = "daily,App,web,20.00,2027-02-01,"
 
 test "a project that only the plan names has a row, and can be excluded" {
-  screen = planned_screen("", [launch])
+  screen = screen_of(planned_bill([launch]))
   expect row(screen, "App") == "App 0.00 0.00 ~260.00 ~6,420.00 ~2027-02-14"
   expect row(screen, "Site") == "Site 310.00 0.00 ~430.00 ~3,220.00 ~2027-02-13"
-  expect row(planned_screen("x", [launch]), "Site")
+  expect row(screen_of(planned_bill([launch]), "x"), "Site")
     == "Site 310.00 0.00 ~690.00 ~2,960.00 ~2027-03-11 ~+26 days"
-  expect row(planned_screen("xuw", [launch]), "App") == "App 0.00 0.00 ~0.00 ~0.00 no recent use"
+  expect row(screen_of(planned_bill([launch]), "xuw"), "App")
+    == "App 0.00 0.00 ~0.00 ~0.00 no recent use"
 }
 
 test "w keeps the page and the preview" {
-  screen = planned_screen("x{down}\rw", [launch])
+  screen = screen_of(planned_bill([launch]), "x{down}\rw")
   expect screen.contains("All › Site, by service") and screen.contains("without App")
   expect row(screen, "web") == "web 310.00 0.00 ~690.00 ~2,960.00 ~2027-03-11 same"
 }
@@ -766,51 +722,56 @@ test "a planned fee gives its row a date beyond the period and every grant" {
   plan: List<Text> = ["yearly,Site,dns,15.00,2028-02-29,2032-02-29"]
   (until, cash) =
     each<(Str?, Str)>((none, "~0.00"), ("2032-02-28", "~60.00"), ("2032-02-29", "~75.00"))
-  expect row(planned_screen("s", plan, until), "dns") == "dns 0.00 0.00 ~0.00 {cash} ~2028-02-29"
-  listed = planned_screen("s\rc", plan, "2032-02-28").lines().map(text => text.first_bytes(11))
+  expect row(screen_of(planned_bill(plan), "s", until: until), "dns")
+    == "dns 0.00 0.00 ~0.00 {cash} ~2028-02-29"
+  listed = screen_of(planned_bill(plan), "s\rc", until: "2032-02-28")
+    .lines()
+    .map(text => text.first_bytes(11))
   expect listed.filter(text => text.starts_with("~20"))
     == ["~2028-02-29", "~2029-02-28", "~2030-02-28", "~2031-02-28"]
 }
 
 test "every page says whether the plan applies, and with no plan w does nothing" {
-  keys = each("", "s", "g", "c", "x", "\r", "\r\r\r\r")
-  expect planned_screen(keys, []).contains("Plan applies")
-  aside = planned_screen("{keys}w", [launch])
+  keys = each(every_page)
+  expect screen_of(planned_bill([]), keys).contains("Plan applies")
+  aside = screen_of(planned_bill([launch]), "{keys}w")
   expect aside.contains("Plan set aside") and not aside.contains("Plan applies")
   expect aside.contains("w plan  ? help  q quit")
-  expect screen_after("{keys}w") == screen_after(keys)
-  expect not screen_after(keys).lower_ascii().contains("plan")
+  expect screen_of(small_bill(), "{keys}w") == screen_of(small_bill(), keys)
+  expect not screen_of(small_bill(), keys).lower_ascii().contains("plan")
 }
 
-fn closed_screen(keys: Str, from: Str) -> Text {
+// Old has no charge after 21 December, and a planned fee after it closes.
+fn closing_bill(from: Str) -> Bill {
   charges = daily_charges("Site,web,1.00", "2026-12-01")
     + daily_charges("Old,web,30.00", "2026-12-01", "2026-12-21")
   plan: List<Text> = ["close,Old,,,{from},", "once,Old,web,99.00,2027-02-01,"]
-  frame_after(keys, bill_of([gift], charges, plan: plan)).text()
+  bill_of([gift], charges, plan: plan)
 }
 
 test "a project that has closed has none planned, whatever other rows say" {
-  screen = closed_screen("", "2026-12-22")
+  screen = screen_of(closing_bill("2026-12-22"))
   expect row(screen, "Old") == "Old 630.00 0.00 ~0.00 ~0.00 none planned"
   expect row(screen, "Site") == "Site 31.00 0.00 ~334.00 ~31.00 ~2027-12-01"
   expect screen.contains("Still to expire unused: ~5.00")
-  expect row(closed_screen("g\r", "2026-12-22"), "Old").ends_with("none planned")
-  expect closed_screen("x", "2026-12-22").contains("without the preview: none planned")
-  charges = closed_screen("\r\rc", "2026-12-22")
+  expect row(screen_of(closing_bill("2026-12-22"), "g\r"), "Old").ends_with("none planned")
+  expect screen_of(closing_bill("2026-12-22"), "x").contains("without the preview: none planned")
+  charges = screen_of(closing_bill("2026-12-22"), "\r\rc")
   expect charges.contains("Costs cash: none planned")
   expect row(charges, "2026-12-21").contains("none planned")
 }
 
 test "a project that closes before it costs cash never does" {
-  screen = closed_screen("", "2027-01-06")
+  screen = screen_of(closing_bill("2027-01-06"))
   expect row(screen, "Old") == "Old 630.00 0.00 ~100.00 ~0.00 ~never"
   expect row(screen, "Site").ends_with("~2027-08-28")
 }
 
 test "a use with nothing to carry forward doesn't say that the plan ended it" {
-  expect row(planned_screen("", ["once,App,web,1,2026-12-31,"]), "App").ends_with("no recent use")
+  expect row(screen_of(planned_bill(["once,App,web,1,2026-12-31,"])), "App")
+    .ends_with("no recent use")
   last = bill_of([], ["9999-12-31,Site,web,1"], plan: ["once,Site,web,1,9999-12-31,"])
-  expect row(frame_after("", last).text(), "Site").ends_with("no recent use")
+  expect row(screen_of(last), "Site").ends_with("no recent use")
 }
 
 test "a project or a service that only the plan names says so, even with the plan aside" {
@@ -823,27 +784,26 @@ test "a project or a service that only the plan names says so, even with the pla
     ("s{down}", "web"),
     ("g\r", "App: only in the plan"),
     ("{down}\r", "dns: only in the plan"),
-    ("\r\r\x1b[F", "Cash"),
+    ("\r\r{end}", "Cash"),
   )
-  expect described(planned_screen(aside + keys, plan)).starts_with("{title}\n")
+  expect described(screen_of(planned_bill(plan), aside + keys)).starts_with("{title}\n")
 }
 
 test "a name of 60 columns leaves room to say that it's only in the plan" {
   name = "n".repeat(60)
   bill = bill_of([june_gift], december, plan: ["once,{name},web,1,2027-02-01,"])
-  expect described(frame_after(each("", "g\r"), bill).text())
-    .starts_with("{name}: only in the plan\n")
+  expect described(screen_of(bill, each("", "g\r"))).starts_with("{name}: only in the plan\n")
 }
 
 test "a grant's service has no charges until the bill has one" {
   bill = bill_of(["{gift};dns"], december, plan: ["once,Site,dns,1,2027-02-01,"])
-  expect frame_after("g", bill).text().contains("It may pay for dns (no charges), web.")
+  expect screen_of(bill, "g").contains("It may pay for dns (no charges), web.")
 }
 
 const monthly_fee = "monthly,Site,web,100.00,2026-12-31,2027-04-30"
 
 test "each day with a fee is listed alone, and its description speaks of the plan" {
-  expect row(planned_screen("", [monthly_fee]), "Site")
+  expect row(screen_of(planned_bill([monthly_fee])), "Site")
     == "Site 310.00 0.00 ~690.00 ~3,360.00 ~2027-02-28"
   (presses, day, paid) = each(
     (2, "~2027-01-31", "1. Gift ~110.00"),
@@ -851,7 +811,7 @@ test "each day with a fee is listed alone, and its description speaks of the pla
     (6, "~2027-03-31", "Cash ~110.00"),
     (8, "~2027-04-30", "Cash ~110.00"),
   )
-  screen = planned_screen("c{down.repeat(presses)}", [monthly_fee])
+  screen = screen_of(planned_bill([monthly_fee]), "c{down.repeat(presses)}")
   expect row(screen, day).starts_with("{day} 1 Site web ~110.00 ")
   expect described(screen).lines() == [
     "Site › web: projected charge for {day}",
@@ -862,57 +822,53 @@ test "each day with a fee is listed alone, and its description speaks of the pla
 }
 
 test "a charge that the plan didn't change doesn't speak of it" {
-  expect row(planned_screen("c", [monthly_fee]), "2026-12-31").contains(" web 10.00 ")
+  expect row(screen_of(planned_bill([monthly_fee]), "c"), "2026-12-31").contains(" web 10.00 ")
   keys = each<Text>("c", "c{down}", "c{down}{down}w")
-  expect not described(planned_screen(keys, [monthly_fee])).contains("plan")
+  expect not described(screen_of(planned_bill([monthly_fee]), keys)).contains("plan")
 }
 
 test "a charge's description says if the plan set its daily amount" {
   plan: List<Text> = [monthly_fee, "daily,Site,web,2,2027-01-01,", "once,Site,web,3,2027-01-31,"]
-  expect described(planned_screen("c{down}", plan)).contains("The plan sets ~2.00 a day.")
-  expect described(planned_screen("c{down}{down}", plan))
+  expect described(screen_of(planned_bill(plan), "c{down}")).contains("The plan sets ~2.00 a day.")
+  expect described(screen_of(planned_bill(plan), "c{down}{down}"))
     .contains("The plan sets ~2.00 a day and adds ~103.00 in fees.")
 }
 
 test "the help gives the plan's key and its wordings" {
   words = each("set the plan aside", "~never", "none planned", "only in the plan")
-  expect planned_screen("?", []).contains(words)
+  expect screen_of(bill_of([gift], december, plan: []), "?").contains(words)
 }
 
 test "the largest bill and the largest plan can be added up to the end of the calendar" {
   plan: List<Text> = [
     "daily,B,web,9000000000,0000-01-01,", "yearly,A,web,1000000000,9880-12-31,9999-12-31",
   ]
-  var app = app_of(bill_of([], ["0000-01-01,A,web,10000000000"], plan: plan), until: "9999-12-31")
-  expect row(lines_after(edit app, [], steps, 160).join("\n"), "Total")
+  bill = bill_of([], ["0000-01-01,A,web,10000000000"], plan: plan)
+  expect row(screen_of(bill, until: "9999-12-31", size: (160, 80)), "Total")
     .contains(" ~69,396,176,000,000,000.00 ")
 }
 
 fn usual_bill(plan: [Text]? = none) -> Bill { bill_of([gift], two_months, plan: plan) }
 
-fn screen_from(from: Str, keys: Str, bill: Bill = usual_bill()) -> Text {
-  frame_of(app_of(bill, from: from), keys).text()
-}
-
 test "the accounts start on the first day, and the forecast stays as it was" {
-  whole = frame_after("", usual_bill()).text()
+  whole = screen_of(usual_bill())
   expect row(whole, "Site") == "Site 310.00 300.00 ~690.00 ~2,960.00 ~2027-03-11"
   expect whole.contains("Actual to 2026-12-31")
-  expect row(screen_from("2026-12-01", ""), "Site")
+  expect row(screen_of(usual_bill(), from: "2026-12-01"), "Site")
     == "Site 310.00 0.00 ~690.00 ~2,960.00 ~2027-03-11"
-  grants = screen_from("2026-12-01", "g")
+  grants = screen_of(usual_bill(), "g", from: "2026-12-01")
   expect row(grants, "1. Gift").starts_with("1. Gift 310.00 ~")
   expect row(grants, "Cash").starts_with("Cash 0.00 ~")
 }
 
 test "every page gives the first day, as it was asked for" {
   from = each("2026-12-01", "2020-01-01")
-  keys = each("", "s", "g", "c", "x", "w", "\r", "\r\r\r\r")
-  expect screen_from(from, keys, usual_bill(plan: [])).contains("Actual {from} to 2026-12-31")
+  keys = each(every_page) + each("", "w")
+  expect screen_of(usual_bill(plan: []), keys, from: from).contains("Actual {from} to 2026-12-31")
 }
 
 test "the list of charges starts on the first day" {
-  screen = frame_of(app_of(usual_bill(), from: "2026-12-01"), "c", (80, 80)).text()
+  screen = screen_of(usual_bill(), "c", from: "2026-12-01", size: (80, 80))
   listed = screen.lines().filter(text => text.starts_with("2026-"))
   expect listed.size == 31 and listed[0].starts_with("2026-12-01")
   expect row(screen, "Actual 3") == "Actual 310.00 310.00 0.00"
@@ -920,15 +876,15 @@ test "the list of charges starts on the first day" {
 
 test "the first day's own charges stay, and a day before the oldest leaves nothing out" {
   (from, cash) = each(("2026-11-30", "10.00"), ("2026-11-01", "300.00"), ("2020-01-01", "300.00"))
-  expect row(screen_from(from, ""), "Site") == "Site 310.00 {cash} ~690.00 ~2,960.00 ~2027-03-11"
+  expect row(screen_of(usual_bill(), from: from), "Site")
+    == "Site 310.00 {cash} ~690.00 ~2,960.00 ~2027-03-11"
 }
 
 test "recent use is averaged over days before the first, too" {
   charges = daily_charges("Site,web,1.00", "2026-12-01", "2026-12-29")
     + daily_charges("Site,web,16.00", "2026-12-30")
   (days, cash) = each((30, "~730.00"), (2, "~5,840.00"))
-  app = app_of(bill_of([], charges), from: "2026-12-31", recent_days: days)
-  screen = frame_of(app, "").text()
+  screen = screen_of(bill_of([], charges), from: "2026-12-31", recent_days: days)
   expect row(screen, "Site") == "Site 0.00 16.00 ~0.00 {cash} since 2026-12-31"
   expect screen.contains("from the last {days} days of use")
 }
@@ -936,33 +892,29 @@ test "recent use is averaged over days before the first, too" {
 test "a name whose charges are all left out keeps its row, and is still in the bill" {
   plan = each<List<Text>?>(none, ["close,Old,,,2027-01-01,"])
   bill = bill_of([gift], two_months + ["2026-11-10,Old,web,5.00"], plan: plan)
-  screen = screen_from("2026-12-01", "", bill)
+  screen = screen_of(bill, from: "2026-12-01")
   expect row(screen, "Old") == "Old 0.00 0.00 ~0.00 ~0.00 no recent use"
   expect described(screen).starts_with("Old\nActual:")
-  expect row(screen_from("2026-12-01", "\rc", bill), "Actual 0") == "Actual 0.00 0.00 0.00"
+  expect row(screen_of(bill, "\rc", from: "2026-12-01"), "Actual 0") == "Actual 0.00 0.00 0.00"
 }
 
 test "a grant's service has charges, even if they're all left out" {
   bill = bill_of(["{gift};dns"], ["2026-11-10,Site,dns,1", "2026-12-01,Site,web,1"])
-  expect screen_from("2026-12-01", "g", bill).contains("It may pay for web, dns.")
+  expect screen_of(bill, "g", from: "2026-12-01").contains("It may pay for web, dns.")
 }
 
 test "a use whose charges are all left out doesn't cost cash already" {
   bill = bill_of([], ["2026-12-30,Art,dns,2", "2026-12-31,Site,dns,2"])
-  expect row(screen_from("2026-12-31", "", bill), "Art")
+  expect row(screen_of(bill, from: "2026-12-31"), "Art")
     == "Art 0.00 0.00 ~0.00 ~365.00 ~2027-01-01"
 }
 
 test "the first day works with a period and a preview" {
-  app = app_of(
-    bill_of([gift], two_months + daily_charges("Map,maps,2")),
-    from: "2026-12-01",
-    until: "2027-03-31",
-  )
-  screen = frame_of(app, "").text()
+  bill = bill_of([gift], two_months + daily_charges("Map,maps,2"))
+  screen = screen_of(bill, from: "2026-12-01", until: "2027-03-31")
   expect row(screen, "Map") == "Map 0.00 62.00 ~0.00 ~180.00 since 2026-12-01"
   expect row(screen, "Site") == "Site 310.00 0.00 ~690.00 ~210.00 ~2027-03-11"
-  preview = frame_of(app, "{down}x").text()
+  preview = screen_of(bill, "{down}x", from: "2026-12-01", until: "2027-03-31")
   expect preview.contains("without Site")
   expect row(preview, "Total").starts_with("Total 310.00 62.00 ")
 }
@@ -970,26 +922,27 @@ test "the first day works with a period and a preview" {
 // Gift pays 300.00 in November, and then runs out on 20 December.
 test "credit that was spent before the first day isn't spent again" {
   bill = bill_of(["Gift,1,500,2026-11-01,2027-10-31,web"], two_months)
-  expect row(screen_from("2026-12-01", "", bill), "Site")
+  expect row(screen_of(bill, from: "2026-12-01"), "Site")
     == "Site 200.00 110.00 ~0.00 ~3,650.00 since 2026-12-21"
 }
 
 test "credit that was spent before the first day doesn't expire unused" {
   bill = bill_of(["Gift,1,500,2026-11-01,2026-11-30,web"], two_months)
-  screen = screen_from("2026-12-01", "g", bill)
+  screen = screen_of(bill, "g", from: "2026-12-01")
   expect row(screen, "1. Gift").starts_with("1. Gift 0.00 ~0.00 200.00 ")
-  expect screen_from("2026-11-30", "g", bill).contains("Credit expired unused: 200.00 ")
+  expect screen_of(bill, "g", from: "2026-11-30").contains("Credit expired unused: 200.00 ")
 }
 
 test "the warning is still about the file's first day" {
   (starts, warns) = each(("2026-10-31", true), ("2026-11-01", false))
   bill = bill_of(["Gift,1,500,{starts},2027-10-31,web"], two_months)
-  expect screen_from(each("2026-12-01", "2020-01-01"), "g", bill).contains("overstated") == warns
+  expect screen_of(bill, "g", from: each("2026-12-01", "2020-01-01")).contains("overstated")
+    == warns
 }
 
 test "a narrow screen has both dates, the plan's status and a row" {
-  app = app_of(usual_bill(plan: [launch]), from: "2026-12-01")
-  screen = frame_of(app, "w", (each(40, 72, 73), 16)).text()
+  bill = usual_bill(plan: [launch])
+  screen = screen_of(bill, "w", from: "2026-12-01", size: (each(40, 72, 73), 16))
   expect screen.contains("Actual 2026-12-01 to 2026-12-31") and screen.contains("Plan set aside")
   expect screen.contains("When the Credits Run Out")
   expect row(screen, "Site").ends_with("~2027-03-11")
@@ -1009,29 +962,24 @@ test "a grant's description gives what it paid before the first day, beside the 
     ("", "2026-11-01", ""),
   )
   bill = bill_of(["{june_gift},{used}"], two_months, with_used_before)
-  text = described(screen_from(from, "g", bill)).words().list().join(" ")
+  text = unwrapped(described(screen_of(bill, "g", from: from)))
   expect text.starts_with("Gift gave 1,000.00 {earlier}for 2026-06-01 to 2027-05-31.")
   expect text.contains("{if used.is_empty() { "390.00" } else { "190.00" }} is left")
 }
 
 test "a grant may have been used up before the first day" {
   bill = bill_of(["Gift,1,50,2026-11-01,2027-10-31,web"], two_months)
-  expect screen_from("2026-12-01", "g", bill).contains("It was used up on 2026-11-05.")
-  expect row(screen_from("2026-12-01", "", bill), "Site")
+  expect screen_of(bill, "g", from: "2026-12-01").contains("It was used up on 2026-11-05.")
+  expect row(screen_of(bill, from: "2026-12-01"), "Site")
     == "Site 0.00 310.00 ~0.00 ~3,650.00 since 2026-12-01"
 }
 
-fn finished_year(keys: Str, bill: Bill = usual_bill()) -> Text {
-  frame_of(app_of(bill, "2025-12-01", "2026-11-30"), keys).text()
-}
-
-// The screen's words, however its lines are wrapped.
-fn unwrapped(screen: Str) -> Text { screen.words().list().join(" ") }
-
 test "a year that has ended has none of the next year's charges, and keeps its cash date" {
-  expect row(finished_year(""), "Site") == "Site 0.00 300.00 ~0.00 ~0.00 ~2027-03-11"
+  expect row(screen_of(usual_bill(), from: "2025-12-01", until: "2026-11-30"), "Site")
+    == "Site 0.00 300.00 ~0.00 ~0.00 ~2027-03-11"
   planned = usual_bill(plan: ["once,Site,web,50.00,2027-01-05,"])
-  expect row(finished_year("", planned), "Site") == "Site 0.00 300.00 ~0.00 ~0.00 ~2027-03-06"
+  expect row(screen_of(planned, from: "2025-12-01", until: "2026-11-30"), "Site")
+    == "Site 0.00 300.00 ~0.00 ~0.00 ~2027-03-06"
 }
 
 test "every page of a year that has ended gives its last day, and the bill's" {
@@ -1040,15 +988,14 @@ test "every page of a year that has ended gives its last day, and the bill's" {
     (none, "2026-11-30", "Actual to 2026-11-30"),
     (none, "2026-12-31", "Actual to 2026-12-31"),
   )
-  keys = each("", "s", "g", "c", "x", "w", "\r", "\r\r\r\r")
-  app = app_of(usual_bill(plan: []), from, until)
-  screen = frame_of(app, keys, each((80, 24), (40, 16))).text()
+  keys = each(every_page) + each("", "w")
+  screen = screen_of(usual_bill(plan: []), keys, from, until, size: each((80, 24), (40, 16)))
   expect screen.contains(days) and screen.contains("Bill ends on 2026-12-31.")
   expect not unwrapped(screen).contains("projected to")
 }
 
 test "the list of a year that has ended stops on its last day, with nothing projected" {
-  screen = frame_of(app_of(usual_bill(), "2025-12-01", "2026-11-30"), "c", (80, 80)).text()
+  screen = screen_of(usual_bill(), "c", from: "2025-12-01", until: "2026-11-30", size: (80, 80))
   listed = screen.lines().filter(text => text.starts_with("20") or text.starts_with("~20"))
   expect listed.size == 30 and listed.all(text => text.starts_with("2026-11-"))
   expect row(screen, "Actual 3") == "Actual 300.00 0.00 300.00"
@@ -1062,25 +1009,23 @@ test "the last day's own charges stay, whether it's actual or projected" {
     (none, "2026-12-31", "310.00 300.00 ~0.00 ~0.00"),
     (none, "2027-01-01", "310.00 300.00 ~10.00 ~0.00"),
   )
-  expect row(frame_of(app_of(usual_bill(), from, until), "").text(), "Site")
+  expect row(screen_of(usual_bill(), from: from, until: until), "Site")
     == "Site {amounts} ~2027-03-11"
 }
 
 test "a grant's description gives what it paid after the last day, so that its figures add up" {
-  screen = finished_year("g")
+  screen = screen_of(usual_bill(), "g", from: "2025-12-01", until: "2026-11-30")
   expect row(screen, "1. Gift").starts_with("1. Gift 0.00 ~0.00 ~0.00 ")
   expect unwrapped(screen)
     .contains("Gift gave 1,000.00 (310.00 paid after 2026-11-30) for 2026-12-01 to ")
   expect screen.contains("690.00 is left, and will be used up on ~2027-03-10.")
-  expect not frame_of(app_of(usual_bill(), none, each("2026-12-31", "2027-01-31")), "g")
-    .text()
-    .contains("after")
+  expect not screen_of(usual_bill(), "g", until: each("2026-12-31", "2027-01-31")).contains("after")
 }
 
 test "a grant's description has room for what it paid on both sides of the year" {
   (used, earlier) = each(("", "300.00 used"), ("200", "200.00 used before the bill, 300.00 more"))
   bill = bill_of(["{june_gift},{used}"], two_months, with_used_before)
-  expect unwrapped(frame_of(app_of(bill, "2026-12-01", "2026-12-10"), "g").text()).contains(
+  expect unwrapped(screen_of(bill, "g", from: "2026-12-01", until: "2026-12-10")).contains(
     "({earlier} before 2026-12-01, 210.00 paid after 2026-12-10) for 2026-06-01 to 2027-05-31."
   )
 }
@@ -1094,10 +1039,9 @@ fn three_year_bill() -> Bill {
 }
 
 test "a year in the middle of the bill has its own charges, and a since date may be after it" {
-  year = app_of(three_year_bill(), "2026-01-01", "2026-12-31")
-  expect row(frame_of(year, "").text(), "Site")
+  expect row(screen_of(three_year_bill(), from: "2026-01-01", until: "2026-12-31"), "Site")
     == "Site 3,000.00 650.00 ~0.00 ~0.00 since 2026-10-28"
-  expect row(frame_of(app_of(three_year_bill(), none, "2025-12-31"), "").text(), "Site")
+  expect row(screen_of(three_year_bill(), until: "2025-12-31"), "Site")
     == "Site 2,140.00 0.00 ~0.00 ~0.00 since 2026-10-28"
 }
 
@@ -1106,11 +1050,10 @@ fn with_gap() -> List<Text> { two_months[..31] + two_months[51..] }
 
 test "every page warns of recent days that have no row, and they still count as free" {
   bill = bill_of([gift], with_gap(), plan: [])
-  expect row(frame_after("", bill).text(), "Site")
-    == "Site 110.00 300.00 ~890.00 ~326.66 ~2027-09-25"
-  app = app_of(bill, each<Str?>(none, "2026-12-25"), each<Str?>(none, "2026-12-31"))
-  keys = each("", "s", "g", "c", "x", "w", "\r", "\r\r\r\r")
-  expect frame_of(app, keys).text().contains("20 of the last 30 days have no charges")
+  expect row(screen_of(bill), "Site") == "Site 110.00 300.00 ~890.00 ~326.66 ~2027-09-25"
+  (from, until) = (each<Str?>(none, "2026-12-25"), each<Str?>(none, "2026-12-31"))
+  keys = each(every_page) + each("", "w")
+  expect screen_of(bill, keys, from, until).contains("20 of the last 30 days have no charges")
 }
 
 test "the warning counts just the days that are averaged, and a row of 0.00 is a row" {
@@ -1120,11 +1063,9 @@ test "the warning counts just the days that are averaged, and a row of 0.00 is a
     (two_months + ["2027-12-31,Site,web,10"], 30, "29 of the last 30 days have"),
     (["2026-12-27,Site,web,10", "2026-12-31,Site,web,10"], 30, "3 of the last 5 days have"),
   )
-  screen = frame_of(app_of(bill_of([gift], charges), recent_days: recent_days), "").text()
+  screen = screen_of(bill_of([gift], charges), recent_days: recent_days)
   expect screen.contains("\n{warning} no charges")
-  expect not frame_of(app_of(bill_of([gift], with_gap()), recent_days: 10), "")
-    .text()
-    .contains("no charges")
+  expect not screen_of(bill_of([gift], with_gap()), recent_days: 10).contains("no charges")
 }
 
 // It has few choices, so that days are often missing and rows often alike.
@@ -1154,7 +1095,7 @@ fn Export.screen(self) -> Text {
   bill = bill_of([], @rows().map(each => each.text()), plan: plan)
   from = @from.map(first => min(first, bill.last_day))
   until = @until.map(last => max(last, max(bill.first_day, from else 0)))
-  keys = @choices[..].map(choice => steps[choice % steps.size]).join("")
+  keys = keys_for(@choices)
   frame_of(App.new(bill, @recent + 1, period_of(bill, from, until)), keys).text()
 }
 
@@ -1175,23 +1116,19 @@ test "whatever is loaded and pressed, the page counts the averaged days that hav
 
 test "every page warns of repeated rows, and they still count" {
   bill = bill_of([gift], two_months + december, plan: [])
-  expect row(frame_after("", bill).text(), "Site")
-    == "Site 620.00 300.00 ~380.00 ~6,920.00 ~2027-01-20"
+  expect row(screen_of(bill), "Site") == "Site 620.00 300.00 ~380.00 ~6,920.00 ~2027-01-20"
   (from, until) = each<(Str?, Str?)>((none, none), (none, "2026-11-30"), ("2026-12-25", none))
-  keys = each("", "s", "g", "c", "x", "w", "\r", "\r\r\r\r")
-  expect frame_of(app_of(bill, from, until), keys)
-    .text()
+  keys = each(every_page) + each("", "w")
+  expect screen_of(bill, keys, from: from, until: until)
     .contains("\n31 repeated rows, the earliest on 2026-12-01,")
 }
 
-fn with_more_on_one_day(uses: [Str]) -> Text {
-  frame_after("", bill_of([gift], two_months + uses.map(use => "2026-11-05,{use}"))).text()
-}
-
 test "a row is a repeat however it's spelled, unless its amount differs or is 0.00" {
-  expect with_more_on_one_day(["Site,web,9.99", "SITE,web,10", "Site,web,10.00"])
+  alike = ["Site,web,9.99", "SITE,web,10", "Site,web,10.00"].map(charge => "2026-11-05,{charge}")
+  expect screen_of(bill_of([gift], two_months + alike))
     .contains("\n2 repeated rows, the earliest on 2026-11-05,")
-  expect not with_more_on_one_day(["Site,web,0.00", "Site,web,0.00"]).contains("repeated")
+  free: List<Text> = ["2026-11-05,Site,web,0.00", "2026-11-05,Site,web,0.00"]
+  expect not screen_of(bill_of([gift], two_months + free)).contains("repeated")
 }
 
 const sample_grants: [u8] = embed "../samples/grants.csv"
@@ -1203,7 +1140,7 @@ fn sample_bill() -> Bill {
 }
 
 test "a sound export has no warning about its rows" {
-  for screen in [frame_after("", sample_bill()).text(), frame_after("", usual_bill()).text()] {
+  for screen in [screen_of(sample_bill()), screen_of(usual_bill())] {
     expect not screen.contains("repeated") and not screen.contains("no charges")
   }
 }
@@ -1213,8 +1150,8 @@ fn bill_with_three_warnings() -> Bill {
 }
 
 test "a screen of 80 by 24 has all three warnings whole" {
-  keys = each("", "s", "g", "c", "x", "\r\r\r\r")
-  expect frame_after(keys, bill_with_three_warnings()).text().lines()[3..6] == [
+  keys = each(every_page)
+  expect screen_of(bill_with_three_warnings(), keys).lines()[3..6] == [
     overstated,
     "20 of the last 30 days have no charges, {too_low}",
     "1 repeated row, the earliest on 2026-12-31, may be counted twice.",
@@ -1222,8 +1159,8 @@ test "a screen of 80 by 24 has all three warnings whole" {
 }
 
 test "the smallest screen says that there are three warnings, and still has a row" {
-  app = app_of(bill_with_three_warnings(), "2026-12-01", "2026-12-30")
-  screen = frame_of(app, "wx", (40, 16)).text()
+  bill = bill_with_three_warnings()
+  screen = screen_of(bill, "wx", from: "2026-12-01", until: "2026-12-30", size: (40, 16))
   expect row(screen, "3 warnings") == "3 warnings: Credit may be overstated …"
   expect row(screen, "Site") == "Site 0.00 excluded"
   expect screen.contains("Actual 2026-12-01 to 2026-12-30") and screen.contains("Plan set aside")
@@ -1247,7 +1184,7 @@ test "whatever is loaded and pressed, the page counts the rows that repeat an ea
 test "the heading doesn't count credit that expired before the year, but its row does" {
   early = "Early,2,900,2026-11-01,2026-11-10,web"
   bill = bill_of([gift, early], two_months)
-  screen = screen_from("2026-12-01", "g", bill)
+  screen = screen_of(bill, "g", from: "2026-12-01")
   expect screen.contains("Credit expired unused: 0.00 ")
   expect row(screen, "2. Early").starts_with("2. Early 0.00 ~0.00 800.00 ")
 }
@@ -1261,19 +1198,19 @@ test "the heading counts credit that expired on its first or last day, and none 
     ("2026-01-01", none, "0.00"),
     (none, "2025-12-30", "0.00"),
   )
-  screen = frame_of(app_of(three_year_bill(), from, until), "g").text()
+  screen = screen_of(three_year_bill(), "g", from: from, until: until)
   expect screen.contains("Credit expired unused: {expired}  Still to expire unused: ~0.00")
   expect row(screen, "1. Old").contains(" 2,860.00 2025-12-31 ")
 }
 
 test "a first day before the oldest charge still decides which expired credit is counted" {
   (from, expired) = each(("2026-06-30", "500.00"), ("2026-07-01", "0.00"))
-  expect screen_from(from, "", bill_of([expired_gift], december))
+  expect screen_of(bill_of([expired_gift], december), from: from)
     .contains("Credit expired unused: {expired} ")
 }
 
 test "the samples give the rows that README.md shows" {
-  screen = frame_after("", sample_bill()).text()
+  screen = screen_of(sample_bill())
   expect screen.lines()[5..11] == [
     "                 Actual  Actual  Projected  Projected  Costs cash",
     "Project          credit    cash     credit       cash  from",
@@ -1289,35 +1226,30 @@ test "a finished year of the samples has its own total, but the same date and un
     (none, none, "1,648.61 27.66 ~5,125.22 ~4,972.95"),
     ("2025-12-01", "2026-11-30", "806.99 12.99 ~0.00 ~0.00"),
   )
-  screen = frame_of(app_of(sample_bill(), from, until), "").text()
+  screen = screen_of(sample_bill(), from: from, until: until)
   expect row(screen, "Total") == "Total {amounts} ~2027-07-01, some now"
   expect row(screen, "Credit expired")
     == "Credit expired unused: 505.99 Still to expire unused: ~2,320.18"
 }
 
 test "a preview moves the dates of a year that has ended, and none of its amounts" {
-  app = app_of(
-    bill_of([gift], two_months + daily_charges("Blog,web,10")),
-    "2026-11-16",
-    "2026-12-10",
-  )
+  bill = bill_of([gift], two_months + daily_charges("Blog,web,10"))
   (keys, dates) = each(("", "~2027-01-20"), ("x", "~2027-02-08 ~+19 days"))
-  screen = frame_of(app, keys, (100, 24)).text()
+  screen = screen_of(bill, keys, from: "2026-11-16", until: "2026-12-10", size: (100, 24))
   expect row(screen, "Site") == "Site 100.00 150.00 ~0.00 ~0.00 {dates}"
 }
 
 test "a close applies though the bill has later charges, and no row reopens the project" {
   bill = usual_bill(plan: ["close,Site,,,2026-06-01,", "daily,Site,web,10.00,2027-04-01,"])
-  screen = frame_after("", bill).text()
+  screen = screen_of(bill)
   expect row(screen, "Site") == "Site 310.00 300.00 ~0.00 ~0.00 none planned"
   expect screen.contains("Still to expire unused: ~690.00")
 }
 
 test "a misspelled service adds to the cost that it was meant to replace" {
   bill = usual_bill(plan: ["daily,Site,wbe,12.00,2027-01-01,"])
-  expect row(frame_after("", bill).text(), "Site")
-    == "Site 310.00 300.00 ~690.00 ~7,340.00 ~2027-01-01"
-  opened = frame_after("\r", bill).text()
+  expect row(screen_of(bill), "Site") == "Site 310.00 300.00 ~690.00 ~7,340.00 ~2027-01-01"
+  opened = screen_of(bill, "\r")
   expect row(opened, "wbe") == "wbe 0.00 0.00 ~0.00 ~4,380.00 ~2027-01-01"
   expect row(opened, "web") == "web 310.00 300.00 ~690.00 ~2,960.00 ~2027-03-11"
 }
@@ -1327,32 +1259,32 @@ test "a grant's service may have a comma, even if its only charge is before the 
     [`Gift,1,1000.00,2026-12-01,2027-11-30,"web;db, eu"`],
     two_months + [`2026-11-10,Site,"db, eu",5.00`],
   )
-  expect row(screen_from("2026-12-01", "g", bill), "1. Gift").starts_with("1. Gift 310.00 ~")
+  expect row(screen_of(bill, "g", from: "2026-12-01"), "1. Gift").starts_with("1. Gift 310.00 ~")
 }
 
 test "an amount may have an exponent, or a third decimal that's zero" {
   bill = bill_of(["Gift,1,1e3,2026-12-01,2027-11-30,web"], daily_charges("Site,web,1.500"))
-  screen = frame_after("", bill).text()
+  screen = screen_of(bill)
   expect row(screen, "Site") == "Site 46.50 45.00 ~501.00 ~46.50 ~2027-12-01"
   expect screen.contains("Still to expire unused: ~452.50")
 }
 
 test "a screen of 21 rows has a description, and one of 20 has just the rule" {
-  app = app_of(usual_bill(), none, none)
-  expect described(frame_of(app, "", (80, 21)).text()).trim_end().lines() == [
+  expect described(screen_of(usual_bill(), size: (80, 21))).trim_end().lines() == [
     "Site",
     "Actual:    1. Gift 310.00 · Cash 300.00",
     "Projected: 1. Gift ~690.00 · Cash ~2,960.00",
   ]
-  lines = frame_of(app, "", (80, 20)).text().lines()
+  lines = screen_of(usual_bill(), size: (80, 20)).lines()
   expect lines[17].starts_with("Total") and lines[18] == "─".repeat(80)
   expect lines[19].starts_with("Enter open")
 }
 
 test "Right opens a row as Enter does, and Page Down and Page Up move by a page" {
-  opened = frame_after("\x1b[C", usual_bill()).text()
+  opened = screen_of(usual_bill(), right)
   expect opened.contains("All › Site, by service")
-  expect opened == frame_after("\r", usual_bill()).text()
-  (keys, chosen) = each(("\x1b[6~", "2026-11-09"), ("\x1b[6~\x1b[5~", "2026-11-01"))
-  expect ui.highlighted_text(frame_after("\x1b[Cc\x1b[H{keys}", usual_bill())).starts_with(chosen)
+  expect opened == screen_of(usual_bill(), "\r")
+  (keys, chosen) = each((page_down, "2026-11-09"), ("{page_down}{page_up}", "2026-11-01"))
+  expect ui.highlighted_text(frame_of(app_of(usual_bill()), "{right}c{home}{keys}"))
+    .starts_with(chosen)
 }
