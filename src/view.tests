@@ -1,38 +1,19 @@
 import time
 import ./bill { Bill }
 import ./fixtures {
-  bill_of, daily_charges, date_text, december, gift, period_of, small_bill, two_months,
+  bill_of, blog, daily_charges, date_text, december, gift, period_of, small_bill, two_months,
   with_used_before,
 }
-import ./input
 import ./ledger { Day }
 import ./rate { DayCount }
 import ./report { Row }
+import ./screens/bills {
+  expired_gift, june_gift, lasting_gift, launch, sample_bill, three_year_bill, usual_bill,
+  wordy_bill,
+}
 import ./screens/helpers {
-  app_of, back, described, down, end, every_page, frame_of, home, keys_for, page_down, page_up,
-  press, right, row, screen_of, steps, unwrapped, up,
-}
-
-test "the first screen has each project's credit and cash, and when it will cost cash" {
-  screen = screen_of(small_bill())
-  expect screen.contains("Actual to 2027-01-03")
-  expect screen.contains("~ marks what's projected to 2028-01-03, from the last 3 days of use")
-  expect row(screen, "Blog") == "Blog 6.00 0.00 ~20.00 ~710.00 ~2027-01-14"
-  expect row(screen, "Shop") == "Shop 3.00 0.30 ~9.00 ~392.50 ~2027-01-13, some now"
-  expect row(screen, "Total") == "Total 9.00 0.30 ~29.00 ~1,102.50 ~2027-01-13, some now"
-}
-
-test "the bill can be grouped by service or by grant" {
-  expect row(screen_of(small_bill(), "s"), "hosting")
-    == "hosting 9.00 0.00 ~29.00 ~1,066.00 ~2027-01-13"
-  expect row(screen_of(small_bill(), "s"), "domain")
-    == "domain 0.00 0.30 ~0.00 ~36.50 since 2027-01-01"
-  screen = screen_of(small_bill(), "g")
-  expect row(screen, "1. Seed") == "1. Seed 4.00 ~0.00 0.00 2027-12-31 ~2027-01-13"
-  expect row(screen, "2. Main") == "2. Main 5.00 ~29.00 ~0.00 2027-01-31 ~2027-01-13"
-  expect row(screen, "3. Spare") == "3. Spare 0.00 ~0.00 ~50.00 2027-01-20 no recent use"
-  expect row(screen, "Cash") == "Cash 0.30 ~1,102.50 ~2027-01-13, some now"
-  expect row(screen, "Total") == "Total 9.30 ~1,131.50 ~2027-01-13, some now"
+  Height, Width, app_of, back, described, down, end, every_page, frame_of, home, keys_for,
+  page_down, page_up, press, right, row, screen_of, steps, unwrapped,
 }
 
 test "Enter descends from a project to a service to its grants" {
@@ -60,11 +41,6 @@ test "a page with no rows has nothing to open" {
   expect screen_of(small_bill(), "g{down}{down}\r\r").contains("All › 3. Spare, by project")
 }
 
-test "every page says how much credit goes unused" {
-  expect row(screen_of(small_bill(), each("", "\r")), "Credit expired")
-    == "Credit expired unused: 0.00 Still to expire unused: ~50.00"
-}
-
 test "the selected row says which grants cover it" {
   screen = screen_of(small_bill(), down)
   expect row(screen, "Actual:") == "Actual: 1. Seed 1.00 · 2. Main 2.00 · Cash 0.30"
@@ -90,42 +66,6 @@ test "a grant that began before the bill comes with a warning" {
     "Fill in used_before. It began before the bill, so earlier use isn't counted."
   )
   expect not screen_of(small_bill(), "g").contains("It began before")
-}
-
-test "a project's charges are listed with their payers, and have two totals" {
-  screen = screen_of(small_bill(), "\rc")
-  expect screen.contains("All › Blog, each charge")
-  expect row(screen, "2027-01-02") == "2027-01-02 1 hosting 2.00 2.00 0.00 1. Seed + 2. Main"
-  expect row(screen, "~2027-01-04") == "~2027-01-04 9 hosting ~18.00 ~18.00 ~0.00 2. Main"
-  expect row(screen, "Actual 6") == "Actual 6.00 6.00 0.00"
-  expect row(screen, "~Projected") == "~Projected ~730.00 ~20.00 ~710.00"
-}
-
-test "projected charges are listed by date, even if one costs only a cent a month" {
-  bill = bill_of(
-    ["Gift,1,100,2027-01-01,2027-03-31,web"],
-    ["2027-01-01,Art,web,0.01", "2027-01-30,Blog,web,30"],
-  )
-  lines = screen_of(bill, "c").lines().filter(text => text.starts_with("~2027"))
-  expect lines.map(text => text.first_bytes(11))
-    == ["~2027-01-31", "~2027-03-01", "~2027-04-01", "~2027-04-30"]
-}
-
-test "the list opens at the latest actual charge, and says how the selected one divides" {
-  expect screen_of(small_bill(), "\rc").contains("Blog › hosting: actual charge for 2027-01-03")
-  expect screen_of(small_bill(), "\rc{up}").contains("2.00 = 1. Seed 1.00 + 2. Main 1.00")
-  screen = screen_of(small_bill(), "\rc{down}")
-  expect screen.contains("Blog › hosting: projected charge for ~2027-01-04 to ~2027-01-12")
-  expect screen.contains("~18.00 = 2. Main ~18.00")
-  expect screen.contains("Costs cash: ~2027-01-14")
-}
-
-test "descending ends at the charges that one grant paid, with its share of each" {
-  screen = screen_of(small_bill(), "\r\r\r\r")
-  expect screen.contains("All › Blog › hosting › 1. Seed, each charge")
-  expect row(screen, "2027-01-02") == "2027-01-02 1 2.00 1.00 1. Seed + 2. Main ~2027-01-14"
-  expect row(screen, "Actual 3") == "Actual 3.00"
-  expect not screen.lines().any(text => text.starts_with("2027-01-03"))
 }
 
 test "going back from the charges returns to the rows" {
@@ -208,8 +148,6 @@ test "the heading of a preview has all of its amounts, though they're too long f
     .contains("Credit expired unused: 1,980.00 Still to expire unused: ~21,360.00, was ~17,720.00")
 }
 
-const lasting_gift = "Gift,1,1000,2026-12-01,9999-12-31,web"
-
 test "projected amounts cover a year, however long a grant lasts" {
   screen = screen_of(bill_of([lasting_gift], december))
   expect screen.contains("projected to 2027-12-31")
@@ -224,23 +162,6 @@ test "a period includes its last day, and a cash date may be beyond it" {
   expect row(screen, "Site") == "Site 310.00 0.00 {amounts} ~2027-03-11"
 }
 
-test "a stretch of projected charges stops at the period's end" {
-  screen = screen_of(bill_of([lasting_gift], december), "c{end}", until: "2027-01-31")
-  expect screen.lines().count(text => text.starts_with("~2027")) == 1
-  expect row(screen, "~2027").starts_with("~2027-01-01 31 Site web ~310.00")
-  expect row(screen, "~Projected") == "~Projected ~310.00 ~310.00 ~0.00"
-  expect screen.contains("projected charge for ~2027-01-01 to ~2027-01-31")
-  expect screen.contains("Costs cash: ~2027-03-11")
-}
-
-test "what expires unused is the same, whether the period ends before the grant or after" {
-  (until, amounts) =
-    each<(Str?, Str)>((none, "~3,650.00 ~0.00"), ("2029-12-31", "~7,310.00 ~3,650.00"))
-  screen = screen_of(bill_of(["Gift,1,10000,2026-12-01,2028-12-31,web"], december), until: until)
-  expect row(screen, "Site") == "Site 310.00 0.00 {amounts} ~2029-01-01"
-  expect screen.contains("Still to expire unused: ~2,380.00")
-}
-
 test "a grant may be used up beyond the period" {
   screen = screen_of(bill_of([lasting_gift], december), "g", until: "2027-01-31")
   expect row(screen, "1. Gift") == "1. Gift 310.00 ~310.00 ~0.00 9999-12-31 ~2027-03-11"
@@ -253,29 +174,6 @@ test "a preview's amounts cover the period, and its date can move beyond it" {
     == "Site 310.00 0.00 ~190.00 ~120.00 ~2027-01-20"
   expect row(screen_of(bill, "x", until: "2027-01-31"), "Site")
     == "Site 310.00 0.00 ~310.00 ~0.00 ~2027-02-08 ~+19 days"
-}
-
-const june_gift = "Gift,1,1000,2026-06-01,2027-05-31,web"
-const expired_gift = "Gift,1,500,2026-01-01,2026-06-30,web"
-
-test "only the rest of a grant pays charges, and its earlier use is in no row" {
-  (used, site, paid) = each(
-    ("", "310.00 0.00 ~690.00 ~2,960.00 ~2027-03-11", "310.00"),
-    ("0.00", "310.00 0.00 ~690.00 ~2,960.00 ~2027-03-11", "310.00"),
-    ("600.00", "310.00 0.00 ~90.00 ~3,560.00 ~2027-01-10", "310.00"),
-    ("800.00", "200.00 110.00 ~0.00 ~3,650.00 since 2026-12-21", "200.00"),
-  )
-  grant = "{june_gift},{used}"
-  expect row(screen_of(bill_of([grant], december, with_used_before)), "Site") == "Site {site}"
-  expect row(screen_of(bill_of([grant], december, with_used_before), "g"), "1. Gift")
-    .starts_with("1. Gift {paid} ~")
-}
-
-test "only the rest of a grant expires unused" {
-  (used, unused) = each(("450.00", "50.00"), ("500.00", "0.00"))
-  screen = screen_of(bill_of(["{expired_gift},{used}"], december, with_used_before), "g")
-  expect screen.contains("Credit expired unused: {unused} ")
-  expect row(screen, "1. Gift").starts_with("1. Gift 0.00 ~0.00 {unused} ")
 }
 
 test "a grant's description gives its earlier use beside the whole gift" {
@@ -543,8 +441,6 @@ test "a tab in a name doesn't move a charge's amounts from under their headings"
   expect expect_under_headings(amounts, lines[heading_line(lines) + 2], lines) == 3
 }
 
-type Width = Int where 40 <= it <= 160
-
 test "whatever is pressed, each amount is in its own row and under its own heading" (
   choices: [u8; 8],
   width: Width,
@@ -582,35 +478,6 @@ test "whatever is pressed, another projection changes no amount that's unmarked"
   amounts = unmarked_amounts(choices, 30)
   expect not amounts.is_empty() and amounts == unmarked_amounts(choices, 1)
 }
-
-// Its amounts are long, and a row has more payers than its description has room for.
-fn wordy_bill(has_plan: Bool) -> Bill {
-  plan: List<Text> = [
-    "daily,Shop,web,12345.67,2027-01-01,",
-    "monthly,Shop,web,23456.78,2027-01-18,2027-12-31",
-    "once,Launch,video,34567.89,2027-03-01,",
-    "close,Blog,,,2027-01-01,",
-  ]
-  bill_of(
-    [
-      "Past,0,15555.55,2026-01-01,2027-01-01,mail",
-      "Community fund,1,1111.13,2027-01-01,2027-03-01,web",
-      "Open archives,2,2222.17,2027-01-01,2027-03-01,web;mail",
-      "Spring appeal,3,3333.19,2027-01-01,2027-03-01,web",
-      "Nonprofit program,4,907123.51,2027-01-02,2027-05-01,web;mail",
-    ],
-    [
-      "2027-01-01,Blog,web,10123.07",
-      "2027-01-01,Shop,mail,1234.83",
-      "2027-01-17,Blog,web,4123.01",
-      "2027-01-17,Shop,web,6123.47",
-      "2027-01-17,Shop,dns,1123.61",
-    ],
-    plan: if has_plan { plan } else { none },
-  )
-}
-
-type Height = Int where 16 <= it <= 40
 
 test "whatever is pressed, no number is cut short anywhere on the screen" (
   choices: [u8; 8],
@@ -699,8 +566,6 @@ test "on other days, the average charges the cents that it would with no plan" {
   expect row(screen_of(bill, until: "2027-01-{until}"), "Site")
     == "Site 1.00 0.00 ~{credit} ~0.00 ~2027-12-01"
 }
-
-const launch = "daily,App,web,20.00,2027-02-01,"
 
 test "a project that only the plan names has a row, and can be excluded" {
   screen = screen_of(planned_bill([launch]))
@@ -848,8 +713,6 @@ test "the largest bill and the largest plan can be added up to the end of the ca
     .contains(" ~69,396,176,000,000,000.00 ")
 }
 
-fn usual_bill(plan: [Text]? = none) -> Bill { bill_of([gift], two_months, plan: plan) }
-
 test "the accounts start on the first day, and the forecast stays as it was" {
   whole = screen_of(usual_bill())
   expect row(whole, "Site") == "Site 310.00 300.00 ~690.00 ~2,960.00 ~2027-03-11"
@@ -865,13 +728,6 @@ test "every page gives the first day, as it was asked for" {
   from = each("2026-12-01", "2020-01-01")
   keys = each(every_page) + each("", "w")
   expect screen_of(usual_bill(plan: []), keys, from: from).contains("Actual {from} to 2026-12-31")
-}
-
-test "the list of charges starts on the first day" {
-  screen = screen_of(usual_bill(), "c", from: "2026-12-01", size: (80, 80))
-  listed = screen.lines().filter(text => text.starts_with("2026-"))
-  expect listed.size == 31 and listed[0].starts_with("2026-12-01")
-  expect row(screen, "Actual 3") == "Actual 310.00 310.00 0.00"
 }
 
 test "the first day's own charges stay, and a day before the oldest leaves nothing out" {
@@ -924,13 +780,6 @@ test "credit that was spent before the first day isn't spent again" {
   bill = bill_of(["Gift,1,500,2026-11-01,2027-10-31,web"], two_months)
   expect row(screen_of(bill, from: "2026-12-01"), "Site")
     == "Site 200.00 110.00 ~0.00 ~3,650.00 since 2026-12-21"
-}
-
-test "credit that was spent before the first day doesn't expire unused" {
-  bill = bill_of(["Gift,1,500,2026-11-01,2026-11-30,web"], two_months)
-  screen = screen_of(bill, "g", from: "2026-12-01")
-  expect row(screen, "1. Gift").starts_with("1. Gift 0.00 ~0.00 200.00 ")
-  expect screen_of(bill, "g", from: "2026-11-30").contains("Credit expired unused: 200.00 ")
 }
 
 test "the warning is still about the file's first day" {
@@ -994,14 +843,6 @@ test "every page of a year that has ended gives its last day, and the bill's" {
   expect not unwrapped(screen).contains("projected to")
 }
 
-test "the list of a year that has ended stops on its last day, with nothing projected" {
-  screen = screen_of(usual_bill(), "c", from: "2025-12-01", until: "2026-11-30", size: (80, 80))
-  listed = screen.lines().filter(text => text.starts_with("20") or text.starts_with("~20"))
-  expect listed.size == 30 and listed.all(text => text.starts_with("2026-11-"))
-  expect row(screen, "Actual 3") == "Actual 300.00 0.00 300.00"
-  expect row(screen, "~Projected") == "~Projected ~0.00 ~0.00 ~0.00"
-}
-
 test "the last day's own charges stay, whether it's actual or projected" {
   (from, until, amounts) = each<(Str?, Str, Str)>(
     (none, "2026-12-10", "100.00 300.00 ~0.00 ~0.00"),
@@ -1027,14 +868,6 @@ test "a grant's description has room for what it paid on both sides of the year"
   bill = bill_of(["{june_gift},{used}"], two_months, with_used_before)
   expect unwrapped(screen_of(bill, "g", from: "2026-12-01", until: "2026-12-10")).contains(
     "({earlier} before 2026-12-01, 210.00 paid after 2026-12-10) for 2026-06-01 to 2027-05-31."
-  )
-}
-
-// Old expires with 2,860.00 unused, and New runs out on 2026-10-27.
-fn three_year_bill() -> Bill {
-  bill_of(
-    ["Old,1,5000,2025-06-01,2025-12-31,web", "New,2,3000,2026-01-01,2027-05-31,web"],
-    daily_charges("Site,web,10", "2025-06-01", "2027-01-09"),
   )
 }
 
@@ -1071,6 +904,7 @@ test "the warning counts just the days that are averaged, and a row of 0.00 is a
 // It has few choices, so that days are often missing and rows often alike.
 type Few = Int where 0 <= it <= 2
 type DrawnDay = Int where 0 <= it <= 7
+
 data DrawnRow { day: DrawnDay, is_blog: Bool, is_dns: Bool, is_upper: Bool, cents: Few }
 
 data Export {
@@ -1131,14 +965,6 @@ test "a row is a repeat however it's spelled, unless its amount differs or is 0.
   expect not screen_of(bill_of([gift], two_months + free)).contains("repeated")
 }
 
-const sample_grants: [u8] = embed "../samples/grants.csv"
-const sample_charges: [u8] = embed "../samples/charges.csv"
-
-fn sample_bill() -> Bill {
-  grants = input.read_grants(sample_grants.utf8_lossy())
-  Bill.new(grants, input.read_charges(sample_charges.utf8_lossy()), none)
-}
-
 test "a sound export has no warning about its rows" {
   for screen in [screen_of(sample_bill()), screen_of(usual_bill())] {
     expect not screen.contains("repeated") and not screen.contains("no charges")
@@ -1181,57 +1007,6 @@ test "whatever is loaded and pressed, the page counts the rows that repeat an ea
   expect screen.contains("\n{days.size.with_noun("repeated row")}, the earliest on {earliest},")
 }
 
-test "the heading doesn't count credit that expired before the year, but its row does" {
-  early = "Early,2,900,2026-11-01,2026-11-10,web"
-  bill = bill_of([gift, early], two_months)
-  screen = screen_of(bill, "g", from: "2026-12-01")
-  expect screen.contains("Credit expired unused: 0.00 ")
-  expect row(screen, "2. Early").starts_with("2. Early 0.00 ~0.00 800.00 ")
-}
-
-test "the heading counts credit that expired on its first or last day, and none outside them" {
-  (from, until, expired) = each<(Str?, Str?, Str)>(
-    ("2026-01-01", "2026-12-31", "0.00"),
-    ("2025-12-31", none, "2,860.00"),
-    (none, "2025-12-31", "2,860.00"),
-    (none, none, "2,860.00"),
-    ("2026-01-01", none, "0.00"),
-    (none, "2025-12-30", "0.00"),
-  )
-  screen = screen_of(three_year_bill(), "g", from: from, until: until)
-  expect screen.contains("Credit expired unused: {expired}  Still to expire unused: ~0.00")
-  expect row(screen, "1. Old").contains(" 2,860.00 2025-12-31 ")
-}
-
-test "a first day before the oldest charge still decides which expired credit is counted" {
-  (from, expired) = each(("2026-06-30", "500.00"), ("2026-07-01", "0.00"))
-  expect screen_of(bill_of([expired_gift], december), from: from)
-    .contains("Credit expired unused: {expired} ")
-}
-
-test "the samples give the rows that README.md shows" {
-  screen = screen_of(sample_bill())
-  expect screen.lines()[5..11] == [
-    "                 Actual  Actual  Projected  Projected  Costs cash",
-    "Project          credit    cash     credit       cash  from",
-    "Donations        440.74    0.00  ~1,397.26  ~1,286.94  ~2027-07-10",
-    "Food bank map    159.62   27.66    ~498.87    ~632.01  ~2027-07-10, some now",
-    "Oral history     759.08    0.00  ~2,351.42  ~2,218.13  ~2027-07-01",
-    "Website          289.17    0.00    ~877.67    ~835.87  ~2027-07-01",
-  ]
-}
-
-test "a finished year of the samples has its own total, but the same date and unused credit" {
-  (from, until, amounts) = each<(Str?, Str?, Str)>(
-    (none, none, "1,648.61 27.66 ~5,125.22 ~4,972.95"),
-    ("2025-12-01", "2026-11-30", "806.99 12.99 ~0.00 ~0.00"),
-  )
-  screen = screen_of(sample_bill(), from: from, until: until)
-  expect row(screen, "Total") == "Total {amounts} ~2027-07-01, some now"
-  expect row(screen, "Credit expired")
-    == "Credit expired unused: 505.99 Still to expire unused: ~2,320.18"
-}
-
 test "a preview moves the dates of a year that has ended, and none of its amounts" {
   bill = bill_of([gift], two_months + daily_charges("Blog,web,10"))
   (keys, dates) = each(("", "~2027-01-20"), ("x", "~2027-02-08 ~+19 days"))
@@ -1252,21 +1027,6 @@ test "a misspelled service adds to the cost that it was meant to replace" {
   opened = screen_of(bill, "\r")
   expect row(opened, "wbe") == "wbe 0.00 0.00 ~0.00 ~4,380.00 ~2027-01-01"
   expect row(opened, "web") == "web 310.00 300.00 ~690.00 ~2,960.00 ~2027-03-11"
-}
-
-test "a grant's service may have a comma, even if its only charge is before the first day" {
-  bill = bill_of(
-    [`Gift,1,1000.00,2026-12-01,2027-11-30,"web;db, eu"`],
-    two_months + [`2026-11-10,Site,"db, eu",5.00`],
-  )
-  expect row(screen_of(bill, "g", from: "2026-12-01"), "1. Gift").starts_with("1. Gift 310.00 ~")
-}
-
-test "an amount may have an exponent, or a third decimal that's zero" {
-  bill = bill_of(["Gift,1,1e3,2026-12-01,2027-11-30,web"], daily_charges("Site,web,1.500"))
-  screen = screen_of(bill)
-  expect row(screen, "Site") == "Site 46.50 45.00 ~501.00 ~46.50 ~2027-12-01"
-  expect screen.contains("Still to expire unused: ~452.50")
 }
 
 test "a screen of 21 rows has a description, and one of 20 has just the rule" {

@@ -26,6 +26,10 @@ pub fn keys_for(choices: [u8], keys: [Str] = steps) -> Text {
   choices.map(choice => keys[choice % keys.size]).join("")
 }
 
+// The sizes of screen that generated tests choose from.
+pub type Width = Int where 40 <= it <= 160
+pub type Height = Int where 16 <= it <= 40
+
 // Returns what the screen shows after these keys. Most tests need nothing else.
 pub fn screen_of(
   bill: Bill,
