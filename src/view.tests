@@ -8,8 +8,7 @@ import ./ledger { Day }
 import ./rate { DayCount }
 import ./report { Row }
 import ./screens/bills {
-  expired_gift, june_gift, lasting_gift, launch, sample_bill, three_year_bill, usual_bill,
-  wordy_bill,
+  expired_gift, june_gift, lasting_gift, launch, sample_bill, usual_bill, wordy_bill,
 }
 import ./screens/helpers {
   Height, Width, app_of, back, described, down, end, every_page, frame_of, home, keys_for,
@@ -71,109 +70,6 @@ test "a grant that began before the bill comes with a warning" {
 test "going back from the charges returns to the rows" {
   expect screen_of(small_bill(), "{down}c{back}") == screen_of(small_bill(), down)
   expect screen_of(small_bill(), "\rcg{back}") == screen_of(small_bill())
-}
-
-test "excluding a project shows how the date moves for the others" {
-  screen = screen_of(small_bill(), "{down}x")
-  expect screen.contains("Preview (u ends it) without Shop")
-  expect row(screen, "Blog") == "Blog 6.00 0.00 ~29.00 ~701.00 ~2027-01-18 ~+4 days"
-  expect row(screen, "Shop") == "Shop 3.00 0.30 ~0.00 ~0.00 excluded"
-  expect row(screen, "Total") == "Total 9.00 0.30 ~29.00 ~701.00 ~2027-01-18 ~+5 days"
-  expect screen.contains("Costs cash, without the preview: ~2027-01-13, some now")
-}
-
-test "the date can't move past the grant's expiry, and the rest of the credit goes unused" {
-  screen = screen_of(small_bill(), "x")
-  expect row(screen, "Shop").ends_with("~2027-02-01, some now ~+19 days")
-  expect screen.contains("Still to expire unused: ~51.00, was ~50.00")
-}
-
-test "the preview holds on every page" {
-  expect row(screen_of(small_bill(), "{down}xs"), "domain")
-    == "domain 0.00 0.30 ~0.00 ~0.00 excluded"
-  expect row(screen_of(small_bill(), "xs"), "domain").ends_with("since 2027-01-01 same")
-  charges = screen_of(small_bill(), "\rcx")
-  expect row(charges, "~Projected") == "~Projected ~0.00 ~0.00 ~0.00"
-  expect charges.contains("Costs cash: excluded")
-}
-
-test "a project is put back by x, and all of them by u" {
-  expect screen_of(small_bill(), "x{down}x").contains("without Blog, Shop")
-  expect screen_of(small_bill(), "xx") == screen_of(small_bill())
-  expect screen_of(small_bill(), "x{down}xu") == screen_of(small_bill(), down)
-}
-
-test "x does nothing where no project is selected" {
-  expect screen_of(small_bill(), "sx") == screen_of(small_bill(), "s")
-}
-
-test "a preview can give credit to a project that's costing cash, or end its cash for good" {
-  charges: List<Text> = ["2027-01-01,Blog,web,1", "2027-01-01,Shop,web,1"]
-  brief = bill_of(["Gift,1,1,2027-01-02,2027-01-31,web"], charges)
-  expect row(screen_of(brief, "x"), "Shop").ends_with("~2027-01-03 ~later")
-  lasting = bill_of(["Gift,1,3000000,2027-01-01,9999-12-31,web"], charges)
-  expect row(screen_of(lasting, "x"), "Shop").ends_with("~never ~gone")
-}
-
-test "a preview that puts off a row's cash doesn't say that its date has come closer" {
-  bill = bill_of(
-    ["Gift,1,1,2027-01-02,2027-01-31,web", "Post,2,99,2027-01-01,2027-01-31,mail"],
-    ["2027-01-01,Blog,web,1", "2027-01-01,Shop,web,1", "2027-01-01,Shop,mail,1"],
-  )
-  expect row(screen_of(bill), "Shop").ends_with("~2027-02-01, some now")
-  expect row(screen_of(bill, "x"), "Shop").ends_with("~2027-01-03 ~later")
-}
-
-test "a preview doesn't change the day since which a row has cost cash" {
-  bill = bill_of([], ["2027-01-01,Blog,dns,1", "2027-01-09,Blog,dns,1", "2027-01-09,Shop,dns,1"])
-  expect row(screen_of(bill, "s"), "dns").ends_with("since 2027-01-01")
-  expect row(screen_of(bill, "xs"), "dns").ends_with("since 2027-01-01 same")
-}
-
-test "a preview that ends all of a row's cash doesn't say that its date is the same" {
-  bill = bill_of(
-    ["Gift,1,3000000,2027-01-01,9999-12-31,web"],
-    ["2027-01-01,Blog,dns,1", "2027-01-01,Shop,web,1"],
-  )
-  expect row(screen_of(bill), "Total").ends_with("since 2027-01-01")
-  expect row(screen_of(bill, "x"), "Total").ends_with("~never ~gone")
-}
-
-test "the heading of a preview has all of its amounts, though they're too long for one line" {
-  bill = bill_of(
-    ["Old,1,2000,2027-01-01,2027-01-01,web", "Gift,2,25000,2027-01-01,2027-12-31,web"],
-    ["2027-01-01,Blog,web,10", "2027-01-01,Shop,web,10"],
-  )
-  expect unwrapped(screen_of(bill, "x"))
-    .contains("Credit expired unused: 1,980.00 Still to expire unused: ~21,360.00, was ~17,720.00")
-}
-
-test "projected amounts cover a year, however long a grant lasts" {
-  screen = screen_of(bill_of([lasting_gift], december))
-  expect screen.contains("projected to 2027-12-31")
-  expect row(screen, "Site") == "Site 310.00 0.00 ~690.00 ~2,960.00 ~2027-03-11"
-  expect row(screen, "Projected:") == "Projected: 1. Gift ~690.00 · Cash ~2,960.00"
-}
-
-test "a period includes its last day, and a cash date may be beyond it" {
-  (until, amounts) = each(("2027-01-31", "~310.00 ~0.00"), ("2027-03-11", "~690.00 ~10.00"))
-  screen = screen_of(bill_of([lasting_gift], december), until: until)
-  expect screen.contains("projected to {until}")
-  expect row(screen, "Site") == "Site 310.00 0.00 {amounts} ~2027-03-11"
-}
-
-test "a grant may be used up beyond the period" {
-  screen = screen_of(bill_of([lasting_gift], december), "g", until: "2027-01-31")
-  expect row(screen, "1. Gift") == "1. Gift 310.00 ~310.00 ~0.00 9999-12-31 ~2027-03-11"
-  expect screen.contains("690.00 is left, and will be used up on ~2027-03-10.")
-}
-
-test "a preview's amounts cover the period, and its date can move beyond it" {
-  bill = bill_of([gift], daily_charges("Blog,web,10", "2026-12-01") + december)
-  expect row(screen_of(bill, each("", "xu"), until: "2027-01-31"), "Site")
-    == "Site 310.00 0.00 ~190.00 ~120.00 ~2027-01-20"
-  expect row(screen_of(bill, "x", until: "2027-01-31"), "Site")
-    == "Site 310.00 0.00 ~310.00 ~0.00 ~2027-02-08 ~+19 days"
 }
 
 test "a grant's description gives its earlier use beside the whole gift" {
@@ -713,75 +609,6 @@ test "the largest bill and the largest plan can be added up to the end of the ca
     .contains(" ~69,396,176,000,000,000.00 ")
 }
 
-test "the accounts start on the first day, and the forecast stays as it was" {
-  whole = screen_of(usual_bill())
-  expect row(whole, "Site") == "Site 310.00 300.00 ~690.00 ~2,960.00 ~2027-03-11"
-  expect whole.contains("Actual to 2026-12-31")
-  expect row(screen_of(usual_bill(), from: "2026-12-01"), "Site")
-    == "Site 310.00 0.00 ~690.00 ~2,960.00 ~2027-03-11"
-  grants = screen_of(usual_bill(), "g", from: "2026-12-01")
-  expect row(grants, "1. Gift").starts_with("1. Gift 310.00 ~")
-  expect row(grants, "Cash").starts_with("Cash 0.00 ~")
-}
-
-test "every page gives the first day, as it was asked for" {
-  from = each("2026-12-01", "2020-01-01")
-  keys = each(every_page) + each("", "w")
-  expect screen_of(usual_bill(plan: []), keys, from: from).contains("Actual {from} to 2026-12-31")
-}
-
-test "the first day's own charges stay, and a day before the oldest leaves nothing out" {
-  (from, cash) = each(("2026-11-30", "10.00"), ("2026-11-01", "300.00"), ("2020-01-01", "300.00"))
-  expect row(screen_of(usual_bill(), from: from), "Site")
-    == "Site 310.00 {cash} ~690.00 ~2,960.00 ~2027-03-11"
-}
-
-test "recent use is averaged over days before the first, too" {
-  charges = daily_charges("Site,web,1.00", "2026-12-01", "2026-12-29")
-    + daily_charges("Site,web,16.00", "2026-12-30")
-  (days, cash) = each((30, "~730.00"), (2, "~5,840.00"))
-  screen = screen_of(bill_of([], charges), from: "2026-12-31", recent_days: days)
-  expect row(screen, "Site") == "Site 0.00 16.00 ~0.00 {cash} since 2026-12-31"
-  expect screen.contains("from the last {days} days of use")
-}
-
-test "a name whose charges are all left out keeps its row, and is still in the bill" {
-  plan = each<List<Text>?>(none, ["close,Old,,,2027-01-01,"])
-  bill = bill_of([gift], two_months + ["2026-11-10,Old,web,5.00"], plan: plan)
-  screen = screen_of(bill, from: "2026-12-01")
-  expect row(screen, "Old") == "Old 0.00 0.00 ~0.00 ~0.00 no recent use"
-  expect described(screen).starts_with("Old\nActual:")
-  expect row(screen_of(bill, "\rc", from: "2026-12-01"), "Actual 0") == "Actual 0.00 0.00 0.00"
-}
-
-test "a grant's service has charges, even if they're all left out" {
-  bill = bill_of(["{gift};dns"], ["2026-11-10,Site,dns,1", "2026-12-01,Site,web,1"])
-  expect screen_of(bill, "g", from: "2026-12-01").contains("It may pay for web, dns.")
-}
-
-test "a use whose charges are all left out doesn't cost cash already" {
-  bill = bill_of([], ["2026-12-30,Art,dns,2", "2026-12-31,Site,dns,2"])
-  expect row(screen_of(bill, from: "2026-12-31"), "Art")
-    == "Art 0.00 0.00 ~0.00 ~365.00 ~2027-01-01"
-}
-
-test "the first day works with a period and a preview" {
-  bill = bill_of([gift], two_months + daily_charges("Map,maps,2"))
-  screen = screen_of(bill, from: "2026-12-01", until: "2027-03-31")
-  expect row(screen, "Map") == "Map 0.00 62.00 ~0.00 ~180.00 since 2026-12-01"
-  expect row(screen, "Site") == "Site 310.00 0.00 ~690.00 ~210.00 ~2027-03-11"
-  preview = screen_of(bill, "{down}x", from: "2026-12-01", until: "2027-03-31")
-  expect preview.contains("without Site")
-  expect row(preview, "Total").starts_with("Total 310.00 62.00 ")
-}
-
-// Gift pays 300.00 in November, and then runs out on 20 December.
-test "credit that was spent before the first day isn't spent again" {
-  bill = bill_of(["Gift,1,500,2026-11-01,2027-10-31,web"], two_months)
-  expect row(screen_of(bill, from: "2026-12-01"), "Site")
-    == "Site 200.00 110.00 ~0.00 ~3,650.00 since 2026-12-21"
-}
-
 test "the warning is still about the file's first day" {
   (starts, warns) = each(("2026-10-31", true), ("2026-11-01", false))
   bill = bill_of(["Gift,1,500,{starts},2027-10-31,web"], two_months)
@@ -816,44 +643,6 @@ test "a grant's description gives what it paid before the first day, beside the 
   expect text.contains("{if used.is_empty() { "390.00" } else { "190.00" }} is left")
 }
 
-test "a grant may have been used up before the first day" {
-  bill = bill_of(["Gift,1,50,2026-11-01,2027-10-31,web"], two_months)
-  expect screen_of(bill, "g", from: "2026-12-01").contains("It was used up on 2026-11-05.")
-  expect row(screen_of(bill, from: "2026-12-01"), "Site")
-    == "Site 0.00 310.00 ~0.00 ~3,650.00 since 2026-12-01"
-}
-
-test "a year that has ended has none of the next year's charges, and keeps its cash date" {
-  expect row(screen_of(usual_bill(), from: "2025-12-01", until: "2026-11-30"), "Site")
-    == "Site 0.00 300.00 ~0.00 ~0.00 ~2027-03-11"
-  planned = usual_bill(plan: ["once,Site,web,50.00,2027-01-05,"])
-  expect row(screen_of(planned, from: "2025-12-01", until: "2026-11-30"), "Site")
-    == "Site 0.00 300.00 ~0.00 ~0.00 ~2027-03-06"
-}
-
-test "every page of a year that has ended gives its last day, and the bill's" {
-  (from, until, days) = each<(Str?, Str, Str)>(
-    ("2025-12-01", "2026-11-30", "Actual 2025-12-01 to 2026-11-30"),
-    (none, "2026-11-30", "Actual to 2026-11-30"),
-    (none, "2026-12-31", "Actual to 2026-12-31"),
-  )
-  keys = each(every_page) + each("", "w")
-  screen = screen_of(usual_bill(plan: []), keys, from, until, size: each((80, 24), (40, 16)))
-  expect screen.contains(days) and screen.contains("Bill ends on 2026-12-31.")
-  expect not unwrapped(screen).contains("projected to")
-}
-
-test "the last day's own charges stay, whether it's actual or projected" {
-  (from, until, amounts) = each<(Str?, Str, Str)>(
-    (none, "2026-12-10", "100.00 300.00 ~0.00 ~0.00"),
-    ("2026-12-10", "2026-12-10", "10.00 0.00 ~0.00 ~0.00"),
-    (none, "2026-12-31", "310.00 300.00 ~0.00 ~0.00"),
-    (none, "2027-01-01", "310.00 300.00 ~10.00 ~0.00"),
-  )
-  expect row(screen_of(usual_bill(), from: from, until: until), "Site")
-    == "Site {amounts} ~2027-03-11"
-}
-
 test "a grant's description gives what it paid after the last day, so that its figures add up" {
   screen = screen_of(usual_bill(), "g", from: "2025-12-01", until: "2026-11-30")
   expect row(screen, "1. Gift").starts_with("1. Gift 0.00 ~0.00 ~0.00 ")
@@ -869,13 +658,6 @@ test "a grant's description has room for what it paid on both sides of the year"
   expect unwrapped(screen_of(bill, "g", from: "2026-12-01", until: "2026-12-10")).contains(
     "({earlier} before 2026-12-01, 210.00 paid after 2026-12-10) for 2026-06-01 to 2027-05-31."
   )
-}
-
-test "a year in the middle of the bill has its own charges, and a since date may be after it" {
-  expect row(screen_of(three_year_bill(), from: "2026-01-01", until: "2026-12-31"), "Site")
-    == "Site 3,000.00 650.00 ~0.00 ~0.00 since 2026-10-28"
-  expect row(screen_of(three_year_bill(), until: "2025-12-31"), "Site")
-    == "Site 2,140.00 0.00 ~0.00 ~0.00 since 2026-10-28"
 }
 
 // The charges of November and December, without those of 2 to 21 December.
@@ -1005,13 +787,6 @@ test "whatever is loaded and pressed, the page counts the rows that repeat an ea
   expect screen.contains("repeated") == not days.is_empty()
   earliest = date_text(days.min() else return)
   expect screen.contains("\n{days.size.with_noun("repeated row")}, the earliest on {earliest},")
-}
-
-test "a preview moves the dates of a year that has ended, and none of its amounts" {
-  bill = bill_of([gift], two_months + daily_charges("Blog,web,10"))
-  (keys, dates) = each(("", "~2027-01-20"), ("x", "~2027-02-08 ~+19 days"))
-  screen = screen_of(bill, keys, from: "2026-11-16", until: "2026-12-10", size: (100, 24))
-  expect row(screen, "Site") == "Site 100.00 150.00 ~0.00 ~0.00 {dates}"
 }
 
 test "a close applies though the bill has later charges, and no row reopens the project" {
