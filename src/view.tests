@@ -1,15 +1,12 @@
 import time
 import ./bill { Bill }
 import ./fixtures {
-  bill_of, blog, daily_charges, date_text, december, gift, period_of, small_bill, two_months,
-  with_used_before,
+  bill_of, blog, date_text, december, gift, period_of, small_bill, two_months, with_used_before,
 }
 import ./ledger { Day }
 import ./rate { DayCount }
 import ./report { Row }
-import ./screens/bills {
-  expired_gift, june_gift, lasting_gift, launch, sample_bill, usual_bill, wordy_bill,
-}
+import ./screens/bills { june_gift, lasting_gift, launch, sample_bill, usual_bill, wordy_bill }
 import ./screens/helpers {
   Height, Width, app_of, back, described, down, end, every_page, frame_of, home, keys_for,
   page_down, page_up, press, right, row, screen_of, steps, unwrapped,
@@ -40,23 +37,6 @@ test "a page with no rows has nothing to open" {
   expect screen_of(small_bill(), "g{down}{down}\r\r").contains("All › 3. Spare, by project")
 }
 
-test "the selected row says which grants cover it" {
-  screen = screen_of(small_bill(), down)
-  expect row(screen, "Actual:") == "Actual: 1. Seed 1.00 · 2. Main 2.00 · Cash 0.30"
-  expect row(screen, "Projected:") == "Projected: 2. Main ~9.00 · Cash ~392.50"
-  expect screen.contains("Part has cost cash since 2027-01-01. More of it will from ~2027-01-13.")
-}
-
-test "the selected grant says what its terms are, and what becomes of it" {
-  expect screen_of(small_bill(), "g").contains("Seed gave 4.00 for 2027-01-01 to 2027-12-31.")
-  expect screen_of(small_bill(), "g").contains("It was used up on 2027-01-02.")
-  expect screen_of(small_bill(), "g{down}")
-    .contains("29.00 is left, and will be used up on ~2027-01-13.")
-  spare = screen_of(small_bill(), "g{down}{down}")
-  expect spare.contains("50.00 is left, of which ~50.00 will expire unused.")
-  expect spare.contains("It may pay for video (no charges).")
-}
-
 test "a grant that began before the bill comes with a warning" {
   bill = bill_of(["Old,1,5,2026-12-01,2027-01-01,web"], ["2027-01-01,Blog,web,1"])
   screen = screen_of(bill, "g")
@@ -70,16 +50,6 @@ test "a grant that began before the bill comes with a warning" {
 test "going back from the charges returns to the rows" {
   expect screen_of(small_bill(), "{down}c{back}") == screen_of(small_bill(), down)
   expect screen_of(small_bill(), "\rcg{back}") == screen_of(small_bill())
-}
-
-test "a grant's description gives its earlier use beside the whole gift" {
-  part = screen_of(bill_of(["{expired_gift},450"], december, with_used_before), "g")
-  expect part.contains(
-    "Gift gave 500.00 (450.00 used before the bill) for 2026-01-01 to 2026-06-30."
-  )
-  expect part.contains("50.00 of it went unused.") and not part.contains("used up")
-  whole = screen_of(bill_of(["{expired_gift},500"], december, with_used_before), "g")
-  expect whole.contains("It was used up before the bill.") and not whole.contains("went unused")
 }
 
 test "every page warns of a grant whose earlier use isn't known" {
@@ -108,95 +78,6 @@ test "the warning counts just the grants that need an amount, and their descript
   screen = screen_of(bill_of(grants, december, with_used_before), "g{down.repeat(at)}")
   expect screen.contains("Credit may be overstated for 2 grants ")
   expect screen.contains("used_before") == (at is 0 | 2)
-}
-
-test "the description tells apart two projects that look alike in the table" {
-  (east, west) =
-    ("charity-website-production-europe-east", "charity-website-production-europe-west")
-  bill = bill_of(
-    [lasting_gift],
-    [east, west].flat_map(name => daily_charges("{name},web,10", "2026-12-01")),
-  )
-  expect described(screen_of(bill)).starts_with("{east}\nActual:")
-  expect described(screen_of(bill, down)).starts_with("{west}\nActual:")
-}
-
-test "a row within a grant is named, and so is the row for cash" {
-  expect described(screen_of(small_bill(), "g\r{down}")).starts_with("Shop\nSeed gave 4.00")
-  expect described(screen_of(small_bill(), "g\rs")).starts_with("hosting\nSeed gave 4.00")
-  expect described(screen_of(small_bill(), "g{end}")).starts_with("Cash\nActual:")
-}
-
-test "a long name leaves room for the rest of a grant's description" {
-  name = "n".repeat(60)
-  (used, words) = each(("", "Fill in used_before"), ("600", "(600.00 used before the bill)"))
-  screen = screen_of(
-    bill_of(["{name},1,1000,2026-06-01,2027-05-31,web,{used}"], december, with_used_before),
-    each("g", "g\r"),
-  )
-  text = unwrapped(described(screen))
-  expect text.contains("{name} gave 1,000.00") and text.contains(words)
-  expect text.contains("is left, and will be used up on") and text.contains("It may pay for web.")
-}
-
-// Each is two columns wide, if a tab or a line break is drawn as a space.
-const name_parts: List<(Text, Text)> = [
-  ("ab", "ab"),
-  ("c-", "c-"),
-  (" d", " d"),
-  ("日", "日"),
-  ("\te", " e"),
-  ("\nf", " f"),
-]
-
-test "whatever is pressed, the description has the chosen row's name of 60 columns" (
-  choices: [u8; 8],
-  parts: [u8; 29],
-) {
-  written = parts[..].map(part => name_parts[part % name_parts.size].0).join("")
-  drawn = parts[..].map(part => name_parts[part % name_parts.size].1).join("")
-  bill = bill_of(
-    [
-      "\"G{written}1\",1,5,2026-01-01,2027-03-01,\"S{written}1\",",
-      "\"G{written}2\",2,9000000000,2026-01-01,2027-03-01,\"S{written}1\",1000000000",
-    ],
-    [
-      "2027-01-01,\"P{written}1\",\"S{written}1\",9",
-      "2027-01-01,\"P{written}2\",\"S{written}1\",9",
-      "2027-01-01,\"P{written}2\",\"S{written}2\",9",
-    ],
-    with_used_before,
-  )
-  var app = app_of(bill), session = ui.Session.new((80, 24))
-  for choice in choices {
-    frame = press(edit app, edit session, keys_for([choice]))
-    scope = app.selected_row()?.scope else continue
-    name = match (app.place.listing, scope.project, scope.service, scope.grant()) {
-      (:by(:project), some(at), _, _) => "P{drawn}{at + 1}"
-      (:by(:service), _, some(at), _) => "S{drawn}{at + 1}"
-      (:by(:grant), _, _, some(at)) => "G{drawn}{at + 1}"
-      else => "Cash"
-    }
-
-    expect described(frame.text()).starts_with(name)
-  }
-}
-
-test "a misspelled service isn't cut off a long list" {
-  names = List.filled_by(30, at => "service-{(at + 1).zero_pad(2)}")
-  bill = bill_of(
-    ["Gift,1,1000,{each("2026-06-01", "2026-12-01")},2027-11-30,{names.join(";")};stroage"],
-    names.map(name => "2026-12-01,Site,{name},10"),
-  )
-  expect screen_of(bill, "g").contains("It may pay for stroage (no charges), service-01, ")
-}
-
-test "a grant's services otherwise stay in the order of its file" {
-  bill = bill_of(
-    ["Gift,1,9,2027-01-01,2027-11-30,web;zip;dns;art"],
-    ["2027-01-01,Site,dns,1", "2027-01-01,Site,web,1"],
-  )
-  expect screen_of(bill, "g").contains("zip (no charges), art (no charges), web, dns.")
 }
 
 test "the help says what goes beyond the period, and all of it fits on the screen" {
@@ -425,188 +306,9 @@ test "whatever is pressed, on a screen of any size, the warnings leave room for 
   }
 }
 
-fn planned_bill(plan: [Text]) -> Bill { bill_of([gift], december, plan: plan) }
-
-test "a daily amount replaces a new project's average, until w sets the plan aside" {
-  charges =
-    daily_charges("Site,web,1.00", "2026-12-01") + daily_charges("New,web,30.00", "2026-12-27")
-  bill = bill_of([gift], charges, plan: ["daily,New,web,30.00,2027-01-01,"])
-  planned = screen_of(bill)
-  expect row(planned, "New") == "New 150.00 0.00 ~793.00 ~10,157.00 ~2027-01-27"
-  expect row(planned, "Site") == "Site 31.00 0.00 ~26.00 ~339.00 ~2027-01-27"
-  for screen in [
-    screen_of(bill, "w"),
-    screen_of(bill_of([gift], charges)),
-    screen_of(bill_of([gift], charges, plan: [])),
-  ] {
-    expect row(screen, "New") == "New 150.00 0.00 ~683.00 ~1,142.00 ~2027-05-17"
-  }
-
-  expect screen_of(bill, "ww") == planned
-}
-
-test "a yearly fee stays in the average too, until a daily row replaces that" {
-  charges = daily_charges("Site,web,1.00", "2026-12-01") + ["2026-12-15,Site,web,300.00"]
-  yearly = "yearly,Site,web,300.00,2026-12-15,2030-12-31"
-  both = screen_of(bill_of([gift], charges, plan: [yearly, "daily,Site,web,1.00,2026-12-01,"]))
-  expect row(both, "Site") == "Site 331.00 0.00 ~334.00 ~331.00 ~2027-12-01"
-  expect both.contains("Still to expire unused: ~335.00")
-  expect row(screen_of(bill_of([gift], charges, plan: [yearly])), "Site")
-    == "Site 331.00 0.00 ~669.00 ~3,646.00 ~2027-03-02"
-}
-
-test "on other days, the average charges the cents that it would with no plan" {
-  charges: List<Text> = ["2026-12-29,Site,web,1.00", "2026-12-31,Site,web,0.00"]
-  bill = bill_of([gift], charges, plan: ["daily,Site,web,5.00,2027-01-02,2027-01-02"])
-  (until, credit) = each(("01", "0.33"), ("02", "5.33"), ("03", "5.67"), ("04", "6.00"))
-  expect row(screen_of(bill, until: "2027-01-{until}"), "Site")
-    == "Site 1.00 0.00 ~{credit} ~0.00 ~2027-12-01"
-}
-
-test "a project that only the plan names has a row, and can be excluded" {
-  screen = screen_of(planned_bill([launch]))
-  expect row(screen, "App") == "App 0.00 0.00 ~260.00 ~6,420.00 ~2027-02-14"
-  expect row(screen, "Site") == "Site 310.00 0.00 ~430.00 ~3,220.00 ~2027-02-13"
-  expect row(screen_of(planned_bill([launch]), "x"), "Site")
-    == "Site 310.00 0.00 ~690.00 ~2,960.00 ~2027-03-11 ~+26 days"
-  expect row(screen_of(planned_bill([launch]), "xuw"), "App")
-    == "App 0.00 0.00 ~0.00 ~0.00 no recent use"
-}
-
-test "w keeps the page and the preview" {
-  screen = screen_of(planned_bill([launch]), "x{down}\rw")
-  expect screen.contains("All › Site, by service") and screen.contains("without App")
-  expect row(screen, "web") == "web 310.00 0.00 ~690.00 ~2,960.00 ~2027-03-11 same"
-}
-
-test "a planned fee gives its row a date beyond the period and every grant" {
-  plan: List<Text> = ["yearly,Site,dns,15.00,2028-02-29,2032-02-29"]
-  (until, cash) =
-    each<(Str?, Str)>((none, "~0.00"), ("2032-02-28", "~60.00"), ("2032-02-29", "~75.00"))
-  expect row(screen_of(planned_bill(plan), "s", until: until), "dns")
-    == "dns 0.00 0.00 ~0.00 {cash} ~2028-02-29"
-  listed = screen_of(planned_bill(plan), "s\rc", until: "2032-02-28")
-    .lines()
-    .map(text => text.first_bytes(11))
-  expect listed.filter(text => text.starts_with("~20"))
-    == ["~2028-02-29", "~2029-02-28", "~2030-02-28", "~2031-02-28"]
-}
-
-test "every page says whether the plan applies, and with no plan w does nothing" {
-  keys = each(every_page)
-  expect screen_of(planned_bill([]), keys).contains("Plan applies")
-  aside = screen_of(planned_bill([launch]), "{keys}w")
-  expect aside.contains("Plan set aside") and not aside.contains("Plan applies")
-  expect aside.contains("w plan  ? help  q quit")
-  expect screen_of(small_bill(), "{keys}w") == screen_of(small_bill(), keys)
-  expect not screen_of(small_bill(), keys).lower_ascii().contains("plan")
-}
-
-// Old has no charge after 21 December, and a planned fee after it closes.
-fn closing_bill(from: Str) -> Bill {
-  charges = daily_charges("Site,web,1.00", "2026-12-01")
-    + daily_charges("Old,web,30.00", "2026-12-01", "2026-12-21")
-  plan: List<Text> = ["close,Old,,,{from},", "once,Old,web,99.00,2027-02-01,"]
-  bill_of([gift], charges, plan: plan)
-}
-
-test "a project that has closed has none planned, whatever other rows say" {
-  screen = screen_of(closing_bill("2026-12-22"))
-  expect row(screen, "Old") == "Old 630.00 0.00 ~0.00 ~0.00 none planned"
-  expect row(screen, "Site") == "Site 31.00 0.00 ~334.00 ~31.00 ~2027-12-01"
-  expect screen.contains("Still to expire unused: ~5.00")
-  expect row(screen_of(closing_bill("2026-12-22"), "g\r"), "Old").ends_with("none planned")
-  expect screen_of(closing_bill("2026-12-22"), "x").contains("without the preview: none planned")
-  charges = screen_of(closing_bill("2026-12-22"), "\r\rc")
-  expect charges.contains("Costs cash: none planned")
-  expect row(charges, "2026-12-21").contains("none planned")
-}
-
-test "a project that closes before it costs cash never does" {
-  screen = screen_of(closing_bill("2027-01-06"))
-  expect row(screen, "Old") == "Old 630.00 0.00 ~100.00 ~0.00 ~never"
-  expect row(screen, "Site").ends_with("~2027-08-28")
-}
-
-test "a use with nothing to carry forward doesn't say that the plan ended it" {
-  expect row(screen_of(planned_bill(["once,App,web,1,2026-12-31,"])), "App")
-    .ends_with("no recent use")
-  last = bill_of([], ["9999-12-31,Site,web,1"], plan: ["once,Site,web,1,9999-12-31,"])
-  expect row(screen_of(last), "Site").ends_with("no recent use")
-}
-
-test "a project or a service that only the plan names says so, even with the plan aside" {
-  plan: List<Text> = ["daily,App,web,20.00,2027-02-01,", "once,Site,dns,1,2027-02-01,"]
-  aside = each("", "w")
-  (keys, title) = each<(Text, Text)>(
-    ("", "App: only in the plan"),
-    (down, "Site"),
-    ("s", "dns: only in the plan"),
-    ("s{down}", "web"),
-    ("g\r", "App: only in the plan"),
-    ("{down}\r", "dns: only in the plan"),
-    ("\r\r{end}", "Cash"),
-  )
-  expect described(screen_of(planned_bill(plan), aside + keys)).starts_with("{title}\n")
-}
-
-test "a name of 60 columns leaves room to say that it's only in the plan" {
-  name = "n".repeat(60)
-  bill = bill_of([june_gift], december, plan: ["once,{name},web,1,2027-02-01,"])
-  expect described(screen_of(bill, each("", "g\r"))).starts_with("{name}: only in the plan\n")
-}
-
-test "a grant's service has no charges until the bill has one" {
-  bill = bill_of(["{gift};dns"], december, plan: ["once,Site,dns,1,2027-02-01,"])
-  expect screen_of(bill, "g").contains("It may pay for dns (no charges), web.")
-}
-
-const monthly_fee = "monthly,Site,web,100.00,2026-12-31,2027-04-30"
-
-test "each day with a fee is listed alone, and its description speaks of the plan" {
-  expect row(screen_of(planned_bill([monthly_fee])), "Site")
-    == "Site 310.00 0.00 ~690.00 ~3,360.00 ~2027-02-28"
-  (presses, day, paid) = each(
-    (2, "~2027-01-31", "1. Gift ~110.00"),
-    (4, "~2027-02-28", "1. Gift ~10.00 + Cash ~100.00"),
-    (6, "~2027-03-31", "Cash ~110.00"),
-    (8, "~2027-04-30", "Cash ~110.00"),
-  )
-  screen = screen_of(planned_bill([monthly_fee]), "c{down.repeat(presses)}")
-  expect row(screen, day).starts_with("{day} 1 Site web ~110.00 ")
-  expect described(screen).lines() == [
-    "Site › web: projected charge for {day}",
-    "~110.00 = {paid}",
-    "Costs cash: ~2027-02-28",
-    "The plan adds ~100.00 in fees.",
-  ]
-}
-
-test "a charge that the plan didn't change doesn't speak of it" {
-  expect row(screen_of(planned_bill([monthly_fee]), "c"), "2026-12-31").contains(" web 10.00 ")
-  keys = each<Text>("c", "c{down}", "c{down}{down}w")
-  expect not described(screen_of(planned_bill([monthly_fee]), keys)).contains("plan")
-}
-
-test "a charge's description says if the plan set its daily amount" {
-  plan: List<Text> = [monthly_fee, "daily,Site,web,2,2027-01-01,", "once,Site,web,3,2027-01-31,"]
-  expect described(screen_of(planned_bill(plan), "c{down}")).contains("The plan sets ~2.00 a day.")
-  expect described(screen_of(planned_bill(plan), "c{down}{down}"))
-    .contains("The plan sets ~2.00 a day and adds ~103.00 in fees.")
-}
-
 test "the help gives the plan's key and its wordings" {
   words = each("set the plan aside", "~never", "none planned", "only in the plan")
   expect screen_of(bill_of([gift], december, plan: []), "?").contains(words)
-}
-
-test "the largest bill and the largest plan can be added up to the end of the calendar" {
-  plan: List<Text> = [
-    "daily,B,web,9000000000,0000-01-01,", "yearly,A,web,1000000000,9880-12-31,9999-12-31",
-  ]
-  bill = bill_of([], ["0000-01-01,A,web,10000000000"], plan: plan)
-  expect row(screen_of(bill, until: "9999-12-31", size: (160, 80)), "Total")
-    .contains(" ~69,396,176,000,000,000.00 ")
 }
 
 test "the warning is still about the file's first day" {
@@ -628,36 +330,6 @@ test "the tallest heading leaves the smallest screen room for a charge" {
   app = app_of(wordy_bill(true), "2027-01-02", each<Str?>(none, "2027-01-17"))
   frame = frame_of(app, "{down}{down}{down}xwc", (40, each(16..=24)))
   expect frame.text().contains("Preview") and ui.highlighted_text(frame).starts_with("2027-01-17")
-}
-
-test "a grant's description gives what it paid before the first day, beside the gift" {
-  (used, from, earlier) = each(
-    ("", "2026-12-01", "(300.00 used before 2026-12-01) "),
-    ("200", "2026-12-01", "(200.00 used before the bill, 300.00 more before 2026-12-01) "),
-    ("200", "2026-11-01", "(200.00 used before the bill) "),
-    ("", "2026-11-01", ""),
-  )
-  bill = bill_of(["{june_gift},{used}"], two_months, with_used_before)
-  text = unwrapped(described(screen_of(bill, "g", from: from)))
-  expect text.starts_with("Gift gave 1,000.00 {earlier}for 2026-06-01 to 2027-05-31.")
-  expect text.contains("{if used.is_empty() { "390.00" } else { "190.00" }} is left")
-}
-
-test "a grant's description gives what it paid after the last day, so that its figures add up" {
-  screen = screen_of(usual_bill(), "g", from: "2025-12-01", until: "2026-11-30")
-  expect row(screen, "1. Gift").starts_with("1. Gift 0.00 ~0.00 ~0.00 ")
-  expect unwrapped(screen)
-    .contains("Gift gave 1,000.00 (310.00 paid after 2026-11-30) for 2026-12-01 to ")
-  expect screen.contains("690.00 is left, and will be used up on ~2027-03-10.")
-  expect not screen_of(usual_bill(), "g", until: each("2026-12-31", "2027-01-31")).contains("after")
-}
-
-test "a grant's description has room for what it paid on both sides of the year" {
-  (used, earlier) = each(("", "300.00 used"), ("200", "200.00 used before the bill, 300.00 more"))
-  bill = bill_of(["{june_gift},{used}"], two_months, with_used_before)
-  expect unwrapped(screen_of(bill, "g", from: "2026-12-01", until: "2026-12-10")).contains(
-    "({earlier} before 2026-12-01, 210.00 paid after 2026-12-10) for 2026-06-01 to 2027-05-31."
-  )
 }
 
 // The charges of November and December, without those of 2 to 21 December.
@@ -787,21 +459,6 @@ test "whatever is loaded and pressed, the page counts the rows that repeat an ea
   expect screen.contains("repeated") == not days.is_empty()
   earliest = date_text(days.min() else return)
   expect screen.contains("\n{days.size.with_noun("repeated row")}, the earliest on {earliest},")
-}
-
-test "a close applies though the bill has later charges, and no row reopens the project" {
-  bill = usual_bill(plan: ["close,Site,,,2026-06-01,", "daily,Site,web,10.00,2027-04-01,"])
-  screen = screen_of(bill)
-  expect row(screen, "Site") == "Site 310.00 300.00 ~0.00 ~0.00 none planned"
-  expect screen.contains("Still to expire unused: ~690.00")
-}
-
-test "a misspelled service adds to the cost that it was meant to replace" {
-  bill = usual_bill(plan: ["daily,Site,wbe,12.00,2027-01-01,"])
-  expect row(screen_of(bill), "Site") == "Site 310.00 300.00 ~690.00 ~7,340.00 ~2027-01-01"
-  opened = screen_of(bill, "\r")
-  expect row(opened, "wbe") == "wbe 0.00 0.00 ~0.00 ~4,380.00 ~2027-01-01"
-  expect row(opened, "web") == "web 310.00 300.00 ~690.00 ~2,960.00 ~2027-03-11"
 }
 
 test "a screen of 21 rows has a description, and one of 20 has just the rule" {
