@@ -1,8 +1,8 @@
 // Bills, and the parts to write one from, that several modules' tests share.
 import time
 import ./bill { Bill }
-import ./input
 import ./ledger { Day }
+import ./load
 import ./period { Period }
 
 pub fn day(date: Str) -> Day {
@@ -26,16 +26,12 @@ pub fn bill_of(
   grant_columns: Str = usual_columns,
   plan: [Text]? = none,
 ) -> Bill {
-  {
-    grant_rows = input.read_grants("{grant_columns}\n{grants.join("\n")}")
-    charge_rows = input.read_charges("{charge_columns}\n{charges.join("\n")}")
-    input.check_used_before(grant_rows, charge_rows)
-    lines = plan else return Bill.new(grant_rows, charge_rows, none)
-    plan_rows = input.read_plan("{plan_columns}\n{lines.join("\n")}")
-    input.check_closes(plan_rows, charge_rows)
-    Bill.new(grant_rows, charge_rows, plan_rows)
-  } catch mistake {
-    panic("line {mistake.line}: {mistake.problem.message()}")
+  load.read_bill(plan is not none, file => match file {
+    :grants => "{grant_columns}\n{grants.join("\n")}"
+    :charges => "{charge_columns}\n{charges.join("\n")}"
+    :plan => "{plan_columns}\n{(plan else []).join("\n")}"
+  }) catch mistake {
+    panic("{mistake.file.name}, line {mistake.line}: {mistake.problem.message()}")
   }
 }
 

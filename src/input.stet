@@ -24,7 +24,9 @@ pub data ChargeRow { day: Day, project: Text, service: Text, amount: Cents }
 // A row of fees has a change for each. A close has no service, since it's for them all.
 pub data PlanRow { line: Size, project: Text, service: Text?, changes: List<Change> }
 
-pub data Mistake { line: Size, problem: Problem }
+pub type File = grants | charges | plan
+
+pub data Mistake { file: File, line: Size, problem: Problem }
 
 pub type Problem =
   | not_csv(csv.ErrorKind)
@@ -92,7 +94,7 @@ type Money = Decimal(2)
 pub fn read_grants(text: Str) -> List<GrantRow> {
   var grants = List<GrantRow>(), names = Set<Text>(), total = 0
   needed = ["grant", "order", "amount", "starts", "expires", "services"]
-  each_row(text, needed, ["used_before"], row => {
+  each_row(:grants, text, needed, ["used_before"], row => {
     name = cell(row, "grant")
     order = cell(row, "order").to_int() else fail Problem.bad_order
     amount = read_amount(row, edit total)
@@ -117,7 +119,7 @@ pub fn read_grants(text: Str) -> List<GrantRow> {
 
 pub fn read_charges(text: Str) -> List<ChargeRow> {
   var charges = List<ChargeRow>(), total = 0
-  each_row(text, ["date", "project", "service", "amount"], [], row => {
+  each_row(:charges, text, ["date", "project", "service", "amount"], [], row => {
     charges.push(ChargeRow {
       day: read_day(row, "date"),
       project: cell(row, "project"),
@@ -126,40 +128,11 @@ pub fn read_charges(text: Str) -> List<ChargeRow> {
     })
   })
 
-  if charges.is_empty() { fail Mistake { line: 1, problem: :no_charges } }
+  if charges.is_empty() {
+    fail Mistake { file: :charges, line: 1, problem: :no_charges }
+  }
+
   charges
-}
-
-// A grant can't have paid anything before it started. It takes both files to tell.
-pub fn check_used_before(grants: [GrantRow], charges: [ChargeRow]) {
-  require not charges.is_empty()
-  claim fails == any grant in grants {
-    grant.used_before is some(used)
-      and used > 0
-      and any charge in charges { charge.day <= grant.starts }
-  }
-
-  first_day = charges.map(charge => charge.day).min() else panic("there's a charge")
-  for grant in grants {
-    if grant.used_before is some(used) and used > 0 and grant.starts >= first_day {
-      fail Mistake { line: grant.line, problem: :used_before_start(first_day) }
-    }
-  }
-}
-
-// A list that's separated by commas would be read as one service, and so pay for nothing.
-pub fn check_commas(grants: [GrantRow], charges: [ChargeRow], plan_rows: [PlanRow]) {
-  var spellings = Set<Text>()
-  for charge in charges { spellings.add(charge.service) }
-  spellings.extend(plan_rows.filter_map(row => row.service))
-  services = Set.of(spellings.map(spelling => unicode.name_key(spelling)))
-  for grant in grants {
-    for service in grant.services {
-      if service.contains(",") and not services.has(unicode.name_key(service)) {
-        fail Mistake { line: grant.line, problem: :comma_in_service(service) }
-      }
-    }
-  }
 }
 
 type ChangeKind = daily | once | monthly | yearly | close
@@ -167,7 +140,7 @@ type ChangeKind = daily | once | monthly | yearly | close
 pub fn read_plan(text: Str) -> List<PlanRow> {
   var rows = List<PlanRow>(), total = 0
   var daily_days = Map<(Text, Text), SortedMap<Day, Day>>(), closed = Set<Text>()
-  each_row(text, ["change", "project", "service", "amount", "from", "to"], [], row => {
+  each_row(:plan, text, ["change", "project", "service", "amount", "from", "to"], [], row => {
     word = unicode.name_key(cell(row, "change"))
     kind = ChangeKind.from_name(word) else fail Problem.unknown_change
     project = cell(row, "project")
@@ -185,7 +158,7 @@ pub fn read_plan(text: Str) -> List<PlanRow> {
   rows
 }
 
-fn read_changes(row: Row, kind: ChangeKind, edit total: Int) -> List<Change> {
+fn read_changes(row: CsvRow, kind: ChangeKind, edit total: Int) -> List<Change> {
   from = read_day(row, "from")
   match kind {
     :daily => {
@@ -216,28 +189,18 @@ fn reserve_days(edit taken: SortedMap<Day, Day>, daily: Daily) {
   _ = taken.put(daily.first_day, daily.last_day)
 }
 
-// A close of a misspelled project would change nothing, and have no row to show it.
-pub fn check_closes(rows: [PlanRow], charges: [ChargeRow]) {
-  var spellings = Set<Text>()
-  for charge in charges { spellings.add(charge.project) }
-  for row in rows {
-    if row.service is not none { spellings.add(row.project) }
-  }
-
-  projects = Set.of(spellings.map(spelling => unicode.name_key(spelling)))
-  for row in rows {
-    if not projects.has(unicode.name_key(row.project)) {
-      fail Mistake { line: row.line, problem: :unknown_project }
-    }
-  }
-}
-
 // A row's cells, and where each column that's read is among them.
-type Row { line: Size, cells: [Text], positions: read Map<Text, Size> }
+type CsvRow { line: Size, cells: [Text], positions: read Map<Text, Size> }
 
 // Skips rows of blank cells, which spreadsheets often leave at the end. It doesn't use
 // `csv.named_reader`, which refuses a repeated name even among the columns that are ignored.
-fn each_row(text: Str, needed: [Str], optional: [Str], handle: fn(Row) fails Problem) {
+fn each_row(
+  file: File,
+  text: Str,
+  needed: [Str],
+  optional: [Str],
+  handle: fn(CsvRow) fails Problem,
+) {
   var reader = csv.reader(text, ',')
   {
     header = if reader.next() { reader.row.map(name => unicode.name_key(name)) } else { [] }
@@ -245,12 +208,12 @@ fn each_row(text: Str, needed: [Str], optional: [Str], handle: fn(Row) fails Pro
     while reader.next() {
       if reader.row.size != header.size { fail Problem.not_csv(:wrong_cell_count) }
       if reader.row.all(value => value.is_blank()) { continue }
-      handle(Row { line: reader.line, cells: reader.row, positions })
+      handle(CsvRow { line: reader.line, cells: reader.row, positions })
     }
   } catch e {
     fail match e {
-      csv.ParseError(error) => Mistake { line: error.line, problem: :not_csv(error.kind) }
-      Problem(problem) => Mistake { line: reader.line, problem }
+      csv.ParseError(error) => Mistake { file, line: error.line, problem: :not_csv(error.kind) }
+      Problem(problem) => Mistake { file, line: reader.line, problem }
     }
   }
 }
@@ -266,39 +229,39 @@ fn find_columns(needed: [Str], optional: [Str], header: [Text]) -> Map<Text, Siz
 }
 
 // Returns none if the cell is blank, or the file has no such column.
-fn optional_cell(row: Row, column: Str) -> Text? {
+fn optional_cell(row: CsvRow, column: Str) -> Text? {
   value = unicode.trim(row.cells[try row.positions.get(column)])
   if value.is_empty() { none } else { value }
 }
 
-fn cell(row: Row, column: Str) -> Text {
+fn cell(row: CsvRow, column: Str) -> Text {
   optional_cell(row, column) else fail Problem.blank(column)
 }
 
-fn check_blank(row: Row, columns: [Str]) {
+fn check_blank(row: CsvRow, columns: [Str]) {
   for column in columns {
     if optional_cell(row, column) is not none { fail Problem.not_blank(column) }
   }
 }
 
-fn read_day(row: Row, column: Str) -> Day {
+fn read_day(row: CsvRow, column: Str) -> Day {
   date = time.Date.parse(cell(row, column)) else fail Problem.bad_date(column)
   date.day_number()
 }
 
-fn read_to(row: Row, from: Day) -> Day {
+fn read_to(row: CsvRow, from: Day) -> Day {
   to = read_day(row, "to")
   if to < from { fail Problem.to_before_from }
   to
 }
 
-fn read_cents(row: Row, column: Str) -> Cents {
+fn read_cents(row: CsvRow, column: Str) -> Cents {
   money = Money.read(cell(row, column)) else fail Problem.bad_amount(column)
   Cents.of(money.units) else fail Problem.negative_amount(column)
 }
 
 // Reads the row's amount, and adds it to the file's total.
-fn read_amount(row: Row, edit total: Int) -> Cents {
+fn read_amount(row: CsvRow, edit total: Int) -> Cents {
   amount = read_cents(row, "amount")
   if amount > max_total - total { fail Problem.too_much }
   total += amount
@@ -306,14 +269,14 @@ fn read_amount(row: Row, edit total: Int) -> Cents {
 }
 
 // It's part of the gift, so it doesn't add to the file's total.
-fn read_used_before(row: Row, gift: Cents) -> Cents? {
+fn read_used_before(row: CsvRow, gift: Cents) -> Cents? {
   if optional_cell(row, "used_before") is none { return none }
   used = read_cents(row, "used_before")
   if used > gift { fail Problem.used_more_than_given }
   used
 }
 
-fn read_services(row: Row) -> List<Text> {
+fn read_services(row: CsvRow) -> List<Text> {
   var services = List<Text>()
   for service in cell(row, "services").split(';') {
     if not unicode.trim(service).is_empty() { services.push(unicode.trim(service)) }

@@ -41,6 +41,7 @@ test "extra columns are ignored, even if they share a name" {
 
 test "a missing column is reported on the line of the header" {
   expect read_charges("\n\ndate,project,amount\n") fails Mistake {
+    file: :charges,
     line: 3,
     problem: :no_column("service"),
   }
@@ -58,7 +59,7 @@ test "a charge that's wrong is refused, with its line" {
   expect charges_mistake("2027-01-01, ,b,1") == "2: the project cell is blank"
   expect read_charges(
     charges_header + each("2027-01-01,a,b,1,200.00", "2027-01-01,a,b")
-  ) fails Mistake { line: 2, problem: :not_csv(:wrong_cell_count) }
+  ) fails Mistake { file: :charges, line: 2, problem: :not_csv(:wrong_cell_count) }
 }
 
 test "a grant that's wrong is refused, with its line" {
@@ -92,23 +93,13 @@ test "earlier use is refused if it's malformed, negative or more than the grant"
     == "2: the used_before isn't a whole number of cents, written like 1234.50"
 }
 
-test "only a grant that starts before the bill's first day can have been used by then" {
-  charges = read_charges(charges_header + "2027-01-09,a,b,1\n2027-01-05,a,b,0\n2027-01-07,a,b,1")
-  fine = "A,1,5,2027-01-04,2027-01-31,b,5\n\nB,1,5,2027-01-05,2027-01-31,b,0\n"
-  check_used_before(read_grants(used_header + fine), charges)
-  late = "C,0,5,{each("2027-01-05", "2027-01-06", "2027-01-31")},2027-01-31,b,0.01"
-  expect check_used_before(read_grants(used_header + fine + late), charges) fails Mistake {
-    line: 5,
-    problem: :used_before_start(_),
-  }
-}
-
 test "earlier use doesn't count toward the limit on a file's total" {
   expect used_before("10000000000", "10000000000") == "1000000000000"
 }
 
 test "used_before can't be there twice, though it's only an extra column among charges" {
   expect read_grants("used_before," + used_header) fails Mistake {
+    file: :grants,
     line: 1,
     problem: :not_csv(:duplicate_column),
   }
@@ -130,6 +121,7 @@ test "there may be no grants, but there has to be a charge" {
 
 test "a file that's empty or of the wrong kind lacks a column" {
   expect read_grants(each("", charges_header)) fails Mistake {
+    file: :grants,
     line: 1,
     problem: :no_column("grant"),
   }
@@ -244,22 +236,18 @@ test "whatever columns and blank lines are added, the same charges are read" (
     expect read_charges(text) == [ChargeRow { day: 2, project: "Blog", service: "dns", amount: 7 }]
   } else {
     // There's no telling which of the two was meant.
-    expect read_charges(text) fails Mistake { line, problem: :not_csv(:duplicate_column) }
-      and line == Int(blank_lines) + 1
+    expect read_charges(text) fails Mistake {
+      file: :charges,
+      line,
+      problem: :not_csv(:duplicate_column),
+    } and line == Int(blank_lines) + 1
   }
 }
 
 const plan_header = "change,project,service,amount,from,to\n"
 
-// The bill has one project, Site.
 fn plan_mistake(rows: [Str]) -> Text {
-  {
-    charges = read_charges(charges_header + "2026-12-31,Site,web,1")
-    check_closes(read_plan(plan_header + rows.join("\n")), charges)
-  } catch mistake {
-    return describe(mistake)
-  }
-
+  _ = read_plan(plan_header + rows.join("\n")) catch mistake { return describe(mistake) }
   "none"
 }
 
@@ -288,6 +276,7 @@ test "a plan is read, whatever its columns' order and case" {
 test "a plan may have no rows, but it needs all of its columns" {
   expect plan_mistake([]) == "none"
   expect read_plan("change,project,service,amount,from") fails Mistake {
+    file: :plan,
     line: 1,
     problem: :no_column("to"),
   }
@@ -350,11 +339,7 @@ test "the first daily row that shares a day with an earlier one for its use is r
   expect plan_mistake(rows) == expected
 }
 
-test "a project can be closed once, if the bill or another row has it" {
-  expect plan_mistake(["close,SITE,,,2027-01-01,"]) == "none"
-  expect plan_mistake(["close,app,,,2027-01-01,", "once,App,web,1,2020-01-01,"]) == "none"
+test "a project can be closed only once" {
   expect plan_mistake(["close,Site,,,2027-01-01,", "close,site,,,2026-01-01,"])
     == "3: an earlier row closes the same project"
-  expect plan_mistake(["once,App,web,1,2027-01-01,", "close,Stie,,,2027-01-01,"])
-    == "3: it closes a project that neither the bill nor another row has"
 }

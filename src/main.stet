@@ -9,7 +9,8 @@ import time
 import extra/term_ui as ui
 import ./app { App }
 import ./bill { Bill }
-import ./input { ChargeRow, Mistake, PlanRow }
+import ./input { File, Mistake }
+import ./load
 import ./period { Period }
 import ./rate { DayCount }
 import ./view
@@ -41,35 +42,24 @@ const time_to_stop = 5s
 
 type CantLoad { message: LogLine }
 
-fn CantLoad.at(path: Path, mistake: Mistake) -> CantLoad {
-  CantLoad { message: "{path.display()}, line {mistake.line}: {mistake.problem.message()}" }
-}
-
-fn load<T: Owned>(path: Path, parse: fn(Str) -> T fails Mistake) -> T {
-  text = io.read_text(path) catch e { fail CantLoad { message: "{e}" } }
-  parse(text) catch mistake { fail CantLoad.at(path, mistake) }
+fn Options.path(self, file: File) -> Path {
+  match file {
+    :grants => @grants.path()
+    :charges => @charges.path()
+    :plan => @plan?.path() else panic("a plan is read only if there is one")
+  }
 }
 
 fn load_bill(options: Options) -> Bill {
-  grants = load(options.grants.path(), input.read_grants)
-  charges = load(options.charges.path(), input.read_charges)
-  input.check_used_before(grants, charges) catch mistake {
-    fail CantLoad.at(options.grants.path(), mistake)
+  load.read_bill(options.plan is not none, file => io.read_text(options.path(file))) catch e {
+    fail match e {
+      io.Error(error) => CantLoad { message: "{error}" }
+      Mistake(mistake) => {
+        path = options.path(mistake.file)
+        CantLoad { message: "{path.display()}, line {mistake.line}: {mistake.problem.message()}" }
+      }
+    }
   }
-
-  plan = load_plan(options, charges)
-  input.check_commas(grants, charges, plan else []) catch mistake {
-    fail CantLoad.at(options.grants.path(), mistake)
-  }
-
-  Bill.new(grants, charges, plan)
-}
-
-fn load_plan(options: Options, charges: [ChargeRow]) -> List<PlanRow>? {
-  file = try options.plan
-  plan = load(file.path(), input.read_plan)
-  input.check_closes(plan, charges) catch mistake { fail CantLoad.at(file.path(), mistake) }
-  plan
 }
 
 // Takes over the terminal, runs the view until it ends, and then puts the terminal back.

@@ -1,7 +1,7 @@
 // Bills, and rows for them, that the tests of several subjects draw.
 import /src/bill { Bill }
 import /src/fixtures { bill_of, daily_charges, gift, two_months }
-import /src/input
+import /src/load
 
 pub const lasting_gift = "Gift,1,1000,2026-12-01,9999-12-31,web"
 
@@ -52,6 +52,7 @@ const sample_grants: [u8] = embed "../../samples/grants.csv"
 const sample_charges: [u8] = embed "../../samples/charges.csv"
 
 pub fn sample_bill() -> Bill {
-  grants = input.read_grants(sample_grants.utf8_lossy())
-  Bill.new(grants, input.read_charges(sample_charges.utf8_lossy()), none)
+  load.read_bill(false, file => {
+    if file is :grants { sample_grants.utf8_lossy() } else { sample_charges.utf8_lossy() }
+  })
 }
