@@ -7,19 +7,12 @@ import ./columns
 import ./detail
 import ./figures { date, money, plain }
 import ./grid
+import ./layout { Layout }
 import ./ledger { Basis }
 import ./prose
 import ./report { Entry, Report }
 import ./scope { Grouping }
 import ./warnings
-
-const least_height_for_detail = 20
-
-// It's for the preview's banner or a rule, the location, two lines of titles, a row and two totals.
-const least_height_for_list = 7
-
-// The title, the plan's status and the two dates of `--from` fit on a line of this width.
-const least_width_for_both_dates = 73
 
 const help = """
   Up, Down, Page Up, Page Down, Home, End   choose a row
@@ -52,16 +45,13 @@ const dim = Style { dim: true }
 // This runs again after every key, so change the state only inside a handler.
 pub fn show(edit app: App) {
   ui.with_size((width, height) => {
-    are_dates_apart = app.report.period.from is not none and width < least_width_for_both_dates
-    has_detail = height >= least_height_for_detail
-    detail_height = if has_detail { height / 5 } else { 0 }
+    legend = [about_marks(app.report), about_unused(app.report)].flat_map(
+      sentence => prose.wrap(sentence, width)
+    )
+    room = Layout.new(app, width, height, legend.size)
 
-    // The smallest screen has no line to spare, so there the dates take the lower rule's.
-    has_rule = has_detail or not are_dates_apart
-    above = heading(app, width, are_dates_apart)
-    below = least_height_for_list + detail_height + if has_rule { 1 } else { 0 }
-    for runs in warnings.lines(app.report, width, height - above - below) { line(runs) }
-
+    title(app.report, room.has_dates_line)
+    for runs in legend + warnings.lines(app.report, width, room.warnings_height) { line(runs) }
     if app.report.is_preview() { preview_banner(app.report) } else { ui.separator() }
     ui.label(location(app), style: bold)
     match app.place.listing {
@@ -69,8 +59,8 @@ pub fn show(edit app: App) {
       :charges => charge_list(edit app, width)
     }
 
-    if has_rule { ui.separator() }
-    if has_detail { detail_panel(app, width, detail_height) }
+    if room.has_lower_rule { ui.separator() }
+    if room.description_height is some(lines) { description_panel(app, width, lines) }
   })
 
   ui.label(key_hints(app), style: dim)
@@ -111,37 +101,32 @@ fn key_hints(app: App) -> Text {
   "Enter open  Esc back  p s g group  c charges  {toggle}{plan}? help  q quit"
 }
 
-// Draws the heading, and returns its height.
-fn heading(app: App, width: Size, are_dates_apart: Bool) -> Int {
+fn title(shown: Report, has_dates_line: Bool) {
   ui.row(gap: 2, () => {
     ui.label("When the Credits Run Out", style: bold, width: :fill)
-    if app.report.bill.has_plan { plan_status(app.report) }
-    if not are_dates_apart { ui.label(actual_days(app.report)) }
+    if shown.bill.has_plan { plan_status(shown) }
+    if not has_dates_line { ui.label(actual_days(shown)) }
   })
 
-  if are_dates_apart { ui.label(actual_days(app.report)) }
+  if has_dates_line { ui.label(actual_days(shown)) }
+}
 
-  var unused: List<Run> = [
+fn about_unused(shown: Report) -> prose.Sentence {
+  var unused: prose.Sentence = [
     plain("Credit expired unused: "),
-    money(:actual, app.report.expired_unused()),
+    money(:actual, shown.expired_unused()),
     plain("  Still to expire unused: "),
-    money(:projected, app.report.still_to_expire()),
+    money(:projected, shown.still_to_expire()),
   ]
-  if app.report.is_preview() {
-    unused.extend([
-      plain(", was "),
-      money(:projected, app.report.still_to_expire_without_preview()),
-    ])
+  if shown.is_preview() {
+    unused.extend([plain(", was "), money(:projected, shown.still_to_expire_without_preview())])
   }
 
-  lines = prose.wrap(legend(app.report), width) + prose.wrap(unused, width)
-  for runs in lines { line(runs) }
-
-  lines.size + if are_dates_apart { 2 } else { 1 }
+  unused
 }
 
 // Either wording takes two lines of the smallest screen, which has none to spare.
-fn legend(shown: Report) -> prose.Sentence {
+fn about_marks(shown: Report) -> prose.Sentence {
   style = figures.style_of(:projected)
   recent = "from the last {shown.recent.days.with_noun("day", "days")}"
   if shown.period.until > shown.bill.last_day {
@@ -248,13 +233,9 @@ fn scrolling_table(
 }
 
 // Its height doesn't depend on the row, so that the list stays still as the selection moves.
-fn detail_panel(app: App, width: Size, usual_height: Size) {
-  sentences = description(app)
-
-  // In a table, the row's name has a line of its own, in place of a second total.
-  height = usual_height + if app.place.listing is :by(_) { 1 } else { 0 }
+fn description_panel(app: App, width: Size, height: Size) {
   ui.column(height: :fixed(height), () => {
-    for runs in prose.fit(sentences, width, height) { line(runs) }
+    for runs in prose.fit(description(app), width, height) { line(runs) }
   })
 }
 

@@ -5,12 +5,12 @@ import ./prose
 import ./report { Report }
 
 // Gives each warning whole if `height` allows. Otherwise one line says how many there are.
-pub fn lines(report: Report, width: Size, height: Int) -> List<List<Run>> {
+pub fn lines(report: Report, width: Size, height: Size) -> List<List<Run>> {
   texts = [overstated_credit(report), missing_days(report), repeated_rows(report)].filter_map(
     text => text
   )
   whole = texts.flat_map(text => prose.wrap([warning(text)], width))
-  if whole.size <= max(height, 1) { return whole }
+  if whole.size <= height { return whole }
 
   counted = "{texts.size.with_noun("warning", "warnings")}: {texts.join(" ")}"
   prose.fit([[warning(counted)]], width, 1)
