@@ -1,6 +1,6 @@
 // Finds when each part of the bill begins costing cash.
 import ./ledger { Day, Grant, Item, Ledger, Split }
-import ./scope { Scope, is_use_in }
+import ./scope { Scope, is_item_in }
 
 // A scope's items that already cost cash are kept apart from those that will. Otherwise one small
 // service that no grant lists would hide the day when the rest of its project runs out of credit.
@@ -57,19 +57,20 @@ pub spec fn is_no_sooner(previewed: CashDate, baseline: CashDate) -> Bool {
 pub spec fn is_date_of(date: CashDate, scope: Scope, actual: [Split], projected: Ledger) -> Bool {
   every item: Item {
     own = date_of(item, actual, projected.splits)
-    if is_use_in(scope, item, projected.grants) and own.is_in_use {
+    if is_item_in(scope, item, projected.grants) and own.is_in_use {
       date.is_in_use and is_no_later(date.since, own.since) and is_no_later(date.begins, own.begins)
     }
   }
     and (not date.is_in_use or any item: Item {
-      is_use_in(scope, item, projected.grants) and date_of(item, actual, projected.splits).is_in_use
+      is_item_in(scope, item, projected.grants)
+        and date_of(item, actual, projected.splits).is_in_use
     })
     and (date.since is none or any item: Item {
-      is_use_in(scope, item, projected.grants)
+      is_item_in(scope, item, projected.grants)
         and date_of(item, actual, projected.splits).since == date.since
     })
     and (date.begins is none or any item: Item {
-      is_use_in(scope, item, projected.grants)
+      is_item_in(scope, item, projected.grants)
         and date_of(item, actual, projected.splits).begins == date.begins
     })
 }
@@ -148,16 +149,17 @@ pub fn CashDates.of(self, scope: Scope) -> CashDate {
   var all = CashDate {}
   for item, date in @by_item {
     invariant every seen, own in @by_item {
-      if not _rest.has(seen) and is_use_in(scope, seen, @grants) {
+      if not _rest.has(seen) and is_item_in(scope, seen, @grants) {
         all.is_in_use and is_no_later(all.since, own.since) and is_no_later(all.begins, own.begins)
       }
     }
 
-    invariant not all.is_in_use or any seen, _ in @by_item { is_use_in(scope, seen, @grants) }
+    invariant not all.is_in_use or any seen, _ in @by_item { is_item_in(scope, seen, @grants) }
     invariant all.since is none
-      or any seen, own in @by_item { is_use_in(scope, seen, @grants) and own.since == all.since }
-    invariant all.begins is none
-      or any seen, own in @by_item { is_use_in(scope, seen, @grants) and own.begins == all.begins }
+      or any seen, own in @by_item { is_item_in(scope, seen, @grants) and own.since == all.since }
+    invariant all.begins is none or any seen, own in @by_item {
+      is_item_in(scope, seen, @grants) and own.begins == all.begins
+    }
 
     if scope.has_item(item, @grants) {
       all = CashDate {

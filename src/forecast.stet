@@ -3,7 +3,7 @@
 // A grant that never expires may be dated 9999, so this doesn't go a day at a time. It goes by
 // stretches of days in which no item changes its payer, and there are only a few for each grant.
 import ./bill { Bill, comes_before }
-import ./daily { Scenario, able_on, accrued, after_paying, balances, is_projection }
+import ./daily { Scenario, able_on, balances, is_projection }
 import ./ledger { Cents, Day, Item, Ledger, Split, last_calendar_day }
 import ./plan { Planned }
 import ./proofs/stretch

@@ -148,8 +148,8 @@ pub fn read_plan(text: Str) -> List<PlanRow> {
     service: Text? = if kind is :close { none } else { cell(row, "service") }
     if kind is :close and not closed.add(unicode.name_key(project)) { fail Problem.repeated_close }
     if changes is [:daily(daily)] and service is some(name) {
-      use = (unicode.name_key(project), unicode.name_key(name))
-      reserve_days(edit daily_days.get_or_insert(use, SortedMap.new()), daily)
+      item = (unicode.name_key(project), unicode.name_key(name))
+      reserve_days(edit daily_days.get_or_insert(item, SortedMap.new()), daily)
     }
 
     rows.push(PlanRow { line: row.line, project, service, changes })

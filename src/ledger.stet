@@ -18,7 +18,7 @@ pub data Grant {
   services: List<Size>,
 } where (used_before else 0) <= amount
 
-// One project's use of one service.
+// One project's use of one service. The screen, the pages and many comments just say "a use".
 pub data Item { project: Size, service: Size }
 
 // An actual charge is for one day. A projected one may be for several in a row.

@@ -1,10 +1,10 @@
 // What one project's use of one service is projected to cost: its recent average, as the plan
 // changes it.
-import ./daily { accrued, due_on, due_through, has_one_rate, reached }
+import ./daily { accrued, due_through, reached }
 import ./ledger { Cents, Charge, Day, Item, last_calendar_day }
 import ./plan { Change }
 import ./proofs/stretch
-import ./schedule { Schedule, Span, Terms, are_terms_on, is_span_of }
+import ./schedule { Schedule, Span, Terms, is_span_of }
 
 pub type DayCount = Int where it >= 1
 
@@ -45,8 +45,8 @@ fn pace_in(span: Span, average: Pace) -> Pace {
   claim is_pace_in(result, span, average)
 
   if span.terms == Terms {} { return average }
-  use = span.terms.daily else average.cost(span.first_day, span.first_day)
-  Pace { amount: use + (span.terms.fees else 0), days: 1, after: span.first_day - 1 }
+  before_fees = span.terms.daily else average.cost(span.first_day, span.first_day)
+  Pace { amount: before_fees + (span.terms.fees else 0), days: 1, after: span.first_day - 1 }
 }
 
 // Within its span, a rate's running total is its pace's plus `offset`.

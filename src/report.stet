@@ -3,21 +3,13 @@
 part report/pages, report/credit, proofs/report
 
 import ./bill { Bill }
-import ./cash_dates { CashDate, date_of, is_date_of, is_no_sooner }
-import ./daily { fees_on, is_closed_on }
-import ./fates { Fate, is_fate_of }
 import ./flaws { Repeats }
-import ./forecast { Usage, is_usage_of, scenario_of }
-import ./ledger { Basis, Cents, Charge, Day, Extent, Item, Ledger, Split, paid_by }
+import ./forecast { Usage, is_usage_of }
+import ./ledger { Day, Extent, Split }
 import ./period { Period }
-import ./plan { Planned, changes_for }
 import ./projection { Baseline, Projection, is_baseline_of, is_projection_of }
-import ./proofs/planning
-import ./proofs/preview
 import ./rate { DayCount }
-import ./schedule { Terms }
-import ./scope { Grouping, Scope, is_divided_into, is_listed_in }
-import ./summary { Summary, Totals, are_totals_of }
+import ./summary { Summary }
 
 // A report is copied at each key, so whatever is large is Frozen.
 pub type Report {

@@ -33,7 +33,7 @@ pub spec fn is_in(scope: Scope, item: Item, payer: Payer) -> Bool {
 }
 
 // A grant's row has the date of all the use that it lists.
-pub spec fn is_use_in(scope: Scope, item: Item, grants: [Grant]) -> Bool {
+pub spec fn is_item_in(scope: Scope, item: Item, grants: [Grant]) -> Bool {
   (scope.project is none or scope.project == item.project)
     and (scope.service is none or scope.service == item.service)
     and (scope.payer is not some(:grant(at))
@@ -110,7 +110,7 @@ pub fn Payer.name(self, bill: Bill) -> Text {
 pub spec fn is_divided_into(scope: Scope, parts: [Scope], bill: Bill) -> Bool {
   every item in bill.items {
     every payer: Payer {
-      if is_in(scope, item, payer) and is_use_in(Scope { payer }, item, bill.actual.grants) {
+      if is_in(scope, item, payer) and is_item_in(Scope { payer }, item, bill.actual.grants) {
         any part in parts { is_in(part, item, payer) }
       }
     }
@@ -138,7 +138,7 @@ pub fn Scope.parts(self, grouping: Grouping, bill: Bill) -> List<Scope> {
   // They include every item that could be paid in this scope.
   prove every item in bill.items {
     every payer: Payer {
-      if is_in(self, item, payer) and is_use_in(Scope { payer }, item, grants) { items.has(item) }
+      if is_in(self, item, payer) and is_item_in(Scope { payer }, item, grants) { items.has(item) }
     }
   }
 
@@ -164,7 +164,7 @@ fn Scope.by_service(self, items: [Item]) -> List<Scope> {
 fn Scope.by_payer(self, items: [Item], grants: [Grant]) -> List<Scope> {
   claim every item in items {
     every payer: Payer {
-      if is_use_in(Scope { ..self, payer }, item, grants) { result.has(Scope { ..self, payer }) }
+      if is_item_in(Scope { ..self, payer }, item, grants) { result.has(Scope { ..self, payer }) }
     }
   }
 
@@ -181,7 +181,7 @@ fn Scope.by_payer(self, items: [Item], grants: [Grant]) -> List<Scope> {
     // Each grant so far that could pay for one of the items has a part.
     invariant every grant in 0..at {
       every item in items {
-        if is_use_in(Scope { ..self, payer: :grant(grant) }, item, grants) {
+        if is_item_in(Scope { ..self, payer: :grant(grant) }, item, grants) {
           parts.has(Scope { ..self, payer: :grant(grant) })
         }
       }

@@ -1,6 +1,6 @@
 // Why a plan changes nothing before its earliest date, and charges each of its fees once.
 import /src/daily {
-  Scenario, accrued, balances, cost_on, daily_amount_on, due_on, fees_on, has_fee_on, is_carried,
+  Scenario, balances, cost_on, daily_amount_on, due_on, fees_on, has_fee_on, is_carried,
   is_closed_on, is_paid_daily, is_projection, paid_on, reached,
 }
 import /src/ledger { Split }

@@ -5,9 +5,9 @@ import /src/daily {
   Scenario, able_on, after_paying, balances, cost_on, is_carried, is_paid_daily, is_projection,
   paid_on,
 }
-import /src/ledger { Item, Ledger, Split, due_from, part_paid, unpaid_at }
+import /src/ledger { Item, Ledger, Split, unpaid_at }
 import /src/scope { Scope }
-import ./stretch { accrues, is_sound }
+import ./stretch { is_sound }
 
 spec fn is_at_most(poorer: [Int], richer: [Int]) -> Bool {
   poorer.size == richer.size and every at, balance in poorer { 0 <= balance <= richer[at] }

@@ -1,6 +1,15 @@
 // What holds of every report, and what a preview, the period and a plan can never change.
 part of report
 
+import /src/cash_dates { date_of, is_no_sooner }
+import /src/daily { fees_on, is_closed_on }
+import /src/forecast { scenario_of }
+import /src/ledger { Item, paid_by }
+import /src/plan { Planned, changes_for }
+import /src/scope { Scope }
+import ./planning
+import ./preview
+
 // It holds of each item too, so one that costs cash already can't hide another that's made to
 // sooner.
 pub proof fn preview_is_never_sooner(report: Report, item: Item) {

@@ -2,8 +2,8 @@
 // grant's balance just falls by what its own rates have cost.
 import /src/bill { comes_before }
 import /src/daily {
-  Scenario, able_on, accrued, after_paying, balances, cost_on, due_through, has_one_rate,
-  is_paid_daily, is_carried, paid_on, repeats_no_day,
+  Scenario, able_on, accrued, after_paying, balances, cost_on, has_one_rate, is_paid_daily,
+  is_carried, paid_on, repeats_no_day,
 }
 import /src/ledger { Charge, Grant, Split, able_to_pay, due_from, part_paid }
 import /src/rate { Rate }

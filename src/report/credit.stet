@@ -2,6 +2,10 @@
 // the period.
 part of report
 
+import /src/fates
+import /src/ledger { Cents, Ledger, paid_by }
+import /src/scope { Scope }
+
 // What a ledger has left of the grants whose last days are from `first` to `last`.
 spec fn unused_in(ledger: Ledger, first: Int?, last: Int?) -> Int {
   range_list(0, ledger.grants.size).sum(at => {

@@ -1,6 +1,15 @@
 // Builds a page: its rows or its list of charges, and its total.
 part of report
 
+import /src/cash_dates { CashDate, date_of, is_date_of, is_no_sooner }
+import /src/fates { Fate, is_fate_of }
+import /src/forecast { scenario_of }
+import /src/ledger { Basis, Cents, Charge, Item, Ledger }
+import /src/proofs/preview
+import /src/schedule { Terms }
+import /src/scope { Grouping, Scope, is_divided_into, is_listed_in }
+import /src/summary { Totals, are_totals_of }
+
 pub data Row {
   scope: Scope,
   actual: Totals,
