@@ -26,6 +26,8 @@ pub data Layout {
   description_height: Size?,
 }
 
+// `above_key_hints` is the height that the view is given. The legend is below the title, and says
+// what `~` marks and how much credit goes unused.
 pub fn Layout.new(app: App, width: Size, above_key_hints: Size, legend_height: Size) -> Layout {
   has_dates_line = app.report.period.from is not none and width < least_width_for_both_dates
   has_description = above_key_hints + key_hints_height >= least_height_for_description

@@ -26,6 +26,9 @@ pub fn Refusal.message(self) -> LogLine {
 
 // Makes the period that the treasurer asked for, or fails with a Refusal.
 pub fn Period.new(bill: Bill, from: Day? = none, until: Day? = none) -> Period {
+  claim fails
+    == ((from is some(first) and first > min(bill.last_day, until else first))
+      or (until is some(last) and last < bill.first_day))
   claim if succeeds {
     result.from == from and result.until == (until else usual_end(bill.last_day))
   }
