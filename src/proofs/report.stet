@@ -149,8 +149,10 @@ pub proof fn each_fee_is_charged_once(report: Report, item: Item, day: Day) {
 
   shown = scenario_of(report.bill, report.baseline.usage).without(report.excluded)
 
-  // A planned use has a rate, which the preview keeps.
+  // A planned use has a rate.
   prove any rate in report.baseline.usage.rates { rate.item == item }
+
+  // The preview keeps it.
   prove any rate in shown.rates { rate.item == item }
   turn = shown.rates.find_where(rate => rate.item == item) else return
   planning.fees_are_charged(
