@@ -121,7 +121,7 @@ The proofs start from the rows that were read from the files, and end at the fig
 - **The bill** has each charge once, and each grant with the terms in its file. Charges are paid oldest first.
 - **Every charge,** actual or projected, divides exactly between credits and cash. Grants pay in the donor's order, and only for their own services and days. Cash pays only when no grant can. No grant pays more than was donated, if a blank `used_before` is taken as 0.00.
 - **The projection** carries each use forward at its recent average, except where the plan changes it. It skips no day that costs anything, and charges none twice.
-- **A plan** changes nothing that's charged before its earliest date. Each of its fees in the projected period is charged once, unless its project is closed or excluded, and a closed project has no projected charge from the day that it closes.
+- **A plan** changes nothing that's charged before its earliest date. Each of its fees above 0.00 in the projected period is charged once, unless its project is closed or excluded, and a closed project has no projected charge from the day that it closes.
 - **A preview** changes no actual amount, and never makes another use cost cash sooner.
 - **`--from` and `--until`** leave out just the charges outside them, and the credit that paid those stays spent. `--from` changes no projected amount, `--until` changes no cash date, and neither changes what becomes of a grant.
 - **A page** has each of its payments in exactly one row, with actual and projected totals kept apart. Its cash dates and unused credit follow from the bill and the projection. A table's cell for a projected amount starts with `~`.
